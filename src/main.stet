@@ -1,0 +1,52 @@
+// headcounts --plan FILE --guides HOST:PORT [--data DIR]
+//
+// Keeps count of the people in each room of a mansion. README.md describes the protocols.
+import cli
+import net
+import settings
+import system
+import tasks
+import server/config
+import server/listener
+import server/rules
+import server/saved_state
+import ./plan { Plan, PlanFile }
+import ./state { database }
+import ./talk
+
+data Options is cli.Cli {
+  plan: cli.File,       // the floor plan, in JSON
+  guides: net.Address,  // where guides connect, over TCP
+  data: cli.File?,      // the folder that holds the counts (data by default)
+}
+
+fn read_plan(path: Path) -> Plan {
+  plan.of(settings.json_file<PlanFile>(path)) catch plan.Problem(problem) {
+    fail config.exit_error(2, "the floor plan is wrong: {problem}")
+  }
+}
+
+fn serve(options: Options) {
+  has_listened = listener.serve(
+    options.guides.host,
+    options.guides.port,
+    talk.options,
+    port => Console.line("listening for guides on {options.guides.line_with_port(port)}"),
+    connection => talk.handle_connection(edit connection),
+    talk.send_goodbye,
+  )
+  if not has_listened { tasks.quit(1) }
+}
+
+// The exit code is 2 for a bad setting or plan, 3 if the data is in use, 4 if it's damaged, and 1
+// for any other failure.
+fn main() {
+  system.private_file_modes()  // so that this machine's other users can't read what it saves
+  options = cli.read<Options>("headcounts")
+  floor_plan = read_plan(options.plan.path())
+  data: Path = options.data?.path() else "data"
+  with saved_state.Store = database.open_in(data) {
+    database.change(rules.no_caller(), (state, _) => state.adopt(floor_plan))
+    database.upkeep().run(() => serve(options))
+  }
+}
