@@ -1,6 +1,7 @@
 // headcounts --plan FILE --guides HOST:PORT [--data DIR]
 //
 // Keeps count of the people in each room of a mansion. README.md describes the protocols.
+// GUIDE_TOKENS holds the guides' `name:token` pairs, with commas between them.
 import cli
 import net
 import settings
@@ -26,13 +27,23 @@ fn read_plan(path: Path) -> Plan {
   }
 }
 
-fn serve(options: Options) {
+// A guide's name is shown in replies, so it has to be one word.
+fn read_tokens() -> config.Tokens {
+  tokens = config.tokens_from_env("GUIDE_TOKENS")
+  if tokens.names().any(name => plan.Name.of(name) is none) {
+    fail config.exit_error(2, "each name in GUIDE_TOKENS must be 1 to 32 of a-z, 0-9 and -")
+  }
+
+  tokens
+}
+
+fn serve(options: Options, tokens: config.Tokens) {
   has_listened = listener.serve(
     options.guides.host,
     options.guides.port,
     talk.options,
     port => Console.line("listening for guides on {options.guides.line_with_port(port)}"),
-    connection => talk.handle_connection(edit connection),
+    connection => talk.handle_connection(edit connection, tokens),
     talk.send_goodbye,
   )
   if not has_listened { tasks.quit(1) }
@@ -44,9 +55,10 @@ fn main() {
   system.private_file_modes()  // so that this machine's other users can't read what it saves
   options = cli.read<Options>("headcounts")
   floor_plan = read_plan(options.plan.path())
+  tokens = read_tokens()
   data: Path = options.data?.path() else "data"
   with saved_state.Store = database.open_in(data) {
     database.change(rules.no_caller(), (state, _) => state.adopt(floor_plan))
-    database.upkeep().run(() => serve(options))
+    database.upkeep().run(() => serve(options, tokens))
   }
 }

@@ -7,9 +7,18 @@ with scenarios
 fn with_server(scenario: fn()) {
   scenarios.run(
     main,
-    settings: ["--plan", "plan.json", "--guides", "127.0.0.1:8090"],
+    settings: [
+      "--plan",
+      "plan.json",
+      "--guides",
+      "127.0.0.1:8090",
+      "GUIDE_TOKENS=ann:token-for-guide-ann,bob:token-for-guide-bob",
+    ],
     files: [("plan.json", plans.mansion_json)],
-    scenario,
+    () => {
+      sign_in("ann")
+      scenario()
+    },
   )
 }
 
@@ -17,6 +26,19 @@ fn with_server(scenario: fn()) {
 // there wasn't one.
 fn send(connection: Str, request: Str) -> Text {
   write_bytes(connection, "{request}\n", 1m).bytes().utf8_lossy().trim_end()
+}
+
+// Signs in on a new connection, which has the guide's name.
+fn sign_in(guide: Str) {
+  expect send(guide, "LOGIN token-for-guide-{guide}") == "OK {guide}"
+}
+
+test "a stranger is turned away before any command runs" {
+  with_server(() => {
+    reply = write_bytes("stranger", "{each("LOGIN guess", "LOGIN", "ROOMS", "")}\nROOMS\n", 1s)
+    expect reply.bytes() == "ERR denied\n"
+    expect reply.is_closed()
+  })
 }
 
 test "a new house is empty" {
@@ -42,7 +64,6 @@ test "a line that isn't a command closes the connection, and the lines after it 
 
 test "a shutdown doesn't wait for an idle guide" {
   with_server(() => {
-    expect send("ann", "ROOMS").starts_with("OK")
     since = checkpoint()
     send_sigterm()
     expect since.exit_codes() == [0] and checkpoint().at - since.at < 1000

@@ -1,5 +1,7 @@
 // Handles one guide's connection: it reads each line, parses it, and sends the reply.
 import net
+import server/auth_throttle
+import server/config
 import server/listener
 import ./listings
 import ./state { database }
@@ -12,16 +14,38 @@ pub const options: listener.Options = listener.Options {
   shutdown_timeout: 4s,
 }
 
-pub fn handle_connection(edit connection: listener.Connection) {
+pub fn handle_connection(edit connection: listener.Connection, tokens: config.Tokens) {
+  guide = sign_in(edit connection, tokens) else return
+  connection.send("OK {guide}\n")
   loop {
-    connection.mark_idle()  // A shutdown doesn't wait for a connection that is between requests.
-    match connection.read_line(max_line_size).utf8_lossy().words().list()[..] {
+    match read_request(edit connection).words().list()[..] {
       ["ROOMS"] => connection.send("{listing(listings.rooms(database.state().house))}\n")
 
       // The client may be speaking another protocol, so its later lines mustn't run as commands.
       else => return connection.send("ERR unknown\n")
     }
   }
+}
+
+fn read_request(edit connection: listener.Connection) -> Text {
+  connection.mark_idle()  // A shutdown doesn't wait for a connection that is between requests.
+  connection.read_line(max_line_size).utf8_lossy()
+}
+
+// Reads the first line, and returns the guide's name. Otherwise it sends a refusal.
+fn sign_in(edit connection: listener.Connection, tokens: config.Tokens) -> Text? {
+  outcome = match read_request(edit connection).words().list()[..] {
+    ["LOGIN", token] => auth_throttle.verify_token_text(connection.socket, token, tokens)
+    else => :invalid
+  }
+
+  match outcome {
+    :valid(guide) => return guide
+    :invalid => connection.send("ERR denied\n")
+    :try_later => connection.send("ERR busy\n")
+  }
+
+  none
 }
 
 fn listing(lines: [Text]) -> Text {
