@@ -1,8 +1,10 @@
-// headcounts --plan FILE --guides HOST:PORT [--data DIR]
+// headcounts --plan FILE --sensors HOST:PORT --guides HOST:PORT [--data DIR]
 //
 // Keeps count of the people in each room of a mansion. README.md describes the protocols.
-// GUIDE_TOKENS holds the guides' `name:token` pairs, with commas between them.
+// GUIDE_TOKENS holds the guides' `name:token` pairs, with commas between them. SENSOR_KEY holds
+// the secret that the sensors sign with.
 import cli
+import keys
 import net
 import settings
 import system
@@ -12,13 +14,15 @@ import server/listener
 import server/rules
 import server/saved_state
 import ./plan { Plan, PlanFile }
+import ./sensors
 import ./state { database }
 import ./talk
 
 data Options is cli.Cli {
-  plan: cli.File,       // the floor plan, in JSON
-  guides: net.Address,  // where guides connect, over TCP
-  data: cli.File?,      // the folder that holds the counts (data by default)
+  plan: cli.File,        // the floor plan, in JSON
+  sensors: net.Address,  // where sensors send their totals, over UDP
+  guides: net.Address,   // where guides connect, over TCP
+  data: cli.File?,       // the folder that holds the counts (data by default)
 }
 
 fn read_plan(path: Path) -> Plan {
@@ -37,7 +41,13 @@ fn read_tokens() -> config.Tokens {
   tokens
 }
 
-fn serve(options: Options, tokens: config.Tokens) {
+fn read_sensor_key() -> keys.Key {
+  if Keys.get("SENSOR_KEY") is some(key) and keys.has_min_size(key, 16) { return key }
+  fail config.exit_error(2, "SENSOR_KEY must be a secret of at least 16 bytes")
+}
+
+fn serve(options: Options, tokens: config.Tokens, sensor_key: keys.Key) {
+  socket = net.listen_udp(options.sensors.host, options.sensors.port)
   has_listened = listener.serve(
     options.guides.host,
     options.guides.port,
@@ -45,6 +55,13 @@ fn serve(options: Options, tokens: config.Tokens) {
     port => Console.line("listening for guides on {options.guides.line_with_port(port)}"),
     connection => talk.handle_connection(edit connection, tokens),
     talk.send_goodbye,
+    background: () => {
+      sensors.collect(socket, sensor_key)
+      if not tasks.is_canceled() {
+        Log.line("the sensors' socket failed")
+        tasks.quit(1)
+      }
+    },
   )
   if not has_listened { tasks.quit(1) }
 }
@@ -56,9 +73,10 @@ fn main() {
   options = cli.read<Options>("headcounts")
   floor_plan = read_plan(options.plan.path())
   tokens = read_tokens()
+  sensor_key = read_sensor_key()
   data: Path = options.data?.path() else "data"
   with saved_state.Store = database.open_in(data) {
     database.change(rules.no_caller(), (state, _) => state.adopt(floor_plan))
-    database.upkeep().run(() => serve(options, tokens))
+    database.upkeep().run(() => serve(options, tokens, sensor_key))
   }
 }

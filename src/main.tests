@@ -1,8 +1,14 @@
 // These tests run the real main on a simulated network, disk and clock.
-import server/scenarios { checkpoint, send_sigterm, write_bytes }
+import codec
+import sha256
+import server/scenarios {
+  checkpoint, close, power_loss, send_sigterm, set_disk_fault, start, udp_connect_to, write_bytes,
+}
 import ./plans
 
 with scenarios
+
+const sensor_key = "the-key-of-the-sensors"
 
 fn with_server(scenario: fn()) {
   scenarios.run(
@@ -10,9 +16,12 @@ fn with_server(scenario: fn()) {
     settings: [
       "--plan",
       "plan.json",
+      "--sensors",
+      "127.0.0.1:8091",
       "--guides",
       "127.0.0.1:8090",
       "GUIDE_TOKENS=ann:token-for-guide-ann,bob:token-for-guide-bob",
+      "SENSOR_KEY={sensor_key}",
     ],
     files: [("plan.json", plans.mansion_json)],
     () => {
@@ -31,6 +40,104 @@ fn send(connection: Str, request: Str) -> Text {
 // Signs in on a new connection, which has the guide's name.
 fn sign_in(guide: Str) {
   expect send(guide, "LOGIN token-for-guide-{guide}") == "OK {guide}"
+}
+
+fn restart_after_power_loss() {
+  power_loss()
+  start([])
+  close("ann")
+  sign_in("ann")
+}
+
+fn signed(message: Str, key: Str = sensor_key) -> Text {
+  "{message} {codec.hex(sha256.hmac_bytes(key, message))}"
+}
+
+fn send_datagram(sender: Str, datagram: Str) {
+  udp_connect_to(sender, 8091)
+  expect write_bytes(sender, datagram, 100ms).bytes().is_empty()
+}
+
+fn report(doorway: Str, sequence: Int, forward: Int, backward: Int, run: Int = 1) {
+  send_datagram(doorway, signed("TOTALS {doorway} {run} {sequence} {forward} {backward}"))
+}
+
+// The house total, and then the hall, the kitchen, the landing and the study.
+fn people() -> List<Int> {
+  send("ann", "ROOMS").words().filter_map(word => (try word.strip_prefix("people=")).to_int())
+}
+
+test "people move through the plan, and a room's status follows its limit" {
+  with_server(() => {
+    report("front", 1, 20, 2)
+    report("stairs", 1, 15, 0)
+    report("study-door", 1, 6, 1)
+    expect people() == [18, 3, 0, 10, 5]
+    rooms = send("ann", "ROOMS")
+    expect rooms.contains("landing people=10 limit=10 status=full")
+    expect rooms.contains("study people=5 limit=4 status=over")
+  })
+}
+
+test "a lost, repeated or overtaken datagram changes nothing in the end" {
+  with_server(() => {
+    for sequence in [1, 4, 4, 2] { report("front", sequence, sequence, 0) }
+    expect people() == [4, 4, 0, 0, 0]
+  })
+}
+
+test "a sensor that restarts counts from zero in a new run, and its old run still adds up" {
+  with_server(() => {
+    report("front", 5, 5, 0, run: 90)
+    report("front", 1, 1, 0, run: 3)
+    report("front", 5, 5, 0, run: 90)
+    expect people()[0] == 6
+    report("front", 6, 6, 0, run: 90)
+    expect people()[0] == 7
+  })
+}
+
+test "a forged, malformed or impossible report changes nothing" {
+  with_server(() => {
+    report("front", 1, 3, 0)
+    for datagram in [
+      "TOTALS front 1 2 9 0",
+      "TOTALS front 1 2 9 0 ",
+      signed("TOTALS front 1 2 9 0", key: "a-key-of-a-stranger"),
+      signed("TOTALS front 1 2 3 0").replace(" 3 0 ", " 9 0 "),
+      signed("TOTALS front 1 2 9"),
+      signed("TOTALS cellar 1 2 9 0"),
+      signed("TOTALS front 1 2 2 1"),
+      "x".repeat(1000),
+    ] {
+      send_datagram("stranger", datagram)
+    }
+
+    expect people() == [3, 3, 0, 0, 0]
+    report("front", 2, 4, 0)
+    expect people() == [4, 4, 0, 0, 0]
+  })
+}
+
+test "counts survive a power failure, and aren't counted again after it" {
+  with_server(() => {
+    report("front", 1, 3, 0)
+    restart_after_power_loss()
+    expect people()[0] == 3
+    report("front", 2, 4, 0)
+    expect people()[0] == 4
+  })
+}
+
+test "totals that a full disk couldn't take are made good by the next" {
+  with_server(() => {
+    set_disk_fault(:full)
+    report("front", 1, 3, 0)
+    expect people()[0] == 0
+    set_disk_fault(:ok)
+    report("front", 2, 4, 0)
+    expect people()[0] == 4
+  })
 }
 
 test "a stranger is turned away before any command runs" {

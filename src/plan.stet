@@ -77,6 +77,10 @@ pub fn of(file: PlanFile) -> Plan fails Problem {
 
 pub fn Plan.outside(self) -> Place { @rooms.size }
 
+pub fn Plan.find_doorway(self, name: Str) -> Size? {
+  @doorways.find_where(doorway => doorway.name == name)
+}
+
 // The places as a graph, in which edge 2n goes forward through doorway n, and edge 2n + 1 goes
 // back.
 pub fn Plan.network(self) -> graph.Network {
