@@ -1,0 +1,62 @@
+import ./plans { mansion, plan_of }
+
+fn tally_of(rooms: [Int]) -> Tally {
+  var tally = Tally(rooms.size)
+  for room, people in rooms { tally.move(rooms.size, room, people) }
+  tally
+}
+
+// The outside's floor lets it give anyone that's needed.
+const open_house = [0, 0, 0, 0, -1000]
+
+test "a short room is filled along the cheapest way" {
+  var tally = tally_of([0, 0, -2, 0])
+  expect fill(edit tally, mansion(), open_house, [9, 1, 1, 5, 1]) == [0, -2, -2, 2, 0]
+  expect tally.rooms == [0, 0, 0, 0] and tally.total == 0
+}
+
+test "a place gives only what it has above its floor" {
+  var tally = tally_of([0, 0, -3, 5])
+  expect fill(edit tally, mansion(), [0, 0, 0, 4, -1000], [5, 5, 5, 5, 1]) == [2, 0, 0, 2, -1]
+  expect tally.rooms == [0, 0, 0, 4]
+}
+
+test "a move is undone when that makes the whole cheaper" {
+  corridor = plan_of("a b c", ["x outside a", "y a b", "z b c"])
+  var tally = tally_of([-1, 1, -1])
+  expect fill(edit tally, corridor, [0, 0, 0, -1000], [2, 1, 1]) == [1, 0, 1]
+}
+
+type Few = Int where -2 <= it <= 2
+type SmallCost = Int where 0 <= it <= 4
+
+test "no other way to empty the house is cheaper" (people: [Few; 3], drawn: [SmallCost; 5]) {
+  ring = plan_of("a b c", ["v outside a", "w a b", "x b c", "y c outside", "z a c"])
+  costs: List<Cost> = drawn.map(cost => Cost(cost))
+  var tally = tally_of(people.map(n => Int(n)))
+  moves = fill(edit tally, ring, [0, 0, 0, 0], costs)
+  expect tally.rooms == [0, 0, 0]
+
+  // Choosing what goes through v and z decides the rest.
+  var ways = List<List<Int>>()
+  for v in -6..=6 {
+    for z in -6..=6 {
+      w = people[0] + v - z
+      x = people[1] + w
+      ways.push([v, w, x, people[2] + x + z, z])
+    }
+  }
+
+  expect ways.has(moves)
+  expect ways.all(way => price(way, costs) >= price(moves, costs))
+}
+
+fn price(moves: [Int], costs: [Cost]) -> Int {
+  List.filled_by(moves.size, i => moves[i].abs() * costs[i]).sum()
+}
+
+test "huge numbers take no longer than small ones" (people: [i32; 4], drawn: [SmallCost; 5]) {
+  var tally = tally_of(people.map(n => Int(n) * 1000 + 1))
+  _ = fill(edit tally, mansion(), [0, 0, 0, 0, 0], drawn.map(cost => Cost(cost)))
+  expect tally.rooms == [0, 0, 0, 0]
+}
