@@ -1,5 +1,6 @@
 // The lines of the replies that guides read. README.md shows each kind.
 import ./house { House }
+import ./repairs { Repair }
 
 type Status = ok | full | over
 
@@ -7,17 +8,34 @@ fn status(people: Int, limit: Size) -> Status {
   if people > limit { :over } else if people == limit { :full } else { :ok }
 }
 
-pub fn rooms(house: House) -> List<Text> {
-  var lines: List<Text> = ["house people={house.tally.total}"]
+pub fn rooms(house: House, now: Moment) -> List<Text> {
+  estimate = house.estimate(now)
+  var lines: List<Text> = ["house people={estimate.total}"]
   for index, room in house.plan.rooms {
-    people = house.tally.rooms[index]
+    people = estimate.rooms[index]
     var line = "room {room.name} people={people}"
     if room.limit is some(limit) {
       line.add(" limit={limit} status={status(people, limit).name}")
     }
 
+    silent = house.plan.doorways_of(index)
+      .filter(doorway => house.sensors[doorway].is_silent(now))
+      .map(doorway => "{house.plan.doorways[doorway].name}")
+    if not silent.is_empty() { line.add(" silent={silent.join(",")}") }
     lines.push(line)
   }
 
   lines
+}
+
+pub fn pending(house: House, now: Moment) -> List<Text> {
+  house.estimate(now).pending.map(repair => "pending {describe(repair)}")
+}
+
+fn describe(repair: Repair) -> Text {
+  cause = match repair.against {
+    :doorway(name) => "doorway={name}"
+  }
+
+  "people={repair.people} from={repair.from} to={repair.to} {cause}"
 }

@@ -2,7 +2,8 @@
 import codec
 import sha256
 import server/scenarios {
-  checkpoint, close, power_loss, send_sigterm, set_disk_fault, start, udp_connect_to, write_bytes,
+  checkpoint, close, power_loss, send_sigterm, set_disk_fault, start, udp_connect_to, wait,
+  write_bytes,
 }
 import ./plans
 
@@ -86,6 +87,18 @@ test "a lost, repeated or overtaken datagram changes nothing in the end" {
   })
 }
 
+test "a repair for a lost datagram is pending until the next totals make it good" {
+  with_server(() => {
+    report("stairs", 1, 2, 0)
+    expect people() == [2, 0, 0, 2, 0]
+    expect send("ann", "PENDING") == "OK 1\npending people=2 from=outside to=hall doorway=front"
+    wait(10s)
+    report("front", 3, 2, 0)
+    expect people() == [2, 0, 0, 2, 0]
+    expect send("ann", "PENDING") == "OK 0"
+  })
+}
+
 test "a sensor that restarts counts from zero in a new run, and its old run still adds up" {
   with_server(() => {
     report("front", 5, 5, 0, run: 90)
@@ -148,13 +161,16 @@ test "a stranger is turned away before any command runs" {
   })
 }
 
-test "a new house is empty" {
+test "a new house is empty, and a room names those of its sensors that are silent" {
   with_server(() => {
+    report("back", 1, 0, 0)
+    wait(31s)
+    for doorway in ["front", "stairs", "study-door"] { report(doorway, 1, 0, 0) }
     expect send("ann", "ROOMS") == """
       OK 5
       house people=0
-      room hall people=0
-      room kitchen people=0
+      room hall people=0 silent=passage
+      room kitchen people=0 silent=passage,back
       room landing people=0 limit=10 status=ok
       room study people=0 limit=4 status=ok
       """

@@ -77,6 +77,21 @@ pub fn of(file: PlanFile) -> Plan fails Problem {
 
 pub fn Plan.outside(self) -> Place { @rooms.size }
 
+pub fn Plan.name_of(self, place: Place) -> Name {
+  if place == @outside() { outside_name } else { @rooms[place].name }
+}
+
+pub fn Doorway.touches(self, place: Place) -> Bool { @from == place or @to == place }
+
+pub fn Plan.doorways_of(self, place: Place) -> List<Size> {
+  var found = List<Size>()
+  for index, doorway in @doorways {
+    if doorway.touches(place) { found.push(index) }
+  }
+
+  found
+}
+
 pub fn Plan.find_doorway(self, name: Str) -> Size? {
   @doorways.find_where(doorway => doorway.name == name)
 }

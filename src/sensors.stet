@@ -51,7 +51,7 @@ fn save(batch: Batch, key: keys.Key) {
 
   outcomes = database.change(
     rules.no_caller(),
-    (state, _) => reports.map(report => state.hear(report)),
+    (state, tx) => reports.map(report => state.hear(report, tx.now)),
   ) catch e {
     return complain("store", "couldn't save the sensors' totals: {e}")
   }

@@ -28,7 +28,7 @@ pub fn State.adopt(edit self, plan: Plan) {
 
 pub type Outcome = counted | stale | no_such_doorway | went_down
 
-pub fn State.hear(edit self, report: Report) -> Outcome {
+pub fn State.hear(edit self, report: Report, now: Moment) -> Outcome {
   doorway = @house.plan.find_doorway(report.doorway) else return :no_such_doorway
   key = (report.doorway, report.run)
   var reading = @readings.get(key) else Reading {}
@@ -37,6 +37,6 @@ pub fn State.hear(edit self, report: Report) -> Outcome {
   }
 
   @readings.put(key, reading)
-  @house.hear(doorway, crossings)
+  @house.hear(doorway, crossings, now)
   :counted
 }

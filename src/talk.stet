@@ -18,12 +18,18 @@ pub fn handle_connection(edit connection: listener.Connection, tokens: config.To
   guide = sign_in(edit connection, tokens) else return
   connection.send("OK {guide}\n")
   loop {
-    match read_request(edit connection).words().list()[..] {
-      ["ROOMS"] => connection.send("{listing(listings.rooms(database.state().house))}\n")
+    // The client may be speaking another protocol, so its later lines mustn't run as commands.
+    reply = respond(read_request(edit connection)) else return connection.send("ERR unknown\n")
+    connection.send("{reply}\n")
+  }
+}
 
-      // The client may be speaking another protocol, so its later lines mustn't run as commands.
-      else => return connection.send("ERR unknown\n")
-    }
+// Returns none if the line isn't a command.
+fn respond(line: Str) -> Text? {
+  match line.words().list()[..] {
+    ["ROOMS"] => listing(listings.rooms(database.state().house, Clock.now()))
+    ["PENDING"] => listing(listings.pending(database.state().house, Clock.now()))
+    else => none
   }
 }
 

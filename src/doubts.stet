@@ -1,0 +1,42 @@
+// When a room's count is found to be wrong, the cause may be a sensor that miscounted, or just
+// totals that haven't arrived. A doubt stays open until the room's sensors have shown which.
+import server/store
+
+// A datagram that takes longer than this to arrive is taken for news of people who just crossed.
+pub const max_delay = 2s
+
+// One doorway's report, as a room on either side of it sees it.
+pub data Traffic { doorway: Size, entered: Size, left: Size, follows_gap: Bool }
+
+pub type Doubt {
+  since: Moment,
+  pub readonly people: Int,  // how many more were in the room than its count, or fewer if below 0
+  awaited: List<Size>,       // the doorways that may still have older crossings to report
+}
+
+pub Doubt is store.Row
+
+pub fn Doubt.new(people: Int, take doorways: List<Size>, now: Moment) -> Doubt {
+  Doubt { since: now, people, awaited: doorways }
+}
+
+// Whether what's left of the doubt can only be a miscount.
+pub fn Doubt.is_settled(self) -> Bool { @awaited.is_empty() }
+
+// Returns the part of `people` that this report explains, and takes that off it.
+pub fn Doubt.hear(edit self, traffic: Traffic, now: Moment) -> Int {
+  claim @people == old @people - result
+  claim min(old @people, 0) <= result <= max(old @people, 0)
+  claim -traffic.left <= result <= traffic.entered
+
+  if not @awaited.has(traffic.doorway) { return 0 }
+
+  // If the clock has been set back, the report counts as sent after the doubt began.
+  may_be_delayed = @since <= now < @since + max_delay
+  if not may_be_delayed { @awaited.retain(doorway => doorway != traffic.doorway) }
+  if not may_be_delayed and not traffic.follows_gap { return 0 }
+
+  explained = if @people > 0 { min(@people, traffic.entered) } else { max(@people, -traffic.left) }
+  @people -= explained
+  explained
+}

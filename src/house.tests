@@ -1,0 +1,84 @@
+import ./plans { mansion }
+
+// A house and a clock. It starts with every sensor just heard from.
+type Scene { house: House, now: Moment = Moment.from_seconds(1000) }
+
+fn Scene.new() -> Scene {
+  var scene = Scene { house: House(mansion()) }
+  scene.hear_from_all()
+  scene
+}
+
+// A doorway reports new crossings, three seconds after whatever came before.
+fn Scene.cross(edit self, name: Str, forward: u8, backward: u8 = 0, follows_gap: Bool = false) {
+  @now += 3s
+  doorway = @house.plan.find_doorway(name) else panic("the plan has that doorway")
+  @house.hear(doorway, Crossings { forward, backward, follows_gap }, @now)
+}
+
+fn Scene.hear_from_all(edit self, except: Str = "") {
+  for doorway in mansion().doorways {
+    if doorway.name != except { @cross(doorway.name, 0) }
+  }
+}
+
+// The hall, the kitchen, the landing and the study.
+fn Scene.rooms(self) -> List<Int> { @house.estimate(@now).rooms }
+
+fn Scene.pending(self) -> List<Text> { @house.estimate(@now).pending.map(describe) }
+
+fn describe(repair: Repair) -> Text {
+  cause = match repair.against {
+    :doorway(name) => "{name}"
+  }
+
+  "{repair.people} {repair.from}>{repair.to} {cause}"
+}
+
+test "a room that goes below zero is made up at once, from the nearest place that has people" {
+  var scene = Scene()
+  scene.cross("front", 5)
+  scene.cross("study-door", 2)
+  expect scene.rooms() == [3, 0, 0, 2]
+  expect scene.pending() == ["2 hall>landing stairs"]
+}
+
+test "a repair goes through empty rooms, as far as the outside" {
+  var scene = Scene()
+  scene.cross("study-door", 0, 1)
+  scene.cross("stairs", 0, 1)
+  scene.cross("front", 0, 1)
+  expect scene.rooms() == [0, 0, 0, 0]
+  expect scene.pending()
+    == ["1 outside>hall front", "1 hall>landing stairs", "1 landing>study study-door"]
+}
+
+test "between equally trusted doorways, people come from outside" {
+  var scene = Scene()
+  scene.cross("stairs", 2)
+  expect scene.rooms() == [0, 0, 2, 0]
+  expect scene.pending() == ["2 outside>hall front"]
+}
+
+test "a silent sensor is the least trusted" {
+  var scene = Scene()
+  scene.cross("back", 0, 4)
+  for _ in 0..3 { scene.hear_from_all(except: "passage") }
+  scene.cross("front", 0, 1)
+  expect scene.rooms() == [0, 3, 0, 0]
+  expect scene.pending() == ["1 kitchen>hall passage"]
+}
+
+test "a repair is withdrawn when the lost totals arrive, so nobody is counted twice" {
+  var scene = Scene()
+  scene.cross("stairs", 2)
+  scene.cross("front", 3, follows_gap: true)
+  expect scene.rooms() == [1, 0, 2, 0] and scene.pending().is_empty()
+}
+
+test "people who arrive after a shortfall don't fill it" {
+  var scene = Scene()
+  scene.cross("stairs", 2)
+  scene.cross("front", 3)
+  expect scene.rooms() == [3, 0, 2, 0]
+}
