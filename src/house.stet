@@ -8,9 +8,15 @@ import ./routes
 import ./tally { Tally }
 import ./trust { Sensor }
 
-// What's known about a room besides its count. A shortfall is the people who have left it without
-// having been seen to enter.
-data RoomState { shortfall: Doubt? = none }
+// What's known about a room besides its count.
+data RoomState {
+  // The people who have left it without having been seen to enter.
+  shortfall: Doubt? = none,
+
+  // The people here who made some room's shortfall, by leaving it. They're the evidence for that
+  // shortfall, so its repair mustn't be to send them back.
+  witnesses: Int = 0,
+}
 
 // The tally is the sensors' totals plus the recorded repairs. Guides are shown `estimate` instead.
 pub type House {
@@ -52,8 +58,13 @@ pub fn House.estimate(self, now: Moment) -> Estimate {
 
 // The fewest people that a room may be shown to have.
 fn House.floor(self, room: Size) -> Int {
-  shortfall = @rooms[room].shortfall else return 0
-  max(@tally.rooms[room] + shortfall.people, 0)
+  count = @tally.rooms[room]
+  known = match @rooms[room].shortfall {
+    some(doubt) => count + doubt.people
+    none => min(@rooms[room].witnesses, count)
+  }
+
+  max(known, 0)
 }
 
 // Brings each room up to its floor, along the least trusted doorways.
@@ -70,22 +81,48 @@ fn House.repair(self, edit tally: Tally, floors: [Int], now: Moment) -> List<Rep
   repairs.of_moves(@plan, routes.fill(edit tally, @plan, floors + [outside_floor], costs))
 }
 
-// On a tie, people come from outside, since taking them from a room could hide a crowd there.
+// Trust decides, and caution breaks a tie.
 fn House.repair_cost(self, doorway: Size, now: Moment) -> routes.Cost {
-  is_indoors = not @plan.doorways[doorway].touches(@plan.outside())
-  2 * @sensors[doorway].trust(now) + if is_indoors { 1 } else { 0 }
+  Doorway { from, to, .. } = @plan.doorways[doorway]
+  100 * @sensors[doorway].trust(now) + @caution(from) + @caution(to)
+}
+
+// Taking people from a room could hide a crowd there, which matters most if it has a limit.
+fn House.caution(self, place: Place) -> Int {
+  if place == @plan.outside() { 0 } else if @plan.rooms[place].limit is none { 1 } else { 2 }
 }
 
 // ## Sensors' reports
 
-// Counts the people who are new in a report from a doorway's sensor.
-pub fn House.hear(edit self, doorway: Size, crossings: Crossings, now: Moment) {
+// Counts the people who are new in a report from a doorway's sensor. Returns the repairs that this
+// has made permanent, for the caller to record.
+pub fn House.hear(edit self, doorway: Size, crossings: Crossings, now: Moment) -> List<Repair> {
   Doorway { from, to, .. } = @plan.doorways[doorway]
   Crossings { forward, backward, follows_gap } = crossings
   @sensors[doorway].hear(now)
   @tally.move(from, to, forward - backward)
   @review(from, Traffic { doorway, entered: backward, left: forward, follows_gap }, now)
   @review(to, Traffic { doorway, entered: forward, left: backward, follows_gap }, now)
+  if forward > backward {
+    @move_witnesses(from, to, forward - backward)
+  } else {
+    @move_witnesses(to, from, backward - forward)
+  }
+
+  made = @settle(from, now) + @settle(to, now)
+  if @rooms.all(room => room.shortfall is none) {
+    for edit room in @rooms { room.witnesses = 0 }
+  }
+
+  made
+}
+
+// Sensors can't tell people apart, so a room's witnesses are taken to be the first to leave it.
+fn House.move_witnesses(edit self, from: Place, to: Place, people: Int) {
+  if from == @plan.outside() { return }
+  moved = min(people, @rooms[from].witnesses)
+  @rooms[from].witnesses -= moved
+  if to != @plan.outside() { @rooms[to].witnesses += moved }
 }
 
 // Brings a place's doubts up to date with a report that the tally already includes.
@@ -100,7 +137,26 @@ fn House.review(edit self, place: Place, traffic: Traffic, now: Moment) {
 
   // A deeper shortfall starts the wait again, since more totals may have been lost meanwhile.
   missing = -@tally.rooms[place]
-  if missing > (room.shortfall?.people else 0) {
+  newly_missing = missing - (room.shortfall?.people else 0)
+  if newly_missing > 0 {
+    room.witnesses += newly_missing
     room.shortfall = Doubt(missing, @plan.doorways_of(place), now)
   }
+}
+
+// Repairs a place's shortfall for good, once no late totals can explain it.
+fn House.settle(edit self, place: Place, now: Moment) -> List<Repair> {
+  if place == @plan.outside() { return [] }
+  if @rooms[place].shortfall is not some(doubt) or not doubt.is_settled() { return [] }
+
+  // Other rooms that are short stay that way, until their own sensors have reported.
+  floors = List.filled_by(@rooms.size, room => {
+    if room == place { @floor(room) } else { min(@floor(room), @tally.rooms[room]) }
+  })
+
+  var tally = copy @tally
+  made = @repair(edit tally, floors, now)
+  @tally = tally
+  @rooms[place].shortfall = none
+  made
 }

@@ -1,7 +1,7 @@
 import ./plans { mansion }
 
 // A house and a clock. It starts with every sensor just heard from.
-type Scene { house: House, now: Moment = Moment.from_seconds(1000) }
+type Scene { house: House, now: Moment = Moment.from_seconds(1000), recorded: List<Text> = [] }
 
 fn Scene.new() -> Scene {
   var scene = Scene { house: House(mansion()) }
@@ -13,7 +13,8 @@ fn Scene.new() -> Scene {
 fn Scene.cross(edit self, name: Str, forward: u8, backward: u8 = 0, follows_gap: Bool = false) {
   @now += 3s
   doorway = @house.plan.find_doorway(name) else panic("the plan has that doorway")
-  @house.hear(doorway, Crossings { forward, backward, follows_gap }, @now)
+  @recorded += @house.hear(doorway, Crossings { forward, backward, follows_gap }, @now)
+    .map(describe)
 }
 
 fn Scene.hear_from_all(edit self, except: Str = "") {
@@ -81,4 +82,71 @@ test "people who arrive after a shortfall don't fill it" {
   scene.cross("stairs", 2)
   scene.cross("front", 3)
   expect scene.rooms() == [3, 0, 2, 0]
+}
+
+test "a repair becomes permanent when all of the room's sensors have reported again" {
+  var scene = Scene()
+  scene.cross("stairs", 2)
+  scene.hear_from_all(except: "passage")
+  expect scene.recorded.is_empty()
+  scene.cross("passage", 0)
+  expect scene.recorded == ["2 outside>hall front"] and scene.pending().is_empty()
+  expect scene.rooms() == [0, 0, 2, 0]
+}
+
+test "only the part that late totals leave unexplained is recorded" {
+  var scene = Scene()
+  scene.cross("stairs", 3)
+  scene.cross("front", 2, follows_gap: true)
+  scene.hear_from_all()
+  expect scene.recorded == ["1 outside>hall front"]
+}
+
+test "settling one room leaves another's shortfall pending" {
+  var scene = Scene()
+  scene.cross("back", 1)
+  scene.cross("study-door", 1)
+  scene.hear_from_all(except: "stairs")
+  expect scene.recorded == ["1 outside>kitchen back"]
+  expect scene.pending() == ["1 outside>hall front", "1 hall>landing stairs"]
+}
+
+test "a sensor that's cut off for a while leaves no repair behind" {
+  var scene = Scene()
+  for _ in 0..5 {
+    scene.cross("stairs", 2)
+    scene.hear_from_all(except: "front")
+  }
+
+  expect scene.rooms() == [0, 0, 10, 0]
+  scene.cross("front", 12, follows_gap: true)
+  scene.hear_from_all()
+  expect scene.rooms() == [2, 0, 10, 0] and scene.recorded.is_empty()
+}
+
+test "a repair never sends back the people whose leaving showed the shortfall" {
+  var scene = Scene()
+  for _ in 0..3 { scene.cross("stairs", 1) }
+  for _ in 0..2 { scene.cross("study-door", 1) }
+  expect scene.rooms() == [0, 0, 1, 2]
+  scene.hear_from_all()
+  expect scene.rooms() == [0, 0, 1, 2] and scene.recorded == ["3 outside>hall front"]
+}
+
+test "between equally trusted doorways, a room with a limit keeps its people" {
+  var scene = Scene()
+  scene.cross("front", 4)
+  scene.cross("stairs", 3)
+  scene.cross("study-door", 3)
+  scene.cross("stairs", 0, 1)
+  expect scene.rooms() == [1, 0, 0, 3]
+}
+
+test "someone who was missed on the way into a dead end is found in the room before it" {
+  var scene = Scene()
+  scene.cross("front", 1)
+  scene.cross("stairs", 1)
+  scene.cross("study-door", 0, 1)
+  scene.hear_from_all()
+  expect scene.rooms() == [0, 0, 1, 0] and scene.recorded == ["1 landing>study study-door"]
 }

@@ -1,6 +1,9 @@
 // The lines of the replies that guides read. README.md shows each kind.
 import ./house { House }
 import ./repairs { Repair }
+import ./state { State }
+
+const entries_per_page = 100
 
 type Status = ok | full | over
 
@@ -30,6 +33,15 @@ pub fn rooms(house: House, now: Moment) -> List<Text> {
 
 pub fn pending(house: House, now: Moment) -> List<Text> {
   house.estimate(now).pending.map(repair => "pending {describe(repair)}")
+}
+
+pub fn entries(state: State, after: Int) -> List<Text> {
+  var lines = List<Text>()
+  for row in state.entries.all().after(after).limit(entries_per_page) {
+    lines.push("repair {row.key()} at={row.value().at} {describe(row.value().repair)}")
+  }
+
+  lines
 }
 
 fn describe(repair: Repair) -> Text {

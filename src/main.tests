@@ -99,6 +99,34 @@ test "a repair for a lost datagram is pending until the next totals make it good
   })
 }
 
+// The record of repairs, without the times.
+fn repairs(request: Str = "REPAIRS") -> List<Text> {
+  send("ann", request).lines()[1..].map(line => {
+    line.words().filter(word => not word.contains("at=")).join(" ")
+  })
+}
+
+test "a miscount is recorded against a doorway, and the record survives a power failure" {
+  with_server(() => {
+    report("stairs", 1, 2, 0)
+    wait(10s)
+    for doorway in ["front", "passage"] { report(doorway, 1, 0, 0) }
+    report("stairs", 2, 2, 0)
+    restart_after_power_loss()
+    expect repairs() == ["repair 1 people=2 from=outside to=hall doorway=front"]
+    expect repairs("REPAIRS 1").is_empty()
+    expect send("ann", "PENDING") == "OK 0" and people() == [2, 0, 0, 2, 0]
+  })
+}
+
+test "a command with wrong arguments is refused, and the connection stays open" {
+  with_server(() => {
+    for request in ["ROOMS hall", "REPAIRS -1", "REPAIRS 1 2"] {
+      expect send("ann", request) == "ERR bad"
+    }
+  })
+}
+
 test "a sensor that restarts counts from zero in a new run, and its old run still adds up" {
   with_server(() => {
     report("front", 5, 5, 0, run: 90)

@@ -6,7 +6,7 @@ import json { Json }
 pub const max_rooms = 200
 pub const max_doorways = 400
 
-const outside_name = "outside"
+pub const outside_name = "outside"
 
 // A name is one word of the protocols.
 pub type Name = Text where is_name(it), "must be 1 to 32 of a-z, 0-9 and -"

@@ -4,6 +4,9 @@ import server/store
 import ./house { House }
 import ./plan { Name, Plan }
 import ./readings { Reading, Report }
+import ./repairs { Repair }
+
+pub data Entry { at: Moment, repair: Repair }
 
 pub type State {
   pub readonly house: House = House(Plan {}),
@@ -11,6 +14,9 @@ pub type State {
   // The latest reading of each doorway's sensor, in each of its runs. An old run's is kept, so that
   // a late or replayed datagram from it isn't counted again.
   readings: store.Table<(Name, Int), Reading> = store.Table(),
+
+  // The record of repairs, numbered from 1.
+  pub readonly entries: store.Table<Int, Entry> = store.Table(),
 }
 
 pub State is store.Tables
@@ -18,7 +24,49 @@ pub State is store.Tables
 pub const database = saved_state.Database<State>.new()
 
 pub State is saved_state.Stored {
-  fn rules(_before: State, _after: State, edit _tx: saved_state.Tx) {}
+  // This runs after every change, and nothing is saved if a rule is broken.
+  fn rules(before: State, after: State, edit tx: saved_state.Tx) {
+    is_fixed = after.entries.all_old_rows(before.entries, _ => false)
+    tx.guard_rule("a recorded repair is never changed or removed", is_fixed)
+    tx.guard_rule(
+      "a room's count changes only by sensors' totals and recorded repairs",
+      is_accounted_for(before, after),
+    )
+  }
+}
+
+// Replays the readings and the repairs that a change saved, and compares that with the new tally.
+fn is_accounted_for(before: State, after: State) -> Bool {
+  floor_plan = after.house.plan
+  var unexplained = Map<Text, Int>()
+  for index, room in floor_plan.rooms { unexplained[room.name] = after.house.tally.rooms[index] }
+  for index, room in before.house.plan.rooms {
+    unexplained.get_or_insert(room.name, 0) -= before.house.tally.rooms[index]
+  }
+
+  are_doorways_known = after.readings.all_changes(before.readings, (key, was, now) => {
+    doorway = floor_plan.doorways[floor_plan.find_doorway(key.0) else return false]
+    people = net_forward(now) - net_forward(was)
+    unexplained.get_or_insert(floor_plan.name_of(doorway.from), 0) += people
+    unexplained.get_or_insert(floor_plan.name_of(doorway.to), 0) -= people
+    true
+  })
+
+  for row in after.entries.all().after(before.entries.size()) {
+    repair = row.value().repair
+    unexplained.get_or_insert(repair.from, 0) += repair.people
+    unexplained.get_or_insert(repair.to, 0) -= repair.people
+  }
+
+  are_doorways_known and unexplained.all((name, people) => people == 0 or name == plan.outside_name)
+}
+
+fn net_forward(reading: Reading?) -> Int { (reading?.forward else 0) - (reading?.backward else 0) }
+
+fn State.record(edit self, made: [Repair], now: Moment) {
+  for repair in made {
+    @entries.insert(@entries.size() + 1, Entry { at: now, repair })
+  }
 }
 
 // Takes up the operator's plan, at startup.
@@ -37,6 +85,6 @@ pub fn State.hear(edit self, report: Report, now: Moment) -> Outcome {
   }
 
   @readings.put(key, reading)
-  @house.hear(doorway, crossings, now)
+  @record(@house.hear(doorway, crossings, now), now)
   :counted
 }

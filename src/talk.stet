@@ -4,6 +4,7 @@ import server/auth_throttle
 import server/config
 import server/listener
 import ./listings
+import ./protocol
 import ./state { database }
 
 const max_line_size = 512
@@ -18,18 +19,22 @@ pub fn handle_connection(edit connection: listener.Connection, tokens: config.To
   guide = sign_in(edit connection, tokens) else return
   connection.send("OK {guide}\n")
   loop {
-    // The client may be speaking another protocol, so its later lines mustn't run as commands.
-    reply = respond(read_request(edit connection)) else return connection.send("ERR unknown\n")
+    line = read_request(edit connection)
+    reply = respond(line) catch refusal {
+      // The client may be speaking another protocol, so its later lines mustn't run as commands.
+      if refusal is :unknown { return connection.send("ERR unknown\n") }
+      "ERR {refusal.name}"
+    }
+
     connection.send("{reply}\n")
   }
 }
 
-// Returns none if the line isn't a command.
-fn respond(line: Str) -> Text? {
-  match line.words().list()[..] {
-    ["ROOMS"] => listing(listings.rooms(database.state().house, Clock.now()))
-    ["PENDING"] => listing(listings.pending(database.state().house, Clock.now()))
-    else => none
+fn respond(line: Str) -> Text {
+  match protocol.parse(line) {
+    :rooms => listing(listings.rooms(database.state().house, Clock.now()))
+    :pending => listing(listings.pending(database.state().house, Clock.now()))
+    :repairs(after) => listing(listings.entries(database.state(), after))
   }
 }
 
