@@ -3,7 +3,7 @@ import server/store
 import ./doubts { Doubt, Traffic }
 import ./plan { Doorway, Place, Plan }
 import ./readings { Crossings }
-import ./repairs { Repair }
+import ./repairs { HeadCount, Repair }
 import ./routes
 import ./tally { Tally }
 import ./trust { Sensor }
@@ -16,7 +16,15 @@ data RoomState {
   // The people here who made some room's shortfall, by leaving it. They're the evidence for that
   // shortfall, so its repair mustn't be to send them back.
   witnesses: Int = 0,
+
+  // Whether a guide has counted it since anyone last went in or out.
+  is_anchored: Bool = false,
+
+  open_count: OpenCount? = none,
 }
+
+// A head count that may include people whose crossings haven't been reported yet.
+data OpenCount { count: HeadCount, doubt: Doubt }
 
 // The tally is the sensors' totals plus the recorded repairs. Guides are shown `estimate` instead.
 pub type House {
@@ -61,6 +69,7 @@ fn House.floor(self, room: Size) -> Int {
   count = @tally.rooms[room]
   known = match @rooms[room].shortfall {
     some(doubt) => count + doubt.people
+    none if @rooms[room].is_anchored => count
     none => min(@rooms[room].witnesses, count)
   }
 
@@ -101,15 +110,15 @@ pub fn House.hear(edit self, doorway: Size, crossings: Crossings, now: Moment) -
   Crossings { forward, backward, follows_gap } = crossings
   @sensors[doorway].hear(now)
   @tally.move(from, to, forward - backward)
-  @review(from, Traffic { doorway, entered: backward, left: forward, follows_gap }, now)
-  @review(to, Traffic { doorway, entered: forward, left: backward, follows_gap }, now)
+  var made = @review(from, Traffic { doorway, entered: backward, left: forward, follows_gap }, now)
+  made += @review(to, Traffic { doorway, entered: forward, left: backward, follows_gap }, now)
   if forward > backward {
     @move_witnesses(from, to, forward - backward)
   } else {
     @move_witnesses(to, from, backward - forward)
   }
 
-  made = @settle(from, now) + @settle(to, now)
+  made += @settle(from, now) + @settle(to, now)
   if @rooms.all(room => room.shortfall is none) {
     for edit room in @rooms { room.witnesses = 0 }
   }
@@ -126,9 +135,25 @@ fn House.move_witnesses(edit self, from: Place, to: Place, people: Int) {
 }
 
 // Brings a place's doubts up to date with a report that the tally already includes.
-fn House.review(edit self, place: Place, traffic: Traffic, now: Moment) {
-  if place == @plan.outside() { return }
+fn House.review(edit self, place: Place, traffic: Traffic, now: Moment) -> List<Repair> {
+  if place == @plan.outside() { return [] }
 
+  if traffic.entered > 0 or traffic.left > 0 { @rooms[place].is_anchored = false }
+  made = @review_head_count(place, traffic, now)
+  @review_shortfall(place, traffic, now)
+  made
+}
+
+// Takes back as much of a head count's repair as these late totals would count a second time.
+fn House.review_head_count(edit self, room: Size, traffic: Traffic, now: Moment) -> List<Repair> {
+  var open = @rooms[room].open_count else return []
+  explained = open.doubt.hear(traffic, now)
+  @tally.move(room, @plan.outside(), explained)
+  @rooms[room].open_count = if open.doubt.is_settled() { none } else { open }
+  repairs.of_head_count(@plan, room, -explained, open.count)
+}
+
+fn House.review_shortfall(edit self, place: Size, traffic: Traffic, now: Moment) {
   edit room = @rooms[place]
   if edit room.shortfall is some(doubt) {
     _ = doubt.hear(traffic, now)
@@ -159,4 +184,20 @@ fn House.settle(edit self, place: Place, now: Moment) -> List<Repair> {
   @tally = tally
   @rooms[place].shortfall = none
   made
+}
+
+// ## Head counts
+
+// Sets a room to what a guide counted there. Returns the repair, if any, for the caller to record.
+pub fn House.anchor(edit self, room: Size, count: HeadCount) -> List<Repair> {
+  require room < @plan.rooms.size
+
+  difference = count.people - @tally.rooms[room]
+  @tally.move(@plan.outside(), room, difference)
+
+  // Totals that an earlier count was waiting for are late for this one too.
+  in_doubt = difference + (@rooms[room].open_count?.doubt.people else 0)
+  doubt = Doubt(in_doubt, @plan.doorways_of(room), count.at)
+  @rooms[room] = RoomState { is_anchored: true, open_count: OpenCount { count, doubt } }
+  repairs.of_head_count(@plan, room, difference, count)
 }

@@ -23,6 +23,11 @@ fn Scene.hear_from_all(edit self, except: Str = "") {
   }
 }
 
+fn Scene.count(edit self, name: Str, people: repairs.Heads) {
+  room = @house.plan.find_room(name) else panic("the plan has that room")
+  @recorded += @house.anchor(room, HeadCount { guide: "ann", at: @now, people }).map(describe)
+}
+
 // The hall, the kitchen, the landing and the study.
 fn Scene.rooms(self) -> List<Int> { @house.estimate(@now).rooms }
 
@@ -31,6 +36,7 @@ fn Scene.pending(self) -> List<Text> { @house.estimate(@now).pending.map(describ
 fn describe(repair: Repair) -> Text {
   cause = match repair.against {
     :doorway(name) => "{name}"
+    :head_count(count) => "count {count.people}"
   }
 
   "{repair.people} {repair.from}>{repair.to} {cause}"
@@ -149,4 +155,60 @@ test "someone who was missed on the way into a dead end is found in the room bef
   scene.cross("study-door", 0, 1)
   scene.hear_from_all()
   expect scene.rooms() == [0, 0, 1, 0] and scene.recorded == ["1 landing>study study-door"]
+}
+
+test "a head count sets its own room and no other, and the difference is recorded against it" {
+  var scene = Scene()
+  scene.cross("front", 5)
+  scene.count("study", 2)
+  scene.count("hall", 4)
+  scene.count("kitchen", 0)
+  expect scene.rooms() == [4, 0, 0, 2]
+  expect scene.recorded == ["2 outside>study count 2", "1 hall>outside count 4"]
+}
+
+test "a head count takes the place of its room's pending repair" {
+  var scene = Scene()
+  scene.cross("stairs", 2)
+  scene.count("hall", 1)
+  scene.hear_from_all()
+  expect scene.rooms() == [1, 0, 2, 0] and scene.recorded == ["3 outside>hall count 1"]
+}
+
+test "a repair takes nobody from a counted room, until someone goes in or out of it" {
+  var scene = Scene()
+  scene.count("hall", 3)
+  scene.hear_from_all()
+  scene.cross("study-door", 1)
+  scene.hear_from_all()
+  expect scene.rooms() == [3, 0, 0, 1]
+
+  scene.cross("front", 1)
+  scene.cross("study-door", 1)
+  expect scene.rooms() == [3, 0, 0, 2]
+}
+
+test "people that a guide has counted aren't counted again when their lost totals arrive" {
+  var scene = Scene()
+  scene.count("hall", 3)
+  scene.cross("front", 4, follows_gap: true)
+  expect scene.rooms()[0] == 4
+  expect scene.recorded == ["3 outside>hall count 3", "3 hall>outside count 3"]
+}
+
+test "people that a guide found gone don't leave again when their lost totals arrive" {
+  var scene = Scene()
+  scene.cross("front", 6)
+  scene.count("hall", 4)
+  scene.count("hall", 1)
+  scene.cross("stairs", 5, follows_gap: true)
+  expect scene.rooms() == [1, 0, 5, 0]
+}
+
+test "people who come after a head count are added to it" {
+  var scene = Scene()
+  scene.count("hall", 3)
+  scene.cross("front", 1)
+  scene.cross("front", 2, follows_gap: true)
+  expect scene.rooms()[0] == 6
 }

@@ -47,6 +47,7 @@ pub fn entries(state: State, after: Int) -> List<Text> {
 fn describe(repair: Repair) -> Text {
   cause = match repair.against {
     :doorway(name) => "doorway={name}"
+    :head_count(count) => "head-count={count.people} by={count.guide} counted-at={count.at}"
   }
 
   "people={repair.people} from={repair.from} to={repair.to} {cause}"

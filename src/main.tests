@@ -1,6 +1,7 @@
 // These tests run the real main on a simulated network, disk and clock.
 import codec
 import sha256
+import tasks
 import server/scenarios {
   checkpoint, close, power_loss, send_sigterm, set_disk_fault, start, udp_connect_to, wait,
   write_bytes,
@@ -121,9 +122,13 @@ test "a miscount is recorded against a doorway, and the record survives a power 
 
 test "a command with wrong arguments is refused, and the connection stays open" {
   with_server(() => {
-    for request in ["ROOMS hall", "REPAIRS -1", "REPAIRS 1 2"] {
+    for request in [
+      "ROOMS hall", "REPAIRS -1", "REPAIRS 1 2", "COUNT hall", "COUNT hall -1", "COUNT hall 100001",
+    ] {
       expect send("ann", request) == "ERR bad"
     }
+
+    expect send("ann", "COUNT {each("cellar", "outside")} 1") == "ERR missing"
   })
 }
 
@@ -218,5 +223,57 @@ test "a shutdown doesn't wait for an idle guide" {
     since = checkpoint()
     send_sigterm()
     expect since.exit_codes() == [0] and checkpoint().at - since.at < 1000
+  })
+}
+
+test "a head count is recorded under the guide's name" {
+  with_server(() => {
+    report("front", 1, 5, 0)
+    expect send("ann", "COUNT hall 7") == "OK was=5"
+    expect people() == [7, 7, 0, 0, 0]
+    expect repairs() == ["repair 1 people=2 from=outside to=hall head-count=7 by=ann"]
+  })
+}
+
+test "the record is listed 100 repairs at a time" {
+  with_server(() => {
+    for n in 1..=101 { expect send("ann", "COUNT hall {n}") == "OK was={n - 1}" }
+    expect repairs().size == 100
+    expect repairs("REPAIRS 100")
+      == ["repair 101 people=1 from=outside to=hall head-count=101 by=ann"]
+  })
+}
+
+test "when two guides count a room as sensors report, each change sees the one before" {
+  with_server(() => {
+    sign_in("bob")
+    (ann, bob, _, _) = simulate(
+      only: [],
+      () => tasks.all(
+        () => send("ann", "COUNT study 3"),
+        () => send("bob", "COUNT study 4"),
+        () => report("front", 1, 2, 0),
+        () => report("back", 1, 0, 1),
+      ),
+    )
+    ann_was_first = ann == "OK was=0" and bob == "OK was=3" and people() == [7, 2, 1, 0, 4]
+    bob_was_first = bob == "OK was=0" and ann == "OK was=4" and people() == [6, 2, 1, 0, 3]
+    expect ann_was_first or bob_was_first
+  })
+}
+
+// This runs many times, each with a different fault: a crash, a power loss or a bad disk.
+test "whatever fails, a confirmed head count is kept with its repair, and totals count once" {
+  with_server(() => {
+    reply = simulate(() => {
+      report("front", 1, 2, 0)
+      send("ann", "COUNT study 3")
+    })
+
+    report("front", 2, 3, 0)
+    restart_after_power_loss()
+    was_saved = people() == [6, 3, 0, 0, 3] and repairs().size == 1
+    was_dropped = people() == [3, 3, 0, 0, 0] and repairs().is_empty()
+    expect was_saved or (was_dropped and reply != "OK was=0")
   })
 }

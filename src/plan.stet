@@ -92,6 +92,8 @@ pub fn Plan.doorways_of(self, place: Place) -> List<Size> {
   found
 }
 
+pub fn Plan.find_room(self, name: Str) -> Size? { @rooms.find_where(room => room.name == name) }
+
 pub fn Plan.find_doorway(self, name: Str) -> Size? {
   @doorways.find_where(doorway => doorway.name == name)
 }

@@ -1,19 +1,25 @@
 // Parses a guide's line into a request. README.md lists them.
+import ./repairs { Heads }
 
-pub type Request = rooms | pending | repairs(after: Int)
+pub type Request = rooms | pending | repairs(after: Int) | count(room: Text, people: Heads)
 
 // Why a request was refused. The guide gets "ERR" and the case's name.
 pub type Refusal =
   | unknown  // There's no such command.
   | bad      // Its arguments are wrong.
+  | missing  // There's no such room.
+  | down     // The change couldn't be saved, or it isn't known whether it was.
 
 pub fn parse(line: Str) -> Request fails Refusal {
   match line.words().list()[..] {
     ["ROOMS"] => :rooms
     ["PENDING"] => :pending
     ["REPAIRS"] => :repairs(0)
-    ["REPAIRS", after] => :repairs(after.parse_digits(10) else fail :bad)
-    ["ROOMS" | "PENDING" | "REPAIRS", ..] => fail :bad
+    ["REPAIRS", after] => :repairs(parse_number(after))
+    ["COUNT", room, people] => :count(room, Heads.of(parse_number(people)) else fail :bad)
+    ["ROOMS" | "COUNT" | "PENDING" | "REPAIRS", ..] => fail :bad
     else => fail :unknown
   }
 }
+
+fn parse_number(word: Str) -> Int { word.parse_digits(10) else fail Refusal.bad }

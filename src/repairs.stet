@@ -1,7 +1,12 @@
 // A repair is a move of people that no sensor reported.
 import ./plan { Name, Place, Plan }
 
-pub type Cause = doorway(Name)
+// Far more than any room holds.
+pub type Heads = Int where 0 <= it <= 100_000
+
+pub data HeadCount { guide: Text, at: Moment, people: Heads }
+
+pub type Cause = doorway(Name) | head_count(HeadCount)
 
 // The places are kept by name, since the record outlives a floor plan.
 pub data Repair { people: Int, from: Name, to: Name, against: Cause } where people > 0
@@ -15,6 +20,16 @@ pub fn of_moves(plan: Plan, moves: [Int]) -> List<Repair> {
   }
 
   repairs
+}
+
+// A head count's repair is between its room and the outside. Nobody knows which other room the
+// people were counted in, and a wrong guess could hide a crowd there.
+pub fn of_head_count(plan: Plan, room: Size, people: Int, count: HeadCount) -> List<Repair> {
+  if people == 0 {
+    []
+  } else {
+    [between(plan, plan.outside(), room, people, :head_count(count))]
+  }
 }
 
 // A number below zero moves people the other way.

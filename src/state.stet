@@ -4,7 +4,7 @@ import server/store
 import ./house { House }
 import ./plan { Name, Plan }
 import ./readings { Reading, Report }
-import ./repairs { Repair }
+import ./repairs { HeadCount, Repair }
 
 pub data Entry { at: Moment, repair: Repair }
 
@@ -87,4 +87,12 @@ pub fn State.hear(edit self, report: Report, now: Moment) -> Outcome {
   @readings.put(key, reading)
   @record(@house.hear(doorway, crossings, now), now)
   :counted
+}
+
+// Returns what the room showed until now, or none if there's no such room.
+pub fn State.take_head_count(edit self, name: Str, count: HeadCount) -> Int? {
+  room = try @house.plan.find_room(name)
+  shown = @house.estimate(count.at).rooms[room]
+  @record(@house.anchor(room, count), count.at)
+  shown
 }

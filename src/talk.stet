@@ -3,9 +3,11 @@ import net
 import server/auth_throttle
 import server/config
 import server/listener
+import server/rules
 import ./listings
-import ./protocol
-import ./state { database }
+import ./protocol { Refusal }
+import ./repairs { HeadCount }
+import ./state { database, State }
 
 const max_line_size = 512
 
@@ -20,7 +22,7 @@ pub fn handle_connection(edit connection: listener.Connection, tokens: config.To
   connection.send("OK {guide}\n")
   loop {
     line = read_request(edit connection)
-    reply = respond(line) catch refusal {
+    reply = respond(guide, line) catch refusal {
       // The client may be speaking another protocol, so its later lines mustn't run as commands.
       if refusal is :unknown { return connection.send("ERR unknown\n") }
       "ERR {refusal.name}"
@@ -30,11 +32,24 @@ pub fn handle_connection(edit connection: listener.Connection, tokens: config.To
   }
 }
 
-fn respond(line: Str) -> Text {
+fn respond(guide: Str, line: Str) -> Text {
   match protocol.parse(line) {
     :rooms => listing(listings.rooms(database.state().house, Clock.now()))
     :pending => listing(listings.pending(database.state().house, Clock.now()))
     :repairs(after) => listing(listings.entries(database.state(), after))
+    :count(room, people) => {
+      shown =
+        change((state, now) => state.take_head_count(room, HeadCount { guide, at: now, people }))
+      "OK was={shown else fail Refusal.missing}"
+    }
+  }
+}
+
+// Runs `apply` on a draft of the State, and waits until its edits are on disk.
+fn change<T: Copy + Owned>(apply: pure fn(edit State, Moment) -> T uses nothing) -> T {
+  database.change(rules.no_caller(), (state, tx) => apply(edit state, tx.now)) catch e {
+    Log.line("couldn't save a guide's change: {e}")
+    fail Refusal.down
   }
 }
 
