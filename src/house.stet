@@ -108,7 +108,7 @@ fn House.caution(self, place: Place) -> Int {
 pub fn House.hear(edit self, doorway: Size, crossings: Crossings, now: Moment) -> List<Repair> {
   Doorway { from, to, .. } = @plan.doorways[doorway]
   Crossings { forward, backward, follows_gap } = crossings
-  @sensors[doorway].hear(now)
+  @sensors[doorway].hear(crossings, now)
   @tally.move(from, to, forward - backward)
   var made = @review(from, Traffic { doorway, entered: backward, left: forward, follows_gap }, now)
   made += @review(to, Traffic { doorway, entered: forward, left: backward, follows_gap }, now)

@@ -1,21 +1,95 @@
-// How far each doorway's sensor is to be believed.
+// How far each doorway's sensor is to be believed, going by its recent closing checks.
 import server/store
+import ./readings { Crossings }
 
 // Sensors report at least every 10 seconds, so this is two reports lost and a third overdue.
 pub const silence = 30s
 
+const checks_kept = 7
+
+// Every sensor misses someone now and then, so one miscount in this many crossings is let pass.
+const crossings_per_slip = 200
+
 pub type Trust = Int where 0 <= it <= 1000
 
-pub type Sensor { pub readonly heard_at: Moment? = none }
+// What one closing check found of one sensor.
+pub data Check { crossings: Int, miscount: Int }
+
+pub fn Check.is_wrong(self) -> Bool { @miscount.abs() > @crossings / crossings_per_slip }
+
+pub type Sensor {
+  pub readonly heard_at: Moment? = none,
+  pub readonly checks: List<Check> = [],  // with the latest last
+
+  // These are for the time since its last check.
+  pub readonly crossings: Int = 0,
+  pub readonly net_forward: Int = 0,
+}
+
 pub Sensor is store.Row
 
 pub fn Sensor.new() -> Sensor { Sensor {} }
 
-pub fn Sensor.hear(edit self, now: Moment) { @heard_at = now }
+pub fn Sensor.hear(edit self, crossings: Crossings, now: Moment) {
+  @heard_at = now
+  @crossings += crossings.forward + crossings.backward
+  @net_forward += crossings.forward - crossings.backward
+}
 
 pub fn Sensor.is_silent(self, now: Moment) -> Bool { now - (@heard_at else return true) > silence }
 
+pub fn Sensor.add_check(edit self, miscount: Int) {
+  @checks.push(Check { crossings: @crossings, miscount })
+  if @checks.size > checks_kept { _ = @checks.remove(0) }
+  @crossings = 0
+  @net_forward = 0
+}
+
+// Puts off judging a sensor that isn't up to date. Its late totals should bring the `missing`
+// people, and the next check will count it against the sensor only if they haven't.
+pub fn Sensor.put_off_check(edit self, missing: Int) { @net_forward = -missing }
+
+pub fn Sensor.miscounted(self) -> Int { @checks.sum(check => check.miscount.abs()) }
+
+pub fn Sensor.wrong_checks(self) -> Size { @checks.count(check => check.is_wrong()) }
+
 // A silent sensor is missing everyone, so it's trusted least of all.
 pub fn Sensor.trust(self, now: Moment) -> Trust {
-  if @is_silent(now) { 0 } else { 1000 }
+  if @is_silent(now) { 0 } else { 1 + 999 / (1 + @miscounted()) }
+}
+
+// A sensor that's stuck misses as many going in as coming out, which the check can't see. So one
+// that counted nobody is pointed out, for a guide who knows whether that doorway was used.
+pub table Verdict    | word: Str {
+  unchecked          | "unchecked"
+  good               | "good"
+  counted_nobody     | "counted-nobody"
+  sometimes_wrong    | "sometimes-wrong"
+  consistently_wrong | "consistently-wrong"
+}
+
+pub fn Sensor.verdict(self) -> Verdict {
+  latest = @checks.last() else return :unchecked
+  wrong = @wrong_checks()
+  if wrong >= 3 and 2 * wrong >= @checks.size { return :consistently_wrong }
+  if latest.crossings == 0 { return :counted_nobody }
+  if wrong > 0 { :sometimes_wrong } else { :good }
+}
+
+// How likely a sensor is to be miscounting, as a key to sort by. One bad day, however bad, counts
+// for less than being consistently wrong.
+pub fn Sensor.suspicion(self) -> (Bool, Bool, Int) {
+  (@verdict() is :consistently_wrong, @wrong_checks() > 0, @miscounted())
+}
+
+// The sensor that's most likely to be miscounting, or several on a tie, or none if none has been
+// wrong.
+pub fn suspects(sensors: [Sensor]) -> List<Size> {
+  worst = sensors.map(sensor => sensor.suspicion()).max() else return []
+  var found = List<Size>()
+  for index, sensor in sensors {
+    if sensor.wrong_checks() > 0 and sensor.suspicion() == worst { found.push(index) }
+  }
+
+  found
 }
