@@ -1,5 +1,6 @@
 // What's known about the house right now, and the rules for changing it. Nothing here waits.
 import server/store
+import ./closing
 import ./doubts { Doubt, Traffic }
 import ./plan { Doorway, Place, Plan }
 import ./readings { Crossings }
@@ -200,4 +201,46 @@ pub fn House.anchor(edit self, room: Size, count: HeadCount) -> List<Repair> {
   doubt = Doubt(in_doubt, @plan.doorways_of(room), count.at)
   @rooms[room] = RoomState { is_anchored: true, open_count: OpenCount { count, doubt } }
   repairs.of_head_count(@plan, room, difference, count)
+}
+
+// ## Closing
+
+// Whether a sensor has sent totals that cover everything up to this time.
+fn has_caught_up(sensor: Sensor, until: Moment) -> Bool {
+  sensor.heard_at is some(heard) and heard >= until + doubts.max_delay
+}
+
+pub fn House.have_all_caught_up(self, until: Moment) -> Bool {
+  @sensors.all(sensor => has_caught_up(sensor, until))
+}
+
+// Judges the sensors, given a guide's word that the house has been empty since `emptied`, and takes
+// that as a head count of every room. Returns the repairs, for the caller to record.
+pub fn House.close(edit self, guide: Str, emptied: Moment, now: Moment) -> List<Repair> {
+  @check_sensors(emptied)
+  var made = List<Repair>()
+  for room in 0..@rooms.size {
+    made += @anchor(room, HeadCount { guide, at: now, people: 0 })
+  }
+
+  made
+}
+
+fn House.check_sensors(edit self, emptied: Moment) {
+  // Closing twice mustn't give every sensor a good day.
+  if not @sensors.any(sensor => sensor.crossings > 0 and has_caught_up(sensor, emptied)) { return }
+
+  accounts = @sensors.map(sensor => closing.Account {
+    net_forward: sensor.net_forward,
+    is_complete: has_caught_up(sensor, emptied),
+  })
+
+  for index, miscount in closing.find_miscounts(@plan, accounts) {
+    edit sensor = @sensors[index]
+    if accounts[index].is_complete {
+      sensor.add_check(miscount)
+    } else {
+      sensor.put_off_check(miscount)
+    }
+  }
 }

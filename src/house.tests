@@ -28,6 +28,18 @@ fn Scene.count(edit self, name: Str, people: repairs.Heads) {
   @recorded += @house.anchor(room, HeadCount { guide: "ann", at: @now, people }).map(describe)
 }
 
+// A guide closes the house, and the sensors report before the check.
+fn Scene.close(edit self, silent: Str = "") {
+  emptied = @now
+  @hear_from_all(except: silent)
+  @recorded += @house.close("ann", emptied, @now).map(describe)
+}
+
+// Each sensor's miscounts, for front, passage, back, stairs and study-door.
+fn Scene.miscounts(self) -> List<List<Int>> {
+  @house.sensors.map(sensor => sensor.checks.map(check => check.miscount))
+}
+
 // The hall, the kitchen, the landing and the study.
 fn Scene.rooms(self) -> List<Int> { @house.estimate(@now).rooms }
 
@@ -211,4 +223,41 @@ test "people who come after a head count are added to it" {
   scene.cross("front", 1)
   scene.cross("front", 2, follows_gap: true)
   expect scene.rooms()[0] == 6
+}
+
+test "closing empties the house, and blames the sensor that missed people and not the repairs" {
+  var scene = Scene()
+  scene.cross("back", 0, 2)
+  scene.cross("front", 0, 2)  // They weren't seen going through the passage.
+  scene.hear_from_all()
+  scene.close()
+  expect scene.recorded == ["2 outside>hall front", "2 kitchen>outside count 0"]
+  expect scene.rooms() == [0, 0, 0, 0]
+  expect scene.miscounts() == [[0], [-2], [0], [0], [0]]
+
+  // The next day, the same miss is repaired along the passage.
+  scene.cross("back", 0, 2)
+  scene.cross("front", 0, 2)
+  expect scene.pending() == ["2 kitchen>hall passage"] and scene.rooms() == [0, 0, 0, 0]
+}
+
+test "closing again, with nobody through a doorway, isn't another check" {
+  var scene = Scene()
+  scene.cross("front", 1)
+  for _ in 0..3 { scene.close() }
+  expect scene.miscounts() == [[-1], [0], [0], [0], [0]]
+}
+
+test "a sensor that's silent at closing is blamed only if its totals never make it good" {
+  var scene = Scene()
+  scene.cross("front", 5)
+  scene.cross("passage", 5)
+  scene.close(silent: "back")
+  expect scene.rooms() == [0, 0, 0, 0] and scene.miscounts() == [[0], [0], [], [0], [0]]
+
+  late = each(u8(5), 3)
+  scene.cross("back", late, follows_gap: true)
+  expect scene.rooms() == [0, 0, 0, 0] and scene.pending().is_empty()
+  scene.close()
+  expect scene.miscounts()[2] == [5 - late]
 }

@@ -2,6 +2,7 @@
 import ./house { House }
 import ./repairs { Repair }
 import ./state { State }
+import ./trust
 
 const entries_per_page = 100
 
@@ -25,6 +26,25 @@ pub fn rooms(house: House, now: Moment) -> List<Text> {
       .filter(doorway => house.sensors[doorway].is_silent(now))
       .map(doorway => "{house.plan.doorways[doorway].name}")
     if not silent.is_empty() { line.add(" silent={silent.join(",")}") }
+    lines.push(line)
+  }
+
+  lines
+}
+
+pub fn sensors(house: House, now: Moment) -> List<Text> {
+  doorways = house.plan.doorways
+  var lines: List<Text> =
+    trust.suspects(house.sensors).map(index => "suspect {doorways[index].name}")
+  for index, sensor in house.sensors {
+    var line = "sensor {doorways[index].name} verdict={sensor.verdict().word}"
+    line.add(" wrong={sensor.wrong_checks()}/{sensor.checks.size}")
+    if not sensor.checks.is_empty() {
+      line.add(" miscounts={sensor.checks.map(check => "{check.miscount}").join(",")}")
+    }
+
+    line.add(" trust={sensor.trust(now)}")
+    if sensor.is_silent(now) { line.add(" silent") }
     lines.push(line)
   }
 

@@ -277,3 +277,54 @@ test "whatever fails, a confirmed head count is kept with its repair, and totals
     expect was_saved or (was_dropped and reply != "OK was=0")
   })
 }
+
+test "closing waits for the sensors, so a lost datagram isn't taken for a miscount" {
+  with_server(() => {
+    report("front", 1, 4, 0)
+    report("stairs", 1, 4, 0)
+    report("stairs", 2, 4, 3)
+    (reply, _) = tasks.all(
+      () => send("ann", "CLOSE"),
+      () => {
+        wait(5s)
+        report("front", 3, 4, 4)
+        report("stairs", 3, 4, 3)
+        for doorway in ["passage", "back", "study-door"] { report(doorway, 1, 0, 0) }
+      },
+    )
+    expect reply == """
+      OK 6
+      suspect stairs
+      sensor front verdict=good wrong=0/1 miscounts=0 trust=1000
+      sensor passage verdict=counted-nobody wrong=0/1 miscounts=0 trust=1000
+      sensor back verdict=counted-nobody wrong=0/1 miscounts=0 trust=1000
+      sensor stairs verdict=sometimes-wrong wrong=1/1 miscounts=-1 trust=500
+      sensor study-door verdict=counted-nobody wrong=0/1 miscounts=0 trust=1000
+      """
+    expect send("ann", "SENSORS") == reply
+    expect people() == [0, 0, 0, 0, 0]
+  })
+}
+
+test "closing gives up on silent sensors, and names them" {
+  with_server(() => {
+    report("front", 1, 4, 0)
+    expect send("ann", "CLOSE").contains("sensor front verdict=unchecked wrong=0/0 trust=0 silent")
+    expect people() == [0, 0, 0, 0, 0]
+    expect repairs() == ["repair 1 people=4 from=hall to=outside head-count=0 by=ann"]
+  })
+}
+
+test "a shutdown doesn't wait for a closing, which then changes nothing" {
+  with_server(() => {
+    report("front", 1, 4, 0)
+    expect write_bytes("ann", "CLOSE\n", 1s).bytes().is_empty()
+    since = checkpoint()
+    send_sigterm()
+    expect since.exit_codes() == [0] and checkpoint().at - since.at < 5000
+    start([])
+    close("ann")
+    sign_in("ann")
+    expect people()[0] == 4
+  })
+}

@@ -1,7 +1,13 @@
 // Parses a guide's line into a request. README.md lists them.
 import ./repairs { Heads }
 
-pub type Request = rooms | pending | repairs(after: Int) | count(room: Text, people: Heads)
+pub type Request =
+  | rooms
+  | sensors
+  | pending
+  | repairs(after: Int)
+  | count(room: Text, people: Heads)
+  | close
 
 // Why a request was refused. The guide gets "ERR" and the case's name.
 pub type Refusal =
@@ -13,11 +19,13 @@ pub type Refusal =
 pub fn parse(line: Str) -> Request fails Refusal {
   match line.words().list()[..] {
     ["ROOMS"] => :rooms
+    ["SENSORS"] => :sensors
     ["PENDING"] => :pending
     ["REPAIRS"] => :repairs(0)
     ["REPAIRS", after] => :repairs(parse_number(after))
     ["COUNT", room, people] => :count(room, Heads.of(parse_number(people)) else fail :bad)
-    ["ROOMS" | "COUNT" | "PENDING" | "REPAIRS", ..] => fail :bad
+    ["CLOSE"] => :close
+    ["ROOMS" | "SENSORS" | "COUNT" | "CLOSE" | "PENDING" | "REPAIRS", ..] => fail :bad
     else => fail :unknown
   }
 }

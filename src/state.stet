@@ -96,3 +96,7 @@ pub fn State.take_head_count(edit self, name: Str, count: HeadCount) -> Int? {
   @record(@house.anchor(room, count), count.at)
   shown
 }
+
+pub fn State.close(edit self, guide: Str, emptied: Moment, now: Moment) {
+  @record(@house.close(guide, emptied, now), now)
+}

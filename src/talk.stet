@@ -1,13 +1,16 @@
 // Handles one guide's connection: it reads each line, parses it, and sends the reply.
 import net
+import tasks
 import server/auth_throttle
 import server/config
 import server/listener
 import server/rules
+import ./doubts
 import ./listings
 import ./protocol { Refusal }
 import ./repairs { HeadCount }
 import ./state { database, State }
+import ./trust
 
 const max_line_size = 512
 
@@ -22,6 +25,7 @@ pub fn handle_connection(edit connection: listener.Connection, tokens: config.To
   connection.send("OK {guide}\n")
   loop {
     line = read_request(edit connection)
+    connection.flush()  // Earlier replies mustn't be held up by a request that waits.
     reply = respond(guide, line) catch refusal {
       // The client may be speaking another protocol, so its later lines mustn't run as commands.
       if refusal is :unknown { return connection.send("ERR unknown\n") }
@@ -35,6 +39,7 @@ pub fn handle_connection(edit connection: listener.Connection, tokens: config.To
 fn respond(guide: Str, line: Str) -> Text {
   match protocol.parse(line) {
     :rooms => listing(listings.rooms(database.state().house, Clock.now()))
+    :sensors => listing(listings.sensors(database.state().house, Clock.now()))
     :pending => listing(listings.pending(database.state().house, Clock.now()))
     :repairs(after) => listing(listings.entries(database.state(), after))
     :count(room, people) => {
@@ -42,6 +47,23 @@ fn respond(guide: Str, line: Str) -> Text {
         change((state, now) => state.take_head_count(room, HeadCount { guide, at: now, people }))
       "OK was={shown else fail Refusal.missing}"
     }
+    :close => {
+      emptied = Clock.now()
+      wait_for_sensors(emptied)
+      listing(change((state, now) => {
+        state.close(guide, emptied, now)
+        listings.sensors(state.house, now)
+      }))
+    }
+  }
+}
+
+// The last visitors' datagrams may have been lost, which mustn't be taken for a miscount. This
+// waits until each sensor has either reported again or counts as silent.
+fn wait_for_sensors(emptied: Moment) {
+  deadline = Clock.monotonic() + doubts.max_delay + trust.silence
+  while Clock.monotonic() <= deadline and not database.state().house.have_all_caught_up(emptied) {
+    if tasks.sleep(250ms) is not :woke { fail Refusal.down }
   }
 }
 
