@@ -48,6 +48,27 @@ pub fn House.new(plan: Plan) -> House {
   }
 }
 
+// Takes up a new plan. Limits can change at any time, but the layout only while the house is empty,
+// or people would be lost. Returns false, and changes nothing, if it isn't.
+pub fn House.adopt(edit self, plan: Plan) -> Bool {
+  if plan.has_layout_of(@plan) {
+    @plan = plan
+    return true
+  }
+
+  is_empty = @tally.rooms.all(people => people == 0) and @rooms.all(room => room.shortfall is none)
+  if not is_empty { return false }
+
+  // A doorway that keeps its name keeps its sensor's record.
+  sensors = plan.doorways.map(doorway => {
+    known = @plan.find_doorway(doorway.name) else return Sensor()
+    Sensor(@sensors[known].checks)
+  })
+
+  self = House { ..House(plan), sensors }
+  true
+}
+
 // ## Estimates
 
 pub data Estimate { rooms: List<Int>, total: Int, pending: List<Repair> }

@@ -261,3 +261,15 @@ test "a sensor that's silent at closing is blamed only if its totals never make 
   scene.close()
   expect scene.miscounts()[2] == [5 - late]
 }
+
+test "the layout changes only in an empty house, and a sensor's checks follow its name" {
+  annex = plans.plan_of("annex hall", ["side hall annex", "front outside hall"])
+  var scene = Scene()
+  scene.cross("front", 1)
+  before = copy scene.house
+  expect not scene.house.adopt(annex) and scene.house == before
+
+  scene.close()
+  expect scene.house.adopt(annex)
+  expect scene.rooms() == [0, 0] and scene.miscounts() == [[], [-1]]
+}

@@ -46,6 +46,13 @@ fn read_sensor_key() -> keys.Key {
   fail config.exit_error(2, "SENSOR_KEY must be a secret of at least 16 bytes")
 }
 
+fn adopt(floor_plan: Plan) {
+  if database.state().house.plan == floor_plan { return }
+  if not database.change(rules.no_caller(), (state, _) => state.adopt(floor_plan)) {
+    fail config.exit_error(2, "the layout can't change until the house is closed on the old plan")
+  }
+}
+
 fn serve(options: Options, tokens: config.Tokens, sensor_key: keys.Key) {
   socket = net.listen_udp(options.sensors.host, options.sensors.port)
   has_listened = listener.serve(
@@ -76,7 +83,7 @@ fn main() {
   sensor_key = read_sensor_key()
   data: Path = options.data?.path() else "data"
   with saved_state.Store = database.open_in(data) {
-    database.change(rules.no_caller(), (state, _) => state.adopt(floor_plan))
+    adopt(floor_plan)
     database.upkeep().run(() => serve(options, tokens, sensor_key))
   }
 }

@@ -328,3 +328,29 @@ test "a shutdown doesn't wait for a closing, which then changes nothing" {
     expect people()[0] == 4
   })
 }
+
+test "a new limit is taken up at a restart, with the people still in their rooms" {
+  with_server(() => {
+    expect send("ann", "COUNT study 3") == "OK was=0"
+    scenarios.write_file("plan.json", plans.mansion_json.replace(`"limit": 4`, `"limit": 2`))
+    restart_after_power_loss()
+    expect send("ann", "ROOMS").contains("study people=3 limit=2 status=over")
+  })
+}
+
+test "the server doesn't start on a wrong plan, or on a new layout while people are inside" {
+  with_server(() => {
+    expect send("ann", "COUNT study 3") == "OK was=0"
+    send_sigterm()
+    for (contents, complaint) in [
+      (plans.mansion_json.replace(`"study"`, `"library"`), "the layout can't change"),
+      (plans.mansion_json.replace(`"to": "study"`, `"to": "attic"`), "no room called"),
+      (plans.mansion_json.replace(`"limit": 4`, `"limt": 4`), "limt"),
+    ] {
+      scenarios.write_file("plan.json", contents)
+      ended =
+        scenarios.run_command("--plan plan.json --sensors 127.0.0.1:8091 --guides 127.0.0.1:8090")
+      expect ended.exit_code == 2 and ended.stderr.contains(complaint)
+    }
+  })
+}

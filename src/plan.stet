@@ -92,6 +92,16 @@ pub fn Plan.doorways_of(self, place: Place) -> List<Size> {
   found
 }
 
+// Whether two plans differ in nothing but their rooms' limits.
+pub fn Plan.has_layout_of(self, other: Plan) -> Bool {
+  claim if result {
+    @rooms.size == other.rooms.size and @doorways.size == other.doorways.size
+  }
+
+  @doorways == other.doorways
+    and @rooms.map(room => room.name) == other.rooms.map(room => room.name)
+}
+
 pub fn Plan.find_room(self, name: Str) -> Size? { @rooms.find_where(room => room.name == name) }
 
 pub fn Plan.find_doorway(self, name: Str) -> Size? {

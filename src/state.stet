@@ -69,10 +69,8 @@ fn State.record(edit self, made: [Repair], now: Moment) {
   }
 }
 
-// Takes up the operator's plan, at startup.
-pub fn State.adopt(edit self, plan: Plan) {
-  if plan != @house.plan { @house = House(plan) }
-}
+// Takes up the operator's plan, at startup. Returns false if the house isn't empty enough for it.
+pub fn State.adopt(edit self, plan: Plan) -> Bool { @house.adopt(plan) }
 
 pub type Outcome = counted | stale | no_such_doorway | went_down
 

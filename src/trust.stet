@@ -28,7 +28,7 @@ pub type Sensor {
 
 pub Sensor is store.Row
 
-pub fn Sensor.new() -> Sensor { Sensor {} }
+pub fn Sensor.new(take checks: List<Check> = []) -> Sensor { Sensor { checks } }
 
 pub fn Sensor.hear(edit self, crossings: Crossings, now: Moment) {
   @heard_at = now
