@@ -3,7 +3,7 @@
 ## Open questions about the spec
 - **When does a repair become permanent?** A room can go below zero because a sensor missed someone, or just because a datagram was lost. Repairing both for good would count the lost people twice when the next total comes. So a repair is *pending* at first: guides see its effect and can list it against its doorway. It enters the permanent record only when all of the room's sensors have reported again and none has explained it.
 - **Where do the people in a head count come from?** The spec doesn't say. A head count changes its own room and the house total, and no other room, since guessing which neighbor to take people from could hide a crowd there.
-- **What is "consistently wrong"?** Here it means out by more than 1 in 200 crossings, at three or more of a sensor's last seven closing checks, and at half or more of those that it has had.
+- **What is "consistently wrong"?** Here it means wrong at three or more of a sensor's last seven closing checks. A check lets pass one miscount in 200 crossings, or a single one if there were at least 20.
 
 ## Rules that must always hold
 1. No room shows fewer than zero people.

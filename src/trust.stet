@@ -7,15 +7,17 @@ pub const silence = 30s
 
 const checks_kept = 7
 
-// Every sensor misses someone now and then, so one miscount in this many crossings is let pass.
-const crossings_per_slip = 200
-
 pub type Trust = Int where 0 <= it <= 1000
 
 // What one closing check found of one sensor.
 pub data Check { crossings: Int, miscount: Int }
 
-pub fn Check.is_wrong(self) -> Bool { @miscount.abs() > @crossings / crossings_per_slip }
+// Every sensor misses someone now and then. So one miscount in 200 crossings is let pass, and so is
+// a single one, unless the doorway was hardly used.
+pub fn Check.is_wrong(self) -> Bool {
+  allowed = if @crossings < 20 { 0 } else { max(@crossings / 200, 1) }
+  @miscount.abs() > allowed
+}
 
 pub type Sensor {
   pub readonly heard_at: Moment? = none,
@@ -71,7 +73,7 @@ pub table Verdict    | word: Str {
 pub fn Sensor.verdict(self) -> Verdict {
   latest = @checks.last() else return :unchecked
   wrong = @wrong_checks()
-  if wrong >= 3 and 2 * wrong >= @checks.size { return :consistently_wrong }
+  if wrong >= 3 { return :consistently_wrong }
   if latest.crossings == 0 { return :counted_nobody }
   if wrong > 0 { :sometimes_wrong } else { :good }
 }

@@ -1,6 +1,6 @@
 const now = Moment.epoch()
 
-fn sensor_with(miscounts: [Int], crossings: u16 = 100) -> Sensor {
+fn sensor_with(miscounts: [Int], crossings: u16 = 10) -> Sensor {
   var sensor = Sensor()
   for miscount in miscounts {
     sensor.hear(Crossings { forward: crossings, backward: 0, follows_gap: false }, now)
@@ -10,18 +10,21 @@ fn sensor_with(miscounts: [Int], crossings: u16 = 100) -> Sensor {
   sensor
 }
 
-test "a sensor is consistently wrong after three wrong checks, if that's half of its last seven" {
+test "a sensor is consistently wrong if three of its last seven checks were wrong" {
   expect sensor_with([]).verdict() == :unchecked
   expect sensor_with([0, 0]).verdict() == :good
   expect sensor_with([50, 50]).verdict() == :sometimes_wrong
   expect sensor_with([1, -1, 1]).verdict() == :consistently_wrong
-  expect sensor_with([1, 0, 1, 0, 1, 0]).verdict() == :consistently_wrong
-  expect sensor_with([1, 1, 0, 1, 0, 1, 0, 0]).verdict() == :sometimes_wrong
+  expect sensor_with([1, 0, 1, 0, 1, 0, 0]).verdict() == :consistently_wrong
+  expect sensor_with([1, 0, 1, 0, 1, 0, 0, 0]).verdict() == :sometimes_wrong
   expect sensor_with([9, 0, 0, 0, 0, 0, 0, 0]).verdict() == :good
   expect sensor_with([0], crossings: 0).verdict() == :counted_nobody
 }
 
-test "one miscount in 200 crossings is let pass" {
+test "one miscount in 200 crossings is let pass, and a single one in 20" {
+  expect sensor_with([1, 1, 1, 0, 0, 1, 0], crossings: 85).verdict() == :good
+  expect sensor_with([1], crossings: 20).verdict() == :good
+  expect sensor_with([1], crossings: 19).verdict() == :sometimes_wrong
   expect sensor_with([2], crossings: 400).verdict() == :good
   expect sensor_with([2], crossings: 399).verdict() == :sometimes_wrong
 }
