@@ -29,6 +29,11 @@ pub fn Doubt.hear(edit self, traffic: Traffic, now: Moment) -> Int {
   claim min(old @people, 0) <= result <= max(old @people, 0)
   claim -traffic.left <= result <= traffic.entered
 
+  // Totals that come after lost ones explain all that they can.
+  claim if traffic.follows_gap and (old @awaited).has(traffic.doorway) {
+    @people == 0 or result == if @people > 0 { traffic.entered } else { -traffic.left }
+  }
+
   if not @awaited.has(traffic.doorway) { return 0 }
 
   // If the clock has been set back, the report counts as sent after the doubt began.

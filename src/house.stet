@@ -81,6 +81,18 @@ pub fn House.estimate(self, now: Moment) -> Estimate {
   claim every people in result.rooms { people >= 0 }
   claim result.rooms.sum() == result.total
 
+  // **Anchors.** No repair takes anyone from a room that's as a guide counted it.
+  claim every room, state in @rooms {
+    if state.is_anchored and state.shortfall is none { result.rooms[room] >= @tally.rooms[room] }
+  }
+
+  // While no room is short, each shows just what its sensors and the recorded repairs say.
+  spec is_none_short = every room, state in @rooms {
+    state.shortfall is none and @tally.rooms[room] >= 0
+  }
+
+  claim if is_none_short { result.rooms == @tally.rooms }
+
   var tally = copy @tally
   pending = @repair(edit tally, List.filled_by(@rooms.size, room => @floor(room)), now)
   Estimate { rooms: tally.rooms, total: tally.total, pending }
@@ -103,6 +115,9 @@ fn House.repair(self, edit tally: Tally, floors: [Int], now: Moment) -> List<Rep
   require tally.rooms.size == @rooms.size, floors.size == @rooms.size
   claim tally.rooms.size == @rooms.size
   claim every room in 0..@rooms.size { tally.rooms[room] >= floors[room] }
+  claim if every room in 0..@rooms.size { (old tally).rooms[room] >= floors[room] } {
+    tally == old tally
+  }
 
   // The outside can give everyone who's needed.
   needed = List.filled_by(floors.size, room => max(floors[room] - tally.rooms[room], 0)).sum()
@@ -213,6 +228,14 @@ fn House.settle(edit self, place: Place, now: Moment) -> List<Repair> {
 // Sets a room to what a guide counted there. Returns the repair, if any, for the caller to record.
 pub fn House.anchor(edit self, room: Size, count: HeadCount) -> List<Repair> {
   require room < @plan.rooms.size
+
+  // **Head counts.** A head count sets its own room's count, and no other's.
+  claim @plan == old @plan
+  claim every other in 0..@rooms.size {
+    @tally.rooms[other] == if other == room { count.people } else { (old @tally).rooms[other] }
+  }
+
+  claim @rooms[room].is_anchored and @rooms[room].shortfall is none
 
   difference = count.people - @tally.rooms[room]
   @tally.move(@plan.outside(), room, difference)

@@ -16,6 +16,13 @@ pub fn fill(edit tally: Tally, plan: Plan, floors: [Int], costs: [Cost]) -> List
   claim tally.rooms.size == plan.rooms.size, result.size == plan.doorways.size
   claim every room in 0..plan.rooms.size { tally.rooms[room] >= floors[room] }
 
+  // Nobody is moved unless some place is short.
+  spec is_none_short = every place in 0..=plan.rooms.size {
+    (old tally).people_in(place) >= floors[place]
+  }
+
+  claim if is_none_short { tally == old tally }
+
   var moves = List.filled(plan.doorways.size, 0)
   loop {
     surpluses = List.filled_by(floors.size, place => tally.people_in(place) - floors[place])

@@ -87,6 +87,15 @@ fn World.wander(edit self) {
 
   estimate = @state.house.estimate(@now)
   expect estimate.rooms.all(people => people >= 0) and estimate.rooms.sum() == estimate.total
+
+  // The pending repairs are all that lies between the saved tally and what's shown.
+  var replayed = copy @state.house.tally.rooms
+  for repair in estimate.pending {
+    if floor_plan.find_room(repair.from) is some(room) { replayed[room] -= repair.people }
+    if floor_plan.find_room(repair.to) is some(room) { replayed[room] += repair.people }
+  }
+
+  expect replayed == estimate.rooms
 }
 
 // A guide counts a room correctly, and sees that count at once.
