@@ -1,0 +1,136 @@
+#!/usr/bin/env python3
+"""Runs the built server on real sockets, with the largest plan and wildly wrong sensors."""
+import hmac
+import json
+import os
+import random
+import socket
+import subprocess
+import time
+from collections import Counter
+
+ROOMS, DOORWAYS, MAX_TOTAL = 200, 400, 2**32 - 1
+KEY, TOKEN = "the-key-of-the-sensors", "token-for-guide-ann"
+PORT = int(os.environ["PORT"])
+rng = random.Random(1)
+
+# A long corridor makes long repairs, and the other doorways make loops.
+rooms = [f"room-{n}" for n in range(ROOMS)]
+places = ["outside"] + rooms
+ends = list(zip(places, rooms))
+while len(ends) < DOORWAYS:
+    start = rng.randrange(ROOMS - 3)
+    ends.append((places[start], places[start + rng.randint(1, 3)]))
+totals = [[0, 0, 0] for _ in ends]  # each sensor's sequence, forward and backward
+sensors = socket.socket(socket.AF_INET, socket.SOCK_DGRAM)
+
+
+class Guide:
+    def __init__(self):
+        self.socket = socket.create_connection(("127.0.0.1", PORT), timeout=60)
+        self.replies = self.socket.makefile()
+        assert self.ask(f"LOGIN {TOKEN}") == "OK ann"
+
+    def send(self, request):
+        self.socket.sendall(f"{request}\n".encode())
+
+    def ask(self, request):
+        self.send(request)
+        return self.replies.readline().strip()
+
+    def read_listing(self):
+        status, count = self.replies.readline().split()
+        assert status == "OK", count
+        lines = [self.replies.readline().split() for _ in range(int(count))]
+        return [dict(word.split("=") for word in line if "=" in word) for line in lines]
+
+    def listing(self, request):
+        self.send(request)
+        return self.read_listing()
+
+
+def report(doorway, forward=0, backward=0):
+    totals[doorway] = [a + b for a, b in zip(totals[doorway], [1, forward, backward])]
+    message = "TOTALS door-{} 1 {} {} {}".format(doorway, *totals[doorway])
+    signature = hmac.new(KEY.encode(), message.encode(), "sha256").hexdigest()
+    sensors.sendto(f"{message} {signature}".encode(), ("127.0.0.1", PORT))
+
+
+def report_all():
+    for doorway in range(DOORWAYS):
+        report(doorway)
+        time.sleep(0.001)
+
+
+def adds_up(guide):
+    """Whether each room shows what the sensors' totals and the listed repairs come to."""
+    repairs = []
+    while page := guide.listing(f"REPAIRS {len(repairs)}"):
+        repairs += page
+    expected = Counter()
+    moves = [(*pair, forward - backward) for pair, (_, forward, backward) in zip(ends, totals)]
+    moves += [(r["from"], r["to"], int(r["people"])) for r in repairs + guide.listing("PENDING")]
+    for source, target, people in moves:
+        expected[source] -= people
+        expected[target] += people
+    house, *shown = [int(line["people"]) for line in guide.listing("ROOMS")]
+    assert min(shown) >= 0 and sum(shown) == house
+    return shown == [expected[room] for room in rooms]
+
+
+def report_until(is_done):
+    """Keeps the sensors reporting, since any datagram may be dropped."""
+    deadline = time.monotonic() + 90
+    while not is_done():
+        assert time.monotonic() < deadline, "the server never caught up"
+        report_all()
+
+
+def timed(name, work):
+    began = time.monotonic()
+    result = work()
+    print(f"{name}: {time.monotonic() - began:.2f} s")
+    return result
+
+
+def exercise():
+    guides = [Guide() for _ in range(100)]
+    ann = guides[0]
+
+    for doorway in range(DOORWAYS):
+        report(doorway, rng.randrange(MAX_TOTAL // 2), rng.randrange(MAX_TOTAL // 2))
+    time.sleep(0.5)
+    timed("ROOMS with half of them short", lambda: ann.listing("ROOMS"))
+    timed("settling", lambda: report_until(lambda: not ann.listing("PENDING") and adds_up(ann)))
+
+    for _ in range(50_000):
+        report(rng.randrange(DOORWAYS), rng.randrange(3), rng.randrange(3))
+    timed("after a flood", lambda: report_until(lambda: not ann.listing("PENDING") and adds_up(ann)))
+
+    for n, guide in enumerate(guides):
+        guide.send(f"COUNT room-{n} 100000")
+    assert all(guide.replies.readline().startswith("OK was=") for guide in guides)
+    assert adds_up(ann)
+
+    guides[1].send("CLOSE")
+    timed("closing", lambda: report_until(lambda: ann.listing("ROOMS")[0]["people"] == "0"))
+    assert sum("verdict" in line for line in guides[1].read_listing()) == DOORWAYS
+    assert adds_up(ann)
+
+
+with open("plan.json", "w") as file:
+    doorways = [{"name": f"door-{n}", "from": a, "to": b} for n, (a, b) in enumerate(ends)]
+    json.dump({"rooms": [{"name": room} for room in rooms], "doorways": doorways}, file)
+address = f"127.0.0.1:{PORT}"
+server = subprocess.Popen(
+    [os.environ["PROGRAM"], "--plan", "plan.json", "--sensors", address, "--guides", address],
+    env={**os.environ, "SENSOR_KEY": KEY, "GUIDE_TOKENS": f"ann:{TOKEN}"},
+    stdout=subprocess.PIPE,
+)
+try:
+    assert server.stdout.readline().startswith(b"listening")
+    exercise()
+    server.terminate()
+    assert server.wait(10) == 0
+finally:
+    server.kill()
