@@ -2,7 +2,7 @@
 
 ## Open questions about the spec
 - **When does a repair become permanent?** A room can go below zero because a sensor missed someone, or just because a datagram was lost. Repairing both for good would count the lost people twice when the next total comes. So a repair is *pending* at first: guides see its effect and can list it against its doorway. It enters the permanent record only when all of the room's sensors have reported again and none has explained it.
-- **Where do the people in a head count come from?** The spec doesn't say. A head count changes its own room and the house total, and no other room, since guessing which neighbor to take people from could hide a crowd there.
+- **Where do the people in a head count come from?** The spec doesn't say. A head count's repair changes its own room and the house total, and no other room, since guessing which neighbor to take people from could hide a crowd there.
 - **What is "consistently wrong"?** Here it means wrong at three or more of a sensor's last seven closing checks. A check lets pass one miscount in 200 crossings, or a single one if there were at least 20.
 
 ## Rules that must always hold
@@ -13,3 +13,19 @@
 5. A room shows what a guide counted there until one of its own doorways reports someone.
 6. The closing check blames a sensor only for what the sensors reported, and never for the server's own guesses.
 7. Only the house's sensors and guides can change a count.
+
+## Other rules
+- A sensor's first report in a run counts from zero. So on a new server, close the house once before trusting the counts, if the sensors were already running.
+- A report whose totals have gone down within a run is dropped and logged, and doesn't count as hearing from that sensor.
+- A datagram is taken to arrive within 2 seconds or not at all. Crossings are taken as possibly older than a shortfall or a head count only if they arrive that soon after it, or in their sensor's next report and after a gap in its sequence.
+- Such older crossings take back as much of a head count's repair as they explain. That's recorded as a further repair against the same head count.
+- A sensor's trust is 1 + 999 / (1 + the people it miscounted in its last seven checks), rounded down, and 0 while it's silent. A repair takes the route whose doorways' trust adds up to least. On a tie it prefers the outside, and then rooms with no limit.
+- A repair never takes back the people whose leaving made a room short.
+- A room's repair stays pending for as long as one of its sensors is silent. A head count of that room takes its place, which gives back any people that it had taken from other rooms.
+- The closing check chooses the explanation with the fewest miscounts. Two doorways between the same places can't be told apart, so both are blamed.
+- A sensor that doesn't report during a closing isn't judged then. Its next check covers both days.
+- A closing is no check of the sensors if none of those that reported has counted anyone since its last check.
+- A closing empties every room as of the end of its wait, even if someone came in meanwhile.
+- The suspect is a consistently wrong sensor if there is one, and then the one that miscounted the most people. A tie names them all.
+- After a change of layout, a doorway that keeps its name keeps its checks.
+- Any guide may use every command, and is disconnected after an hour of silence.

@@ -1,3 +1,89 @@
 # Mansion room head counts
 
-A server that keeps count of the people in each room of a mansion. SPEC.md says what it's for.
+A server that tells a mansion's guides how many people are in each room. Doorway sensors send it running totals over UDP. When a room's count would go below zero, it makes up the difference along the least trusted doorways. Guides connect over TCP to read the rooms, give head counts, and run the closing check, which names the sensor that's most likely to be miscounting.
+
+## Try it
+In bash, build the server and start it on the sample floor plan:
+
+    stet build
+    export SENSOR_KEY=$(openssl rand -hex 16) token=$(openssl rand -hex 16)
+    GUIDE_TOKENS=ann:$token tmp/main --plan examples/mansion.json \
+      --sensors 127.0.0.1:7001 --guides 127.0.0.1:7000 --data data &
+
+Once it says that it's listening, play the sensors. Six people come in and five go on into the study, but the sensor on the stairs only sees three. Then play a guide:
+
+    sensor() {
+      mac=$(printf %s "TOTALS $*" | openssl dgst -sha256 -hmac "$SENSOR_KEY" -r)
+      printf %s "TOTALS $* ${mac%% *}" > /dev/udp/127.0.0.1/7001
+    }
+    sensor front 1 1 6 0; sensor stairs 1 1 3 0; sensor study-door 1 1 5 0
+    sensor passage 1 1 0 0; sensor back 1 1 0 0; sleep 1
+
+    exec 3<> /dev/tcp/127.0.0.1/7000
+    printf '%s\n' "LOGIN $token" ROOMS PENDING >&3; timeout 1 cat <&3
+
+That prints:
+
+    OK ann
+    OK 5
+    house people=6
+    room hall people=1
+    room kitchen people=0
+    room landing people=0 limit=10 status=ok
+    room study people=5 limit=4 status=over
+    OK 1
+    pending people=2 from=hall to=landing doorway=stairs
+
+## The floor plan
+examples/mansion.json shows the format. A plan has up to 200 rooms and 400 doorways, and every room has to be reachable from `outside`. A name, including a guide's, is 1 to 32 of `a-z`, `0-9` and `-`.
+
+The plan is read at startup. Limits can change at any restart. For any other change the house has to be empty, so close it first.
+
+## Sensors
+A sensor sends one datagram at every crossing, and at least one every 10 seconds. It gets no reply.
+
+    TOTALS doorway run sequence forward backward signature
+
+- `forward` and `backward` are how many people it has seen in this run, going from the doorway's `from` to its `to` and the other way. Each is under 2^32.
+- `run` is a number under 2^63 that it picks whenever its totals start from zero, and has never used before, such as a random one.
+- `sequence` numbers the run's datagrams from 1.
+- `signature` is the HMAC-SHA-256, in hex, of everything before the last space. Its key is SENSOR_KEY, which has at least 16 bytes.
+
+A sensor that hasn't been heard for 30 seconds is *silent*.
+
+## Guides
+A request is one line, and the first has to be `LOGIN token`. GUIDE_TOKENS holds `name:token` pairs, with commas between them. The connection isn't encrypted, so keep it on the staff's own network. A listing is `OK n` and then n lines.
+
+| Request | Reply |
+|-|-|
+| `ROOMS` | The house total, and each room. A room with a limit is `ok`, `full` or `over`. If its line ends in `silent=stairs`, that sensor is silent, so count the room yourself |
+| `COUNT room people` | Sets the room to a head count of up to 100,000, and replies `OK was=5` with what it showed before |
+| `PENDING` | The repairs that lost totals may yet explain. Each is withdrawn or recorded once its room's sensors have reported again |
+| `REPAIRS [after]` | Up to 100 recorded repairs, after the one with that number. Each ends in `doorway=stairs`, or in `head-count=7 by=ann counted-at=…` |
+| `CLOSE` | Says that everyone has left. It waits up to about 32 seconds for every sensor to report, checks them, sets every room to zero, and replies as `SENSORS` does |
+| `SENSORS` | The likeliest suspect, if any sensor has been wrong, and then each sensor's last seven checks |
+
+    suspect stairs
+    sensor stairs verdict=consistently-wrong wrong=3/4 miscounts=4,0,-3,5 trust=77
+
+A miscount of 4 means that four more people went forward, or four fewer went back, than the sensor said. The other verdicts are `unchecked`, `good`, `sometimes-wrong` and `counted-nobody`. The check only sees what's left over in the rooms, so misses in opposite directions cancel out. A sensor that's stuck may therefore show only as `counted-nobody`.
+
+A refusal is `ERR` and a word: `bad` for wrong arguments, `missing` for an unknown room, and `down` if a change may not have been saved. After `denied`, `busy` or `unknown`, the connection is closed.
+
+## How sure it is
+**Proved,** for every estimate that's returned:
+- No room has fewer than zero people, and the rooms add up to the house total.
+- While no room is short, each has exactly its saved count.
+- A head count sets its own room's saved count and no other's. While that room is marked as counted and isn't short, the estimate never puts it below its saved count. That the mark lasts until someone is seen going in or out is only tested.
+
+It's also proved that a later reading whose totals haven't gone down is always taken, however many were lost, and yields exactly the people who are new in it. A repeated or overtaken one yields nobody.
+
+**Checked on every change,** which isn't saved otherwise: a room's saved count changes only by sensors' totals and recorded repairs, and a recorded repair is never changed or removed.
+
+**Only tested:** that lost totals withdraw the repairs that stood in for them, that pending repairs account for what's shown, which doorways a repair takes and that it always finds some, the closing check, the text of replies, signatures and sign-in, and recovery from crashes. src/visitors.tests simulates whole days on a bad network, and test/largest.py runs the built server on the largest plan.
+
+## The code
+- **main** starts the server. **sensors** receives datagrams, and **talk**, **protocol** and **listings** serve guides.
+- **state** has the saved data and its rules, and **house** has the rules for counts.
+- **readings** follows running totals, **tally** holds the counts, and **doubts** tells lost totals from miscounts.
+- **routes** finds the way for a repair, **closing** finds a day's miscounts, and **trust** judges the sensors.

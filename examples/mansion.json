@@ -1,0 +1,15 @@
+{
+  "rooms": [
+    {"name": "hall"},
+    {"name": "kitchen"},
+    {"name": "landing", "limit": 10},
+    {"name": "study", "limit": 4}
+  ],
+  "doorways": [
+    {"name": "front", "from": "outside", "to": "hall"},
+    {"name": "passage", "from": "hall", "to": "kitchen"},
+    {"name": "back", "from": "kitchen", "to": "outside"},
+    {"name": "stairs", "from": "hall", "to": "landing"},
+    {"name": "study-door", "from": "landing", "to": "study"}
+  ]
+}
