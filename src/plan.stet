@@ -70,6 +70,8 @@ pub fn of(file: PlanFile) -> Plan fails Problem {
   }
 
   plan = Plan { rooms: file.rooms, doorways }
+
+  // allow(slow-guard): there's only one starting place to check.
   is_reached = plan.network().graph.reached([plan.outside()])
   if is_reached.find(false) is some(room) { fail :unreachable(plan.rooms[room].name) }
   plan

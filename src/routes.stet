@@ -63,6 +63,7 @@ fn cheapest_route(plan: Plan, surpluses: [Int], short: Size, costs: [Cost], move
     if step.could_undo(moves) > 0 { -cost } else { cost }
   })
 
+  // allow(slow-guard): checking the sources costs less than the search itself.
   paths = plan.network().bellman_ford(sources, edge_costs) catch _ {
     panic("the moves so far are the cheapest, so no loop can save anything")
   }
