@@ -1,36 +1,53 @@
-// Whole days in the mansion. Simulated visitors walk about, their sensors may miss them, and the
+// Whole days in a house. Simulated visitors walk about, their sensors may miss them, and the
 // network loses, repeats and delays datagrams. The server's view is compared with where they are.
 import random
 import server/saved_state
 import ./plan { Plan }
-import ./plans { mansion }
+import ./plans { mansion, random_plan }
 import ./readings { Reading, Report }
 import ./repairs { HeadCount, Heads }
 import ./state { State }
 import ./trust
 
-// Chances are in thousandths.
-data Conditions { loss: Int = 0, misses: List<Int> = [0, 0, 0, 0, 0] }
+// Chances are in thousandths. Each doorway has its own chance of missing someone.
+data Conditions { loss: Int, misses: List<Int> }
 
-data InFlight { arrives: Moment, report: Report }
+data InFlight { arrives: Moment, doorway: Size, report: Report }
 
 type World {
+  plan: Plan,
   conditions: Conditions,
   rng: random.Rng,
   now: Moment = Moment.from_seconds(1000),
-  people: List<Int> = [0, 0, 0, 0, 0],  // where they really are, with the outside last
-  totals: List<Reading> = List.filled(5, Reading {}),
+  people: List<Int>,  // where they really are, with the outside last
+  totals: List<Reading>,
   network: List<InFlight> = [],
   state: State = State(),
+
+  // The most crossings that have reached the server, from each doorway's sensor in each run.
+  delivered: Map<(Size, Int), Int> = Map(),
+
+  // What a guide counted in each room, if none of its doorways has reported anyone since.
+  counted: List<Int?>,
 }
 
-const floor_plan: Plan = mansion()
-const outside = 4
+fn World.new(plan: Plan, seed: u32, take conditions: Conditions) -> World {
+  var world = World {
+    plan,
+    conditions,
+    rng: random.new(seed),
+    people: List.filled(plan.rooms.size + 1, 0),
+    totals: List.filled(plan.doorways.size, Reading {}),
+    counted: List.filled_by(plan.rooms.size, _ => none),
+  }
 
-fn World.new(seed: u32, take conditions: Conditions) -> World {
-  var world = World { conditions, rng: random.new(seed) }
-  expect world.state.adopt(floor_plan)
+  expect world.state.adopt(plan)
   world
+}
+
+fn plan_for(seed: u32) -> Plan {
+  var rng = random.new(seed)
+  random_plan(edit rng)
 }
 
 fn World.happens(edit self, chance: Int) -> Bool { @rng.below(1000) < chance }
@@ -47,32 +64,43 @@ fn World.change(edit self, apply: fn(edit State)) {
 // A sensor sends its totals. Each copy that gets through takes up to 1.5 seconds.
 fn World.send(edit self, doorway: Size) {
   @totals[doorway].sequence += 1
-  report = Report { doorway: floor_plan.doorways[doorway].name, run: 1, reading: @totals[doorway] }
+  report = Report { doorway: @plan.doorways[doorway].name, run: 1, reading: @totals[doorway] }
   for _ in 0..if @happens(100) { 2 } else { 1 } {
     if @happens(@conditions.loss) { continue }
-    @network.push(InFlight { arrives: @now + 500ms * @rng.below(4), report })
+    @network.push(InFlight { arrives: @now + 500ms * @rng.below(4), doorway, report })
+  }
+}
+
+fn World.deliver(edit self, sent: InFlight) {
+  now = @now
+  @change(state => { _ = state.hear(sent.report, now) })
+
+  key = (sent.doorway, sent.report.run)
+  crossings = sent.report.reading.forward + sent.report.reading.backward
+  if crossings <= (@delivered.get(key) else 0) { return }
+  @delivered[key] = crossings
+  ends = @plan.doorways[sent.doorway]
+  for place in [ends.from, ends.to] {
+    if place != @plan.outside() { @counted[place] = none }
   }
 }
 
 // Half a second passes, in which each sensor may be due for its ten-second report.
 fn World.tick(edit self) {
-  for doorway in 0..5 {
+  for doorway in 0..@totals.size {
     if (@now.ms() / 500 + 3 * doorway) % 20 == 0 { @send(doorway) }
   }
 
   now = @now
-  for sent in @network.filter(sent => sent.arrives <= now) {
-    @change(state => { _ = state.hear(sent.report, now) })
-  }
-
+  for sent in @network.filter(sent => sent.arrives <= now) { @deliver(sent) }
   @network.retain(sent => sent.arrives > now)
   @now += 500ms
 }
 
 fn World.cross(edit self, doorway: Size, is_forward: Bool) {
-  ends = floor_plan.doorways[doorway]
+  ends = @plan.doorways[doorway]
   (from, to) = if is_forward { (ends.from, ends.to) } else { (ends.to, ends.from) }
-  if from != outside and @people[from] == 0 { return }
+  if from != @plan.outside() and @people[from] == 0 { return }
   @people[from] -= 1
   @people[to] += 1
   if @happens(@conditions.misses[doorway]) { return }
@@ -82,17 +110,18 @@ fn World.cross(edit self, doorway: Size, is_forward: Bool) {
 
 // Someone tries a doorway at random, and then up to four seconds pass.
 fn World.wander(edit self) {
-  @cross(@rng.below(5), @happens(500))
+  @cross(@rng.below(@totals.size), @happens(500))
   for _ in 0..@rng.below(9) { @tick() }
 
   estimate = @state.house.estimate(@now)
   expect estimate.rooms.all(people => people >= 0) and estimate.rooms.sum() == estimate.total
+  for room, count in @counted { expect count is none or count == estimate.rooms[room] }
 
   // The pending repairs are all that lies between the saved tally and what's shown.
   var replayed = copy @state.house.tally.rooms
   for repair in estimate.pending {
-    if floor_plan.find_room(repair.from) is some(room) { replayed[room] -= repair.people }
-    if floor_plan.find_room(repair.to) is some(room) { replayed[room] += repair.people }
+    if @plan.find_room(repair.from) is some(room) { replayed[room] -= repair.people }
+    if @plan.find_room(repair.to) is some(room) { replayed[room] += repair.people }
   }
 
   expect replayed == estimate.rooms
@@ -100,12 +129,11 @@ fn World.wander(edit self) {
 
 // A guide counts a room correctly, and sees that count at once.
 fn World.count_a_room(edit self) {
-  room = @rng.below(4)
+  room = @rng.below(@plan.rooms.size)
+  name = copy @plan.rooms[room].name
   count = HeadCount { guide: "ann", at: @now, people: Heads(@people[room]) }
-  @change(state => {
-    _ = state.take_head_count(floor_plan.rooms[room].name, count)
-  })
-
+  @change(state => { _ = state.take_head_count(name, count) })
+  @counted[room] = count.people
   expect @shown()[room] == @people[room]
 }
 
@@ -118,8 +146,29 @@ fn World.catch_up(edit self) {
 
 fn World.shown(self) -> List<Int> { @state.house.estimate(@now).rooms }
 
+// Each room, with the doorway and the direction of its shortest way out. The farthest comes first.
+fn ways_out(plan: Plan) -> List<(Size, Size, Bool)> {
+  var reached: List<Size> = [plan.outside()], ways = List<(Size, Size, Bool)>()
+  while ways.size < plan.rooms.size {
+    var farther = List<(Size, Size, Bool)>()
+    for room in 0..plan.rooms.size {
+      if reached.has(room) { continue }
+      doorway = plan.doorways.find_where(ends => {
+        ends.touches(room) and (reached.has(ends.from) or reached.has(ends.to))
+      }) else continue
+
+      farther.push((room, doorway, plan.doorways[doorway].from == room))
+    }
+
+    reached += farther.map(way => way.0)
+    ways = farther + ways
+  }
+
+  ways
+}
+
 fn World.go_home_and_close(edit self) {
-  for (room, doorway, is_forward) in [(3, 4, false), (2, 3, false), (0, 0, false), (1, 2, true)] {
+  for (room, doorway, is_forward) in ways_out(@plan) {
     while @people[room] > 0 {
       @cross(doorway, is_forward)
       @tick()
@@ -130,7 +179,8 @@ fn World.go_home_and_close(edit self) {
   @catch_up()
   now = @now
   @change(state => state.close("ann", emptied, now))
-  expect @shown() == [0, 0, 0, 0]
+  for edit count in @counted { count = 0 }
+  expect @shown() == List.filled(@plan.rooms.size, 0)
 }
 
 type Loss = Int where 0 <= it <= 1000
@@ -140,14 +190,15 @@ test "good sensors on a bad network end with every room exact, and nothing held 
   loss: Loss,
   are_rooms_counted: Bool,
 ) {
-  var world = World(seed, Conditions { loss })
+  plan = each(mansion(), plan_for(seed))
+  var world = World(plan, seed, Conditions { loss, misses: List.filled(plan.doorways.size, 0) })
   for _ in 0..60 {
     world.wander()
     if are_rooms_counted and world.happens(100) { world.count_a_room() }
   }
 
   world.catch_up()
-  expect world.shown() == world.people[..outside]
+  expect world.shown() == world.people[..plan.rooms.size]
   expect world.state.house.estimate(world.now).pending.is_empty()
   expect world.state.entries.all().values().all(entry => entry.repair.against is :head_count(_))
 
@@ -158,9 +209,10 @@ test "good sensors on a bad network end with every room exact, and nothing held 
 test "the rules hold however bad the sensors and the network are" (
   seed: u32,
   loss: Loss,
-  misses: [Loss; 5],
+  misses: [Loss; 10],
 ) {
-  var world = World(seed, Conditions { loss, misses: misses.map(chance => Int(chance)) })
+  plan = each(mansion(), plan_for(seed))
+  var world = World(plan, seed, Conditions { loss, misses: misses.map(chance => Int(chance)) })
   for _ in 0..60 {
     world.wander()
     if world.happens(50) { world.count_a_room() }
@@ -173,7 +225,7 @@ test "after a week, the sensor that misses one person in five is the suspect" {
   faulty = each(0..5)
   var misses = List.filled(5, 3)
   misses[faulty] = 200
-  var world = World(each(u32(1), 2, 3), Conditions { loss: 50, misses })
+  var world = World(mansion(), each(u32(1), 2, 3), Conditions { loss: 50, misses })
   for _ in 0..7 {
     for _ in 0..500 { world.wander() }
     world.go_home_and_close()
