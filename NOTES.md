@@ -19,6 +19,8 @@
 - A report whose totals have gone down within a run is dropped and logged, and doesn't count as hearing from that sensor.
 - A datagram is taken to arrive within 2 seconds or not at all. Crossings are taken as possibly older than a shortfall or a head count only if they arrive that soon after it, or in their sensor's next report and after a gap in its sequence.
 - Such older crossings take back as much of a head count's repair as they explain. That's recorded as a further repair against the same head count.
+- For 2 seconds after a run is first heard, totals from an older one may still arrive. So the sensor's reports in that time neither confirm a shortfall nor bring it up to date for a closing, and its next one does.
+- If the last datagrams of a run are lost, no later total has their people, and they count as missed by that sensor.
 - A sensor's trust is 1 + 999 / (1 + the people it miscounted in its last seven checks), rounded down, and 0 while it's silent. A repair takes the route whose doorways' trust adds up to least. On a tie it prefers the outside, and then rooms with no limit.
 - A repair never takes back the people whose leaving made a room short.
 - A room's repair stays pending for as long as one of its sensors is silent. A head count of that room takes its place, which gives back any people that it had taken from other rooms.

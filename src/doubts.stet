@@ -5,8 +5,9 @@ import server/store
 // A datagram that takes longer than this to arrive is taken for news of people who just crossed.
 pub const max_delay = 2s
 
-// One doorway's report, as a room on either side of it sees it.
-pub data Traffic { doorway: Size, entered: Size, left: Size, follows_gap: Bool }
+// One doorway's report, as a room on either side of it sees it. Just after a sensor restarts,
+// its totals from as long ago as `lag` may still be to come.
+pub data Traffic { doorway: Size, entered: Size, left: Size, follows_gap: Bool, lag: Duration = 0s }
 
 pub type Doubt {
   since: Moment,
@@ -38,7 +39,8 @@ pub fn Doubt.hear(edit self, traffic: Traffic, now: Moment) -> Int {
 
   // If the clock has been set back, the report counts as sent after the doubt began.
   may_be_delayed = @since <= now < @since + max_delay
-  if not may_be_delayed { @awaited.retain(doorway => doorway != traffic.doorway) }
+  may_owe_more = @since <= now and now - @since - max_delay < traffic.lag
+  if not may_owe_more { @awaited.retain(doorway => doorway != traffic.doorway) }
   if not may_be_delayed and not traffic.follows_gap { return 0 }
 
   explained = if @people > 0 { min(@people, traffic.entered) } else { max(@people, -traffic.left) }

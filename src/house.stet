@@ -144,11 +144,13 @@ fn House.caution(self, place: Place) -> Int {
 // has made permanent, for the caller to record.
 pub fn House.hear(edit self, doorway: Size, crossings: Crossings, now: Moment) -> List<Repair> {
   Doorway { from, to, .. } = @plan.doorways[doorway]
-  Crossings { forward, backward, follows_gap } = crossings
+  Crossings { forward, backward, follows_gap, .. } = crossings
   @sensors[doorway].hear(crossings, now)
+  lag = @sensors[doorway].lag(now)
+  traffic = Traffic { doorway, entered: forward, left: backward, follows_gap, lag }
   @tally.move(from, to, forward - backward)
-  var made = @review(from, Traffic { doorway, entered: backward, left: forward, follows_gap }, now)
-  made += @review(to, Traffic { doorway, entered: forward, left: backward, follows_gap }, now)
+  var made = @review(from, Traffic { ..traffic, entered: backward, left: forward }, now)
+  made += @review(to, traffic, now)
   if forward > backward {
     @move_witnesses(from, to, forward - backward)
   } else {
@@ -251,7 +253,7 @@ pub fn House.anchor(edit self, room: Size, count: HeadCount) -> List<Repair> {
 
 // Whether a sensor has sent totals that cover everything up to this time.
 fn has_caught_up(sensor: Sensor, until: Moment) -> Bool {
-  sensor.heard_at is some(heard) and heard >= until + doubts.max_delay
+  sensor.caught_up_at() is some(heard) and heard >= until + doubts.max_delay
 }
 
 pub fn House.have_all_caught_up(self, until: Moment) -> Bool {

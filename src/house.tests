@@ -112,6 +112,15 @@ test "a repair becomes permanent when all of the room's sensors have reported ag
   expect scene.rooms() == [0, 0, 2, 0]
 }
 
+test "a sensor that restarts before every report still confirms a shortfall, one report later" {
+  var scene = Scene()
+  scene.cross("stairs", 2)
+  scene.hear_from_all(except: "front")
+  restart = Crossings { forward: 0, backward: 0, follows_gap: false, begins_run: true }
+  expect scene.house.hear(0, restart, scene.now + 10s).is_empty()
+  expect scene.house.hear(0, restart, scene.now + 20s).map(describe) == ["2 outside>hall front"]
+}
+
 test "only the part that late totals leave unexplained is recorded" {
   var scene = Scene()
   scene.cross("stairs", 3)

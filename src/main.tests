@@ -64,6 +64,12 @@ fn report(doorway: Str, sequence: Int, forward: Int, backward: Int, run: Int = 1
   send_datagram(doorway, signed("TOTALS {doorway} {run} {sequence} {forward} {backward}"))
 }
 
+// These sensors' runs are under way, and have been for long enough that no older one can be heard.
+fn begin_runs(doorways: [Str]) {
+  for doorway in doorways { report(doorway, 1, 0, 0) }
+  wait(2s)
+}
+
 // The house total, and then the hall, the kitchen, the landing and the study.
 fn people() -> List<Int> {
   send("ann", "ROOMS").words().filter_map(word => (try word.strip_prefix("people=")).to_int())
@@ -109,9 +115,10 @@ fn repairs(request: Str = "REPAIRS") -> List<Text> {
 
 test "a miscount is recorded against a doorway, and the record survives a power failure" {
   with_server(() => {
+    begin_runs(["front", "passage"])
     report("stairs", 1, 2, 0)
     wait(10s)
-    for doorway in ["front", "passage"] { report(doorway, 1, 0, 0) }
+    for doorway in ["front", "passage"] { report(doorway, 2, 0, 0) }
     report("stairs", 2, 2, 0)
     restart_after_power_loss()
     expect repairs() == ["repair 1 people=2 from=outside to=hall doorway=front"]
@@ -140,6 +147,19 @@ test "a sensor that restarts counts from zero in a new run, and its old run stil
     expect people()[0] == 6
     report("front", 6, 6, 0, run: 90)
     expect people()[0] == 7
+  })
+}
+
+test "totals that a sensor's new run has overtaken aren't counted on top of a repair" {
+  with_server(() => {
+    begin_runs(if each(true, false) { ["passage", "front"] } else { ["passage"] })
+    report("stairs", 1, 2, 0)  // The front door's datagrams for these two are lost.
+    wait(10s)
+    report("stairs", 2, 2, 0)
+    report("passage", 2, 0, 0)
+    for sequence in 1..=each(1, 2) { report("front", sequence, 0, 0, run: 2) }
+    report("front", 4, 2, 0)
+    expect people() == [2, 0, 0, 2, 0] and repairs().is_empty()
   })
 }
 
@@ -280,6 +300,7 @@ test "whatever fails, a confirmed head count is kept with its repair, and totals
 
 test "closing waits for the sensors, so a lost datagram isn't taken for a miscount" {
   with_server(() => {
+    begin_runs(["passage", "back", "study-door"])
     report("front", 1, 4, 0)
     report("stairs", 1, 4, 0)
     report("stairs", 2, 4, 3)
@@ -289,7 +310,7 @@ test "closing waits for the sensors, so a lost datagram isn't taken for a miscou
         wait(5s)
         report("front", 3, 4, 4)
         report("stairs", 3, 4, 3)
-        for doorway in ["passage", "back", "study-door"] { report(doorway, 1, 0, 0) }
+        for doorway in ["passage", "back", "study-door"] { report(doorway, 2, 0, 0) }
       },
     )
     expect reply == """
@@ -303,6 +324,26 @@ test "closing waits for the sensors, so a lost datagram isn't taken for a miscou
       """
     expect send("ann", "SENSORS") == reply
     expect people() == [0, 0, 0, 0, 0]
+  })
+}
+
+test "closing doesn't blame a sensor for totals that its new run has overtaken" {
+  with_server(() => {
+    begin_runs(["passage", "back", "stairs", "study-door"])
+    report("front", 1, 4, 0)
+    (reply, _) = tasks.all(
+      () => send("ann", "CLOSE"),
+      () => {
+        wait(5s)
+        for doorway in ["passage", "back", "stairs", "study-door"] { report(doorway, 2, 0, 0) }
+        report("front", 1, 0, 0, run: 2)
+        wait(1s)
+        report("front", 6, 4, 4)
+        wait(9s)
+        report("front", 2, 0, 0, run: 2)
+      },
+    )
+    expect reply.contains("sensor front verdict=good wrong=0/1 miscounts=0 ")
   })
 }
 

@@ -11,8 +11,8 @@ pub data Reading { sequence: Int = 0, forward: Total = 0, backward: Total = 0 } 
 pub data Report { doorway: Name, run: Int, reading: Reading }
 
 // The people who are new in a reading. It follows a gap if earlier datagrams haven't arrived, and
-// then some of them may have crossed a while ago.
-pub data Crossings { forward: Total, backward: Total, follows_gap: Bool }
+// then some of them may have crossed a while ago. It begins a run if it's the first heard of one.
+pub data Crossings { forward: Total, backward: Total, follows_gap: Bool, begins_run: Bool = false }
 
 // Moves on to a later reading. It returns none for one that's repeated or overtaken, and for one
 // whose totals have gone down, which no working sensor sends.
@@ -36,6 +36,7 @@ pub fn Reading.advance(edit self, next: Reading) -> Crossings? {
     forward: try Total.of(next.forward - @forward),
     backward: try Total.of(next.backward - @backward),
     follows_gap: next.sequence - @sequence > 1,
+    begins_run: @sequence == 0,
   }
 
   self = next

@@ -20,10 +20,10 @@ test "a malformed message is no report" {
   expect parse(message) is none
 }
 
-test "a reading follows a gap only if a datagram is missing before it" {
+test "a reading follows a gap only if a datagram is missing, and the first begins a run" {
   var reading = Reading {}
   expect reading.advance(Reading { sequence: 1, forward: 1 })
-    == Crossings { forward: 1, backward: 0, follows_gap: false }
+    == Crossings { forward: 1, backward: 0, follows_gap: false, begins_run: true }
   expect reading.advance(Reading { sequence: 3, forward: 2, backward: 1 })
     == Crossings { forward: 1, backward: 1, follows_gap: true }
 }

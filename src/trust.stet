@@ -1,5 +1,6 @@
 // How far each doorway's sensor is to be believed, going by its recent closing checks.
 import server/store
+import ./doubts
 import ./readings { Crossings }
 
 // Sensors report at least every 10 seconds, so this is two reports lost and a third overdue.
@@ -19,8 +20,15 @@ pub fn Check.is_wrong(self) -> Bool {
   @miscount.abs() > allowed
 }
 
+// A new run's totals don't include the old run's, whose last datagrams may still be on their way.
+// Until they've had time to arrive, the sensor is only as up to date as it was at `heard_before`.
+data Restart { at: Moment, heard_before: Moment? }
+
+fn Restart.is_recent(self, now: Moment) -> Bool { @at <= now < @at + doubts.max_delay }
+
 pub type Sensor {
   pub readonly heard_at: Moment? = none,
+  restart: Restart? = none,
   pub readonly checks: List<Check> = [],  // with the latest last
 
   // These are for the time since its last check.
@@ -33,9 +41,24 @@ pub Sensor is store.Row
 pub fn Sensor.new(take checks: List<Check> = []) -> Sensor { Sensor { checks } }
 
 pub fn Sensor.hear(edit self, crossings: Crossings, now: Moment) {
+  if @restart is some(restart) and not restart.is_recent(now) { @restart = none }
+  if crossings.begins_run {
+    @restart = Restart { at: now, heard_before: @caught_up_at() }
+  }
+
   @heard_at = now
   @crossings += crossings.forward + crossings.backward
   @net_forward += crossings.forward - crossings.backward
+}
+
+// When the latest report came that has left no older totals still to arrive.
+pub fn Sensor.caught_up_at(self) -> Moment? {
+  if @restart is some(restart) { restart.heard_before } else { @heard_at }
+}
+
+// How long ago the people crossed whose totals may still be to come.
+pub fn Sensor.lag(self, now: Moment) -> Duration {
+  max(now - (@caught_up_at() else return forever), 0s)
 }
 
 pub fn Sensor.is_silent(self, now: Moment) -> Bool { now - (@heard_at else return true) > silence }

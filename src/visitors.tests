@@ -20,6 +20,7 @@ type World {
   rng: random.Rng,
   now: Moment = Moment.from_seconds(1000),
   people: List<Int>,  // where they really are, with the outside last
+  runs: List<Int>,
   totals: List<Reading>,
   network: List<InFlight> = [],
   state: State = State(),
@@ -37,6 +38,7 @@ fn World.new(plan: Plan, seed: u32, take conditions: Conditions) -> World {
     conditions,
     rng: random.new(seed),
     people: List.filled(plan.rooms.size + 1, 0),
+    runs: List.filled(plan.doorways.size, 1),
     totals: List.filled(plan.doorways.size, Reading {}),
     counted: List.filled_by(plan.rooms.size, _ => none),
   }
@@ -64,11 +66,30 @@ fn World.change(edit self, apply: fn(edit State)) {
 // A sensor sends its totals. Each copy that gets through takes up to 1.5 seconds.
 fn World.send(edit self, doorway: Size) {
   @totals[doorway].sequence += 1
-  report = Report { doorway: @plan.doorways[doorway].name, run: 1, reading: @totals[doorway] }
+  report = Report {
+    doorway: @plan.doorways[doorway].name,
+    run: @runs[doorway],
+    reading: @totals[doorway],
+  }
+
   for _ in 0..if @happens(100) { 2 } else { 1 } {
     if @happens(@conditions.loss) { continue }
     @network.push(InFlight { arrives: @now + 500ms * @rng.below(4), doorway, report })
   }
+}
+
+// A sensor sends its last totals of one run, and at once begins another. If those totals are lost,
+// nothing can make them good, and it's as if the sensor had missed the people in them.
+fn World.restart_a_sensor(edit self, may_lose_last: Bool) {
+  doorway = @rng.below(@totals.size)
+  loss = @conditions.loss
+  if not may_lose_last { @conditions.loss = 0 }
+  @send(doorway)
+  @conditions.loss = loss
+
+  @runs[doorway] = @rng.below(1 << 40)
+  @totals[doorway] = Reading {}
+  @send(doorway)
 }
 
 fn World.deliver(edit self, sent: InFlight) {
@@ -189,12 +210,14 @@ test "good sensors on a bad network end with every room exact, and nothing held 
   seed: u32,
   loss: Loss,
   are_rooms_counted: Bool,
+  do_sensors_restart: Bool,
 ) {
   plan = each(mansion(), plan_for(seed))
   var world = World(plan, seed, Conditions { loss, misses: List.filled(plan.doorways.size, 0) })
   for _ in 0..60 {
     world.wander()
     if are_rooms_counted and world.happens(100) { world.count_a_room() }
+    if do_sensors_restart and world.happens(300) { world.restart_a_sensor(may_lose_last: false) }
   }
 
   world.catch_up()
@@ -216,6 +239,7 @@ test "the rules hold however bad the sensors and the network are" (
   for _ in 0..60 {
     world.wander()
     if world.happens(50) { world.count_a_room() }
+    if world.happens(50) { world.restart_a_sensor(may_lose_last: true) }
   }
 
   world.go_home_and_close()
