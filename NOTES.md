@@ -29,5 +29,6 @@
 - A closing is no check of the sensors if none of those that reported has counted anyone since its last check.
 - A closing empties every room as of the end of its wait, even if someone came in meanwhile.
 - The suspect is a consistently wrong sensor if there is one, and then the one that miscounted the most people. A tie names them all.
-- After a change of layout, a doorway that keeps its name keeps its checks.
+- After a change of layout, a doorway that keeps its name keeps its checks. If it joins the same places too, totals that it owed at the last closing are still taken as late.
+- If a doorway that's removed or moved has reported or owes anyone, on balance, since its last check, then every sensor's next check starts from the change of layout. A sensor that was silent at the closing may then be blamed for its late totals.
 - Any guide may use every command, and is disconnected after an hour of silence.

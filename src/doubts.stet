@@ -21,6 +21,12 @@ pub fn Doubt.new(people: Int, take doorways: List<Size>, now: Moment) -> Doubt {
   Doubt { since: now, people, awaited: doorways }
 }
 
+// The same doubt in a new layout, where `kept` has the new index of each doorway that's still
+// there.
+pub fn Doubt.renumbered(self, kept: [Size?]) -> Doubt {
+  Doubt { ..self, awaited: @awaited.filter_map(doorway => kept[doorway]) }
+}
+
 // Whether what's left of the doubt can only be a miscount.
 pub fn Doubt.is_settled(self) -> Bool { @awaited.is_empty() }
 

@@ -59,14 +59,33 @@ pub fn House.adopt(edit self, plan: Plan) -> Bool {
   is_empty = @tally.rooms.all(people => people == 0) and @rooms.all(room => room.shortfall is none)
   if not is_empty { return false }
 
-  // A doorway that keeps its name keeps its sensor's record.
+  // A doorway that keeps its name keeps its sensor's checks. What the sensors have reported or owe
+  // since then only balances as a whole, so it's dropped if any of it was at a doorway that's gone.
+  kept = @plan.doorways_kept_in(plan)
+  is_whole = every index, sensor in @sensors { sensor.net_forward == 0 or kept[index] is not none }
   sensors = plan.doorways.map(doorway => {
     known = @plan.find_doorway(doorway.name) else return Sensor()
-    Sensor(@sensors[known].checks)
+    if is_whole and kept[known] is not none {
+      @sensors[known]
+    } else {
+      Sensor(@sensors[known].checks)
+    }
   })
 
-  self = House { ..House(plan), sensors }
+  rooms = plan.rooms.map(room => {
+    known = @plan.find_room(room.name) else return RoomState {}
+    RoomState { open_count: @rooms[known].open_count_among(kept) }
+  })
+
+  self = House { ..House(plan), sensors, rooms }
   true
+}
+
+// A closing's head count goes on waiting for late totals from the doorways that are still there.
+fn RoomState.open_count_among(self, kept: [Size?]) -> OpenCount? {
+  open = try @open_count
+  doubt = open.doubt.renumbered(kept)
+  if doubt.is_settled() { none } else { OpenCount { count: open.count, doubt } }
 }
 
 // ## Estimates

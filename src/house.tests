@@ -18,7 +18,7 @@ fn Scene.cross(edit self, name: Str, forward: u8, backward: u8 = 0, follows_gap:
 }
 
 fn Scene.hear_from_all(edit self, except: Str = "") {
-  for doorway in mansion().doorways {
+  for doorway in copy @house.plan.doorways {
     if doorway.name != except { @cross(doorway.name, 0) }
   }
 }
@@ -281,4 +281,56 @@ test "the layout changes only in an empty house, and a sensor's checks follow it
   scene.close()
   expect scene.house.adopt(annex)
   expect scene.rooms() == [0, 0] and scene.miscounts() == [[], [-1]]
+}
+
+// The mansion with a cellar, and with its rooms and doorways in another order.
+fn with_cellar(front: Str = "front outside hall") -> Plan {
+  plans.plan_of("cellar study landing kitchen hall", [
+    "trapdoor kitchen cellar",
+    "study-door landing study",
+    "stairs hall landing",
+    "back kitchen outside",
+    "passage hall kitchen",
+    front,
+  ])
+}
+
+// Five people tour the house while the front door's sensor is cut off, and then it's closed.
+fn closed_without_front() -> Scene {
+  var scene = Scene()
+  scene.cross("passage", 5)
+  scene.cross("back", 5)
+  scene.close(silent: "front")
+  scene
+}
+
+test "totals that come after a closing and a new layout aren't new people, or a miscount" {
+  var scene = closed_without_front()
+  expect scene.house.adopt(with_cellar())
+  scene.cross("front", 5, follows_gap: true)
+  expect scene.rooms() == [0, 0, 0, 0, 0]
+  scene.close()
+  expect scene.miscounts() == [[0], [0, 0], [0, 0], [0, 0], [0, 0], [0]]
+}
+
+test "a doorway that has been moved owes nothing for where it was" {
+  var scene = closed_without_front()
+  expect scene.house.adopt(with_cellar(front: "front outside study"))
+  scene.cross("front", 2, follows_gap: true)
+  expect scene.rooms() == [0, 2, 0, 0, 0]
+  scene.cross("front", 0, 2)
+  scene.close()
+  expect scene.house.sensors.all(sensor => sensor.miscounted() == 0)
+}
+
+test "the sensors that stay aren't blamed for people who left by a doorway that's gone" {
+  var scene = Scene()
+  for doorway in ["front", "passage", "back"] { scene.cross(doorway, 5) }
+  expect scene.house.adopt(plans.plan_of("hall kitchen", [
+    "front outside hall",
+    "passage hall kitchen",
+  ]))
+  scene.cross("front", 1, 1)
+  scene.close()
+  expect scene.miscounts() == [[0], [0]]
 }

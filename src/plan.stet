@@ -110,6 +110,19 @@ pub fn Plan.find_doorway(self, name: Str) -> Size? {
   @doorways.find_where(doorway => doorway.name == name)
 }
 
+// For each doorway, its index in the next plan, if that has it by the same name and between the
+// same places.
+pub fn Plan.doorways_kept_in(self, next: Plan) -> List<Size?> {
+  @doorways.map(doorway => {
+    index = try next.find_doorway(doorway.name)
+    if next.ends_of(next.doorways[index]) == @ends_of(doorway) { index } else { none }
+  })
+}
+
+fn Plan.ends_of(self, doorway: Doorway) -> (Name, Name) {
+  (@name_of(doorway.from), @name_of(doorway.to))
+}
+
 // The places as a graph, in which edge 2n goes forward through doorway n, and edge 2n + 1 goes
 // back.
 pub fn Plan.network(self) -> graph.Network {
