@@ -146,10 +146,13 @@ fn House.repair(self, edit tally: Tally, floors: [Int], now: Moment) -> List<Rep
   repairs.of_moves(@plan, routes.fill(edit tally, @plan, floors + [outside_floor], costs))
 }
 
+// One point of trust outweighs all the caution on a route, which meets each room at most twice.
+const trust_weight = 2 * 2 * plan.max_rooms + 1
+
 // Trust decides, and caution breaks a tie.
 fn House.repair_cost(self, doorway: Size, now: Moment) -> routes.Cost {
   Doorway { from, to, .. } = @plan.doorways[doorway]
-  100 * @sensors[doorway].trust(now) + @caution(from) + @caution(to)
+  trust_weight * @sensors[doorway].trust(now) + @caution(from) + @caution(to)
 }
 
 // Taking people from a room could hide a crowd there, which matters most if it has a limit.

@@ -334,3 +334,22 @@ test "the sensors that stay aren't blamed for people who left by a doorway that'
   scene.close()
   expect scene.miscounts() == [[0], [0]]
 }
+
+test "however long a route is, caution only breaks a tie in trust" {
+  rooms = List.filled_by(plan.max_rooms, n => plan.Room { name: plans.name_of("r{n}"), limit: 4 })
+  places = rooms.map(room => room.name) + [plans.name_of("outside")]
+  ring = List.filled_by(places.size, n => plan.DoorwayEntry {
+    name: plans.name_of("d{n}"),
+    from: places[n],
+    to: places[(n + 1) % places.size],
+  })
+
+  // The first room's door to the outside has the least trust that a sensor which is heard can have.
+  // The other way round is through every room, and all of those sensors are silent.
+  now = Moment.epoch()
+  var house = House(plan.of(plan.PlanFile { rooms, doorways: ring }))
+  house.sensors[rooms.size].add_check(5000)
+  _ = house.hear(rooms.size, Crossings { forward: 0, backward: 1, follows_gap: false }, now)
+  expect house.sensors[rooms.size].trust(now) == 1
+  expect house.estimate(now).pending.size == rooms.size
+}
