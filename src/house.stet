@@ -249,6 +249,9 @@ fn House.settle(edit self, place: Place, now: Moment) -> List<Repair> {
 
 // ## Head counts
 
+// A room's latest head count, for as long as late totals may take back some of its repair.
+pub fn House.open_count(self, room: Size) -> HeadCount? { @rooms[room].open_count?.count }
+
 // Sets a room to what a guide counted there. Returns the repair, if any, for the caller to record.
 pub fn House.anchor(edit self, room: Size, count: HeadCount) -> List<Repair> {
   require room < @plan.rooms.size

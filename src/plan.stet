@@ -119,7 +119,7 @@ pub fn Plan.doorways_kept_in(self, next: Plan) -> List<Size?> {
   })
 }
 
-fn Plan.ends_of(self, doorway: Doorway) -> (Name, Name) {
+pub fn Plan.ends_of(self, doorway: Doorway) -> (Name, Name) {
   (@name_of(doorway.from), @name_of(doorway.to))
 }
 

@@ -31,9 +31,35 @@ pub State is saved_state.Stored {
     is_fixed = after.entries.all_old_rows(before.entries, _ => false)
     tx.guard_rule("a recorded repair is never changed or removed", is_fixed)
     tx.guard_rule(
+      "a repair is recorded against its own doorway, or its own room's head count",
+      after.entries.all_changes(before.entries, (_, _, entry) => {
+        entry is some(added) and is_against_its_cause(added.repair, before.house, after.house)
+      }),
+    )
+    tx.guard_rule(
       "a room's count changes only by sensors' totals and recorded repairs",
       is_accounted_for(before, after),
     )
+  }
+}
+
+fn is_against_its_cause(repair: Repair, before: House, after: House) -> Bool {
+  match repair.against {
+    :doorway(name) => {
+      doorway = after.plan.doorways[after.plan.find_doorway(name) else return false]
+      ends = after.plan.ends_of(doorway)
+      ends == (repair.from, repair.to) or ends == (repair.to, repair.from)
+    }
+    :head_count(count) => {
+      if repair.from != plan.outside_name and repair.to != plan.outside_name { return false }
+      name = if repair.from == plan.outside_name { repair.to } else { repair.from }
+
+      // Either this change sets the room to that count, or the count was waiting for late totals.
+      is_new = after.plan.find_room(name) is some(room)
+        and after.open_count(room) == count
+        and after.tally.rooms[room] == count.people
+      is_new or (before.plan.find_room(name) is some(room) and before.open_count(room) == count)
+    }
   }
 }
 
@@ -54,13 +80,16 @@ fn is_accounted_for(before: State, after: State) -> Bool {
     true
   })
 
-  for row in after.entries.all().after(before.entries.size()) {
-    repair = row.value().repair
+  are_repairs_kept = after.entries.all_changes(before.entries, (_, _, entry) => {
+    repair = (entry else return false).repair
     unexplained.get_or_insert(repair.from, 0) += repair.people
     unexplained.get_or_insert(repair.to, 0) -= repair.people
-  }
+    true
+  })
 
-  are_doorways_known and unexplained.all((name, people) => people == 0 or name == plan.outside_name)
+  are_doorways_known
+    and are_repairs_kept
+    and unexplained.all((name, people) => people == 0 or name == plan.outside_name)
 }
 
 fn net_forward(reading: Reading?) -> Int { (reading?.forward else 0) - (reading?.backward else 0) }
