@@ -1,6 +1,7 @@
 // The floor plan: the rooms, and the doorways that join them to each other and to the outside.
 import graph
 import json { Json }
+import server/store
 
 // These are far beyond any mansion, and keep a repair quick.
 pub const max_rooms = 200
@@ -26,8 +27,28 @@ pub type Place = Size
 // Going from `from` to `to` is the doorway's forward direction.
 pub data Doorway { name: Name, from: Place, to: Place }
 
-pub data Plan { rooms: List<Room> = [], doorways: List<Doorway> = [] }
+pub type Plan { pub readonly rooms: List<Room> = [], pub readonly doorways: List<Doorway> = [] }
   where doorways.all(doorway => doorway.from <= rooms.size and doorway.to <= rooms.size)
+  claim @rooms.size <= max_rooms and @doorways.size <= max_doorways
+
+  // **Every room can be reached from outside,** so a repair has a way to it from anywhere.
+  claim find_unreachable(@rooms.size, @doorways) is none
+
+  // A name stands for just one place or doorway, so a recorded repair can't be misread.
+  // allow(slow-guard): a plan is small.
+  claim every later, room in @rooms {
+    room.name != outside_name and every earlier in 0..later { @rooms[earlier].name != room.name }
+  }
+
+  // allow(slow-guard): a plan is small.
+  claim every later, doorway in @doorways {
+    doorway.from != doorway.to
+      and every earlier in 0..later { @doorways[earlier].name != doorway.name }
+  }
+
+pub Plan is store.Row
+
+pub fn Plan.empty() -> Plan { Plan {} }
 
 pub type Problem =
   | too_large
@@ -56,6 +77,13 @@ pub fn of(file: PlanFile) -> Plan fails Problem {
   var places = Map<Text, Place>()
   places[outside_name] = file.rooms.size
   for index, room in file.rooms {
+    invariant places.has(outside_name)
+      and every done in 0..index { places.has(file.rooms[done].name) }
+    invariant every later in 0..index {
+      file.rooms[later].name != outside_name
+        and every earlier in 0..later { file.rooms[earlier].name != file.rooms[later].name }
+    }
+
     if places.has(room.name) { fail :name_in_use(room.name) }
     places[room.name] = index
   }
@@ -69,12 +97,67 @@ pub fn of(file: PlanFile) -> Plan fails Problem {
     doorways.push(Doorway { name: entry.name, from, to })
   }
 
-  plan = Plan { rooms: file.rooms, doorways }
+  if find_unreachable(file.rooms.size, doorways) is some(room) {
+    fail :unreachable(file.rooms[room].name)
+  }
 
-  // allow(slow-guard): there's only one starting place to check.
-  is_reached = plan.network().graph.reached([plan.outside()])
-  if is_reached.find(false) is some(room) { fail :unreachable(plan.rooms[room].name) }
-  plan
+  Plan { rooms: file.rooms, doorways }
+}
+
+// Whether these places are on their own: no doorway leads out of them.
+pub spec fn is_sealed(places: [Bool], doorways: [Doorway]) -> Bool {
+  opaque
+  every doorway in doorways { places.get(doorway.from) == places.get(doorway.to) }
+}
+
+// **No part of a house is cut off.** However its places are split in two, a doorway joins the
+// parts.
+pub proof fn no_part_is_cut_off(plan: Plan, places: List<Bool>) {
+  require places.size == plan.rooms.size + 1, places.has(true), places.has(false)
+  claim not is_sealed(places, plan.doorways)
+
+  prove find_unreachable(plan.rooms.size, plan.doorways) returns _
+  prove if is_sealed(places, plan.doorways) {
+    every room in 0..plan.rooms.size { places.get(room) == places.get(plan.rooms.size) }
+  }
+
+  if places.find(not places[plan.rooms.size]) is some(room) {
+    prove room < plan.rooms.size and places.get(room) != places.get(plan.rooms.size)
+  }
+}
+
+// Returns the first room that has no way to it from outside.
+fn find_unreachable(room_count: Size, doorways: [Doorway]) -> Size? {
+  require room_count <= max_rooms
+  require doorways.all(doorway => doorway.from <= room_count and doorway.to <= room_count)
+  claim terminates
+  claim never panics
+  claim if result is some(room) { room < room_count }
+  claim every places: List<Bool> {
+    if result is none and is_sealed(places, doorways) {
+      every room in 0..room_count { places.get(room) == places.get(room_count) }
+    }
+  }
+
+  var is_reached = List.filled_by(room_count + 1, place => place == room_count)
+  loop {
+    decreases is_reached.count(it => not it)
+    invariant is_reached.size == room_count + 1 and is_reached[room_count]
+    invariant every places: List<Bool> {
+      if is_sealed(places, doorways) {
+        every room in 0..room_count {
+          not is_reached[room] or places.get(room) == places.get(room_count)
+        }
+      }
+    }
+
+    doorway =
+      doorways.first_where(it => is_reached.get(it.from) != is_reached.get(it.to)) else break
+    is_reached[doorway.from] = true
+    is_reached[doorway.to] = true
+  }
+
+  is_reached.find(false)
 }
 
 pub fn Plan.outside(self) -> Place { @rooms.size }

@@ -9,7 +9,7 @@ import ./repairs { HeadCount, Repair }
 pub data Entry { at: Moment, repair: Repair }
 
 pub type State {
-  pub readonly house: House = House(Plan {}),
+  pub readonly house: House = House(Plan.empty()),
 
   // The latest reading of each doorway's sensor, in each of its runs. An old run's is kept, so that
   // a late or replayed datagram from it isn't counted again.
