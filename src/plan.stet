@@ -168,6 +168,16 @@ pub fn Plan.name_of(self, place: Place) -> Name {
 
 pub fn Doorway.touches(self, place: Place) -> Bool { @from == place or @to == place }
 
+// What a place gains when this many people go forward through the doorway.
+pub spec fn Doorway.gain(self, place: Int, people: Int) -> Int {
+  (if @to == place { people } else { 0 }) - (if @from == place { people } else { 0 })
+}
+
+// What a place gains when `moves` has how many go forward through each doorway.
+pub spec fn Plan.gain(self, place: Int, moves: [Int]) -> Int {
+  range_list(0, @doorways.size).sum(index => @doorways[index].gain(place, moves.get(index) else 0))
+}
+
 pub fn Plan.doorways_of(self, place: Place) -> List<Size> {
   var found = List<Size>()
   for index, doorway in @doorways {

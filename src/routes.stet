@@ -1,7 +1,7 @@
 // Moves people through the doorways to the places that are short of them, at the least cost. It's
 // a minimum-cost flow, by successive shortest paths. graph's own is limited to 32-bit amounts, and
 // a faulty sensor can report more than that.
-import ./plan { Plan }
+import ./plan { Place, Plan }
 import ./tally { Tally }
 
 // What it costs to move one person through a doorway, in either direction.
@@ -13,33 +13,127 @@ pub type Cost = Int where 0 <= it <= 1_000_000
 pub fn fill(edit tally: Tally, plan: Plan, floors: [Int], costs: [Cost]) -> List<Int> {
   require tally.rooms.size == plan.rooms.size, floors.size == plan.rooms.size + 1
   require costs.size == plan.doorways.size
+  proved require floors.sum() <= 0  // The places, with the outside, always hold zero between them.
   claim tally.rooms.size == plan.rooms.size, result.size == plan.doorways.size
-  claim every room in 0..plan.rooms.size { tally.rooms[room] >= floors[room] }
 
-  // Nobody is moved unless some place is short.
-  spec is_none_short = every place in 0..=plan.rooms.size {
-    (old tally).people_in(place) >= floors[place]
+  // A short place ends at exactly its floor. No other place gains anyone, or goes below its own.
+  claim every place, floor in floors {
+    floor <= tally.held(place) <= max(floor, (old tally).held(place))
   }
 
-  claim if is_none_short { tally == old tally }
+  // The result is all that was done to the rooms.
+  claim every room, people in tally.rooms {
+    people == (old tally).rooms[room] + plan.gain(room, result)
+  }
+
+  // Nobody is moved unless some place is short.
+  spec is_none_short = every place, floor in floors { (old tally).held(place) >= floor }
+  claim if is_none_short {
+    tally == old tally and every people in result { people == 0 }
+  }
 
   var moves = List.filled(plan.doorways.size, 0)
   loop {
+    invariant tally.rooms.size == plan.rooms.size and moves.size == plan.doorways.size
+    invariant every place, floor in floors {
+      min(floor, (old tally).held(place))
+        <= tally.held(place)
+        <= max(floor, (old tally).held(place))
+    }
+
+    invariant every room, people in tally.rooms {
+      people == (old tally).rooms[room] + plan.gain(room, moves)
+    }
+
+    invariant if is_none_short {
+      tally == old tally and every people in moves { people == 0 }
+    }
+
     surpluses = List.filled_by(floors.size, place => tally.people_in(place) - floors[place])
     short = surpluses.find_where(surplus => surplus < 0) else return moves
-    route = cheapest_route(plan, surpluses, short, costs, moves)
-    for step in route.steps {
-      doorway = plan.doorways[step.doorway]
-      people = route.people * step.direction
-      tally.move(doorway.from, doorway.to, people)
-      moves[step.doorway] += people
+    proof someone_is_spare(tally, floors, surpluses, short)
+    follow(cheapest_route(plan, surpluses, short, costs, moves), plan, edit tally, edit moves)
+  }
+}
+
+// If there are enough people to go round and a place is short, then another has some to spare.
+proof fn someone_is_spare(tally: Tally, floors: [Int], surpluses: [Int], short: Int) {
+  require floors.size == tally.rooms.size + 1, surpluses.size == floors.size, floors.sum() <= 0
+  require every place, surplus in surpluses { surplus == tally.held(place) - floors[place] }
+  require 0 <= short < surpluses.size, surpluses[short] < 0
+  claim any surplus in surpluses { surplus > 0 }
+
+  prove every n in 0..=tally.rooms.size {
+    surpluses[..n].sum() == tally.rooms[..n].sum() - floors[..n].sum()
+  }
+
+  prove surpluses.sum() == -floors.sum()
+}
+
+// Takes a route's people from its first place to its last, and adds their crossings to `moves`.
+fn follow(route: Route, plan: Plan, edit tally: Tally, edit moves: List<Int>) {
+  proved require tally.rooms.size == plan.rooms.size, moves.size == plan.doorways.size
+  proved require route.is_unbroken(plan)
+  claim tally.rooms.size == plan.rooms.size, moves.size == plan.doorways.size
+  claim every place in 0..=plan.rooms.size {
+    tally.held(place) == (old tally).held(place) + route.gain(place, route.steps.size)
+  }
+
+  claim every room, people in tally.rooms {
+    people - plan.gain(room, moves) == (old tally).rooms[room] - plan.gain(room, old moves)
+  }
+
+  for taken, step in route.steps {
+    invariant tally.rooms.size == plan.rooms.size and moves.size == plan.doorways.size
+    invariant every place in 0..=plan.rooms.size {
+      tally.held(place) == (old tally).held(place) + route.gain(place, taken)
+    }
+
+    invariant every room, people in tally.rooms {
+      people - plan.gain(room, moves) == (old tally).rooms[room] - plan.gain(room, old moves)
+    }
+
+    doorway = plan.doorways[step.doorway]
+    people = route.people * step.direction
+    tally.move(doorway.from, doorway.to, people)
+    spec before = moves
+    moves[step.doorway] += people
+    prove every room in 0..plan.rooms.size {
+      plan.gain(room, moves) == plan.gain(room, before) + doorway.gain(room, people)
+    } by {
+      one_more_move(plan, room, before, moves, step.doorway)
     }
   }
 }
 
+proof fn one_more_move(plan: Plan, place: Int, before: [Int], after: [Int], doorway: Int) {
+  require before.size == plan.doorways.size, after.size == before.size, 0 <= doorway < before.size
+  require every other, people in after { other == doorway or people == before[other] }
+  claim plan.gain(place, after)
+    == plan.gain(place, before)
+      + plan.doorways[doorway].gain(place, after[doorway] - before[doorway])
+}
+
 // The direction is 1 for forward and -1 for back.
 data Step { doorway: Size, direction: Int }
-data Route { steps: List<Step>, people: Int }
+data Route { places: List<Place>, steps: List<Step>, people: Int }
+
+// Whether each step leads from one of the route's places to the next.
+fn Route.is_unbroken(self, plan: Plan) -> Bool {
+  @places.size == @steps.size + 1 and every index, step in @steps {
+    plan.doorways.get(step.doorway) is some(doorway) and match step.direction {
+      1 => doorway.from == @places[index] and doorway.to == @places[index + 1]
+      -1 => doorway.to == @places[index] and doorway.from == @places[index + 1]
+      else => false
+    }
+  }
+}
+
+// What a place has gained once the route's people have taken this many of its steps.
+spec fn Route.gain(self, place: Int, taken: Int) -> Int {
+  (if @places.get(taken) is some(end) and end == place { @people } else { 0 })
+    - (if @places.first() is some(start) and start == place { @people } else { 0 })
+}
 
 // The step that an edge of `Plan.network` stands for.
 fn step_of(edge: Size) -> Step {
@@ -52,6 +146,13 @@ fn Step.could_undo(self, moves: [Int]) -> Int { max(-@direction * moves[@doorway
 // Finds the cheapest way to bring people to `short`, and how many can come that way. Undoing an
 // earlier move gets its cost back, so an early choice can't force a dearer one later.
 fn cheapest_route(plan: Plan, surpluses: [Int], short: Size, costs: [Cost], moves: [Int]) -> Route {
+  // With the Plan's promise that all places are connected, this is why there's always a route.
+  proved require any surplus in surpluses { surplus > 0 }
+  proved require short < surpluses.size and surpluses[short] < 0
+  claim result.is_unbroken(plan) and result.places[result.steps.size] == short
+  claim surpluses.get(result.places[0]) is some(spare)
+    and 0 < result.people <= min(spare, -surpluses[short])
+
   var sources = List<Int>()
   for place, surplus in surpluses {
     if surplus > 0 { sources.push(place) }
@@ -76,5 +177,11 @@ fn cheapest_route(plan: Plan, surpluses: [Int], short: Size, costs: [Cost], move
     if undone > 0 and costs[step.doorway] > 0 { people = min(people, undone) }
   }
 
-  Route { steps, people }
+  // graph's search is only tested, so the proofs rest on this check of its answer.
+  route = Route { places: path.nodes.map(node => Place(node)), steps, people }
+  if not route.is_unbroken(plan) or route.places[steps.size] != short or people <= 0 {
+    panic("the route leads from a place with people to spare to the one that's short")
+  }
+
+  route
 }

@@ -12,8 +12,11 @@ pub Tally is store.Row
 pub fn Tally.new(room_count: Size) -> Tally { Tally { rooms: List.filled(room_count, 0) } }
 
 // The outside counts as minus the house total, so that a move is the same wherever it goes.
+pub spec fn Tally.held(self, place: Int) -> Int { @rooms.get(place) else -@total }
+
 pub fn Tally.people_in(self, place: Place) -> Int {
   require place <= @rooms.size
+  claim result == @held(place)
 
   if place == @rooms.size { -@total } else { @rooms[place] }
 }
@@ -22,11 +25,11 @@ pub fn Tally.people_in(self, place: Place) -> Int {
 pub fn Tally.move(edit self, from: Place, to: Place, people: Int) {
   require from <= @rooms.size, to <= @rooms.size
   claim @rooms.size == old @rooms.size
-  claim every room in 0..@rooms.size {
-    @rooms[room]
-      == (old @rooms)[room]
-        + (if room == to { people } else { 0 })
-        - (if room == from { people } else { 0 })
+  claim every place in 0..=@rooms.size {
+    @held(place)
+      == (old self).held(place)
+        + (if place == to { people } else { 0 })
+        - (if place == from { people } else { 0 })
   }
 
   if from == @rooms.size { @total += people } else { @rooms[from] -= people }
