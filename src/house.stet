@@ -48,9 +48,30 @@ pub fn House.new(plan: Plan) -> House {
   }
 }
 
+// What a guide counted in a room, if none of its doorways has reported anyone since.
+pub fn House.counted(self, room: Size) -> Int? {
+  require room < @plan.rooms.size
+
+  state = @rooms[room]
+  people = @tally.rooms[room]
+  if state.is_anchored and state.shortfall is none and people >= 0 { people } else { none }
+}
+
 // Takes up a new plan. Limits can change at any time, but the layout only while the house is empty,
 // or people would be lost. Returns false, and changes nothing, if it isn't.
 pub fn House.adopt(edit self, plan: Plan) -> Bool {
+  claim if result { @plan == plan } else { self == old self }
+
+  // New limits change nothing else, so head counts hold across a restart.
+  claim if plan.has_layout_of(old @plan) {
+    result and @tally == old @tally and @rooms == old @rooms and @sensors == old @sensors
+  }
+
+  // A new layout neither loses anyone nor adds anyone.
+  claim if result and not plan.has_layout_of(old @plan) {
+    every people in (old @tally).rooms + @tally.rooms { people == 0 }
+  }
+
   if plan.has_layout_of(@plan) {
     @plan = plan
     return true
@@ -88,6 +109,13 @@ fn RoomState.open_count_among(self, kept: [Size?]) -> OpenCount? {
   if doubt.is_settled() { none } else { OpenCount { count: open.count, doubt } }
 }
 
+// Whether every room that was as a guide counted it still is, except perhaps one.
+spec fn keeps_counts(before: House, after: House, except: Int) -> Bool {
+  after.rooms.size == before.rooms.size and every room in 0..before.rooms.size {
+    room == except or before.counted(room) is none or after.counted(room) == before.counted(room)
+  }
+}
+
 // ## Estimates
 
 pub data Estimate { rooms: List<Int>, total: Int, pending: List<Repair> }
@@ -100,9 +128,9 @@ pub fn House.estimate(self, now: Moment) -> Estimate {
   claim every people in result.rooms { people >= 0 }
   claim result.rooms.sum() == result.total
 
-  // **Anchors.** No repair takes anyone from a room that's as a guide counted it.
-  claim every room, state in @rooms {
-    if state.is_anchored and state.shortfall is none { result.rooms[room] >= @tally.rooms[room] }
+  // **A counted room shows exactly what the guide counted,** whatever is pending elsewhere.
+  claim every room in 0..@rooms.size {
+    if @counted(room) is some(people) { result.rooms[room] == people }
   }
 
   // While no room is short, each shows just what its sensors and the recorded repairs say.
@@ -133,7 +161,10 @@ fn House.floor(self, room: Size) -> Int {
 fn House.repair(self, edit tally: Tally, floors: [Int], now: Moment) -> List<Repair> {
   require tally.rooms.size == @rooms.size, floors.size == @rooms.size
   claim tally.rooms.size == @rooms.size
-  claim every room in 0..@rooms.size { tally.rooms[room] >= floors[room] }
+  claim every room, floor in floors {
+    floor <= tally.rooms[room] <= max(floor, (old tally).rooms[room])
+  }
+
   claim if every room in 0..@rooms.size { (old tally).rooms[room] >= floors[room] } {
     tally == old tally
   }
@@ -165,6 +196,17 @@ fn House.caution(self, place: Place) -> Int {
 // Counts the people who are new in a report from a doorway's sensor. Returns the repairs that this
 // has made permanent, for the caller to record.
 pub fn House.hear(edit self, doorway: Size, crossings: Crossings, now: Moment) -> List<Repair> {
+  require doorway < @plan.doorways.size
+  claim @plan == old @plan
+
+  // **A head count holds** through any report, unless that has someone at one of the room's
+  // doorways.
+  claim every room in 0..@rooms.size {
+    if not @plan.doorways[doorway].touches(room) or crossings.forward + crossings.backward == 0 {
+      (old self).counted(room) is none or @counted(room) == (old self).counted(room)
+    }
+  }
+
   Doorway { from, to, .. } = @plan.doorways[doorway]
   Crossings { forward, backward, follows_gap, .. } = crossings
   @sensors[doorway].hear(crossings, now)
@@ -189,6 +231,9 @@ pub fn House.hear(edit self, doorway: Size, crossings: Crossings, now: Moment) -
 
 // Sensors can't tell people apart, so a room's witnesses are taken to be the first to leave it.
 fn House.move_witnesses(edit self, from: Place, to: Place, people: Int) {
+  claim @plan == old @plan
+  claim keeps_counts(old self, self, -1)
+
   if from == @plan.outside() { return }
   moved = min(people, @rooms[from].witnesses)
   @rooms[from].witnesses -= moved
@@ -197,6 +242,10 @@ fn House.move_witnesses(edit self, from: Place, to: Place, people: Int) {
 
 // Brings a place's doubts up to date with a report that the tally already includes.
 fn House.review(edit self, place: Place, traffic: Traffic, now: Moment) -> List<Repair> {
+  require place <= @rooms.size
+  claim @plan == old @plan
+  claim keeps_counts(old self, self, if traffic.entered + traffic.left > 0 { place } else { -1 })
+
   if place == @plan.outside() { return [] }
 
   if traffic.entered > 0 or traffic.left > 0 { @rooms[place].is_anchored = false }
@@ -232,6 +281,10 @@ fn House.review_shortfall(edit self, place: Size, traffic: Traffic, now: Moment)
 
 // Repairs a place's shortfall for good, once no late totals can explain it.
 fn House.settle(edit self, place: Place, now: Moment) -> List<Repair> {
+  require place <= @rooms.size
+  claim @plan == old @plan
+  claim keeps_counts(old self, self, -1)
+
   if place == @plan.outside() { return [] }
   if @rooms[place].shortfall is not some(doubt) or not doubt.is_settled() { return [] }
 
@@ -262,7 +315,7 @@ pub fn House.anchor(edit self, room: Size, count: HeadCount) -> List<Repair> {
     @tally.rooms[other] == if other == room { count.people } else { (old @tally).rooms[other] }
   }
 
-  claim @rooms[room].is_anchored and @rooms[room].shortfall is none
+  claim @counted(room) == count.people and keeps_counts(old self, self, room)
 
   difference = count.people - @tally.rooms[room]
   @tally.move(@plan.outside(), room, difference)
@@ -288,9 +341,14 @@ pub fn House.have_all_caught_up(self, until: Moment) -> Bool {
 // Judges the sensors, given a guide's word that the house has been empty since `emptied`, and takes
 // that as a head count of every room. Returns the repairs, for the caller to record.
 pub fn House.close(edit self, guide: Str, emptied: Moment, now: Moment) -> List<Repair> {
+  claim @plan == old @plan
+  claim every room in 0..@rooms.size { @counted(room) == 0 }
+
   @check_sensors(emptied)
   var made = List<Repair>()
   for room in 0..@rooms.size {
+    invariant @plan == old @plan and every done in 0..room { @counted(done) == 0 }
+
     made += @anchor(room, HeadCount { guide, at: now, people: 0 })
   }
 

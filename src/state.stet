@@ -120,6 +120,18 @@ pub fn State.hear(edit self, report: Report, now: Moment) -> Outcome {
 
 // Returns what the room showed until now, or none if there's no such room.
 pub fn State.take_head_count(edit self, name: Str, count: HeadCount) -> Int? {
+  claim @house.plan == old @house.plan
+
+  // The count is taken if there's such a room, and it's for that room.
+  claim (result is not none) == @house.plan.rooms.any(room => room.name == name)
+  claim every index, room in @house.plan.rooms {
+    if room.name == name {
+      @house.counted(index) == count.people
+    } else {
+      (old @house).counted(index) is none or @house.counted(index) == (old @house).counted(index)
+    }
+  }
+
   room = try @house.plan.find_room(name)
   shown = @house.estimate(count.at).rooms[room]
   @record(@house.anchor(room, count), count.at)
