@@ -116,6 +116,13 @@ spec fn keeps_counts(before: House, after: House, except: Int) -> Bool {
   }
 }
 
+// Whether these repairs are all that lies between two tallies.
+spec fn is_repaired(plan: Plan, before: Tally, after: Tally, made: [Repair]) -> Bool {
+  every index, room in plan.rooms {
+    after.held(index) == before.held(index) + repairs.gain(made, room.name)
+  }
+}
+
 // ## Estimates
 
 pub data Estimate { rooms: List<Int>, total: Int, pending: List<Repair> }
@@ -132,6 +139,13 @@ pub fn House.estimate(self, now: Moment) -> Estimate {
   claim every room in 0..@rooms.size {
     if @counted(room) is some(people) { result.rooms[room] == people }
   }
+
+  // The pending repairs are all that it adds to the saved counts, and each is against its doorway.
+  claim every index, room in @plan.rooms {
+    result.rooms[index] == @tally.rooms[index] + repairs.gain(result.pending, room.name)
+  }
+
+  claim every repair in result.pending { repair.is_against_its_doorway(@plan) }
 
   // While no room is short, each shows just what its sensors and the recorded repairs say.
   spec is_none_short = every room, state in @rooms {
@@ -165,6 +179,8 @@ fn House.repair(self, edit tally: Tally, floors: [Int], now: Moment) -> List<Rep
     floor <= tally.rooms[room] <= max(floor, (old tally).rooms[room])
   }
 
+  claim is_repaired(@plan, old tally, tally, result)
+  claim every repair in result { repair.is_against_its_doorway(@plan) }
   claim if every room in 0..@rooms.size { (old tally).rooms[room] >= floors[room] } {
     tally == old tally
   }
@@ -199,10 +215,30 @@ pub fn House.hear(edit self, doorway: Size, crossings: Crossings, now: Moment) -
   require doorway < @plan.doorways.size
   claim @plan == old @plan
 
+  // **A report moves just its own people,** between its doorway's two places. Any other change to a
+  // room is in the repairs that are returned, and there are none unless one of those was in doubt.
+  spec ends = (old @plan).doorways[doorway]
+  claim every index, room in @plan.rooms {
+    @tally.rooms[index]
+      == (old @tally).rooms[index]
+        + ends.gain(index, crossings.forward - crossings.backward)
+        + repairs.gain(result, room.name)
+  }
+
+  claim result.is_empty() or (old self).is_in_doubt(ends.from) or (old self).is_in_doubt(ends.to)
+
+  // **Each repair is against its own cause:** a doorway that it goes through, or the head count of
+  // a room on either side of this one.
+  claim every repair in result {
+    repair.is_against_its_doorway(@plan)
+      or (old self).is_against_open_count(repair, ends.from)
+      or (old self).is_against_open_count(repair, ends.to)
+  }
+
   // **A head count holds** through any report, unless that has someone at one of the room's
   // doorways.
   claim every room in 0..@rooms.size {
-    if not @plan.doorways[doorway].touches(room) or crossings.forward + crossings.backward == 0 {
+    if not ends.touches(room) or crossings.forward + crossings.backward == 0 {
       (old self).counted(room) is none or @counted(room) == (old self).counted(room)
     }
   }
@@ -229,9 +265,26 @@ pub fn House.hear(edit self, doorway: Size, crossings: Crossings, now: Moment) -
   made
 }
 
+// Whether a place was short or has been counted, and is waiting to see what late totals explain.
+spec fn House.is_in_doubt(self, place: Int) -> Bool {
+  @rooms.get(place) is some(room) and (room.shortfall is not none or room.open_count is not none)
+}
+
+spec fn House.is_against_open_count(self, repair: Repair, place: Int) -> Bool {
+  @rooms.get(place) is some(room)
+    and room.open_count is some(open)
+    and repair.is_against_count(open.count, @plan.rooms[place].name)
+}
+
+// Whether a place has a shortfall that no late totals can explain.
+spec fn House.is_due(self, place: Int) -> Bool {
+  @rooms.get(place) is some(room) and room.shortfall is some(doubt) and doubt.is_settled()
+}
+
 // Sensors can't tell people apart, so a room's witnesses are taken to be the first to leave it.
 fn House.move_witnesses(edit self, from: Place, to: Place, people: Int) {
-  claim @plan == old @plan
+  claim @plan == old @plan and @tally == old @tally
+  claim every index, room in @rooms { room.shortfall == (old @rooms)[index].shortfall }
   claim keeps_counts(old self, self, -1)
 
   if from == @plan.outside() { return }
@@ -244,6 +297,14 @@ fn House.move_witnesses(edit self, from: Place, to: Place, people: Int) {
 fn House.review(edit self, place: Place, traffic: Traffic, now: Moment) -> List<Repair> {
   require place <= @rooms.size
   claim @plan == old @plan
+  claim is_repaired(@plan, old @tally, @tally, result)
+  claim every repair in result { (old self).is_against_open_count(repair, place) }
+  claim every index, room in @rooms { index == place or room == (old @rooms)[index] }
+  claim if not (old self).is_in_doubt(place)
+      and @plan.doorways.any(doorway => doorway.touches(place)) {
+    result.is_empty() and not @is_due(place)
+  }
+
   claim keeps_counts(old self, self, if traffic.entered + traffic.left > 0 { place } else { -1 })
 
   if place == @plan.outside() { return [] }
@@ -284,6 +345,9 @@ fn House.settle(edit self, place: Place, now: Moment) -> List<Repair> {
   require place <= @rooms.size
   claim @plan == old @plan
   claim keeps_counts(old self, self, -1)
+  claim is_repaired(@plan, old @tally, @tally, result)
+  claim every repair in result { repair.is_against_its_doorway(@plan) }
+  claim if not (old self).is_due(place) { result.is_empty() and self == old self }
 
   if place == @plan.outside() { return [] }
   if @rooms[place].shortfall is not some(doubt) or not doubt.is_settled() { return [] }
@@ -317,6 +381,12 @@ pub fn House.anchor(edit self, room: Size, count: HeadCount) -> List<Repair> {
 
   claim @counted(room) == count.people and keeps_counts(old self, self, room)
 
+  // The difference is returned, as a repair against this count.
+  claim is_repaired(@plan, old @tally, @tally, result)
+  claim every repair in result { repair.is_against_count(count, @plan.rooms[room].name) }
+  claim @open_count(room) == count
+  claim every index, other in @rooms { index == room or other == (old @rooms)[index] }
+
   difference = count.people - @tally.rooms[room]
   @tally.move(@plan.outside(), room, difference)
 
@@ -343,11 +413,20 @@ pub fn House.have_all_caught_up(self, until: Moment) -> Bool {
 pub fn House.close(edit self, guide: Str, emptied: Moment, now: Moment) -> List<Repair> {
   claim @plan == old @plan
   claim every room in 0..@rooms.size { @counted(room) == 0 }
+  claim is_repaired(@plan, old @tally, @tally, result)
+  spec count = HeadCount { guide, at: now, people: 0 }
+  claim every repair in result {
+    any room in @plan.rooms { repair.is_against_count(count, room.name) }
+  }
 
   @check_sensors(emptied)
   var made = List<Repair>()
   for room in 0..@rooms.size {
     invariant @plan == old @plan and every done in 0..room { @counted(done) == 0 }
+    invariant is_repaired(@plan, old @tally, @tally, made)
+    invariant every repair in made {
+      any done in @plan.rooms { repair.is_against_count(count, done.name) }
+    }
 
     made += @anchor(room, HeadCount { guide, at: now, people: 0 })
   }

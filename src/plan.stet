@@ -179,6 +179,8 @@ pub spec fn Plan.gain(self, place: Int, moves: [Int]) -> Int {
 }
 
 pub fn Plan.doorways_of(self, place: Place) -> List<Size> {
+  claim every index, doorway in @doorways { result.has(index) == doorway.touches(place) }
+
   var found = List<Size>()
   for index, doorway in @doorways {
     if doorway.touches(place) { found.push(index) }
