@@ -51,7 +51,7 @@ fn save(batch: Batch, key: keys.Key) {
 
   outcomes = database.change(
     rules.no_caller(),
-    (state, tx) => reports.map(report => state.hear(report, tx.now)),
+    (state, tx) => state.hear_all(reports, tx.now),
   ) catch e {
     return complain("store", "couldn't save the sensors' totals: {e}")
   }

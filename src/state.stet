@@ -29,7 +29,16 @@ pub State is saved_state.Stored {
   // This runs after every change, and nothing is saved if a rule is broken.
   fn rules(before: State, after: State, edit tx: saved_state.Tx) {
     is_fixed = after.entries.all_old_rows(before.entries, _ => false)
-    tx.guard_rule("a recorded repair is never changed or removed", is_fixed)
+    kept_is_fixed = tx.keeps_rule("a recorded repair is never changed or removed", is_fixed)
+    proved require kept_is_fixed
+
+    // If a reading were forgotten or set back, its people would be counted again.
+    is_onward = after.readings.all_changes(before.readings, (_, was, now) => {
+      now is some(later) and (was is not some(earlier) or is_after(later, earlier))
+    })
+
+    kept_is_onward = tx.keeps_rule("a saved reading is only replaced by a later one", is_onward)
+    proved require kept_is_onward
     tx.guard_rule(
       "a repair is recorded against its own doorway, or its own room's head count",
       after.entries.all_changes(before.entries, (_, _, entry) => {
@@ -41,6 +50,12 @@ pub State is saved_state.Stored {
       is_accounted_for(before, after),
     )
   }
+}
+
+fn is_after(later: Reading, earlier: Reading) -> Bool {
+  later.sequence > earlier.sequence
+    and later.forward >= earlier.forward
+    and later.backward >= earlier.backward
 }
 
 fn is_against_its_cause(repair: Repair, before: House, after: House) -> Bool {
@@ -94,8 +109,25 @@ fn is_accounted_for(before: State, after: State) -> Bool {
 
 fn net_forward(reading: Reading?) -> Int { (reading?.forward else 0) - (reading?.backward else 0) }
 
+// What all of the recorded repairs have brought to a room, on balance.
+spec fn State.repaired(self, room: Name) -> Int { @entries.sum(entry => entry.repair.gain(room)) }
+
+// How far a room's count is from what the recorded repairs have made it. That's the sensors' part.
+spec fn State.sensed(self, room: Int) -> Int {
+  @house.tally.held(room)
+    - if @house.plan.rooms.get(room) is some(it) { @repaired(it.name) } else { 0 }
+}
+
 fn State.record(edit self, made: [Repair], now: Moment) {
-  for repair in made {
+  claim every room in @house.plan.rooms {
+    @repaired(room.name) == (old self).repaired(room.name) + repairs.gain(made, room.name)
+  }
+
+  for done, repair in made {
+    invariant every room in @house.plan.rooms {
+      @repaired(room.name) == (old self).repaired(room.name) + repairs.gain(made[..done], room.name)
+    }
+
     @entries.insert(@entries.size() + 1, Entry { at: now, repair })
   }
 }
@@ -106,6 +138,42 @@ pub fn State.adopt(edit self, plan: Plan) -> Bool { @house.adopt(plan) }
 pub type Outcome = counted | stale | no_such_doorway | went_down
 
 pub fn State.hear(edit self, report: Report, now: Moment) -> Outcome {
+  spec run = (report.doorway, report.run)
+  spec last = (old @readings).row(run) else Reading {}
+  claim @house.plan == old @house.plan
+
+  // **Lost datagrams.** A report is counted if it's later than the last one from its doorway's run,
+  // however many were lost between them. Any other changes nothing.
+  claim (result is :counted)
+    == (@house.plan.doorways.any(doorway => doorway.name == report.doorway)
+      and is_after(report.reading, last))
+  claim if result is :counted {
+    @readings.row(run) == report.reading and @readings.differs_only_at(old @readings, run)
+  } else {
+    identical(self, old self)
+  }
+
+  // **It moves just the people who are new in it,** between its doorway's two places. Any other
+  // change to a room is in the record of repairs.
+  spec forward = report.reading.forward - last.forward
+  spec backward = report.reading.backward - last.backward
+  claim every doorway in @house.plan.doorways {
+    if result is :counted and doorway.name == report.doorway {
+      every room in 0..@house.plan.rooms.size {
+        @sensed(room) == (old self).sensed(room) + doorway.gain(room, forward - backward)
+      }
+    }
+  }
+
+  // **A head count holds,** unless the report has someone new at one of the room's own doorways.
+  claim every room in 0..@house.plan.rooms.size {
+    (old @house).counted(room) is none
+      or @house.counted(room) == (old @house).counted(room)
+      or (forward + backward > 0 and any doorway in @house.plan.doorways {
+        doorway.name == report.doorway and doorway.touches(room)
+      })
+  }
+
   doorway = @house.plan.find_doorway(report.doorway) else return :no_such_doorway
   key = (report.doorway, report.run)
   var reading = @readings.get(key) else Reading {}
@@ -118,9 +186,31 @@ pub fn State.hear(edit self, report: Report, now: Moment) -> Outcome {
   :counted
 }
 
+// Whether each reading that was saved before is still there, or a later one is.
+spec fn State.follows(self, before: State) -> Bool {
+  every run: (Name, Int) {
+    if before.readings.row(run) is some(earlier) {
+      @readings.row(run) is some(later) and (later == earlier or is_after(later, earlier))
+    }
+  }
+}
+
+pub fn State.hear_all(edit self, reports: [Report], now: Moment) -> List<Outcome> {
+  claim @follows(old self)
+
+  reports.map(report => {
+    invariant @follows(old self)
+
+    @hear(report, now)
+  })
+}
+
 // Returns what the room showed until now, or none if there's no such room.
 pub fn State.take_head_count(edit self, name: Str, count: HeadCount) -> Int? {
   claim @house.plan == old @house.plan
+
+  // Whatever it changes is in the record of repairs.
+  claim every room in 0..@house.plan.rooms.size { @sensed(room) == (old self).sensed(room) }
 
   // The count is taken if there's such a room, and it's for that room.
   claim (result is not none) == @house.plan.rooms.any(room => room.name == name)
@@ -139,5 +229,11 @@ pub fn State.take_head_count(edit self, name: Str, count: HeadCount) -> Int? {
 }
 
 pub fn State.close(edit self, guide: Str, emptied: Moment, now: Moment) {
+  // It counts every room as empty, and whatever that changes is in the record of repairs.
+  claim @house.plan == old @house.plan
+  claim every room in 0..@house.plan.rooms.size {
+    @house.counted(room) == 0 and @sensed(room) == (old self).sensed(room)
+  }
+
   @record(@house.close(guide, emptied, now), now)
 }

@@ -105,3 +105,11 @@ test "late totals may take back a head count's repair, even as they end its wait
     expect state.entries.size() == 3 and state.house.open_count(3) is none
   })
 }
+
+test "a saved reading can't be removed or set back" {
+  rule = "a saved reading is only replaced by a later one"
+  expect broken_by(state => state.readings.remove(("front", 1))) == rule
+  reading =
+    each(Reading { sequence: 1, forward: 4, backward: 1 }, Reading { sequence: 2, forward: 2 })
+  expect broken_by(state => state.readings.put(("front", 1), reading)) == rule
+}
