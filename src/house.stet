@@ -1,4 +1,6 @@
 // What's known about the house right now, and the rules for changing it. Nothing here waits.
+part proofs/house
+
 import server/store
 import ./closing
 import ./doubts { Doubt, Traffic }
@@ -235,6 +237,18 @@ pub fn House.hear(edit self, doorway: Size, crossings: Crossings, now: Moment) -
       or (old self).is_against_open_count(repair, ends.to)
   }
 
+  // The sensor's account takes just what it reported. Repairs are in no sensor's account.
+  claim every index, sensor in @sensors {
+    was = (old @sensors)[index]
+    if index == doorway {
+      sensor.net_forward == was.net_forward + crossings.forward - crossings.backward
+        and sensor.crossings == was.crossings + crossings.forward + crossings.backward
+        and sensor.checks == was.checks
+    } else {
+      sensor == was
+    }
+  }
+
   // **A head count holds** through any report, unless that has someone at one of the room's
   // doorways.
   claim every room in 0..@rooms.size {
@@ -283,7 +297,7 @@ spec fn House.is_due(self, place: Int) -> Bool {
 
 // Sensors can't tell people apart, so a room's witnesses are taken to be the first to leave it.
 fn House.move_witnesses(edit self, from: Place, to: Place, people: Int) {
-  claim @plan == old @plan and @tally == old @tally
+  claim @plan == old @plan and @tally == old @tally and @sensors == old @sensors
   claim every index, room in @rooms { room.shortfall == (old @rooms)[index].shortfall }
   claim keeps_counts(old self, self, -1)
 
@@ -296,7 +310,7 @@ fn House.move_witnesses(edit self, from: Place, to: Place, people: Int) {
 // Brings a place's doubts up to date with a report that the tally already includes.
 fn House.review(edit self, place: Place, traffic: Traffic, now: Moment) -> List<Repair> {
   require place <= @rooms.size
-  claim @plan == old @plan
+  claim @plan == old @plan and @sensors == old @sensors
   claim is_repaired(@plan, old @tally, @tally, result)
   claim every repair in result { (old self).is_against_open_count(repair, place) }
   claim every index, room in @rooms { index == place or room == (old @rooms)[index] }
@@ -343,7 +357,7 @@ fn House.review_shortfall(edit self, place: Size, traffic: Traffic, now: Moment)
 // Repairs a place's shortfall for good, once no late totals can explain it.
 fn House.settle(edit self, place: Place, now: Moment) -> List<Repair> {
   require place <= @rooms.size
-  claim @plan == old @plan
+  claim @plan == old @plan and @sensors == old @sensors
   claim keeps_counts(old self, self, -1)
   claim is_repaired(@plan, old @tally, @tally, result)
   claim every repair in result { repair.is_against_its_doorway(@plan) }
@@ -373,8 +387,9 @@ pub fn House.open_count(self, room: Size) -> HeadCount? { @rooms[room].open_coun
 pub fn House.anchor(edit self, room: Size, count: HeadCount) -> List<Repair> {
   require room < @plan.rooms.size
 
-  // **Head counts.** A head count sets its own room's count, and no other's.
-  claim @plan == old @plan
+  // **Head counts.** A head count sets its own room's count, and no other's. It's in no sensor's
+  // account.
+  claim @plan == old @plan and @sensors == old @sensors
   claim every other in 0..@rooms.size {
     @tally.rooms[other] == if other == room { count.people } else { (old @tally).rooms[other] }
   }
@@ -419,11 +434,15 @@ pub fn House.close(edit self, guide: Str, emptied: Moment, now: Moment) -> List<
     any room in @plan.rooms { repair.is_against_count(count, room.name) }
   }
 
+  // **The sensors are judged on their own accounts alone.**
+  claim are_judged(@plan, old @sensors, @sensors, emptied)
+
   @check_sensors(emptied)
+  spec judged = @sensors
   var made = List<Repair>()
   for room in 0..@rooms.size {
     invariant @plan == old @plan and every done in 0..room { @counted(done) == 0 }
-    invariant is_repaired(@plan, old @tally, @tally, made)
+    invariant is_repaired(@plan, old @tally, @tally, made) and @sensors == judged
     invariant every repair in made {
       any done in @plan.rooms { repair.is_against_count(count, done.name) }
     }
@@ -434,16 +453,62 @@ pub fn House.close(edit self, guide: Str, emptied: Moment, now: Moment) -> List<
   made
 }
 
-fn House.check_sensors(edit self, emptied: Moment) {
-  // Closing twice mustn't give every sensor a good day.
-  if not @sensors.any(sensor => sensor.crossings > 0 and has_caught_up(sensor, emptied)) { return }
+// Whether the sensors are as a closing should leave them. Each that's up to date gets one more
+// check, with what `find_miscounts` makes of the accounts, and starts a new account.
+spec fn are_judged(plan: Plan, before: [Sensor], after: [Sensor], emptied: Moment) -> Bool {
+  if not before.any(sensor => sensor.crossings > 0 and has_caught_up(sensor, emptied)) {
+    return after == before
+  }
 
-  accounts = @sensors.map(sensor => closing.Account {
+  before.size == plan.doorways.size
+    and after.size == before.size
+    and (closing.find_miscounts(plan, accounts_of(before, emptied)) returns _)
+    and every index, was in before {
+      is_judged(
+        was,
+        after[index],
+        closing.find_miscounts(plan, accounts_of(before, emptied))[index],
+        emptied,
+      )
+    }
+}
+
+spec fn is_judged(was: Sensor, sensor: Sensor, miscount: Int, emptied: Moment) -> Bool {
+  if has_caught_up(was, emptied) {
+    sensor.checks.last() is some(check)
+      and check.miscount == miscount
+      and check.crossings == was.crossings
+      and sensor.net_forward == 0
+      and sensor.crossings == 0
+  } else {
+    sensor.checks == was.checks
+      and sensor.net_forward == -miscount
+      and sensor.crossings == was.crossings
+  }
+}
+
+fn accounts_of(sensors: [Sensor], emptied: Moment) -> List<closing.Account> {
+  sensors.map(sensor => closing.Account {
     net_forward: sensor.net_forward,
     is_complete: has_caught_up(sensor, emptied),
   })
+}
 
-  for index, miscount in closing.find_miscounts(@plan, accounts) {
+fn House.check_sensors(edit self, emptied: Moment) {
+  claim @plan == old @plan and @tally == old @tally and @rooms == old @rooms
+  claim are_judged(@plan, old @sensors, @sensors, emptied)
+
+  // Closing twice mustn't give every sensor a good day.
+  if not @sensors.any(sensor => sensor.crossings > 0 and has_caught_up(sensor, emptied)) { return }
+
+  accounts = accounts_of(@sensors, emptied)
+  miscounts = closing.find_miscounts(@plan, accounts)
+  for index, miscount in miscounts {
+    invariant @sensors.size == miscounts.size and every other, sensor in @sensors {
+      was = (old @sensors)[other]
+      if other < index { is_judged(was, sensor, miscounts[other], emptied) } else { sensor == was }
+    }
+
     edit sensor = @sensors[index]
     if accounts[index].is_complete {
       sensor.add_check(miscount)

@@ -106,7 +106,7 @@ fn follow(route: Route, plan: Plan, edit tally: Tally, edit moves: List<Int>) {
   }
 }
 
-proof fn one_more_move(plan: Plan, place: Int, before: [Int], after: [Int], doorway: Int) {
+pub proof fn one_more_move(plan: Plan, place: Int, before: [Int], after: [Int], doorway: Int) {
   require before.size == plan.doorways.size, after.size == before.size, 0 <= doorway < before.size
   require every other, people in after { other == doorway or people == before[other] }
   claim plan.gain(place, after)
