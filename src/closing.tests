@@ -1,3 +1,4 @@
+import random
 import ./plans { mansion, plan_of }
 
 fn complete(nets: [Int]) -> List<Account> {
@@ -32,4 +33,23 @@ test "two doorways between the same places share the blame, unless one isn't up 
   expect find_miscounts(porch, accounts) == [-3, 3]
   accounts[1].is_complete = false
   expect find_miscounts(porch, accounts) == [0, 3]
+}
+
+test "on any plan, a lone miscount is laid on its doorway and its twins, and no other" (
+  seed: u32,
+  missed: i16,
+) {
+  var rng = random.new(seed)
+  plan = plans.random_plan(edit rng)
+  faulty = rng.below(plan.doorways.size)
+  var nets = List.filled(plan.doorways.size, 0)
+  nets[faulty] -= missed
+
+  Doorway { from, to, .. } = plan.doorways[faulty]
+  expected = plan.doorways.map(doorway => {
+    if not doorway.touches(from) or not doorway.touches(to) { return 0 }
+    if doorway.from == from { Int(missed) } else { -Int(missed) }
+  })
+
+  expect find_miscounts(plan, complete(nets)) == expected
 }

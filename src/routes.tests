@@ -1,3 +1,4 @@
+import random
 import ./plans { mansion, plan_of }
 
 fn tally_of(rooms: [Int]) -> Tally {
@@ -59,4 +60,46 @@ test "huge numbers take no longer than small ones" (people: [i32; 4], drawn: [Sm
   var tally = tally_of(people.map(n => Int(n) * 1000 + 1))
   _ = fill(edit tally, mansion(), [0, 0, 0, 0, 0], drawn.map(cost => Cost(cost)))
   expect tally.rooms == [0, 0, 0, 0]
+}
+
+// Whether moving one more person somehow would make the whole cheaper: round a loop, or from a
+// place that still has someone to spare to one that gave someone. It's Floyd and Warshall's search.
+fn could_be_cheaper(plan: Plan, moves: [Int], costs: [Cost], spare: [Int], given: [Int]) -> Bool {
+  places = plan.rooms.size + 1
+  var least = List.filled(places, List.filled(places, 1 << 40))
+  for index, doorway in plan.doorways {
+    for (from, to, step) in [(doorway.from, doorway.to, 1), (doorway.to, doorway.from, -1)] {
+      extra = ((moves[index] + step).abs() - moves[index].abs()) * costs[index]
+      least[from][to] = min(least[from][to], extra)
+    }
+  }
+
+  for via in 0..places {
+    for from in 0..places {
+      for to in 0..places {
+        least[from][to] = min(least[from][to], least[from][via] + least[via][to])
+      }
+    }
+  }
+
+  any from in 0..places {
+    least[from][from] < 0
+      or any to in 0..places { spare[from] > 0 and given[to] > 0 and least[from][to] < 0 }
+  }
+}
+
+test "on any plan, every short place is filled, and no other way is cheaper" (seed: u32) {
+  var rng = random.new(seed)
+  plan = plans.random_plan(edit rng)
+  costs = plan.doorways.map(_ => Cost(rng.below(5)))
+  var floors = plan.rooms.map(_ => rng.below(3))
+  floors.push(-floors.sum() - each(0, 3, 100))
+  before = tally_of(plan.rooms.map(_ => rng.below(13) - 6))
+
+  var tally = copy before
+  moves = fill(edit tally, plan, floors, costs)
+  spare = List.filled_by(floors.size, place => tally.people_in(place) - floors[place])
+  given = List.filled_by(floors.size, place => before.people_in(place) - tally.people_in(place))
+  expect spare.all(people => people >= 0)
+  expect not could_be_cheaper(plan, moves, costs, spare, given)
 }
