@@ -9,6 +9,7 @@ import net
 import settings
 import system
 import tasks
+import server/auth_throttle
 import server/config
 import server/listener
 import server/rules
@@ -17,6 +18,16 @@ import ./plan { Plan, PlanFile }
 import ./sensors
 import ./state { database }
 import ./talk
+
+// **Only the house's sensors and guides can change a count.** After startup, the saved data changes
+// in two places: where signed reports are saved, and in answer to a guide who has signed in.
+claim never uses saved_state.Database.change except [adopt, sensors.save, talk.respond]
+
+claim before talk.respond(guide, _) inside talk.handle_connection {
+  any auth_throttle.verify_token_text(_, _, _) returned outcome {
+    outcome is :valid(owner) and owner == guide
+  }
+}
 
 data Options is cli.Cli {
   plan: cli.File,        // the floor plan, in JSON

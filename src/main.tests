@@ -214,6 +214,43 @@ test "a stranger is turned away before any command runs" {
   })
 }
 
+test "a stranger with nearly the right secret learns nothing, and changes no count" {
+  with_server(() => {
+    since = checkpoint()
+    people_before = each(0, 7)
+    expect send("ann", "COUNT study {people_before}") == "OK was=0"
+    for first in [
+      "COUNT study 1",
+      "CLOSE",
+      "LOGIN ann",
+      "LOGIN token-for-guide-an",
+      "LOGIN token-for-guide-ann1",
+      "LOGIN ann:token-for-guide-ann",
+      "LOGIN {sensor_key}",
+    ] {
+      expect write_bytes("stranger", "{first}\nCOUNT study 1\nROOMS\n", 1s).bytes()
+        == "ERR denied\n"
+      close("stranger")
+    }
+
+    right = signed("TOTALS study-door 1 1 1 0")
+    for datagram in [
+      right.first_bytes(right.size - 2),
+      "{right}00",
+      signed("TOTALS study-door 1 1 1 0", key: "token-for-guide-ann"),
+    ] {
+      send_datagram("sensor", datagram)
+    }
+
+    wait(1m)
+    expect people() == [people_before, 0, 0, 0, people_before]
+    expect since.was_logged("without the right signature")
+    for secret in ["token-for-guide", sensor_key, right.last_bytes(64).first_bytes(16)] {
+      expect not since.was_logged(secret)
+    }
+  })
+}
+
 test "a new house is empty, and a room names those of its sensors that are silent" {
   with_server(() => {
     report("back", 1, 0, 0)
@@ -392,6 +429,22 @@ test "the server doesn't start on a wrong plan, or on a new layout while people 
       ended =
         scenarios.run_command("--plan plan.json --sensors 127.0.0.1:8091 --guides 127.0.0.1:8090")
       expect ended.exit_code == 2 and ended.stderr.contains(complaint)
+    }
+  })
+}
+
+test "the server doesn't start on a short key or a guide's bad name, and doesn't print the secret" {
+  with_server(() => {
+    send_sigterm()
+    for (setting, secret, complaint) in [
+      ("SENSOR_KEY=", "fifteen-letters", "at least 16 bytes"),
+      ("GUIDE_TOKENS=Ann:", "token-for-guide-ann", "each name in GUIDE_TOKENS"),
+    ] {
+      ended = scenarios.run_command(
+        "{setting}{secret} --plan plan.json --sensors 127.0.0.1:8091 --guides 127.0.0.1:8090"
+      )
+      expect ended.exit_code == 2 and ended.stderr.contains(complaint)
+      expect not ended.stderr.contains(secret)
     }
   })
 }

@@ -42,6 +42,12 @@ fn next_batch(socket: net.Socket) -> tasks.Next<Batch> {
 }
 
 fn save(batch: Batch, key: keys.Key) {
+  claim before state.State.hear(_, report, _) {
+    any open(_, _) returned opened { opened == report }
+  }
+
+  claim state.State.take_head_count never called and state.State.close never called
+
   reports = batch.filter_map(datagram => open(datagram, key) catch e {
     complain("key", "couldn't check a signature: {e}")
     none
@@ -68,6 +74,13 @@ fn save(batch: Batch, key: keys.Key) {
 
 // A datagram is a message, a space, and the message's HMAC-SHA-256 in hex.
 fn open(datagram: [u8], key: keys.Key) -> Report? {
+  // A report is read from just the bytes whose signature was found to be right.
+  claim if succeeds and result is some(report) {
+    any keys.verify(used, signed, _) returned verified {
+      verified is not none and identical(used, key) and readings.parse(signed) == report
+    }
+  }
+
   (message, rest) = datagram.trim_end().cut_last(' ')
   signature = rest.map(hex => codec.from_hex(hex))
   if signature is not some(some(mac)) or keys.verify(key, message, mac) is none {
