@@ -31,7 +31,6 @@ pub fn find_miscounts(plan: Plan, accounts: [Account]) -> List<Int> {
   var tally = Tally(plan.rooms.size)
   spec nets = accounts.map(account => account.net_forward)
   for index, doorway in plan.doorways {
-    invariant tally.rooms.size == plan.rooms.size
     invariant every room, people in tally.rooms {
       people
         == range_list(0, index).sum(done => plan.doorways[done].gain(room, nets.get(done) else 0))
@@ -45,13 +44,15 @@ pub fn find_miscounts(plan: Plan, accounts: [Account]) -> List<Int> {
     every people in tally.rooms { people == 0 }
   }
 
-  prove if is_balanced(plan, accounts) { tally.total == 0 }
   costs: List<routes.Cost> = accounts.map(account => if account.is_complete { 1 } else { 0 })
   moves = routes.fill(edit tally, plan, List.filled(plan.rooms.size + 1, 0), costs)
+
+  // No place is below zero now, not even the outside, and they add up to zero. So all are empty.
   prove tally.held(plan.rooms.size) >= 0
   prove every room, people in tally.rooms { tally.held(room) >= 0 and people >= 0 }
   prove tally.rooms.sum() == 0
   prove every people in tally.rooms { people == 0 }
+
   miscounts = List.filled_by(moves.size, index => miscount_of(plan, accounts, moves, index))
   prove miscounts == blames(plan, accounts, moves, moves.size)
   prove every room in 0..plan.rooms.size {
@@ -98,18 +99,10 @@ fn miscount_of(plan: Plan, accounts: [Account], moves: [Int], index: Size) -> In
   claim result == blame(plan, accounts, moves, index, moves.size)
   claim if every people in moves { people == 0 } { result == 0 }
 
-  if not accounts[index].is_complete {
-    prove every count in 0..=moves.size {
-      blame(plan, accounts, moves, index, count) == if count > index { moves[index] } else { 0 }
-    }
-
-    return moves[index]
-  }
+  if not accounts[index].is_complete { return moves[index] }
 
   var miscount = 0
   for other, doorway in plan.doorways {
-    invariant miscount == blame(plan, accounts, moves, index, other)
-
     if accounts[other].is_complete {
       miscount += alignment(plan.doorways[index], doorway) * moves[other]
     }

@@ -438,15 +438,8 @@ pub fn House.close(edit self, guide: Str, emptied: Moment, now: Moment) -> List<
   claim are_judged(@plan, old @sensors, @sensors, emptied)
 
   @check_sensors(emptied)
-  spec judged = @sensors
   var made = List<Repair>()
   for room in 0..@rooms.size {
-    invariant @plan == old @plan and every done in 0..room { @counted(done) == 0 }
-    invariant is_repaired(@plan, old @tally, @tally, made) and @sensors == judged
-    invariant every repair in made {
-      any done in @plan.rooms { repair.is_against_count(count, done.name) }
-    }
-
     made += @anchor(room, HeadCount { guide, at: now, people: 0 })
   }
 

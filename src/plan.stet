@@ -115,15 +115,6 @@ pub spec fn is_sealed(places: [Bool], doorways: [Doorway]) -> Bool {
 pub proof fn no_part_is_cut_off(plan: Plan, places: List<Bool>) {
   require places.size == plan.rooms.size + 1, places.has(true), places.has(false)
   claim not is_sealed(places, plan.doorways)
-
-  prove find_unreachable(plan.rooms.size, plan.doorways) returns _
-  prove if is_sealed(places, plan.doorways) {
-    every room in 0..plan.rooms.size { places.get(room) == places.get(plan.rooms.size) }
-  }
-
-  if places.find(not places[plan.rooms.size]) is some(room) {
-    prove room < plan.rooms.size and places.get(room) != places.get(plan.rooms.size)
-  }
 }
 
 // Returns the first room that has no way to it from outside.

@@ -48,7 +48,6 @@ pub fn of_moves(plan: Plan, moves: [Int]) -> List<Repair> {
 
   var repairs = List<Repair>()
   for index, doorway in plan.doorways {
-    invariant every repair in repairs { repair.is_against_its_doorway(plan) }
     invariant every place, room in plan.rooms {
       gain(repairs, room.name)
         == range_list(0, index).sum(done => plan.doorways[done].gain(place, moves.get(done) else 0))

@@ -34,19 +34,10 @@ pub fn fill(edit tally: Tally, plan: Plan, floors: [Int], costs: [Cost]) -> List
 
   var moves = List.filled(plan.doorways.size, 0)
   loop {
-    invariant tally.rooms.size == plan.rooms.size and moves.size == plan.doorways.size
     invariant every place, floor in floors {
       min(floor, (old tally).held(place))
         <= tally.held(place)
         <= max(floor, (old tally).held(place))
-    }
-
-    invariant every room, people in tally.rooms {
-      people == (old tally).rooms[room] + plan.gain(room, moves)
-    }
-
-    invariant if is_none_short {
-      tally == old tally and every people in moves { people == 0 }
     }
 
     surpluses = List.filled_by(floors.size, place => tally.people_in(place) - floors[place])
@@ -62,12 +53,6 @@ proof fn someone_is_spare(tally: Tally, floors: [Int], surpluses: [Int], short: 
   require every place, surplus in surpluses { surplus == tally.held(place) - floors[place] }
   require 0 <= short < surpluses.size, surpluses[short] < 0
   claim any surplus in surpluses { surplus > 0 }
-
-  prove every n in 0..=tally.rooms.size {
-    surpluses[..n].sum() == tally.rooms[..n].sum() - floors[..n].sum()
-  }
-
-  prove surpluses.sum() == -floors.sum()
 }
 
 // Takes a route's people from its first place to its last, and adds their crossings to `moves`.
@@ -84,13 +69,8 @@ fn follow(route: Route, plan: Plan, edit tally: Tally, edit moves: List<Int>) {
   }
 
   for taken, step in route.steps {
-    invariant tally.rooms.size == plan.rooms.size and moves.size == plan.doorways.size
     invariant every place in 0..=plan.rooms.size {
       tally.held(place) == (old tally).held(place) + route.gain(place, taken)
-    }
-
-    invariant every room, people in tally.rooms {
-      people - plan.gain(room, moves) == (old tally).rooms[room] - plan.gain(room, old moves)
     }
 
     doorway = plan.doorways[step.doorway]

@@ -198,11 +198,7 @@ spec fn State.follows(self, before: State) -> Bool {
 pub fn State.hear_all(edit self, reports: [Report], now: Moment) -> List<Outcome> {
   claim @follows(old self)
 
-  reports.map(report => {
-    invariant @follows(old self)
-
-    @hear(report, now)
-  })
+  reports.map(report => @hear(report, now))
 }
 
 // Returns what the room showed until now, or none if there's no such room.
