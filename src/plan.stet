@@ -182,9 +182,10 @@ pub fn Plan.doorways_of(self, place: Place) -> List<Size> {
 
 // Whether two plans differ in nothing but their rooms' limits.
 pub fn Plan.has_layout_of(self, other: Plan) -> Bool {
-  claim if result {
-    @rooms.size == other.rooms.size and @doorways.size == other.doorways.size
-  }
+  claim result
+    == (@doorways == other.doorways
+      and @rooms.size == other.rooms.size
+      and every index, room in @rooms { room.name == other.rooms[index].name })
 
   @doorways == other.doorways
     and @rooms.map(room => room.name) == other.rooms.map(room => room.name)

@@ -170,7 +170,7 @@ pub fn State.hear(edit self, report: Report, now: Moment) -> Outcome {
     (old @house).counted(room) is none
       or @house.counted(room) == (old @house).counted(room)
       or (forward + backward > 0 and any doorway in @house.plan.doorways {
-        doorway.name == report.doorway and doorway.touches(room)
+        doorway.name == report.doorway and (doorway.from == room or doorway.to == room)
       })
   }
 
