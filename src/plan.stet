@@ -34,16 +34,19 @@ pub type Plan { pub readonly rooms: List<Room> = [], pub readonly doorways: List
   // **Every room can be reached from outside,** so a repair has a way to it from anywhere.
   claim find_unreachable(@rooms.size, @doorways) is none
 
-  // A name stands for just one place or doorway, so a recorded repair can't be misread.
-  // allow(slow-guard): a plan is small.
-  claim every later, room in @rooms {
-    room.name != outside_name and every earlier in 0..later { @rooms[earlier].name != room.name }
-  }
+  claim every doorway in @doorways { doorway.from != doorway.to }
 
-  // allow(slow-guard): a plan is small.
-  claim every later, doorway in @doorways {
-    doorway.from != doorway.to
-      and every earlier in 0..later { @doorways[earlier].name != doorway.name }
+  // A name stands for just one place or doorway, so a recorded repair can't be misread.
+  claim every room in @rooms { room.name != outside_name }
+  claim has_distinct_names(@rooms, @doorways)
+
+  // The store tests a Plan's claims at every save. It can't test these, which would be slow, and
+  // they're proved from the one above.
+  claim every a: Size {
+    every b in a + 1..@rooms.size { @rooms[a].name != @rooms[b].name }
+  }
+  claim every a: Size {
+    every b in a + 1..@doorways.size { @doorways[a].name != @doorways[b].name }
   }
 
 pub Plan is store.Row
@@ -104,6 +107,23 @@ pub fn of(file: PlanFile) -> Plan fails Problem {
   Plan { rooms: file.rooms, doorways }
 }
 
+fn has_distinct_names(rooms: [Room], doorways: [Doorway]) -> Bool {
+  require rooms.size <= max_rooms, doorways.size <= max_doorways
+  claim never panics
+
+  are_distinct(rooms.map(room => room.name[..]))
+    and are_distinct(doorways.map(doorway => doorway.name[..]))
+}
+
+fn are_distinct(names: [Str]) -> Bool {
+  require names.size <= max_doorways
+  claim result == every later, name in names {
+    every earlier in 0..later { names[earlier] != name }
+  }
+
+  Set.of(names).size == names.size
+}
+
 // Whether these places are on their own: no doorway leads out of them.
 pub spec fn is_sealed(places: [Bool], doorways: [Doorway]) -> Bool {
   opaque
@@ -142,13 +162,27 @@ fn find_unreachable(room_count: Size, doorways: [Doorway]) -> Size? {
       }
     }
 
-    doorway =
-      doorways.first_where(it => is_reached.get(it.from) != is_reached.get(it.to)) else break
-    is_reached[doorway.from] = true
-    is_reached[doorway.to] = true
-  }
+    spec unreached = is_reached.count(it => not it)
+    var has_spread = false
+    for doorway in doorways {
+      invariant is_reached.size == room_count + 1 and is_reached[room_count]
+      invariant every places: List<Bool> {
+        if is_sealed(places, doorways) {
+          every room in 0..room_count {
+            not is_reached[room] or places.get(room) == places.get(room_count)
+          }
+        }
+      }
 
-  is_reached.find(false)
+      invariant is_reached.count(it => not it) + (if has_spread { 1 } else { 0 }) <= unreached
+
+      if is_reached[doorway.from] == is_reached[doorway.to] { continue }
+      is_reached[if is_reached[doorway.from] { doorway.to } else { doorway.from }] = true
+      has_spread = true
+    }
+
+    if not has_spread { return is_reached.find(false) }
+  }
 }
 
 pub fn Plan.outside(self) -> Place { @rooms.size }
