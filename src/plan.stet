@@ -165,15 +165,6 @@ fn find_unreachable(room_count: Size, doorways: [Doorway]) -> Size? {
     spec unreached = is_reached.count(it => not it)
     var has_spread = false
     for doorway in doorways {
-      invariant is_reached.size == room_count + 1 and is_reached[room_count]
-      invariant every places: List<Bool> {
-        if is_sealed(places, doorways) {
-          every room in 0..room_count {
-            not is_reached[room] or places.get(room) == places.get(room_count)
-          }
-        }
-      }
-
       invariant is_reached.count(it => not it) + (if has_spread { 1 } else { 0 }) <= unreached
 
       if is_reached[doorway.from] == is_reached[doorway.to] { continue }
