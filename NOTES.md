@@ -4,6 +4,7 @@
 - **When does a repair become permanent?** A room can go below zero because a sensor missed someone, or just because a datagram was lost. Repairing both for good would count the lost people twice when the next total comes. So a repair is *pending* at first: guides see its effect and can list it against its doorway. It enters the permanent record only when all of the room's sensors have reported again and none has explained it.
 - **Where do the people in a head count come from?** The spec doesn't say. A head count's repair changes its own room and the house total, and no other room, since guessing which neighbor to take people from could hide a crowd there.
 - **What is "consistently wrong"?** Here it means wrong at three or more of a sensor's last seven closing checks. A check lets pass one miscount in 200 crossings, or a single one if there were at least 20.
+- **What makes good a datagram that's lost just before its sensor restarts?** Nothing can, since the new run's totals start from zero. Its people count as missed by that sensor, and are repaired and blamed as any other miscount is.
 
 ## Rules that must always hold
 1. No room shows fewer than zero people.
@@ -17,10 +18,9 @@
 ## Other rules
 - A sensor's first report in a run counts from zero. So on a new server, close the house once before trusting the counts, if the sensors were already running.
 - A report whose totals have gone down within a run is dropped and logged, and doesn't count as hearing from that sensor.
-- A datagram is taken to arrive within 2 seconds or not at all. Crossings are taken as possibly older than a shortfall or a head count only if they arrive that soon after it, or in their sensor's next report and after a gap in its sequence.
+- A datagram is taken to arrive within 2 seconds or not at all. Crossings are taken as possibly older than a shortfall or a head count only if they arrive that soon after it, or after a gap in their sensor's sequence and no later than the report that brings it up to date.
 - Such older crossings take back as much of a head count's repair as they explain. That's recorded as a further repair against the same head count.
-- For 2 seconds after a run is first heard, totals from an older one may still arrive. So the sensor's reports in that time neither confirm a shortfall nor bring it up to date for a closing, and its next one does.
-- If the last datagrams of a run are lost, no later total has their people, and they count as missed by that sensor.
+- For 2 seconds after a run is first heard, totals from an older one may still arrive. So the sensor's reports in that time don't bring it up to date, for a shortfall, a head count or a closing, and its next one does.
 - A sensor's trust is 1 + 999 / (1 + the people it miscounted in its last seven checks), rounded down, and 0 while it's silent. A repair takes the route whose doorways' trust adds up to least. On a tie it prefers the outside, and then rooms with no limit.
 - A repair never takes back the people whose leaving made a room short.
 - A room's repair stays pending for as long as one of its sensors is silent. A head count of that room takes its place, which gives back any people that it had taken from other rooms.

@@ -49,7 +49,7 @@ A sensor sends one datagram at every crossing, and at least one every 10 seconds
 - `sequence` numbers the run's datagrams from 1.
 - `signature` is the HMAC-SHA-256, in hex, of everything before the last space. Its key is SENSOR_KEY, which has at least 16 bytes.
 
-A sensor that hasn't been heard for 30 seconds is *silent*.
+Only a run's own later totals can make good its lost datagrams, so a sensor should restart as seldom as it can. A sensor that hasn't been heard for 30 seconds is *silent*.
 
 ## Guides
 A request is one line, and the first has to be `LOGIN token`. GUIDE_TOKENS holds `name:token` pairs, with commas between them. The connection isn't encrypted, so keep it on the staff's own network. A listing is `OK n` and then n lines.
@@ -71,19 +71,33 @@ A miscount of 4 means that four more people went forward, or four fewer went bac
 A refusal is `ERR` and a word: `bad` for wrong arguments, `missing` for an unknown room, and `down` if a change may not have been saved. After `denied`, `busy` or `unknown`, the connection is closed.
 
 ## How sure it is
-**Proved,** for every estimate that's returned:
-- No room has fewer than zero people, and the rooms add up to the house total.
-- While no room is short, each has exactly its saved count.
-- A head count sets its own room's saved count and no other's. While that room is marked as counted and isn't short, the estimate never puts it below its saved count. That the mark lasts until someone is seen going in or out is only tested.
+The numbers are those of the rules in NOTES.md. A proof covers every plan and every input, for calls that return. It takes the claims of Stet's own libraries as given, and trusts the store to keep rows.
 
-It's also proved that a later reading whose totals haven't gone down is always taken, however many were lost, and yields exactly the people who are new in it. A repeated or overtaken one yields nobody.
+**Proved**
+- **1 and 2.** In every estimate, no room has fewer than zero people, and the rooms add up to the house total. While no room is short, each has exactly its saved count.
+- **3.** An estimate differs from the saved counts by just its pending repairs. Whatever a report, a head count or a closing does to a room, beyond the people reported, is in the record of repairs. Each repair that the house makes is against a doorway that joins its two places, or a head count of its own room. No change alters or removes a recorded repair.
+- **4.** A report is counted if it's later than the last from its doorway's run and its totals haven't gone down, however many were lost. It moves just its new people between that doorway's two places, and comes with no repair unless one of those was short or waiting on a head count. Any other report changes nothing. No change forgets a run's totals or sets them back.
+- **5.** A room that's counted, or closed, is estimated at exactly that count until one of its own doorways reports someone new or it's counted again. That holds whatever is reported, counted or repaired elsewhere, and across a change of limits. A change of layout needs every saved count to be zero, and leaves them so.
+- **6.** A report adds just its own people to its own sensor's account, and repairs and head counts add nothing. A closing's miscounts explain all that the accounts leave in the rooms, counting once a miscount that twin doorways share. They're all zero if the accounts balance. Two houses whose sensors have the same accounts, and were last up to date at the same times, get the same miscounts, whatever their repairs, head counts and trust.
+- **7.** After startup, the saved data only changes by a report whose signature was verified, or at the request of a connection whose token was accepted.
+- **Routes.** Every room of a plan can be reached from outside, and whenever a place is short, another has people to spare. A repair brings a short room to just what it needs, and leaves no other room with more.
 
-**Checked on every change,** which isn't saved otherwise: a room's saved count changes only by sensors' totals and recorded repairs, and a recorded repair is never changed or removed.
+**Checked as it runs**
+- A change isn't saved unless each room's count differs by just the totals and repairs that it saves, and each of those repairs is against its own doorway or its own room's head count. That also covers code that's added later.
+- The search for a route is a library's, and isn't proved. Each route is checked to be unbroken, and the proofs above rest on that check. A bad route, or none, would fail that request or that batch of datagrams.
 
-**Only tested:** that lost totals withdraw the repairs that stood in for them, that pending repairs account for what's shown, which doorways a repair takes and that it always finds some, the closing check, the text of replies, signatures and sign-in, and recovery from crashes. src/visitors.tests simulates whole days on a bad network, and test/largest.py runs the built server on the largest plan.
+**Only tested**
+- That lost totals withdraw the repairs that stood in for them, and take back a head count's. So the proof of rule 4 says that no total is counted twice, and only tests say that no person is counted once by a repair and again by a total.
+- When a sensor is up to date, including just after it restarts, and what it still owes after a closing or a change of layout.
+- That the search always finds a route, that it's the least trusted, and that a closing's explanation has the fewest miscounts and is shared by twin doorways.
+- Trust, verdicts and the suspect.
+- Parsing, the text of replies, that the right signatures and tokens are accepted and others refused, that a stranger learns nothing, that secrets stay out of the log, and recovery from crashes.
+
+src/visitors.tests simulates whole days on generated floor plans, with a bad network and sensors that restart. src/main.tests runs the server on a simulated network and disk, and test/largest.py runs the built one on the largest plan.
 
 ## The code
 - **main** starts the server. **sensors** receives datagrams, and **talk**, **protocol** and **listings** serve guides.
 - **state** has the saved data and its rules, and **house** has the rules for counts.
 - **readings** follows running totals, **tally** holds the counts, and **doubts** tells lost totals from miscounts.
 - **routes** finds the way for a repair, **closing** finds a day's miscounts, and **trust** judges the sensors.
+- src/proofs/ has the longer proofs about closings.
