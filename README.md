@@ -80,7 +80,7 @@ The numbers are those of the rules in NOTES.md. A proof covers every plan and ev
 - **5.** A room that's counted, or closed, is estimated at exactly that count until one of its own doorways reports someone new or it's counted again. That holds whatever is reported, counted or repaired elsewhere, and across a change of limits. A change of layout needs every saved count to be zero, and leaves them so.
 - **6.** A report adds just its own people to its own sensor's account, and repairs and head counts add nothing. A closing's miscounts explain all that the accounts leave in the rooms, counting once a miscount that twin doorways share. They're all zero if the accounts balance. Two houses whose sensors have the same accounts, and were last up to date at the same times, get the same miscounts, whatever their repairs, head counts and trust.
 - **7.** After startup, the saved data only changes by a report whose signature was verified, or at the request of a connection whose token was accepted.
-- **Routes.** Every room of a plan can be reached from outside, and whenever a place is short, another has people to spare. A repair brings a short room to just what it needs, and leaves no other room with more.
+- **Routes.** Every room of a plan can be reached from outside, and whenever a place is short, another has people to spare. A repair brings a short room up to exactly its floor, and leaves no other room with more.
 
 **Checked as it runs**
 - A change isn't saved unless each room's count differs by just the totals and repairs that it saves, and each of those repairs is against its own doorway or its own room's head count. That also covers code that's added later.
@@ -89,8 +89,10 @@ The numbers are those of the rules in NOTES.md. A proof covers every plan and ev
 **Only tested**
 - That lost totals withdraw the repairs that stood in for them, and take back a head count's. So the proof of rule 4 says that no total is counted twice, and only tests say that no person is counted once by a repair and again by a total.
 - When a sensor is up to date, including just after it restarts, and what it still owes after a closing or a change of layout.
+- A room's floor, which is the fewest that it may show: zero, or more for the people who have come since it went short, or whose leaving made another room short.
 - That the search always finds a route, that it's the least trusted, and that a closing's explanation has the fewest miscounts and is shared by twin doorways.
 - Trust, verdicts and the suspect.
+- That the server gives the proved functions the right request and time, and saves and lists no repairs but theirs.
 - Parsing, the text of replies, that the right signatures and tokens are accepted and others refused, that a stranger learns nothing, that secrets stay out of the log, and recovery from crashes.
 
 src/visitors.tests simulates whole days on generated floor plans, with a bad network and sensors that restart. src/main.tests runs the server on a simulated network and disk, and test/largest.py runs the built one on the largest plan.

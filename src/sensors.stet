@@ -47,6 +47,7 @@ fn save(batch: Batch, key: keys.Key) {
   }
 
   claim state.State.take_head_count never called and state.State.close never called
+  claim state.State.adopt never called
 
   reports = batch.filter_map(datagram => open(datagram, key) catch e {
     complain("key", "couldn't check a signature: {e}")
