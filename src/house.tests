@@ -209,6 +209,21 @@ test "a repair takes nobody from a counted room, until someone goes in or out of
   expect scene.rooms() == [3, 0, 0, 2]
 }
 
+test "a repair that was pending when a room was counted never takes people from it" {
+  var scene = Scene()
+  scene.house.sensors[4].add_check(3)
+  for doorway in ["front", "stairs", "study-door"] { scene.cross(doorway, 5) }
+  scene.cross("stairs", 0, 3)
+  expect scene.pending() == ["3 study>landing study-door"]
+
+  scene.count("study", 5)  // That guess was wrong.
+  for doorway in ["front", "stairs"] { scene.cross(doorway, 1) }
+  scene.cross("study-door", 1)
+  expect scene.rooms()[3] == 6
+  scene.hear_from_all()
+  expect scene.rooms()[3] == 6 and scene.recorded == ["3 hall>landing stairs"]
+}
+
 test "people that a guide has counted aren't counted again when their lost totals arrive" {
   var scene = Scene()
   scene.count("hall", 3)
