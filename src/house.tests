@@ -1,3 +1,4 @@
+import random
 import ./plans { mansion }
 
 // A house and a clock. It starts with every sensor just heard from.
@@ -9,12 +10,38 @@ fn Scene.new() -> Scene {
   scene
 }
 
+// A house on a generated plan, whose sensors are trusted to all degrees.
+fn Scene.random(edit rng: random.Rng) -> Scene {
+  var scene = Scene { house: House(plans.random_plan(edit rng)) }
+  for edit sensor in scene.house.sensors { sensor.add_check(rng.below(4)) }
+  scene.hear_from_all()
+  scene
+}
+
 // A doorway reports new crossings, three seconds after whatever came before.
 fn Scene.cross(edit self, name: Str, forward: u8, backward: u8 = 0, follows_gap: Bool = false) {
   @now += 3s
   doorway = @house.plan.find_doorway(name) else panic("the plan has that doorway")
   @recorded += @house.hear(doorway, Crossings { forward, backward, follows_gap }, @now)
     .map(describe)
+}
+
+// A doorway reports that people have gone through it from this side. Returns where they are now.
+fn Scene.walk(edit self, doorway: Size, from: Place, people: u8) -> Place {
+  ends = copy @house.plan.doorways[doorway]
+  if ends.from == from { @cross(ends.name, people) } else { @cross(ends.name, 0, people) }
+  if ends.from == from { ends.to } else { ends.from }
+}
+
+// Some place, and one of its doorways.
+fn Scene.random_exit(self, edit rng: random.Rng) -> (Place, Size) {
+  place = rng.below(@house.plan.rooms.size + 1)
+  (place, @random_doorway(place, edit rng))
+}
+
+fn Scene.random_doorway(self, place: Place, edit rng: random.Rng) -> Size {
+  doorways = @house.plan.doorways_of(place)
+  doorways[rng.below(doorways.size)]
 }
 
 fn Scene.hear_from_all(edit self, except: Str = "") {
@@ -222,6 +249,31 @@ test "a repair that was pending when a room was counted never takes people from 
   expect scene.rooms()[3] == 6
   scene.hear_from_all()
   expect scene.rooms()[3] == 6 and scene.recorded == ["3 hall>landing stairs"]
+}
+
+test "whatever went wrong before a head count, its room follows its own doorways afterward" (
+  seed: u32,
+) {
+  var rng = random.new(seed)
+  var scene = Scene.random(edit rng)
+  for _ in 0..rng.below(12) {
+    (from, doorway) = scene.random_exit(edit rng)
+    _ = scene.walk(doorway, from, u8(rng.below(6)))
+  }
+
+  room = rng.below(scene.house.plan.rooms.size)
+  var people = rng.below(9)
+  scene.count(copy scene.house.plan.rooms[room].name, people)
+
+  // From now on nobody goes missing, since people only leave the rooms that are known to have them.
+  for _ in 0..30 {
+    (from, doorway) = scene.random_exit(edit rng)
+    walkers = if scene.house.tally.rooms.get(from) is some(count) and count <= 0 { 0 } else { 1 }
+    to = scene.walk(doorway, from, u8(walkers))
+    if from == room { people -= walkers }
+    if to == room { people += walkers }
+    expect scene.rooms()[room] == people
+  }
 }
 
 test "people that a guide has counted aren't counted again when their lost totals arrive" {
