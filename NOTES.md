@@ -11,7 +11,7 @@
 2. The rooms add up to the house total.
 3. Every repair is recorded against a doorway or a head count, and the record is never rewritten.
 4. A lost datagram is made good by that sensor's next running total, and nobody is counted twice because a datagram was repeated or late.
-5. A room shows what a guide counted there until one of its own doorways reports someone.
+5. A room shows what a guide counted there until one of its own doorways reports someone. After that, a repair that was already pending at the count still takes nobody from it.
 6. The closing check blames a sensor only for what the sensors reported, and never for the server's own guesses.
 7. Only the house's sensors and guides can change a count.
 
@@ -24,6 +24,7 @@
 - A sensor's trust is 1 + 999 / (1 + the people it miscounted in its last seven checks), rounded down, and 0 while it's silent. A repair takes the route whose doorways' trust adds up to least. On a tie it prefers the outside, and then rooms with no limit.
 - A repair never takes back the people whose leaving made a room short.
 - A room's repair stays pending for as long as one of its sensors is silent. A head count of that room takes its place, which gives back any people that it had taken from other rooms.
+- While a repair is pending, a room that has been counted meanwhile gives nobody to it, even if it grows, or to any other that's still pending.
 - The closing check chooses the explanation with the fewest miscounts. Two doorways between the same places can't be told apart, so both are blamed.
 - A sensor that doesn't report during a closing isn't judged then. Its next check covers both days.
 - A closing is no check of the sensors if none of those that reported has counted anyone since its last check.

@@ -16,6 +16,10 @@ data RoomState {
   // The people who have left it without having been seen to enter.
   shortfall: Doubt? = none,
 
+  // The rooms that have been counted during that shortfall. Its people had gone by then, so its
+  // repair mustn't take them from those rooms.
+  counted_since: List<Size> = [],
+
   // The people here who made some room's shortfall, by leaving it. They're the evidence for that
   // shortfall, so its repair mustn't be to send them back.
   witnesses: Int = 0,
@@ -156,17 +160,19 @@ pub fn House.estimate(self, now: Moment) -> Estimate {
 
   claim if is_none_short { result.rooms == @tally.rooms }
 
+  spared = Set.of(@rooms.flat_map(room => room.counted_since))
+  floors = List.filled_by(@rooms.size, room => @floor(room, is_spared: spared.has(room)))
   var tally = copy @tally
-  pending = @repair(edit tally, List.filled_by(@rooms.size, room => @floor(room)), now)
+  pending = @repair(edit tally, floors, now)
   Estimate { rooms: tally.rooms, total: tally.total, pending }
 }
 
-// The fewest people that a room may be shown to have.
-fn House.floor(self, room: Size) -> Int {
+// The fewest people that a room may be shown to have. One that's spared gives nobody to a repair.
+fn House.floor(self, room: Size, is_spared: Bool) -> Int {
   count = @tally.rooms[room]
   known = match @rooms[room].shortfall {
     some(doubt) => count + doubt.people
-    none if @rooms[room].is_anchored => count
+    none if is_spared or @rooms[room].is_anchored => count
     none => min(@rooms[room].witnesses, count)
   }
 
@@ -352,6 +358,8 @@ fn House.review_shortfall(edit self, place: Size, traffic: Traffic, now: Moment)
     room.witnesses += newly_missing
     room.shortfall = Doubt(missing, @plan.doorways_of(place), now)
   }
+
+  if room.shortfall is none { room.counted_since.clear() }
 }
 
 // Repairs a place's shortfall for good, once no late totals can explain it.
@@ -368,13 +376,15 @@ fn House.settle(edit self, place: Place, now: Moment) -> List<Repair> {
 
   // Other rooms that are short stay that way, until their own sensors have reported.
   floors = List.filled_by(@rooms.size, room => {
-    if room == place { @floor(room) } else { min(@floor(room), @tally.rooms[room]) }
+    floor = @floor(room, is_spared: @rooms[place].counted_since.has(room))
+    if room == place { floor } else { min(floor, @tally.rooms[room]) }
   })
 
   var tally = copy @tally
   made = @repair(edit tally, floors, now)
   @tally = tally
   @rooms[place].shortfall = none
+  @rooms[place].counted_since.clear()
   made
 }
 
@@ -400,7 +410,13 @@ pub fn House.anchor(edit self, room: Size, count: HeadCount) -> List<Repair> {
   claim is_repaired(@plan, old @tally, @tally, result)
   claim every repair in result { repair.is_against_count(count, @plan.rooms[room].name) }
   claim @open_count(room) == count
-  claim every index, other in @rooms { index == room or other == (old @rooms)[index] }
+  claim every index, other in @rooms {
+    index == room
+      or other == RoomState { ..(old @rooms)[index], counted_since: other.counted_since }
+  }
+
+  // Every shortfall that's left knows that it's older than this count.
+  claim every other in @rooms { other.shortfall is none or other.counted_since.has(room) }
 
   difference = count.people - @tally.rooms[room]
   @tally.move(@plan.outside(), room, difference)
@@ -409,6 +425,10 @@ pub fn House.anchor(edit self, room: Size, count: HeadCount) -> List<Repair> {
   in_doubt = difference + (@rooms[room].open_count?.doubt.people else 0)
   doubt = Doubt(in_doubt, @plan.doorways_of(room), count.at)
   @rooms[room] = RoomState { is_anchored: true, open_count: OpenCount { count, doubt } }
+  for edit other in @rooms {
+    if other.shortfall is not none { other.counted_since.push_unique(room) }
+  }
+
   repairs.of_head_count(@plan, room, difference, count)
 }
 

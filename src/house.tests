@@ -248,7 +248,25 @@ test "a repair that was pending when a room was counted never takes people from 
   scene.cross("study-door", 1)
   expect scene.rooms()[3] == 6
   scene.hear_from_all()
-  expect scene.rooms()[3] == 6 and scene.recorded == ["3 hall>landing stairs"]
+  expect scene.rooms()[3] == 6
+  expect scene.recorded == ["2 outside>hall front", "3 hall>landing stairs"]
+}
+
+test "a room that was counted during one shortfall can still give people to a later one" {
+  var scene = Scene()
+  scene.cross("front", 5)
+  scene.cross("back", 1)
+  scene.count("hall", 5)
+  scene.cross("front", 1)
+  scene.cross("study-door", 2)
+  scene.hear_from_all(except: "passage")
+  expect scene.recorded == ["2 hall>landing stairs"]
+
+  // The kitchen's shortfall ends, and its next one is later than the count too.
+  scene.cross("passage", each(u8(0), 1), follows_gap: true)
+  scene.house.sensors[1].add_check(3)
+  scene.cross("back", 1)
+  expect scene.pending() == ["1 hall>kitchen passage"]
 }
 
 test "whatever went wrong before a head count, its room follows its own doorways afterward" (
