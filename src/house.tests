@@ -342,6 +342,22 @@ test "closing again, with nobody through a doorway, isn't another check" {
   expect scene.miscounts() == [[-1], [0], [0], [0], [0]]
 }
 
+test "a quiet doorway isn't the suspect for the few people that its busy twin misses" {
+  var scene = Scene {
+    house: House(plans.plan_of("hall", ["front outside hall", "side outside hall"])),
+  }
+
+  for _ in 0..3 {
+    for _ in 0..5 { scene.cross("front", 200, 200) }
+    scene.cross("front", 3)  // It doesn't see these three leave.
+    scene.cross("side", 2, 2)
+    scene.close()
+  }
+
+  expect scene.house.sensors.map(sensor => sensor.verdict()) == [:good, :good]
+  expect trust.suspects(scene.house.sensors).is_empty()
+}
+
 test "a sensor that's silent at closing is blamed only if its totals never make it good" {
   var scene = Scene()
   scene.cross("front", 5)
