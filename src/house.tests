@@ -358,6 +358,34 @@ test "a quiet doorway isn't the suspect for the few people that its busy twin mi
   expect trust.suspects(scene.house.sensors).is_empty()
 }
 
+test "if just one sensor miscounts, no other is found wrong unless it is too" (
+  seed: u32,
+  missed: u8,
+) {
+  var rng = random.new(seed)
+  var scene = Scene { house: House(plans.random_plan(edit rng)) }
+  doorways = copy scene.house.plan.doorways
+  for doorway in doorways {
+    for _ in 0..rng.below(4) { scene.cross(doorway.name, 250, 250) }
+  }
+
+  faulty = rng.below(doorways.size)
+  scene.cross(doorways[faulty].name, missed % 16)
+  scene.close()
+
+  // Its twins can't be told from it, so they fare just as it does.
+  Doorway { from, to, .. } = doorways[faulty]
+  sensors = scene.house.sensors
+  for index, doorway in doorways {
+    is_twin = doorway.touches(from) and doorway.touches(to)
+    expect sensors[index].wrong_checks() == if is_twin { sensors[faulty].wrong_checks() } else { 0 }
+  }
+
+  // More than one in 200 of all the day's crossings is never let pass.
+  crossings = sensors.sum(sensor => sensor.checks.last()?.crossings else 0)
+  if missed % 16 > max(crossings / 200, 1) { expect sensors[faulty].wrong_checks() == 1 }
+}
+
 test "a sensor that's silent at closing is blamed only if its totals never make it good" {
   var scene = Scene()
   scene.cross("front", 5)
