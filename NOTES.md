@@ -25,7 +25,7 @@
 - A repair never takes back the people whose leaving made a room short.
 - A room's repair stays pending for as long as one of its sensors is silent. A head count of that room takes its place, which gives back any people that it had taken from other rooms.
 - While a repair is pending, a room that has been counted meanwhile gives nobody to it, even if it grows, or to any other that's still pending.
-- The closing check chooses the explanation with the fewest miscounts. Two doorways between the same places can't be told apart, so both are blamed.
+- The closing check chooses the explanation with the fewest miscounts. Two doorways between the same places can't be told apart, so they share one miscount, which is measured against the crossings of both. Either both are blamed or neither is.
 - A sensor that doesn't report during a closing isn't judged then. Its next check covers both days.
 - A closing is no check of the sensors if none of those that reported has counted anyone since its last check.
 - A closing empties every room as of the end of its wait, even if someone came in meanwhile.

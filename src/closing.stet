@@ -10,7 +10,7 @@ import ./routes
 import ./tally { Tally }
 
 // What a sensor has reported since the last closing, and whether that's up to date.
-pub data Account { net_forward: Int, is_complete: Bool }
+pub data Account { net_forward: Int, crossings: Int, is_complete: Bool }
 
 // Returns how many more people went forward through each doorway than its sensor's net count says.
 // It's the explanation that takes the fewest miscounts by sensors that are up to date.
@@ -109,6 +109,22 @@ fn miscount_of(plan: Plan, accounts: [Account], moves: [Int], index: Size) -> In
   }
 
   miscount
+}
+
+// For each doorway, the crossings at those of its twins that are up to date.
+pub fn twins_crossings(plan: Plan, accounts: [Account]) -> List<Int> {
+  require accounts.size == plan.doorways.size
+  claim result.size == plan.doorways.size
+
+  List.filled_by(accounts.size, index => {
+    var crossings = 0
+    for other, account in accounts {
+      is_twin = other != index and alignment(plan.doorways[index], plan.doorways[other]) != 0
+      if is_twin and account.is_complete { crossings += account.crossings }
+    }
+
+    crossings
+  })
 }
 
 // Returns 1 if two doorways join the same places the same way round, -1 if they join them the other

@@ -2,7 +2,7 @@ import random
 import ./plans { mansion, plan_of }
 
 fn complete(nets: [Int]) -> List<Account> {
-  nets.map(net_forward => Account { net_forward, is_complete: true })
+  nets.map(net_forward => Account { net_forward, crossings: net_forward.abs(), is_complete: true })
 }
 
 // The doorways are front, passage, back, stairs and study-door. Tours come in at the front, and

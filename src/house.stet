@@ -476,21 +476,30 @@ spec fn are_judged(plan: Plan, before: [Sensor], after: [Sensor], emptied: Momen
   before.size == plan.doorways.size
     and after.size == before.size
     and (closing.find_miscounts(plan, accounts_of(before, emptied)) returns _)
+    and (closing.twins_crossings(plan, accounts_of(before, emptied)) returns _)
     and every index, was in before {
       is_judged(
         was,
         after[index],
         closing.find_miscounts(plan, accounts_of(before, emptied))[index],
+        closing.twins_crossings(plan, accounts_of(before, emptied))[index],
         emptied,
       )
     }
 }
 
-spec fn is_judged(was: Sensor, sensor: Sensor, miscount: Int, emptied: Moment) -> Bool {
+spec fn is_judged(
+  was: Sensor,
+  sensor: Sensor,
+  miscount: Int,
+  twins_crossings: Int,
+  emptied: Moment,
+) -> Bool {
   if has_caught_up(was, emptied) {
     sensor.checks.last() is some(check)
       and check.miscount == miscount
       and check.crossings == was.crossings
+      and check.twins_crossings == twins_crossings
       and sensor.net_forward == 0
       and sensor.crossings == 0
   } else {
@@ -503,6 +512,7 @@ spec fn is_judged(was: Sensor, sensor: Sensor, miscount: Int, emptied: Moment) -
 fn accounts_of(sensors: [Sensor], emptied: Moment) -> List<closing.Account> {
   sensors.map(sensor => closing.Account {
     net_forward: sensor.net_forward,
+    crossings: sensor.crossings,
     is_complete: has_caught_up(sensor, emptied),
   })
 }
@@ -516,15 +526,20 @@ fn House.check_sensors(edit self, emptied: Moment) {
 
   accounts = accounts_of(@sensors, emptied)
   miscounts = closing.find_miscounts(@plan, accounts)
+  twins_crossings = closing.twins_crossings(@plan, accounts)
   for index, miscount in miscounts {
     invariant @sensors.size == miscounts.size and every other, sensor in @sensors {
       was = (old @sensors)[other]
-      if other < index { is_judged(was, sensor, miscounts[other], emptied) } else { sensor == was }
+      if other < index {
+        is_judged(was, sensor, miscounts[other], twins_crossings[other], emptied)
+      } else {
+        sensor == was
+      }
     }
 
     edit sensor = @sensors[index]
     if accounts[index].is_complete {
-      sensor.add_check(miscount)
+      sensor.add_check(miscount, twins_crossings[index])
     } else {
       sensor.put_off_check(miscount)
     }

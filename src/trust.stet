@@ -10,13 +10,15 @@ const checks_kept = 7
 
 pub type Trust = Int where 0 <= it <= 1000
 
-// What one closing check found of one sensor.
-pub data Check { crossings: Int, miscount: Int }
+// What one closing check found of one sensor. Doorways between the same places share a miscount, so
+// it's measured against those twins' crossings too.
+pub data Check { crossings: Int, miscount: Int, twins_crossings: Int = 0 }
 
 // Every sensor misses someone now and then. So one miscount in 200 crossings is let pass, and so is
 // a single one, unless the doorway was hardly used.
 pub fn Check.is_wrong(self) -> Bool {
-  allowed = if @crossings < 20 { 0 } else { max(@crossings / 200, 1) }
+  crossings = @crossings + @twins_crossings
+  allowed = if crossings < 20 { 0 } else { max(crossings / 200, 1) }
   @miscount.abs() > allowed
 }
 
@@ -63,8 +65,8 @@ pub fn Sensor.lag(self, now: Moment) -> Duration {
 
 pub fn Sensor.is_silent(self, now: Moment) -> Bool { now - (@heard_at else return true) > silence }
 
-pub fn Sensor.add_check(edit self, miscount: Int) {
-  @checks.push(Check { crossings: @crossings, miscount })
+pub fn Sensor.add_check(edit self, miscount: Int, twins_crossings: Int = 0) {
+  @checks.push(Check { crossings: @crossings, miscount, twins_crossings })
   if @checks.size > checks_kept { _ = @checks.remove(0) }
   @crossings = 0
   @net_forward = 0
