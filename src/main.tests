@@ -384,6 +384,28 @@ test "closing doesn't blame a sensor for totals that its new run has overtaken" 
   })
 }
 
+test "the people that a closing took out don't come back when the server has been off overnight" {
+  with_server(() => {
+    others = ["passage", "back", "stairs", "study-door"]
+    begin_runs(others)
+    report("front", 1, 5, 2)  // It doesn't see the other three leave.
+    _ = tasks.all(
+      () => send("ann", "CLOSE"),
+      () => {
+        wait(5s)
+        report("front", 2, 5, 2)
+        for doorway in others { report(doorway, 2, 0, 0) }
+      },
+    )
+
+    restart_after_power_loss()
+    wait(1m)
+    report("front", 4000, 9, 6)  // Four cleaners have come and gone.
+    expect people() == [0, 0, 0, 0, 0]
+    expect repairs() == ["repair 1 people=3 from=hall to=outside head-count=0 by=ann"]
+  })
+}
+
 test "closing gives up on silent sensors, and names them" {
   with_server(() => {
     report("front", 1, 4, 0)
