@@ -245,6 +245,24 @@ test "the rules hold however bad the sensors and the network are" (
   world.go_home_and_close()
 }
 
+test "a closing that every sensor reported to is a clean start, whatever is lost after it" (
+  seed: u32,
+  misses: [Loss; 10],
+  loss: Loss,
+) {
+  plan = each(mansion(), plan_for(seed))
+  var world = World(plan, seed, Conditions { loss: 0, misses: misses.map(chance => Int(chance)) })
+  for _ in 0..30 { world.wander() }
+  world.go_home_and_close()
+  recorded = world.state.entries.size()
+
+  world.conditions = Conditions { loss, misses: List.filled(plan.doorways.size, 0) }
+  for _ in 0..30 { world.wander() }
+  world.catch_up()
+  expect world.shown() == world.people[..plan.rooms.size]
+  expect world.state.entries.size() == recorded
+}
+
 test "after a week, the sensor that misses one person in five is the suspect" {
   faulty = each(0..5)
   var misses = List.filled(5, 3)
