@@ -27,6 +27,7 @@
 - While a repair is pending, a room that has been counted meanwhile gives nobody to it, even if it grows, or to any other that's still pending.
 - The closing check chooses the explanation with the fewest miscounts. Two doorways between the same places can't be told apart, so they share one miscount, which is measured against the crossings of both. Either both are blamed or neither is.
 - A sensor that doesn't report during a closing isn't judged then. Its next check covers both days.
+- Only the late totals of a sensor that didn't report during a closing can take back that closing's repairs.
 - A closing is no check of the sensors if none of those that reported has counted anyone since its last check.
 - A closing empties every room as of the end of its wait, even if someone came in meanwhile.
 - The suspect is a consistently wrong sensor if there is one, and then the one that miscounted the most people. A tie names them all.

@@ -30,6 +30,11 @@ pub fn Doubt.renumbered(self, kept: [Size?]) -> Doubt {
 // Whether what's left of the doubt can only be a miscount.
 pub fn Doubt.is_settled(self) -> Bool { @awaited.is_empty() }
 
+// The people that late totals may yet explain.
+pub fn Doubt.people_awaited(self) -> Int {
+  if @is_settled() { 0 } else { @people }
+}
+
 // Returns the part of `people` that this report explains, and takes that off it.
 pub fn Doubt.hear(edit self, traffic: Traffic, now: Moment) -> Int {
   claim @people == old @people - result

@@ -393,8 +393,14 @@ fn House.settle(edit self, place: Place, now: Moment) -> List<Repair> {
 // A room's latest head count, for as long as late totals may take back some of its repair.
 pub fn House.open_count(self, room: Size) -> HeadCount? { @rooms[room].open_count?.count }
 
-// Sets a room to what a guide counted there. Returns the repair, if any, for the caller to record.
-pub fn House.anchor(edit self, room: Size, count: HeadCount) -> List<Repair> {
+// Sets a room to what a guide counted there. It waits for late totals from its doorways, except
+// those in `caught_up`. Returns the repair, if any, for the caller to record.
+pub fn House.anchor(
+  edit self,
+  room: Size,
+  count: HeadCount,
+  caught_up: [Size] = [],
+) -> List<Repair> {
   require room < @plan.rooms.size
 
   // **Head counts.** A head count sets its own room's count, and no other's. It's in no sensor's
@@ -422,8 +428,9 @@ pub fn House.anchor(edit self, room: Size, count: HeadCount) -> List<Repair> {
   @tally.move(@plan.outside(), room, difference)
 
   // Totals that an earlier count was waiting for are late for this one too.
-  in_doubt = difference + (@rooms[room].open_count?.doubt.people else 0)
-  doubt = Doubt(in_doubt, @plan.doorways_of(room), count.at)
+  in_doubt = difference + (@rooms[room].open_count?.doubt.people_awaited() else 0)
+  awaited = @plan.doorways_of(room).filter(doorway => not caught_up.has(doorway))
+  doubt = Doubt(in_doubt, awaited, count.at)
   @rooms[room] = RoomState { is_anchored: true, open_count: OpenCount { count, doubt } }
   for edit other in @rooms {
     if other.shortfall is not none { other.counted_since.push_unique(room) }
@@ -458,9 +465,14 @@ pub fn House.close(edit self, guide: Str, emptied: Moment, now: Moment) -> List<
   claim are_judged(@plan, old @sensors, @sensors, emptied)
 
   @check_sensors(emptied)
+  var caught_up = List<Size>()
+  for doorway, sensor in @sensors {
+    if has_caught_up(sensor, emptied) { caught_up.push(doorway) }
+  }
+
   var made = List<Repair>()
   for room in 0..@rooms.size {
-    made += @anchor(room, HeadCount { guide, at: now, people: 0 })
+    made += @anchor(room, HeadCount { guide, at: now, people: 0 }, caught_up)
   }
 
   made

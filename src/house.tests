@@ -400,6 +400,15 @@ test "a sensor that's silent at closing is blamed only if its totals never make 
   expect scene.miscounts()[2] == [5 - late]
 }
 
+test "a head count just after a closing doesn't reopen what the closing settled" {
+  var scene = Scene()
+  scene.cross("front", 3)
+  scene.close()
+  scene.count("hall", 0)
+  scene.cross("front", 4, 4, follows_gap: true)
+  expect scene.rooms() == [0, 0, 0, 0]
+}
+
 test "the layout changes only in an empty house, and a sensor's checks follow its name" {
   annex = plans.plan_of("annex hall", ["side hall annex", "front outside hall"])
   var scene = Scene()
