@@ -311,6 +311,17 @@ test "people that a guide found gone don't leave again when their lost totals ar
   expect scene.rooms() == [1, 0, 5, 0]
 }
 
+test "the same late people don't explain both a head count and a shortfall" {
+  var scene = Scene()
+  scene.count("hall", 3)    // The front door's datagrams for these three are lost.
+  scene.cross("stairs", 5)  // Two more were missed on their way in.
+  scene.cross("back", 0, 2)
+  scene.cross("passage", 0, 2)
+  expect scene.rooms()[0] == 2
+  scene.cross("front", 3, follows_gap: true)
+  expect scene.rooms()[0] == 2
+}
+
 test "people who come after a head count are added to it" {
   var scene = Scene()
   scene.count("hall", 3)
