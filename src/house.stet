@@ -301,6 +301,11 @@ spec fn House.is_due(self, place: Int) -> Bool {
   @rooms.get(place) is some(room) and room.shortfall is some(doubt) and doubt.is_settled()
 }
 
+// A place's count, with the people that its own pending repair will bring.
+spec fn House.believed(self, place: Int) -> Int {
+  @tally.held(place) + (@rooms.get(place)?.shortfall?.people else 0)
+}
+
 // Sensors can't tell people apart, so a room's witnesses are taken to be the first to leave it.
 fn House.move_witnesses(edit self, from: Place, to: Place, people: Int) {
   claim @plan == old @plan and @tally == old @tally and @sensors == old @sensors
@@ -324,6 +329,10 @@ fn House.review(edit self, place: Place, traffic: Traffic, now: Moment) -> List<
       and @plan.doorways.any(doorway => doorway.touches(place)) {
     result.is_empty() and not @is_due(place)
   }
+
+  // **Nobody is lost to late totals.** What was guessed for a room is taken back no further than
+  // the people who are reported to have entered it.
+  claim @believed(place) >= (old self).believed(place) - traffic.entered
 
   claim keeps_counts(old self, self, if traffic.entered + traffic.left > 0 { place } else { -1 })
 
