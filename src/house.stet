@@ -339,8 +339,12 @@ fn House.review(edit self, place: Place, traffic: Traffic, now: Moment) -> List<
   if place == @plan.outside() { return [] }
 
   if traffic.entered > 0 or traffic.left > 0 { @rooms[place].is_anchored = false }
+  count = @tally.rooms[place]
   made = @review_head_count(place, traffic, now)
-  @review_shortfall(place, traffic, now)
+
+  // Whoever has explained the head count can't explain the shortfall too.
+  taken_back = max(count - @tally.rooms[place], 0)
+  @review_shortfall(place, Traffic { ..traffic, entered: traffic.entered - taken_back }, now)
   made
 }
 
