@@ -187,6 +187,15 @@ test "a repair never sends back the people whose leaving showed the shortfall" {
   expect scene.rooms() == [0, 0, 1, 2] and scene.recorded == ["3 outside>hall front"]
 }
 
+test "a repair doesn't send those people back once a guide has counted them, either" {
+  var scene = Scene()
+  for doorway in [3, 4] { scene.house.sensors[doorway].add_check(5) }
+  scene.cross("stairs", 2)
+  scene.count("landing", 2)
+  scene.cross("study-door", 2)
+  expect scene.rooms() == [0, 0, 0, 2]
+}
+
 test "between equally trusted doorways, a room with a limit keeps its people" {
   var scene = Scene()
   scene.cross("front", 4)
