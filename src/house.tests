@@ -196,6 +196,20 @@ test "a repair doesn't send those people back once a guide has counted them, eit
   expect scene.rooms() == [0, 0, 0, 2]
 }
 
+test "a party that was missed on its way in is shown wherever it goes, counted or not" (seed: u32) {
+  var rng = random.new(seed)
+  var scene = Scene.random(edit rng)
+  rooms = copy scene.house.plan.rooms
+  people = u8(1 + rng.below(5))
+  var place = rng.below(rooms.size)
+  for _ in 0..12 {
+    place = scene.walk(scene.random_doorway(place, edit rng), place, people)
+    if place == scene.house.plan.outside() { return }
+    expect scene.rooms()[place] == people
+    if rng.below(2) == 0 { scene.count(rooms[place].name, people) }
+  }
+}
+
 test "between equally trusted doorways, a room with a limit keeps its people" {
   var scene = Scene()
   scene.cross("front", 4)
