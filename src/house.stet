@@ -263,6 +263,11 @@ pub fn House.hear(edit self, doorway: Size, crossings: Crossings, now: Moment) -
     }
   }
 
+  // Witnesses of the shortfalls that have ended are no evidence for one that this report begins.
+  if @rooms.all(room => room.shortfall is none) {
+    for edit room in @rooms { room.witnesses = 0 }
+  }
+
   Doorway { from, to, .. } = @plan.doorways[doorway]
   Crossings { forward, backward, follows_gap, .. } = crossings
   @sensors[doorway].hear(crossings, now)
@@ -278,10 +283,6 @@ pub fn House.hear(edit self, doorway: Size, crossings: Crossings, now: Moment) -
   }
 
   made += @settle(from, now) + @settle(to, now)
-  if @rooms.all(room => room.shortfall is none) {
-    for edit room in @rooms { room.witnesses = 0 }
-  }
-
   made
 }
 
@@ -444,7 +445,8 @@ pub fn House.anchor(
   in_doubt = difference + (@rooms[room].open_count?.doubt.people_awaited() else 0)
   awaited = @plan.doorways_of(room).filter(doorway => not caught_up.has(doorway))
   doubt = Doubt(in_doubt, awaited, count.at)
-  @rooms[room] = RoomState { is_anchored: true, open_count: OpenCount { count, doubt } }
+  witnesses = min(@rooms[room].witnesses, count.people)
+  @rooms[room] = RoomState { witnesses, is_anchored: true, open_count: OpenCount { count, doubt } }
   for edit other in @rooms {
     if other.shortfall is not none { other.counted_since.push_unique(room) }
   }

@@ -196,6 +196,15 @@ test "a repair doesn't send those people back once a guide has counted them, eit
   expect scene.rooms() == [0, 0, 0, 2]
 }
 
+test "once a head count has ended a shortfall, a later repair may take the people who made it" {
+  var scene = Scene()
+  scene.house.sensors[3].add_check(5)
+  scene.cross("stairs", 2)
+  for (room, people) in [("landing", u8(2)), ("hall", 0)] { scene.count(room, people) }
+  scene.cross("stairs", 1)
+  expect scene.pending() == ["1 landing>hall stairs"]
+}
+
 test "a party that was missed on its way in is shown wherever it goes, counted or not" (seed: u32) {
   var rng = random.new(seed)
   var scene = Scene.random(edit rng)
