@@ -415,6 +415,19 @@ test "closing gives up on silent sensors, and names them" {
   })
 }
 
+test "a sensor that died before the clock was set back is silent, and isn't judged" {
+  with_server(() => {
+    others: List<Str> = ["passage", "back", "stairs", "study-door"]
+    begin_runs(others + ["front"])
+    report("front", 2, 4, 0)
+    scenarios.move_clock(-1h)
+    wait(1m)
+    for doorway in others { report(doorway, 2, 0, 0) }
+    expect send("ann", "ROOMS").contains("room hall people=4 silent=front\n")
+    expect send("ann", "CLOSE").contains("sensor front verdict=unchecked")
+  })
+}
+
 test "a shutdown doesn't wait for a closing, which then changes nothing" {
   with_server(() => {
     report("front", 1, 4, 0)
