@@ -443,6 +443,18 @@ test "a sensor that's silent at closing is blamed only if its totals never make 
   expect scene.miscounts()[2] == [5 - late]
 }
 
+test "however the clock jumps, just the sensors that are heard afterward are trusted and judged" (
+  minutes: i16,
+) {
+  var scene = Scene()
+  scene.cross("front", 5)
+  scene.cross("passage", 5)
+  scene.now += 1m * (if minutes < 0 { Int(minutes) - 1 } else { Int(minutes) + 1 })
+  scene.close(silent: "back")
+  expect scene.miscounts() == [[0], [0], [], [0], [0]]
+  expect scene.house.sensors.map(sensor => sensor.trust(scene.now)) == [1000, 1000, 0, 1000, 1000]
+}
+
 test "a head count just after a closing doesn't reopen what the closing settled" {
   var scene = Scene()
   scene.cross("front", 3)
