@@ -21,6 +21,7 @@
 - A datagram is taken to arrive within 2 seconds or not at all. Crossings are taken as possibly older than a shortfall or a head count only if they arrive that soon after it, or after a gap in their sensor's sequence and no later than the report that brings it up to date.
 - Such older crossings take back as much of a head count's repair as they explain. That's recorded as a further repair against the same head count. Only the people left over can explain the room's shortfall.
 - For 2 seconds after a run is first heard, totals from an older one may still arrive. So the sensor's reports in that time don't bring it up to date, for a shortfall, a head count or a closing, and its next one does.
+- A sensor is also silent if the machine's clock has been set back to more than 30 seconds before its last report. So one that has died goes unmarked only for the minute in which the clock passes that time again.
 - A sensor's trust is 1 + 999 / (1 + the people it miscounted in its last seven checks), rounded down, and 0 while it's silent. A repair takes the route whose doorways' trust adds up to least. On a tie it prefers the outside, and then rooms with no limit.
 - A repair never takes back the people whose leaving made a room short.
 - A room's repair stays pending for as long as one of its sensors is silent. A head count of that room takes its place, which gives back any people that it had taken from other rooms.

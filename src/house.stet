@@ -456,13 +456,14 @@ pub fn House.anchor(
 
 // ## Closing
 
-// Whether a sensor has sent totals that cover everything up to this time.
-fn has_caught_up(sensor: Sensor, until: Moment) -> Bool {
-  sensor.caught_up_at() is some(heard) and heard >= until + doubts.max_delay
+// Whether a sensor has sent totals that cover everything up to `until`. If it was heard later than
+// `now`, that was before the clock was set back.
+fn has_caught_up(sensor: Sensor, until: Moment, now: Moment) -> Bool {
+  sensor.caught_up_at() is some(heard) and until + doubts.max_delay <= heard <= now
 }
 
-pub fn House.have_all_caught_up(self, until: Moment) -> Bool {
-  @sensors.all(sensor => has_caught_up(sensor, until))
+pub fn House.have_all_caught_up(self, until: Moment, now: Moment) -> Bool {
+  @sensors.all(sensor => has_caught_up(sensor, until, now))
 }
 
 // Judges the sensors, given a guide's word that the house has been empty since `emptied`, and takes
@@ -477,12 +478,12 @@ pub fn House.close(edit self, guide: Str, emptied: Moment, now: Moment) -> List<
   }
 
   // **The sensors are judged on their own accounts alone.**
-  claim are_judged(@plan, old @sensors, @sensors, emptied)
+  claim are_judged(@plan, old @sensors, @sensors, emptied, now)
 
-  @check_sensors(emptied)
+  @check_sensors(emptied, now)
   var caught_up = List<Size>()
   for doorway, sensor in @sensors {
-    if has_caught_up(sensor, emptied) { caught_up.push(doorway) }
+    if has_caught_up(sensor, emptied, now) { caught_up.push(doorway) }
   }
 
   var made = List<Repair>()
@@ -495,22 +496,29 @@ pub fn House.close(edit self, guide: Str, emptied: Moment, now: Moment) -> List<
 
 // Whether the sensors are as a closing should leave them. Each that's up to date gets one more
 // check, with what `find_miscounts` makes of the accounts, and starts a new account.
-spec fn are_judged(plan: Plan, before: [Sensor], after: [Sensor], emptied: Moment) -> Bool {
-  if not before.any(sensor => sensor.crossings > 0 and has_caught_up(sensor, emptied)) {
+spec fn are_judged(
+  plan: Plan,
+  before: [Sensor],
+  after: [Sensor],
+  emptied: Moment,
+  now: Moment,
+) -> Bool {
+  if not before.any(sensor => sensor.crossings > 0 and has_caught_up(sensor, emptied, now)) {
     return after == before
   }
 
   before.size == plan.doorways.size
     and after.size == before.size
-    and (closing.find_miscounts(plan, accounts_of(before, emptied)) returns _)
-    and (closing.twins_crossings(plan, accounts_of(before, emptied)) returns _)
+    and (closing.find_miscounts(plan, accounts_of(before, emptied, now)) returns _)
+    and (closing.twins_crossings(plan, accounts_of(before, emptied, now)) returns _)
     and every index, was in before {
       is_judged(
         was,
         after[index],
-        closing.find_miscounts(plan, accounts_of(before, emptied))[index],
-        closing.twins_crossings(plan, accounts_of(before, emptied))[index],
+        closing.find_miscounts(plan, accounts_of(before, emptied, now))[index],
+        closing.twins_crossings(plan, accounts_of(before, emptied, now))[index],
         emptied,
+        now,
       )
     }
 }
@@ -521,8 +529,9 @@ spec fn is_judged(
   miscount: Int,
   twins_crossings: Int,
   emptied: Moment,
+  now: Moment,
 ) -> Bool {
-  if has_caught_up(was, emptied) {
+  if has_caught_up(was, emptied, now) {
     sensor.checks.last() is some(check)
       and check.miscount == miscount
       and check.crossings == was.crossings
@@ -536,29 +545,31 @@ spec fn is_judged(
   }
 }
 
-fn accounts_of(sensors: [Sensor], emptied: Moment) -> List<closing.Account> {
+fn accounts_of(sensors: [Sensor], emptied: Moment, now: Moment) -> List<closing.Account> {
   sensors.map(sensor => closing.Account {
     net_forward: sensor.net_forward,
     crossings: sensor.crossings,
-    is_complete: has_caught_up(sensor, emptied),
+    is_complete: has_caught_up(sensor, emptied, now),
   })
 }
 
-fn House.check_sensors(edit self, emptied: Moment) {
+fn House.check_sensors(edit self, emptied: Moment, now: Moment) {
   claim @plan == old @plan and @tally == old @tally and @rooms == old @rooms
-  claim are_judged(@plan, old @sensors, @sensors, emptied)
+  claim are_judged(@plan, old @sensors, @sensors, emptied, now)
 
   // Closing twice mustn't give every sensor a good day.
-  if not @sensors.any(sensor => sensor.crossings > 0 and has_caught_up(sensor, emptied)) { return }
+  if not @sensors.any(sensor => sensor.crossings > 0 and has_caught_up(sensor, emptied, now)) {
+    return
+  }
 
-  accounts = accounts_of(@sensors, emptied)
+  accounts = accounts_of(@sensors, emptied, now)
   miscounts = closing.find_miscounts(@plan, accounts)
   twins_crossings = closing.twins_crossings(@plan, accounts)
   for index, miscount in miscounts {
     invariant @sensors.size == miscounts.size and every other, sensor in @sensors {
       was = (old @sensors)[other]
       if other < index {
-        is_judged(was, sensor, miscounts[other], twins_crossings[other], emptied)
+        is_judged(was, sensor, miscounts[other], twins_crossings[other], emptied, now)
       } else {
         sensor == was
       }

@@ -62,7 +62,8 @@ fn respond(guide: Str, line: Str) -> Text {
 // waits until each sensor has either reported again or counts as silent.
 fn wait_for_sensors(emptied: Moment) {
   deadline = Clock.monotonic() + doubts.max_delay + trust.silence
-  while Clock.monotonic() <= deadline and not database.state().house.have_all_caught_up(emptied) {
+  while Clock.monotonic() <= deadline {
+    if database.state().house.have_all_caught_up(emptied, Clock.now()) { return }
     if tasks.sleep(250ms) is not :woke { fail Refusal.down }
   }
 }

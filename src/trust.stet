@@ -63,7 +63,11 @@ pub fn Sensor.lag(self, now: Moment) -> Duration {
   max(now - (@caught_up_at() else return forever), 0s)
 }
 
-pub fn Sensor.is_silent(self, now: Moment) -> Bool { now - (@heard_at else return true) > silence }
+// A report that seems to be from the future came before the clock was set back.
+pub fn Sensor.is_silent(self, now: Moment) -> Bool {
+  heard = @heard_at else return true
+  not (now - silence <= heard <= now + silence)
+}
 
 pub fn Sensor.add_check(edit self, miscount: Int, twins_crossings: Int = 0) {
   @checks.push(Check { crossings: @crossings, miscount, twins_crossings })

@@ -28,7 +28,7 @@ pub fn blames_only_reports(
   var a = copy one, b = copy other
   _ = a.close(guide, emptied, now)
   _ = b.close(guide, emptied, now)
-  prove accounts_of(one.sensors, emptied) == accounts_of(other.sensors, emptied)
+  prove accounts_of(one.sensors, emptied, now) == accounts_of(other.sensors, emptied, now)
   proof_only(
     every index,
     sensor in a.sensors {
@@ -56,7 +56,7 @@ pub fn spares_good_sensors(
 
   var closed = copy house
   _ = closed.close(guide, emptied, now)
-  prove accounts_of(house.sensors, emptied).map(account => account.net_forward)
+  prove accounts_of(house.sensors, emptied, now).map(account => account.net_forward)
     == house.sensors.map(sensor => sensor.net_forward)
   proof_only(
     closed.sensors == house.sensors or every index,
