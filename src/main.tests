@@ -319,19 +319,33 @@ test "when two guides count a room as sensors report, each change sees the one b
   })
 }
 
+fn report_and_count() -> Text {
+  report("front", 1, 2, 0)
+  send("ann", "COUNT study 3")
+}
+
+// Totals get no reply, so a power failure may lose the latest. The sensor's next make them good.
+fn expect_to_outlast_power_loss(reply: Str) {
+  report("front", 2, 3, 0)
+  restart_after_power_loss()
+  report("front", 3, 3, 0)
+  was_saved = people() == [6, 3, 0, 0, 3] and repairs().size == 1
+  was_dropped = people() == [3, 3, 0, 0, 0] and repairs().is_empty()
+  expect was_saved or (was_dropped and reply != "OK was=0")
+}
+
 // This runs many times, each with a different fault: a crash, a power loss or a bad disk.
 test "whatever fails, a confirmed head count is kept with its repair, and totals count once" {
-  with_server(() => {
-    reply = simulate(() => {
-      report("front", 1, 2, 0)
-      send("ann", "COUNT study 3")
-    })
+  with_server(() => expect_to_outlast_power_loss(simulate(report_and_count)))
+}
 
-    report("front", 2, 3, 0)
-    restart_after_power_loss()
-    was_saved = people() == [6, 3, 0, 0, 3] and repairs().size == 1
-    was_dropped = people() == [3, 3, 0, 0, 0] and repairs().is_empty()
-    expect was_saved or (was_dropped and reply != "OK was=0")
+test "totals that were still being written when the power failed are made good by the next" {
+  with_server(() => {
+    reply = simulate(
+      replay: "random_fault(step, 1), random_fault(step, 2), random_fault(step, 4), order(3731895648), dice(396103)",
+      report_and_count,
+    )
+    expect_to_outlast_power_loss(reply)
   })
 }
 
