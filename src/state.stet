@@ -195,8 +195,16 @@ spec fn State.follows(self, before: State) -> Bool {
   }
 }
 
+spec fn State.has_heard(self, report: Report) -> Bool {
+  not @house.plan.doorways.any(doorway => doorway.name == report.doorway)
+    or not is_after(report.reading, @readings.row((report.doorway, report.run)) else Reading {})
+}
+
 pub fn State.hear_all(edit self, reports: [Report], now: Moment) -> List<Outcome> {
   claim @follows(old self)
+
+  // No report in the batch is skipped: none from a doorway of the plan is later than what's saved.
+  claim every report in reports { @has_heard(report) }
 
   reports.map(report => @hear(report, now))
 }
