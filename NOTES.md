@@ -1,6 +1,12 @@
 # Notes
 
 ## Open questions about the spec
+- **Should a counted room go on giving people to later repairs?** It does, once someone has used its door. So a miss that a guide has corrected can be corrected again: the study's sensor misses three leaving, a guide counts four, one more enters, and when the three leave the landing the study shows two and `ok`. The alternative is to take nobody from a counted room until closing, which would put some repairs on sensors that are more trusted.
+- **Should the closing check allow for how busy each doorway is?** It chooses the fewest miscounts. So if the front door and the passage each miss two in 2,000 on three days, a back door that's hardly used and missed nobody is the suspect, and consistently wrong. The alternative is to let busy sensors explain what's within their allowance first, which would hide a small fault in a quiet one.
+- **Should misses in opposite directions count?** They cancel, so a study door that misses half of the people each way is `good`, while the study shows half of its crowd. The alternative is to count head counts against a room's sensors, which rule 6 forbids.
+- **What if someone comes in while a closing waits?** It empties every room as of the end of its wait, so they aren't shown. Their doorway's sensor is blamed then, and again at the next closing for their leaving. The alternative is to refuse the closing, and have the guide repeat it.
+- **Which wins, a head count or totals that come after an outage?** The totals do, as far as they could explain the count, since nothing says when their people crossed. So a count that corrected a real miscount is undone if that many people used the doorway while it was cut off. The alternative is to put times in the datagrams.
+- **What about a sensor that was running before the server knew of it?** Its first report counts from zero, as lost datagrams need. Closing the house puts the rooms right, but if the sensors began at different times it blames good ones, for seven checks. So restart them all in the empty house before a new server first starts. The alternative is a command that clears the checks.
 - **When does a repair become permanent?** A room can go below zero because a sensor missed someone, or just because a datagram was lost. Repairing both for good would count the lost people twice when the next total comes. So a repair is *pending* at first: guides see its effect and can list it against its doorway. It enters the permanent record only when all of the room's sensors have reported again and none has explained it.
 - **Where do the people in a head count come from?** The spec doesn't say. A head count's repair changes its own room and the house total, and no other room, since guessing which neighbor to take people from could hide a crowd there.
 - **What is "consistently wrong"?** Here it means wrong at three or more of a sensor's last seven closing checks. A check lets pass one miscount in 200 crossings, or a single one if there were at least 20.
@@ -16,7 +22,6 @@
 7. Only the house's sensors and guides can change a count.
 
 ## Other rules
-- A sensor's first report in a run counts from zero. So on a new server, close the house once before trusting the counts, if the sensors were already running.
 - A report whose totals have gone down within a run is dropped and logged, and doesn't count as hearing from that sensor.
 - A datagram is taken to arrive within 2 seconds or not at all. Crossings are taken as possibly older than a shortfall or a head count only if they arrive that soon after it, or after a gap in their sensor's sequence and no later than the report that brings it up to date.
 - Such older crossings take back as much of a head count's repair as they explain. That's recorded as a further repair against the same head count. Only the people left over can explain the room's shortfall.
@@ -30,7 +35,6 @@
 - A sensor that doesn't report during a closing isn't judged then. Its next check covers both days.
 - Only the late totals of a sensor that didn't report during a closing can take back that closing's repairs.
 - A closing is no check of the sensors if none of those that reported has counted anyone since its last check.
-- A closing empties every room as of the end of its wait, even if someone came in meanwhile.
 - The suspect is a consistently wrong sensor if there is one, and then the one that miscounted the most people. A tie names them all.
 - After a change of layout, a doorway that keeps its name keeps its checks. If it joins the same places too, totals that it owed at the last closing are still taken as late.
 - If a doorway that's removed or moved has reported or owes anyone, on balance, since its last check, then every sensor's next check starts from the change of layout. A sensor that was silent at the closing may then be blamed for its late totals.
