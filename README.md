@@ -76,7 +76,7 @@ The numbers are those of the rules in NOTES.md. A proof covers every plan and ev
 **Proved**
 - **1 and 2.** In every estimate, no room has fewer than zero people, and the rooms add up to the house total. While no room is short, each has exactly its saved count.
 - **3.** An estimate differs from the saved counts by just its pending repairs. Whatever a report, a head count or a closing does to a room, beyond the people reported, is in the record of repairs. Each repair that the house makes is against a doorway that joins its two places, or a head count of its own room. No change alters or removes a recorded repair.
-- **4.** A report is counted if it's later than the last from its doorway's run and its totals haven't gone down, however many were lost. It moves just its new people between that doorway's two places, and comes with no repair unless one of those was short or waiting on a head count. Any other report changes nothing, and none in a batch is skipped. Late totals take back no more from a room's head count and its shortfall together than the people they bring in. No change forgets a run's totals or sets them back.
+- **4.** A report is counted if it's later than the last from its doorway's run and its totals haven't gone down, however many were lost. It moves just its new people between that doorway's two places, and comes with no repair unless one of those was short or waiting on a head count. Any other report changes nothing, and none in a batch is skipped. No change forgets a run's totals or sets them back.
 - **5.** A room that's counted, or closed, is estimated at exactly that count until one of its own doorways reports someone new or it's counted again. That holds whatever is reported, counted or repaired elsewhere, and across a change of limits. A change of layout needs every saved count to be zero, and leaves them so.
 - **6.** A report adds just its own people to its own sensor's account, and repairs and head counts add nothing. A closing's miscounts explain all that the accounts leave in the rooms, counting once a miscount that twin doorways share. They're all zero if the accounts balance. Two houses whose sensors have the same accounts, and were last up to date at the same times, get the same miscounts, whatever their repairs, head counts and trust.
 - **7.** After startup, the saved data only changes by a report whose signature was verified, or at the request of a connection whose token was accepted.
@@ -87,7 +87,7 @@ The numbers are those of the rules in NOTES.md. A proof covers every plan and ev
 - The search for a route is a library's, and isn't proved. Each route is checked to be unbroken, and the proofs above rest on that check. A bad route, or none, would fail that request or that batch of datagrams.
 
 **Only tested**
-- That lost totals withdraw the repairs that stood in for them, and take back a head count's. So the proof of rule 4 says that no total is counted twice, and only tests say that no person is counted once by a repair and again by a total.
+- That lost totals withdraw the repairs that stood in for them, and take back a head count's. So the proof of rule 4 says that no total is counted twice, and only tests say that no person is counted once by a repair and again by a total. That they take back no more than the people they bring into a room is proved, but not that each room is told the right direction.
 - When a sensor is up to date, including just after it restarts or the clock is set back, and what it still owes after a closing or a change of layout.
 - That a repair which was pending at a head count still takes nobody from that room after its doorways have been used.
 - A room's floor, which is the fewest that it may show: zero, or more for the people who have come since it went short, or whose leaving made another room short.

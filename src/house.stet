@@ -282,8 +282,7 @@ pub fn House.hear(edit self, doorway: Size, crossings: Crossings, now: Moment) -
     @move_witnesses(to, from, backward - forward)
   }
 
-  made += @settle(from, now) + @settle(to, now)
-  made
+  made + @settle(from, now) + @settle(to, now)
 }
 
 // Whether a place was short or has been counted, and is waiting to see what late totals explain.
