@@ -7,6 +7,7 @@ import server/scenarios {
   write_bytes,
 }
 import ./plans
+import ./readings
 
 with scenarios
 
@@ -495,5 +496,94 @@ test "the server doesn't start on a short key or a guide's bad name, and doesn't
       expect ended.exit_code == 2 and ended.stderr.contains(complaint)
       expect not ended.stderr.contains(secret)
     }
+  })
+}
+
+// The mansion's sensors, with their running totals. None of their datagrams is lost.
+type Doors { totals: Map<Text, readings.Reading> = Map() }
+
+// Every sensor reports zero, and then reports again.
+fn Doors.new() -> Doors {
+  var doors = Doors {}
+  doors.report_all()
+  doors.settle()
+  doors
+}
+
+fn Doors.cross(edit self, doorway: Str, forward: u16, backward: u16 = 0) {
+  edit totals = @totals.get_or_insert(doorway, readings.Reading {})
+  totals.sequence += 1
+  totals.forward += forward
+  totals.backward += backward
+  report(doorway, totals.sequence, totals.forward, totals.backward)
+}
+
+fn Doors.go_up_to_study(edit self, people: u16) {
+  for doorway in ["front", "stairs", "study-door"] { @cross(doorway, people) }
+}
+
+fn Doors.report_all(edit self) {
+  for doorway in plans.mansion().doorways { @cross(doorway.name, 0) }
+}
+
+fn Doors.settle(edit self) {
+  wait(3s)
+  @report_all()
+}
+
+// Ann closes the house, and every sensor reports while she waits.
+fn Doors.close(edit self) -> Text {
+  begin_closing("ann")
+  @settle()
+  next_reply("ann")
+}
+
+fn begin_closing(guide: Str) {
+  expect write_bytes(guide, "CLOSE\n", 100ms).bytes().is_empty()
+}
+
+fn next_reply(guide: Str, patience: Duration = 1s) -> Text {
+  write_bytes(guide, "", patience).bytes().utf8_lossy().trim_end()
+}
+
+test "a repair doesn't hide a crowd that a guide counted, even after a restart" {
+  with_server(() => {
+    var doors = Doors()
+    doors.go_up_to_study(7)  // Three of them then leave the study unseen.
+    doors.settle()
+    expect send("ann", "COUNT study 4") == "OK was=7"
+    doors.settle()
+    doors.go_up_to_study(1)
+    if each(false, true) { restart_after_power_loss() }
+    doors.cross("stairs", 0, 3)
+    expect people() == [8, 3, 0, 0, 5]
+    expect send("ann", "ROOMS").contains("study people=5 limit=4 status=over")
+    expect send("ann", "PENDING") == """
+      OK 2
+      pending people=3 from=outside to=hall doorway=front
+      pending people=3 from=hall to=landing doorway=stairs
+      """
+
+    doors.settle()
+    expect people() == [8, 3, 0, 0, 5]
+    expect repairs() == [
+      "repair 1 people=3 from=study to=outside head-count=4 by=ann",
+      "repair 2 people=3 from=outside to=hall doorway=front",
+      "repair 3 people=3 from=hall to=landing doorway=stairs",
+    ]
+  })
+}
+
+test "after a closing, a repair may take people from a room that was counted before it" {
+  with_server(() => {
+    var doors = Doors()
+    expect send("ann", "COUNT study 0") == "OK was=0"
+    expect doors.close().starts_with("OK")
+    doors.settle()
+    doors.go_up_to_study(4)
+    doors.cross("stairs", 0, 3)
+    expect people() == [4, 3, 0, 0, 1]
+    expect send("ann", "PENDING")
+      == "OK 1\npending people=3 from=study to=landing doorway=study-door"
   })
 }
