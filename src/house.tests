@@ -326,6 +326,42 @@ test "whatever went wrong before a head count, its room follows its own doorways
   }
 }
 
+test "whatever goes wrong after a head count, its room follows its own doorways until closing" (
+  seed: u32,
+) {
+  var rng = random.new(seed)
+  var scene = Scene.random(edit rng)
+  rooms = copy scene.house.plan.rooms
+
+  // What each counted room should show. People leave any room, whether it has them or not.
+  var counted = Map<Size, Int>()
+  for _ in 0..60 {
+    match rng.below(20) {
+      0 => {
+        scene.close()
+        counted.clear()
+      }
+      1..=2 => scene.hear_from_all()
+      3..=5 => {
+        room = rng.below(rooms.size)
+        people = rng.below(9)
+        scene.count(rooms[room].name, people)
+        counted[room] = people
+      }
+      else => {
+        (from, doorway) = scene.random_exit(edit rng)
+        walkers = u8(rng.below(6))
+        to = scene.walk(doorway, from, walkers)
+        if edit counted.get(from) is some(people) { people = max(people - walkers, 0) }
+        if edit counted.get(to) is some(people) { people += walkers }
+      }
+    }
+
+    shown = scene.rooms()
+    for room, people in counted { expect shown[room] == people }
+  }
+}
+
 test "people that a guide has counted aren't counted again when their lost totals arrive" {
   var scene = Scene()
   scene.count("hall", 3)
