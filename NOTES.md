@@ -1,7 +1,6 @@
 # Notes
 
 ## Open questions about the spec
-- **Should a counted room go on giving people to later repairs?** It does, once someone has used its door. So a miss that a guide has corrected can be corrected again: the study's sensor misses three leaving, a guide counts four, one more enters, and when the three leave the landing the study shows two and `ok`. The alternative is to take nobody from a counted room until closing, which would put some repairs on sensors that are more trusted.
 - **Should the closing check allow for how busy each doorway is?** It chooses the fewest miscounts. So if the front door and the passage each miss two in 2,000 on three days, a back door that's hardly used and missed nobody is the suspect, and consistently wrong. The alternative is to let busy sensors explain what's within their allowance first, which would hide a small fault in a quiet one.
 - **Should misses in opposite directions count?** They cancel, so a study door that misses half of the people each way is `good`, while the study shows half of its crowd. The alternative is to count head counts against a room's sensors, which rule 6 forbids.
 - **What if someone comes in while a closing waits?** It empties every room as of the end of its wait, so they aren't shown. Their doorway's sensor is blamed then, and again at the next closing for their leaving. The alternative is to refuse the closing, and have the guide repeat it.
@@ -17,7 +16,7 @@
 2. The rooms add up to the house total.
 3. Every repair is recorded against a doorway or a head count, and the record is never rewritten.
 4. A lost datagram is made good by that sensor's next running total, and nobody is counted twice because a datagram was repeated or late.
-5. A room shows what a guide counted there until one of its own doorways reports someone. After that, a repair that was already pending at the count still takes nobody from it.
+5. A room shows what a guide counted there until one of its own doorways reports someone. Once a guide has counted a room, no repair of another room lowers it until the house is closed.
 6. The closing check blames a sensor only for what the sensors reported, and never for the server's own guesses.
 7. Only the house's sensors and guides can change a count.
 
@@ -30,7 +29,8 @@
 - A sensor's trust is 1 + 999 / (1 + the people it miscounted in its last seven checks), rounded down, and 0 while it's silent. A repair takes the route whose doorways' trust adds up to least. On a tie it prefers the outside, and then rooms with no limit.
 - A repair never takes back the people whose leaving made a room short.
 - A room's repair stays pending for as long as one of its sensors is silent. A head count of that room takes its place, which gives back any people that it had taken from other rooms.
-- While a repair is pending, a room that has been counted meanwhile gives nobody to it, even if it grows, or to any other that's still pending.
+- A counted room's protection lasts through a restart, and through a change of layout if the room keeps its name. A closing's own zeros don't start it.
+- In data that was saved before rooms were protected, a room is protected if it still shows or awaits late totals for a count above zero, or was counted during a shortfall that's still pending. Any other has to be counted again.
 - The closing check chooses the explanation with the fewest miscounts. Two doorways between the same places can't be told apart, so they share one miscount, which is measured against the crossings of both. Either both are blamed or neither is.
 - A sensor that doesn't report during a closing isn't judged then. Its next check covers both days.
 - Only the late totals of a sensor that didn't report during a closing can take back that closing's repairs.

@@ -68,7 +68,12 @@ A request is one line, and the first has to be `LOGIN token`. GUIDE_TOKENS holds
 
 A miscount of 4 means that four more people went forward, or four fewer went back, than the sensor said. The other verdicts are `unchecked`, `good`, `sometimes-wrong` and `counted-nobody`. The check only sees what's left over in the rooms, so misses in opposite directions cancel out. A sensor that's stuck may therefore show only as `counted-nobody`, and one that misses as many each way shows as `good`. Doorways between the same two places share their miscounts.
 
+From a `COUNT` until the next closing, the room is *protected*: a repair of another room may pass through it, but takes nobody from it. The repair takes the least trusted route that's left, from outside if need be.
+
 A refusal is `ERR` and a word: `bad` for wrong arguments, `missing` for an unknown room, and `down` if a change may not have been saved. After `denied`, `busy` or `unknown`, the connection is closed.
+
+## Limits
+- A counted room may show too many until it's counted again, since no repair takes out the people whom its sensors miss leaving.
 
 ## How sure it is
 The numbers are those of the rules in NOTES.md. A proof covers every plan and every input, for calls that return. It takes the claims of Stet's own libraries as given, and trusts the store to keep rows.
@@ -78,6 +83,7 @@ The numbers are those of the rules in NOTES.md. A proof covers every plan and ev
 - **3.** An estimate differs from the saved counts by just its pending repairs. Whatever a report, a head count or a closing does to a room, beyond the people reported, is in the record of repairs. Each repair that the house makes is against a doorway that joins its two places, or a head count of its own room. No change alters or removes a recorded repair.
 - **4.** A report is counted if it's later than the last from its doorway's run and its totals haven't gone down, however many were lost. It moves just its new people between that doorway's two places, and comes with no repair unless one of those was short or waiting on a head count. Any other report changes nothing, and none in a batch is skipped. No change forgets a run's totals or sets them back.
 - **5.** A room that's counted, or closed, is estimated at exactly that count until one of its own doorways reports someone new or it's counted again. That holds whatever is reported, counted or repaired elsewhere, and across a change of limits. A change of layout needs every saved count to be zero, and leaves them so.
+- **5, afterward.** A guide's count protects its room, a closing ends every room's protection, and no report, other count or new plan changes it for a room that keeps its name. No repair against a doorway, pending or recorded, lowers a protected room on balance.
 - **6.** A report adds just its own people to its own sensor's account, and repairs and head counts add nothing. A closing's miscounts explain all that the accounts leave in the rooms, counting once a miscount that twin doorways share. They're all zero if the accounts balance. Two houses whose sensors have the same accounts, and were last up to date at the same times, get the same miscounts, whatever their repairs, head counts and trust.
 - **7.** After startup, the saved data only changes by a report whose signature was verified, or at the request of a connection whose token was accepted.
 - **Routes.** Every room of a plan can be reached from outside, and whenever a place is short, another has people to spare. A repair brings a short room up to exactly its floor, and leaves no other room with more.
@@ -89,7 +95,7 @@ The numbers are those of the rules in NOTES.md. A proof covers every plan and ev
 **Only tested**
 - That lost totals withdraw the repairs that stood in for them, and take back a head count's. So the proof of rule 4 says that no total is counted twice, and only tests say that no person is counted once by a repair and again by a total. That they take back no more than the people they bring into a room is proved, but not that each room is told the right direction.
 - When a sensor is up to date, including just after it restarts or the clock is set back, and what it still owes after a closing or a change of layout.
-- That a repair which was pending at a head count still takes nobody from that room after its doorways have been used.
+- Which rooms are protected in data from an earlier version.
 - A room's floor, which is the fewest that it may show: zero, or more for the people who have come since it went short, or whose leaving made another room short.
 - That the search always finds a route, that it's the least trusted, and that a closing's explanation has the fewest miscounts and is shared by twin doorways.
 - Trust, verdicts and the suspect, and that twin doorways are found wrong together.
@@ -100,7 +106,7 @@ src/visitors.tests simulates whole days on generated floor plans, with a bad net
 
 ## The code
 - **main** starts the server. **sensors** receives datagrams, and **talk**, **protocol** and **listings** serve guides.
-- **state** has the saved data and its rules, and **house** has the rules for counts.
+- **state** has the saved data and its rules, and **house** has the rules for counts. **house_v1** reads its earlier saved form.
 - **readings** follows running totals, **tally** holds the counts, and **doubts** tells lost totals from miscounts.
 - **routes** finds the way for a repair, **closing** finds a day's miscounts, and **trust** judges the sensors.
 - src/proofs/ has the longer proofs about closings.

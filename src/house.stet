@@ -1,5 +1,5 @@
 // What's known about the house right now, and the rules for changing it. Nothing here waits.
-part proofs/house
+part house_v1, proofs/house
 
 import server/store
 import ./closing
@@ -16,16 +16,16 @@ data RoomState {
   // The people who have left it without having been seen to enter.
   shortfall: Doubt? = none,
 
-  // The rooms that have been counted during that shortfall. Its people had gone by then, so its
-  // repair mustn't take them from those rooms.
-  counted_since: List<Size> = [],
-
   // The people here who made some room's shortfall, by leaving it. They're the evidence for that
   // shortfall, so its repair mustn't be to send them back.
   witnesses: Int = 0,
 
   // Whether a guide has counted it since anyone last went in or out.
   is_anchored: Bool = false,
+
+  // Whether a guide has counted it since the last closing. That may have corrected the very miss
+  // that later makes another room short, so it gives nobody to a repair.
+  is_protected: Bool = false,
 
   open_count: OpenCount? = none,
 }
@@ -43,7 +43,10 @@ pub type House {
   claim @tally.rooms.size == @plan.rooms.size and @rooms.size == @plan.rooms.size
   claim @sensors.size == @plan.doorways.size
 
-pub House is store.Row
+pub House is store.Row {
+  version = 2
+  fn upgrade(take old: HouseV1) -> House { old.upgraded() }
+}
 
 pub fn House.new(plan: Plan) -> House {
   House {
@@ -63,6 +66,8 @@ pub fn House.counted(self, room: Size) -> Int? {
   if state.is_anchored and state.shortfall is none and people >= 0 { people } else { none }
 }
 
+pub spec fn House.is_protected(self, room: Int) -> Bool { @rooms.get(room)?.is_protected == true }
+
 // Takes up a new plan. Limits can change at any time, but the layout only while the house is empty,
 // or people would be lost. Returns false, and changes nothing, if it isn't.
 pub fn House.adopt(edit self, plan: Plan) -> Bool {
@@ -76,6 +81,13 @@ pub fn House.adopt(edit self, plan: Plan) -> Bool {
   // A new layout neither loses anyone nor adds anyone.
   claim if result and not plan.has_layout_of(old @plan) {
     every people in (old @tally).rooms + @tally.rooms { people == 0 }
+  }
+
+  // A room that keeps its name keeps its protection.
+  claim every index, room in @plan.rooms {
+    if (old @plan).find_room(room.name) is some(was) {
+      @is_protected(index) == (old self).is_protected(was)
+    }
   }
 
   if plan.has_layout_of(@plan) {
@@ -101,7 +113,8 @@ pub fn House.adopt(edit self, plan: Plan) -> Bool {
 
   rooms = plan.rooms.map(room => {
     known = @plan.find_room(room.name) else return RoomState {}
-    RoomState { open_count: @rooms[known].open_count_among(kept) }
+    was = @rooms[known]
+    RoomState { is_protected: was.is_protected, open_count: was.open_count_among(kept) }
   })
 
   self = House { ..House(plan), sensors, rooms }
@@ -120,6 +133,11 @@ spec fn keeps_counts(before: House, after: House, except: Int) -> Bool {
   after.rooms.size == before.rooms.size and every room in 0..before.rooms.size {
     room == except or before.counted(room) is none or after.counted(room) == before.counted(room)
   }
+}
+
+// Whether just the same rooms are protected.
+spec fn keeps_protection(before: House, after: House) -> Bool {
+  every room in 0..before.rooms.size { after.is_protected(room) == before.is_protected(room) }
 }
 
 // Whether these repairs are all that lies between two tallies.
@@ -146,6 +164,14 @@ pub fn House.estimate(self, now: Moment) -> Estimate {
     if @counted(room) is some(people) { result.rooms[room] == people }
   }
 
+  // **No pending repair lowers a room that a guide has counted since the last closing.** It shows
+  // its saved count, with whatever its own shortfall adds.
+  claim every room in 0..@rooms.size {
+    if @is_protected(room) {
+      result.rooms[room] == max(max(@tally.rooms[room], @believed(room)), 0)
+    }
+  }
+
   // The pending repairs are all that it adds to the saved counts, and each is against its doorway.
   claim every index, room in @plan.rooms {
     result.rooms[index] == @tally.rooms[index] + repairs.gain(result.pending, room.name)
@@ -160,23 +186,19 @@ pub fn House.estimate(self, now: Moment) -> Estimate {
 
   claim if is_none_short { result.rooms == @tally.rooms }
 
-  spared = Set.of(@rooms.flat_map(room => room.counted_since))
-  floors = List.filled_by(@rooms.size, room => @floor(room, is_spared: spared.has(room)))
+  floors = List.filled_by(@rooms.size, room => @floor(room))
   var tally = copy @tally
   pending = @repair(edit tally, floors, now)
   Estimate { rooms: tally.rooms, total: tally.total, pending }
 }
 
-// The fewest people that a room may be shown to have. One that's spared gives nobody to a repair.
-fn House.floor(self, room: Size, is_spared: Bool) -> Int {
+// The fewest people that a room may be shown to have.
+fn House.floor(self, room: Size) -> Int {
   count = @tally.rooms[room]
-  known = match @rooms[room].shortfall {
-    some(doubt) => count + doubt.people
-    none if is_spared or @rooms[room].is_anchored => count
-    none => min(@rooms[room].witnesses, count)
-  }
-
-  max(known, 0)
+  state = @rooms[room]
+  kept = if state.is_protected or state.is_anchored { count } else { min(state.witnesses, count) }
+  made_up = if state.shortfall is some(doubt) { count + doubt.people } else { 0 }
+  max(max(kept, made_up), 0)
 }
 
 // Brings each room up to its floor, along the least trusted doorways.
@@ -263,6 +285,13 @@ pub fn House.hear(edit self, doorway: Size, crossings: Crossings, now: Moment) -
     }
   }
 
+  // **No recorded repair of a shortfall lowers a room that a guide has counted since the last
+  // closing.** Only late totals can, by taking back the room's own head count.
+  claim keeps_protection(old self, self)
+  claim every index, room in @plan.rooms {
+    if @is_protected(index) { repairs.gain_by_doorways(result, room.name) >= 0 }
+  }
+
   // Witnesses of the shortfalls that have ended are no evidence for one that this report begins.
   if @rooms.all(room => room.shortfall is none) {
     for edit room in @rooms { room.witnesses = 0 }
@@ -310,7 +339,7 @@ spec fn House.believed(self, place: Int) -> Int {
 fn House.move_witnesses(edit self, from: Place, to: Place, people: Int) {
   claim @plan == old @plan and @tally == old @tally and @sensors == old @sensors
   claim every index, room in @rooms { room.shortfall == (old @rooms)[index].shortfall }
-  claim keeps_counts(old self, self, -1)
+  claim keeps_counts(old self, self, -1) and keeps_protection(old self, self)
 
   if from == @plan.outside() { return }
   moved = min(people, @rooms[from].witnesses)
@@ -324,6 +353,7 @@ fn House.review(edit self, place: Place, traffic: Traffic, now: Moment) -> List<
   claim @plan == old @plan and @sensors == old @sensors
   claim is_repaired(@plan, old @tally, @tally, result)
   claim every repair in result { (old self).is_against_open_count(repair, place) }
+  claim every room in @plan.rooms { repairs.gain_by_doorways(result, room.name) == 0 }
   claim every index, room in @rooms { index == place or room == (old @rooms)[index] }
   claim if not (old self).is_in_doubt(place)
       and @plan.doorways.any(doorway => doorway.touches(place)) {
@@ -335,6 +365,7 @@ fn House.review(edit self, place: Place, traffic: Traffic, now: Moment) -> List<
   claim @believed(place) >= (old self).believed(place) - traffic.entered
 
   claim keeps_counts(old self, self, if traffic.entered + traffic.left > 0 { place } else { -1 })
+  claim keeps_protection(old self, self)
 
   if place == @plan.outside() { return [] }
 
@@ -371,15 +402,17 @@ fn House.review_shortfall(edit self, place: Size, traffic: Traffic, now: Moment)
     room.witnesses += newly_missing
     room.shortfall = Doubt(missing, @plan.doorways_of(place), now)
   }
-
-  if room.shortfall is none { room.counted_since.clear() }
 }
 
 // Repairs a place's shortfall for good, once no late totals can explain it.
 fn House.settle(edit self, place: Place, now: Moment) -> List<Repair> {
   require place <= @rooms.size
   claim @plan == old @plan and @sensors == old @sensors
-  claim keeps_counts(old self, self, -1)
+  claim keeps_counts(old self, self, -1) and keeps_protection(old self, self)
+  claim every index, room in @plan.rooms {
+    if @is_protected(index) { repairs.gain_by_doorways(result, room.name) >= 0 }
+  }
+
   claim is_repaired(@plan, old @tally, @tally, result)
   claim every repair in result { repair.is_against_its_doorway(@plan) }
   claim if not (old self).is_due(place) { result.is_empty() and self == old self }
@@ -389,7 +422,7 @@ fn House.settle(edit self, place: Place, now: Moment) -> List<Repair> {
 
   // Other rooms that are short stay that way, until their own sensors have reported.
   floors = List.filled_by(@rooms.size, room => {
-    floor = @floor(room, is_spared: @rooms[place].counted_since.has(room))
+    floor = @floor(room)
     if room == place { floor } else { min(floor, @tally.rooms[room]) }
   })
 
@@ -397,7 +430,6 @@ fn House.settle(edit self, place: Place, now: Moment) -> List<Repair> {
   made = @repair(edit tally, floors, now)
   @tally = tally
   @rooms[place].shortfall = none
-  @rooms[place].counted_since.clear()
   made
 }
 
@@ -424,18 +456,13 @@ pub fn House.anchor(
   }
 
   claim @counted(room) == count.people and keeps_counts(old self, self, room)
+  claim @is_protected(room)
 
   // The difference is returned, as a repair against this count.
   claim is_repaired(@plan, old @tally, @tally, result)
   claim every repair in result { repair.is_against_count(count, @plan.rooms[room].name) }
   claim @open_count(room) == count
-  claim every index, other in @rooms {
-    index == room
-      or other == RoomState { ..(old @rooms)[index], counted_since: other.counted_since }
-  }
-
-  // Every shortfall that's left knows that it's older than this count.
-  claim every other in @rooms { other.shortfall is none or other.counted_since.has(room) }
+  claim every index, other in @rooms { index == room or other == (old @rooms)[index] }
 
   difference = count.people - @tally.rooms[room]
   @tally.move(@plan.outside(), room, difference)
@@ -445,11 +472,8 @@ pub fn House.anchor(
   awaited = @plan.doorways_of(room).filter(doorway => not caught_up.has(doorway))
   doubt = Doubt(in_doubt, awaited, count.at)
   witnesses = min(@rooms[room].witnesses, count.people)
-  @rooms[room] = RoomState { witnesses, is_anchored: true, open_count: OpenCount { count, doubt } }
-  for edit other in @rooms {
-    if other.shortfall is not none { other.counted_since.push_unique(room) }
-  }
-
+  open_count = OpenCount { count, doubt }
+  @rooms[room] = RoomState { witnesses, is_anchored: true, is_protected: true, open_count }
   repairs.of_head_count(@plan, room, difference, count)
 }
 
@@ -469,7 +493,7 @@ pub fn House.have_all_caught_up(self, until: Moment, now: Moment) -> Bool {
 // that as a head count of every room. Returns the repairs, for the caller to record.
 pub fn House.close(edit self, guide: Str, emptied: Moment, now: Moment) -> List<Repair> {
   claim @plan == old @plan
-  claim every room in 0..@rooms.size { @counted(room) == 0 }
+  claim every room in 0..@rooms.size { @counted(room) == 0 and not @is_protected(room) }
   claim is_repaired(@plan, old @tally, @tally, result)
   spec count = HeadCount { guide, at: now, people: 0 }
   claim every repair in result {
@@ -488,6 +512,7 @@ pub fn House.close(edit self, guide: Str, emptied: Moment, now: Moment) -> List<
   var made = List<Repair>()
   for room in 0..@rooms.size {
     made += @anchor(room, HeadCount { guide, at: now, people: 0 }, caught_up)
+    @rooms[room].is_protected = false
   }
 
   made

@@ -200,7 +200,7 @@ test "once a head count has ended a shortfall, a later repair may take the peopl
   var scene = Scene()
   scene.house.sensors[3].add_check(5)
   scene.cross("stairs", 2)
-  for (room, people) in [("landing", u8(2)), ("hall", 0)] { scene.count(room, people) }
+  scene.count("hall", 0)
   scene.cross("stairs", 1)
   expect scene.pending() == ["1 landing>hall stairs"]
 }
@@ -255,7 +255,7 @@ test "a head count takes the place of its room's pending repair" {
   expect scene.rooms() == [1, 0, 2, 0] and scene.recorded == ["3 outside>hall count 1"]
 }
 
-test "a repair takes nobody from a counted room, until someone goes in or out of it" {
+test "a repair passes through a counted room and takes nobody, even once its doors have been used" {
   var scene = Scene()
   scene.count("hall", 3)
   scene.hear_from_all()
@@ -265,7 +265,7 @@ test "a repair takes nobody from a counted room, until someone goes in or out of
 
   scene.cross("front", 1)
   scene.cross("study-door", 1)
-  expect scene.rooms() == [3, 0, 0, 2]
+  expect scene.rooms() == [4, 0, 0, 1] and scene.pending() == ["1 study>landing study-door"]
 }
 
 test "a repair that was pending when a room was counted never takes people from it" {
@@ -284,7 +284,7 @@ test "a repair that was pending when a room was counted never takes people from 
   expect scene.recorded == ["2 outside>hall front", "3 hall>landing stairs"]
 }
 
-test "a room that was counted during one shortfall can still give people to a later one" {
+test "a room that was counted during one shortfall gives nobody to a later one either" {
   var scene = Scene()
   scene.cross("front", 5)
   scene.cross("back", 1)
@@ -292,13 +292,22 @@ test "a room that was counted during one shortfall can still give people to a la
   scene.cross("front", 1)
   scene.cross("study-door", 2)
   scene.hear_from_all(except: "passage")
-  expect scene.recorded == ["2 hall>landing stairs"]
+  expect scene.recorded == ["2 outside>hall front", "2 hall>landing stairs"]
 
   // The kitchen's shortfall ends, and its next one is later than the count too.
   scene.cross("passage", each(u8(0), 1), follows_gap: true)
   scene.house.sensors[1].add_check(3)
   scene.cross("back", 1)
-  expect scene.pending() == ["1 hall>kitchen passage"]
+  expect scene.pending() == ["1 outside>kitchen back"]
+}
+
+test "a repair that can't use a counted room takes the least trusted route that's left" {
+  var scene = Scene()
+  for doorway in [1, 4] { scene.house.sensors[doorway].add_check(5) }
+  scene.cross("back", 0, 2)
+  scene.count("study", 4)
+  scene.cross("stairs", 0, 1)
+  expect scene.pending() == ["1 kitchen>hall passage", "1 hall>landing stairs"]
 }
 
 test "whatever went wrong before a head count, its room follows its own doorways afterward" (
@@ -542,6 +551,15 @@ test "totals that come after a closing and a new layout aren't new people, or a 
   expect scene.miscounts() == [[0], [0, 0], [0, 0], [0, 0], [0, 0], [0]]
 }
 
+test "a room that's counted before a change of layout is still protected after it" {
+  var scene = Scene()
+  scene.count("study", 0)
+  expect scene.house.adopt(with_cellar())
+  for doorway in ["front", "stairs", "study-door"] { scene.cross(doorway, 4) }
+  scene.cross("stairs", 0, 3)
+  expect scene.rooms() == [0, 4, 0, 0, 3]
+}
+
 test "a doorway that has been moved owes nothing for where it was" {
   var scene = closed_without_front()
   expect scene.house.adopt(with_cellar(front: "front outside study"))
@@ -581,4 +599,29 @@ test "however long a route is, caution only breaks a tie in trust" {
   _ = house.hear(rooms.size, Crossings { forward: 0, backward: 1, follows_gap: false }, now)
   expect house.sensors[rooms.size].trust(now) == 1
   expect house.estimate(now).pending.size == rooms.size
+}
+
+test "in data of the first version, a room is protected if a guide's count has left a trace" {
+  now = Moment.epoch()
+  var tally = Tally(4)
+  for room in 1..4 { tally.move(4, room, 3) }
+  waiting = OpenCount {
+    count: HeadCount { guide: "ann", at: now, people: each(u8(0), 2) },
+    doubt: Doubt(2, [3], now),
+  }
+
+  house = HouseV1 {
+    plan: mansion(),
+    tally,
+    sensors: List.filled(5, Sensor()),
+    rooms: [
+      RoomStateV1 { is_anchored: true, counted_since: [3] },
+      RoomStateV1 { is_anchored: true },
+      RoomStateV1 { open_count: waiting },
+      RoomStateV1 {},
+    ],
+  }.upgraded()
+
+  expect house.rooms.map(room => room.is_protected) == [false, true, waiting.count.people > 0, true]
+  expect house.estimate(now).rooms == [0, 3, 3, 3] and house.open_count(2) == waiting.count
 }

@@ -20,6 +20,11 @@ pub spec fn gain(repairs: [Repair], place: Name) -> Int {
   repairs.sum(repair => repair.gain(place))
 }
 
+// The same, leaving out those that are against a head count.
+pub spec fn gain_by_doorways(repairs: [Repair], place: Name) -> Int {
+  repairs.sum(repair => if repair.against is :doorway(_) { repair.gain(place) } else { 0 })
+}
+
 spec fn Repair.joins(self, a: Str, b: Str) -> Bool {
   (@from == a and @to == b) or (@from == b and @to == a)
 }

@@ -174,6 +174,11 @@ pub fn State.hear(edit self, report: Report, now: Moment) -> Outcome {
       })
   }
 
+  // No report begins or ends a room's protection.
+  claim every room in 0..@house.plan.rooms.size {
+    @house.is_protected(room) == (old @house).is_protected(room)
+  }
+
   doorway = @house.plan.find_doorway(report.doorway) else return :no_such_doorway
   key = (report.doorway, report.run)
   var reading = @readings.get(key) else Reading {}
@@ -224,6 +229,11 @@ pub fn State.take_head_count(edit self, name: Str, count: HeadCount) -> Int? {
     } else {
       (old @house).counted(index) is none or @house.counted(index) == (old @house).counted(index)
     }
+  }
+
+  // It protects that room, and leaves the others as they were.
+  claim every index, room in @house.plan.rooms {
+    @house.is_protected(index) == (room.name == name or (old @house).is_protected(index))
   }
 
   room = try @house.plan.find_room(name)
