@@ -587,3 +587,45 @@ test "after a closing, a repair may take people from a room that was counted bef
       == "OK 1\npending people=3 from=study to=landing doorway=study-door"
   })
 }
+
+// The front door and the passage each report this many, and the back door one each way. Returns the
+// reply to that day's closing.
+fn Doors.busy_day(edit self, forward: u16, backward: u16) -> Text {
+  for doorway in ["front", "passage"] { @cross(doorway, forward, backward) }
+  @cross("back", 1, 1)
+  @settle()
+  @close()
+}
+
+test "a quiet door isn't blamed for two busy doors' ordinary misses" {
+  with_server(() => {
+    var doors = Doors()
+    for _ in 0..2 { _ = doors.busy_day(998, 1000) }
+    expect doors.busy_day(998, 1000) == """
+      OK 5
+      sensor front verdict=good wrong=0/3 miscounts=2,2,2 trust=143
+      sensor passage verdict=good wrong=0/3 miscounts=2,2,2 trust=143
+      sensor back verdict=good wrong=0/3 miscounts=0,0,0 trust=1000
+      sensor stairs verdict=counted-nobody wrong=0/3 miscounts=0,0,0 trust=1000
+      sensor study-door verdict=counted-nobody wrong=0/3 miscounts=0,0,0 trust=1000
+      """
+  })
+}
+
+// The suspects in a closing's reply, and then each sensor's miscounts.
+fn findings(reply: Str) -> Text {
+  reply.lines()
+    .filter_map(line => {
+      line.strip_prefix("suspect ")
+        else line.words().filter_map(it => it.strip_prefix("miscounts=")).first()
+    })
+    .join(" ")
+}
+
+test "busy doors explain as much as their allowance, and beyond it the fewest miscounts win" {
+  (backward, expected) = each((u16(1010), "10 10 0 0 0"), (1011, "back 0 0 -11 0 0"))
+  with_server(() => {
+    var doors = Doors()
+    expect findings(doors.busy_day(1000, backward)) == expected
+  })
+}
