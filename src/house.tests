@@ -474,6 +474,27 @@ test "if just one sensor miscounts, no other is found wrong unless it is too" (
   if missed % 16 > max(crossings / 200, 1) { expect sensors[faulty].wrong_checks() == 1 }
 }
 
+test "if every sensor reports and is within its allowance, none is found wrong" (seed: u32) {
+  var rng = random.new(seed)
+  var scene = Scene { house: House(plans.random_plan(edit rng)) }
+  for doorway in copy scene.house.plan.doorways {
+    // For each 400 that it sees, it misses up to two.
+    is_forward = rng.below(2) == 0
+    for _ in 0..rng.below(4) {
+      missed = u8(rng.below(2))
+      (more, fewer) = (200 + missed, 200 - missed)
+      if is_forward {
+        scene.cross(doorway.name, more, fewer)
+      } else {
+        scene.cross(doorway.name, fewer, more)
+      }
+    }
+  }
+
+  scene.close()
+  expect scene.house.sensors.all(sensor => sensor.wrong_checks() == 0)
+}
+
 test "a sensor that's silent at closing is blamed only if its totals never make it good" {
   var scene = Scene()
   scene.cross("front", 5)
