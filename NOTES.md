@@ -1,7 +1,6 @@
 # Notes
 
 ## Open questions about the spec
-- **Should the closing check allow for how busy each doorway is?** It chooses the fewest miscounts. So if the front door and the passage each miss two in 2,000 on three days, a back door that's hardly used and missed nobody is the suspect, and consistently wrong. The alternative is to let busy sensors explain what's within their allowance first, which would hide a small fault in a quiet one.
 - **Should misses in opposite directions count?** They cancel, so a study door that misses half of the people each way is `good`, while the study shows half of its crowd. The alternative is to count head counts against a room's sensors, which rule 6 forbids.
 - **What if someone comes in while a closing waits?** It empties every room as of the end of its wait, so they aren't shown. Their doorway's sensor is blamed then, and again at the next closing for their leaving. The alternative is to refuse the closing, and have the guide repeat it.
 - **Which wins, a head count or totals that come after an outage?** The totals do, as far as they could explain the count, since nothing says when their people crossed. So a count that corrected a real miscount is undone if that many people used the doorway while it was cut off. The alternative is to put times in the datagrams.
@@ -19,6 +18,7 @@
 5. A room shows what a guide counted there until one of its own doorways reports someone. Once a guide has counted a room, no repair of another room lowers it until the house is closed.
 6. The closing check blames a sensor only for what the sensors reported, and never for the server's own guesses.
 7. Only the house's sensors and guides can change a count.
+8. If every sensor reports at a closing and is within its allowance, none is found wrong.
 
 ## Other rules
 - A report whose totals have gone down within a run is dropped and logged, and doesn't count as hearing from that sensor.
@@ -31,7 +31,8 @@
 - A room's repair stays pending for as long as one of its sensors is silent. A head count of that room takes its place, which gives back any people that it had taken from other rooms.
 - A counted room's protection lasts through a restart, and through a change of layout if the room keeps its name. A closing's own zeros don't start it.
 - In data that was saved before rooms were protected, a room is protected if it still shows or awaits late totals for a count above zero, or was counted during a shortfall that's still pending. Any other has to be counted again.
-- The closing check chooses the explanation with the fewest miscounts. Two doorways between the same places can't be told apart, so they share one miscount, which is measured against the crossings of both. Either both are blamed or neither is.
+- A sensor's allowance is the miscount that its check lets pass. If the day can be explained with no sensor beyond its allowance, the closing check chooses the one of those explanations with the fewest miscounts. Otherwise it chooses the fewest of all. A sensor that isn't up to date explains all that it can, with no limit.
+- Two doorways between the same places can't be told apart, so they share one miscount and one allowance, which goes by the crossings of both. Either both are blamed or neither is.
 - A sensor that doesn't report during a closing isn't judged then. Its next check covers both days.
 - Only the late totals of a sensor that didn't report during a closing can take back that closing's repairs.
 - A closing is no check of the sensors if none of those that reported has counted anyone since its last check.

@@ -68,12 +68,16 @@ A request is one line, and the first has to be `LOGIN token`. GUIDE_TOKENS holds
 
 A miscount of 4 means that four more people went forward, or four fewer went back, than the sensor said. The other verdicts are `unchecked`, `good`, `sometimes-wrong` and `counted-nobody`. The check only sees what's left over in the rooms, so misses in opposite directions cancel out. A sensor that's stuck may therefore show only as `counted-nobody`, and one that misses as many each way shows as `good`. Doorways between the same two places share their miscounts.
 
+A sensor is only wrong if it's beyond its *allowance*: one miscount in 200 crossings, or a single one if there were at least 20. If the day can be explained with every sensor within its allowance, the check does so, with as few miscounts as it can. Otherwise it takes the explanation with the fewest of all.
+
 From a `COUNT` until the next closing, the room is *protected*: a repair of another room may pass through it, but takes nobody from it. The repair takes the least trusted route that's left, from outside if need be.
 
 A refusal is `ERR` and a word: `bad` for wrong arguments, `missing` for an unknown room, and `down` if a change may not have been saved. After `denied`, `busy` or `unknown`, the connection is closed.
 
 ## Limits
 - A counted room may show too many until it's counted again, since no repair takes out the people whom its sensors miss leaving.
+- A small fault at a quiet door can pass, if busier doors' allowances can explain it.
+- On a day when some sensor is beyond its allowance, a quiet door can still be blamed for busy doors' ordinary misses.
 
 ## How sure it is
 The numbers are those of the rules in NOTES.md. A proof covers every plan and every input, for calls that return. It takes the claims of Stet's own libraries as given, and trusts the store to keep rows.
@@ -98,6 +102,7 @@ The numbers are those of the rules in NOTES.md. A proof covers every plan and ev
 - Which rooms are protected in data from an earlier version.
 - A room's floor, which is the fewest that it may show: zero, or more for the people who have come since it went short, or whose leaving made another room short.
 - That the search always finds a route, that it's the least trusted, and that a closing's explanation has the fewest miscounts and is shared by twin doorways.
+- Rule 8: that a closing finds an explanation within the allowances whenever there is one.
 - Trust, verdicts and the suspect, and that twin doorways are found wrong together.
 - That the server gives the proved functions the right request and time, and saves and lists no repairs but theirs.
 - Parsing, the text of replies, that the right signatures and tokens are accepted and others refused, that a stranger learns nothing, that secrets stay out of the log, and recovery from crashes.

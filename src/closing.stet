@@ -8,22 +8,66 @@ part proofs/closing
 import ./plan { Doorway, Plan }
 import ./routes
 import ./tally { Tally }
+import ./trust
 
 // What a sensor has reported since the last closing, and whether that's up to date.
 pub data Account { net_forward: Int, crossings: Int, is_complete: Bool }
 
 // Returns how many more people went forward through each doorway than its sensor's net count says.
-// It's the explanation that takes the fewest miscounts by sensors that are up to date.
+// It's the explanation that takes the fewest miscounts by sensors that are up to date, out of those
+// that keep all of them within their allowances if there are any.
 pub fn find_miscounts(plan: Plan, accounts: [Account]) -> List<Int> {
   require accounts.size == plan.doorways.size
   claim result.size == plan.doorways.size
 
   // **The miscounts explain all that's left in the rooms,** if twins' shared one is counted once.
-  claim every room in 0..plan.rooms.size {
-    left_in(plan, accounts, room) + plan.gain(room, without_repeats(plan, accounts, result)) == 0
-  }
+  claim explains(plan, accounts, result)
 
   // **Nobody is blamed if the totals balance.**
+  claim if is_balanced(plan, accounts) {
+    every miscount in result { miscount == 0 }
+  }
+
+  allowances = allowances_of(plan, accounts)
+  fewest = explain(plan, accounts, quotas: Map())
+  if are_within(fewest, allowances) { return fewest }
+  lenient = explain(plan, accounts, quotas_of(plan, allowances))
+  if are_within(lenient, allowances) { lenient } else { fewest }
+}
+
+// What its check lets pass, for each sensor that's up to date. Twins have the same one.
+fn allowances_of(plan: Plan, accounts: [Account]) -> Map<Size, Int> {
+  var allowances = Map<Size, Int>()
+  for index, shared in twins_crossings(plan, accounts) {
+    account = accounts[index]
+    if account.is_complete {
+      allowances[index] = trust.allowance(account.crossings + shared)
+    }
+  }
+
+  allowances
+}
+
+fn are_within(miscounts: [Int], allowances: Map<Size, Int>) -> Bool {
+  allowances.all((doorway, allowance) => miscounts[doorway].abs() <= allowance)
+}
+
+// Twins share one allowance, so only the first of them gets it as a quota.
+fn quotas_of(plan: Plan, allowances: Map<Size, Int>) -> Map<Size, Int> {
+  var quotas = Map<Size, Int>()
+  for doorway, allowance in allowances {
+    is_taken =
+      quotas.any((other, _) => alignment(plan.doorways[doorway], plan.doorways[other]) != 0)
+    quotas[doorway] = if is_taken { 0 } else { allowance }
+  }
+
+  quotas
+}
+
+// The explanation with the fewest miscounts, which keeps to the quotas if any can.
+fn explain(plan: Plan, accounts: [Account], quotas: Map<Size, Int>) -> List<Int> {
+  require accounts.size == plan.doorways.size
+  claim result.size == plan.doorways.size and explains(plan, accounts, result)
   claim if is_balanced(plan, accounts) {
     every miscount in result { miscount == 0 }
   }
@@ -45,7 +89,7 @@ pub fn find_miscounts(plan: Plan, accounts: [Account]) -> List<Int> {
   }
 
   costs: List<routes.Cost> = accounts.map(account => if account.is_complete { 1 } else { 0 })
-  moves = routes.fill(edit tally, plan, List.filled(plan.rooms.size + 1, 0), costs)
+  moves = routes.fill(edit tally, plan, List.filled(plan.rooms.size + 1, 0), costs, quotas)
 
   // No place is below zero now, not even the outside, and they add up to zero. So all are empty.
   prove tally.held(plan.rooms.size) >= 0
@@ -62,6 +106,12 @@ pub fn find_miscounts(plan: Plan, accounts: [Account]) -> List<Int> {
   }
 
   miscounts
+}
+
+spec fn explains(plan: Plan, accounts: [Account], miscounts: [Int]) -> Bool {
+  every room in 0..plan.rooms.size {
+    left_in(plan, accounts, room) + plan.gain(room, without_repeats(plan, accounts, miscounts)) == 0
+  }
 }
 
 // The people that the sensors' totals alone leave in a room.

@@ -9,11 +9,18 @@ fn complete(nets: [Int]) -> List<Account> {
 // leave by the back.
 fn tours(people: Int) -> List<Int> { [people, people, people, 0, 0] }
 
-test "one sensor's miscount is found exactly, wherever it is" (people: u16, missed: i32) {
+test "one sensor's miscount is found exactly, unless its loop's allowances cover it" (
+  people: u16,
+  missed: i32,
+) {
   faulty = each(0..5)
   var nets = tours(people), expected = List.filled(5, 0)
   nets[faulty] -= missed
-  expected[faulty] = missed
+
+  // What's beyond its own allowance is laid on the rest of the loop, if it's within theirs.
+  beyond = max(Int(missed).abs() - let_pass(nets[faulty].abs()), 0)
+  if faulty < 3 and beyond <= let_pass(people) { expected = tours(-missed.sign() * beyond) }
+  expected[faulty] += missed
   expect find_miscounts(mansion(), complete(nets)) == expected
 }
 

@@ -1,16 +1,30 @@
 // Moves people through the doorways to the places that are short of them, at the least cost. It's
 // a minimum-cost flow, by successive shortest paths. graph's own is limited to 32-bit amounts, and
 // a faulty sensor can report more than that.
-import ./plan { Place, Plan }
+import ./plan { max_rooms, Place, Plan }
 import ./tally { Tally }
 
 // What it costs to move one person through a doorway, in either direction.
-pub type Cost = Int where 0 <= it <= 1_000_000
+pub type Cost = Int where 0 <= it <= max_cost
+
+const max_cost = 1_000_000
+
+// What's added for each person beyond a doorway's quota. It's more than any way round could cost.
+const surcharge = (max_rooms + 1) * max_cost
 
 // Brings every place up to its floor, with people from the places that are above theirs. The
 // outside has a floor too, and there have to be enough people to go round. Returns how many were
 // moved forward through each doorway, which is below zero if they were moved back.
-pub fn fill(edit tally: Tally, plan: Plan, floors: [Int], costs: [Cost]) -> List<Int> {
+//
+// If there's a way that moves no more through any doorway than its quota, it's the cheapest of
+// those.
+pub fn fill(
+  edit tally: Tally,
+  plan: Plan,
+  floors: [Int],
+  costs: [Cost],
+  quotas: Map<Size, Int> = Map(),
+) -> List<Int> {
   require tally.rooms.size == plan.rooms.size, floors.size == plan.rooms.size + 1
   require costs.size == plan.doorways.size
   proved require floors.sum() <= 0  // The places, with the outside, always hold zero between them.
@@ -43,7 +57,8 @@ pub fn fill(edit tally: Tally, plan: Plan, floors: [Int], costs: [Cost]) -> List
     surpluses = List.filled_by(floors.size, place => tally.people_in(place) - floors[place])
     short = surpluses.find_where(surplus => surplus < 0) else return moves
     proof someone_is_spare(tally, floors, surpluses, short)
-    follow(cheapest_route(plan, surpluses, short, costs, moves), plan, edit tally, edit moves)
+    route = cheapest_route(plan, surpluses, short, prices_of(costs, quotas, moves))
+    follow(route, plan, edit tally, edit moves)
   }
 }
 
@@ -120,12 +135,28 @@ fn step_of(edge: Size) -> Step {
   Step { doorway: edge / 2, direction: if edge % 2 == 0 { 1 } else { -1 } }
 }
 
-// How many of the people who have been moved so far this step could send back.
-fn Step.could_undo(self, moves: [Int]) -> Int { max(-@direction * moves[@doorway], 0) }
+// What a step costs for each person, and how many can take it at that price, unless any number can.
+data Price { each: Int, people: Int? }
 
-// Finds the cheapest way to bring people to `short`, and how many can come that way. Undoing an
-// earlier move gets its cost back, so an early choice can't force a dearer one later.
-fn cheapest_route(plan: Plan, surpluses: [Int], short: Size, costs: [Cost], moves: [Int]) -> Route {
+// The price of each edge of `Plan.network`, after these moves. Undoing an earlier move gets its
+// cost back, so an early choice can't force a dearer one later.
+fn prices_of(costs: [Cost], quotas: Map<Size, Int>, moves: [Int]) -> List<Price> {
+  List.filled_by(2 * costs.size, edge => {
+    step = step_of(edge)
+    cost = costs[step.doorway]
+    moved = step.direction * moves[step.doorway]
+    match quotas.get(step.doorway) {
+      some(quota) if moved < -quota => Price { each: -cost - surcharge, people: -quota - moved }
+      _ if moved < 0 and cost > 0 => Price { each: -cost, people: -moved }
+      some(quota) if moved < quota => Price { each: cost, people: quota - moved }
+      some(_) => Price { each: cost + surcharge, people: none }
+      none => Price { each: cost, people: none }
+    }
+  })
+}
+
+// Finds the cheapest way to bring people to `short`, and how many can come that way.
+fn cheapest_route(plan: Plan, surpluses: [Int], short: Size, prices: [Price]) -> Route {
   // With the Plan's promise that all places are connected, this is why there's always a route.
   proved require any surplus in surpluses { surplus > 0 }
   proved require short < surpluses.size and surpluses[short] < 0
@@ -138,11 +169,7 @@ fn cheapest_route(plan: Plan, surpluses: [Int], short: Size, costs: [Cost], move
     if surplus > 0 { sources.push(place) }
   }
 
-  edge_costs = List.filled_by(2 * costs.size, edge => {
-    step = step_of(edge)
-    cost = i32(costs[step.doorway])
-    if step.could_undo(moves) > 0 { -cost } else { cost }
-  })
+  edge_costs = prices.map(price => i32(price.each))
 
   // allow(slow-guard): checking the sources costs less than the search itself.
   paths = plan.network().bellman_ford(sources, edge_costs) catch _ {
@@ -152,9 +179,8 @@ fn cheapest_route(plan: Plan, surpluses: [Int], short: Size, costs: [Cost], move
   path = paths.path(short) else panic("some place has people to spare, and all are connected")
   steps = path.edges.map(edge => step_of(edge))
   var people = min(-surpluses[short], surpluses[path.nodes[0]])
-  for step in steps {
-    undone = step.could_undo(moves)
-    if undone > 0 and costs[step.doorway] > 0 { people = min(people, undone) }
+  for edge in path.edges {
+    if prices[edge].people is some(most) { people = min(people, most) }
   }
 
   // graph's search is only tested, so the proofs rest on this check of its answer.

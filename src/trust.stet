@@ -16,11 +16,11 @@ pub data Check { crossings: Int, miscount: Int, twins_crossings: Int = 0 }
 
 // Every sensor misses someone now and then. So one miscount in 200 crossings is let pass, and so is
 // a single one, unless the doorway was hardly used.
-pub fn Check.is_wrong(self) -> Bool {
-  crossings = @crossings + @twins_crossings
-  allowed = if crossings < 20 { 0 } else { max(crossings / 200, 1) }
-  @miscount.abs() > allowed
+pub fn allowance(crossings: Int) -> Int {
+  if crossings < 20 { 0 } else { max(crossings / 200, 1) }
 }
+
+pub fn Check.is_wrong(self) -> Bool { @miscount.abs() > allowance(@crossings + @twins_crossings) }
 
 // A new run's totals don't include the old run's, whose last datagrams may still be on their way.
 // Until they've had time to arrive, the sensor is only as up to date as it was at `heard_before`.
