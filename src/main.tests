@@ -629,3 +629,50 @@ test "busy doors explain as much as their allowance, and beyond it the fewest mi
     expect findings(doors.busy_day(1000, backward)) == expected
   })
 }
+
+fn are_all_unchecked() -> Bool { send("ann", "SENSORS").count("verdict=unchecked") == 5 }
+
+test "people who come in while a closing waits stay, and the guide can close again later" {
+  with_server(() => {
+    var doors = Doors()
+    doors.cross("front", 5)
+    doors.cross("front", 0, 5)
+    doors.settle()
+    begin_closing("ann")
+    wait(3s)
+    doors.cross("front", 2)
+    doors.report_all()
+    expect next_reply("ann") == "ERR entered"
+    expect people() == [2, 2, 0, 0, 0] and are_all_unchecked() and repairs().is_empty()
+
+    doors.cross("front", 0, 2)
+    doors.settle()
+    expect doors.close()
+      .starts_with("OK 5\nsensor front verdict=good wrong=0/1 miscounts=0 trust=1000\n")
+  })
+}
+
+test "a closing is refused even if the person who came in has left again" {
+  with_server(() => {
+    var doors = Doors()
+    begin_closing("ann")
+    wait(1s)
+    doors.cross("back", 0, 1)
+    doors.cross("back", 1)
+    doors.settle()
+    expect next_reply("ann") == "ERR entered" and are_all_unchecked()
+  })
+}
+
+test "people who leave while a closing waits don't stop it" {
+  with_server(() => {
+    var doors = Doors()
+    for doorway in ["front", "stairs"] { doors.cross(doorway, 1) }
+    doors.settle()
+    begin_closing("ann")
+    wait(1s)
+    for doorway in ["stairs", "front"] { doors.cross(doorway, 0, 1) }
+    doors.settle()
+    expect findings(next_reply("ann")) == "0 0 0 0 0" and people() == [0, 0, 0, 0, 0]
+  })
+}
