@@ -1,5 +1,6 @@
 // These tests run the real main on a simulated network, disk and clock.
 import codec
+import random
 import sha256
 import tasks
 import server/scenarios {
@@ -499,7 +500,7 @@ test "the server doesn't start on a short key or a guide's bad name, and doesn't
   })
 }
 
-// The mansion's sensors, with their running totals. None of their datagrams is lost.
+// The mansion's sensors, with their running totals.
 type Doors { totals: Map<Text, readings.Reading> = Map() }
 
 // Every sensor reports zero, and then reports again.
@@ -510,12 +511,14 @@ fn Doors.new() -> Doors {
   doors
 }
 
-fn Doors.cross(edit self, doorway: Str, forward: u16, backward: u16 = 0) {
+fn Doors.cross(edit self, doorway: Str, forward: u16, backward: u16 = 0, is_lost: Bool = false) {
   edit totals = @totals.get_or_insert(doorway, readings.Reading {})
   totals.sequence += 1
   totals.forward += forward
   totals.backward += backward
-  report(doorway, totals.sequence, totals.forward, totals.backward)
+  if not is_lost {
+    report(doorway, totals.sequence, totals.forward, totals.backward)
+  }
 }
 
 fn Doors.go_up_to_study(edit self, people: u16) {
@@ -674,5 +677,40 @@ test "people who leave while a closing waits don't stop it" {
     for doorway in ["stairs", "front"] { doors.cross(doorway, 0, 1) }
     doors.settle()
     expect findings(next_reply("ann")) == "0 0 0 0 0" and people() == [0, 0, 0, 0, 0]
+  })
+}
+
+test "a closing is refused just when a report in its wait has someone coming in" (seed: u32) {
+  with_server(() => {
+    var rng = random.new(seed), doors = Doors()
+    var names = plans.mansion().doorways.map(doorway => doorway.name)
+    doors.go_up_to_study(2)
+    doors.settle()
+
+    // One sensor's datagrams are lost until the one that ends the wait. Some crossings are from
+    // before the closing, so their totals are just late.
+    rng.shuffle(edit names)
+    begins_at = rng.below(3)
+    var has_entered = false
+    for step in 0..4 {
+      if step == begins_at { begin_closing("ann") }
+      name = names[rng.below(5)]
+      (forward, backward) = (u16(rng.below(2)), u16(rng.below(2)))
+      is_lost = step < begins_at or name == names[4] or rng.below(3) == 0
+      doors.cross(name, forward, backward, is_lost)
+      has_entered =
+        has_entered or (name == "front" and forward > 0) or (name == "back" and backward > 0)
+      wait(1s * rng.below(4))
+    }
+
+    wait(3s)
+    for name in names { doors.cross(name, 0) }
+    reply = next_reply("ann")
+    if has_entered {
+      expect reply == "ERR entered" and are_all_unchecked()
+      expect repairs().all(repair => not repair.contains("head-count"))
+    } else {
+      expect reply.starts_with("OK") and not are_all_unchecked() and people() == [0, 0, 0, 0, 0]
+    }
   })
 }
