@@ -2,7 +2,6 @@
 
 ## Open questions about the spec
 - **Should misses in opposite directions count?** They cancel, so a study door that misses half of the people each way is `good`, while the study shows half of its crowd. The alternative is to count head counts against a room's sensors, which rule 6 forbids.
-- **What if someone comes in while a closing waits?** It empties every room as of the end of its wait, so they aren't shown. Their doorway's sensor is blamed then, and again at the next closing for their leaving. The alternative is to refuse the closing, and have the guide repeat it.
 - **Which wins, a head count or totals that come after an outage?** The totals do, as far as they could explain the count, since nothing says when their people crossed. So a count that corrected a real miscount is undone if that many people used the doorway while it was cut off. The alternative is to put times in the datagrams.
 - **What about a sensor that was running before the server knew of it?** Its first report counts from zero, as lost datagrams need. Closing the house puts the rooms right, but if the sensors began at different times it blames good ones, for seven checks. So restart them all in the empty house before a new server first starts. The alternative is a command that clears the checks.
 - **When does a repair become permanent?** A room can go below zero because a sensor missed someone, or just because a datagram was lost. Repairing both for good would count the lost people twice when the next total comes. So a repair is *pending* at first: guides see its effect and can list it against its doorway. It enters the permanent record only when all of the room's sensors have reported again and none has explained it.
@@ -19,6 +18,7 @@
 6. The closing check blames a sensor only for what the sensors reported, and never for the server's own guesses.
 7. Only the house's sensors and guides can change a count.
 8. If every sensor reports at a closing and is within its allowance, none is found wrong.
+9. A closing never goes through if someone was reported coming in while it waited.
 
 ## Other rules
 - A report whose totals have gone down within a run is dropped and logged, and doesn't count as hearing from that sensor.
@@ -33,6 +33,7 @@
 - In data that was saved before rooms were protected, a room is protected if it still shows or awaits late totals for a count above zero, or was counted during a shortfall that's still pending. Any other has to be counted again.
 - A sensor's allowance is the miscount that its check lets pass. If the day can be explained with no sensor beyond its allowance, the closing check chooses the one of those explanations with the fewest miscounts. Otherwise it chooses the fewest of all. A sensor that isn't up to date explains all that it can, with no limit.
 - Two doorways between the same places can't be told apart, so they share one miscount and one allowance, which goes by the crossings of both. Either both are blamed or neither is.
+- A closing is refused as soon as someone is reported coming in, without waiting for the other sensors. It then changes nothing, so counted rooms stay protected.
 - A sensor that doesn't report during a closing isn't judged then. Its next check covers both days.
 - Only the late totals of a sensor that didn't report during a closing can take back that closing's repairs.
 - A closing is no check of the sensors if none of those that reported has counted anyone since its last check.

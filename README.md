@@ -60,7 +60,7 @@ A request is one line, and the first has to be `LOGIN token`. GUIDE_TOKENS holds
 | `COUNT room people` | Sets the room to a head count of up to 100,000, and replies `OK was=5` with what it showed before |
 | `PENDING` | The repairs that lost totals may yet explain. Each is withdrawn or recorded once its room's sensors have reported again |
 | `REPAIRS [after]` | Up to 100 recorded repairs, after the one with that number. Each ends in `doorway=stairs`, or in `head-count=7 by=ann counted-at=…` |
-| `CLOSE` | Says that everyone has left. It waits up to about 32 seconds for every sensor to report, checks them, sets every room to zero, and replies as `SENSORS` does |
+| `CLOSE` | Says that everyone has left. It waits up to about 32 seconds for every sensor to report, checks them, sets every room to zero, and replies as `SENSORS` does. If someone comes in meanwhile, it replies `ERR entered` |
 | `SENSORS` | The likeliest suspect, if any sensor has been wrong, and then each sensor's last seven checks |
 
     suspect stairs
@@ -72,7 +72,9 @@ A sensor is only wrong if it's beyond its *allowance*: one miscount in 200 cross
 
 From a `COUNT` until the next closing, the room is *protected*: a repair of another room may pass through it, but takes nobody from it. The repair takes the least trusted route that's left, from outside if need be.
 
-A refusal is `ERR` and a word: `bad` for wrong arguments, `missing` for an unknown room, and `down` if a change may not have been saved. After `denied`, `busy` or `unknown`, the connection is closed.
+A closing is refused if any report that's counted during its wait has someone new coming in from outside, even if the report is late or they've left again. It then checks no sensor, empties no room and records no repair, so send `CLOSE` again when the house is empty. People who leave, or move between rooms, don't stop it.
+
+A refusal is `ERR` and a word: `bad` for wrong arguments, `missing` for an unknown room, `entered` for a closing that someone came into, and `down` if a change may not have been saved. After `denied`, `busy` or `unknown`, the connection is closed.
 
 ## Limits
 - A counted room may show too many until it's counted again, since no repair takes out the people whom its sensors miss leaving.
@@ -90,6 +92,7 @@ The numbers are those of the rules in NOTES.md. A proof covers every plan and ev
 - **5, afterward.** A guide's count protects its room, a closing ends every room's protection, and no report, other count or new plan changes it for a room that keeps its name. No repair against a doorway, pending or recorded, lowers a protected room on balance.
 - **6.** A report adds just its own people to its own sensor's account, and repairs and head counts add nothing. A closing's miscounts explain all that the accounts leave in the rooms, counting once a miscount that twin doorways share. They're all zero if the accounts balance. Two houses whose sensors have the same accounts, and were last up to date at the same times, get the same miscounts, whatever their repairs, head counts and trust.
 - **7.** After startup, the saved data only changes by a report whose signature was verified, or at the request of a connection whose token was accepted.
+- **9.** A counted report is an *arrival* just when it has someone new coming in from outside, and no change forgets one. A closing is refused just when the number of arrivals isn't the one that it began with, and then it changes nothing.
 - **Routes.** Every room of a plan can be reached from outside, and whenever a place is short, another has people to spare. A repair brings a short room up to exactly its floor, and leaves no other room with more.
 
 **Checked as it runs**
@@ -104,7 +107,7 @@ The numbers are those of the rules in NOTES.md. A proof covers every plan and ev
 - That the search always finds a route, that it's the least trusted, and that a closing's explanation has the fewest miscounts and is shared by twin doorways.
 - Rule 8: that a closing finds an explanation within the allowances whenever there is one.
 - Trust, verdicts and the suspect, and that twin doorways are found wrong together.
-- That the server gives the proved functions the right request and time, and saves and lists no repairs but theirs.
+- That the server gives the proved functions the right request and time, notes a closing's arrivals before it waits, and saves and lists no repairs but theirs.
 - Parsing, the text of replies, that the right signatures and tokens are accepted and others refused, that a stranger learns nothing, that secrets stay out of the log, and recovery from crashes.
 
 src/visitors.tests simulates whole days on generated floor plans, with a bad network and sensors that restart. src/main.tests runs the server on a simulated network and disk, and test/largest.py runs the built one on the largest plan.

@@ -714,3 +714,67 @@ test "a closing is refused just when a report in its wait has someone coming in"
     }
   })
 }
+
+test "a closing is refused without waiting for silent sensors, and a repeat isn't someone new" {
+  with_server(() => {
+    report("front", 1, 1, 1)
+    begin_closing("ann")
+    report("front", 2, 2, 2)
+    expect next_reply("ann") == "ERR entered"
+
+    begin_closing("ann")
+    for sequence in [1, 2, 3] {
+      report("front", sequence, min(sequence, 2), min(sequence, 2))
+    }
+
+    expect next_reply("ann", 1m).starts_with("OK")
+  })
+}
+
+test "of two closings at once, just the one that began before someone came in is refused" {
+  with_server(() => {
+    sign_in("bob")
+    var doors = Doors()
+    begin_closing("ann")
+    doors.cross("front", 1, 1)
+    begin_closing("bob")
+    doors.settle()
+    expect next_reply("ann") == "ERR entered" and findings(next_reply("bob")) == "0 0 0 0 0"
+  })
+}
+
+test "someone who comes in just as a closing ends is shown, whichever is first" {
+  with_server(() => {
+    var doors = Doors()
+    begin_closing("ann")
+    wait(3s)
+    for doorway in ["front", "passage", "back", "stairs"] { doors.cross(doorway, 0) }
+    delay = 50ms * each(0..7)
+    _ = simulate(
+      only: [],
+      () => tasks.all(
+        () => report("study-door", 3, 0, 0),
+        () => {
+          wait(delay)
+          report("front", 4, 1, 0)
+        },
+      ),
+    )
+    reply = next_reply("ann")
+    expect reply == "ERR entered" or reply.starts_with("OK 5")
+    expect people() == [1, 1, 0, 0, 0] and are_all_unchecked()
+  })
+}
+
+test "a refused closing doesn't end a counted room's protection" {
+  with_server(() => {
+    var doors = Doors()
+    expect send("ann", "COUNT study 0") == "OK was=0"
+    doors.settle()
+    begin_closing("ann")
+    doors.go_up_to_study(4)
+    expect next_reply("ann") == "ERR entered"
+    doors.cross("stairs", 0, 3)
+    expect people() == [7, 3, 0, 0, 4]
+  })
+}

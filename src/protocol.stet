@@ -14,6 +14,7 @@ pub type Refusal =
   | unknown  // There's no such command.
   | bad      // Its arguments are wrong.
   | missing  // There's no such room.
+  | entered  // Someone came in while the closing waited.
   | down     // The change couldn't be saved, or it isn't known whether it was.
 
 pub fn parse(line: Str) -> Request fails Refusal {

@@ -3,7 +3,7 @@ import server/saved_state
 import server/store
 import ./house { House }
 import ./plan { Name, Plan }
-import ./readings { Reading, Report }
+import ./readings { Crossings, Reading, Report }
 import ./repairs { HeadCount, Repair }
 
 pub data Entry { at: Moment, repair: Repair }
@@ -17,6 +17,10 @@ pub type State {
 
   // The record of repairs, numbered from 1.
   pub readonly entries: store.Table<Int, Entry> = store.Table(),
+
+  // How many reports have had someone new coming in from outside. It's never reset, so each closing
+  // can tell whether one came while it waited.
+  pub readonly arrivals: Int = 0,
 }
 
 pub State is store.Tables
@@ -39,6 +43,8 @@ pub State is saved_state.Stored {
 
     kept_is_onward = tx.keeps_rule("a saved reading is only replaced by a later one", is_onward)
     proved require kept_is_onward
+    kept_arrivals = tx.keeps_rule("no arrival is forgotten", after.arrivals >= before.arrivals)
+    proved require kept_arrivals
     tx.guard_rule(
       "a repair is recorded against its own doorway, or its own room's head count",
       after.entries.all_changes(before.entries, (_, _, entry) => {
@@ -174,6 +180,15 @@ pub fn State.hear(edit self, report: Report, now: Moment) -> Outcome {
       })
   }
 
+  // **It's an arrival if it has someone new coming in from outside,** however many leave.
+  spec outside = (old @house).plan.outside()
+  spec is_inward = any doorway in (old @house).plan.doorways {
+    doorway.name == report.doorway
+      and ((doorway.from == outside and forward > 0) or (doorway.to == outside and backward > 0))
+  }
+
+  claim @arrivals == old @arrivals + if result is :counted and is_inward { 1 } else { 0 }
+
   // No report begins or ends a room's protection.
   claim every room in 0..@house.plan.rooms.size {
     @house.is_protected(room) == (old @house).is_protected(room)
@@ -187,8 +202,15 @@ pub fn State.hear(edit self, report: Report, now: Moment) -> Outcome {
   }
 
   @readings.put(key, reading)
+  if has_entered(@house.plan, doorway, crossings) { @arrivals += 1 }
   @record(@house.hear(doorway, crossings, now), now)
   :counted
+}
+
+fn has_entered(floor_plan: Plan, doorway: Size, crossings: Crossings) -> Bool {
+  ends = floor_plan.doorways[doorway]
+  (ends.from == floor_plan.outside() and crossings.forward > 0)
+    or (ends.to == floor_plan.outside() and crossings.backward > 0)
 }
 
 // Whether each reading that was saved before is still there, or a later one is.
@@ -206,7 +228,7 @@ spec fn State.has_heard(self, report: Report) -> Bool {
 }
 
 pub fn State.hear_all(edit self, reports: [Report], now: Moment) -> List<Outcome> {
-  claim @follows(old self)
+  claim @follows(old self) and @arrivals >= old @arrivals
 
   // No report in the batch is skipped: none from a doorway of the plan is later than what's saved.
   claim every report in reports { @has_heard(report) }
@@ -242,12 +264,33 @@ pub fn State.take_head_count(edit self, name: Str, count: HeadCount) -> Int? {
   shown
 }
 
-pub fn State.close(edit self, guide: Str, emptied: Moment, now: Moment) {
-  // It counts every room as empty, and whatever that changes is in the record of repairs.
-  claim @house.plan == old @house.plan
+// A guide's word that the house is empty, with the State's `arrivals` as of then.
+pub type Closing { guide: Text, pub readonly emptied: Moment, arrivals: Int }
+
+pub fn State.begin_closing(self, guide: Str, now: Moment) -> Closing {
+  Closing { guide, emptied: now, arrivals: @arrivals }
+}
+
+pub fn State.has_arrival_since(self, closing: Closing) -> Bool { @arrivals != closing.arrivals }
+
+// Returns false if someone has come in since the closing began.
+pub fn State.close(edit self, closing: Closing, now: Moment) -> Bool {
+  claim @house.plan == old @house.plan and @arrivals == old @arrivals
+
+  // **A closing is refused if there's been an arrival since it began,** and then changes nothing.
+  claim result == (@arrivals == closing.arrivals)
+  claim result or identical(self, old self)
+
+  // Otherwise it counts every room as empty, and whatever that changes is in the record of repairs.
   claim every room in 0..@house.plan.rooms.size {
-    @house.counted(room) == 0 and @sensed(room) == (old self).sensed(room)
+    if result {
+      @house.counted(room) == 0
+        and not @house.is_protected(room)
+        and @sensed(room) == (old self).sensed(room)
+    }
   }
 
-  @record(@house.close(guide, emptied, now), now)
+  if @has_arrival_since(closing) { return false }
+  @record(@house.close(closing.guide, closing.emptied, now), now)
+  true
 }

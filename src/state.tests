@@ -1,6 +1,5 @@
 // These tests break each rule in `State.rules` on purpose, which the server never does.
 import ./plans { mansion }
-import ./readings { Crossings }
 
 const now = Moment.epoch()
 
@@ -112,4 +111,8 @@ test "a saved reading can't be removed or set back" {
   reading =
     each(Reading { sequence: 1, forward: 4, backward: 1 }, Reading { sequence: 2, forward: 2 })
   expect broken_by(state => state.readings.put(("front", 1), reading)) == rule
+}
+
+test "an arrival can't be forgotten" {
+  expect broken_by(state => { state.arrivals = 0 }) == "no arrival is forgotten"
 }

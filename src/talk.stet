@@ -9,7 +9,7 @@ import ./doubts
 import ./listings
 import ./protocol { Refusal }
 import ./repairs { HeadCount }
-import ./state { database, State }
+import ./state { database, Closing, State }
 import ./trust
 
 const max_line_size = 512
@@ -48,22 +48,24 @@ fn respond(guide: Str, line: Str) -> Text {
       "OK was={shown else fail Refusal.missing}"
     }
     :close => {
-      emptied = Clock.now()
-      wait_for_sensors(emptied)
-      listing(change((state, now) => {
-        state.close(guide, emptied, now)
-        listings.sensors(state.house, now)
-      }))
+      closing = database.state().begin_closing(guide, Clock.now())
+      wait_for_sensors(closing)
+      checks = change((state, now) => {
+        if state.close(closing, now) { some(listings.sensors(state.house, now)) } else { none }
+      })
+
+      listing(checks else fail Refusal.entered)
     }
   }
 }
 
 // The last visitors' datagrams may have been lost, which mustn't be taken for a miscount. This
-// waits until each sensor has either reported again or counts as silent.
-fn wait_for_sensors(emptied: Moment) {
+// waits until each sensor has either reported again or counts as silent, or someone has come in.
+fn wait_for_sensors(closing: Closing) {
   deadline = Clock.monotonic() + doubts.max_delay + trust.silence
   while Clock.monotonic() <= deadline {
-    if database.state().house.have_all_caught_up(emptied, Clock.now()) { return }
+    if database.state().has_arrival_since(closing) { return }
+    if database.state().house.have_all_caught_up(closing.emptied, Clock.now()) { return }
     if tasks.sleep(250ms) is not :woke { fail Refusal.down }
   }
 }

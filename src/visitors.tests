@@ -188,6 +188,15 @@ fn ways_out(plan: Plan) -> List<(Size, Size, Bool)> {
   ways
 }
 
+fn World.try_to_close(edit self) -> Bool {
+  closing = @state.begin_closing("ann", @now)
+  @catch_up()
+  now = @now
+  var has_closed = false
+  @change(state => { has_closed = state.close(closing, now) })
+  has_closed
+}
+
 fn World.go_home_and_close(edit self) {
   for (room, doorway, is_forward) in ways_out(@plan) {
     while @people[room] > 0 {
@@ -196,10 +205,8 @@ fn World.go_home_and_close(edit self) {
     }
   }
 
-  emptied = @now
-  @catch_up()
-  now = @now
-  @change(state => state.close("ann", emptied, now))
+  // Late totals may have someone coming in, and then the guide has to close a second time.
+  if not @try_to_close() { expect @try_to_close() }
   for edit count in @counted { count = 0 }
   expect @shown() == List.filled(@plan.rooms.size, 0)
 }

@@ -112,6 +112,13 @@ def exercise():
     assert all(guide.replies.readline().startswith("OK was=") for guide in guides)
     assert adds_up(ann)
 
+    report_all()  # Lost totals from the flood mustn't come during a closing, and refuse it.
+    time.sleep(0.5)
+    guides[1].send("CLOSE")
+    time.sleep(0.5)
+    report(0, forward=1)
+    assert guides[1].replies.readline() == "ERR entered\n"
+
     guides[1].send("CLOSE")
     timed("closing", lambda: report_until(lambda: ann.listing("ROOMS")[0]["people"] == "0"))
     assert sum("verdict" in line for line in guides[1].read_listing()) == DOORWAYS
