@@ -1,19 +1,10 @@
 # Notes
 
-## Open questions about the spec
-- **Should misses in opposite directions count?** They cancel, so a study door that misses half of the people each way is `good`, while the study shows half of its crowd. The alternative is to count head counts against a room's sensors, which rule 6 forbids.
-- **Which wins, a head count or totals that come after an outage?** The totals do, as far as they could explain the count, since nothing says when their people crossed. So a count that corrected a real miscount is undone if that many people used the doorway while it was cut off. The alternative is to put times in the datagrams.
-- **What about a sensor that was running before the server knew of it?** Its first report counts from zero, as lost datagrams need. Closing the house puts the rooms right, but if the sensors began at different times it blames good ones, for seven checks. So restart them all in the empty house before a new server first starts. The alternative is a command that clears the checks.
-- **When does a repair become permanent?** A room can go below zero because a sensor missed someone, or just because a datagram was lost. Repairing both for good would count the lost people twice when the next total comes. So a repair is *pending* at first: guides see its effect and can list it against its doorway. It enters the permanent record only when all of the room's sensors have reported again and none has explained it.
-- **Where do the people in a head count come from?** The spec doesn't say. A head count's repair changes its own room and the house total, and no other room, since guessing which neighbor to take people from could hide a crowd there.
-- **What is "consistently wrong"?** Here it means wrong at three or more of a sensor's last seven closing checks. A check lets pass one miscount in 200 crossings, or a single one if there were at least 20.
-- **What makes good a datagram that's lost just before its sensor restarts?** Nothing can, since the new run's totals start from zero. Its people count as missed by that sensor, and are repaired and blamed as any other miscount is.
-
 ## Rules that must always hold
 1. No room shows fewer than zero people.
 2. The rooms add up to the house total.
 3. Every repair is recorded against a doorway or a head count, and the record is never rewritten.
-4. A lost datagram is made good by that sensor's next running total, and nobody is counted twice because a datagram was repeated or late.
+4. A lost datagram is made good by that sensor's next running total, and nobody is counted twice because a datagram was repeated, or late by up to 2 seconds. One that's later, with no gap before it, is taken for new people, so those that a repair stood in for are counted twice.
 5. A room shows what a guide counted there until one of its own doorways reports someone. Once a guide has counted a room, no repair of another room lowers it until the house is closed.
 6. The closing check blames a sensor only for what the sensors reported, and never for the server's own guesses.
 7. Only the house's sensors and guides can change a count.
@@ -22,19 +13,26 @@
 
 ## Other rules
 - A report whose totals have gone down within a run is dropped and logged, and doesn't count as hearing from that sensor.
+- A sensor's first report counts from zero, even if it was running before the server knew of it. Closing the house puts the rooms right, but sensors that began at different times may be blamed, and that stays in their last seven checks.
+- Nothing makes good a datagram that's lost just before its sensor restarts. Its people count as missed by that sensor, and are repaired and blamed as any other miscount is.
 - A datagram is taken to arrive within 2 seconds or not at all. Crossings are taken as possibly older than a shortfall or a head count only if they arrive that soon after it, or after a gap in their sensor's sequence and no later than the report that brings it up to date.
 - Such older crossings take back as much of a head count's repair as they explain. That's recorded as a further repair against the same head count. Only the people left over can explain the room's shortfall.
+- So totals that come after an outage win over a head count, as far as they could explain it, even if it had corrected a real miscount.
+- A head count's repair changes its own room and the house total, and no other room.
 - For 2 seconds after a run is first heard, totals from an older one may still arrive. So the sensor's reports in that time don't bring it up to date, for a shortfall, a head count or a closing, and its next one does.
 - A sensor is also silent if the machine's clock has been set back to more than 30 seconds before its last report. So one that has died goes unmarked only for the minute in which the clock passes that time again.
 - A sensor's trust is 1 + 999 / (1 + the people it miscounted in its last seven checks), rounded down, and 0 while it's silent. A repair takes the route whose doorways' trust adds up to least. On a tie it prefers the outside, and then rooms with no limit.
 - A repair never takes back the people whose leaving made a room short.
+- A shortfall's repair is *pending* at first. It enters the permanent record only when all of the room's sensors have reported again and none has explained it.
 - A room's repair stays pending for as long as one of its sensors is silent. A head count of that room takes its place, which gives back any people that it had taken from other rooms.
 - A counted room's protection lasts through a restart, and through a change of layout if the room keeps its name. A closing's own zeros don't start it.
 - In data that was saved before rooms were protected, a room is protected if it still shows or awaits late totals for a count above zero, or was counted during a shortfall that's still pending. Any other has to be counted again.
-- A sensor's allowance is the miscount that its check lets pass. If the day can be explained with no sensor beyond its allowance, the closing check chooses the one of those explanations with the fewest miscounts. Otherwise it chooses the fewest of all. A sensor that isn't up to date explains all that it can, with no limit.
+- The closing check only sees what the sensors' totals leave in the rooms, so misses in opposite directions cancel. Head counts aren't held against a room's sensors.
+- A sensor is consistently wrong if it was wrong at three or more of its last seven checks.
+- A sensor's allowance is the miscount that its check lets pass: one in 200 crossings, or a single one if there were at least 20. If the day can be explained with no sensor beyond its allowance, the closing check chooses the one of those explanations with the fewest miscounts. Otherwise it chooses the fewest of all. A sensor that isn't up to date explains all that it can, with no limit.
 - Two doorways between the same places can't be told apart, so they share one miscount and one allowance, which goes by the crossings of both. Either both are blamed or neither is.
 - A closing is refused as soon as someone is reported coming in, without waiting for the other sensors. It then changes nothing, so counted rooms stay protected.
-- A sensor that doesn't report during a closing isn't judged then. Its next check covers both days.
+- A sensor that doesn't report during a closing isn't judged then. Its next check covers both days. Whatever it explained on the first counts as its own miscount then, for rule 8 too, unless its late totals bring those people.
 - Only the late totals of a sensor that didn't report during a closing can take back that closing's repairs.
 - A closing is no check of the sensors if none of those that reported has counted anyone since its last check.
 - The suspect is a consistently wrong sensor if there is one, and then the one that miscounted the most people. A tie names them all.

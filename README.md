@@ -66,7 +66,7 @@ A request is one line, and the first has to be `LOGIN token`. GUIDE_TOKENS holds
     suspect stairs
     sensor stairs verdict=consistently-wrong wrong=3/4 miscounts=4,0,-3,5 trust=77
 
-A miscount of 4 means that four more people went forward, or four fewer went back, than the sensor said. The other verdicts are `unchecked`, `good`, `sometimes-wrong` and `counted-nobody`. The check only sees what's left over in the rooms, so misses in opposite directions cancel out. A sensor that's stuck may therefore show only as `counted-nobody`, and one that misses as many each way shows as `good`. Doorways between the same two places share their miscounts.
+A miscount of 4 means that four more people went forward, or four fewer went back, than the sensor said. The other verdicts are `unchecked`, `good`, `sometimes-wrong` and `counted-nobody`. Doorways between the same two places share one miscount and one allowance.
 
 A sensor is only wrong if it's beyond its *allowance*: one miscount in 200 crossings, or a single one if there were at least 20. If the day can be explained with every sensor within its allowance, the check does so, with as few miscounts as it can. Otherwise it takes the explanation with the fewest of all.
 
@@ -80,6 +80,12 @@ A refusal is `ERR` and a word: `bad` for wrong arguments, `missing` for an unkno
 - A counted room may show too many until it's counted again, since no repair takes out the people whom its sensors miss leaving.
 - A small fault at a quiet door can pass, if busier doors' allowances can explain it.
 - On a day when some sensor is beyond its allowance, a quiet door can still be blamed for busy doors' ordinary misses.
+- A sensor that's silent at a closing is taken to owe whatever it could explain, even other doors' ordinary misses. It can be blamed for those at its next check.
+- Misses in opposite directions cancel, since the check only sees what's left over in the rooms. A sensor that misses as many each way shows as `good`, and one that's stuck may show only as `counted-nobody`.
+- Totals that come after an outage can undo a head count, so count again once the sensor is back.
+- Restart the sensors in the empty house before a new server first starts. It counts all that's in their totals, and may blame good ones if they began at different times.
+- A good sensor can be blamed for datagrams that were lost just before it restarted, or for its late totals after another doorway is removed.
+- A datagram that's over 2 seconds late, with no gap before it, is taken for new people. So those that a repair stood in for are counted twice.
 
 ## How sure it is
 The numbers are those of the rules in NOTES.md. A proof covers every plan and every input, for calls that return. It takes the claims of Stet's own libraries as given, and trusts the store to keep rows.
@@ -89,7 +95,7 @@ The numbers are those of the rules in NOTES.md. A proof covers every plan and ev
 - **3.** An estimate differs from the saved counts by just its pending repairs. Whatever a report, a head count or a closing does to a room, beyond the people reported, is in the record of repairs. Each repair that the house makes is against a doorway that joins its two places, or a head count of its own room. No change alters or removes a recorded repair.
 - **4.** A report is counted if it's later than the last from its doorway's run and its totals haven't gone down, however many were lost. It moves just its new people between that doorway's two places, and comes with no repair unless one of those was short or waiting on a head count. Any other report changes nothing, and none in a batch is skipped. No change forgets a run's totals or sets them back.
 - **5.** A room that's counted, or closed, is estimated at exactly that count until one of its own doorways reports someone new or it's counted again. That holds whatever is reported, counted or repaired elsewhere, and across a change of limits. A change of layout needs every saved count to be zero, and leaves them so.
-- **5, afterward.** A guide's count protects its room, a closing ends every room's protection, and no report, other count or new plan changes it for a room that keeps its name. No repair against a doorway, pending or recorded, lowers a protected room on balance.
+- **5, afterward.** A guide's count protects its room, and a closing that goes through ends every room's protection. No report, count of another room or new plan changes it, for a room that keeps its name. Neither the pending repairs nor those that a report records against doorways lower a protected room, on balance.
 - **6.** A report adds just its own people to its own sensor's account, and repairs and head counts add nothing. A closing's miscounts explain all that the accounts leave in the rooms, counting once a miscount that twin doorways share. They're all zero if the accounts balance. Two houses whose sensors have the same accounts, and were last up to date at the same times, get the same miscounts, whatever their repairs, head counts and trust.
 - **7.** After startup, the saved data only changes by a report whose signature was verified, or at the request of a connection whose token was accepted.
 - **9.** A counted report is an *arrival* just when it has someone new coming in from outside, and no change forgets one. A closing is refused just when the number of arrivals isn't the one that it began with, and then it changes nothing.
@@ -100,7 +106,7 @@ The numbers are those of the rules in NOTES.md. A proof covers every plan and ev
 - The search for a route is a library's, and isn't proved. Each route is checked to be unbroken, and the proofs above rest on that check. A bad route, or none, would fail that request or that batch of datagrams.
 
 **Only tested**
-- That lost totals withdraw the repairs that stood in for them, and take back a head count's. So the proof of rule 4 says that no total is counted twice, and only tests say that no person is counted once by a repair and again by a total. That they take back no more than the people they bring into a room is proved, but not that each room is told the right direction.
+- That lost totals withdraw the repairs that stood in for them, and take back a head count's. So the proof of rule 4 says that no total is counted twice, and only tests say that no person is counted once by a repair and again by a total, within that rule's 2 seconds. That they take back no more than the people they bring into a room is proved, but not that each room is told the right direction.
 - When a sensor is up to date, including just after it restarts or the clock is set back, and what it still owes after a closing or a change of layout.
 - Which rooms are protected in data from an earlier version.
 - A room's floor, which is the fewest that it may show: zero, or more for the people who have come since it went short, or whose leaving made another room short.

@@ -129,6 +129,18 @@ test "people who arrive after a shortfall don't fill it" {
   expect scene.rooms() == [3, 0, 2, 0]
 }
 
+test "a datagram with no gap before it is new people once it's over two seconds late" {
+  var scene = Scene()
+  scene.cross("stairs", 2)
+  (delay, hall) = each((1999ms, 0), (2001ms, 2))
+  _ = scene.house.hear(
+    0,
+    Crossings { forward: 2, backward: 0, follows_gap: false },
+    scene.now + delay,
+  )
+  expect scene.rooms() == [hall, 0, 2, 0]
+}
+
 test "a repair becomes permanent when all of the room's sensors have reported again" {
   var scene = Scene()
   scene.cross("stairs", 2)
@@ -507,6 +519,15 @@ test "a sensor that's silent at closing is blamed only if its totals never make 
   expect scene.rooms() == [0, 0, 0, 0] and scene.pending().is_empty()
   scene.close()
   expect scene.miscounts()[2] == [5 - late]
+}
+
+test "what a silent sensor was left to explain is its own miscount at the next closing" {
+  var scene = Scene()
+  for doorway in ["front", "passage"] { scene.cross(doorway, 200, 202) }
+  scene.close(silent: "back")
+  scene.cross("back", 1, 1)
+  scene.close()
+  expect scene.miscounts() == [[0, 0], [0, 0], [-2], [0, 0], [0, 0]]
 }
 
 test "however the clock jumps, just the sensors that are heard afterward are trusted and judged" (
