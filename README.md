@@ -76,7 +76,7 @@ A closing is refused if any report that's counted during its wait has someone ne
 
 A refusal is `ERR` and a word: `bad` for wrong arguments, `missing` for an unknown room, `entered` for a closing that someone came into, and `down` if a change may not have been saved. After `denied`, `busy` or `unknown`, the connection is closed.
 
-## Limits
+## Known limits
 - A counted room may show too many until it's counted again, since no repair takes out the people whom its sensors miss leaving.
 - A small fault at a quiet door can pass, if busier doors' allowances can explain it.
 - On a day when some sensor is beyond its allowance, a quiet door can still be blamed for busy doors' ordinary misses.
