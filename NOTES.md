@@ -10,6 +10,9 @@
 7. Only the house's sensors and guides can change a count.
 8. If every sensor reports at a closing and is within its allowance, none is found wrong.
 9. A closing never goes through if someone was reported coming in while it waited.
+10. An area always shows the sum of what its rooms show.
+11. Once a place has shown `over` for a second, that's the last status that every connected watcher was sent for it, and it has exactly one open spell.
+12. A spell that has ended is never changed or removed.
 
 ## Other rules
 - A report whose totals have gone down within a run is dropped and logged, and doesn't count as hearing from that sensor.
@@ -38,4 +41,8 @@
 - The suspect is a consistently wrong sensor if there is one, and then the one that miscounted the most people. A tie names them all.
 - After a change of layout, a doorway that keeps its name keeps its checks. If it joins the same places too, totals that it owed at the last closing are still taken as late.
 - If a doorway that's removed or moved has reported or owes anyone, on balance, since its last check, then every sensor's next check starts from the change of layout. A sensor that was silent at the closing may then be blamed for its late totals.
-- Any guide may use every command, and is disconnected after an hour of silence.
+- An area may have a doorway's name, and its limit may be 0, as a room's may. The order of its rooms means nothing, so changing that ends no spell.
+- A spell's times are those at which the server noticed, so the time that it was off counts toward an open one. If the place no longer shows `over` at startup, as when a pending repair has moved because the sensors are now silent, its spell ends then with `ended=sensors`.
+- A watcher that stops reading is disconnected once a write has waited for a minute. If it reads again before that, it skips ahead to each place's latest line.
+- A watcher's COUNT or CLOSE goes on even if its alerts can't be sent.
+- Any guide may use every command. One that isn't watching is disconnected after an hour of silence.
