@@ -11,5 +11,6 @@
     {"name": "back", "from": "kitchen", "to": "outside"},
     {"name": "stairs", "from": "hall", "to": "landing"},
     {"name": "study-door", "from": "landing", "to": "study"}
-  ]
+  ],
+  "areas": [{"name": "upstairs", "rooms": ["landing", "study"], "limit": 12}]
 }

@@ -68,12 +68,12 @@ pub fn House.counted(self, room: Size) -> Int? {
 
 pub spec fn House.is_protected(self, room: Int) -> Bool { @rooms.get(room)?.is_protected == true }
 
-// Takes up a new plan. Limits can change at any time, but the layout only while the house is empty,
-// or people would be lost. Returns false, and changes nothing, if it isn't.
+// Takes up a new plan. Limits and areas can change at any time, but the layout only while the house
+// is empty, or people would be lost. Returns false, and changes nothing, if it isn't.
 pub fn House.adopt(edit self, plan: Plan) -> Bool {
   claim if result { @plan == plan } else { self == old self }
 
-  // New limits change nothing else, so head counts hold across a restart.
+  // New limits and areas change nothing else, so head counts hold across a restart.
   claim if plan.has_layout_of(old @plan) {
     result and @tally == old @tally and @rooms == old @rooms and @sensors == old @sensors
   }

@@ -1,5 +1,6 @@
 // These tests run the real main on a simulated network, disk and clock.
 import codec
+import json
 import random
 import sha256
 import tasks
@@ -776,5 +777,37 @@ test "a refused closing doesn't end a counted room's protection" {
     expect next_reply("ann") == "ERR entered"
     doors.cross("stairs", 0, 3)
     expect people() == [7, 3, 0, 0, 4]
+  })
+}
+
+// ## Areas
+
+fn area_json(name: Str, rooms: [Str], limit: Int = 12) -> Text {
+  `{"name": "` + name + `", "rooms": ` + json.encode(rooms) + `, "limit": ` + "{limit}}"
+}
+
+test "the server doesn't start on a wrong area" {
+  with_server(() => {
+    send_sigterm()
+    wrong: List<(List<Text>, Text)> = [
+      (List.filled_by(51, n => area_json("area-{n}", ["study"])), "50 areas"),
+      ([`{"name": "upstairs", "rooms": ["study"]}`], "limit"),
+      ([area_json("upstairs", ["study"], limit: -1)], "limit"),
+      ([area_json("upstairs", [])], "has no rooms"),
+      ([area_json("upstairs", ["study", "landing", "study"])], "twice"),
+      ([area_json("upstairs", ["attic"])], "no room called"),
+      ([area_json("upstairs", ["outside"])], "no room called"),
+      ([area_json("hall", ["study"])], "already in use"),
+      ([area_json("outside", ["study"])], "already in use"),
+      ([area_json("upstairs", ["study"]), area_json("upstairs", ["hall"])], "already in use"),
+      ([area_json("Upstairs", ["study"])], "a-z"),
+    ]
+
+    for (areas, complaint) in wrong {
+      scenarios.write_file("plan.json", plans.json_with_areas(areas))
+      ended =
+        scenarios.run_command("--plan plan.json --sensors 127.0.0.1:8091 --guides 127.0.0.1:8090")
+      expect ended.exit_code == 2 and ended.stderr.contains(complaint)
+    }
   })
 }

@@ -1,4 +1,5 @@
-// The floor plan: the rooms, and the doorways that join them to each other and to the outside.
+// The floor plan: the rooms, the doorways that join them to each other and to the outside, and the
+// areas in which several rooms share a limit.
 import graph
 import json { Json }
 import server/store
@@ -6,6 +7,8 @@ import server/store
 // These are far beyond any mansion, and keep a repair quick.
 pub const max_rooms = 200
 pub const max_doorways = 400
+
+pub const max_areas = 50
 
 pub const outside_name = "outside"
 
@@ -17,8 +20,14 @@ fn is_name(text: Str) -> Bool {
 }
 
 // The operator's file.
-pub data PlanFile is Json { rooms: List<Room>, doorways: List<DoorwayEntry> }
+pub data PlanFile is Json {
+  rooms: List<Room>,
+  doorways: List<DoorwayEntry>,
+  areas: List<AreaEntry> = [],
+}
+
 pub data DoorwayEntry { name: Name, from: Name, to: Name }
+pub data AreaEntry { name: Name, rooms: List<Name>, limit: Size }
 pub data Room { name: Name, limit: Size? = none }
 
 // A place is a room's index, or the number after the last room's for the outside.
@@ -27,8 +36,14 @@ pub type Place = Size
 // Going from `from` to `to` is the doorway's forward direction.
 pub data Doorway { name: Name, from: Place, to: Place }
 
-pub type Plan { pub readonly rooms: List<Room> = [], pub readonly doorways: List<Doorway> = [] }
-  where doorways.all(doorway => doorway.from <= rooms.size and doorway.to <= rooms.size)
+// `rooms` has their indexes.
+pub data Area { name: Name, rooms: List<Size>, limit: Size }
+
+pub type Plan {
+  pub readonly rooms: List<Room> = [],
+  pub readonly doorways: List<Doorway> = [],
+  pub readonly areas: List<Area> = [],
+} where doorways.all(doorway => doorway.from <= rooms.size and doorway.to <= rooms.size)
   claim @rooms.size <= max_rooms and @doorways.size <= max_doorways
 
   // **Every room can be reached from outside,** so a repair has a way to it from anywhere.
@@ -59,6 +74,9 @@ pub type Problem =
   | no_such_room(Name)
   | leads_nowhere(doorway: Name)
   | unreachable(room: Name)
+  | too_many_areas
+  | no_rooms(area: Name)
+  | listed_twice(area: Name, room: Name)
 
 pub Problem is Shown {
   fn text(self) -> LogLine {
@@ -68,6 +86,9 @@ pub Problem is Shown {
       :no_such_room(name) => "there's no room called {name}"
       :leads_nowhere(name) => "doorway {name} has the same place on both sides"
       :unreachable(name) => "there's no way into {name} from outside"
+      :too_many_areas => "a plan may have {max_areas} areas"
+      :no_rooms(name) => "area {name} has no rooms"
+      :listed_twice(area, room) => "area {area} lists {room} twice"
     }
   }
 }
@@ -104,7 +125,31 @@ pub fn of(file: PlanFile) -> Plan fails Problem {
     fail :unreachable(file.rooms[room].name)
   }
 
-  Plan { rooms: file.rooms, doorways }
+  Plan { rooms: file.rooms, doorways, areas: areas_of(file) }
+}
+
+fn areas_of(file: PlanFile) -> List<Area> fails Problem {
+  if file.areas.size > max_areas { fail :too_many_areas }
+
+  var areas = List<Area>()
+  for entry in file.areas {
+    is_in_use = entry.name == outside_name
+      or file.rooms.any(room => room.name == entry.name)
+      or areas.any(other => other.name == entry.name)
+    if is_in_use { fail :name_in_use(entry.name) }
+    if entry.rooms.is_empty() { fail :no_rooms(entry.name) }
+
+    var rooms = List<Size>()
+    for name in entry.rooms {
+      room = file.rooms.find_where(room => room.name == name) else fail :no_such_room(name)
+      if rooms.has(room) { fail :listed_twice(entry.name, name) }
+      rooms.push(room)
+    }
+
+    areas.push(Area { name: entry.name, rooms, limit: entry.limit })
+  }
+
+  areas
 }
 
 fn has_distinct_names(rooms: [Room], doorways: [Doorway]) -> Bool {
@@ -205,7 +250,7 @@ pub fn Plan.doorways_of(self, place: Place) -> List<Size> {
   found
 }
 
-// Whether two plans differ in nothing but their rooms' limits.
+// Whether two plans differ in nothing but their rooms' limits and their areas.
 pub fn Plan.has_layout_of(self, other: Plan) -> Bool {
   claim result
     == (@doorways == other.doorways

@@ -19,3 +19,7 @@ test "a name is one plain word" {
   expect Name.of("blue-room-2") is not none
   expect Name.of(each("", "Blue", "blue room", "a=b", "a,b", "x".repeat(33))) is none
 }
+
+test "an area has its rooms' indexes" {
+  expect mansion().areas == [Area { name: "upstairs", rooms: [2, 3], limit: 12 }]
+}

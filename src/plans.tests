@@ -20,9 +20,17 @@ pub const mansion_json = """
       \{"name": "back", "from": "kitchen", "to": "outside"},
       \{"name": "stairs", "from": "hall", "to": "landing"},
       \{"name": "study-door", "from": "landing", "to": "study"}
-    ]
+    ],
+    "areas": [{upstairs_json}]
   }
   """
+
+pub const upstairs_json = `{"name": "upstairs", "rooms": ["landing", "study"], "limit": 12}`
+
+// The mansion, with these areas in place of its own.
+pub fn json_with_areas(areas: [Text]) -> Text {
+  mansion_json.replace(upstairs_json, areas.join(", "))
+}
 
 pub fn mansion() -> Plan {
   plan.of(json.decode<PlanFile>(mansion_json)) catch _ { panic("the plan is valid") }
