@@ -1,4 +1,5 @@
 // The lines of the replies that guides read. README.md shows each kind.
+import ./crowds { Crowd }
 import ./house { House }
 import ./repairs { Repair }
 import ./state { State }
@@ -6,30 +7,21 @@ import ./trust
 
 const entries_per_page = 100
 
-type Status = ok | full | over
-
-fn status(people: Int, limit: Size) -> Status {
-  if people > limit { :over } else if people == limit { :full } else { :ok }
+pub fn rooms(house: House, now: Moment) -> List<Text> {
+  survey = crowds.survey(house, now)
+  var lines: List<Text> = ["house people={survey.total}"]
+  for crowd in survey.crowds { lines.push(place(crowd)) }
+  lines
 }
 
-pub fn rooms(house: House, now: Moment) -> List<Text> {
-  estimate = house.estimate(now)
-  var lines: List<Text> = ["house people={estimate.total}"]
-  for index, room in house.plan.rooms {
-    people = estimate.rooms[index]
-    var line = "room {room.name} people={people}"
-    if room.limit is some(limit) {
-      line.add(" limit={limit} status={status(people, limit).name}")
-    }
-
-    silent = house.plan.doorways_of(index)
-      .filter(doorway => house.sensors[doorway].is_silent(now))
-      .map(doorway => "{house.plan.doorways[doorway].name}")
-    if not silent.is_empty() { line.add(" silent={silent.join(",")}") }
-    lines.push(line)
+fn place(crowd: Crowd) -> Text {
+  var line = "{crowd.kind.name} {crowd.name} people={crowd.people}"
+  if crowd.limit is some(limit) and crowd.status() is some(status) {
+    line.add(" limit={limit} status={status.name}")
   }
 
-  lines
+  if not crowd.silent.is_empty() { line.add(" silent={crowd.silent.join(",")}") }
+  line
 }
 
 pub fn sensors(house: House, now: Moment) -> List<Text> {

@@ -75,7 +75,14 @@ fn begin_runs(doorways: [Str]) {
 
 // The house total, and then the hall, the kitchen, the landing and the study.
 fn people() -> List<Int> {
-  send("ann", "ROOMS").words().filter_map(word => (try word.strip_prefix("people=")).to_int())
+  send("ann", "ROOMS")
+    .lines()
+    .filter(line => not line.starts_with("area "))
+    .filter_map(line => number_in(line, "people"))
+}
+
+fn number_in(line: Str, field: Str) -> Int? {
+  line.words().filter_map(word => (try word.strip_prefix("{field}=")).to_int()).first()
 }
 
 test "people move through the plan, and a room's status follows its limit" {
@@ -138,7 +145,7 @@ test "a command with wrong arguments is refused, and the connection stays open" 
       expect send("ann", request) == "ERR bad"
     }
 
-    expect send("ann", "COUNT {each("cellar", "outside")} 1") == "ERR missing"
+    expect send("ann", "COUNT {each("cellar", "outside", "upstairs")} 1") == "ERR missing"
   })
 }
 
@@ -260,12 +267,13 @@ test "a new house is empty, and a room names those of its sensors that are silen
     wait(31s)
     for doorway in ["front", "stairs", "study-door"] { report(doorway, 1, 0, 0) }
     expect send("ann", "ROOMS") == """
-      OK 5
+      OK 6
       house people=0
       room hall people=0 silent=passage
       room kitchen people=0 silent=passage,back
       room landing people=0 limit=10 status=ok
       room study people=0 limit=4 status=ok
+      area upstairs people=0 limit=12 status=ok
       """
   })
 }
@@ -809,5 +817,47 @@ test "the server doesn't start on a wrong area" {
         scenarios.run_command("--plan plan.json --sensors 127.0.0.1:8091 --guides 127.0.0.1:8090")
       expect ended.exit_code == 2 and ended.stderr.contains(complaint)
     }
+  })
+}
+
+fn restart_on(plan_json: Str) {
+  scenarios.write_file("plan.json", plan_json)
+  restart_after_power_loss()
+}
+
+test "areas may overlap, and change with people inside, and each names the silent ways in" {
+  with_server(() => {
+    for doorway in ["front", "stairs"] { report(doorway, 1, 9, 0) }
+    expect send("ann", "COUNT hall 2") == "OK was=0"
+    expect send("ann", "COUNT study 3") == "OK was=0"
+    restart_on(plans.json_with_areas([
+      plans.upstairs_json,
+      area_json("stairs", ["landing", "hall"], limit: 10),
+    ]))
+    expect send("ann", "ROOMS") == """
+      OK 7
+      house people=14
+      room hall people=2 silent=passage
+      room kitchen people=0 silent=passage,back
+      room landing people=9 limit=10 status=ok silent=study-door
+      room study people=3 limit=4 status=ok silent=study-door
+      area upstairs people=12 limit=12 status=full
+      area stairs people=11 limit=10 status=over silent=passage,study-door
+      """
+  })
+}
+
+test "a plan may have 50 areas" {
+  with_server(() => {
+    restart_on(plans.json_with_areas(List.filled_by(50, n => area_json("area-{n}", ["study"]))))
+    expect send("ann", "ROOMS").starts_with("OK 55\n")
+  })
+}
+
+test "an area shows its rooms' pending repairs too" {
+  with_server(() => {
+    report("study-door", 1, 3, 0)
+    expect people() == [3, 0, 0, 0, 3]
+    expect send("ann", "ROOMS").ends_with("upstairs people=3 limit=12 status=ok silent=stairs")
   })
 }
