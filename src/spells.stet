@@ -1,0 +1,52 @@
+// A spell is an unbroken time for which a room or an area showed `over`.
+import server/store
+import ./crowds { Crowd }
+import ./plan { Name }
+
+// The place is kept by name, since the record outlives a floor plan.
+pub data Spell { number: Int, place: Name, limit: Size, peak: Int, from: Moment }
+
+pub table Ending | word: Str {
+  sensors        | "sensors"
+  head_count     | "head-count"
+  closing        | "closing"
+  plan           | "plan"
+}
+
+pub data EndedSpell { spell: Spell, until: Moment, ending: Ending }
+
+// The open spells, by their places' names. `begun` counts those that have ended too.
+pub type Spells { pub readonly open: Map<Name, Spell> = Map(), pub readonly begun: Int = 0 }
+
+pub Spells is store.Row
+
+pub fn Spells.new() -> Spells { Spells {} }
+
+// Brings the spells up to date with what every place shows. Returns those that have ended, for the
+// caller to record.
+pub fn Spells.follow(edit self, shown: [Crowd], now: Moment) -> List<Spell> {
+  var open = Map<Name, Spell>()
+  for crowd in shown {
+    if crowd.status() != :over { continue }
+    var spell = @open.get(crowd.name) else @begin(crowd, now)
+    spell.peak = max(spell.peak, crowd.people)
+    open[crowd.name] = spell
+  }
+
+  ended = @open.filter_map((place, spell) => if open.has(place) { none } else { some(spell) })
+  @open = open
+  ended
+}
+
+fn Spells.begin(edit self, crowd: Crowd, now: Moment) -> Spell {
+  limit = crowd.limit else panic("a place that's over has a limit")
+  @begun += 1
+  Spell { number: @begun, place: crowd.name, limit, peak: crowd.people, from: now }
+}
+
+// Whether `follow` would change anything.
+pub fn Spells.are_behind(self, shown: [Crowd]) -> Bool {
+  var followed = copy self
+  _ = followed.follow(shown, Moment.epoch())
+  followed != self
+}
