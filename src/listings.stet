@@ -2,6 +2,7 @@
 import ./crowds { Crowd }
 import ./house { House }
 import ./repairs { Repair }
+import ./spells { Spell }
 import ./state { State }
 import ./trust
 
@@ -10,11 +11,11 @@ const entries_per_page = 100
 pub fn rooms(house: House, now: Moment) -> List<Text> {
   survey = crowds.survey(house, now)
   var lines: List<Text> = ["house people={survey.total}"]
-  for crowd in survey.crowds { lines.push(place(crowd)) }
+  for crowd in survey.crowds { lines.push(describe_crowd(crowd)) }
   lines
 }
 
-fn place(crowd: Crowd) -> Text {
+fn describe_crowd(crowd: Crowd) -> Text {
   var line = "{crowd.kind.name} {crowd.name} people={crowd.people}"
   if crowd.limit is some(limit) and crowd.status() is some(status) {
     line.add(" limit={limit} status={status.name}")
@@ -63,4 +64,22 @@ fn describe(repair: Repair) -> Text {
   }
 
   "people={repair.people} from={repair.from} to={repair.to} {cause}"
+}
+
+pub fn overs(state: State, after: Int) -> List<Text> {
+  open = Map.of(state.spells.open.values(), spell => (spell.number, spell))
+  List.filled_by((state.spells.begun - after).clamp(0, entries_per_page), index => {
+    number = after + 1 + index
+    if state.ended_spells.get(number) is some(ended) {
+      return "{describe_spell(ended.spell)} until={ended.until} ended={ended.ending.word}"
+    }
+
+    spell = open.get(number) else panic("a spell that hasn't ended is open")
+    "{describe_spell(spell)} open"
+  })
+}
+
+fn describe_spell(spell: Spell) -> Text {
+  Spell { number, place, limit, peak, from } = spell
+  "spell {number} place={place} limit={limit} peak={peak} from={from}"
 }

@@ -14,14 +14,21 @@ import server/config
 import server/listener
 import server/rules
 import server/saved_state
+import ./lookout
 import ./plan { Plan, PlanFile }
 import ./sensors
 import ./state { database }
 import ./talk
 
 // **Only the house's sensors and guides can change a count.** After startup, the saved data changes
-// in two places: where signed reports are saved, and in answer to a guide who has signed in.
-claim never uses saved_state.Database.change except [adopt, sensors.save, talk.respond]
+// where signed reports are saved, and in answer to a guide who has signed in. The lookout also
+// saves, but only spells.
+claim never uses saved_state.Database.change except [
+  adopt,
+  sensors.save,
+  talk.respond,
+  lookout.record_spells,
+]
 
 claim before talk.respond(guide, _) inside talk.handle_connection {
   any auth_throttle.verify_token_text(_, _, _) returned outcome {
@@ -74,7 +81,7 @@ fn serve(options: Options, tokens: config.Tokens, sensor_key: keys.Key) {
     connection => talk.handle_connection(edit connection, tokens),
     talk.send_goodbye,
     background: () => {
-      sensors.collect(socket, sensor_key)
+      tasks.cancel_when(() => sensors.collect(socket, sensor_key), lookout.run)
       if not tasks.is_canceled() {
         Log.line("the sensors' socket failed")
         tasks.quit(1)

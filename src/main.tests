@@ -4,6 +4,7 @@ import json
 import random
 import sha256
 import tasks
+import time
 import server/scenarios {
   checkpoint, close, power_loss, send_sigterm, set_disk_fault, start, udp_connect_to, wait,
   write_bytes,
@@ -141,6 +142,7 @@ test "a command with wrong arguments is refused, and the connection stays open" 
   with_server(() => {
     for request in [
       "ROOMS hall", "REPAIRS -1", "REPAIRS 1 2", "COUNT hall", "COUNT hall -1", "COUNT hall 100001",
+      "OVERS x", "OVERS 1 2", "OVERS -1",
     ] {
       expect send("ann", request) == "ERR bad"
     }
@@ -218,7 +220,8 @@ test "totals that a full disk couldn't take are made good by the next" {
 
 test "a stranger is turned away before any command runs" {
   with_server(() => {
-    reply = write_bytes("stranger", "{each("LOGIN guess", "LOGIN", "ROOMS", "")}\nROOMS\n", 1s)
+    reply =
+      write_bytes("stranger", "{each("LOGIN guess", "LOGIN", "ROOMS", "OVERS", "")}\nROOMS\n", 1s)
     expect reply.bytes() == "ERR denied\n"
     expect reply.is_closed()
   })
@@ -859,5 +862,78 @@ test "an area shows its rooms' pending repairs too" {
     report("study-door", 1, 3, 0)
     expect people() == [3, 0, 0, 0, 3]
     expect send("ann", "ROOMS").ends_with("upstairs people=3 limit=12 status=ok silent=stairs")
+  })
+}
+
+// ## Spells
+
+// The spells, without their times.
+fn overs(request: Str = "OVERS", guide: Str = "ann") -> List<Text> {
+  send(guide, request).lines()[1..].map(line => {
+    line.words()
+      .filter(word => not word.starts_with("from=") and not word.starts_with("until="))
+      .join(" ")
+  })
+}
+
+test "a spell is recorded while nobody looks, with the times at which it began and ended" {
+  with_server(() => {
+    var doors = Doors()
+    began = Clock.now()
+    doors.go_up_to_study(6)
+    wait(10s)
+    ended = Clock.now()
+    doors.cross("study-door", 0, 2)
+    wait(10s)
+    expect overs() == ["spell 1 place=study limit=4 peak=6 ended=sensors"]
+    reply = send("ann", "OVERS")
+    expect began <= time_in(reply, "from") <= began + 1s
+    expect ended <= time_in(reply, "until") <= ended + 1s
+  })
+}
+
+fn time_in(line: Str, field: Str) -> Moment {
+  word = line.words().filter_map(word => word.strip_prefix("{field}=")).first()
+    else panic("the line has that field")
+  time.parse(word) else panic("it's a time")
+}
+
+test "a head count is only credited with the spells that it ends, however soon it comes" {
+  with_server(() => {
+    var doors = Doors()
+    wait(50ms * each(0..5))
+    doors.go_up_to_study(6)
+    expect send("ann", "COUNT study 5") == "OK was=6"
+    doors.settle()
+    doors.cross("study-door", 0, 1)
+    expect send("ann", "COUNT study 4") == "OK was=4"
+    expect overs() == ["spell 1 place=study limit=4 peak=6 ended=sensors"]
+  })
+}
+
+test "spells are listed 100 at a time, whether they're open or have ended" {
+  with_server(() => {
+    expect send("ann", "COUNT landing 11") == "OK was=0"
+    for _ in 0..100 {
+      for count in [2, 0] { expect send("ann", "COUNT study {count}").starts_with("OK") }
+    }
+
+    page = overs()
+    expect page.size == 100 and page[0] == "spell 1 place=landing limit=10 peak=11 open"
+    expect overs("OVERS 100") == ["spell 101 place=upstairs limit=12 peak=13 ended=head-count"]
+    for after in [101, 102, Int.max_value()] { expect send("ann", "OVERS {after}") == "OK 0" }
+  })
+}
+
+test "a closing ends every spell, and they stay in the record" {
+  with_server(() => {
+    var doors = Doors()
+    doors.go_up_to_study(13)
+    expect doors.close().starts_with("OK")
+    restart_after_power_loss()
+    expect overs() == [
+      "spell 1 place=study limit=4 peak=13 ended=closing",
+      "spell 2 place=upstairs limit=12 peak=13 ended=closing",
+    ]
   })
 }

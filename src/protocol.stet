@@ -6,6 +6,7 @@ pub type Request =
   | sensors
   | pending
   | repairs(after: Int)
+  | overs(after: Int)
   | count(room: Text, people: Heads)
   | close
 
@@ -24,9 +25,11 @@ pub fn parse(line: Str) -> Request fails Refusal {
     ["PENDING"] => :pending
     ["REPAIRS"] => :repairs(0)
     ["REPAIRS", after] => :repairs(parse_number(after))
+    ["OVERS"] => :overs(0)
+    ["OVERS", after] => :overs(parse_number(after))
     ["COUNT", room, people] => :count(room, Heads.of(parse_number(people)) else fail :bad)
     ["CLOSE"] => :close
-    ["ROOMS" | "SENSORS" | "COUNT" | "CLOSE" | "PENDING" | "REPAIRS", ..] => fail :bad
+    ["ROOMS" | "SENSORS" | "COUNT" | "CLOSE" | "PENDING" | "REPAIRS" | "OVERS", ..] => fail :bad
     else => fail :unknown
   }
 }

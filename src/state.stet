@@ -1,10 +1,12 @@
 // The saved data, and the rules that every change to it has to follow.
 import server/saved_state
 import server/store
+import ./crowds
 import ./house { House }
 import ./plan { Name, Plan }
 import ./readings { Crossings, Reading, Report }
 import ./repairs { HeadCount, Repair }
+import ./spells { EndedSpell, Ending, Spell, Spells }
 
 pub data Entry { at: Moment, repair: Repair }
 
@@ -21,6 +23,10 @@ pub type State {
   // How many reports have had someone new coming in from outside. It's never reset, so each closing
   // can tell whether one came while it waited.
   pub readonly arrivals: Int = 0,
+
+  // A spell is among the open ones, until it's recorded under its number as one that has ended.
+  pub readonly spells: Spells = Spells(),
+  pub readonly ended_spells: store.Table<Int, EndedSpell> = store.Table(),
 }
 
 pub State is store.Tables
@@ -45,6 +51,9 @@ pub State is saved_state.Stored {
     proved require kept_is_onward
     kept_arrivals = tx.keeps_rule("no arrival is forgotten", after.arrivals >= before.arrivals)
     proved require kept_arrivals
+    is_final = after.ended_spells.all_old_rows(before.ended_spells, _ => false)
+    kept_is_final = tx.keeps_rule("a spell that has ended is never changed or removed", is_final)
+    proved require kept_is_final
     tx.guard_rule(
       "a repair is recorded against its own doorway, or its own room's head count",
       after.entries.all_changes(before.entries, (_, _, entry) => {
@@ -293,4 +302,16 @@ pub fn State.close(edit self, closing: Closing, now: Moment) -> Bool {
   if @has_arrival_since(closing) { return false }
   @record(@house.close(closing.guide, closing.emptied, now), now)
   true
+}
+
+// Brings the spells up to date with what ROOMS would show, going by `clock`. That's only different
+// from the store's time, `now`, just after the clock has been set back.
+pub fn State.follow_spells(edit self, ending: Ending, clock: Moment, now: Moment) {
+  @record_ended(@spells.follow(crowds.survey(@house, clock).crowds, now), ending, now)
+}
+
+fn State.record_ended(edit self, ended: [Spell], ending: Ending, now: Moment) {
+  for spell in ended {
+    @ended_spells.insert(spell.number, EndedSpell { spell, until: now, ending })
+  }
 }

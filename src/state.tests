@@ -116,3 +116,23 @@ test "a saved reading can't be removed or set back" {
 test "an arrival can't be forgotten" {
   expect broken_by(state => { state.arrivals = 0 }) == "no arrival is forgotten"
 }
+
+test "a spell that has ended can't be changed or removed" {
+  var before = State { house: House(mansion()) }
+  for people in [u8(5), 4] {
+    _ = before.take_head_count("study", count_of(people))
+    before.follow_spells(:head_count, now, now)
+  }
+
+  ended = before.ended_spells.get(1) else panic("the spell has ended")
+  var after = copy before, tx = saved_state.fake_tx("", now)
+  if each(false, true) {
+    after.ended_spells.remove(1)
+  } else {
+    after.ended_spells.put(1, EndedSpell { ..ended, ending: :sensors })
+  }
+
+  saved_state.run_rules(before, after, edit tx)
+  expect tx.broken_rule.map(rule => "{rule}")
+    == "a spell that has ended is never changed or removed"
+}

@@ -7,8 +7,10 @@ import server/listener
 import server/rules
 import ./doubts
 import ./listings
+import ./lookout
 import ./protocol { Refusal }
 import ./repairs { HeadCount }
+import ./spells { Ending }
 import ./state { database, Closing, State }
 import ./trust
 
@@ -42,15 +44,21 @@ fn respond(guide: Str, line: Str) -> Text {
     :sensors => listing(listings.sensors(database.state().house, Clock.now()))
     :pending => listing(listings.pending(database.state().house, Clock.now()))
     :repairs(after) => listing(listings.entries(database.state(), after))
+    :overs(after) => {
+      lookout.record_spells()  // A crowd that the guide has just been shown is then listed.
+      listing(listings.overs(database.state(), after))
+    }
     :count(room, people) => {
-      shown =
-        change((state, now) => state.take_head_count(room, HeadCount { guide, at: now, people }))
+      shown = change(:head_count, (state, now) => {
+        state.take_head_count(room, HeadCount { guide, at: now, people })
+      })
+
       "OK was={shown else fail Refusal.missing}"
     }
     :close => {
       closing = database.state().begin_closing(guide, Clock.now())
       wait_for_sensors(closing)
-      checks = change((state, now) => {
+      checks = change(:closing, (state, now) => {
         if state.close(closing, now) { some(listings.sensors(state.house, now)) } else { none }
       })
 
@@ -70,9 +78,19 @@ fn wait_for_sensors(closing: Closing) {
   }
 }
 
-// Runs `apply` on a draft of the State, and waits until its edits are on disk.
-fn change<T: Copy + Owned>(apply: pure fn(edit State, Moment) -> T uses nothing) -> T {
-  database.change(rules.no_caller(), (state, tx) => apply(edit state, tx.now)) catch e {
+// Runs `apply` on a draft of the State, and waits until its edits are on disk. The spells that it
+// ends get `ending`, so they first catch up with what the sensors have done since the last look.
+fn change<T: Copy + Owned>(
+  ending: Ending,
+  apply: pure fn(edit State, Moment) -> T uses nothing,
+) -> T {
+  database.change(rules.no_caller(), (state, tx) => {
+    clock = Clock.now()
+    state.follow_spells(:sensors, clock, tx.now)
+    outcome = apply(edit state, tx.now)
+    state.follow_spells(ending, clock, tx.now)
+    outcome
+  }) catch e {
     Log.line("couldn't save a guide's change: {e}")
     fail Refusal.down
   }
