@@ -66,7 +66,7 @@ fn read_sensor_key() -> keys.Key {
 
 fn adopt(floor_plan: Plan) {
   if database.state().house.plan == floor_plan { return }
-  if not database.change(rules.no_caller(), (state, _) => state.adopt(floor_plan)) {
+  if not database.change(rules.no_caller(), (state, tx) => state.adopt(floor_plan, tx.now)) {
     fail config.exit_error(2, "the layout can't change until the house is closed on the old plan")
   }
 }
@@ -102,6 +102,7 @@ fn main() {
   data: Path = options.data?.path() else "data"
   with saved_state.Store = database.open_in(data) {
     adopt(floor_plan)
+    lookout.record_spells()
     database.upkeep().run(() => serve(options, tokens, sensor_key))
   }
 }

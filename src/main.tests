@@ -937,3 +937,89 @@ test "a closing ends every spell, and they stay in the record" {
     ]
   })
 }
+
+// Spell 1 is then the study's, and spell 2 is upstairs's.
+fn count_a_crowd(guide: Str) {
+  expect send(guide, "COUNT study 5") == "OK was=0"
+  expect send(guide, "COUNT landing 8") == "OK was=0"
+}
+
+test "a new plan ends an area's spell if it changes its name, its limit or its rooms" {
+  (area, successor) = each(
+    (area_json("top", ["landing", "study"]), "top limit=12"),
+    (area_json("upstairs", ["landing", "study"], limit: 11), "upstairs limit=11"),
+    (area_json("upstairs", ["landing", "study", "hall"]), "upstairs limit=12"),
+  )
+
+  with_server(() => {
+    count_a_crowd("ann")
+    restart_on(plans.json_with_areas([area]))
+    expect overs() == [
+      "spell 1 place=study limit=4 peak=5 open",
+      "spell 2 place=upstairs limit=12 peak=13 ended=plan",
+      "spell 3 place={successor} peak=13 open",
+    ]
+  })
+}
+
+test "a new plan that only adds an area, or reorders one's rooms, ends no spell" {
+  with_server(() => {
+    count_a_crowd("ann")
+    before = send("ann", "OVERS")
+    restart_on(plans.json_with_areas([
+      area_json("hallway", ["hall"]),
+      area_json("upstairs", ["study", "landing"]),
+    ]))
+    expect send("ann", "OVERS") == before
+  })
+}
+
+test "a room's spell ends if its limit is taken away" {
+  with_server(() => {
+    count_a_crowd("ann")
+    restart_on(plans.mansion_json.replace(`, "limit": 4`, ""))
+    expect overs() == [
+      "spell 1 place=study limit=4 peak=5 ended=plan",
+      "spell 2 place=upstairs limit=12 peak=13 open",
+    ]
+  })
+}
+
+test "a layout that's refused ends no spell" {
+  with_server(() => {
+    count_a_crowd("ann")
+    before = send("ann", "OVERS")
+    send_sigterm()
+    scenarios.write_file("plan.json", plans.mansion_json.replace(`"study"`, `"library"`))
+    expect scenarios.run_command(
+      "--plan plan.json --sensors 127.0.0.1:8091 --guides 127.0.0.1:8090"
+    ).exit_code == 2
+    scenarios.write_file("plan.json", plans.mansion_json)
+    start([])
+    close("ann")
+    sign_in("ann")
+    expect send("ann", "OVERS") == before
+  })
+}
+
+// This runs many times, each with a different fault: a crash, a power loss or a bad disk.
+test "whatever fails, a room has one open spell just if it's over, and earlier ones stay" {
+  with_server(() => {
+    for count in [6, 0] { expect send("ann", "COUNT study {count}").starts_with("OK") }
+    before = send("ann", "OVERS")
+    reply = simulate(() => {
+      report("study-door", 1, 5, 0)
+      wait(1s)
+      send("ann", "COUNT study 4")
+    })
+
+    restart_after_power_loss()
+    is_over = people()[4] > 4
+    if reply == "OK was=5" {  // Otherwise the count was lost, or came before the report.
+      expect overs("OVERS 1") == ["spell 2 place=study limit=4 peak=5 ended=head-count"]
+    }
+
+    expect send("ann", "OVERS").lines()[1] == before.lines()[1]
+    expect overs().count(spell => spell.ends_with(" open")) == if is_over { 1 } else { 0 }
+  })
+}

@@ -263,6 +263,18 @@ pub fn Plan.has_layout_of(self, other: Plan) -> Bool {
 
 pub fn Plan.find_room(self, name: Str) -> Size? { @rooms.find_where(room => room.name == name) }
 
+// What a room's or an area's name stands for.
+pub data Extent { rooms: Set<Name>, limit: Size? }
+
+pub fn Plan.extent_of(self, name: Name) -> Extent? {
+  if @find_room(name) is some(room) {
+    return Extent { rooms: Set.of([name]), limit: @rooms[room].limit }
+  }
+
+  area = try @areas.first_where(area => area.name == name)
+  Extent { rooms: Set.of(area.rooms.map(room => @rooms[room].name)), limit: area.limit }
+}
+
 pub fn Plan.find_doorway(self, name: Str) -> Size? {
   @doorways.find_where(doorway => doorway.name == name)
 }

@@ -1,7 +1,7 @@
 // A spell is an unbroken time for which a room or an area showed `over`.
 import server/store
 import ./crowds { Crowd }
-import ./plan { Name }
+import ./plan { Name, Plan }
 
 // The place is kept by name, since the record outlives a floor plan.
 pub data Spell { number: Int, place: Name, limit: Size, peak: Int, from: Moment }
@@ -33,6 +33,17 @@ pub fn Spells.follow(edit self, shown: [Crowd], now: Moment) -> List<Spell> {
     open[crowd.name] = spell
   }
 
+  @keep(open)
+}
+
+// Ends and returns the spells whose places are gone from the next plan, or have another limit or
+// other rooms there.
+pub fn Spells.adopt(edit self, was: Plan, next: Plan) -> List<Spell> {
+  @keep(@open.filter((place, _) => next.extent_of(place) == was.extent_of(place)))
+}
+
+// Makes these the open spells, and returns those that this ends.
+fn Spells.keep(edit self, take open: Map<Name, Spell>) -> List<Spell> {
   ended = @open.filter_map((place, spell) => if open.has(place) { none } else { some(spell) })
   @open = open
   ended

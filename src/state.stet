@@ -148,7 +148,12 @@ fn State.record(edit self, made: [Repair], now: Moment) {
 }
 
 // Takes up the operator's plan, at startup. Returns false if the house isn't empty enough for it.
-pub fn State.adopt(edit self, plan: Plan) -> Bool { @house.adopt(plan) }
+pub fn State.adopt(edit self, plan: Plan, now: Moment) -> Bool {
+  was = copy @house.plan
+  if not @house.adopt(plan) { return false }
+  @record_ended(@spells.adopt(was, plan), :plan, now)
+  true
+}
 
 pub type Outcome = counted | stale | no_such_doorway | went_down
 

@@ -43,7 +43,7 @@ fn World.new(plan: Plan, seed: u32, take conditions: Conditions) -> World {
     counted: List.filled_by(plan.rooms.size, _ => none),
   }
 
-  expect world.state.adopt(plan)
+  expect world.state.adopt(plan, world.now)
   world
 }
 
