@@ -15,7 +15,7 @@ pub fn rooms(house: House, now: Moment) -> List<Text> {
   lines
 }
 
-fn describe_crowd(crowd: Crowd) -> Text {
+pub fn describe_crowd(crowd: Crowd) -> Text {
   var line = "{crowd.kind.name} {crowd.name} people={crowd.people}"
   if crowd.limit is some(limit) and crowd.status() is some(status) {
     line.add(" limit={limit} status={status.name}")

@@ -14,6 +14,7 @@ import server/config
 import server/listener
 import server/rules
 import server/saved_state
+import ./alerts
 import ./lookout
 import ./plan { Plan, PlanFile }
 import ./sensors
@@ -30,7 +31,7 @@ claim never uses saved_state.Database.change except [
   lookout.record_spells,
 ]
 
-claim before talk.respond(guide, _) inside talk.handle_connection {
+claim before talk.respond(guide, _, _) inside talk.handle_connection {
   any auth_throttle.verify_token_text(_, _, _) returned outcome {
     outcome is :valid(owner) and owner == guide
   }
@@ -100,7 +101,7 @@ fn main() {
   tokens = read_tokens()
   sensor_key = read_sensor_key()
   data: Path = options.data?.path() else "data"
-  with saved_state.Store = database.open_in(data) {
+  with saved_state.Store = database.open_in(data), alerts.Board = alerts.Latest() {
     adopt(floor_plan)
     lookout.record_spells()
     database.upkeep().run(() => serve(options, tokens, sensor_key))

@@ -142,7 +142,7 @@ test "a command with wrong arguments is refused, and the connection stays open" 
   with_server(() => {
     for request in [
       "ROOMS hall", "REPAIRS -1", "REPAIRS 1 2", "COUNT hall", "COUNT hall -1", "COUNT hall 100001",
-      "OVERS x", "OVERS 1 2", "OVERS -1",
+      "OVERS x", "OVERS 1 2", "OVERS -1", "WATCH study",
     ] {
       expect send("ann", request) == "ERR bad"
     }
@@ -220,8 +220,11 @@ test "totals that a full disk couldn't take are made good by the next" {
 
 test "a stranger is turned away before any command runs" {
   with_server(() => {
-    reply =
-      write_bytes("stranger", "{each("LOGIN guess", "LOGIN", "ROOMS", "OVERS", "")}\nROOMS\n", 1s)
+    reply = write_bytes(
+      "stranger",
+      "{each("LOGIN guess", "LOGIN", "ROOMS", "OVERS", "WATCH", "")}\nROOMS\n",
+      1s,
+    )
     expect reply.bytes() == "ERR denied\n"
     expect reply.is_closed()
   })
@@ -513,7 +516,10 @@ test "the server doesn't start on a short key or a guide's bad name, and doesn't
 }
 
 // The mansion's sensors, with their running totals.
-type Doors { totals: Map<Text, readings.Reading> = Map() }
+type Doors {
+  totals: Map<Text, readings.Reading> = Map(),
+  sent: List<(Text, readings.Reading)> = [],
+}
 
 // Every sensor reports zero, and then reports again.
 fn Doors.new() -> Doors {
@@ -528,6 +534,7 @@ fn Doors.cross(edit self, doorway: Str, forward: u16, backward: u16 = 0, is_lost
   totals.sequence += 1
   totals.forward += forward
   totals.backward += backward
+  @sent.push((doorway, totals))
   if not is_lost {
     report(doorway, totals.sequence, totals.forward, totals.backward)
   }
@@ -1021,5 +1028,186 @@ test "whatever fails, a room has one open spell just if it's over, and earlier o
 
     expect send("ann", "OVERS").lines()[1] == before.lines()[1]
     expect overs().count(spell => spell.ends_with(" open")) == if is_over { 1 } else { 0 }
+  })
+}
+
+// ## Alerts
+
+// Ann watches. Bob has signed in, and doesn't.
+fn with_watcher(scenario: fn(edit Doors)) {
+  with_server(() => {
+    sign_in("bob")
+    var doors = Doors()
+    expect send("ann", "WATCH") == """
+      OK 3
+      room landing people=0 limit=10 status=ok
+      room study people=0 limit=4 status=ok
+      area upstairs people=0 limit=12 status=ok
+      """
+
+    scenario(edit doors)
+    expect unread("ann").is_empty() and unread("bob").is_empty()
+  })
+}
+
+// The lines that a guide has been sent, up to a second from now.
+fn unread(guide: Str) -> List<Text> {
+  wait(800ms)
+  next_reply(guide, 100ms).lines().map(line => "{line}")
+}
+
+// Checks what ann is sent within a second. Then every sensor reports, and she's sent no more.
+fn Doors.expect_alerts(edit self, lines: [Str]) {
+  expect unread("ann") == lines.map(line => "ALERT {line}")
+  @report_all()
+  wait(1s)
+  expect unread("ann").is_empty()
+}
+
+test "a watcher is told when a status changes, and a second WATCH doubles nothing" {
+  with_watcher(doors => {
+    for (doorway, people) in [("front", u16(13)), ("stairs", 9), ("study-door", 3)] {
+      doors.cross(doorway, people)
+    }
+
+    doors.expect_alerts([])
+    doors.cross("stairs", 3)
+    doors.expect_alerts(["area upstairs people=12 limit=12 status=full"])
+    expect send("ann", "WATCH") == """
+      OK 3
+      room landing people=9 limit=10 status=ok
+      room study people=3 limit=4 status=ok
+      area upstairs people=12 limit=12 status=full
+      """
+
+    doors.cross("stairs", 1)
+    doors.expect_alerts([
+      "room landing people=10 limit=10 status=full",
+      "area upstairs people=13 limit=12 status=over",
+    ])
+    expect overs() == ["spell 1 place=upstairs limit=12 peak=13 open"]
+    doors.cross("stairs", 0, 2)
+    doors.expect_alerts([
+      "room landing people=8 limit=10 status=ok",
+      "area upstairs people=11 limit=12 status=ok",
+    ])
+    expect overs() == ["spell 1 place=upstairs limit=12 peak=13 ended=sensors"]
+  })
+}
+
+test "more people in a room that's over raise its peak with no alert, and a head count ends it" {
+  with_watcher(doors => {
+    for doorway in ["front", "stairs"] { doors.cross(doorway, 7) }
+    doors.cross("study-door", 5)
+    doors.expect_alerts(["room study people=5 limit=4 status=over"])
+    doors.cross("study-door", 1)
+    doors.expect_alerts([])
+    expect send("bob", "COUNT study 4") == "OK was=6"
+    doors.expect_alerts(["room study people=4 limit=4 status=full"])
+    expect overs() == ["spell 1 place=study limit=4 peak=6 ended=head-count"]
+    expect send("ann", "OVERS 1") == "OK 0"
+  })
+}
+
+test "a false alarm stays in the record, and repeated datagrams raise no other" {
+  with_watcher(doors => {
+    doors.cross("front", 11)
+    doors.cross("stairs", 8)
+    doors.cross("study-door", 3, is_lost: true)
+    doors.cross("stairs", 3)
+    expect unread("ann") == ["ALERT room landing people=11 limit=10 status=over"]
+    wait(2s)
+    doors.cross("study-door", 0)
+    doors.expect_alerts(["room landing people=8 limit=10 status=ok"])
+
+    for (doorway, totals) in doors.sent {
+      report(doorway, totals.sequence, totals.forward, totals.backward)
+    }
+
+    doors.expect_alerts([])
+    expect overs() == ["spell 1 place=landing limit=10 peak=11 ended=sensors"]
+  })
+}
+
+test "a crowd that shows when sensors fall silent is alerted and recorded, with no report" {
+  are_connected = each(true, false)
+  with_watcher(doors => {
+    doors.go_up_to_study(5)
+    doors.expect_alerts(["room study people=5 limit=4 status=over"])
+    wait(50ms * each(0..5))
+    began = Clock.now()
+    doors.cross("front", 0)
+    doors.cross("stairs", 0, 3)
+    expect unread("ann") == ["ALERT room study people=2 limit=4 status=ok"]
+    for second in [5, 15, 25] {
+      wait(began + 1s * second - Clock.now())
+      for doorway in ["passage", "back", "study-door"] { doors.cross(doorway, 0) }
+      if second == 5 and not are_connected {
+        for guide in ["ann", "bob"] { close(guide) }
+      }
+    }
+
+    wait(began + 31s - Clock.now())
+    if are_connected {
+      expect unread("ann") == [
+        "ALERT room landing people=0 limit=10 status=ok silent=stairs",
+        "ALERT room study people=5 limit=4 status=over",
+        "ALERT area upstairs people=5 limit=12 status=ok silent=stairs",
+      ]
+    } else {
+      wait(9s)
+      for guide in ["ann", "bob"] { sign_in(guide) }
+    }
+
+    expect overs() == [
+      "spell 1 place=study limit=4 peak=5 ended=sensors",
+      "spell 2 place=study limit=4 peak=5 open",
+    ]
+    expect began + 29s <= time_in(send("ann", "OVERS 1"), "from") <= began + 32s
+  })
+}
+
+test "open spells outlast a crash, until a new plan ends them" {
+  with_watcher(doors => {
+    count_a_crowd("bob")
+    doors.expect_alerts([
+      "room study people=5 limit=4 status=over",
+      "area upstairs people=13 limit=12 status=over",
+    ])
+    expect overs()
+      == ["spell 1 place=study limit=4 peak=5 open", "spell 2 place=upstairs limit=12 peak=13 open"]
+
+    before = send("ann", "OVERS")
+    scenarios.kill()
+    start([])
+    close("ann")
+    sign_in("ann")
+    expect send("ann", "OVERS") == before
+
+    restart_on(plans.json_with_areas([]).replace(`"limit": 4`, `"limit": 3`))
+    expect people() == [13, 0, 0, 8, 5]
+    expect overs() == [
+      "spell 1 place=study limit=4 peak=5 ended=plan",
+      "spell 2 place=upstairs limit=12 peak=13 ended=plan",
+      "spell 3 place=study limit=3 peak=5 open",
+    ]
+  })
+}
+
+test "a WATCH just after a change lists it, and no alert follows" {
+  with_watcher(doors => {
+    wait(50ms * each(0..5))
+    expect write_bytes("ann", "COUNT study 5\nWATCH\n", 1s)
+      .bytes()
+      .ends_with("people=5 limit=4 status=over\narea upstairs people=5 limit=12 status=ok\n")
+    doors.expect_alerts([])
+  })
+}
+
+test "a shutdown doesn't wait for a watcher" {
+  with_watcher(_ => {
+    since = checkpoint()
+    send_sigterm()
+    expect since.exit_codes() == [0] and checkpoint().at - since.at < 1000
   })
 }

@@ -9,6 +9,7 @@ pub type Request =
   | overs(after: Int)
   | count(room: Text, people: Heads)
   | close
+  | watch
 
 // Why a request was refused. The guide gets "ERR" and the case's name.
 pub type Refusal =
@@ -29,7 +30,10 @@ pub fn parse(line: Str) -> Request fails Refusal {
     ["OVERS", after] => :overs(parse_number(after))
     ["COUNT", room, people] => :count(room, Heads.of(parse_number(people)) else fail :bad)
     ["CLOSE"] => :close
-    ["ROOMS" | "SENSORS" | "COUNT" | "CLOSE" | "PENDING" | "REPAIRS" | "OVERS", ..] => fail :bad
+    ["WATCH"] => :watch
+    ["ROOMS" | "SENSORS" | "COUNT" | "CLOSE" | "PENDING" | "REPAIRS" | "OVERS" | "WATCH", ..] => {
+      fail :bad
+    }
     else => fail :unknown
   }
 }

@@ -5,6 +5,7 @@ import server/auth_throttle
 import server/config
 import server/listener
 import server/rules
+import ./alerts { Watcher }
 import ./doubts
 import ./listings
 import ./lookout
@@ -25,10 +26,16 @@ pub const options: listener.Options = listener.Options {
 pub fn handle_connection(edit connection: listener.Connection, tokens: config.Tokens) {
   guide = sign_in(edit connection, tokens) else return
   connection.send("OK {guide}\n")
+  var watcher: Watcher? = none
   loop {
-    line = read_request(edit connection)
+    line = if edit watcher is some(watching) {
+      read_while_watching(edit connection, edit watching)
+    } else {
+      read_request(edit connection)
+    }
+
     connection.flush()  // Earlier replies mustn't be held up by a request that waits.
-    reply = respond(guide, line) catch refusal {
+    reply = respond(guide, line, edit watcher) catch refusal {
       // The client may be speaking another protocol, so its later lines mustn't run as commands.
       if refusal is :unknown { return connection.send("ERR unknown\n") }
       "ERR {refusal.name}"
@@ -38,7 +45,7 @@ pub fn handle_connection(edit connection: listener.Connection, tokens: config.To
   }
 }
 
-fn respond(guide: Str, line: Str) -> Text {
+fn respond(guide: Str, line: Str, edit watcher: Watcher?) -> Text {
   match protocol.parse(line) {
     :rooms => listing(listings.rooms(database.state().house, Clock.now()))
     :sensors => listing(listings.sensors(database.state().house, Clock.now()))
@@ -47,6 +54,12 @@ fn respond(guide: Str, line: Str) -> Text {
     :overs(after) => {
       lookout.record_spells()  // A crowd that the guide has just been shown is then listed.
       listing(listings.overs(database.state(), after))
+    }
+    :watch => {
+      lookout.post_alerts()  // The listing mustn't be older than ROOMS, nor newer than the board.
+      fresh = Watcher()
+      watcher = fresh
+      listing(fresh.lines())
     }
     :count(room, people) => {
       shown = change(:head_count, (state, now) => {
@@ -99,6 +112,18 @@ fn change<T: Copy + Owned>(
 fn read_request(edit connection: listener.Connection) -> Text {
   connection.mark_idle()  // A shutdown doesn't wait for a connection that is between requests.
   connection.read_line(max_line_size).utf8_lossy()
+}
+
+// Sends alerts until a request has come.
+fn read_while_watching(edit connection: listener.Connection, edit watcher: Watcher) -> Text {
+  connection.idle_timeout = forever
+  loop {
+    watcher.send_due(edit connection)
+    connection.mark_idle()
+    line =
+      connection.read_line_or(max_line_size, alerts.posted, () => watcher.is_due()) else continue
+    return line.utf8_lossy()
+  }
 }
 
 // Reads the first line, and returns the guide's name. Otherwise it sends a refusal.

@@ -1,0 +1,72 @@
+// Tells watchers when a place's status or silent doorways change. They share one board, and each
+// one's own task sends what's new to it, so a watcher that stops reading holds nobody up.
+import tasks
+import server/listener
+import ./crowds { Crowd }
+import ./listings
+
+// What the places that have a limit show. The number only goes up when there's an alert to send.
+type Edition { number: Int = 0, crowds: Frozen<List<Crowd>> = Frozen.of([]) }
+
+pub type Latest { edition: Edition = Edition {} }
+
+pub shared port Board = Latest { post, current, number }
+
+pub fn Latest.new() -> Latest { Latest {} }
+
+// Every post wakes the watchers, whether or not it has news.
+pub const posted = tasks.Notify.new()
+
+fn Latest.post(edit self, take edition: Edition) {
+  @edition = edition
+  posted.wake_all()
+}
+
+fn Latest.current(self) -> Edition { @edition }
+
+fn Latest.number(self) -> Int { @edition.number }
+
+// Puts what every place shows on the board.
+pub fn post(shown: [Crowd]) {
+  was = Board.current()
+  crowds = shown.filter(crowd => crowd.limit is not none)
+  number = was.number + if news(was.crowds, crowds).is_empty() { 0 } else { 1 }
+  Board.post(Edition { number, crowds: Frozen.of(crowds) })
+}
+
+// The places that need an alert. The plan doesn't change while the server runs, so each place keeps
+// its position.
+fn news(told: [Crowd], shown: [Crowd]) -> List<Crowd> {
+  var found = List<Crowd>()
+  for index, crowd in shown {
+    is_told =
+      told.get(index) is some(was) and was.status() == crowd.status() and was.silent == crowd.silent
+    if not is_told { found.push(crowd) }
+  }
+
+  found
+}
+
+// What a guide who has sent WATCH was last told.
+pub type Watcher { told: Edition }
+
+pub fn Watcher.new() -> Watcher { Watcher { told: Board.current() } }
+
+pub fn Watcher.lines(self) -> List<Text> {
+  @told.crowds.map(crowd => listings.describe_crowd(crowd))
+}
+
+pub fn Watcher.is_due(self) -> Bool { Board.number() != @told.number }
+
+pub fn Watcher.send_due(edit self, edit connection: listener.Connection) {
+  if not @is_due() { return }
+  latest = Board.current()
+  var lines = ""
+  for crowd in news(@told.crowds, latest.crowds) {
+    lines.add("ALERT {listings.describe_crowd(crowd)}\n")
+  }
+
+  @told = latest
+  connection.send(lines)
+  connection.flush()
+}
