@@ -5,6 +5,8 @@ import server/listener
 import ./crowds { Crowd }
 import ./listings
 
+const alive_after = 30s
+
 // What the places that have a limit show. The number only goes up when there's an alert to send.
 type Edition { number: Int = 0, crowds: Frozen<List<Crowd>> = Frozen.of([]) }
 
@@ -14,7 +16,7 @@ pub shared port Board = Latest { post, current, number }
 
 pub fn Latest.new() -> Latest { Latest {} }
 
-// Every post wakes the watchers, whether or not it has news.
+// Every post wakes the watchers, even with no news, so that they see when ALIVE is due.
 pub const posted = tasks.Notify.new()
 
 fn Latest.post(edit self, take edition: Edition) {
@@ -47,16 +49,22 @@ fn news(told: [Crowd], shown: [Crowd]) -> List<Crowd> {
   found
 }
 
-// What a guide who has sent WATCH was last told.
-pub type Watcher { told: Edition }
+// What a guide who has sent WATCH was last told, and when it was last sent anything.
+pub type Watcher { told: Edition, sent_at: MonotonicTime }
 
-pub fn Watcher.new() -> Watcher { Watcher { told: Board.current() } }
+pub fn Watcher.new() -> Watcher {
+  Watcher { told: Board.current(), sent_at: Clock.monotonic() }
+}
 
 pub fn Watcher.lines(self) -> List<Text> {
   @told.crowds.map(crowd => listings.describe_crowd(crowd))
 }
 
-pub fn Watcher.is_due(self) -> Bool { Board.number() != @told.number }
+pub fn Watcher.note_sent(edit self) { @sent_at = Clock.monotonic() }
+
+fn Watcher.needs_alive(self) -> Bool { Clock.monotonic() >= @sent_at + alive_after }
+
+pub fn Watcher.is_due(self) -> Bool { Board.number() != @told.number or @needs_alive() }
 
 pub fn Watcher.send_due(edit self, edit connection: listener.Connection) {
   if not @is_due() { return }
@@ -67,6 +75,8 @@ pub fn Watcher.send_due(edit self, edit connection: listener.Connection) {
   }
 
   @told = latest
-  connection.send(lines)
+  if lines.is_empty() and not @needs_alive() { return }
+  connection.send(if lines.is_empty() { "ALIVE\n" } else { lines })
   connection.flush()
+  @note_sent()
 }

@@ -1211,3 +1211,54 @@ test "a shutdown doesn't wait for a watcher" {
     expect since.exit_codes() == [0] and checkpoint().at - since.at < 1000
   })
 }
+
+// These sensors report every 5 seconds. It ends just as they've reported.
+fn Doors.keep_reporting(edit self, doorways: [Str], time: Duration) {
+  until = Clock.now() + time
+  while Clock.now() < until {
+    wait(min(5s, until - Clock.now()))
+    for doorway in doorways { @cross(doorway, 0) }
+  }
+}
+
+const other_doors: List<Str> = ["front", "passage", "back", "stairs"]
+
+test "a watcher is sent ALIVE after 30 seconds of being sent nothing" {
+  with_watcher(doors => {
+    all_doors = other_doors + ["study-door"]
+    for round in 0..4 {
+      doors.keep_reporting(all_doors, if round == 0 { 28s } else { 27500ms })
+      expect unread("ann").is_empty()
+      if round == 1 {
+        expect send("ann", "PENDING") == "OK 0"
+      } else if round == 2 {
+        expect send("bob", "COUNT study 4") == "OK was=0"
+        expect unread("ann") == ["ALERT room study people=4 limit=4 status=full"]
+      } else {
+        expect next_reply("ann", 3s) == "ALIVE"
+      }
+    }
+  })
+}
+
+test "a watcher is told of a silent sensor, and only other guides are dropped for silence" {
+  with_watcher(doors => {
+    doors.keep_reporting(other_doors + ["study-door"], 30s)
+    expect unread("ann") == ["ALIVE"]
+    doors.keep_reporting(other_doors, 31s)
+    expect unread("ann").filter(line => line != "ALIVE") == [
+      "ALERT room landing people=0 limit=10 status=ok silent=study-door",
+      "ALERT room study people=0 limit=4 status=ok silent=study-door",
+    ]
+    doors.cross("study-door", 0)
+    doors.expect_alerts([
+      "room landing people=0 limit=10 status=ok",
+      "room study people=0 limit=4 status=ok",
+    ])
+
+    wait(2h)
+    expect unread("ann").last() == "ALIVE"
+    expect send("ann", "PENDING") == "OK 0"
+    expect write_bytes("bob", "", 1s).is_closed()
+  })
+}

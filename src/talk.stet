@@ -42,6 +42,7 @@ pub fn handle_connection(edit connection: listener.Connection, tokens: config.To
     }
 
     connection.send("{reply}\n")
+    if edit watcher is some(watching) { watching.note_sent() }
   }
 }
 
