@@ -80,3 +80,20 @@ pub fn Watcher.send_due(edit self, edit connection: listener.Connection) {
   connection.flush()
   @note_sent()
 }
+
+// Goes on sending what's due until this task is canceled. It doesn't end any sooner if a send
+// fails, since that would cancel the request that it runs beside, and returns the failure then.
+pub fn Watcher.send_until_canceled(
+  edit self,
+  edit connection: listener.Connection,
+) -> listener.EndReason? {
+  while posted.wait_until(forever, () => @is_due()) and not tasks.is_canceled() {
+    // A send that was canceled partway would leave half of a line.
+    as_cleanup(() => @send_due(edit connection)) catch reason {
+      _ = tasks.sleep(forever)
+      return reason
+    }
+  }
+
+  none
+}

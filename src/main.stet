@@ -31,7 +31,7 @@ claim never uses saved_state.Database.change except [
   lookout.record_spells,
 ]
 
-claim before talk.respond(guide, _, _) inside talk.handle_connection {
+claim before talk.respond(guide, _, _, _) inside talk.handle_connection {
   any auth_throttle.verify_token_text(_, _, _) returned outcome {
     outcome is :valid(owner) and owner == guide
   }

@@ -1262,3 +1262,87 @@ test "a watcher is told of a silent sensor, and only other guides are dropped fo
     expect write_bytes("bob", "", 1s).is_closed()
   })
 }
+
+test "a watcher's closing doesn't hold up its alerts, and only ends a spell if it goes through" {
+  with_watcher(doors => {
+    for doorway in ["front", "stairs"] { doors.cross(doorway, 5) }
+    doors.settle()
+    begin_closing("ann")
+    wait(1s)
+    doors.cross("study-door", 5)
+    expect unread("ann") == ["ALERT room study people=5 limit=4 status=over"]
+    doors.cross("front", 1)
+    expect unread("ann") == ["ERR entered"]
+    expect overs() == ["spell 1 place=study limit=4 peak=5 open"]
+
+    doors.settle()
+    begin_closing("bob")
+    doors.settle()
+    expect next_reply("bob").starts_with("OK")
+    doors.expect_alerts(["room study people=0 limit=4 status=ok"])
+    expect overs() == ["spell 1 place=study limit=4 peak=5 ended=closing"]
+  })
+}
+
+test "a watcher's closing goes through even if the watcher has gone" {
+  with_watcher(doors => {
+    doors.cross("front", 5)
+    begin_closing("ann")
+    close("ann")
+    for doorway in ["stairs", "study-door"] { doors.cross(doorway, 5) }
+    wait(1s)
+    doors.cross("study-door", 0, 5)
+    doors.settle()
+    wait(1s)
+    sign_in("ann")
+    expect people() == [0, 0, 0, 0, 0] and not are_all_unchecked()
+  })
+}
+
+test "a shutdown doesn't wait for a watcher's closing" {
+  with_watcher(_ => {
+    begin_closing("ann")
+    since = checkpoint()
+    send_sigterm()
+    expect since.exit_codes() == [0] and checkpoint().at - since.at < 5000
+    _ = unread("ann")
+  })
+}
+
+test "alerts don't wait for a slow or full disk, even while the watcher's own count does" {
+  with_watcher(doors => {
+    doors.keep_reporting(other_doors, 26s)
+    expect send("ann", "PENDING") == "OK 0"
+    fault = each(scenarios.DiskFault.slow(8s), :full)
+    set_disk_fault(fault)
+    expect write_bytes("ann", "COUNT hall 1\n", 100ms).bytes()
+      == if fault is :full { "ERR down\n" } else { "" }
+    wait(4s)
+    expect unread("ann") == [
+      "ALERT room landing people=0 limit=10 status=ok silent=study-door",
+      "ALERT room study people=0 limit=4 status=ok silent=study-door",
+    ]
+    if fault is :slow(_) { expect next_reply("ann", 10s) == "OK was=0" }
+    set_disk_fault(:ok)
+  })
+}
+
+test "a watcher that stops reading holds up nobody, and is dropped in the end" {
+  with_server(() => {
+    areas = List.filled_by(50, n => area_json("area-{n}", ["study"], limit: 4))
+    restart_on(plans.json_with_areas(areas))
+    sign_in("bob")
+    for guide in ["ann", "bob"] { expect send(guide, "WATCH").starts_with("OK 52") }
+    var doors = Doors {}
+    for turn in 0..80 {
+      if turn % 2 == 0 { doors.go_up_to_study(5) } else { doors.cross("study-door", 0, 5) }
+      status = if turn % 2 == 0 { "over" } else { "ok" }
+      lines = unread("ann")
+      expect lines.count(line => line.starts_with("ALERT area") and line.contains("={status}"))
+        == 50
+    }
+
+    wait(2m)
+    expect scenarios.write_bytes_until("bob", "", 1m, reply => reply.is_closed()).is_closed()
+  })
+}

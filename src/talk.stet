@@ -10,7 +10,7 @@ import ./doubts
 import ./listings
 import ./lookout
 import ./protocol { Refusal }
-import ./repairs { HeadCount }
+import ./repairs { HeadCount, Heads }
 import ./spells { Ending }
 import ./state { database, Closing, State }
 import ./trust
@@ -35,7 +35,7 @@ pub fn handle_connection(edit connection: listener.Connection, tokens: config.To
     }
 
     connection.flush()  // Earlier replies mustn't be held up by a request that waits.
-    reply = respond(guide, line, edit watcher) catch refusal {
+    reply = respond(guide, line, edit connection, edit watcher) catch Refusal(refusal) {
       // The client may be speaking another protocol, so its later lines mustn't run as commands.
       if refusal is :unknown { return connection.send("ERR unknown\n") }
       "ERR {refusal.name}"
@@ -46,39 +46,72 @@ pub fn handle_connection(edit connection: listener.Connection, tokens: config.To
   }
 }
 
-fn respond(guide: Str, line: Str, edit watcher: Watcher?) -> Text {
+fn respond(
+  guide: Str,
+  line: Str,
+  edit connection: listener.Connection,
+  edit watcher: Watcher?,
+) -> Text {
   match protocol.parse(line) {
     :rooms => listing(listings.rooms(database.state().house, Clock.now()))
     :sensors => listing(listings.sensors(database.state().house, Clock.now()))
     :pending => listing(listings.pending(database.state().house, Clock.now()))
     :repairs(after) => listing(listings.entries(database.state(), after))
-    :overs(after) => {
-      lookout.record_spells()  // A crowd that the guide has just been shown is then listed.
-      listing(listings.overs(database.state(), after))
-    }
     :watch => {
       lookout.post_alerts()  // The listing mustn't be older than ROOMS, nor newer than the board.
       fresh = Watcher()
       watcher = fresh
       listing(fresh.lines())
     }
+    :overs(after) => while_alerting(edit connection, edit watcher, () => overs(after))
     :count(room, people) => {
-      shown = change(:head_count, (state, now) => {
-        state.take_head_count(room, HeadCount { guide, at: now, people })
-      })
-
-      "OK was={shown else fail Refusal.missing}"
+      while_alerting(edit connection, edit watcher, () => count(guide, room, people))
     }
-    :close => {
-      closing = database.state().begin_closing(guide, Clock.now())
-      wait_for_sensors(closing)
-      checks = change(:closing, (state, now) => {
-        if state.close(closing, now) { some(listings.sensors(state.house, now)) } else { none }
-      })
-
-      listing(checks else fail Refusal.entered)
-    }
+    :close => while_alerting(edit connection, edit watcher, () => close(guide))
   }
+}
+
+type Answer = reply(Text) | refused(Refusal)
+
+// Runs a request that may wait for the sensors or the disk. A watcher gets its alerts meanwhile.
+fn while_alerting(
+  edit connection: listener.Connection,
+  edit watcher: Watcher?,
+  request: concurrent fn() -> Text fails Refusal,
+) -> Text {
+  edit watching = watcher else return request()
+  (failure, answer) = tasks.race(
+    () => watching.send_until_canceled(edit connection),
+    () => Answer.reply(request()) catch refusal { Answer.refused(refusal) },
+  )
+  if failure is some(reason) { fail reason }
+  match answer {
+    :reply(text) => text
+    :refused(refusal) => fail refusal
+  }
+}
+
+fn overs(after: Int) -> Text {
+  lookout.record_spells()  // A crowd that the guide has just been shown is then listed.
+  listing(listings.overs(database.state(), after))
+}
+
+fn count(guide: Str, room: Str, people: Heads) -> Text {
+  shown = change(:head_count, (state, now) => {
+    state.take_head_count(room, HeadCount { guide, at: now, people })
+  })
+
+  "OK was={shown else fail Refusal.missing}"
+}
+
+fn close(guide: Str) -> Text {
+  closing = database.state().begin_closing(guide, Clock.now())
+  wait_for_sensors(closing)
+  checks = change(:closing, (state, now) => {
+    if state.close(closing, now) { some(listings.sensors(state.house, now)) } else { none }
+  })
+
+  listing(checks else fail Refusal.entered)
 }
 
 // The last visitors' datagrams may have been lost, which mustn't be taken for a miscount. This
