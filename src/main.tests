@@ -1346,3 +1346,77 @@ test "a watcher that stops reading holds up nobody, and is dropped in the end" {
     expect scenarios.write_bytes_until("bob", "", 1m, reply => reply.is_closed()).is_closed()
   })
 }
+
+// The last line that a watcher was sent for each place, without its people.
+type Screen { lines: Map<Text, Text> = Map() }
+
+fn Screen.show(edit self, line: Str) {
+  words = line.words().list()
+  shown = words.filter(word => not word.starts_with("people=")).join(" ")
+  expect @lines.get(words[1]) != shown
+  @lines[words[1]] = shown
+}
+
+fn screen_of(listing: Str) -> Screen {
+  var screen = Screen {}
+  for line in listing.lines().filter(line => line.contains(" limit=")) { screen.show(line) }
+  screen
+}
+
+test "whatever happens, watchers and spells agree with ROOMS within a second" (seed: u32) {
+  set_time_limit(120s)
+  with_server(() => {
+    var rng = random.new(seed), doors = Doors {}, ended = List<Text>()
+    restart_on(plans.json_with_areas([
+      area_json("upstairs", ["study", "landing"], limit: 6),
+      area_json("ends", ["kitchen", "study"], limit: 3),
+    ]))
+    watchers: List<Str> = ["bob", "bob's tablet"]
+    var screens = watchers.map(watcher => {
+      expect send(watcher, "LOGIN token-for-guide-bob") == "OK bob"
+      screen_of(send(watcher, "WATCH"))
+    })
+
+    plan = plans.mansion()
+    for _ in 0..12 {
+      doorway = plan.doorways[rng.below(5)].name
+      count = "COUNT {plan.rooms[rng.below(4)].name} {rng.below(8)}"
+      (forward, backward, is_lost) = (u16(rng.below(7)), u16(rng.below(7)), rng.below(4) == 0)
+      match rng.below(8) {
+        0 => wait(1s * rng.below(35))
+        1 => expect send("ann", "CLOSE").starts_with("OK")
+        2 | 3 => {
+          _ = tasks.all(() => doors.cross(doorway, forward, backward), () => send("ann", count))
+        }
+        else => doors.cross(doorway, forward, backward, is_lost)
+      }
+
+      rooms = send("ann", "ROOMS")
+      shown = rooms.lines().filter_map(line => number_in(line, "people"))
+      expect shown[5] == shown[3] + shown[4] and shown[6] == shown[2] + shown[4]
+
+      wait(700ms)
+      for index, watcher in watchers {
+        for line in next_reply(watcher, 100ms).lines().filter(line => line != "ALIVE") {
+          screens[index].show(line.strip_prefix("ALERT ") else panic("it's an alert"))
+        }
+      }
+
+      spells = send("ann", "OVERS").lines()[1..].map(line => "{line}")
+      expect ended.all(spell => spells.has(spell))
+      ended = spells.filter(spell => not spell.ends_with(" open"))
+
+      // A sensor may have fallen silent meanwhile, and what shows now hasn't for a second yet.
+      if send("ann", "ROOMS") != rooms { continue }
+      expect screens.all(screen => screen == screen_of(rooms))
+      for line in rooms.lines()[2..] {
+        place = " place={line.words().list()[1]} "
+        open = spells.filter(spell => spell.contains(place) and spell.ends_with(" open"))
+        expect open.size == line.count("status=over")
+        expect open.all(spell => {
+          (number_in(spell, "peak") else 0) >= (number_in(line, "people") else 0)
+        })
+      }
+    }
+  })
+}
