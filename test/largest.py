@@ -6,10 +6,11 @@ import os
 import random
 import socket
 import subprocess
+import threading
 import time
 from collections import Counter
 
-ROOMS, DOORWAYS, MAX_TOTAL = 200, 400, 2**32 - 1
+ROOMS, DOORWAYS, AREAS, MAX_TOTAL = 200, 400, 50, 2**32 - 1
 KEY, TOKEN = "the-key-of-the-sensors", "token-for-guide-ann"
 PORT = int(os.environ["PORT"])
 rng = random.Random(1)
@@ -21,6 +22,8 @@ ends = list(zip(places, rooms))
 while len(ends) < DOORWAYS:
     start = rng.randrange(ROOMS - 3)
     ends.append((places[start], places[start + rng.randint(1, 3)]))
+areas = [rooms[n:] for n in range(AREAS)]
+LIMIT = 1000  # of every room and area
 totals = [[0, 0, 0] for _ in ends]  # each sensor's sequence, forward and backward
 sensors = socket.socket(socket.AF_INET, socket.SOCK_DGRAM)
 
@@ -49,6 +52,27 @@ class Guide:
         return self.read_listing()
 
 
+class Watcher(Guide):
+    """Keeps the last status that it was sent for each place."""
+
+    def __init__(self):
+        super().__init__()
+        assert self.ask("WATCH") == f"OK {ROOMS + AREAS}"
+        self.statuses = {}
+        for _ in range(ROOMS + AREAS):
+            self.note(self.replies.readline())
+        threading.Thread(target=self.follow, daemon=True).start()
+
+    def note(self, line):
+        words = line.split()
+        self.statuses[words[1]] = words[4].removeprefix("status=")
+
+    def follow(self):
+        for line in self.replies:
+            if line != "ALIVE\n":
+                self.note(line.removeprefix("ALERT "))
+
+
 def report(doorway, forward=0, backward=0):
     totals[doorway] = [a + b for a, b in zip(totals[doorway], [1, forward, backward])]
     message = "TOTALS door-{} 1 {} {} {}".format(doorway, *totals[doorway])
@@ -74,8 +98,29 @@ def adds_up(guide):
         expected[source] -= people
         expected[target] += people
     house, *shown = [int(line["people"]) for line in guide.listing("ROOMS")]
+    shown, in_areas = shown[:ROOMS], shown[ROOMS:]
+    assert in_areas == [sum(shown[n:]) for n in range(AREAS)]
     assert min(shown) >= 0 and sum(shown) == house
     return shown == [expected[room] for room in rooms]
+
+
+def are_told(guide, watchers):
+    """Whether the watchers and the open spells agree with ROOMS."""
+    statuses = [line["status"] for line in guide.listing("ROOMS")[1:]]
+    if any(list(watcher.statuses.values()) != statuses for watcher in watchers):
+        return False
+    spells = []
+    while page := guide.listing(f"OVERS {len(spells)}"):
+        spells += page
+    over = [place for place, status in watchers[0].statuses.items() if status == "over"]
+    return sorted(spell["place"] for spell in spells if "ended" not in spell) == sorted(over)
+
+
+def wait_until_told(guide, watchers):
+    deadline = time.monotonic() + 20
+    while not are_told(guide, watchers):
+        assert time.monotonic() < deadline, "the watchers or the spells never caught up"
+        time.sleep(0.02)
 
 
 def report_until(is_done):
@@ -96,11 +141,15 @@ def timed(name, work):
 def exercise():
     guides = [Guide() for _ in range(100)]
     ann = guides[0]
+    watchers = [Watcher() for _ in range(100)]
+    never_reads = Guide()
+    never_reads.send("WATCH" + "\nROOMS" * 1000)
 
     for doorway in range(DOORWAYS):
         report(doorway, rng.randrange(MAX_TOTAL // 2), rng.randrange(MAX_TOTAL // 2))
     time.sleep(0.5)
     timed("ROOMS with half of them short", lambda: ann.listing("ROOMS"))
+    timed("alerts and spells", lambda: wait_until_told(ann, watchers))
     timed("settling", lambda: report_until(lambda: not ann.listing("PENDING") and adds_up(ann)))
 
     for _ in range(50_000):
@@ -110,6 +159,7 @@ def exercise():
     for n, guide in enumerate(guides):
         guide.send(f"COUNT room-{n} 100000")
     assert all(guide.replies.readline().startswith("OK was=") for guide in guides)
+    timed("alerts and spells after 100 counts", lambda: wait_until_told(ann, watchers))
     assert adds_up(ann)
 
     report_all()  # Lost totals from the flood mustn't come during a closing, and refuse it.
@@ -122,12 +172,18 @@ def exercise():
     guides[1].send("CLOSE")
     timed("closing", lambda: report_until(lambda: ann.listing("ROOMS")[0]["people"] == "0"))
     assert sum("verdict" in line for line in guides[1].read_listing()) == DOORWAYS
+    timed("alerts and spells after closing", lambda: wait_until_told(ann, watchers))
     assert adds_up(ann)
 
 
 with open("plan.json", "w") as file:
     doorways = [{"name": f"door-{n}", "from": a, "to": b} for n, (a, b) in enumerate(ends)]
-    json.dump({"rooms": [{"name": room} for room in rooms], "doorways": doorways}, file)
+    plan = {
+        "rooms": [{"name": room, "limit": LIMIT} for room in rooms],
+        "doorways": doorways,
+        "areas": [{"name": f"area-{n}", "rooms": a, "limit": LIMIT} for n, a in enumerate(areas)],
+    }
+    json.dump(plan, file)
 address = f"127.0.0.1:{PORT}"
 server = subprocess.Popen(
     [os.environ["PROGRAM"], "--plan", "plan.json", "--sensors", address, "--guides", address],
