@@ -1,6 +1,6 @@
 # Mansion room head counts
 
-A server that tells a mansion's guides how many people are in each room. Doorway sensors send it running totals over UDP. When a room's count would go below zero, it makes up the difference along the least trusted doorways. Guides connect over TCP to read the rooms, give head counts, and run the closing check, which names the sensor that's most likely to be miscounting.
+A server that tells a mansion's guides how many people are in each room. Doorway sensors send it running totals over UDP. When a room's count would go below zero, it makes up the difference along the least trusted doorways. Guides connect over TCP to read the rooms, be warned of crowds, give head counts, and run the closing check, which names the sensor that's most likely to be miscounting.
 
 ## Try it
 In bash, build the server and start it on the sample floor plan:
@@ -25,19 +25,22 @@ Once it says that it's listening, play the sensors. Six people come in and five 
 That prints:
 
     OK ann
-    OK 5
+    OK 6
     house people=6
     room hall people=1
     room kitchen people=0
     room landing people=0 limit=10 status=ok
     room study people=5 limit=4 status=over
+    area upstairs people=5 limit=12 status=ok
     OK 1
     pending people=2 from=hall to=landing doorway=stairs
 
 ## The floor plan
 examples/mansion.json shows the format. A plan has up to 200 rooms and 400 doorways, and every room has to be reachable from `outside`. A name, including a guide's, is 1 to 32 of `a-z`, `0-9` and `-`.
 
-The plan is read at startup. Limits can change at any restart. For any other change the house has to be empty, so close it first.
+It may also list up to 50 *areas*, which may overlap. An area has a limit, and one or more of the plan's rooms, none twice. Its name can't be `outside`, a room's or another area's. It shows the sum of its rooms, and affects no count, repair or check.
+
+The plan is read at startup. Limits and areas can change at any restart. For any other change the house has to be empty, so close it first.
 
 ## Sensors
 A sensor sends one datagram at every crossing, and at least one every 10 seconds. It gets no reply.
@@ -56,7 +59,9 @@ A request is one line, and the first has to be `LOGIN token`. GUIDE_TOKENS holds
 
 | Request | Reply |
 |-|-|
-| `ROOMS` | The house total, and each room. A room with a limit is `ok`, `full` or `over`. If its line ends in `silent=stairs`, that sensor is silent, so count the room yourself |
+| `ROOMS` | The house total, each room, and then each area. One with a limit is `ok`, `full` or `over`. If its line ends in `silent=stairs`, that sensor on a way in or out is silent, so count the people yourself |
+| `WATCH` | The `ROOMS` lines that have a limit. Alerts follow, as below |
+| `OVERS [after]` | Up to 100 spells, after the one with that number |
 | `COUNT room people` | Sets the room to a head count of up to 100,000, and replies `OK was=5` with what it showed before |
 | `PENDING` | The repairs that lost totals may yet explain. Each is withdrawn or recorded once its room's sensors have reported again |
 | `REPAIRS [after]` | Up to 100 recorded repairs, after the one with that number. Each ends in `doorway=stairs`, or in `head-count=7 by=ann counted-at=…` |
@@ -74,9 +79,27 @@ From a `COUNT` until the next closing, the room is *protected*: a repair of anot
 
 A closing is refused if any report that's counted during its wait has someone new coming in from outside, even if the report is late or they've left again. It then checks no sensor, empties no room and records no repair, so send `CLOSE` again when the house is empty. People who leave, or move between rooms, don't stop it.
 
-A refusal is `ERR` and a word: `bad` for wrong arguments, `missing` for an unknown room, `entered` for a closing that someone came into, and `down` if a change may not have been saved. After `denied`, `busy` or `unknown`, the connection is closed.
+A refusal is `ERR` and a word: `bad` for wrong arguments, `missing` for an unknown room or an area, `entered` for a closing that someone came into, and `down` if a change may not have been saved. After `denied`, `busy` or `unknown`, the connection is closed.
+
+### Alerts
+After `WATCH`, whenever one of those lines' `status` or `silent` changes, the connection is sent the new line within a second. A change of `people` alone sends nothing, and alerts from one change come in the order of `ROOMS`.
+
+    ALERT area upstairs people=13 limit=12 status=over
+
+A watcher can still send any request. An alert never splits a reply, but may come between a request and its reply, as it does while a `CLOSE` waits. Another `WATCH` lists afresh. A watcher isn't disconnected for silence, and is sent `ALIVE` after 30 seconds of being sent nothing. One that stops reading may be disconnected.
+
+### Spells
+A *spell* is an unbroken time for which a room or an area showed `over`, whether or not anyone was connected. Spells are numbered from 1 as they begin, with ties in the order of `ROOMS`.
+
+    spell 1 place=study limit=4 peak=6 from=… until=… ended=head-count
+    spell 2 place=upstairs limit=12 peak=13 from=… open
+
+`peak` is the most that it showed. `ended` is `head-count` if a `COUNT` of any room ended it, `closing` if a closing did, and `plan` if a new plan removed its place or changed its limit or its set of rooms. Otherwise it's `sensors`. Spells survive closings, restarts and crashes, and a place that's over at startup with no open spell begins one then.
 
 ## Known limits
+- Alerts and spells, including their peaks, may pass over what lasts less than a second.
+- Spells record what was shown, which may not be who was there. One stays even if late totals show that it was a false alarm.
+- While the disk is full or stalled, alerts go on, but spells can't be saved. They then catch up with what shows by that time.
 - A counted room may show too many until it's counted again, since no repair takes out the people whom its sensors miss leaving.
 - A small fault at a quiet door can pass, if busier doors' allowances can explain it.
 - On a day when some sensor is beyond its allowance, a quiet door can still be blamed for busy doors' ordinary misses.
@@ -97,8 +120,11 @@ The numbers are those of the rules in NOTES.md. A proof covers every plan and ev
 - **5.** A room that's counted, or closed, is estimated at exactly that count until one of its own doorways reports someone new or it's counted again. That holds whatever is reported, counted or repaired elsewhere, and across a change of limits. A change of layout needs every saved count to be zero, and leaves them so.
 - **5, afterward.** A guide's count protects its room, and a closing that goes through ends every room's protection. No report, count of another room or new plan changes it, for a room that keeps its name. Neither the pending repairs nor those that a report records against doorways lower a protected room, on balance.
 - **6.** A report adds just its own people to its own sensor's account, and repairs and head counts add nothing. A closing's miscounts explain all that the accounts leave in the rooms, counting once a miscount that twin doorways share. They're all zero if the accounts balance. Two houses whose sensors have the same accounts, and were last up to date at the same times, get the same miscounts, whatever their repairs, head counts and trust.
-- **7.** After startup, the saved data only changes by a report whose signature was verified, or at the request of a connection whose token was accepted.
+- **7.** After startup, the saved data only changes by a report whose signature was verified, at the request of a connection whose token was accepted, or on the timer that keeps the spells. The function that the timer saves with changes nothing but spells.
 - **9.** A counted report is an *arrival* just when it has someone new coming in from outside, and no change forgets one. A closing is refused just when the number of arrivals isn't the one that it began with, and then it changes nothing.
+- **10.** In the figures that `ROOMS`, alerts and spells are made from, each area has the sum of its rooms.
+- **11, in part.** Each time that the spells are brought up to date, a place has one open spell if it's over, and none otherwise. An open one either keeps its number and its start, with a peak that's no lower, or is handed over to be recorded as ended. When a watcher's alerts are worked out, no place that has become over is left out.
+- **12.** No change alters or removes a spell that has ended.
 - **Routes.** Every room of a plan can be reached from outside, and whenever a place is short, another has people to spare. A repair brings a short room up to exactly its floor, and leaves no other room with more.
 
 **Checked as it runs**
@@ -113,6 +139,8 @@ The numbers are those of the rules in NOTES.md. A proof covers every plan and ev
 - That the search always finds a route, that it's the least trusted, and that a closing's explanation has the fewest miscounts and is shared by twin doorways.
 - Rule 8: that a closing finds an explanation within the allowances whenever there is one.
 - Trust, verdicts and the suspect, and that twin doorways are found wrong together.
+- The rest of rule 11: that alerts are sent and spells are brought up to date within a second, and that there are no other alerts. Also `ALIVE`, a spell's number, peak, times and `ended`, and which spells a new plan ends.
+- That wrong areas are refused, and which silent doorways a line names.
 - That the server gives the proved functions the right request and time, notes a closing's arrivals before it waits, and saves and lists no repairs but theirs.
 - Parsing, the text of replies, that the right signatures and tokens are accepted and others refused, that a stranger learns nothing, that secrets stay out of the log, and recovery from crashes.
 
@@ -122,5 +150,6 @@ src/visitors.tests simulates whole days on generated floor plans, with a bad net
 - **main** starts the server. **sensors** receives datagrams, and **talk**, **protocol** and **listings** serve guides.
 - **state** has the saved data and its rules, and **house** has the rules for counts. **house_v1** reads its earlier saved form.
 - **readings** follows running totals, **tally** holds the counts, and **doubts** tells lost totals from miscounts.
+- **crowds** works out what each room and area shows. **lookout** looks at that four times a second, for **alerts** and **spells**.
 - **routes** finds the way for a repair, **closing** finds a day's miscounts, and **trust** judges the sensors.
 - src/proofs/ has the longer proofs about closings.

@@ -39,6 +39,13 @@ pub fn post(shown: [Crowd]) {
 // The places that need an alert. The plan doesn't change while the server runs, so each place keeps
 // its position.
 fn news(told: [Crowd], shown: [Crowd]) -> List<Crowd> {
+  // **A place that has become over is never left out.**
+  claim every index, crowd in shown {
+    if crowd.is_over() and not (told.get(index) is some(was) and was.is_over()) {
+      result.has(crowd)
+    }
+  }
+
   var found = List<Crowd>()
   for index, crowd in shown {
     is_told =

@@ -13,8 +13,12 @@ pub data Crowd {
   silent: List<Name>,  // the silent doorways that lead in or out
 }
 
+pub spec fn Crowd.is_over(self) -> Bool { @limit is some(limit) and @people > limit }
+
 // A place with no limit has no status.
 pub fn Crowd.status(self) -> Status? {
+  claim (result == :over) == @is_over()
+
   limit = try @limit
   if @people > limit { :over } else if @people == limit { :full } else { :ok }
 }
@@ -23,6 +27,21 @@ pub fn Crowd.status(self) -> Status? {
 pub data Survey { total: Int, crowds: List<Crowd> }
 
 pub fn survey(house: House, now: Moment) -> Survey {
+  spec rooms = house.plan.rooms
+  claim result.crowds.size == rooms.size + house.plan.areas.size
+  claim every index, room in rooms {
+    crowd = result.crowds[index]
+    crowd.name == room.name and crowd.limit == room.limit and crowd.people >= 0
+  }
+
+  // **An area shows the sum of what its rooms show.**
+  claim every index, area in house.plan.areas {
+    crowd = result.crowds[rooms.size + index]
+    crowd.name == area.name
+      and crowd.limit == area.limit
+      and crowd.people == area.rooms.sum(room => result.crowds.get(room)?.people else 0)
+  }
+
   estimate = house.estimate(now)
   var silent = List<plan.Doorway>()
   for index, doorway in house.plan.doorways {
@@ -40,7 +59,15 @@ pub fn survey(house: House, now: Moment) -> Survey {
     })
   }
 
-  for area in house.plan.areas {
+  for done, area in house.plan.areas {
+    invariant crowds.size == rooms.size + done
+    invariant every room, people in estimate.rooms { crowds[room].people == people }
+    invariant every index, earlier in house.plan.areas[..done] {
+      crowds[rooms.size + index].people
+          == earlier.rooms.sum(room => estimate.rooms.get(room) else 0)
+        and earlier.rooms.all(room => room < rooms.size)
+    }
+
     crowds.push(Crowd {
       kind: :area,
       name: area.name,

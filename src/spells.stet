@@ -25,6 +25,20 @@ pub fn Spells.new() -> Spells { Spells {} }
 // Brings the spells up to date with what every place shows. Returns those that have ended, for the
 // caller to record.
 pub fn Spells.follow(edit self, shown: [Crowd], now: Moment) -> List<Spell> {
+  // **A place has an open spell just if it's over.**
+  claim every place: Name {
+    @open.has(place) == shown.any(crowd => crowd.name == place and crowd.is_over())
+  }
+
+  // **No spell is lost.** It either goes on as the same spell, or is returned as it was.
+  claim every place, was in old @open {
+    if @open.get(place) is some(spell) {
+      spell == Spell { ..was, peak: spell.peak } and spell.peak >= was.peak
+    } else {
+      result.has(was)
+    }
+  }
+
   var open = Map<Name, Spell>()
   for crowd in shown {
     if crowd.status() != :over { continue }
@@ -39,6 +53,8 @@ pub fn Spells.follow(edit self, shown: [Crowd], now: Moment) -> List<Spell> {
 // Ends and returns the spells whose places are gone from the next plan, or have another limit or
 // other rooms there.
 pub fn Spells.adopt(edit self, was: Plan, next: Plan) -> List<Spell> {
+  claim every place, spell in old @open { @open.get(place) == spell or result.has(spell) }
+
   @keep(@open.filter((place, _) => next.extent_of(place) == was.extent_of(place)))
 }
 

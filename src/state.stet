@@ -312,10 +312,18 @@ pub fn State.close(edit self, closing: Closing, now: Moment) -> Bool {
 // Brings the spells up to date with what ROOMS would show, going by `clock`. That's only different
 // from the store's time, `now`, just after the clock has been set back.
 pub fn State.follow_spells(edit self, ending: Ending, clock: Moment, now: Moment) {
+  // Spells change no count, repair or check.
+  claim identical(self, State { ..old self, spells: @spells, ended_spells: @ended_spells })
+
   @record_ended(@spells.follow(crowds.survey(@house, clock).crowds, now), ending, now)
 }
 
 fn State.record_ended(edit self, ended: [Spell], ending: Ending, now: Moment) {
+  claim identical(self, State { ..old self, ended_spells: @ended_spells })
+  claim every spell in ended {
+    @ended_spells.row(spell.number) == EndedSpell { spell, until: now, ending }
+  }
+
   for spell in ended {
     @ended_spells.insert(spell.number, EndedSpell { spell, until: now, ending })
   }
