@@ -27,6 +27,11 @@ pub fn Doubt.renumbered(self, kept: [Size?]) -> Doubt {
   Doubt { ..self, awaited: @awaited.filter_map(doorway => kept[doorway]) }
 }
 
+// What's left of a shortfall once some of its people have been found, if any is.
+pub fn Doubt.without(self, found: Int) -> Doubt? {
+  if found < @people { Doubt { ..self, people: @people - found } } else { none }
+}
+
 // Whether what's left of the doubt can only be a miscount.
 pub fn Doubt.is_settled(self) -> Bool { @awaited.is_empty() }
 

@@ -322,7 +322,7 @@ spec fn House.is_in_doubt(self, place: Int) -> Bool {
 spec fn House.is_against_open_count(self, repair: Repair, place: Int) -> Bool {
   @rooms.get(place) is some(room)
     and room.open_count is some(open)
-    and repair.is_against_count(open.count, @plan.rooms[place].name)
+    and repair.is_against_count(open.count, @plan, place)
 }
 
 // Whether a place has a shortfall that no late totals can explain.
@@ -385,7 +385,7 @@ fn House.review_head_count(edit self, room: Size, traffic: Traffic, now: Moment)
   explained = open.doubt.hear(traffic, now)
   @tally.move(room, @plan.outside(), explained)
   @rooms[room].open_count = if open.doubt.is_settled() { none } else { open }
-  repairs.of_head_count(@plan, room, -explained, open.count)
+  repairs.of_head_count(@plan, @plan.outside(), room, -explained, open.count)
 }
 
 fn House.review_shortfall(edit self, place: Size, traffic: Traffic, now: Moment) {
@@ -439,20 +439,28 @@ fn House.settle(edit self, place: Place, now: Moment) -> List<Repair> {
 pub fn House.open_count(self, room: Size) -> HeadCount? { @rooms[room].open_count?.count }
 
 // Sets a room to what a guide counted there. It waits for late totals from its doorways, except
-// those in `caught_up`. Returns the repair, if any, for the caller to record.
+// those in `caught_up`. Returns the repairs, if any, for the caller to record.
+//
+// The difference comes from the neighbor that the guide named, as far as it can. The rest comes
+// from outside, since a wrong guess at another room could hide a crowd there.
 pub fn House.anchor(
   edit self,
   room: Size,
   count: HeadCount,
   caught_up: [Size] = [],
+  neighbor: Size? = none,
 ) -> List<Repair> {
   require room < @plan.rooms.size
+  require if neighbor is some(other) {
+    other < @plan.rooms.size and @plan.are_neighbors(room, other)
+  }
 
-  // **Head counts.** A head count sets its own room's count, and no other's. It's in no sensor's
-  // account.
+  // **Head counts.** A head count sets its own room's count, and changes no other but the named
+  // neighbor's. It's in no sensor's account.
   claim @plan == old @plan and @sensors == old @sensors
   claim every other in 0..@rooms.size {
-    @tally.rooms[other] == if other == room { count.people } else { (old @tally).rooms[other] }
+    other == neighbor
+      or @tally.rooms[other] == if other == room { count.people } else { (old @tally).rooms[other] }
   }
 
   claim @counted(room) == count.people and keeps_counts(old self, self, room)
@@ -460,12 +468,26 @@ pub fn House.anchor(
 
   // The difference is returned, as a repair against this count.
   claim is_repaired(@plan, old @tally, @tally, result)
-  claim every repair in result { repair.is_against_count(count, @plan.rooms[room].name) }
+  claim every repair in result { repair.is_against_count(count, @plan, room) }
+  claim every repair in result {
+    repair.joins(@plan.rooms[room].name, plan.outside_name)
+      or (neighbor is some(other) and repair.joins(@plan.rooms[room].name, @plan.rooms[other].name))
+  }
+
   claim @open_count(room) == count
-  claim every index, other in @rooms { index == room or other == (old @rooms)[index] }
+  claim every index, other in @rooms {
+    index == room or index == neighbor or other == (old @rooms)[index]
+  }
 
   difference = count.people - @tally.rooms[room]
-  @tally.move(@plan.outside(), room, difference)
+  var made = List<Repair>()
+  if neighbor is some(other) {
+    given = @bring(other, room, difference)
+    made = repairs.of_head_count(@plan, other, room, given, count)
+  }
+
+  rest = count.people - @tally.rooms[room]
+  @tally.move(@plan.outside(), room, rest)
 
   // Totals that an earlier count was waiting for are late for this one too.
   in_doubt = difference + (@rooms[room].open_count?.doubt.people_awaited() else 0)
@@ -474,7 +496,35 @@ pub fn House.anchor(
   witnesses = min(@rooms[room].witnesses, count.people)
   open_count = OpenCount { count, doubt }
   @rooms[room] = RoomState { witnesses, is_anchored: true, is_protected: true, open_count }
-  repairs.of_head_count(@plan, room, difference, count)
+  made + repairs.of_head_count(@plan, @plan.outside(), room, rest, count)
+}
+
+// Brings people to a counted room from its neighbor, or sends them there if `wanted` is below zero,
+// as far as the neighbor allows. Returns how many it brought.
+fn House.bring(edit self, neighbor: Size, room: Size, wanted: Int) -> Int {
+  if @rooms[neighbor].is_anchored { return 0 }
+  people = min(wanted, @spare(neighbor, room))
+  @tally.move(neighbor, room, people)
+  if people >= 0 {
+    @move_witnesses(neighbor, room, people)
+    return people
+  }
+
+  // If the neighbor is short, these are the people that it wasn't seen to get. Witnesses aren't,
+  // since they only come back.
+  found = max(-people - @rooms[room].witnesses, 0)
+  @rooms[neighbor].shortfall = @rooms[neighbor].shortfall?.without(found)
+  @move_witnesses(room, neighbor, -people)
+  people
+}
+
+// The most that a neighbor can give to a counted room. It keeps those whose leaving made that
+// short.
+fn House.spare(self, neighbor: Size, room: Size) -> Int {
+  state = @rooms[neighbor]
+  if state.is_protected { return 0 }
+  kept = min(state.witnesses, @rooms[room].shortfall?.people else 0)
+  max(@tally.rooms[neighbor] + (state.shortfall?.people else 0) - kept, 0)
 }
 
 // ## Closing
@@ -497,7 +547,9 @@ pub fn House.close(edit self, guide: Str, emptied: Moment, now: Moment) -> List<
   claim is_repaired(@plan, old @tally, @tally, result)
   spec count = HeadCount { guide, at: now, people: 0 }
   claim every repair in result {
-    any room in @plan.rooms { repair.is_against_count(count, room.name) }
+    any index, room in @plan.rooms {
+      repair.is_against_count(count, @plan, index) and repair.joins(room.name, plan.outside_name)
+    }
   }
 
   // **The sensors are judged on their own accounts alone.**

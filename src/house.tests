@@ -50,9 +50,10 @@ fn Scene.hear_from_all(edit self, except: Str = "") {
   }
 }
 
-fn Scene.count(edit self, name: Str, people: repairs.Heads) {
+fn Scene.count(edit self, name: Str, people: repairs.Heads, neighbor: Str = "") {
   room = @house.plan.find_room(name) else panic("the plan has that room")
-  @recorded += @house.anchor(room, HeadCount { guide: "ann", at: @now, people }).map(describe)
+  count = HeadCount { guide: "ann", at: @now, people }
+  @recorded += @house.anchor(room, count, neighbor: @house.plan.find_room(neighbor)).map(describe)
 }
 
 // A guide closes the house, and the sensors report before the check.
@@ -666,4 +667,93 @@ test "in data of the first version, a room is protected if a guide's count has l
 
   expect house.rooms.map(room => room.is_protected) == [false, true, waiting.count.people > 0, true]
   expect house.estimate(now).rooms == [0, 3, 3, 3] and house.open_count(2) == waiting.count
+}
+
+// ## Head counts that name a neighbor
+
+// People come in, and are seen to go up to these two rooms.
+fn upstairs(landing: u8, study: u8) -> Scene {
+  var scene = Scene()
+  for doorway in ["front", "stairs"] { scene.cross(doorway, landing + study) }
+  scene.cross("study-door", study)
+  scene
+}
+
+test "a neighbor gives no more than it has, and the rest come from outside" {
+  var scene = upstairs(1, 3)
+  scene.count("study", 6, "landing")
+  scene.hear_from_all()
+  expect scene.rooms() == [0, 0, 0, 6]
+  expect scene.recorded == ["1 landing>study count 6", "2 outside>study count 6"]
+}
+
+test "a neighbor that still shows its own count, or a closing's zero, neither gives nor takes" {
+  var scene = upstairs(4, 0)
+  landing = each(4, 0)
+  if landing == 0 { scene.close() } else { scene.count("landing", 4) }
+  scene.cross("front", 3)
+  (hall, repair) = each((5, "2 outside>hall count 5"), (1, "2 hall>outside count 1"))
+  scene.count("hall", hall, "landing")
+  expect scene.rooms() == [hall, 0, landing, 0] and scene.recorded.last() == repair
+}
+
+test "a counted neighbor whose doors have been used takes people, and gives nobody" {
+  var scene = upstairs(4, 2)
+  scene.count("landing", 4)
+  scene.cross("study-door", 1)
+  for people in [5, 4] { scene.count("study", people, "landing") }
+  expect scene.rooms() == [0, 0, 4, 4]
+  expect scene.recorded == ["2 outside>study count 5", "1 study>landing count 4"]
+}
+
+test "people who are sent to a neighbor that's short take the place of its pending repair" {
+  var scene = upstairs(0, 5)
+  scene.cross("stairs", 0, 3)
+  expect scene.pending() == ["3 study>landing study-door"]
+  study = each(1, 2, 3)
+  scene.count("study", study, "landing")
+  expect scene.pending().is_empty() == (study < 3)
+  scene.hear_from_all()
+  expect scene.rooms() == [3, 0, max(2 - study, 0), study]
+}
+
+test "people who are sent back to the room that their leaving made short are shown there" {
+  var scene = Scene()
+  for doorway in ["front", "study-door"] { scene.cross(doorway, 6) }
+  scene.count("study", 4, "landing")
+  expect scene.rooms() == [0, 0, 2, 4] and scene.pending() == ["6 hall>landing stairs"]
+}
+
+test "a neighbor that's short gives the people who have come since" {
+  var scene = Scene()
+  scene.cross("passage", 2)
+  scene.cross("front", 3)
+  scene.count("landing", 4, "hall")
+  scene.hear_from_all()
+  expect scene.rooms() == [0, 2, 4, 0]
+  expect scene.recorded
+    == ["3 hall>landing count 4", "1 outside>landing count 4", "2 outside>hall front"]
+}
+
+test "a neighbor gives the people that another room's pending repair had taken" {
+  var scene = Scene()
+  for doorway in ["front", "study-door"] { scene.cross(doorway, 2) }
+  scene.count("kitchen", 2, "hall")
+  expect scene.rooms() == [0, 2, 0, 2] and scene.recorded == ["2 hall>kitchen count 2"]
+  expect scene.pending() == ["2 outside>hall front", "2 hall>landing stairs"]
+}
+
+test "a count of a short room doesn't take back from its neighbor the people who made it short" {
+  var scene = upstairs(1, 0)
+  scene.cross("study-door", 0, 3)
+  scene.count("study", 0, "landing")
+  expect scene.rooms() == [0, 0, 3, 0] and scene.pending().is_empty()
+  expect scene.recorded == ["1 landing>study count 0", "2 outside>study count 0"]
+}
+
+test "the people who made a room short may be counted in the next one that they go to" {
+  var scene = Scene()
+  scene.cross("stairs", 2)
+  scene.count("study", 2, "landing")
+  expect scene.rooms() == [0, 0, 0, 2] and scene.pending() == ["2 outside>hall front"]
 }

@@ -250,6 +250,15 @@ pub fn Plan.doorways_of(self, place: Place) -> List<Size> {
   found
 }
 
+// Whether a doorway joins two different places, in either direction.
+pub fn Plan.are_neighbors(self, a: Place, b: Place) -> Bool {
+  claim result == any doorway in @doorways {
+    (doorway.from == a and doorway.to == b) or (doorway.from == b and doorway.to == a)
+  }
+
+  a != b and @doorways.any(doorway => doorway.touches(a) and doorway.touches(b))
+}
+
 // Whether two plans differ in nothing but their rooms' limits and their areas.
 pub fn Plan.has_layout_of(self, other: Plan) -> Bool {
   claim result

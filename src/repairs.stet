@@ -25,7 +25,7 @@ pub spec fn gain_by_doorways(repairs: [Repair], place: Name) -> Int {
   repairs.sum(repair => if repair.against is :doorway(_) { repair.gain(place) } else { 0 })
 }
 
-spec fn Repair.joins(self, a: Str, b: Str) -> Bool {
+pub spec fn Repair.joins(self, a: Str, b: Str) -> Bool {
   (@from == a and @to == b) or (@from == b and @to == a)
 }
 
@@ -40,9 +40,14 @@ pub spec fn Repair.is_against_its_doorway(self, plan: Plan) -> Bool {
   }
 }
 
-// Whether it's against this head count, and goes between the counted room and the outside.
-pub spec fn Repair.is_against_count(self, count: HeadCount, room: Name) -> Bool {
-  @against == :head_count(count) and @joins(room, outside_name)
+// Whether it's against this head count, and goes between the counted room and either the outside or
+// a room next door.
+pub spec fn Repair.is_against_count(self, count: HeadCount, plan: Plan, room: Int) -> Bool {
+  @against == :head_count(count)
+    and (@joins(name_in(plan, room), outside_name) or any doorway in plan.doorways {
+      (doorway.from == room or doorway.to == room)
+        and @joins(name_in(plan, doorway.from), name_in(plan, doorway.to))
+    })
 }
 
 // Turns the result of `routes.fill` into a repair against each doorway that it used.
@@ -65,20 +70,26 @@ pub fn of_moves(plan: Plan, moves: [Int]) -> List<Repair> {
   repairs
 }
 
-// A head count's repair is between its room and the outside. Nobody knows which other room the
-// people were counted in, and a wrong guess could hide a crowd there.
-pub fn of_head_count(plan: Plan, room: Size, people: Int, count: HeadCount) -> List<Repair> {
-  require room < plan.rooms.size
-  claim every repair in result { repair.is_against_count(count, plan.rooms[room].name) }
-  claim every place, other in plan.rooms {
-    gain(result, other.name) == if place == room { people } else { 0 }
+// The part of a head count's repair that brings people to its room from one place, or sends them
+// there if it's below zero.
+pub fn of_head_count(
+  plan: Plan,
+  from: Place,
+  room: Size,
+  people: Int,
+  count: HeadCount,
+) -> List<Repair> {
+  require room < plan.rooms.size, from <= plan.rooms.size
+  claim if from == plan.outside() or plan.are_neighbors(room, from) {
+    every repair in result { repair.is_against_count(count, plan, room) }
   }
 
-  if people == 0 {
-    []
-  } else {
-    [between(plan, plan.outside(), room, people, :head_count(count))]
+  claim every place, other in plan.rooms {
+    gain(result, other.name)
+      == (if place == room { people } else { 0 }) - (if place == from { people } else { 0 })
   }
+
+  if people == 0 { [] } else { [between(plan, from, room, people, :head_count(count))] }
 }
 
 // A number below zero moves people the other way.
