@@ -9,6 +9,9 @@ pub const max_delay = 2s
 // its totals from as long ago as `lag` may still be to come.
 pub data Traffic { doorway: Size, entered: Size, left: Size, follows_gap: Bool, lag: Duration = 0s }
 
+// The same report, from the doorway's other side.
+pub fn Traffic.reversed(self) -> Traffic { Traffic { ..self, entered: @left, left: @entered } }
+
 pub type Doubt {
   since: Moment,
   pub readonly people: Int,  // how many more were in the room than its count, or fewer if below 0
@@ -51,15 +54,17 @@ pub fn Doubt.hear(edit self, traffic: Traffic, now: Moment) -> Int {
     @people == 0 or result == if @people > 0 { traffic.entered } else { -traffic.left }
   }
 
-  if not @awaited.has(traffic.doorway) { return 0 }
-
-  // If the clock has been set back, the report counts as sent after the doubt began.
-  may_be_delayed = @since <= now < @since + max_delay
+  explained = @explained(@people, traffic, now)
+  @people -= explained
   may_owe_more = @since <= now and now - @since - max_delay < traffic.lag
   if not may_owe_more { @awaited.retain(doorway => doorway != traffic.doorway) }
-  if not may_be_delayed and not traffic.follows_gap { return 0 }
-
-  explained = if @people > 0 { min(@people, traffic.entered) } else { max(@people, -traffic.left) }
-  @people -= explained
   explained
+}
+
+// The part of `people` that this report may have crossing before the doubt began.
+pub fn Doubt.explained(self, people: Int, traffic: Traffic, now: Moment) -> Int {
+  // If the clock has been set back, the report counts as sent after the doubt began.
+  may_be_older = traffic.follows_gap or @since <= now < @since + max_delay
+  if not may_be_older or not @awaited.has(traffic.doorway) { return 0 }
+  if people > 0 { min(people, traffic.entered) } else { max(people, -traffic.left) }
 }

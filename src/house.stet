@@ -4,7 +4,7 @@ part house_v1, proofs/house
 import server/store
 import ./closing
 import ./doubts { Doubt, Traffic }
-import ./plan { Doorway, Place, Plan }
+import ./plan { Doorway, Name, Place, Plan }
 import ./readings { Crossings }
 import ./repairs { HeadCount, Repair }
 import ./routes
@@ -31,7 +31,14 @@ data RoomState {
 }
 
 // A head count that may include people whose crossings haven't been reported yet.
-data OpenCount { count: HeadCount, doubt: Doubt }
+data OpenCount {
+  count: HeadCount,
+  doubt: Doubt,
+
+  // How many of the doubt's people came from each neighbor that a guide named, or went there if
+  // it's below zero. The rest are the outside's.
+  shares: Map<Name, Int> = Map(),
+}
 
 // The tally is the sensors' totals plus the recorded repairs. Guides are shown `estimate` instead.
 pub type House {
@@ -125,7 +132,7 @@ pub fn House.adopt(edit self, plan: Plan) -> Bool {
 fn RoomState.open_count_among(self, kept: [Size?]) -> OpenCount? {
   open = try @open_count
   doubt = open.doubt.renumbered(kept)
-  if doubt.is_settled() { none } else { OpenCount { count: open.count, doubt } }
+  if doubt.is_settled() { none } else { OpenCount { ..open, doubt } }
 }
 
 // Whether every room that was as a guide counted it still is, except perhaps one.
@@ -303,14 +310,12 @@ pub fn House.hear(edit self, doorway: Size, crossings: Crossings, now: Moment) -
   lag = @sensors[doorway].lag(now)
   traffic = Traffic { doorway, entered: forward, left: backward, follows_gap, lag }
   @tally.move(from, to, forward - backward)
-  var made = @review(from, Traffic { ..traffic, entered: backward, left: forward }, now)
-  made += @review(to, traffic, now)
-  if forward > backward {
-    @move_witnesses(from, to, forward - backward)
-  } else {
-    @move_witnesses(to, from, backward - forward)
-  }
 
+  // A head count has already moved any witnesses among the people that it stood in for.
+  moved =
+    forward - backward - @repeated(to, traffic, now) + @repeated(from, traffic.reversed(), now)
+  made = @review(from, to, traffic, now)
+  if moved > 0 { @move_witnesses(from, to, moved) } else { @move_witnesses(to, from, -moved) }
   made + @settle(from, now) + @settle(to, now)
 }
 
@@ -347,51 +352,101 @@ fn House.move_witnesses(edit self, from: Place, to: Place, people: Int) {
   if to != @plan.outside() { @rooms[to].witnesses += moved }
 }
 
-// Brings a place's doubts up to date with a report that the tally already includes.
-fn House.review(edit self, place: Place, traffic: Traffic, now: Moment) -> List<Repair> {
-  require place <= @rooms.size
+// Brings the doubts on both sides of a doorway up to date with a report that the tally already
+// includes. `traffic` is as `to` sees it.
+fn House.review(edit self, from: Place, to: Place, traffic: Traffic, now: Moment) -> List<Repair> {
+  require @plan.doorways[traffic.doorway].from == from, @plan.doorways[traffic.doorway].to == to
   claim @plan == old @plan and @sensors == old @sensors
   claim is_repaired(@plan, old @tally, @tally, result)
-  claim every repair in result { (old self).is_against_open_count(repair, place) }
+  claim every repair in result {
+    (old self).is_against_open_count(repair, from) or (old self).is_against_open_count(repair, to)
+  }
+
   claim every room in @plan.rooms { repairs.gain_by_doorways(result, room.name) == 0 }
-  claim every index, room in @rooms { index == place or room == (old @rooms)[index] }
-  claim if not (old self).is_in_doubt(place)
-      and @plan.doorways.any(doorway => doorway.touches(place)) {
-    result.is_empty() and not @is_due(place)
+  claim if not (old self).is_in_doubt(from) and not (old self).is_in_doubt(to) {
+    result.is_empty() and not @is_due(from) and not @is_due(to)
   }
 
   // **Nobody is lost to late totals.** What was guessed for a room is taken back no further than
-  // the people who are reported to have entered it.
-  claim @believed(place) >= (old self).believed(place) - traffic.entered
+  // the people who are reported to have entered it. Nor is what a count next door sent to it.
+  claim @believed(to)
+    >= (old self).believed(to) - traffic.entered - min((old self).sent(from, to), traffic.entered)
+  claim @believed(from)
+    >= (old self).believed(from) - traffic.left - min((old self).sent(to, from), traffic.left)
 
-  claim keeps_counts(old self, self, if traffic.entered + traffic.left > 0 { place } else { -1 })
+  claim every room in 0..@rooms.size {
+    if (room != from and room != to) or traffic.entered + traffic.left == 0 {
+      (old self).counted(room) is none or @counted(room) == (old self).counted(room)
+    }
+  }
+
   claim keeps_protection(old self, self)
 
-  if place == @plan.outside() { return [] }
-
-  if traffic.entered > 0 or traffic.left > 0 { @rooms[place].is_anchored = false }
-  count = @tally.rooms[place]
-  made = @review_head_count(place, traffic, now)
-
-  // Whoever has explained the head count can't explain the shortfall too.
-  taken_back = max(count - @tally.rooms[place], 0)
-  @review_shortfall(place, Traffic { ..traffic, entered: traffic.entered - taken_back }, now)
+  // Either head count may change both places, so the shortfalls come last.
+  (in_from, in_to) = (@tally.people_in(from), @tally.people_in(to))
+  made = @review_head_count(from, traffic.reversed(), now) + @review_head_count(to, traffic, now)
+  @review_shortfall(from, traffic.reversed(), in_from - @tally.people_in(from), now)
+  @review_shortfall(to, traffic, in_to - @tally.people_in(to), now)
   made
 }
 
-// Takes back as much of a head count's repair as these late totals would count a second time.
-fn House.review_head_count(edit self, room: Size, traffic: Traffic, now: Moment) -> List<Repair> {
-  var open = @rooms[room].open_count else return []
-  explained = open.doubt.hear(traffic, now)
-  @tally.move(room, @plan.outside(), explained)
-  @rooms[room].open_count = if open.doubt.is_settled() { none } else { open }
-  repairs.of_head_count(@plan, @plan.outside(), room, -explained, open.count)
+// The people that a place's open count has sent to a neighbor.
+spec fn House.sent(self, place: Int, neighbor: Int) -> Int {
+  open = @rooms.get(place)?.open_count else return 0
+  other = @plan.rooms.get(neighbor) else return 0
+  max(-(open.shares.get(other.name) else 0), 0)
 }
 
-fn House.review_shortfall(edit self, place: Size, traffic: Traffic, now: Moment) {
+// The people in this report whom a place's head count has already brought from the doorway's other
+// side. It's below zero if the count sent them there.
+fn House.repeated(self, place: Place, traffic: Traffic, now: Moment) -> Int {
+  if place == @plan.outside() { return 0 }
+  open = @rooms[place].open_count else return 0
+  beyond = @plan.rooms.get(@plan.doorways[traffic.doorway].beyond(place)) else return 0
+  open.doubt.explained(open.shares.get(beyond.name) else 0, traffic, now)
+}
+
+// Takes back as much of a head count's repair as these late totals would count a second time.
+fn House.review_head_count(edit self, room: Place, traffic: Traffic, now: Moment) -> List<Repair> {
+  if room == @plan.outside() { return [] }
+  if traffic.entered > 0 or traffic.left > 0 { @rooms[room].is_anchored = false }
+  var open = @rooms[room].open_count else return []
+  outside_share = open.doubt.people - open.shares.values().sum()
+
+  // The neighbor on the other side has been given this report too, so its share comes first.
+  beyond = @plan.doorways[traffic.doorway].beyond(room)
+  repeated = @repeated(room, traffic, now)
+  @tally.move(room, beyond, repeated)
+  if edit open.shares.get(@plan.name_of(beyond)) is some(share) { share -= repeated }
+  var made = repairs.of_head_count(@plan, beyond, room, -repeated, open.count)
+  var rest = open.doubt.hear(traffic, now) - repeated
+
+  // If it explains more than the outside's share, the guide was wrong about another neighbor.
+  for name, share in copy open.shares {
+    neighbor = @plan.find_room(name) else continue  // The layout may have changed since.
+    if neighbor == beyond or not @plan.are_neighbors(room, neighbor) { continue }
+    brought = @bring(neighbor, room, -part_of(share, rest - part_of(outside_share, rest)))
+    open.shares[name] = share + brought
+    rest += brought
+    made += repairs.of_head_count(@plan, neighbor, room, brought, open.count)
+  }
+
+  @tally.move(room, @plan.outside(), rest)
+  @rooms[room].open_count = if open.doubt.is_settled() { none } else { open }
+  made + repairs.of_head_count(@plan, @plan.outside(), room, -rest, open.count)
+}
+
+// As many of `people` as a share covers, which is none if they go the other way.
+fn part_of(share: Int, people: Int) -> Int { people.clamp(min(share, 0), max(share, 0)) }
+
+// Head counts have just taken back `lost` of the place's people.
+fn House.review_shortfall(edit self, place: Place, traffic: Traffic, lost: Int, now: Moment) {
+  if place == @plan.outside() { return }
   edit room = @rooms[place]
   if edit room.shortfall is some(doubt) {
-    _ = doubt.hear(traffic, now)
+    // Whoever has explained a head count can't explain the shortfall too.
+    entered = traffic.entered - part_of(traffic.entered, lost)
+    _ = doubt.hear(Traffic { ..traffic, entered }, now)
     if doubt.people == 0 { room.shortfall = none }
   }
 
@@ -481,8 +536,10 @@ pub fn House.anchor(
 
   difference = count.people - @tally.rooms[room]
   var made = List<Repair>()
+  var shares = @rooms[room].open_count?.shares else Map()
   if neighbor is some(other) {
     given = @bring(other, room, difference)
+    shares.get_or_insert(@plan.rooms[other].name, 0) += given
     made = repairs.of_head_count(@plan, other, room, given, count)
   }
 
@@ -494,7 +551,7 @@ pub fn House.anchor(
   awaited = @plan.doorways_of(room).filter(doorway => not caught_up.has(doorway))
   doubt = Doubt(in_doubt, awaited, count.at)
   witnesses = min(@rooms[room].witnesses, count.people)
-  open_count = OpenCount { count, doubt }
+  open_count = OpenCount { count, doubt, shares }
   @rooms[room] = RoomState { witnesses, is_anchored: true, is_protected: true, open_count }
   made + repairs.of_head_count(@plan, @plan.outside(), room, rest, count)
 }

@@ -757,3 +757,96 @@ test "the people who made a room short may be counted in the next one that they 
   scene.count("study", 2, "landing")
   expect scene.rooms() == [0, 0, 0, 2] and scene.pending() == ["2 outside>hall front"]
 }
+
+test "lost totals give a neighbor back the people that a count took, however often it's repeated" {
+  var scene = upstairs(3, 3)
+  scene.count("study", 5, "landing")
+  for _ in 0..each(0, 1) { scene.count("study", 5, each("", "landing")) }
+  scene.cross("study-door", 2, follows_gap: true)
+  expect scene.rooms() == [0, 0, 1, 5] and scene.pending().is_empty()
+  scene.hear_from_all()
+  expect scene.recorded == ["2 landing>study count 5", "2 study>landing count 5"]
+}
+
+test "people that a count sent to a neighbor don't arrive again, even if it's protected" {
+  var scene = upstairs(7, 0)
+  if each(false, true) { scene.count("landing", 7) }
+  scene.cross("study-door", 6)
+  scene.count("study", 1, "landing")
+  scene.cross("study-door", 0, 5, follows_gap: true)
+  expect scene.rooms() == [0, 0, 6, 1]
+  expect scene.recorded == ["5 study>landing count 1", "5 landing>study count 1"]
+}
+
+test "lost totals take back the counts on both sides that stood in for them" {
+  var scene = upstairs(1, 6)
+  scene.count("landing", 6)
+  scene.cross("stairs", 0, 1)
+  scene.count("study", 1, "landing")
+  scene.cross("study-door", 0, 5, follows_gap: true)
+  expect scene.rooms() == [1, 0, 5, 1]
+}
+
+test "each doorway's lost totals take back the part of a count that came that way" {
+  var scene = upstairs(4, 0)
+  scene.cross("back", 0, 4)
+  for (people, neighbor) in [(1, "landing"), (3, "kitchen"), (6, "")] {
+    scene.count("hall", people, neighbor)
+  }
+
+  (doorway, forward, backward, repair) = each(
+    ("stairs", u8(0), u8(1), "1 hall>landing count 6"),
+    ("passage", 0, 2, "2 hall>kitchen count 6"),
+    ("front", 3, 0, "3 hall>outside count 6"),
+  )
+  scene.cross(doorway, forward, backward, follows_gap: true)
+  expect scene.rooms() == [6, 2, 3, 0] and scene.recorded[3..] == [repair]
+}
+
+test "people who were counted through a room, from one neighbor to another, only go once" {
+  var scene = upstairs(4, 0)
+  scene.count("hall", 2, "landing")
+  scene.count("hall", 0, "kitchen")
+  scene.cross("stairs", 0, 2, follows_gap: true)
+  scene.cross("passage", 2, follows_gap: true)
+  expect scene.rooms() == [0, 2, 2, 0] and scene.pending().is_empty()
+}
+
+test "a neighbor gets its people back if lost totals show that they came another way" {
+  var scene = upstairs(4, 0)
+  scene.count("hall", 2, "landing")
+  scene.cross("front", 2, follows_gap: true)
+  expect scene.rooms() == [2, 0, 4, 0]
+  expect scene.recorded == ["2 landing>hall count 2", "2 hall>landing count 2"]
+}
+
+test "if lost totals show that people left another way, only a protected neighbor keeps them" {
+  var scene = Scene()
+  is_protected = each(false, true)
+  if is_protected { scene.count("landing", 0) }
+  scene.cross("front", 3)
+  scene.cross("stairs", 1)
+  scene.count("hall", 0, "landing")
+  scene.cross("front", 0, 2, follows_gap: true)
+  expect scene.rooms() == [0, 0, if is_protected { 3 } else { 1 }, 0]
+}
+
+test "the same late people don't explain both a count and its neighbor's shortfall" {
+  var scene = upstairs(0, 5)
+  scene.count("study", 2, "landing")
+  scene.cross("stairs", 0, 5)  // Two more were missed on their way up.
+  scene.cross("stairs", 2)
+  expect scene.rooms()[2] == 2
+  scene.cross("study-door", 0, 3, follows_gap: true)
+  expect scene.rooms()[2] == 2
+}
+
+test "lost totals find a count's neighbor after a change of layout" {
+  var scene = Scene()
+  scene.cross("front", 2)
+  scene.count("kitchen", 2, "hall")
+  scene.cross("back", 2)
+  expect scene.house.adopt(with_cellar())
+  scene.cross("passage", 2, follows_gap: true)
+  expect scene.rooms() == [0, 0, 0, 0, 0] and scene.pending().is_empty()
+}

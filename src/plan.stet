@@ -229,6 +229,11 @@ pub fn Plan.name_of(self, place: Place) -> Name {
 
 pub fn Doorway.touches(self, place: Place) -> Bool { @from == place or @to == place }
 
+// The place on the other side from this one.
+pub fn Doorway.beyond(self, place: Place) -> Place {
+  if @from == place { @to } else { @from }
+}
+
 // What a place gains when this many people go forward through the doorway.
 pub spec fn Doorway.gain(self, place: Int, people: Int) -> Int {
   (if @to == place { people } else { 0 }) - (if @from == place { people } else { 0 })
