@@ -531,7 +531,14 @@ pub fn House.anchor(
 
   claim @open_count(room) == count
   claim every index, other in @rooms {
-    index == room or index == neighbor or other == (old @rooms)[index]
+    was = (old @rooms)[index]
+    index == room
+      or (other.is_protected == was.is_protected
+        and other.is_anchored == was.is_anchored
+        and other.open_count?.count == was.open_count?.count
+        and other.open_count?.doubt == was.open_count?.doubt
+        and (index == neighbor
+          or (other.shortfall == was.shortfall and other.witnesses == was.witnesses)))
   }
 
   difference = count.people - @tally.rooms[room]
@@ -547,13 +554,26 @@ pub fn House.anchor(
   @tally.move(@plan.outside(), room, rest)
 
   // Totals that an earlier count was waiting for are late for this one too.
-  in_doubt = difference + (@rooms[room].open_count?.doubt.people_awaited() else 0)
+  earlier = @rooms[room].open_count?.doubt.people_awaited() else 0
+  in_doubt = difference + earlier - @end_shares_of(room)
   awaited = @plan.doorways_of(room).filter(doorway => not caught_up.has(doorway))
   doubt = Doubt(in_doubt, awaited, count.at)
   witnesses = min(@rooms[room].witnesses, count.people)
   open_count = OpenCount { count, doubt, shares }
   @rooms[room] = RoomState { witnesses, is_anchored: true, is_protected: true, open_count }
   made + repairs.of_head_count(@plan, @plan.outside(), room, rest, count)
+}
+
+// Stops other rooms' late totals from changing a room that has just been counted. Returns the
+// people that it had given to their counts, whom its own count now has to wait for.
+fn House.end_shares_of(edit self, room: Size) -> Int {
+  name = @plan.rooms[room].name
+  var given = 0
+  for edit other in @rooms {
+    if edit other.open_count is some(open) { given += open.shares.swap_remove(name) else 0 }
+  }
+
+  given
 }
 
 // Brings people to a counted room from its neighbor, or sends them there if `wanted` is below zero,

@@ -850,3 +850,24 @@ test "lost totals find a count's neighbor after a change of layout" {
   scene.cross("passage", 2, follows_gap: true)
   expect scene.rooms() == [0, 0, 0, 0, 0] and scene.pending().is_empty()
 }
+
+test "a neighbor that's counted before the lost totals come still shows its count after them" {
+  var scene = upstairs(4, 3)
+  (study, forward, backward) = each((5, u8(2), u8(0)), (1, 0, 2))
+  scene.count("study", study, "landing")
+  scene.count("landing", 7 - study)
+  scene.cross("study-door", forward, backward, follows_gap: true)
+  expect scene.rooms() == [0, 0, 7 - study, study]
+  expect scene.recorded[1..].map(repair => repair.contains("outside")) == [true, true]
+}
+
+test "totals that come after a closing leave a count's room and its neighbor empty" {
+  var scene = upstairs(4, 3)
+  (room, neighbor) = each(("study", "landing"), ("landing", "study"))
+  scene.count(room, if room == "study" { 5 } else { 2 }, neighbor)
+  scene.cross("stairs", 0, 7)
+  scene.cross("front", 0, 7)
+  scene.close(silent: "study-door")
+  scene.cross("study-door", 2, 5, follows_gap: true)
+  expect scene.rooms() == [0, 0, 0, 0] and scene.pending().is_empty()
+}
