@@ -63,6 +63,7 @@ A request is one line, and the first has to be `LOGIN token`. GUIDE_TOKENS holds
 | `WATCH` | The `ROOMS` lines that have a limit. Alerts follow, as below |
 | `OVERS [after]` | Up to 100 spells, after the one with that number |
 | `COUNT room people` | Sets the room to a head count of up to 100,000, and replies `OK was=5` with what it showed before |
+| `COUNT room people neighbor` | The same, and says which room next door the difference came from or went to, as below |
 | `PENDING` | The repairs that lost totals may yet explain. Each is withdrawn or recorded once its room's sensors have reported again |
 | `REPAIRS [after]` | Up to 100 recorded repairs, after the one with that number. Each ends in `doorway=stairs`, or in `head-count=7 by=ann counted-at=…` |
 | `CLOSE` | Says that everyone has left. It waits up to about 32 seconds for every sensor to report, checks them, sets every room to zero, and replies as `SENSORS` does. If someone comes in meanwhile, it replies `ERR entered` |
@@ -77,9 +78,15 @@ A sensor is only wrong if it's beyond its *allowance*: one miscount in 200 cross
 
 From a `COUNT` until the next closing, the room is *protected*: a repair of another room may pass through it, but takes nobody from it. The repair takes the least trusted route that's left, from outside if need be.
 
+A count's repair is to or from outside, unless it names a *neighbor*, which is another room that shares a doorway with the counted one. If the study's door missed two people going in, `COUNT study 5 landing` moves them from the landing, so upstairs stays right:
+
+    repair 1 at=… people=2 from=landing to=study head-count=5 by=ann counted-at=…
+
+That isn't a count of the landing, and doesn't protect it. A neighbor gives no more than it has, and a protected one gives nobody. One that has been counted or closed takes nobody either, until one of its own doorways reports someone. Any rest is a second repair, to or from outside. If the people turn out to have been in lost totals, the repair is taken back at both ends.
+
 A closing is refused if any report that's counted during its wait has someone new coming in from outside, even if the report is late or they've left again. It then checks no sensor, empties no room and records no repair, so send `CLOSE` again when the house is empty. People who leave, or move between rooms, don't stop it.
 
-A refusal is `ERR` and a word: `bad` for wrong arguments, `missing` for an unknown room or an area, `entered` for a closing that someone came into, and `down` if a change may not have been saved. After `denied`, `busy` or `unknown`, the connection is closed.
+A refusal is `ERR` and a word: `bad` for wrong arguments or a room that isn't a neighbor, `missing` for a name that isn't a room's, such as an area or `outside`, `entered` for a closing that someone came into, and `down` if a change may not have been saved. After `denied`, `busy` or `unknown`, the connection is closed.
 
 ### Alerts
 After `WATCH`, whenever one of those lines' `status` or `silent` changes, the connection is sent the new line within a second. A change of `people` alone sends nothing, and alerts from one change come in the order of `ROOMS`.
@@ -101,6 +108,7 @@ A *spell* is an unbroken time for which a room or an area showed `over`, whether
 - Spells record what was shown, which may not be who was there. One stays even if late totals show that it was a false alarm.
 - While the disk is full or stalled, alerts go on, but spells can't be saved. They then catch up with what shows by that time.
 - A counted room may show too many until it's counted again, since no repair takes out the people whom its sensors miss leaving.
+- Naming a neighbor that has itself been counted may leave their floor too high, since it gives nobody, and may be sent people whom its count already included. Count it again.
 - A small fault at a quiet door can pass, if busier doors' allowances can explain it.
 - On a day when some sensor is beyond its allowance, a quiet door can still be blamed for busy doors' ordinary misses.
 - A sensor that's silent at a closing is taken to owe whatever it could explain, even other doors' ordinary misses. It can be blamed for those at its next check.

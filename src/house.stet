@@ -493,6 +493,11 @@ fn House.settle(edit self, place: Place, now: Moment) -> List<Repair> {
 // A room's latest head count, for as long as late totals may take back some of its repair.
 pub fn House.open_count(self, room: Size) -> HeadCount? { @rooms[room].open_count?.count }
 
+// Whether that count, or an earlier one whose late totals it waits for, named this neighbor.
+pub fn House.has_named(self, room: Size, neighbor: Name) -> Bool {
+  @rooms[room].open_count is some(open) and open.shares.has(neighbor)
+}
+
 // Sets a room to what a guide counted there. It waits for late totals from its doorways, except
 // those in `caught_up`. Returns the repairs, if any, for the caller to record.
 //

@@ -1420,3 +1420,153 @@ test "whatever happens, watchers and spells agree with ROOMS within a second" (s
     }
   })
 }
+
+// ## Head counts that name a neighbor
+
+fn Doors.pause(edit self) { @keep_reporting(other_doors + ["study-door"], 10s) }
+
+// These doorways report in turn, with a pause after each. People below zero go backward.
+fn Doors.steps(edit self, steps: [(Str, Int)]) {
+  for (doorway, people) in steps {
+    @cross(doorway, u16(max(people, 0)), u16(max(-people, 0)))
+    @pause()
+  }
+}
+
+fn upstairs() -> Int? { number_in(try send("ann", "ROOMS").lines().last(), "people") }
+
+// Seven people are upstairs, and the study's door misses two of the five who go in.
+fn count_two_from_landing() -> Doors {
+  var doors = Doors()
+  doors.steps([("front", 7), ("stairs", 7), ("study-door", 3)])
+  expect send("ann", "COUNT study 5 landing") == "OK was=3"
+  expect people() == [7, 0, 0, 2, 5] and upstairs() == 7
+  expect repairs() == ["repair 1 people=2 from=landing to=study head-count=5 by=ann"]
+  doors.pause()
+  doors
+}
+
+fn all_listings() -> List<Text> {
+  ["ROOMS", "REPAIRS", "OVERS"].map(request => send("ann", request))
+}
+
+test "a count that names a neighbor keeps its floor right, outlasts a crash and excuses no sensor" {
+  with_server(() => {
+    var doors = count_two_from_landing()
+    before = all_listings()
+    scenarios.kill()
+    start([])
+    close("ann")
+    sign_in("ann")
+    expect all_listings() == before
+
+    doors.steps([("study-door", -5), ("stairs", -7), ("front", -7)])
+    expect people() == [0, 0, 0, 0, 0] and send("ann", "PENDING") == "OK 0" and repairs().size == 1
+    reply = doors.close().lines().map(line => "{line}")
+    expect reply[..2] == ["OK 6", "suspect study-door"]
+    expect reply.filter_map(line => number_in(line, "miscounts")) == [0, 0, 0, 0, 2]
+  })
+}
+
+test "a count that moves a crowd next door alerts both rooms, and ends one spell for another" {
+  with_server(() => {
+    var doors = Doors()
+    doors.steps([("front", 12), ("stairs", 6), ("study-door", 6), ("stairs", 6)])
+    sign_in("bob")
+    expect send("bob", "WATCH").starts_with("OK 3")
+    doors.pause()
+    expect send("ann", "COUNT study 1 landing") == "OK was=6"
+    expect repairs() == ["repair 1 people=5 from=study to=landing head-count=1 by=ann"]
+    expect unread("bob") == [
+      "ALERT room landing people=11 limit=10 status=over",
+      "ALERT room study people=1 limit=4 status=ok",
+    ]
+    doors.pause()
+    expect unread("bob").is_empty() and people() == [12, 0, 0, 11, 1] and upstairs() == 12
+    expect overs() == [
+      "spell 1 place=study limit=4 peak=6 ended=head-count",
+      "spell 2 place=landing limit=10 peak=11 open",
+    ]
+  })
+}
+
+test "a neighbor may be on either side of a doorway, and a later count doesn't inherit it" {
+  with_server(() => {
+    var doors = Doors()
+    doors.steps([("front", 9), ("stairs", 4)])
+    for was in [5, 6] {
+      expect send("ann", "COUNT hall 6 landing") == "OK was={was}"
+      expect people() == [9, 6, 0, 3, 0] and upstairs() == 3 and repairs().size == 1
+      doors.pause()
+    }
+
+    expect send("ann", "COUNT hall 7") == "OK was=6"
+    expect people() == [10, 7, 0, 3, 0]
+    expect repairs("REPAIRS 1") == ["repair 2 people=1 from=outside to=hall head-count=7 by=ann"]
+  })
+}
+
+test "a neighbor that was named isn't protected" {
+  with_server(() => {
+    var doors = Doors()
+    doors.steps([("front", 5), ("stairs", 5), ("study-door", 1)])
+    expect send("ann", "COUNT study 2 landing") == "OK was=1"
+    expect people()[3] == 3
+    doors.pause()
+    doors.cross("study-door", 0, 3)
+    expect people() == [5, 0, 0, 5, 0]
+    doors.pause()
+    expect repairs("REPAIRS 1") == ["repair 2 people=1 from=landing to=study doorway=study-door"]
+  })
+}
+
+test "a count with a wrong neighbor is refused, and changes nothing" {
+  with_server(() => {
+    _ = count_two_from_landing()
+    before = all_listings()
+    for words in ["study 1 attic", "study 1 upstairs", "hall 1 outside", "attic 1 landing"] {
+      expect send("ann", "COUNT {words}") == "ERR missing"
+    }
+
+    for words in [
+      "study 1 hall",
+      "study 1 study",
+      "study x attic",
+      "study 100001 landing",
+      "study 1 landing hall",
+    ] {
+      expect send("ann", "COUNT {words}") == "ERR bad"
+    }
+
+    expect all_listings() == before
+  })
+}
+
+test "lost totals undo a named repair at both ends, even after a power failure" {
+  with_server(() => {
+    var doors = Doors()
+    doors.steps([("front", 7), ("stairs", 7), ("study-door", 3)])
+    doors.cross("study-door", 2, is_lost: true)
+    expect send("ann", "COUNT study 5 landing") == "OK was=3"
+    restart_after_power_loss()
+    doors.pause()
+    expect people() == [7, 0, 0, 2, 5]
+    expect repairs("REPAIRS 1") == ["repair 2 people=2 from=study to=landing head-count=5 by=ann"]
+  })
+}
+
+test "when two guides name the same neighbor at once, it only gives its people once" {
+  with_server(() => {
+    sign_in("bob")
+    for doorway in ["front", "stairs"] { report(doorway, 1, 3, 0) }
+    replies = simulate(
+      only: [],
+      () => tasks.all(
+        () => send("ann", "COUNT study 2 landing"),
+        () => send("bob", "COUNT hall 2 landing"),
+      ),
+    )
+    expect replies == ("OK was=0", "OK was=0")
+    expect people() == [4, 2, 0, 0, 2] and repairs().size == 3
+  })
+}

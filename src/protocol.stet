@@ -7,7 +7,7 @@ pub type Request =
   | pending
   | repairs(after: Int)
   | overs(after: Int)
-  | count(room: Text, people: Heads)
+  | count(room: Text, people: Heads, neighbor: Text?)
   | close
   | watch
 
@@ -28,7 +28,8 @@ pub fn parse(line: Str) -> Request fails Refusal {
     ["REPAIRS", after] => :repairs(parse_number(after))
     ["OVERS"] => :overs(0)
     ["OVERS", after] => :overs(parse_number(after))
-    ["COUNT", room, people] => :count(room, Heads.of(parse_number(people)) else fail :bad)
+    ["COUNT", room, people] => :count(room, parse_heads(people), none)
+    ["COUNT", room, people, neighbor] => :count(room, parse_heads(people), neighbor)
     ["CLOSE"] => :close
     ["WATCH"] => :watch
     ["ROOMS" | "SENSORS" | "COUNT" | "CLOSE" | "PENDING" | "REPAIRS" | "OVERS" | "WATCH", ..] => {
@@ -37,5 +38,7 @@ pub fn parse(line: Str) -> Request fails Refusal {
     else => fail :unknown
   }
 }
+
+fn parse_heads(word: Str) -> Heads { Heads.of(parse_number(word)) else fail Refusal.bad }
 
 fn parse_number(word: Str) -> Int { word.parse_digits(10) else fail Refusal.bad }

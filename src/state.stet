@@ -81,16 +81,23 @@ fn is_against_its_cause(repair: Repair, before: House, after: House) -> Bool {
       ends == (repair.from, repair.to) or ends == (repair.to, repair.from)
     }
     :head_count(count) => {
-      if repair.from != plan.outside_name and repair.to != plan.outside_name { return false }
-      name = if repair.from == plan.outside_name { repair.to } else { repair.from }
-
-      // Either this change sets the room to that count, or the count was waiting for late totals.
-      is_new = after.plan.find_room(name) is some(room)
-        and after.open_count(room) == count
-        and after.tally.rooms[room] == count.people
-      is_new or (before.plan.find_room(name) is some(room) and before.open_count(room) == count)
+      is_for_count(count, repair.from, repair.to, before, after)
+        or is_for_count(count, repair.to, repair.from, before, after)
     }
   }
+}
+
+// Whether a count is this room's, and the other place is the outside or a neighbor that was named.
+fn is_for_count(count: HeadCount, name: Name, other: Name, before: House, after: House) -> Bool {
+  // Either this change sets the room to that count, or the count was waiting for late totals.
+  is_new = after.plan.find_room(name) is some(room)
+    and after.open_count(room) == count
+    and after.tally.rooms[room] == count.people
+    and (other == plan.outside_name or after.has_named(room, other))
+  is_new
+    or (before.plan.find_room(name) is some(room)
+      and before.open_count(room) == count
+      and (other == plan.outside_name or before.has_named(room, other)))
 }
 
 // Replays the readings and the repairs that a change saved, and compares that with the new tally.
@@ -250,17 +257,35 @@ pub fn State.hear_all(edit self, reports: [Report], now: Moment) -> List<Outcome
   reports.map(report => @hear(report, now))
 }
 
-// Returns what the room showed until now, or none if there's no such room.
-pub fn State.take_head_count(edit self, name: Str, count: HeadCount) -> Int? {
+// `shown` is what the room showed until then.
+pub type CountOutcome = taken(shown: Int) | no_such_room | not_a_neighbor
+
+pub fn State.take_head_count(
+  edit self,
+  name: Str,
+  count: HeadCount,
+  neighbor_name: Text? = none,
+) -> CountOutcome {
   claim @house.plan == old @house.plan
 
   // Whatever it changes is in the record of repairs.
   claim every room in 0..@house.plan.rooms.size { @sensed(room) == (old self).sensed(room) }
 
-  // The count is taken if there's such a room, and it's for that room.
-  claim (result is not none) == @house.plan.rooms.any(room => room.name == name)
+  // The count is taken if there's such a room, and any neighbor is a room next door to it.
+  // **One that's refused changes nothing.**
+  spec floor_plan = (old @house).plan
+  claim (result is :taken(_)) == any index, room in floor_plan.rooms {
+    room.name == name
+      and (neighbor_name is none or any next, other in floor_plan.rooms {
+        other.name == neighbor_name and floor_plan.are_neighbors(index, next)
+      })
+  }
+
+  claim result is :taken(_) or identical(self, old self)
+
+  // **Its room is as the guide counted it,** whichever neighbor was named.
   claim every index, room in @house.plan.rooms {
-    if room.name == name {
+    if result is :taken(_) and room.name == name {
       @house.counted(index) == count.people
     } else {
       (old @house).counted(index) is none or @house.counted(index) == (old @house).counted(index)
@@ -269,13 +294,21 @@ pub fn State.take_head_count(edit self, name: Str, count: HeadCount) -> Int? {
 
   // It protects that room, and leaves the others as they were.
   claim every index, room in @house.plan.rooms {
-    @house.is_protected(index) == (room.name == name or (old @house).is_protected(index))
+    @house.is_protected(index)
+      == ((result is :taken(_) and room.name == name) or (old @house).is_protected(index))
   }
 
-  room = try @house.plan.find_room(name)
+  room = @house.plan.find_room(name) else return :no_such_room
+  var neighbor: Size? = none
+  if neighbor_name is some(named) {
+    other = @house.plan.find_room(named) else return :no_such_room
+    if not @house.plan.are_neighbors(room, other) { return :not_a_neighbor }
+    neighbor = other
+  }
+
   shown = @house.estimate(count.at).rooms[room]
-  @record(@house.anchor(room, count), count.at)
-  shown
+  @record(@house.anchor(room, count, neighbor: neighbor), count.at)
+  :taken(shown)
 }
 
 // A guide's word that the house is empty, with the State's `arrivals` as of then.

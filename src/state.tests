@@ -87,13 +87,22 @@ test "when two rooms are counted, each repair has to be against its own count" {
   }) == if are_swapped { some(wrong_cause) } else { none }
 }
 
-test "a head count's repair can't come from another room" {
+test "a head count's repair can't come from a room that it didn't name" {
   expect broken_by(state => {
     _ = state.house.anchor(0, count_of(3))
     _ = state.house.anchor(1, count_of(1))
     against = repairs.Cause.head_count(count_of(each(u8(1), 3)))
     state.record([Repair { people: 1, from: "hall", to: "kitchen", against }], now)
   }) == wrong_cause
+}
+
+test "a head count's repair may come from the neighbor that it named, and go back with late totals" {
+  expect is_allowed(state => {
+    expect state.take_head_count("landing", count_of(2), "hall") == :taken(0)
+    late = Report { doorway: "stairs", run: 1, reading: Reading { sequence: 5, forward: 2 } }
+    _ = state.hear(late, now + 1s)
+    expect state.entries.size() == 4 and state.house.tally.rooms == [2, 0, 2, 3]
+  })
 }
 
 test "late totals may take back a head count's repair, even as they end its wait" {

@@ -64,8 +64,8 @@ fn respond(
       listing(fresh.lines())
     }
     :overs(after) => while_alerting(edit connection, edit watcher, () => overs(after))
-    :count(room, people) => {
-      while_alerting(edit connection, edit watcher, () => count(guide, room, people))
+    :count(room, people, neighbor) => {
+      while_alerting(edit connection, edit watcher, () => count(guide, room, people, neighbor))
     }
     :close => while_alerting(edit connection, edit watcher, () => close(guide))
   }
@@ -96,12 +96,16 @@ fn overs(after: Int) -> Text {
   listing(listings.overs(database.state(), after))
 }
 
-fn count(guide: Str, room: Str, people: Heads) -> Text {
-  shown = change(:head_count, (state, now) => {
-    state.take_head_count(room, HeadCount { guide, at: now, people })
+fn count(guide: Str, room: Str, people: Heads, neighbor: Text?) -> Text {
+  outcome = change(:head_count, (state, now) => {
+    state.take_head_count(room, HeadCount { guide, at: now, people }, neighbor)
   })
 
-  "OK was={shown else fail Refusal.missing}"
+  match outcome {
+    :taken(shown) => "OK was={shown}"
+    :no_such_room => fail Refusal.missing
+    :not_a_neighbor => fail Refusal.bad
+  }
 }
 
 fn close(guide: Str) -> Text {
