@@ -27,13 +27,13 @@
 - So totals that come after an outage win over a head count, as far as they could explain it, even if it had corrected a real miscount.
 - A head count's repair is to or from the neighbor that it names, as far as it can be, and otherwise outside. It changes no other room's saved count.
 - A neighbor can give the people that its own pending repair brings it, and those that another room's pending repair had taken from it. That repair then finds another route.
-- People that a count sends to a neighbor that's short take the place of its pending repair, unless they're the ones whose leaving made a room short.
+- People that a count sends to a neighbor that's short take the place of its pending repair, as they would if late totals brought them.
 - Late totals undo a named repair at both ends. Those of a doorway to the neighbor take back the neighbor's part first. Those of another doorway take back the outside's part first, and then the neighbor's as far as a count could move it, with the outside standing in for any rest.
 - That lasts through further counts of the same room. If the neighbor is counted meanwhile, its own count waits for those totals, and each room's part is then taken back to or from outside.
 - For 2 seconds after a run is first heard, totals from an older one may still arrive. So the sensor's reports in that time don't bring it up to date, for a shortfall, a head count or a closing, and its next one does.
 - A sensor is also silent if the machine's clock has been set back to more than 30 seconds before its last report. So one that has died goes unmarked only for the minute in which the clock passes that time again.
 - A sensor's trust is 1 + 999 / (1 + the people it miscounted in its last seven checks), rounded down, and 0 while it's silent. A repair takes the route whose doorways' trust adds up to least. On a tie it prefers the outside, and then rooms with no limit.
-- A repair never takes back the people whose leaving made a room short. So a count of a room that's short leaves them in the neighbor that it names.
+- A repair never takes back the people whose leaving made a room short. So a count of a room that's short leaves them in the neighbor that it names. A count of the room that they're in may send them anywhere.
 - A shortfall's repair is *pending* at first. It enters the permanent record only when all of the room's sensors have reported again and none has explained it.
 - A room's repair stays pending for as long as one of its sensors is silent. A head count of that room takes its place, which gives back any people that it had taken from other rooms.
 - A counted room's protection lasts through a restart, and through a change of layout if the room keeps its name. A closing's own zeros don't start it.

@@ -583,20 +583,19 @@ fn House.end_shares_of(edit self, room: Size) -> Int {
 
 // Brings people to a counted room from its neighbor, or sends them there if `wanted` is below zero,
 // as far as the neighbor allows. Returns how many it brought.
+//
+// If the neighbor is short, those that it's sent are the people whom it wasn't seen to get.
 fn House.bring(edit self, neighbor: Size, room: Size, wanted: Int) -> Int {
   if @rooms[neighbor].is_anchored { return 0 }
   people = min(wanted, @spare(neighbor, room))
   @tally.move(neighbor, room, people)
   if people >= 0 {
     @move_witnesses(neighbor, room, people)
-    return people
+  } else {
+    @move_witnesses(room, neighbor, -people)
+    @rooms[neighbor].shortfall = @rooms[neighbor].shortfall?.without(-people)
   }
 
-  // If the neighbor is short, these are the people that it wasn't seen to get. Witnesses aren't,
-  // since they only come back.
-  found = max(-people - @rooms[room].witnesses, 0)
-  @rooms[neighbor].shortfall = @rooms[neighbor].shortfall?.without(found)
-  @move_witnesses(room, neighbor, -people)
   people
 }
 

@@ -717,11 +717,13 @@ test "people who are sent to a neighbor that's short take the place of its pendi
   expect scene.rooms() == [3, 0, max(2 - study, 0), study]
 }
 
-test "people who are sent back to the room that their leaving made short are shown there" {
+test "a shortfall that lost totals would explain ends, whoever a count sends to that room" {
   var scene = Scene()
-  for doorway in ["front", "study-door"] { scene.cross(doorway, 6) }
-  scene.count("study", 4, "landing")
-  expect scene.rooms() == [0, 0, 2, 4] and scene.pending() == ["6 hall>landing stairs"]
+  scene.cross("passage", 0, 2)  // These two make the kitchen short.
+  scene.cross("study-door", 1)  // The datagram for this one's way up is lost.
+  scene.count("hall", 1, "landing")
+  scene.cross("stairs", 1, follows_gap: true)
+  expect scene.rooms() == [1, 0, 0, 1] and scene.pending() == ["2 outside>kitchen back"]
 }
 
 test "a neighbor that's short gives the people who have come since" {
@@ -818,6 +820,19 @@ test "a neighbor gets its people back if lost totals show that they came another
   scene.cross("front", 2, follows_gap: true)
   expect scene.rooms() == [2, 0, 4, 0]
   expect scene.recorded == ["2 landing>hall count 2", "2 hall>landing count 2"]
+}
+
+test "a neighbor that a wrong count left short isn't repaired once its people are given back" {
+  var scene = Scene()
+  scene.cross("stairs", 2)  // The front door is cut off.
+  scene.cross("stairs", 0, 2)
+  scene.count("kitchen", 2, "hall")  // These two came in at the back.
+  scene.cross("stairs", 2)
+  scene.cross("back", 0, 2, follows_gap: true)
+  scene.cross("front", 2, follows_gap: true)
+  scene.hear_from_all()
+  expect scene.rooms() == [0, 2, 2, 0]
+  expect scene.recorded == ["2 hall>kitchen count 2", "2 kitchen>hall count 2"]
 }
 
 test "if lost totals show that people left another way, only a protected neighbor keeps them" {
