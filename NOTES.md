@@ -29,7 +29,7 @@
 - A neighbor can give the people that its own pending repair brings it, and those that another room's pending repair had taken from it. That repair then finds another route.
 - People that a count sends to a neighbor that's short take the place of its pending repair, as they would if late totals brought them.
 - Late totals undo a named repair at both ends. Those of a doorway to the neighbor take back the neighbor's part first. Those of another doorway take back the outside's part first, and then the neighbor's as far as a count could move it, with the outside standing in for any rest.
-- That lasts through further counts of the same room. If the neighbor is counted meanwhile, its own count waits for those totals, and each room's part is then taken back to or from outside.
+- Each part lasts through further counts of the same room, which don't send a neighbor again the people that it had to keep. If the neighbor is counted meanwhile, its own count waits for those totals, and each room's part is then taken back to or from outside.
 - For 2 seconds after a run is first heard, totals from an older one may still arrive. So the sensor's reports in that time don't bring it up to date, for a shortfall, a head count or a closing, and its next one does.
 - A sensor is also silent if the machine's clock has been set back to more than 30 seconds before its last report. So one that has died goes unmarked only for the minute in which the clock passes that time again.
 - A sensor's trust is 1 + 999 / (1 + the people it miscounted in its last seven checks), rounded down, and 0 while it's silent. A repair takes the route whose doorways' trust adds up to least. On a tie it prefers the outside, and then rooms with no limit.

@@ -12,6 +12,11 @@ pub data Traffic { doorway: Size, entered: Size, left: Size, follows_gap: Bool, 
 // The same report, from the doorway's other side.
 pub fn Traffic.reversed(self) -> Traffic { Traffic { ..self, entered: @left, left: @entered } }
 
+// The same report, less some who entered, or who left if `people` is below zero.
+pub fn Traffic.without(self, people: Int) -> Traffic {
+  Traffic { ..self, entered: @entered - max(people, 0), left: @left + min(people, 0) }
+}
+
 pub type Doubt {
   since: Moment,
   pub readonly people: Int,  // how many more were in the room than its count, or fewer if below 0
@@ -29,6 +34,8 @@ pub fn Doubt.new(people: Int, take doorways: List<Size>, now: Moment) -> Doubt {
 pub fn Doubt.renumbered(self, kept: [Size?]) -> Doubt {
   Doubt { ..self, awaited: @awaited.filter_map(doorway => kept[doorway]) }
 }
+
+pub fn Doubt.add(edit self, people: Int) { @people += people }
 
 // What's left of a shortfall once some of its people have been found, if any is.
 pub fn Doubt.without(self, found: Int) -> Doubt? {

@@ -33,12 +33,20 @@ data RoomState {
 // A head count that may include people whose crossings haven't been reported yet.
 data OpenCount {
   count: HeadCount,
-  doubt: Doubt,
-
-  // How many of the doubt's people came from each neighbor that a guide named, or went there if
-  // it's below zero. The rest are the outside's.
-  shares: Map<Name, Int> = Map(),
+  doubt: Doubt,                      // Its people are the outside's part of the repair.
+  shares: Map<Name, Share> = Map(),  // the part of each neighbor that a guide has named
 }
+
+// The people that a room's head counts have brought from a neighbor, or sent there if below zero.
+data Share {
+  in_doubt: Int = 0,
+
+  // Another doorway's totals have explained these, but the neighbor had to keep them, so the
+  // outside stood in for it.
+  stranded: Int = 0,
+}
+
+fn Share.people(self) -> Int { @in_doubt + @stranded }
 
 // The tally is the sensors' totals plus the recorded repairs. Guides are shown `estimate` instead.
 pub type House {
@@ -312,8 +320,10 @@ pub fn House.hear(edit self, doorway: Size, crossings: Crossings, now: Moment) -
   @tally.move(from, to, forward - backward)
 
   // A head count has already moved any witnesses among the people that it stood in for.
-  moved =
-    forward - backward - @repeated(to, traffic, now) + @repeated(from, traffic.reversed(), now)
+  moved = forward
+    - backward
+    - @repeated(to, traffic, now).people()
+    + @repeated(from, traffic.reversed(), now).people()
   made = @review(from, to, traffic, now)
   if moved > 0 { @move_witnesses(from, to, moved) } else { @move_witnesses(to, from, -moved) }
   made + @settle(from, now) + @settle(to, now)
@@ -394,46 +404,66 @@ fn House.review(edit self, from: Place, to: Place, traffic: Traffic, now: Moment
 spec fn House.sent(self, place: Int, neighbor: Int) -> Int {
   open = @rooms.get(place)?.open_count else return 0
   other = @plan.rooms.get(neighbor) else return 0
-  max(-(open.shares.get(other.name) else 0), 0)
+  share = open.shares.get(other.name) else return 0
+  max(-share.in_doubt, 0) + max(-share.stranded, 0)
 }
 
-// The people in this report whom a place's head count has already brought from the doorway's other
-// side. It's below zero if the count sent them there.
-fn House.repeated(self, place: Place, traffic: Traffic, now: Moment) -> Int {
-  if place == @plan.outside() { return 0 }
-  open = @rooms[place].open_count else return 0
-  beyond = @plan.rooms.get(@plan.doorways[traffic.doorway].beyond(place)) else return 0
-  open.doubt.explained(open.shares.get(beyond.name) else 0, traffic, now)
+// The people in this report whom a place's head count has already moved to or from the doorway's
+// other side.
+fn House.repeated(self, place: Place, traffic: Traffic, now: Moment) -> Share {
+  open = @rooms.get(place)?.open_count else return Share {}
+  beyond = @plan.rooms.get(@plan.doorways[traffic.doorway].beyond(place)) else return Share {}
+  share = open.shares.get(beyond.name) else return Share {}
+  in_doubt = open.doubt.explained(share.in_doubt, traffic, now)
+  Share { in_doubt, stranded: open.doubt.explained(share.stranded, traffic.without(in_doubt), now) }
 }
 
 // Takes back as much of a head count's repair as these late totals would count a second time.
 fn House.review_head_count(edit self, room: Place, traffic: Traffic, now: Moment) -> List<Repair> {
   if room == @plan.outside() { return [] }
   if traffic.entered > 0 or traffic.left > 0 { @rooms[room].is_anchored = false }
-  var open = @rooms[room].open_count else return []
-  outside_share = open.doubt.people - open.shares.values().sum()
+  was = @rooms[room].open_count else return []
+  var open = copy was
 
   // The neighbor on the other side has been given this report too, so its share comes first.
   beyond = @plan.doorways[traffic.doorway].beyond(room)
   repeated = @repeated(room, traffic, now)
-  @tally.move(room, beyond, repeated)
-  if edit open.shares.get(@plan.name_of(beyond)) is some(share) { share -= repeated }
-  var made = repairs.of_head_count(@plan, beyond, room, -repeated, open.count)
-  var rest = open.doubt.hear(traffic, now) - repeated
-
-  // If it explains more than the outside's share, the guide was wrong about another neighbor.
-  for name, share in copy open.shares {
-    neighbor = @plan.find_room(name) else continue  // The layout may have changed since.
-    if neighbor == beyond or not @plan.are_neighbors(room, neighbor) { continue }
-    brought = @bring(neighbor, room, -part_of(share, rest - part_of(outside_share, rest)))
-    open.shares[name] = share + brought
-    rest += brought
-    made += repairs.of_head_count(@plan, neighbor, room, brought, open.count)
+  @tally.move(room, beyond, repeated.people())
+  var made = repairs.of_head_count(@plan, beyond, room, -repeated.people(), open.count)
+  if edit open.shares.get(@plan.name_of(beyond)) is some(share) {
+    share.in_doubt -= repeated.in_doubt
+    share.stranded -= repeated.stranded
   }
 
-  @tally.move(room, @plan.outside(), rest)
+  // The outside's part comes next, and then those of the other neighbors.
+  var unused = traffic.without(repeated.in_doubt)
+  explained = open.doubt.hear(unused, now)
+  unused = unused.without(explained)
+  var to_outside = explained - repeated.stranded
+  for name, share in was.shares {
+    if name == @plan.name_of(beyond) { continue }
+    due = was.doubt.explained(share.in_doubt, unused, now)
+    unused = unused.without(due)
+    var stranded = due
+
+    // The layout may have changed since it was named.
+    if @plan.find_room(name) is some(neighbor) and @plan.are_neighbors(room, neighbor) {
+      brought = @bring(neighbor, room, -due)
+      made += repairs.of_head_count(@plan, neighbor, room, brought, open.count)
+      stranded += brought
+    }
+
+    open.shares[name] = Share {
+      in_doubt: share.in_doubt - due,
+      stranded: share.stranded + stranded,
+    }
+
+    to_outside += stranded
+  }
+
+  @tally.move(room, @plan.outside(), to_outside)
   @rooms[room].open_count = if open.doubt.is_settled() { none } else { open }
-  made + repairs.of_head_count(@plan, @plan.outside(), room, -rest, open.count)
+  made + repairs.of_head_count(@plan, @plan.outside(), room, -to_outside, open.count)
 }
 
 // As many of `people` as a share covers, which is none if they go the other way.
@@ -445,8 +475,7 @@ fn House.review_shortfall(edit self, place: Place, traffic: Traffic, lost: Int, 
   edit room = @rooms[place]
   if edit room.shortfall is some(doubt) {
     // Whoever has explained a head count can't explain the shortfall too.
-    entered = traffic.entered - part_of(traffic.entered, lost)
-    _ = doubt.hear(Traffic { ..traffic, entered }, now)
+    _ = doubt.hear(traffic.without(part_of(traffic.entered, lost)), now)
     if doubt.people == 0 { room.shortfall = none }
   }
 
@@ -547,11 +576,18 @@ pub fn House.anchor(
   }
 
   difference = count.people - @tally.rooms[room]
-  var made = List<Repair>()
+  var made = List<Repair>(), already_there = 0
   var shares = @rooms[room].open_count?.shares else Map()
   if neighbor is some(other) {
-    given = @bring(other, room, difference)
-    shares.get_or_insert(@plan.rooms[other].name, 0) += given
+    // People who are stranded there mustn't be sent again.
+    edit share = shares.get_or_insert(@plan.rooms[other].name, Share {})
+    already_there = part_of(share.stranded, difference)
+    given = @bring(other, room, difference - already_there)
+    share = Share {
+      in_doubt: share.in_doubt + given + already_there,
+      stranded: share.stranded - already_there,
+    }
+
     made = repairs.of_head_count(@plan, other, room, given, count)
   }
 
@@ -560,7 +596,7 @@ pub fn House.anchor(
 
   // Totals that an earlier count was waiting for are late for this one too.
   earlier = @rooms[room].open_count?.doubt.people_awaited() else 0
-  in_doubt = difference + earlier - @end_shares_of(room)
+  in_doubt = rest - already_there + earlier - @end_shares_of(room)
   awaited = @plan.doorways_of(room).filter(doorway => not caught_up.has(doorway))
   doubt = Doubt(in_doubt, awaited, count.at)
   witnesses = min(@rooms[room].witnesses, count.people)
@@ -575,7 +611,10 @@ fn House.end_shares_of(edit self, room: Size) -> Int {
   name = @plan.rooms[room].name
   var given = 0
   for edit other in @rooms {
-    if edit other.open_count is some(open) { given += open.shares.swap_remove(name) else 0 }
+    edit open = other.open_count else continue
+    share = open.shares.swap_remove(name) else continue
+    open.doubt.add(share.in_doubt)
+    given += share.people()
   }
 
   given

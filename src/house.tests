@@ -810,8 +810,19 @@ test "people who were counted through a room, from one neighbor to another, only
   scene.count("hall", 2, "landing")
   scene.count("hall", 0, "kitchen")
   scene.cross("stairs", 0, 2, follows_gap: true)
+  expect scene.rooms() == [0, 2, 2, 0]
   scene.cross("passage", 2, follows_gap: true)
   expect scene.rooms() == [0, 2, 2, 0] and scene.pending().is_empty()
+}
+
+test "a neighbor's part and the outside's don't cancel, and each waits for its own totals" {
+  var scene = upstairs(2, 1)
+  scene.count("study", 2)
+  scene.count("study", 1, "landing")
+  _ = scene.house.hear(4, Crossings { forward: 1, backward: 0, follows_gap: false }, scene.now)
+  scene.count("study", 1, "landing")
+  scene.cross("study-door", 0, 1, follows_gap: true)
+  expect scene.rooms() == [0, 0, 2, 1]
 }
 
 test "a neighbor gets its people back if lost totals show that they came another way" {
@@ -844,6 +855,18 @@ test "if lost totals show that people left another way, only a protected neighbo
   scene.count("hall", 0, "landing")
   scene.cross("front", 0, 2, follows_gap: true)
   expect scene.rooms() == [0, 0, if is_protected { 3 } else { 1 }, 0]
+}
+
+test "counting again doesn't send a protected neighbor the people that it had to keep" {
+  var scene = Scene()
+  scene.count("landing", 0)
+  scene.cross("front", 4)
+  scene.cross("stairs", 1)
+  scene.count("hall", 2, "landing")              // The datagram for one more on the stairs is lost.
+  scene.cross("front", 0, 1, follows_gap: true)  // This one left after the count.
+  scene.count("hall", 1, "landing")
+  scene.cross("stairs", 1, follows_gap: true)
+  expect scene.rooms() == [1, 0, 2, 0]
 }
 
 test "the same late people don't explain both a count and its neighbor's shortfall" {
