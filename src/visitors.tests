@@ -30,6 +30,9 @@ type World {
 
   // What a guide counted in each room, if none of its doorways has reported anyone since.
   counted: List<Int?>,
+
+  // Each room that has been counted, and whether another's count has named it since.
+  is_named_since: Map<Text, Bool> = Map(),
 }
 
 fn World.new(plan: Plan, seed: u32, take conditions: Conditions) -> World {
@@ -149,12 +152,40 @@ fn World.wander(edit self) {
 }
 
 // A guide counts a room correctly, and sees that count at once.
-fn World.count_a_room(edit self) {
+fn World.count_a_room(edit self) { @count(@rng.below(@plan.rooms.size), none) }
+
+// The guide counts one side of a doorway, and names the other, whether or not anyone came that way.
+fn World.count_beside(edit self, doorway: Size) {
+  ends = @plan.doorways[doorway]
+  if ends.touches(@plan.outside()) { return }
+  room = if @happens(500) { ends.from } else { ends.to }
+  @count(room, @plan.name_of(ends.beyond(room)))
+}
+
+// The guide counts a room, and names a neighbor if all of the room's unreported crossings were to
+// or from that one.
+fn World.count_and_name_rightly(edit self) {
   room = @rng.below(@plan.rooms.size)
+
+  // It may have been sent people whom its last count included, and nobody saw those leave.
+  if @is_named_since.get(@plan.rooms[room].name) == true { return @count(room, none) }
+  places = @plan.doorways_of(room).filter_map(doorway => {
+    crossings = @totals[doorway].forward + @totals[doorway].backward
+    if crossings == (@delivered.get((doorway, @runs[doorway])) else 0) { return none }
+    some(@plan.doorways[doorway].beyond(room))
+  })
+
+  [place] = Set.of(places).keys()[..] else return
+  if place != @plan.outside() { @count(room, @plan.name_of(place)) }
+}
+
+fn World.count(edit self, room: Size, neighbor: Text?) {
   name = copy @plan.rooms[room].name
   count = HeadCount { guide: "ann", at: @now, people: Heads(@people[room]) }
-  @change(state => { _ = state.take_head_count(name, count) })
+  @change(state => { _ = state.take_head_count(name, count, neighbor) })
   @counted[room] = count.people
+  @is_named_since[name] = false
+  if neighbor is some(other) and @is_named_since.has(other) { @is_named_since[other] = true }
   expect @shown()[room] == @people[room]
 }
 
@@ -236,6 +267,25 @@ test "good sensors on a bad network end with every room exact, and nothing held 
   expect world.state.house.sensors.all(sensor => sensor.miscounted() == 0)
 }
 
+test "good sensors end with every room exact, when guides name the right neighbors" (
+  seed: u32,
+  loss: Loss,
+) {
+  plan = each(mansion(), plan_for(seed))
+  var world = World(plan, seed, Conditions { loss, misses: List.filled(plan.doorways.size, 0) })
+  first_count = world.rng.below(40)
+  for step in 0..50 {
+    world.wander()
+    if step < first_count { continue }
+    world.count_and_name_rightly()
+    if world.happens(50) { world.count_a_room() }
+  }
+
+  world.catch_up()
+  expect world.shown() == world.people[..plan.rooms.size]
+  expect world.state.entries.all().values().all(entry => entry.repair.against is :head_count(_))
+}
+
 test "the rules hold however bad the sensors and the network are" (
   seed: u32,
   loss: Loss,
@@ -246,6 +296,7 @@ test "the rules hold however bad the sensors and the network are" (
   for _ in 0..60 {
     world.wander()
     if world.happens(50) { world.count_a_room() }
+    if world.happens(100) { world.count_beside(world.rng.below(plan.doorways.size)) }
     if world.happens(50) { world.restart_a_sensor(may_lose_last: true) }
   }
 

@@ -157,6 +157,13 @@ def exercise():
     timed("after a flood", lambda: report_until(lambda: not ann.listing("PENDING") and adds_up(ann)))
 
     for n, guide in enumerate(guides):
+        guide.send(f"COUNT room-{2 * n} {n % 2 * 100000} room-{2 * n + 1}")
+    assert all(guide.replies.readline().startswith("OK was=") for guide in guides)
+    timed("alerts and spells after 100 counts with neighbors", lambda: wait_until_told(ann, watchers))
+    assert [line["people"] for line in ann.listing("ROOMS")[1:ROOMS:2]] == ["0", "100000"] * 50
+    assert adds_up(ann)
+
+    for n, guide in enumerate(guides):
         guide.send(f"COUNT room-{n} 100000")
     assert all(guide.replies.readline().startswith("OK was=") for guide in guides)
     timed("alerts and spells after 100 counts", lambda: wait_until_told(ann, watchers))
