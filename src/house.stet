@@ -422,48 +422,79 @@ fn House.repeated(self, place: Place, traffic: Traffic, now: Moment) -> Share {
 fn House.review_head_count(edit self, room: Place, traffic: Traffic, now: Moment) -> List<Repair> {
   if room == @plan.outside() { return [] }
   if traffic.entered > 0 or traffic.left > 0 { @rooms[room].is_anchored = false }
-  was = @rooms[room].open_count else return []
-  var open = copy was
+  var open = @rooms[room].open_count else return []
 
   // The neighbor on the other side has been given this report too, so its share comes first.
   beyond = @plan.doorways[traffic.doorway].beyond(room)
   repeated = @repeated(room, traffic, now)
-  @tally.move(room, beyond, repeated.people())
-  var made = repairs.of_head_count(@plan, beyond, room, -repeated.people(), open.count)
+  var made = @move_for(open.count, beyond, room, -repeated.people())
   if edit open.shares.get(@plan.name_of(beyond)) is some(share) {
     share.in_doubt -= repeated.in_doubt
     share.stranded -= repeated.stranded
   }
 
   // The outside's part comes next, and then those of the other neighbors.
-  var unused = traffic.without(repeated.in_doubt)
-  explained = open.doubt.hear(unused, now)
-  unused = unused.without(explained)
-  var to_outside = explained - repeated.stranded
-  for name, share in was.shares {
+  unused = traffic.without(repeated.in_doubt)
+  var doubt = copy open.doubt
+  explained = doubt.hear(unused, now)
+  made += @move_for(open.count, @plan.outside(), room, repeated.stranded - explained)
+  made += @review_other_shares(room, beyond, edit open, unused.without(explained), now)
+  open.doubt = doubt
+  @rooms[room].open_count = if open.doubt.is_settled() { none } else { open }
+  made
+}
+
+// Takes back what these late totals explain of the shares of neighbors other than `beyond`.
+fn House.review_other_shares(
+  edit self,
+  room: Size,
+  beyond: Place,
+  edit open: OpenCount,
+  traffic: Traffic,
+  now: Moment,
+) -> List<Repair> {
+  var made = List<Repair>(), unused = traffic
+  for name, share in copy open.shares {
     if name == @plan.name_of(beyond) { continue }
-    due = was.doubt.explained(share.in_doubt, unused, now)
+    due = open.doubt.explained(share.in_doubt, unused, now)
     unused = unused.without(due)
-    var stranded = due
-
-    // The layout may have changed since it was named.
-    if @plan.find_room(name) is some(neighbor) and @plan.are_neighbors(room, neighbor) {
-      brought = @bring(neighbor, room, -due)
-      made += repairs.of_head_count(@plan, neighbor, room, brought, open.count)
-      stranded += brought
-    }
-
-    open.shares[name] = Share {
-      in_doubt: share.in_doubt - due,
-      stranded: share.stranded + stranded,
-    }
-
-    to_outside += stranded
+    (undone, kept) = @undo_share(open.count, room, name, due)
+    made += undone
+    open.shares[name] = Share { in_doubt: share.in_doubt - due, stranded: share.stranded + kept }
   }
 
-  @tally.move(room, @plan.outside(), to_outside)
-  @rooms[room].open_count = if open.doubt.is_settled() { none } else { open }
-  made + repairs.of_head_count(@plan, @plan.outside(), room, -to_outside, open.count)
+  made
+}
+
+// Sends people back from a counted room to a neighbor, or fetches them if `people` is below zero.
+// Returns the repairs, and how many of the people the outside had to stand in for.
+fn House.undo_share(
+  edit self,
+  count: HeadCount,
+  room: Size,
+  name: Name,
+  people: Int,
+) -> (List<Repair>, Int) {
+  // The layout may have changed since it was named.
+  if @plan.find_room(name) is some(neighbor) and @plan.are_neighbors(room, neighbor) {
+    brought = @bring(neighbor, room, -people)
+    made = repairs.of_head_count(@plan, neighbor, room, brought, count)
+    return (made + @move_for(count, @plan.outside(), room, -people - brought), people + brought)
+  }
+
+  (@move_for(count, @plan.outside(), room, -people), people)
+}
+
+// Moves people to a counted room, or from it if `people` is below zero, and returns that repair.
+fn House.move_for(
+  edit self,
+  count: HeadCount,
+  from: Place,
+  room: Size,
+  people: Int,
+) -> List<Repair> {
+  @tally.move(from, room, people)
+  repairs.of_head_count(@plan, from, room, people, count)
 }
 
 // As many of `people` as a share covers, which is none if they go the other way.
@@ -592,7 +623,7 @@ pub fn House.anchor(
   }
 
   rest = count.people - @tally.rooms[room]
-  @tally.move(@plan.outside(), room, rest)
+  made += @move_for(count, @plan.outside(), room, rest)
 
   // Totals that an earlier count was waiting for are late for this one too.
   earlier = @rooms[room].open_count?.doubt.people_awaited() else 0
@@ -602,7 +633,7 @@ pub fn House.anchor(
   witnesses = min(@rooms[room].witnesses, count.people)
   open_count = OpenCount { count, doubt, shares }
   @rooms[room] = RoomState { witnesses, is_anchored: true, is_protected: true, open_count }
-  made + repairs.of_head_count(@plan, @plan.outside(), room, rest, count)
+  made
 }
 
 // Stops other rooms' late totals from changing a room that has just been counted. Returns the
