@@ -108,7 +108,8 @@ A *spell* is an unbroken time for which a room or an area showed `over`, whether
 - Spells record what was shown, which may not be who was there. One stays even if late totals show that it was a false alarm.
 - While the disk is full or stalled, alerts go on, but spells can't be saved. They then catch up with what shows by that time.
 - A counted room may show too many until it's counted again, since no repair takes out the people whom its sensors miss leaving.
-- Naming a neighbor that has itself been counted may leave their floor too high, since it gives nobody, and may be sent people whom its count already included. Count it again.
+- Naming a neighbor that has itself been counted may leave their floor too high, since it gives nobody, and may be sent people whom its count already included. It also keeps those whom late totals show to have gone another way. Count it again, naming no neighbor.
+- Naming the wrong neighbor can leave that room showing too few or too many.
 - A small fault at a quiet door can pass, if busier doors' allowances can explain it.
 - On a day when some sensor is beyond its allowance, a quiet door can still be blamed for busy doors' ordinary misses.
 - A sensor that's silent at a closing is taken to owe whatever it could explain, even other doors' ordinary misses. It can be blamed for those at its next check.
@@ -125,8 +126,9 @@ The numbers are those of the rules in NOTES.md. A proof covers every plan and ev
 - **1 and 2.** In every estimate, no room has fewer than zero people, and the rooms add up to the house total. While no room is short, each has exactly its saved count.
 - **3.** An estimate differs from the saved counts by just its pending repairs. Whatever a report, a head count or a closing does to a room, beyond the people reported, is in the record of repairs. Each repair that the house makes is against a doorway that joins its two places, or a head count of its own room. No change alters or removes a recorded repair.
 - **4.** A report is counted if it's later than the last from its doorway's run and its totals haven't gone down, however many were lost. It moves just its new people between that doorway's two places, and comes with no repair unless one of those was short or waiting on a head count. Any other report changes nothing, and none in a batch is skipped. No change forgets a run's totals or sets them back.
-- **5.** A room that's counted, or closed, is estimated at exactly that count until one of its own doorways reports someone new or it's counted again. That holds whatever is reported, counted or repaired elsewhere, and across a change of limits. A change of layout needs every saved count to be zero, and leaves them so.
-- **5, afterward.** A guide's count protects its room, and a closing that goes through ends every room's protection. No report, count of another room or new plan changes it, for a room that keeps its name. Neither the pending repairs nor those that a report records against doorways lower a protected room, on balance.
+- **5.** A room that's counted, or closed, is estimated at exactly that count until one of its own doorways reports someone new or it's counted again. That holds whichever neighbor was named, whatever is reported, counted or repaired elsewhere, and across a change of limits. A change of layout needs every saved count to be zero, and leaves them so.
+- **5, afterward.** A guide's count protects its room, and a closing that goes through ends every room's protection. No report, count of another room or new plan changes it, for a room that keeps its name. Neither the pending repairs nor those that a report records against doorways lower a protected room, on balance. Nor does a count that names it, or a report from a doorway that isn't its own. Once its own count has stopped waiting for late totals, no report lowers its saved count by more than the people who left it.
+- **Neighbors.** A count is accepted just when its room exists and any neighbor is a room next door, and otherwise changes nothing. It changes no saved count but its room's and that neighbor's. The neighbor gives or takes no more than the difference, and gives no more than it has. It covers the whole difference, unless it has too few, it has been counted or closed as described above, or it holds people whose leaving made a room short or whom late totals couldn't take back.
 - **6.** A report adds just its own people to its own sensor's account, and repairs and head counts add nothing. A closing's miscounts explain all that the accounts leave in the rooms, counting once a miscount that twin doorways share. They're all zero if the accounts balance. Two houses whose sensors have the same accounts, and were last up to date at the same times, get the same miscounts, whatever their repairs, head counts and trust.
 - **7.** After startup, the saved data only changes by a report whose signature was verified, at the request of a connection whose token was accepted, or on the timer that keeps the spells. The function that the timer saves with changes nothing but spells.
 - **9.** A counted report is an *arrival* just when it has someone new coming in from outside, and no change forgets one. A closing is refused just when the number of arrivals isn't the one that it began with, and then it changes nothing.
@@ -136,11 +138,12 @@ The numbers are those of the rules in NOTES.md. A proof covers every plan and ev
 - **Routes.** Every room of a plan can be reached from outside, and whenever a place is short, another has people to spare. A repair brings a short room up to exactly its floor, and leaves no other room with more.
 
 **Checked as it runs**
-- A change isn't saved unless each room's count differs by just the totals and repairs that it saves, and each of those repairs is against its own doorway or its own room's head count. That also covers code that's added later.
+- A change isn't saved unless each room's count differs by just the totals and repairs that it saves, and each of those repairs is against its own doorway or its own room's head count. The other end of a count's repair has to be the outside, or a neighbor that was named. That also covers code that's added later.
 - The search for a route is a library's, and isn't proved. Each route is checked to be unbroken, and the proofs above rest on that check. A bad route, or none, would fail that request or that batch of datagrams.
 
 **Only tested**
-- That lost totals withdraw the repairs that stood in for them, and take back a head count's. So the proof of rule 4 says that no total is counted twice, and only tests say that no person is counted once by a repair and again by a total, within that rule's 2 seconds. That they take back no more than the people they bring into a room is proved, but not that each room is told the right direction.
+- That lost totals withdraw the repairs that stood in for them, and take back a head count's. So the proof of rule 4 says that no total is counted twice, and only tests say that no person is counted once by a repair and again by a total, within that rule's 2 seconds. It's proved that they take back no more of a room's own repairs than the people they bring into it, and likewise of what a count next door sent to it, but not that each room is told the right direction.
+- That lost totals undo a named repair at the neighbor's end too, and that people who are sent to a short neighbor take the place of its pending repair.
 - When a sensor is up to date, including just after it restarts or the clock is set back, and what it still owes after a closing or a change of layout.
 - Which rooms are protected in data from an earlier version.
 - A room's floor, which is the fewest that it may show: zero, or more for the people who have come since it went short, or whose leaving made another room short.

@@ -155,6 +155,26 @@ spec fn keeps_protection(before: House, after: House) -> Bool {
   every room in 0..before.rooms.size { after.is_protected(room) == before.is_protected(room) }
 }
 
+// Whether a room's own head count stands as it did.
+spec fn keeps_own_count(before: RoomState, after: RoomState) -> Bool {
+  after.is_anchored == before.is_anchored
+    and after.is_protected == before.is_protected
+    and identical(after.open_count, before.open_count)
+}
+
+// Whether another room's repair has left this one as its own head count requires.
+spec fn spares(before: House, after: House, room: Size) -> Bool {
+  (was, state) = (before.rooms[room], after.rooms[room])
+  keeps_own_count(was, state)
+    and (not was.is_protected or after.tally.rooms[room] >= before.tally.rooms[room])
+    and (not was.is_anchored or keeps_people(before, after, room))
+}
+
+spec fn keeps_people(before: House, after: House, room: Size) -> Bool {
+  after.tally.rooms[room] == before.tally.rooms[room]
+    and after.rooms[room].shortfall == before.rooms[room].shortfall
+}
+
 // Whether these repairs are all that lies between two tallies.
 spec fn is_repaired(plan: Plan, before: Tally, after: Tally, made: [Repair]) -> Bool {
   every index, room in plan.rooms {
@@ -307,6 +327,16 @@ pub fn House.hear(edit self, doorway: Size, crossings: Crossings, now: Moment) -
     if @is_protected(index) { repairs.gain_by_doorways(result, room.name) >= 0 }
   }
 
+  // **Nor does taking back another room's head count.** Unless its own is waiting for this report,
+  // a protected room loses no more than those who are reported to have left it.
+  claim every room in 0..@rooms.size {
+    left = (if ends.from == room { crossings.forward } else { 0 })
+      + (if ends.to == room { crossings.backward } else { 0 })
+    if @is_protected(room) and (not ends.touches(room) or (old @rooms)[room].open_count is none) {
+      @tally.rooms[room] >= (old @tally).rooms[room] - left
+    }
+  }
+
   // Witnesses of the shortfalls that have ended are no evidence for one that this report begins.
   if @rooms.all(room => room.shortfall is none) {
     for edit room in @rooms { room.witnesses = 0 }
@@ -353,7 +383,12 @@ spec fn House.believed(self, place: Int) -> Int {
 // Sensors can't tell people apart, so a room's witnesses are taken to be the first to leave it.
 fn House.move_witnesses(edit self, from: Place, to: Place, people: Int) {
   claim @plan == old @plan and @tally == old @tally and @sensors == old @sensors
-  claim every index, room in @rooms { room.shortfall == (old @rooms)[index].shortfall }
+  claim every index, room in @rooms {
+    was = (old @rooms)[index]
+    identical(room, RoomState { ..was, witnesses: room.witnesses })
+      and (index == from or index == to or room.witnesses == was.witnesses)
+  }
+
   claim keeps_counts(old self, self, -1) and keeps_protection(old self, self)
 
   if from == @plan.outside() { return }
@@ -379,10 +414,12 @@ fn House.review(edit self, from: Place, to: Place, traffic: Traffic, now: Moment
 
   // **Nobody is lost to late totals.** What was guessed for a room is taken back no further than
   // the people who are reported to have entered it. Nor is what a count next door sent to it.
-  claim @believed(to)
-    >= (old self).believed(to) - traffic.entered - min((old self).sent(from, to), traffic.entered)
-  claim @believed(from)
-    >= (old self).believed(from) - traffic.left - min((old self).sent(to, from), traffic.left)
+  claim to == @plan.outside()
+    or @believed(to)
+      >= (old self).believed(to) - traffic.entered - min((old self).sent(from, to), traffic.entered)
+  claim from == @plan.outside()
+    or @believed(from)
+      >= (old self).believed(from) - traffic.left - min((old self).sent(to, from), traffic.left)
 
   claim every room in 0..@rooms.size {
     if (room != from and room != to) or traffic.entered + traffic.left == 0 {
@@ -391,6 +428,14 @@ fn House.review(edit self, from: Place, to: Place, traffic: Traffic, now: Moment
   }
 
   claim keeps_protection(old self, self)
+  claim every room in 0..@rooms.size {
+    entered =
+      (if room == to { traffic.entered } else { 0 }) + (if room == from { traffic.left } else { 0 })
+    if @is_protected(room)
+        and ((room != from and room != to) or (old @rooms)[room].open_count is none) {
+      @tally.rooms[room] >= (old @tally).rooms[room] - entered
+    }
+  }
 
   // Either head count may change both places, so the shortfalls come last.
   (in_from, in_to) = (@tally.people_in(from), @tally.people_in(to))
@@ -420,6 +465,32 @@ fn House.repeated(self, place: Place, traffic: Traffic, now: Moment) -> Share {
 
 // Takes back as much of a head count's repair as these late totals would count a second time.
 fn House.review_head_count(edit self, room: Place, traffic: Traffic, now: Moment) -> List<Repair> {
+  require @plan.doorways[traffic.doorway].touches(room)
+  claim @plan == old @plan and @sensors == old @sensors
+  claim is_repaired(@plan, old @tally, @tally, result)
+  claim every repair in result { (old self).is_against_open_count(repair, room) }
+  claim if (old @rooms).get(room)?.open_count is none { result.is_empty() and @tally == old @tally }
+
+  spec far_side = (old @plan).doorways[traffic.doorway].beyond(room)
+  spec is_idle = traffic.entered + traffic.left == 0
+  claim every index, state in @rooms {
+    was = (old @rooms)[index]
+    lost = (old @tally).rooms[index] - @tally.rooms[index]
+    if index == room {
+      state.is_protected == was.is_protected
+        and state.shortfall == was.shortfall
+        and lost <= traffic.entered
+        and (not is_idle or (lost == 0 and state.is_anchored == was.is_anchored))
+    } else if index == far_side {
+      keeps_own_count(was, state)
+        and state.shortfall == was.shortfall
+        and lost <= min((old self).sent(room, index), traffic.left)
+        and (not is_idle or lost == 0)
+    } else {
+      spares(old self, self, index)
+    }
+  }
+
   if room == @plan.outside() { return [] }
   if traffic.entered > 0 or traffic.left > 0 { @rooms[room].is_anchored = false }
   var open = @rooms[room].open_count else return []
@@ -453,8 +524,20 @@ fn House.review_other_shares(
   traffic: Traffic,
   now: Moment,
 ) -> List<Repair> {
+  require room < @rooms.size, beyond <= @rooms.size, beyond != room
+  claim @plan == old @plan and @sensors == old @sensors
+  claim is_repaired(@plan, old @tally, @tally, result)
+  claim every repair in result { repair.is_against_count(open.count, @plan, room) }
+  claim -traffic.left <= (old @tally).rooms[room] - @tally.rooms[room] <= traffic.entered
+  claim is_for_room(old self, self, room)
+  claim beyond == @plan.outside() or keeps_people(old self, self, beyond)
+
   var made = List<Repair>(), unused = traffic
   for name, share in copy open.shares {
+    invariant unused.entered <= traffic.entered and unused.left <= traffic.left
+    invariant @tally.held(room) - unused.entered + unused.left
+      == (old @tally).held(room) - traffic.entered + traffic.left
+
     if name == @plan.name_of(beyond) { continue }
     due = open.doubt.explained(share.in_doubt, unused, now)
     unused = unused.without(due)
@@ -466,6 +549,17 @@ fn House.review_other_shares(
   made
 }
 
+// Whether a change only moves people to or from this room, as far as the others' counts allow.
+spec fn is_for_room(before: House, after: House, room: Size) -> Bool {
+  after.rooms.size == before.rooms.size and every index, was in before.rooms {
+    if index == room {
+      keeps_own_count(was, after.rooms[index]) and after.rooms[index].shortfall == was.shortfall
+    } else {
+      spares(before, after, index)
+    }
+  }
+}
+
 // Sends people back from a counted room to a neighbor, or fetches them if `people` is below zero.
 // Returns the repairs, and how many of the people the outside had to stand in for.
 fn House.undo_share(
@@ -475,6 +569,16 @@ fn House.undo_share(
   name: Name,
   people: Int,
 ) -> (List<Repair>, Int) {
+  require room < @rooms.size
+  claim @plan == old @plan and @sensors == old @sensors
+  claim is_repaired(@plan, old @tally, @tally, result.0)
+  claim every repair in result.0 { repair.is_against_count(count, @plan, room) }
+  claim @tally.rooms[room] == (old @tally).rooms[room] - people
+  claim is_for_room(old self, self, room)
+  claim every index, other in @plan.rooms {
+    index == room or other.name == name or keeps_people(old self, self, index)
+  }
+
   // The layout may have changed since it was named.
   if @plan.find_room(name) is some(neighbor) and @plan.are_neighbors(room, neighbor) {
     brought = @bring(neighbor, room, -people)
@@ -530,7 +634,10 @@ fn House.settle(edit self, place: Place, now: Moment) -> List<Repair> {
 
   claim is_repaired(@plan, old @tally, @tally, result)
   claim every repair in result { repair.is_against_its_doorway(@plan) }
-  claim if not (old self).is_due(place) { result.is_empty() and self == old self }
+  claim if not (old self).is_due(place) { result.is_empty() and identical(self, old self) }
+  claim every room in 0..@rooms.size {
+    if @is_protected(room) { @tally.rooms[room] >= (old @tally).rooms[room] }
+  }
 
   if place == @plan.outside() { return [] }
   if @rooms[place].shortfall is not some(doubt) or not doubt.is_settled() { return [] }
@@ -586,7 +693,21 @@ pub fn House.anchor(
   claim @counted(room) == count.people and keeps_counts(old self, self, room)
   claim @is_protected(room)
 
-  // The difference is returned, as a repair against this count.
+  // **A neighbor gives or takes no more than the difference,** and gives nobody whom it hasn't got.
+  // If it's protected, it gives nobody at all.
+  spec wanted = count.people - (old @tally).rooms[room]
+  claim if neighbor is some(other) {
+    given = (old @tally).rooms[other] - @tally.rooms[other]
+    min(wanted, 0) <= given <= max(min(wanted, (old self).believed(other)), 0)
+      and (given <= 0 or not @is_protected(other))
+  }
+
+  // **The house total stays as it was,** if nothing stands in the neighbor's way.
+  claim if neighbor is some(other) and (old self).can_cover(other, room, wanted) {
+    @tally.total == (old @tally).total
+  }
+
+  // The difference is returned, as repairs against this count.
   claim is_repaired(@plan, old @tally, @tally, result)
   claim every repair in result { repair.is_against_count(count, @plan, room) }
   claim every repair in result {
@@ -601,7 +722,8 @@ pub fn House.anchor(
       or (other.is_protected == was.is_protected
         and other.is_anchored == was.is_anchored
         and other.open_count?.count == was.open_count?.count
-        and other.open_count?.doubt == was.open_count?.doubt
+        and (other.open_count?.doubt == was.open_count?.doubt
+          or (old self).has_named(index, @plan.rooms[room].name))
         and (index == neighbor
           or (other.shortfall == was.shortfall and other.witnesses == was.witnesses)))
   }
@@ -636,9 +758,30 @@ pub fn House.anchor(
   made
 }
 
+// Whether a neighbor is free to give a room this many people, or to take them if it's below zero.
+spec fn House.can_cover(self, neighbor: Size, room: Size, people: Int) -> Bool {
+  (own, other) = (@rooms[room], @rooms[neighbor])
+  is_stranded = own.open_count is some(open)
+    and open.shares.get(@plan.rooms[neighbor].name) is some(share)
+    and share.stranded != 0
+  can_give = not other.is_protected
+    and people
+      <= @believed(neighbor) - if own.shortfall is none { 0 } else { max(other.witnesses, 0) }
+  not other.is_anchored and not is_stranded and (people <= 0 or can_give)
+}
+
 // Stops other rooms' late totals from changing a room that has just been counted. Returns the
 // people that it had given to their counts, whom its own count now has to wait for.
 fn House.end_shares_of(edit self, room: Size) -> Int {
+  claim @plan == old @plan and @tally == old @tally and @sensors == old @sensors
+  claim every index, other in @rooms {
+    was = (old @rooms)[index]
+    identical(other, RoomState { ..was, open_count: other.open_count })
+      and other.open_count?.count == was.open_count?.count
+      and (other.open_count?.doubt == was.open_count?.doubt
+        or (old self).has_named(index, @plan.rooms[room].name))
+  }
+
   name = @plan.rooms[room].name
   var given = 0
   for edit other in @rooms {
@@ -656,6 +799,19 @@ fn House.end_shares_of(edit self, room: Size) -> Int {
 //
 // If the neighbor is short, those that it's sent are the people whom it wasn't seen to get.
 fn House.bring(edit self, neighbor: Size, room: Size, wanted: Int) -> Int {
+  require neighbor < @rooms.size, room < @rooms.size, neighbor != room
+  claim @plan == old @plan and @sensors == old @sensors and @tally.total == (old @tally).total
+  claim min(wanted, 0) <= result <= max(min(wanted, (old self).believed(neighbor)), 0)
+  claim if (old self).can_cover(neighbor, room, wanted) { result == wanted }
+  claim @tally.rooms[room] == (old @tally).rooms[room] + result
+  claim @tally.rooms[neighbor] == (old @tally).rooms[neighbor] - result
+  claim is_for_room(old self, self, room)
+  claim every index, other in @rooms {
+    index == room
+      or index == neighbor
+      or (keeps_people(old self, self, index) and other.witnesses == (old @rooms)[index].witnesses)
+  }
+
   if @rooms[neighbor].is_anchored { return 0 }
   people = min(wanted, @spare(neighbor, room))
   @tally.move(neighbor, room, people)
@@ -675,7 +831,8 @@ fn House.spare(self, neighbor: Size, room: Size) -> Int {
   state = @rooms[neighbor]
   if state.is_protected { return 0 }
   kept = min(state.witnesses, @rooms[room].shortfall?.people else 0)
-  max(@tally.rooms[neighbor] + (state.shortfall?.people else 0) - kept, 0)
+  people = max(@tally.rooms[neighbor] + (state.shortfall?.people else 0), 0)
+  people - part_of(people, kept)
 }
 
 // ## Closing
