@@ -127,7 +127,7 @@ The numbers are those of the rules in NOTES.md. A proof covers every plan and ev
 - **3.** An estimate differs from the saved counts by just its pending repairs. Whatever a report, a head count or a closing does to a room, beyond the people reported, is in the record of repairs. Each repair that the house makes is against a doorway that joins its two places, or a head count of its own room. No change alters or removes a recorded repair.
 - **4.** A report is counted if it's later than the last from its doorway's run and its totals haven't gone down, however many were lost. It moves just its new people between that doorway's two places, and comes with no repair unless one of those was short or waiting on a head count. Any other report changes nothing, and none in a batch is skipped. No change forgets a run's totals or sets them back.
 - **5.** A room that's counted, or closed, is estimated at exactly that count until one of its own doorways reports someone new or it's counted again. That holds whichever neighbor was named, whatever is reported, counted or repaired elsewhere, and across a change of limits. A change of layout needs every saved count to be zero, and leaves them so.
-- **5, afterward.** A guide's count protects its room, and a closing that goes through ends every room's protection. No report, count of another room or new plan changes it, for a room that keeps its name. Neither the pending repairs nor those that a report records against doorways lower a protected room, on balance. Nor does a count that names it, or a report from a doorway that isn't its own. Once its own count has stopped waiting for late totals, no report lowers its saved count by more than the people who left it.
+- **5, afterward.** A guide's count protects its room, and a closing that goes through ends every room's protection. No report, count of another room or new plan changes it, for a room that keeps its name. Neither the pending repairs nor those that a report records against doorways lower a protected room, on balance. Its saved count isn't lowered by a count that names it, or by a report from a doorway that isn't its own. Once its own count has stopped waiting for late totals, no report lowers its saved count by more than the people who left it.
 - **Neighbors.** A count is accepted just when its room exists and any neighbor is a room next door, and otherwise changes nothing. It changes no saved count but its room's and that neighbor's. The neighbor gives or takes no more than the difference, and gives no more than it has. It covers the whole difference, unless it has too few, it has been counted or closed as described above, or it holds people whose leaving made a room short or whom late totals couldn't take back.
 - **6.** A report adds just its own people to its own sensor's account, and repairs and head counts add nothing. A closing's miscounts explain all that the accounts leave in the rooms, counting once a miscount that twin doorways share. They're all zero if the accounts balance. Two houses whose sensors have the same accounts, and were last up to date at the same times, get the same miscounts, whatever their repairs, head counts and trust.
 - **7.** After startup, the saved data only changes by a report whose signature was verified, at the request of a connection whose token was accepted, or on the timer that keeps the spells. The function that the timer saves with changes nothing but spells.

@@ -534,7 +534,6 @@ fn House.review_other_shares(
 
   var made = List<Repair>(), unused = traffic
   for name, share in copy open.shares {
-    invariant unused.entered <= traffic.entered and unused.left <= traffic.left
     invariant @tally.held(room) - unused.entered + unused.left
       == (old @tally).held(room) - traffic.entered + traffic.left
 
