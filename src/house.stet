@@ -677,7 +677,7 @@ pub fn House.anchor(
   neighbor: Size? = none,
 ) -> List<Repair> {
   require room < @plan.rooms.size
-  require if neighbor is some(other) {
+  proved require if neighbor is some(other) {
     other < @plan.rooms.size and @plan.are_neighbors(room, other)
   }
 
