@@ -122,20 +122,28 @@ A *spell* is an unbroken time for which a room or an area showed `over`, whether
 ## How sure it is
 The numbers are those of the rules in NOTES.md. A proof covers every plan and every input, for calls that return. It takes the claims of Stet's own libraries as given, and trusts the store to keep rows.
 
+A room's *saved count* is its sensors' totals plus the recorded repairs. A room is *short* while it waits for a repair, because more people left it than were seen to enter. Guides are shown the *estimate*, which is the saved counts plus the pending repairs. A proof about saved counts doesn't cover what's shown: a count of one room can move a pending repair, and so change what other rooms show.
+
 **Proved**
 - **1 and 2.** In every estimate, no room has fewer than zero people, and the rooms add up to the house total. While no room is short, each has exactly its saved count.
 - **3.** An estimate differs from the saved counts by just its pending repairs. Whatever a report, a head count or a closing does to a room, beyond the people reported, is in the record of repairs. Each repair that the house makes is against a doorway that joins its two places, or a head count of its own room. No change alters or removes a recorded repair.
 - **4.** A report is counted if it's later than the last from its doorway's run and its totals haven't gone down, however many were lost. It moves just its new people between that doorway's two places, and comes with no repair unless one of those was short or waiting on a head count. Any other report changes nothing, and none in a batch is skipped. No change forgets a run's totals or sets them back.
-- **5.** A room that's counted, or closed, is estimated at exactly that count until one of its own doorways reports someone new or it's counted again. That holds whichever neighbor was named, whatever is reported, counted or repaired elsewhere, and across a change of limits. A change of layout needs every saved count to be zero, and leaves them so.
-- **5, afterward.** A guide's count protects its room, and a closing that goes through ends every room's protection. No report, count of another room or new plan changes it, for a room that keeps its name. Neither the pending repairs nor those that a report records against doorways lower a protected room, on balance. Its saved count isn't lowered by a count that names it, or by a report from a doorway that isn't its own. Once its own count has stopped waiting for late totals, no report lowers its saved count by more than the people who left it.
-- **Neighbors.** A count is accepted just when its room exists and any neighbor is a room next door, and otherwise changes nothing. It changes no saved count but its room's and that neighbor's. The neighbor gives or takes no more than the difference, and gives no more than it has. It covers the whole difference, unless it has too few, it has been counted or closed as described above, or it holds people whose leaving made a room short or whom late totals couldn't take back.
-- **6.** A report adds just its own people to its own sensor's account, and repairs and head counts add nothing. A closing's miscounts explain all that the accounts leave in the rooms, counting once a miscount that twin doorways share. They're all zero if the accounts balance. Two houses whose sensors have the same accounts, and were last up to date at the same times, get the same miscounts, whatever their repairs, head counts and trust.
+- **5.** A room that's counted, or closed, is estimated at exactly that count until one of its own doorways reports someone new, it's counted or closed again, or the layout changes. That holds whichever neighbor was named, whatever is reported, counted or repaired elsewhere, and across a change of limits. A change of layout needs every saved count to be zero, and leaves them so.
+- **5, protection.** A guide's count protects its room until a closing goes through. No report, count of another room or new plan ends that, if the room keeps its name. While a room is protected:
+  - Repairs against doorways, pending or recorded, take nobody from it on balance.
+  - Its saved count isn't lowered by a count that names it as the neighbor, or by a report from a doorway that isn't its own.
+  - Once its own count has stopped waiting for late totals, no report lowers its saved count by more than the people who left it.
+- **Neighbors.** A count is accepted just when its room exists and any neighbor is a room next door, and otherwise changes nothing. It changes no saved count but its room's and that neighbor's.
+  - The neighbor gives or takes no more than the difference between the head count and the room's saved count. While a repair is pending, that may not be the difference from what the room showed, and may even go the other way.
+  - It gives no more than its saved count, plus what its own pending repair brings it.
+  - It covers the whole difference, unless it has too few, or has been counted or closed as described above. It may also cover less if it holds people whose leaving made a room short, or whom late totals couldn't take back. Keeping track of those people is only tested.
+- **6.** A sensor's *account* is what it has reported or owes since its last check. A report adds just its own people to its own sensor's account, and repairs and head counts add nothing. A closing's miscounts explain all that the accounts leave in the rooms, counting once a miscount that twin doorways share. They're all zero if the accounts balance. They depend only on the plan, the accounts and which sensors are up to date, and never on repairs, head counts or trust.
 - **7.** After startup, the saved data only changes by a report whose signature was verified, at the request of a connection whose token was accepted, or on the timer that keeps the spells. The function that the timer saves with changes nothing but spells.
-- **9.** A counted report is an *arrival* just when it has someone new coming in from outside, and no change forgets one. A closing is refused just when the number of arrivals isn't the one that it began with, and then it changes nothing.
+- **9.** A closing is refused just when a report that was counted since it began had someone new coming in from outside. It then changes nothing.
 - **10.** In the figures that `ROOMS`, alerts and spells are made from, each area has the sum of its rooms.
 - **11, in part.** Each time that the spells are brought up to date, a place has one open spell if it's over, and none otherwise. An open one either keeps its number and its start, with a peak that's no lower, or is handed over to be recorded as ended. When a watcher's alerts are worked out, no place that has become over is left out.
 - **12.** No change alters or removes a spell that has ended.
-- **Routes.** Every room of a plan can be reached from outside, and whenever a place is short, another has people to spare. A repair brings a short room up to exactly its floor, and leaves no other room with more.
+- **Routes.** Every room of a plan can be reached from outside, and whenever a place is short, another has people to spare. A repair brings a short room up to exactly its *minimum*, the fewest that it may show, and leaves no other room with more than it had.
 
 **Checked as it runs**
 - A change isn't saved unless each room's count differs by just the totals and repairs that it saves, and each of those repairs is against its own doorway or its own room's head count. The other end of a count's repair has to be the outside, or a neighbor that was named. That also covers code that's added later.
@@ -146,13 +154,13 @@ The numbers are those of the rules in NOTES.md. A proof covers every plan and ev
 - That lost totals undo a named repair at the neighbor's end too, and that people who are sent to a short neighbor take the place of its pending repair.
 - When a sensor is up to date, including just after it restarts or the clock is set back, and what it still owes after a closing or a change of layout.
 - Which rooms are protected in data from an earlier version.
-- A room's floor, which is the fewest that it may show: zero, or more for the people who have come since it went short, or whose leaving made another room short.
+- What a room's minimum is: zero, or more for the people who have come since it went short, or whose leaving made another room short.
 - That the search always finds a route, that it's the least trusted, and that a closing's explanation has the fewest miscounts and is shared by twin doorways.
 - Rule 8: that a closing finds an explanation within the allowances whenever there is one.
 - Trust, verdicts and the suspect, and that twin doorways are found wrong together.
 - The rest of rule 11: that alerts are sent and spells are brought up to date within a second, and that there are no other alerts. Also `ALIVE`, a spell's number, peak, times and `ended`, and which spells a new plan ends.
 - That wrong areas are refused, and which silent doorways a line names.
-- That the server gives the proved functions the right request and time, notes a closing's arrivals before it waits, and saves and lists no repairs but theirs.
+- That the server gives the proved functions the right request, neighbor and time, notes which reports came before a closing began, and saves and lists no repairs but theirs. Also that `ROOMS` lists the estimate's own rooms and total.
 - Parsing, the text of replies, that the right signatures and tokens are accepted and others refused, that a stranger learns nothing, that secrets stay out of the log, and recovery from crashes.
 
 src/visitors.tests simulates whole days on generated floor plans, with a bad network and sensors that restart. src/main.tests runs the server on a simulated network and disk, and test/largest.py runs the built one on the largest plan.
