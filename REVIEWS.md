@@ -38,3 +38,52 @@ README.md or NOTES.md allows each of these, but they could hurt. I saw them all.
 - Rooms can show too many: a counted study stays at 5 in an empty house if its door misses them leaving, and three people whose datagram is 2.5 seconds late are counted twice.
 - The closing check can blame a good sensor. If front and back each report 402 forward and 400 backward, and passage 1 each way, all pass. One miscount at a quiet study-door then makes passage the suspect. A good sensor was also blamed after being silent at a closing, after a datagram lost just before its restart, and for totals from before the server's first start. Yet a door that missed three each way was `good`.
 - Neither page mentions this one: with the store's log cut in half, the server starts on what's left, and only logs that it removed an incomplete line. It had lost 17 confirmed counts.
+
+## 2027-01-07, second review, of 4e240bf
+The code is the same as in the review above, so its four bugs are still open. I looked where it didn't: a lost datagram and a miscount together, two miscounts in a day, a sensor that loses power, a slow or full disk, and a clock that's set back. The clock was the simulated one of src/main.tests, and all else was the built server on real sockets. I ran each of bugs 1 to 5 again without its fault, and got the answer that's given as right.
+
+I found nothing wrong with two closings at once, a watcher's split or pipelined requests, empty or huge datagrams, the largest page numbers, a mistyped key in the plan, a sensors' port that's in use, or recovery once the disk has room.
+
+Cases start as in the review above.
+
+### Bugs, worst first
+**1. If a datagram is lost at one door while another miscounts, the next totals don't make it good.** It can hide a crowd, or count people twice, and no sensor is ever marked silent.
+- Input: front, stairs and study-door each report 4. A fifth person walks in and up to the study. front's datagram is lost, the stairs miss them, and study-door reports 1. Three seconds later the other four sensors send their usual totals, and three seconds after that front does.
+- Right: the study shows 5 and is `over`, the hall shows 0, and the repair is from the hall by the stairs. SPEC.md says that "a lost datagram is made good by that sensor's next running total".
+- It did: it recorded `people=1 from=study to=landing doorway=study-door`. The study stays at 4 and `full`, the hall stays at 1, and there's no spell.
+- In an empty house, with the same timing: front's report of 5 is lost, the stairs miss them, and study-door reports 5. The house should show 5. It stays at 10, with 5 in the hall, and `people=5 from=outside to=hall doorway=front` is recorded against a sensor that missed nobody. Rule 4 rules that out, and README.md says that tests cover it.
+
+**2. A dead sensor in the kitchen doubles the people upstairs.**
+- Input: back is dead. One person comes in by it, and passage and front each report 1 backward, so the kitchen has a pending repair. front then misses six people, and stairs reports them, which is repaired. Twelve seconds later, study-door has missed them going in, and reports 6 backward.
+- Right: the landing and the house show 6, with one repair of 6 from the landing to the study. That's what it gives if back is working and just missed its one person. The kitchen is on no route here, and the hall's shortfall is over.
+- It did: it brought six more from outside, with repairs against front, stairs and study-door. The house shows 12, and the landing 12 and `over`, with a false spell.
+
+**3. People who go into a room cancel a miss that the same door had already shown.**
+- Input: front and stairs report 8. study-door misses three going in, and reports each of them coming out. Three seconds later one of its idle datagrams is lost. Three seconds after that, it reports five people going in, one at a time.
+- Right: the study shows 5 and is `over`, the landing shows 3, and the repair is of 3. The study has one door, and its sequence numbers put all five after the three who left. So none of the five can be one of those three.
+- It did: the study stays at 4 and `full`, the landing at 4, and the repair is of 2. There's no spell. If the five come in one datagram, after five were missed, the study shows 0 and nothing is recorded.
+- It needs no loss: one missed person comes out, and a second later five go in. The study shows 4. NOTES.md allows for crossings that may be older than a shortfall, but these can't be.
+
+**4. A slow disk counts people twice, though their datagrams came on time.**
+- Input: each sync of the disk takes 2.5 seconds (I delayed them with strace). front reports 3. Eight seconds later study-door reports 3, and 0.15 seconds after that stairs does.
+- Right: the house shows 3, with no repair. Rule 4 allows a datagram to be 2 seconds late.
+- It did: the house stays at 6, with 3 on the landing, and repairs are recorded against front and stairs. Pausing the server for 3 seconds between the two reports does the same.
+
+**5. For a while after the clock is set back by under a minute, new people undo a head count.**
+- Input: front and stairs report 8, and study-door 2. The clock is set back 20 seconds. `COUNT study 4`. Every sensor reports three times in the next 15 seconds, and then study-door reports two more people. Nothing is lost or late.
+- Right: the study shows 6 and is `over`. NOTES.md says that only crossings within 2 seconds of a count, or after a gap, can take it back.
+- It did: it sent both outside as repairs against the count, and the study stays at 4.
+- A closing goes wrong too. front reports 4, and its datagrams are lost from then on, including the one for their leaving. The clock is set back 45 seconds, and ann sends `CLOSE`. front should be `unchecked`, since it didn't report during the closing. It's the suspect, with `miscounts=-4`.
+
+**6. While the disk is full, a new crowd raises no alert, though README.md says that "alerts go on".**
+- Input: bob sends `WATCH`. Writes begin to fail (I limited the file size, and a simulated full disk does the same). front, stairs and study-door each report 6.
+- Right: bob is told that the study is `over`, or else README.md says that counting stops. It names only spells as lost.
+- It did: for 20 seconds and more, bob got nothing, and `ROOMS` had the study at 0 and `ok` with no warning. By 35 seconds the lines had `silent=`, and still `people=0 status=ok`. The crowd showed once the disk had room.
+
+### For the owner to decide
+- Should a repair stay with the door that was dead? passage loses power, and front and back each report 5. The house rightly shows 0, with a repair pending against passage. When passage starts a new run, that's recorded against back, from outside, and the empty house shows 5 until it's closed.
+- Should a named count wait for its neighbor's lost totals? In the ticket's case 1, lose the stairs' datagram, and let its next totals come after the count. The two come from outside, and upstairs stays at 9 for 7 people, which is what the ticket set out to mend.
+- Should late totals that balance undo a closing? front misses three people leaving, and the stairs' datagrams for five going up and down are lost until after `CLOSE`. When they come, the empty hall shows 3.
+- Should one start on a wrong plan erase the sensors' checks? After a closing, I started once on a plan with no doorways, and then on the right one. A `consistently-wrong` study-door became `unchecked`, with no warning.
+- Should closing again, once a silent sensor is back, be a check of the others? It turns their `good` into `counted-nobody`, and uses up one of their seven checks.
+- On the largest plan, with names of 32 characters and 50 areas of every room, an empty house writes about 3.4 MB a second, or 290 GB a day, for the sensors' idle reports. The folder stays under 5 MB and replies stay quick, but that could wear out a flash card.
