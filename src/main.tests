@@ -1570,3 +1570,35 @@ test "when two guides name the same neighbor at once, it only gives its people o
     expect people() == [4, 2, 0, 0, 2] and repairs().size == 3
   })
 }
+
+// ## Several faults at once
+
+fn Doors.pause_without(edit self, dead: Str, time: Duration = 10s) {
+  @keep_reporting((other_doors + ["study-door"]).filter(doorway => doorway != dead), time)
+}
+
+test "while the stairs are silent, a repair comes from outside and not from the study's crowd" {
+  is_hall_counted = each(true, false)
+  with_server(() => {
+    var doors = Doors()
+    doors.go_up_to_study(if is_hall_counted { 3 } else { 5 })
+    doors.pause()
+    if is_hall_counted {
+      expect send("ann", "COUNT hall 0") == "OK was=0"
+      doors.pause_without("stairs", 35s)
+      for doorway in ["front", "study-door"] { doors.cross(doorway, 3) }
+      expect people() == [9, 3, 0, 0, 6]
+    } else {
+      doors.cross("stairs", 0, 3)
+      doors.pause_without("stairs", 35s)
+      expect people() == [8, 3, 0, 0, 5]
+    }
+
+    expect send("ann", "ROOMS").contains("limit=4 status=over")
+    expect send("ann", "PENDING") == """
+      OK 2
+      pending people=3 from=outside to=hall doorway=front
+      pending people=3 from=hall to=landing doorway=stairs
+      """
+  })
+}
