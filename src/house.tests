@@ -909,3 +909,48 @@ test "totals that come after a closing leave a count's room and its neighbor emp
   scene.cross("study-door", 2, 5, follows_gap: true)
   expect scene.rooms() == [0, 0, 0, 0] and scene.pending().is_empty()
 }
+
+// ## Several faults at once
+
+// The least trust that any route from each place to this one adds up to.
+fn Scene.least_trust(self, to: Place) -> List<Int> {
+  var least = List.filled(@house.plan.rooms.size + 1, 1 << 40)
+  least[to] = 0
+  for _ in @house.plan.rooms {
+    for index, ends in @house.plan.doorways {
+      step = @house.sensors[index].trust(@now)
+      least[ends.from] = min(least[ends.from], least[ends.to] + step)
+      least[ends.to] = min(least[ends.to], least[ends.from] + step)
+    }
+  }
+
+  least
+}
+
+test "a repair goes by trust, and on a tie prefers the outside and then a room with no limit" (
+  seed: u32,
+) {
+  var rng = random.new(seed)
+  for _ in 0..20 {
+    var scene = Scene { house: House(plans.random_plan(edit rng)) }
+    rooms = copy scene.house.plan.rooms
+    for doorway in 0..scene.house.sensors.size {
+      idle = Crossings { forward: 0, backward: 0, follows_gap: false }
+      if rng.below(2) == 0 { _ = scene.house.hear(doorway, idle, scene.now) }
+    }
+
+    short = rng.below(rooms.size)
+    had = List.filled_by(rooms.size, room => if room == short { -1 } else { rng.below(2) })
+    for room, people in had { scene.house.tally.move(rooms.size, room, people) }
+
+    least = scene.least_trust(short)
+    var best = (least[rooms.size], 0), chosen = best
+    for room, shown in scene.rooms() {
+      source = (least[room], if rooms[room].limit is none { 1 } else { 2 })
+      if had[room] > 0 and source < best { best = source }
+      if shown < had[room] { chosen = source }
+    }
+
+    expect chosen == best
+  }
+}
