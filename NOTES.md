@@ -17,6 +17,7 @@
 10. An area always shows the sum of what its rooms show.
 11. Once a place has shown `over` for a second, that's the last status that every connected watcher was sent for it, and it has exactly one open spell.
 12. A spell that has ended is never changed or removed.
+13. Where routes tie in trust, a repair takes people from outside before any room.
 
 ## Other rules
 - A report whose totals have gone down within a run is dropped and logged, and doesn't count as hearing from that sensor.
@@ -32,7 +33,7 @@
 - Each part lasts through further counts of the same room, which don't send a neighbor again the people that it had to keep. If the neighbor is counted meanwhile, its own count waits for those totals, and each room's part is then taken back to or from outside.
 - For 2 seconds after a run is first heard, totals from an older one may still arrive. So the sensor's reports in that time don't bring it up to date, for a shortfall, a head count or a closing, and its next one does.
 - A sensor is also silent if the machine's clock has been set back to more than 30 seconds before its last report. So one that has died goes unmarked only for the minute in which the clock passes that time again.
-- A sensor's trust is 1 + 999 / (1 + the people it miscounted in its last seven checks), rounded down, and 0 while it's silent. A repair takes the route whose doorways' trust adds up to least. On a tie it prefers the outside, and then rooms with no limit.
+- A sensor's trust is 1 + 999 / (1 + the people it miscounted in its last seven checks), rounded down, and 0 while it's silent. A repair takes the route whose doorways' trust adds up to least. On a tie it takes people from outside, and then from rooms with no limit, however long the routes are.
 - A repair never takes back the people whose leaving made a room short. So a count of a room that's short leaves them in the neighbor that it names. A count of the room that they're in may send them anywhere.
 - A shortfall's repair is *pending* at first. It enters the permanent record only when all of the room's sensors have reported again and none has explained it.
 - A room's repair stays pending for as long as one of its sensors is silent. A head count of that room takes its place, which gives back any people that it had taken from other rooms.

@@ -255,13 +255,17 @@ fn House.repair(self, edit tally: Tally, floors: [Int], now: Moment) -> List<Rep
   outside_floor = tally.people_in(@plan.outside()) - needed
 
   costs = List.filled_by(@sensors.size, doorway => @repair_cost(doorway, now))
-  repairs.of_moves(@plan, routes.fill(edit tally, @plan, floors + [outside_floor], costs))
+  var tolls = Map<Place, routes.Cost>()
+  for room in 0..@rooms.size { tolls[room] = source_weight * @caution(room) }
+  moves = routes.fill(edit tally, @plan, floors + [outside_floor], costs, tolls: tolls)
+  repairs.of_moves(@plan, moves)
 }
 
-// One point of trust outweighs all the caution on a route, which meets each room at most twice.
-const trust_weight = 2 * 2 * plan.max_rooms + 1
+// Trust decides. A tie goes by the caution of the place that gives the people, and then by all the
+// caution on the route, which meets each room at most twice.
+const source_weight = 2 * 2 * plan.max_rooms + 1
+const trust_weight = 3 * source_weight
 
-// Trust decides, and caution breaks a tie.
 fn House.repair_cost(self, doorway: Size, now: Moment) -> routes.Cost {
   Doorway { from, to, .. } = @plan.doorways[doorway]
   trust_weight * @sensors[doorway].trust(now) + @caution(from) + @caution(to)

@@ -1129,7 +1129,7 @@ test "a false alarm stays in the record, and repeated datagrams raise no other" 
   })
 }
 
-test "a crowd that shows when sensors fall silent is alerted and recorded, with no report" {
+test "a crowd that shows when a sensor falls silent is alerted and recorded, with no report" {
   are_connected = each(true, false)
   with_watcher(doors => {
     doors.go_up_to_study(5)
@@ -1141,7 +1141,7 @@ test "a crowd that shows when sensors fall silent is alerted and recorded, with 
     expect unread("ann") == ["ALERT room study people=2 limit=4 status=ok"]
     for second in [5, 15, 25] {
       wait(began + 1s * second - Clock.now())
-      for doorway in ["passage", "back", "study-door"] { doors.cross(doorway, 0) }
+      for doorway in ["front", "passage", "back", "study-door"] { doors.cross(doorway, 0) }
       if second == 5 and not are_connected {
         for guide in ["ann", "bob"] { close(guide) }
       }

@@ -7,7 +7,7 @@ import ./tally { Tally }
 // What it costs to move one person through a doorway, in either direction.
 pub type Cost = Int where 0 <= it <= max_cost
 
-const max_cost = 1_000_000
+const max_cost = 3_000_000
 
 // What's added for each person beyond a doorway's quota. It's more than any way round could cost.
 const surcharge = (max_rooms + 1) * max_cost
@@ -17,13 +17,14 @@ const surcharge = (max_rooms + 1) * max_cost
 // moved forward through each doorway, which is below zero if they were moved back.
 //
 // If there's a way that moves no more through any doorway than its quota, it's the cheapest of
-// those.
+// those. `tolls` has any further cost for each person that a place gives.
 pub fn fill(
   edit tally: Tally,
   plan: Plan,
   floors: [Int],
   costs: [Cost],
   quotas: Map<Size, Int> = Map(),
+  tolls: Map<Place, Cost> = Map(),
 ) -> List<Int> {
   require tally.rooms.size == plan.rooms.size, floors.size == plan.rooms.size + 1
   require costs.size == plan.doorways.size
@@ -57,7 +58,7 @@ pub fn fill(
     surpluses = List.filled_by(floors.size, place => tally.people_in(place) - floors[place])
     short = surpluses.find_where(surplus => surplus < 0) else return moves
     proof someone_is_spare(tally, floors, surpluses, short)
-    route = cheapest_route(plan, surpluses, short, prices_of(costs, quotas, moves))
+    route = cheapest_route(plan, surpluses, short, prices_of(costs, quotas, moves), tolls)
     follow(route, plan, edit tally, edit moves)
   }
 }
@@ -156,7 +157,13 @@ fn prices_of(costs: [Cost], quotas: Map<Size, Int>, moves: [Int]) -> List<Price>
 }
 
 // Finds the cheapest way to bring people to `short`, and how many can come that way.
-fn cheapest_route(plan: Plan, surpluses: [Int], short: Size, prices: [Price]) -> Route {
+fn cheapest_route(
+  plan: Plan,
+  surpluses: [Int],
+  short: Size,
+  prices: [Price],
+  tolls: Map<Place, Cost>,
+) -> Route {
   // With the Plan's promise that all places are connected, this is why there's always a route.
   proved require any surplus in surpluses { surplus > 0 }
   proved require short < surpluses.size and surpluses[short] < 0
@@ -169,7 +176,13 @@ fn cheapest_route(plan: Plan, surpluses: [Int], short: Size, prices: [Price]) ->
     if surplus > 0 { sources.push(place) }
   }
 
-  edge_costs = prices.map(price => i32(price.each))
+  // The tolls along a route cancel, except those of its two ends, and every route ends at `short`.
+  toll = List.filled_by(surpluses.size, place => tolls.get(place) else 0)
+  edge_costs = List.filled_by(prices.size, edge => {
+    step = step_of(edge)
+    ends = plan.doorways[step.doorway]
+    i32(prices[edge].each + step.direction * (toll[ends.from] - toll[ends.to]))
+  })
 
   // allow(slow-guard): checking the sources costs less than the search itself.
   paths = plan.network().bellman_ford(sources, edge_costs) catch _ {
