@@ -1602,3 +1602,26 @@ test "while the stairs are silent, a repair comes from outside and not from the 
       """
   })
 }
+
+test "a repair that's pending in the kitchen doesn't double the people upstairs" {
+  with_server(() => {
+    var doors = Doors()
+    doors.pause_without("back", 35s)
+    doors.cross("passage", 0, 1)
+    for (doorway, forward, backward) in [
+      ("front", u16(0), u16(1)),
+      ("stairs", 6, 0),
+      ("study-door", 0, 6),
+    ] {
+      doors.cross(doorway, forward, backward)
+      doors.pause_without("back")
+    }
+
+    expect people() == [6, 0, 0, 6, 0] and overs().is_empty()
+    expect send("ann", "PENDING") == "OK 1\npending people=1 from=outside to=kitchen doorway=back"
+    expect repairs() == [
+      "repair 1 people=6 from=outside to=hall doorway=front",
+      "repair 2 people=6 from=landing to=study doorway=study-door",
+    ]
+  })
+}
