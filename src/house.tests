@@ -954,3 +954,40 @@ test "a repair goes by trust, and on a tie prefers the outside and then a room w
     expect chosen == best
   }
 }
+
+// The same plan, and a shed that can only be reached from outside.
+fn with_shed(house: Plan) -> Plan {
+  shed = plan.Room { name: "shed" }
+  door = plan.DoorwayEntry { name: "shed-door", from: "shed", to: "outside" }
+  doorways = house.doorways.map(doorway => {
+    (from, to) = house.ends_of(doorway)
+    plan.DoorwayEntry { name: doorway.name, from, to }
+  })
+
+  plan.of(plan.PlanFile { rooms: house.rooms + [shed], doorways: doorways + [door] })
+}
+
+test "whatever happens in a house, a repair that's pending in its shed makes no difference" (
+  seed: u32,
+) {
+  days = [u8(0), 1].map(from_shed => {
+    var rng = random.new(seed), shown = List<List<Int>>()
+    house = plans.random_plan(edit rng)
+    var scene = Scene { house: House(with_shed(house)) }
+    scene.cross("shed-door", from_shed)
+    for _ in 0..40 {
+      doorway = house.doorways[rng.below(house.doorways.size)].name
+      match rng.below(10) {
+        0 => scene.count(house.rooms[rng.below(house.rooms.size)].name, rng.below(9))
+        1..=3 => scene.hear_from_all(except: "shed-door")
+        else => scene.cross(doorway, u8(rng.below(6)), u8(rng.below(6)), rng.below(4) == 0)
+      }
+
+      shown.push(scene.rooms())
+    }
+
+    shown
+  })
+
+  expect days[0] == days[1]
+}
