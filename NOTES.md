@@ -34,7 +34,7 @@
 - For 2 seconds after a run is first heard, totals from an older one may still arrive. So the sensor's reports in that time don't bring it up to date, for a shortfall, a head count or a closing, and its next one does.
 - A sensor is also silent if the machine's clock has been set back to more than 30 seconds before its last report. So one that has died goes unmarked only for the minute in which the clock passes that time again.
 - A sensor's trust is 1 + 999 / (1 + the people it miscounted in its last seven checks), rounded down, and 0 while it's silent. A repair takes the route whose doorways' trust adds up to least. On a tie it takes people from outside, and then from rooms with no limit, however long the routes are.
-- A repair never takes back the people whose leaving made a room short. So a count of a room that's short leaves them in the neighbor that it names. A count of the room that they're in may send them anywhere.
+- A repair never takes back the people whose leaving made a room short, for as long as it's short of them. So a count of a room that's short leaves them in the neighbor that it names. A count of the room that they're in may send them anywhere.
 - A shortfall's repair is *pending* at first. It enters the permanent record only when all of the room's sensors have reported again and none has explained it.
 - A room's repair stays pending for as long as one of its sensors is silent. A head count of that room takes its place, which gives back any people that it had taken from other rooms.
 - A counted room's protection lasts through a restart, and through a change of layout if the room keeps its name. A closing's own zeros don't start it.

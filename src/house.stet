@@ -1,5 +1,5 @@
 // What's known about the house right now, and the rules for changing it. Nothing here waits.
-part house_v1, proofs/house
+part house_versions, proofs/house
 
 import server/store
 import ./closing
@@ -10,15 +10,12 @@ import ./repairs { HeadCount, Repair }
 import ./routes
 import ./tally { Tally }
 import ./trust { Sensor }
+import ./witnesses { Party, Witnesses }
 
 // What's known about a room besides its count.
 data RoomState {
   // The people who have left it without having been seen to enter.
   shortfall: Doubt? = none,
-
-  // The people here who made some room's shortfall, by leaving it. They're the evidence for that
-  // shortfall, so its repair mustn't be to send them back.
-  witnesses: Int = 0,
 
   // Whether a guide has counted it since anyone last went in or out.
   is_anchored: Bool = false,
@@ -54,13 +51,14 @@ pub type House {
   pub readonly tally: Tally,
   pub readonly sensors: List<Sensor>,
   rooms: List<RoomState>,
+  witnesses: Witnesses = Witnesses(),
 }
   claim @tally.rooms.size == @plan.rooms.size and @rooms.size == @plan.rooms.size
   claim @sensors.size == @plan.doorways.size
 
 pub House is store.Row {
-  version = 2
-  fn upgrade(take old: HouseV1) -> House { old.upgraded() }
+  version = 3
+  fn upgrade(take old: HouseV2) -> House { old.upgraded() }
 }
 
 pub fn House.new(plan: Plan) -> House {
@@ -231,7 +229,12 @@ pub fn House.estimate(self, now: Moment) -> Estimate {
 fn House.floor(self, room: Size) -> Int {
   count = @tally.rooms[room]
   state = @rooms[room]
-  kept = if state.is_protected or state.is_anchored { count } else { min(state.witnesses, count) }
+  kept = if state.is_protected or state.is_anchored {
+    count
+  } else {
+    min(@witnesses.people_in(room), count)
+  }
+
   made_up = if state.shortfall is some(doubt) { count + doubt.people } else { 0 }
   max(max(kept, made_up), 0)
 }
@@ -341,11 +344,6 @@ pub fn House.hear(edit self, doorway: Size, crossings: Crossings, now: Moment) -
     }
   }
 
-  // Witnesses of the shortfalls that have ended are no evidence for one that this report begins.
-  if @rooms.all(room => room.shortfall is none) {
-    for edit room in @rooms { room.witnesses = 0 }
-  }
-
   Doorway { from, to, .. } = @plan.doorways[doorway]
   Crossings { forward, backward, follows_gap, .. } = crossings
   @sensors[doorway].hear(crossings, now)
@@ -358,8 +356,10 @@ pub fn House.hear(edit self, doorway: Size, crossings: Crossings, now: Moment) -
     - backward
     - @repeated(to, traffic, now).people()
     + @repeated(from, traffic.reversed(), now).people()
+  (from_missed, to_missed) = (@missing(from), @missing(to))
   made = @review(from, to, traffic, now)
-  if moved > 0 { @move_witnesses(from, to, moved) } else { @move_witnesses(to, from, -moved) }
+  @move_witnesses(from, to, max(moved, 0), explained: to_missed - @missing(to))
+  @move_witnesses(to, from, max(-moved, 0), explained: from_missed - @missing(from))
   made + @settle(from, now) + @settle(to, now)
 }
 
@@ -384,21 +384,30 @@ spec fn House.believed(self, place: Int) -> Int {
   @tally.held(place) + (@rooms.get(place)?.shortfall?.people else 0)
 }
 
-// Sensors can't tell people apart, so a room's witnesses are taken to be the first to leave it.
-fn House.move_witnesses(edit self, from: Place, to: Place, people: Int) {
-  claim @plan == old @plan and @tally == old @tally and @sensors == old @sensors
-  claim every index, room in @rooms {
-    was = (old @rooms)[index]
-    identical(room, RoomState { ..was, witnesses: room.witnesses })
-      and (index == from or index == to or room.witnesses == was.witnesses)
+// How many people a place is short of.
+fn House.missing(self, place: Place) -> Int { @rooms.get(place)?.shortfall?.people else 0 }
+
+// Follows people into a place, once they've ended its shortfall or explained that much of it.
+fn House.move_witnesses(edit self, from: Place, to: Place, people: Int, explained: Int = 0) {
+  claim identical(self, House { ..old self, witnesses: @witnesses })
+
+  // Whoever comes in from outside is someone new.
+  var moving = if from == @plan.outside() { 0 } else { people }
+
+  // Those who have explained a shortfall had already gone on, to where its witnesses are.
+  dismissed = if @missing(to) == 0 {
+    @witnesses.dismiss(to)
+  } else {
+    @witnesses.dismiss(to, explained)
   }
 
-  claim keeps_counts(old self, self, -1) and keeps_protection(old self, self)
+  for party in dismissed {
+    gone_on = min(moving, party.people)
+    @witnesses.move(from, party.place, gone_on)
+    moving -= gone_on
+  }
 
-  if from == @plan.outside() { return }
-  moved = min(people, @rooms[from].witnesses)
-  @rooms[from].witnesses -= moved
-  if to != @plan.outside() { @rooms[to].witnesses += moved }
+  @witnesses.move(from, to, moving)
 }
 
 // Brings the doubts on both sides of a doorway up to date with a report that the tally already
@@ -610,6 +619,7 @@ fn part_of(share: Int, people: Int) -> Int { people.clamp(min(share, 0), max(sha
 // Head counts have just taken back `lost` of the place's people.
 fn House.review_shortfall(edit self, place: Place, traffic: Traffic, lost: Int, now: Moment) {
   if place == @plan.outside() { return }
+  was_missing = @missing(place)
   edit room = @rooms[place]
   if edit room.shortfall is some(doubt) {
     // Whoever has explained a head count can't explain the shortfall too.
@@ -621,7 +631,7 @@ fn House.review_shortfall(edit self, place: Place, traffic: Traffic, lost: Int, 
   missing = -@tally.rooms[place]
   newly_missing = missing - (room.shortfall?.people else 0)
   if newly_missing > 0 {
-    room.witnesses += newly_missing
+    @witnesses.add(Party { short: place, place, people: missing - was_missing })
     room.shortfall = Doubt(missing, @plan.doorways_of(place), now)
   }
 }
@@ -655,6 +665,7 @@ fn House.settle(edit self, place: Place, now: Moment) -> List<Repair> {
   made = @repair(edit tally, floors, now)
   @tally = tally
   @rooms[place].shortfall = none
+  _ = @witnesses.dismiss(place)
   made
 }
 
@@ -727,8 +738,7 @@ pub fn House.anchor(
         and other.open_count?.count == was.open_count?.count
         and (other.open_count?.doubt == was.open_count?.doubt
           or (old self).has_named(index, @plan.rooms[room].name))
-        and (index == neighbor
-          or (other.shortfall == was.shortfall and other.witnesses == was.witnesses)))
+        and (index == neighbor or other.shortfall == was.shortfall))
   }
 
   difference = count.people - @tally.rooms[room]
@@ -755,9 +765,10 @@ pub fn House.anchor(
   in_doubt = rest - already_there + earlier - @end_shares_of(room)
   awaited = @plan.doorways_of(room).filter(doorway => not caught_up.has(doorway))
   doubt = Doubt(in_doubt, awaited, count.at)
-  witnesses = min(@rooms[room].witnesses, count.people)
   open_count = OpenCount { count, doubt, shares }
-  @rooms[room] = RoomState { witnesses, is_anchored: true, is_protected: true, open_count }
+  @rooms[room] = RoomState { is_anchored: true, is_protected: true, open_count }
+  _ = @witnesses.dismiss(room)
+  @witnesses.move(room, @plan.outside(), @witnesses.people_in(room) - count.people)
   made
 }
 
@@ -769,7 +780,8 @@ spec fn House.can_cover(self, neighbor: Size, room: Size, people: Int) -> Bool {
     and share.stranded != 0
   can_give = not other.is_protected
     and people
-      <= @believed(neighbor) - if own.shortfall is none { 0 } else { max(other.witnesses, 0) }
+      <= @believed(neighbor)
+        - if own.shortfall is none { 0 } else { max(@witnesses.people_in(neighbor), 0) }
   not other.is_anchored and not is_stranded and (people <= 0 or can_give)
 }
 
@@ -809,10 +821,8 @@ fn House.bring(edit self, neighbor: Size, room: Size, wanted: Int) -> Int {
   claim @tally.rooms[room] == (old @tally).rooms[room] + result
   claim @tally.rooms[neighbor] == (old @tally).rooms[neighbor] - result
   claim is_for_room(old self, self, room)
-  claim every index, other in @rooms {
-    index == room
-      or index == neighbor
-      or (keeps_people(old self, self, index) and other.witnesses == (old @rooms)[index].witnesses)
+  claim every index in 0..@rooms.size {
+    index == room or index == neighbor or keeps_people(old self, self, index)
   }
 
   if @rooms[neighbor].is_anchored { return 0 }
@@ -821,8 +831,8 @@ fn House.bring(edit self, neighbor: Size, room: Size, wanted: Int) -> Int {
   if people >= 0 {
     @move_witnesses(neighbor, room, people)
   } else {
-    @move_witnesses(room, neighbor, -people)
     @rooms[neighbor].shortfall = @rooms[neighbor].shortfall?.without(-people)
+    @move_witnesses(room, neighbor, -people)
   }
 
   people
@@ -833,7 +843,7 @@ fn House.bring(edit self, neighbor: Size, room: Size, wanted: Int) -> Int {
 fn House.spare(self, neighbor: Size, room: Size) -> Int {
   state = @rooms[neighbor]
   if state.is_protected { return 0 }
-  kept = min(state.witnesses, @rooms[room].shortfall?.people else 0)
+  kept = min(@witnesses.people_in(neighbor), @missing(room))
   people = max(@tally.rooms[neighbor] + (state.shortfall?.people else 0), 0)
   people - part_of(people, kept)
 }

@@ -663,10 +663,32 @@ test "in data of the first version, a room is protected if a guide's count has l
       RoomStateV1 { open_count: waiting },
       RoomStateV1 {},
     ],
-  }.upgraded()
+  }
+    .upgraded()
+    .upgraded()
 
   expect house.rooms.map(room => room.is_protected) == [false, true, waiting.count.people > 0, true]
   expect house.estimate(now).rooms == [0, 3, 3, 3] and house.open_count(2) == waiting.count
+}
+
+test "in data of the second version, each short room keeps its own witnesses, and no more" {
+  now = Moment.epoch()
+  var tally = Tally(4)
+  for room, people in [4, -1, 2, -2] { tally.move(4, room, people) }
+  house = HouseV2 {
+    plan: mansion(),
+    tally,
+    sensors: List.filled(5, Sensor()),
+    rooms: [
+      RoomStateV2 { witnesses: 4 },
+      RoomStateV2 { shortfall: Doubt(1, [2], now) },
+      RoomStateV2 { witnesses: 2 },
+      RoomStateV2 { shortfall: Doubt(2, [4], now) },
+    ],
+  }.upgraded()
+
+  expect List.filled_by(4, room => house.witnesses.people_in(room)) == [1, 0, 2, 0]
+  expect house.estimate(now).rooms == [4, 0, 2, 0]
 }
 
 // ## Head counts that name a neighbor
@@ -990,4 +1012,20 @@ test "whatever happens in a house, a repair that's pending in its shed makes no 
   })
 
   expect days[0] == days[1]
+}
+
+test "when lost totals move a shortfall next door, its repair doesn't send the same people back" {
+  var scene = Scene()
+  for doorway in [3, 4] { scene.house.sensors[doorway].add_check(5) }
+  scene.cross("study-door", 3)
+  scene.cross("stairs", 3, follows_gap: true)  // The front door missed them.
+  expect scene.rooms() == [0, 0, 0, 3] and scene.pending() == ["3 outside>hall front"]
+}
+
+test "people whom lost totals have explained may be repaired, while the rest are still missing" {
+  var scene = Scene()
+  scene.cross("stairs", 5)
+  scene.cross("front", 3, follows_gap: true)
+  scene.cross("study-door", 0, 3)
+  expect scene.rooms() == [0, 0, 5, 0]
 }
