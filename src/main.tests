@@ -1625,3 +1625,26 @@ test "a repair that's pending in the kitchen doesn't double the people upstairs"
     ]
   })
 }
+
+test "people who go into the study don't cancel a miss that its door had already shown" {
+  (missed, is_idle_lost) = each((3, true), (1, false))
+  with_server(() => {
+    var doors = Doors()
+    doors.steps([("front", 8), ("stairs", 8)])
+    for _ in 0..missed { doors.cross("study-door", 0, 1) }
+    if is_idle_lost {
+      wait(3s)
+      doors.cross("study-door", 0, is_lost: true)
+      wait(3s)
+      for _ in 0..5 { doors.cross("study-door", 1) }
+    } else {
+      wait(1s)
+      doors.cross("study-door", 5)
+    }
+
+    doors.pause()
+    expect people() == [8, 0, 0, 3, 5]
+    expect send("ann", "ROOMS").contains("study people=5 limit=4 status=over")
+    expect repairs() == ["repair 1 people={missed} from=landing to=study doorway=study-door"]
+  })
+}
