@@ -1029,3 +1029,31 @@ test "people whom lost totals have explained may be repaired, while the rest are
   scene.cross("study-door", 0, 3)
   expect scene.rooms() == [0, 0, 5, 0]
 }
+
+test "if just one doorway is used, its room shows all who have gone in since it was last empty" (
+  seed: u32,
+) {
+  var rng = random.new(seed)
+  var scene = Scene.random(edit rng)
+  house = copy scene.house.plan
+  room = rng.below(house.rooms.size)
+  ends = house.doorways[scene.random_doorway(room, edit rng)]
+  scene.house.tally.move(house.outside(), ends.beyond(room), 1000)
+
+  var people = 0
+  for _ in 0..30 {
+    (entered, left) = (u8(rng.below(4)), u8(rng.below(5)))
+    (forward, backward) = if ends.to == room { (entered, left) } else { (left, entered) }
+    scene.now -= 1s * rng.below(4)
+    scene.cross(ends.name, forward, backward, follows_gap: rng.below(2) == 0)
+    people = max(people + entered - left, 0)
+    expect scene.rooms()[room] == people
+
+    match rng.below(10) {
+      0 => scene.count(house.rooms[room].name, people)
+      1 => scene.count(house.rooms[room].name, people, house.name_of(ends.beyond(room)))
+      2 => scene.hear_from_all()
+      else => {}
+    }
+  }
+}
