@@ -24,6 +24,7 @@
 - A sensor's first report counts from zero, even if it was running before the server knew of it. Closing the house puts the rooms right, but sensors that began at different times may be blamed, and that stays in their last seven checks.
 - Nothing makes good a datagram that's lost just before its sensor restarts. Its people count as missed by that sensor, and are repaired and blamed as any other miscount is.
 - A datagram is taken to arrive within 2 seconds or not at all. Crossings are taken as possibly older than a shortfall or a head count only if they arrive that soon after it, or after a gap in their sensor's sequence and no later than the report that brings it up to date.
+- Within a run, people whom a doorway reports going in never explain those whom it had already reported coming out, even once a head count has taken the place of that shortfall. They may explain those who left by another doorway, up to 2 seconds before (rule 4).
 - Such older crossings take back as much of a head count's repair as they explain. That's recorded as a further repair against the same head count. Only the people left over can explain the room's shortfall.
 - So totals that come after an outage win over a head count, as far as they could explain it, even if it had corrected a real miscount.
 - A head count's repair is to or from the neighbor that it names, as far as it can be, and otherwise outside. It changes no other room's saved count.

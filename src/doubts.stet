@@ -1,13 +1,23 @@
 // When a room's count is found to be wrong, the cause may be a sensor that miscounted, or just
 // totals that haven't arrived. A doubt stays open until the room's sensors have shown which.
 import server/store
+import ./exits { Run, UnseenExits }
 
 // A datagram that takes longer than this to arrive is taken for news of people who just crossed.
 pub const max_delay = 2s
 
 // One doorway's report, as a room on either side of it sees it. Just after a sensor restarts,
 // its totals from as long ago as `lag` may still be to come.
-pub data Traffic { doorway: Size, entered: Size, left: Size, follows_gap: Bool, lag: Duration = 0s }
+pub data Traffic {
+  doorway: Size,
+  entered: Size,
+  left: Size,
+  follows_gap: Bool,
+  lag: Duration = 0s,
+  run_number: Int = 0,
+}
+
+pub fn Traffic.run(self) -> Run { Run { doorway: @doorway, number: @run_number } }
 
 // The same report, from the doorway's other side.
 pub fn Traffic.reversed(self) -> Traffic { Traffic { ..self, entered: @left, left: @entered } }
@@ -20,26 +30,39 @@ pub fn Traffic.without(self, people: Int) -> Traffic {
 pub type Doubt {
   since: Moment,
   pub readonly people: Int,  // how many more were in the room than its count, or fewer if below 0
-  awaited: List<Size>,       // the doorways that may still have older crossings to report
+  awaited: List<Size>,  // the doorways that may still have older crossings to report
+  pub readonly unseen: UnseenExits = UnseenExits(),  // those of its people who have left again
 }
 
 pub Doubt is store.Row
 
-pub fn Doubt.new(people: Int, take doorways: List<Size>, now: Moment) -> Doubt {
-  Doubt { since: now, people, awaited: doorways }
+pub fn Doubt.new(
+  people: Int,
+  take doorways: List<Size>,
+  now: Moment,
+  take unseen: UnseenExits = UnseenExits(),
+) -> Doubt {
+  Doubt { since: now, people, awaited: doorways, unseen }
 }
 
 // The same doubt in a new layout, where `kept` has the new index of each doorway that's still
 // there.
 pub fn Doubt.renumbered(self, kept: [Size?]) -> Doubt {
-  Doubt { ..self, awaited: @awaited.filter_map(doorway => kept[doorway]) }
+  Doubt {
+    ..self,
+    awaited: @awaited.filter_map(doorway => kept[doorway]),
+    unseen: @unseen.renumbered(kept),
+  }
 }
 
 pub fn Doubt.add(edit self, people: Int) { @people += people }
 
 // What's left of a shortfall once some of its people have been found, if any is.
 pub fn Doubt.without(self, found: Int) -> Doubt? {
-  if found < @people { Doubt { ..self, people: @people - found } } else { none }
+  if found >= @people { return none }
+  var rest = Doubt { ..self, people: @people - found }
+  rest.unseen.explain(none, found, rest.people)
+  rest
 }
 
 // Whether what's left of the doubt can only be a miscount.
@@ -48,6 +71,20 @@ pub fn Doubt.is_settled(self) -> Bool { @awaited.is_empty() }
 // The people that late totals may yet explain.
 pub fn Doubt.people_awaited(self) -> Int {
   if @is_settled() { 0 } else { @people }
+}
+
+// The same report, with no more people entering than could be among these `missing` ones.
+pub fn Doubt.in_order(self, missing: Int, traffic: Traffic, now: Moment) -> Traffic {
+  earlier = @unseen.before_next(traffic.run(), traffic.follows_gap, now)
+  Traffic { ..traffic, entered: min(traffic.entered, max(missing - earlier, 0)) }
+}
+
+// Returns `in_order`, and notes that its people may be those who have left by other doorways.
+pub fn Doubt.admit(edit self, missing: Int, traffic: Traffic, now: Moment) -> Traffic {
+  admitted = @in_order(missing, traffic, now)
+  found = @explained(missing, admitted, now)
+  @unseen.explain(traffic.run(), found, missing - found)
+  admitted
 }
 
 // Returns the part of `people` that this report explains, and takes that off it.

@@ -4,6 +4,7 @@ part house_versions, proofs/house
 import server/store
 import ./closing
 import ./doubts { Doubt, Traffic }
+import ./exits { RecentExits, UnseenExits }
 import ./plan { Doorway, Name, Place, Plan }
 import ./readings { Crossings }
 import ./repairs { HeadCount, Repair }
@@ -16,6 +17,8 @@ import ./witnesses { Party, Witnesses }
 data RoomState {
   // The people who have left it without having been seen to enter.
   shortfall: Doubt? = none,
+
+  recent_exits: RecentExits = RecentExits(),
 
   // Whether a guide has counted it since anyone last went in or out.
   is_anchored: Bool = false,
@@ -32,6 +35,12 @@ data OpenCount {
   count: HeadCount,
   doubt: Doubt,                      // Its people are the outside's part of the repair.
   shares: Map<Name, Share> = Map(),  // the part of each neighbor that a guide has named
+}
+
+// The people that it has added to its room, from all places.
+fn OpenCount.added(self) -> Int {
+  max(@doubt.people, 0)
+    + @shares.values().sum(share => max(share.in_doubt, 0) + max(share.stranded, 0))
 }
 
 // The people that a room's head counts have brought from a neighbor, or sent there if below zero.
@@ -283,7 +292,13 @@ fn House.caution(self, place: Place) -> Int {
 
 // Counts the people who are new in a report from a doorway's sensor. Returns the repairs that this
 // has made permanent, for the caller to record.
-pub fn House.hear(edit self, doorway: Size, crossings: Crossings, now: Moment) -> List<Repair> {
+pub fn House.hear(
+  edit self,
+  doorway: Size,
+  crossings: Crossings,
+  now: Moment,
+  run_number: Int = 0,
+) -> List<Repair> {
   require doorway < @plan.doorways.size
   claim @plan == old @plan
 
@@ -348,7 +363,7 @@ pub fn House.hear(edit self, doorway: Size, crossings: Crossings, now: Moment) -
   Crossings { forward, backward, follows_gap, .. } = crossings
   @sensors[doorway].hear(crossings, now)
   lag = @sensors[doorway].lag(now)
-  traffic = Traffic { doorway, entered: forward, left: backward, follows_gap, lag }
+  traffic = Traffic { doorway, entered: forward, left: backward, follows_gap, lag, run_number }
   @tally.move(from, to, forward - backward)
 
   // A head count has already moved any witnesses among the people that it stood in for.
@@ -472,8 +487,12 @@ fn House.repeated(self, place: Place, traffic: Traffic, now: Moment) -> Share {
   open = @rooms.get(place)?.open_count else return Share {}
   beyond = @plan.rooms.get(@plan.doorways[traffic.doorway].beyond(place)) else return Share {}
   share = open.shares.get(beyond.name) else return Share {}
-  in_doubt = open.doubt.explained(share.in_doubt, traffic, now)
-  Share { in_doubt, stranded: open.doubt.explained(share.stranded, traffic.without(in_doubt), now) }
+  admitted = open.doubt.in_order(open.added(), traffic, now)
+  in_doubt = open.doubt.explained(share.in_doubt, admitted, now)
+  Share {
+    in_doubt,
+    stranded: open.doubt.explained(share.stranded, admitted.without(in_doubt), now),
+  }
 }
 
 // Takes back as much of a head count's repair as these late totals would count a second time.
@@ -507,6 +526,7 @@ fn House.review_head_count(edit self, room: Place, traffic: Traffic, now: Moment
   if room == @plan.outside() { return [] }
   if traffic.entered > 0 or traffic.left > 0 { @rooms[room].is_anchored = false }
   var open = @rooms[room].open_count else return []
+  admitted = open.doubt.admit(open.added(), traffic, now)
 
   // The neighbor on the other side has been given this report too, so its share comes first.
   beyond = @plan.doorways[traffic.doorway].beyond(room)
@@ -518,7 +538,7 @@ fn House.review_head_count(edit self, room: Place, traffic: Traffic, now: Moment
   }
 
   // The outside's part comes next, and then those of the other neighbors.
-  unused = traffic.without(repeated.in_doubt)
+  unused = admitted.without(repeated.in_doubt)
   var doubt = copy open.doubt
   explained = doubt.hear(unused, now)
   made += @move_for(open.count, @plan.outside(), room, repeated.stranded - explained)
@@ -621,9 +641,11 @@ fn House.review_shortfall(edit self, place: Place, traffic: Traffic, lost: Int, 
   if place == @plan.outside() { return }
   was_missing = @missing(place)
   edit room = @rooms[place]
+  room.recent_exits.add(traffic.run(), traffic.left, now)
   if edit room.shortfall is some(doubt) {
     // Whoever has explained a head count can't explain the shortfall too.
-    _ = doubt.hear(traffic.without(part_of(traffic.entered, lost)), now)
+    admitted = doubt.admit(was_missing, traffic.without(part_of(traffic.entered, lost)), now)
+    _ = doubt.hear(admitted, now)
     if doubt.people == 0 { room.shortfall = none }
   }
 
@@ -632,7 +654,10 @@ fn House.review_shortfall(edit self, place: Place, traffic: Traffic, lost: Int, 
   newly_missing = missing - (room.shortfall?.people else 0)
   if newly_missing > 0 {
     @witnesses.add(Party { short: place, place, people: missing - was_missing })
-    room.shortfall = Doubt(missing, @plan.doorways_of(place), now)
+    var unseen = room.shortfall?.unseen else UnseenExits()
+    others = room.recent_exits.besides(traffic.run(), now)
+    unseen.add(traffic.run(), min(newly_missing, traffic.left), missing, others)
+    room.shortfall = Doubt(missing, @plan.doorways_of(place), now, unseen)
   }
 }
 
@@ -754,6 +779,7 @@ pub fn House.anchor(
       stranded: share.stranded - already_there,
     }
 
+    @rooms[other].recent_exits.add(none, max(given, 0), count.at)
     made = repairs.of_head_count(@plan, other, room, given, count)
   }
 
@@ -764,9 +790,12 @@ pub fn House.anchor(
   earlier = @rooms[room].open_count?.doubt.people_awaited() else 0
   in_doubt = rest - already_there + earlier - @end_shares_of(room)
   awaited = @plan.doorways_of(room).filter(doorway => not caught_up.has(doorway))
-  doubt = Doubt(in_doubt, awaited, count.at)
+  var unseen = @rooms[room].open_count?.doubt.unseen else UnseenExits()
+  if @rooms[room].shortfall is some(shortfall) { unseen.add_all(shortfall.unseen) }
+  doubt = Doubt(in_doubt, awaited, count.at, unseen)
   open_count = OpenCount { count, doubt, shares }
-  @rooms[room] = RoomState { is_anchored: true, is_protected: true, open_count }
+  edit state = @rooms[room]
+  state = RoomState { ..state, shortfall: none, is_anchored: true, is_protected: true, open_count }
   _ = @witnesses.dismiss(room)
   @witnesses.move(room, @plan.outside(), @witnesses.people_in(room) - count.people)
   made

@@ -1057,3 +1057,26 @@ test "if just one doorway is used, its room shows all who have gone in since it 
     }
   }
 }
+
+test "people who go in may explain those who left by another doorway, though not by their own" {
+  var scene = Scene()
+  scene.cross("stairs", 2)
+  scene.cross("front", 0, 1)
+  scene.cross("front", 5, follows_gap: true)
+  expect scene.rooms() == [3, 0, 2, 0]
+}
+
+test "people who go in may be those whose leaving by another doorway overtook them" {
+  var scene = Scene()
+  scene.cross("front", 1)
+  counted = each("", "hall", "landing")
+  if counted == "landing" { scene.count("landing", 1, "hall") } else { scene.cross("stairs", 1) }
+  if counted == "hall" { scene.count("hall", 0) }
+  (delay, hall) = each((999ms, 0), (1s, 1))
+  for (forward, backward) in [(u8(0), u8(1)), (1, 0)] {
+    scene.now += delay - 3s
+    scene.cross("front", forward, backward)
+  }
+
+  expect scene.rooms() == [hall, 0, 1, 0]
+}

@@ -1648,3 +1648,12 @@ test "people who go into the study don't cancel a miss that its door had already
     expect repairs() == ["repair 1 people={missed} from=landing to=study doorway=study-door"]
   })
 }
+
+test "an old run's late totals explain the people whom the new run saw coming out" {
+  with_server(() => {
+    begin_runs(["front"])
+    report("front", 1, 0, 2, run: 2)
+    report("front", 2, 2, 0)
+    expect people() == [0, 0, 0, 0, 0] and send("ann", "PENDING") == "OK 0"
+  })
+}

@@ -224,7 +224,7 @@ pub fn State.hear(edit self, report: Report, now: Moment) -> Outcome {
 
   @readings.put(key, reading)
   if has_entered(@house.plan, doorway, crossings) { @arrivals += 1 }
-  @record(@house.hear(doorway, crossings, now), now)
+  @record(@house.hear(doorway, crossings, now, report.run), now)
   :counted
 }
 
