@@ -1657,3 +1657,20 @@ test "an old run's late totals explain the people whom the new run saw coming ou
     expect people() == [0, 0, 0, 0, 0] and send("ann", "PENDING") == "OK 0"
   })
 }
+
+test "a datagram that's lost at the front door is made good, though the stairs have miscounted" {
+  (earlier, missed) = each((u16(4), u16(1)), (0, 5))
+  with_server(() => {
+    var doors = Doors()
+    doors.go_up_to_study(earlier)
+    doors.pause()
+    doors.cross("front", missed, is_lost: true)
+    doors.cross("study-door", missed)
+    doors.pause_without("front", 3s)
+    doors.keep_reporting(["front"], 3s)
+    doors.pause()
+    expect people() == [5, 0, 0, 0, 5] and send("ann", "PENDING") == "OK 0"
+    expect overs() == ["spell 1 place=study limit=4 peak=5 open"]
+    expect repairs() == ["repair 1 people={missed} from=hall to=landing doorway=stairs"]
+  })
+}
