@@ -1080,3 +1080,76 @@ test "people who go in may be those whose leaving by another doorway overtook th
 
   expect scene.rooms() == [hall, 0, 1, 0]
 }
+
+// Three seconds pass, and then these doorways all report at once, with any totals that were lost.
+fn Scene.catch_up(edit self, doorways: [Size], lost: Map<Size, Crossings> = Map()) {
+  @now += 3s
+  for doorway in doorways {
+    crossings = lost.get(doorway) else Crossings { forward: 0, backward: 0, follows_gap: false }
+    @recorded += @house.hear(doorway, crossings, @now).map(describe)
+  }
+}
+
+fn Scene.shuffled_doorways(self, edit rng: random.Rng) -> List<Size> {
+  var doorways = List.filled_by(@house.sensors.size, doorway => Size(doorway))
+  rng.shuffle(edit doorways)
+  doorways
+}
+
+// A generated house with people in some of its rooms, and with no sensor silent.
+fn Scene.occupied(edit rng: random.Rng) -> Scene {
+  var scene = Scene.random(edit rng)
+  outside = scene.house.plan.outside()
+  for room in 0..outside {
+    scene.house.tally.move(outside, room, rng.below(2) * rng.below(6))
+  }
+
+  scene.catch_up(scene.shuffled_doorways(edit rng))
+  scene
+}
+
+// The totals that make good a lost datagram, in which people went through a doorway from this side.
+fn Scene.late_totals(self, doorway: Size, from: Place, people: u8) -> Crossings {
+  forward = if @house.plan.doorways[doorway].from == from { people } else { 0 }
+  Crossings { forward, backward: people - forward, follows_gap: true }
+}
+
+// A party walks into two copies of a house, and one of them loses a datagram.
+fn expect_loss_to_be_made_good(edit rng: random.Rng) {
+  var whole = Scene.occupied(edit rng)
+  var lossy = copy whole, lost = Map<Size, Crossings>()
+  people = u8(1 + rng.below(5))
+  (missed_step, lost_step) = (rng.below(3), rng.below(4))
+  var place = whole.house.plan.outside(), visited = Set.of([place])
+  for step in 0..5 {
+    onward = whole.house.plan.doorways_of(place).filter(doorway => {
+      not visited.has(whole.house.plan.doorways[doorway].beyond(place))
+    })
+
+    doorway = rng.choice(onward) else break
+    if step != missed_step {
+      _ = whole.walk(doorway, place, people)
+      if step == lost_step {
+        lost[doorway] = whole.late_totals(doorway, place, people)
+      } else {
+        _ = lossy.walk(doorway, place, people)
+      }
+    }
+
+    place = whole.house.plan.doorways[doorway].beyond(place)
+    visited.add(place)
+  }
+
+  order = whole.shuffled_doorways(edit rng)
+  lossy.catch_up(order, lost)
+  lossy.catch_up(order)
+  whole.catch_up(order)
+  expect lossy.rooms() == whole.rooms() and lossy.pending().is_empty()
+}
+
+test "if one door misses a party, a datagram that's lost at another changes nothing in the end" (
+  seed: u32,
+) {
+  var rng = random.new(seed)
+  for _ in 0..20 { expect_loss_to_be_made_good(edit rng) }
+}
