@@ -8,7 +8,7 @@
 1. No room shows fewer than zero people.
 2. The rooms add up to the house total.
 3. Every repair is recorded against a doorway or a head count, and the record is never rewritten.
-4. A lost datagram is made good by that sensor's next running total, and nobody is counted twice because a datagram was repeated, or late by up to 2 seconds. One that's later, with no gap before it, is taken for new people, so those that a repair stood in for are counted twice.
+4. A lost datagram is made good by that sensor's next running total, even if another door has miscounted meanwhile, and nobody is counted twice because a datagram was repeated, or late by up to 2 seconds. One that's later, with no gap before it, is taken for new people, so those that a repair stood in for are counted twice.
 5. A room shows what a guide counted there until one of its own doorways reports someone. Once a guide has counted a room, no repair of another room lowers it until the house is closed.
 6. The closing check blames a sensor only for what the sensors reported, and never for the server's own guesses.
 7. Only the house's sensors and guides can change a count.
@@ -36,7 +36,8 @@
 - A sensor is also silent if the machine's clock has been set back to more than 30 seconds before its last report. So one that has died goes unmarked only for the minute in which the clock passes that time again.
 - A sensor's trust is 1 + 999 / (1 + the people it miscounted in its last seven checks), rounded down, and 0 while it's silent. A repair takes the route whose doorways' trust adds up to least. On a tie it takes people from outside, and then from rooms with no limit, however long the routes are.
 - A repair never takes back the people whose leaving made a room short, for as long as it's short of them. So a count of a room that's short leaves them in the neighbor that it names. A count of the room that they're in may send them anywhere.
-- A shortfall's repair is *pending* at first. It enters the permanent record only when all of the room's sensors have reported again and none has explained it.
+- Those people are taken to be the first to leave each room. If they come in totals after a gap, they're taken to be the first who have left it since that sensor's last report.
+- A shortfall's repair is *pending* at first. It enters the permanent record only when all of the room's sensors have reported again and none has explained it. It also waits for the sensors of each room that it takes people from, or would if they had any, unless those are silent.
 - A room's repair stays pending for as long as one of its sensors is silent. A head count of that room takes its place, which gives back any people that it had taken from other rooms.
 - A counted room's protection lasts through a restart, and through a change of layout if the room keeps its name. A closing's own zeros don't start it.
 - In data that was saved before rooms were protected, a room is protected if it still shows or awaits late totals for a count above zero, or was counted during a shortfall that's still pending. Any other has to be counted again.

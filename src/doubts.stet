@@ -100,9 +100,13 @@ pub fn Doubt.hear(edit self, traffic: Traffic, now: Moment) -> Int {
 
   explained = @explained(@people, traffic, now)
   @people -= explained
-  may_owe_more = @since <= now and now - @since - max_delay < traffic.lag
-  if not may_owe_more { @awaited.retain(doorway => doorway != traffic.doorway) }
+  if not @may_be_owed(traffic.lag, now) { @awaited.retain(doorway => doorway != traffic.doorway) }
   explained
+}
+
+// Whether a sensor that's this far behind may still have crossings from before the doubt began.
+pub fn Doubt.may_be_owed(self, lag: Duration, now: Moment) -> Bool {
+  @since <= now and now - @since - max_delay < lag
 }
 
 // The part of `people` that this report may have crossing before the doubt began.

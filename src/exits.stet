@@ -2,36 +2,54 @@
 // those whom it sees going in can't be those whom it has already seen coming out.
 import server/store
 import ./doubts { max_delay }
+import ./trust
 
 pub data Run { doorway: Size, number: Int }
 
-// People who left too lately to tell whether that was before or after another run's crossings.
-// `until` is when a report that follows no gap has to be the later one.
-pub data Recent { people: Int, until: Moment }
+// People who left with less than `max_delay` between them, and when the last was reported.
+pub data Group { people: Int, at: Moment }
 
-// Those whom a head count next door has taken have no run.
-pub type RecentExits { runs: Map<Run?, Recent> = Map() }
+// Whether it's too soon to tell if they left before or after the people in another run's report.
+fn Group.is_fresh(self, now: Moment) -> Bool { @at <= now < @at + max_delay }
+
+// Each run's latest group. Those whom a head count next door has taken have no run.
+pub type RecentExits { runs: Map<Run?, Group> = Map() }
 
 pub RecentExits is store.Row
 
 pub fn RecentExits.new() -> RecentExits { RecentExits {} }
 
 pub fn RecentExits.add(edit self, run: Run?, people: Size, now: Moment) {
-  @runs.retain((_, recent) => now < recent.until <= now + max_delay)
+  @runs.retain((_, group) => group.at <= now <= group.at + trust.silence)
   if people == 0 { return }
-  @runs[run] = Recent { people: people + (@runs.get(run)?.people else 0), until: now + max_delay }
+  ahead = if @runs.get(run) is some(group) and group.is_fresh(now) { group.people } else { 0 }
+  @runs[run] = Group { people: ahead + people, at: now }
 }
 
-pub fn RecentExits.besides(self, run: Run, now: Moment) -> Recent {
-  others = @runs.filter((other, _) => other != run).values()
-  Recent {
-    people: others.sum(recent => recent.people),
-    until: others.map(recent => recent.until).max() else now,
+// All who have been reported before this run's people, but may have left after them.
+pub fn RecentExits.overtaking(self, run: Run, now: Moment) -> Group {
+  others = @runs.filter((other, group) => other != run and group.is_fresh(now)).values()
+  Group {
+    people: others.sum(group => group.people),
+    at: others.map(group => group.at).max() else now,
   }
 }
 
+// The first group to have left within this time, and its doorway, which isn't `except`.
+pub fn RecentExits.first_within(self, time: Duration, except: Size, now: Moment) -> (Size, Group)? {
+  var first: (Size, Group)? = none
+  for run, group in @runs {
+    doorway = run?.doorway else continue
+    if doorway == except or now - group.at >= time { continue }
+    if first is not some((_, known)) or group.at < known.at { first = (doorway, group) }
+  }
+
+  first
+}
+
 // People who left without having been seen to enter. Only `certain` of them would still be missing
-// if the other runs' recent exits turn out to have come later.
+// without the exits that may have overtaken theirs. From `until`, a report that follows no gap is
+// later than those exits too.
 data Unseen { people: Int, certain: Int, until: Moment }
 
 pub type UnseenExits { runs: Map<Run, Unseen> = Map() }
@@ -41,11 +59,11 @@ pub UnseenExits is store.Row
 pub fn UnseenExits.new() -> UnseenExits { UnseenExits {} }
 
 // A run has reported these people leaving a room, which is now short of `missing` in all.
-pub fn UnseenExits.add(edit self, run: Run, people: Int, missing: Int, others: Recent) {
-  edit unseen = @runs.get_or_insert(run, Unseen { people: 0, certain: 0, until: others.until })
+pub fn UnseenExits.add(edit self, run: Run, people: Int, missing: Int, others: Group) {
+  edit unseen = @runs.get_or_insert(run, Unseen { people: 0, certain: 0, until: others.at })
   unseen.people += people
   unseen.certain = max(unseen.certain, min(unseen.people, missing - others.people))
-  unseen.until = others.until
+  unseen.until = others.at + max_delay
 }
 
 pub fn UnseenExits.add_all(edit self, later: UnseenExits) {

@@ -303,7 +303,7 @@ pub fn House.hear(
   claim @plan == old @plan
 
   // **A report moves just its own people,** between its doorway's two places. Any other change to a
-  // room is in the repairs that are returned, and there are none unless one of those was in doubt.
+  // room is in the repairs that are returned, and there are none unless some room was in doubt.
   spec ends = (old @plan).doorways[doorway]
   claim every index, room in @plan.rooms {
     @tally.rooms[index]
@@ -312,7 +312,10 @@ pub fn House.hear(
         + repairs.gain(result, room.name)
   }
 
-  claim result.is_empty() or (old self).is_in_doubt(ends.from) or (old self).is_in_doubt(ends.to)
+  claim result.is_empty()
+    or (old self).is_in_doubt(ends.from)
+    or (old self).is_in_doubt(ends.to)
+    or any room in 0..@rooms.size { (old self).is_due(room) }
 
   // **Each repair is against its own cause:** a doorway that it goes through, or the head count of
   // a room on either side of this one.
@@ -361,6 +364,7 @@ pub fn House.hear(
 
   Doorway { from, to, .. } = @plan.doorways[doorway]
   Crossings { forward, backward, follows_gap, .. } = crossings
+  earlier_lag = @sensors[doorway].lag(now)
   @sensors[doorway].hear(crossings, now)
   lag = @sensors[doorway].lag(now)
   traffic = Traffic { doorway, entered: forward, left: backward, follows_gap, lag, run_number }
@@ -372,10 +376,19 @@ pub fn House.hear(
     - @repeated(to, traffic, now).people()
     + @repeated(from, traffic.reversed(), now).people()
   (from_missed, to_missed) = (@missing(from), @missing(to))
-  made = @review(from, to, traffic, now)
-  @move_witnesses(from, to, max(moved, 0), explained: to_missed - @missing(to))
-  @move_witnesses(to, from, max(-moved, 0), explained: from_missed - @missing(from))
-  made + @settle(from, now) + @settle(to, now)
+  var made = @review(from, to, traffic, now)
+  age = if follows_gap { earlier_lag } else { 0s }
+  @follow_witnesses(doorway, to, max(moved, 0), to_missed, age, now)
+  @follow_witnesses(doorway, from, max(-moved, 0), from_missed, age, now)
+  made += @settle(from, now) + @settle(to, now)
+
+  // Another room's repair may have been waiting for this report.
+  for room in 0..@rooms.size {
+    was_waiting = @rooms[room].shortfall?.may_be_owed(earlier_lag, now) else false
+    if was_waiting and room != from and room != to { made += @settle(room, now) }
+  }
+
+  made
 }
 
 // Whether a place was short or has been counted, and is waiting to see what late totals explain.
@@ -402,8 +415,39 @@ spec fn House.believed(self, place: Int) -> Int {
 // How many people a place is short of.
 fn House.missing(self, place: Place) -> Int { @rooms.get(place)?.shortfall?.people else 0 }
 
-// Follows people into a place, once they've ended its shortfall or explained that much of it.
-fn House.move_witnesses(edit self, from: Place, to: Place, people: Int, explained: Int = 0) {
+// Follows reported people through a doorway into a place, which was short of `was_missing` until
+// then. They crossed as long ago as `age`, so they're taken to be among those who have left since.
+fn House.follow_witnesses(
+  edit self,
+  doorway: Size,
+  to: Place,
+  people: Int,
+  was_missing: Int,
+  age: Duration,
+  now: Moment,
+) {
+  claim identical(self, House { ..old self, witnesses: @witnesses })
+
+  var explained = max(was_missing - @missing(to), 0)
+  var followed = @move_witnesses(@plan.doorways[doorway].beyond(to), to, people, explained)
+  var place = to, time = age
+  while followed > 0 and place != @plan.outside() {
+    (exit, group) = @rooms[place].recent_exits.first_within(time, doorway, now) else return
+    next = @plan.doorways[exit].beyond(place)
+    followed = @witnesses.move(place, next, min(followed, group.people - explained))
+    (place, time, explained) = (next, now - group.at, 0)
+  }
+}
+
+// Moves the witnesses among these people, once they've ended a place's shortfall or explained that
+// much of it. Returns how many witnesses that leaves in the place.
+fn House.move_witnesses(
+  edit self,
+  from: Place,
+  to: Place,
+  people: Int,
+  explained: Int = 0,
+) -> ignorable Int {
   claim identical(self, House { ..old self, witnesses: @witnesses })
 
   // Whoever comes in from outside is someone new.
@@ -655,13 +699,13 @@ fn House.review_shortfall(edit self, place: Place, traffic: Traffic, lost: Int, 
   if newly_missing > 0 {
     @witnesses.add(Party { short: place, place, people: missing - was_missing })
     var unseen = room.shortfall?.unseen else UnseenExits()
-    others = room.recent_exits.besides(traffic.run(), now)
+    others = room.recent_exits.overtaking(traffic.run(), now)
     unseen.add(traffic.run(), min(newly_missing, traffic.left), missing, others)
     room.shortfall = Doubt(missing, @plan.doorways_of(place), now, unseen)
   }
 }
 
-// Repairs a place's shortfall for good, once no late totals can explain it.
+// Repairs a place's shortfall for good, once no late totals can explain it or change its route.
 fn House.settle(edit self, place: Place, now: Moment) -> List<Repair> {
   require place <= @rooms.size
   claim @plan == old @plan and @sensors == old @sensors
@@ -686,12 +730,42 @@ fn House.settle(edit self, place: Place, now: Moment) -> List<Repair> {
     if room == place { floor } else { min(floor, @tally.rooms[room]) }
   })
 
+  if @may_reroute(place, floors, now) { return [] }
+
   var tally = copy @tally
   made = @repair(edit tally, floors, now)
   @tally = tally
   @rooms[place].shortfall = none
   _ = @witnesses.dismiss(place)
   made
+}
+
+// Whether late totals could change where a short room's people are taken from. That's so if a room
+// whose count isn't yet certain would give some, supposing that it had enough.
+fn House.may_reroute(self, short: Size, floors: [Int], now: Moment) -> Bool {
+  doubt = @rooms[short].shortfall else return false
+
+  // A silent sensor isn't waited for, since it may be dead.
+  var behind = Set<Place>()
+  for index, sensor in @sensors {
+    if not sensor.is_silent(now) and doubt.may_be_owed(sensor.lag(now), now) {
+      behind.extend([@plan.doorways[index].from, @plan.doorways[index].to])
+    }
+  }
+
+  // Totals that explain another shortfall would let its witnesses go.
+  var unsure = copy behind
+  for party in @witnesses.parties {
+    if behind.has(party.short) { _ = unsure.add(party.place) }
+  }
+
+  unsure.retain(place => place != @plan.outside() and not @rooms[place].is_protected)
+  if unsure.is_empty() { return false }
+
+  var tally = copy @tally
+  for room in unsure { tally.move(@plan.outside(), room, doubt.people) }
+  _ = @repair(edit tally, floors, now)
+  unsure.any(room => tally.rooms[room] < @tally.rooms[room] + doubt.people)
 }
 
 // ## Head counts

@@ -1153,3 +1153,28 @@ test "if one door misses a party, a datagram that's lost at another changes noth
   var rng = random.new(seed)
   for _ in 0..20 { expect_loss_to_be_made_good(edit rng) }
 }
+
+test "a repair waits for a sensor that could change its route, until that falls silent" {
+  var scene = Scene()
+  scene.cross("front", 2)
+  scene.cross("study-door", 2)
+  for _ in 0..9 { scene.catch_up([1, 2, 3, 4]) }
+  expect scene.recorded.is_empty()
+  scene.catch_up([1, 2, 3, 4])
+  expect scene.recorded == ["2 outside>hall front", "2 hall>landing stairs"]
+}
+
+test "a repair doesn't wait for a sensor that's beyond where its people come from" {
+  var scene = Scene()
+  scene.cross("front", 2)
+  scene.cross("study-door", 2)
+  scene.catch_up([0, 1, 3, 4])
+  expect scene.recorded == ["2 hall>landing stairs"]
+}
+
+test "someone whose lost totals make a room short is taken to be whoever has gone on since" {
+  var scene = upstairs(1, 0)
+  scene.cross("stairs", 0, 1)  // This one had been in the study, and was missed going in.
+  scene.cross("study-door", 0, 1, follows_gap: true)
+  expect scene.rooms() == [1, 0, 0, 0] and scene.pending() == ["1 landing>study study-door"]
+}

@@ -6,7 +6,7 @@ import ./plan { Place }
 // Some witnesses of the room `short`, and where they are now.
 pub data Party { short: Size, place: Place, people: Int }
 
-pub type Witnesses { parties: List<Party> = [] }  // with the earliest first
+pub type Witnesses { pub readonly parties: List<Party> = [] }  // with the earliest first
 
 pub Witnesses is store.Row
 
@@ -29,8 +29,11 @@ pub fn Witnesses.add(edit self, party: Party) {
 }
 
 // Sensors can't tell people apart, so a room's witnesses are taken to be the first to leave it.
-pub fn Witnesses.move(edit self, from: Place, to: Place, people: Int) {
-  for party in @remove(people, it => it.place == from) { @add(Party { ..party, place: to }) }
+// Returns how many of these people were witnesses.
+pub fn Witnesses.move(edit self, from: Place, to: Place, people: Int) -> ignorable Int {
+  moved = @remove(people, party => party.place == from)
+  for party in moved { @add(Party { ..party, place: to }) }
+  moved.sum(party => party.people)
 }
 
 // Lets a room's witnesses go, or just this many of them, and returns them.
