@@ -1674,3 +1674,42 @@ test "a datagram that's lost at the front door is made good, though the stairs h
     expect repairs() == ["repair 1 people={missed} from=hall to=landing doorway=stairs"]
   })
 }
+
+test "confirming what the hall shows while a repair is pending leaves the study's alarm on" {
+  is_lost = each(false, true)
+  with_server(() => {
+    var doors = Doors()
+    doors.cross("front", 6)
+    doors.cross("stairs", 3)
+    if is_lost { doors.cross("stairs", 2, is_lost: true) }
+    doors.cross("study-door", 5)
+    wait(1s)
+    expect send("ann", "COUNT hall 1") == "OK was=1"
+    if each(false, true) { restart_after_power_loss() }
+    for _ in 0..2 {
+      expect people() == [6, 1, 0, 0, 5] and overs() == ["spell 1 place=study limit=4 peak=5 open"]
+      doors.pause()
+    }
+
+    expect send("ann", "PENDING") == "OK 0"
+    expect repairs().join("")
+      == if is_lost { "" } else { "repair 1 people=2 from=hall to=landing doorway=stairs" }
+  })
+}
+
+test "while a repair is pending, a neighbor gives the difference from what the room showed" {
+  is_lost = each(false, true)
+  hall = each(6, 3)
+  with_server(() => {
+    var doors = Doors()
+    doors.steps([("front", 10), ("passage", 2)])
+    if is_lost { doors.cross("stairs", 3, is_lost: true) }
+    doors.cross("study-door", 3)
+    wait(1s)
+    expect send("ann", "COUNT hall {hall} kitchen") == "OK was=5"
+    for _ in 0..2 {
+      expect people() == [10, hall, 7 - hall, 0, 3]
+      doors.pause()
+    }
+  })
+}
