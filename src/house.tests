@@ -1178,3 +1178,78 @@ test "someone whose lost totals make a room short is taken to be whoever has gon
   scene.cross("study-door", 0, 1, follows_gap: true)
   expect scene.rooms() == [1, 0, 0, 0] and scene.pending() == ["1 landing>study study-door"]
 }
+
+// ## Head counts while a repair is pending
+
+// The name of some place next to this room. If that's the outside, a count names no neighbor.
+fn Scene.random_neighbor(self, room: Size, edit rng: random.Rng) -> Text {
+  @house.plan.name_of(@house.plan.doorways[@random_doorway(room, edit rng)].beyond(room))
+}
+
+test "whatever has happened, confirming a room that isn't short leaves every room as it was" (
+  seed: u32,
+) {
+  var rng = random.new(seed)
+  var scene = if each(true, false) {
+    Scene.random(edit rng)
+  } else {
+    Scene { house: House(plans.random_plan(edit rng)) }
+  }
+
+  house = copy scene.house.plan
+  for _ in 0..40 {
+    counted = rng.below(house.rooms.size)
+    doorway = house.doorways[rng.below(house.doorways.size)].name
+    match rng.below(20) {
+      0 => scene.close()
+      1 => scene.hear_from_all(except: doorway)
+      2..=4 => scene.count(
+        house.rooms[counted].name,
+        rng.below(9),
+        scene.random_neighbor(counted, edit rng),
+      )
+      else => scene.cross(doorway, u8(rng.below(6)), u8(rng.below(6)), rng.below(4) == 0)
+    }
+
+    shown = scene.rooms()
+    for room, people in shown {
+      if scene.house.missing(room) > 0 { continue }
+      var confirmed = copy scene
+      confirmed.count(house.rooms[room].name, people, scene.random_neighbor(room, edit rng))
+      expect confirmed.rooms() == shown
+    }
+  }
+}
+
+// The rooms that pending repairs have taken people from.
+fn Scene.lenders(self) -> List<Size> {
+  var found = List<Size>()
+  for room, people in @rooms() {
+    if people < @house.tally.rooms[room] { found.push(room) }
+  }
+
+  found
+}
+
+test "counting a room that a pending repair has taken from is as if that had been recorded" (
+  seed: u32,
+) {
+  var rng = random.new(seed)
+  for _ in 0..20 {
+    var early = Scene.occupied(edit rng)
+    (short, doorway) = early.random_exit(edit rng)
+    _ = early.walk(doorway, short, u8(rng.below(9)))
+    room = rng.choice(early.lenders()) else continue
+    order = early.shuffled_doorways(edit rng)
+    var late = copy early
+    late.catch_up(order)
+
+    (name, people) = (early.house.plan.name_of(room), rng.below(9))
+    neighbor = early.random_neighbor(room, edit rng)
+    early.count(name, people, neighbor)
+    late.count(name, people, neighbor)
+    expect early.rooms() == late.rooms()
+    early.catch_up(order)
+    expect early.rooms() == late.rooms() and early.pending().is_empty()
+  }
+}
