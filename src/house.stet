@@ -268,19 +268,21 @@ fn House.repair(self, edit tally: Tally, floors: [Int], now: Moment) -> List<Rep
 
   costs = List.filled_by(@sensors.size, doorway => @repair_cost(doorway, now))
   var tolls = Map<Place, routes.Cost>()
-  for room in 0..@rooms.size { tolls[room] = source_weight * @caution(room) }
+  for room in 0..@rooms.size { tolls[room] = source_weight * @caution(room) + room }
   moves = routes.fill(edit tally, @plan, floors + [outside_floor], costs, tolls: tolls)
   repairs.of_moves(@plan, moves)
 }
 
 // Trust decides. A tie goes by the caution of the place that gives the people, and then by all the
-// caution on the route, which meets each room at most twice.
-const source_weight = 2 * 2 * plan.max_rooms + 1
+// caution on the route, which meets each room at most twice. The plan's order comes last, so that
+// no tie is left for a count of some other room to tip.
+const route_weight = plan.max_rooms
+const source_weight = (2 * 2 * plan.max_rooms + 1) * route_weight
 const trust_weight = 3 * source_weight
 
 fn House.repair_cost(self, doorway: Size, now: Moment) -> routes.Cost {
   Doorway { from, to, .. } = @plan.doorways[doorway]
-  trust_weight * @sensors[doorway].trust(now) + @caution(from) + @caution(to)
+  trust_weight * @sensors[doorway].trust(now) + route_weight * (@caution(from) + @caution(to))
 }
 
 // Taking people from a room could hide a crowd there, which matters most if it has a limit.

@@ -1,16 +1,13 @@
 // Moves people through the doorways to the places that are short of them, at the least cost. It's
 // a minimum-cost flow, by successive shortest paths. graph's own is limited to 32-bit amounts, and
 // a faulty sensor can report more than that.
-import ./plan { max_rooms, Place, Plan }
+import ./plan { Place, Plan }
 import ./tally { Tally }
 
 // What it costs to move one person through a doorway, in either direction.
 pub type Cost = Int where 0 <= it <= max_cost
 
-const max_cost = 3_000_000
-
-// What's added for each person beyond a doorway's quota. It's more than any way round could cost.
-const surcharge = (max_rooms + 1) * max_cost
+const max_cost = 500_000_000
 
 // Brings every place up to its floor, with people from the places that are above theirs. The
 // outside has a floor too, and there have to be enough people to go round. Returns how many were
@@ -142,6 +139,8 @@ data Price { each: Int, people: Int? }
 // The price of each edge of `Plan.network`, after these moves. Undoing an earlier move gets its
 // cost back, so an early choice can't force a dearer one later.
 fn prices_of(costs: [Cost], quotas: Map<Size, Int>, moves: [Int]) -> List<Price> {
+  // What's added for each person beyond a doorway's quota. It's more than any way round could cost.
+  surcharge = costs.sum() + 1
   List.filled_by(2 * costs.size, edge => {
     step = step_of(edge)
     cost = costs[step.doorway]
