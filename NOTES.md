@@ -18,6 +18,7 @@
 11. Once a place has shown `over` for a second, that's the last status that every connected watcher was sent for it, and it has exactly one open spell.
 12. A spell that has ended is never changed or removed.
 13. Where routes tie in trust, a repair takes people from outside before any room.
+14. Confirming what a room shows leaves every room as it was, unless that room is itself short.
 
 ## Other rules
 - A report whose totals have gone down within a run is dropped and logged, and doesn't count as hearing from that sensor.
@@ -27,18 +28,21 @@
 - Within a run, people whom a doorway reports going in never explain those whom it had already reported coming out, even once a head count has taken the place of that shortfall. They may explain those who left by another doorway, up to 2 seconds before (rule 4).
 - Such older crossings take back as much of a head count's repair as they explain. That's recorded as a further repair against the same head count. Only the people left over can explain the room's shortfall.
 - So totals that come after an outage win over a head count, as far as they could explain it, even if it had corrected a real miscount.
-- A head count's repair is to or from the neighbor that it names, as far as it can be, and otherwise outside. It changes no other room's saved count.
-- A neighbor can give the people that its own pending repair brings it, and those that another room's pending repair had taken from it. That repair then finds another route.
-- People that a count sends to a neighbor that's short take the place of its pending repair, as they would if late totals brought them.
+- A head count's repair is to or from the neighbor that it names, as far as it can be, and otherwise outside. It changes no other room's saved count, unless it ends a loan.
+- A neighbor can give the people that its own pending repair brings it, and those that another room's pending repair had taken from it. That repair then finds another route. To a room with loans, it gives no more than it shows.
+- People that a count sends to a neighbor that's short take the place of its pending repair, as they would if late totals brought them, unless it has borrowed from the counted room.
 - Late totals undo a named repair at both ends. Those of a doorway to the neighbor take back the neighbor's part first. Those of another doorway take back the outside's part first, and then the neighbor's as far as a count could move it, with the outside standing in for any rest.
 - Each part lasts through further counts of the same room, which don't send a neighbor again the people that it had to keep. If the neighbor is counted meanwhile, its own count waits for those totals, and each room's part is then taken back to or from outside.
 - For 2 seconds after a run is first heard, totals from an older one may still arrive. So the sensor's reports in that time don't bring it up to date, for a shortfall, a head count or a closing, and its next one does.
 - A sensor is also silent if the machine's clock has been set back to more than 30 seconds before its last report. So one that has died goes unmarked only for the minute in which the clock passes that time again.
-- A sensor's trust is 1 + 999 / (1 + the people it miscounted in its last seven checks), rounded down, and 0 while it's silent. A repair takes the route whose doorways' trust adds up to least. On a tie it takes people from outside, and then from rooms with no limit, however long the routes are.
+- A sensor's trust is 1 + 999 / (1 + the people it miscounted in its last seven checks), rounded down, and 0 while it's silent. A repair takes the route whose doorways' trust adds up to least. On a tie it takes people from outside, and then from rooms with no limit, however long the routes are. A tie that's left goes by the rooms on the way, and then by the plan's order.
 - A repair never takes back the people whose leaving made a room short, for as long as it's short of them. So a count of a room that's short leaves them in the neighbor that it names. A count of the room that they're in may send them anywhere.
 - Those people are taken to be the first to leave each room. If they come in totals after a gap, they're taken to be the first who have left it since that sensor's last report.
 - A shortfall's repair is *pending* at first. It enters the permanent record only when all of the room's sensors have reported again and none has explained it. It also waits for the sensors of each room that it takes people from, or would if they had any, unless those are silent.
 - A room's repair stays pending for as long as one of its sensors is silent. A head count of that room takes its place, which gives back any people that it had taken from other rooms.
+- If a room is counted while another's pending repair has people from it, those are its *loans*. They stay pending on the same route, until every sensor that isn't silent has reported too, and only lost totals can move them. Those may also add the people that they bring into the room.
+- A room isn't given back a loan that's withdrawn, unless it has reported those people leaving. They go where its count would have sent them, or outside if a count of the short room ended the loan.
+- If lost totals show that a short room's people came from elsewhere, whatever the lender's count had added to make up for its loan is taken back.
 - A counted room's protection lasts through a restart, and through a change of layout if the room keeps its name. A closing's own zeros don't start it.
 - In data that was saved before rooms were protected, a room is protected if it still shows or awaits late totals for a count above zero, or was counted during a shortfall that's still pending. Any other has to be counted again.
 - The closing check only sees what the sensors' totals leave in the rooms, so misses in opposite directions cancel. Head counts aren't held against a room's sensors.

@@ -167,7 +167,7 @@ src/visitors.tests simulates whole days on generated floor plans, with a bad net
 
 ## The code
 - **main** starts the server. **sensors** receives datagrams, and **talk**, **protocol** and **listings** serve guides.
-- **state** has the saved data and its rules, and **house** has the rules for counts. **house_versions** reads its earlier saved forms.
+- **state** has the saved data and its rules, and **house** has the rules for counts. **loans** and **house_loans** keep a pending repair in place when a room that it took people from is counted. **house_versions** reads its earlier saved forms.
 - **readings** follows running totals, **tally** holds the counts, and **doubts** tells lost totals from miscounts. **exits** knows which sensor reported the people whose leaving made a room short, and **witnesses** follows where they go.
 - **crowds** works out what each room and area shows. **lookout** looks at that four times a second, for **alerts** and **spells**.
 - **routes** finds the way for a repair, **closing** finds a day's miscounts, and **trust** judges the sensors.

@@ -13,6 +13,7 @@ pub data Traffic {
   entered: Size,
   left: Size,
   follows_gap: Bool,
+  age: Duration = 0s,  // how long ago its people may have crossed, if it follows a gap
   lag: Duration = 0s,
   run_number: Int = 0,
 }

@@ -1,10 +1,11 @@
 // What's known about the house right now, and the rules for changing it. Nothing here waits.
-part house_versions, proofs/house
+part house_loans, house_versions, proofs/house
 
 import server/store
 import ./closing
 import ./doubts { Doubt, Traffic }
 import ./exits { RecentExits, UnseenExits }
+import ./loans { Loans }
 import ./plan { Doorway, Name, Place, Plan }
 import ./readings { Crossings }
 import ./repairs { HeadCount, Repair }
@@ -28,6 +29,7 @@ data RoomState {
   is_protected: Bool = false,
 
   open_count: OpenCount? = none,
+  loans: Loans? = none,
 }
 
 // A head count that may include people whose crossings haven't been reported yet.
@@ -50,6 +52,10 @@ data Share {
   // Another doorway's totals have explained these, but the neighbor had to keep them, so the
   // outside stood in for it.
   stranded: Int = 0,
+
+  // Whether the neighbor had borrowed from the room. Its repair is then as good as recorded, so
+  // the people that it was sent didn't take that repair's place.
+  is_borrower: Bool = false,
 }
 
 fn Share.people(self) -> Int { @in_doubt + @stranded }
@@ -84,7 +90,7 @@ pub fn House.counted(self, room: Size) -> Int? {
   require room < @plan.rooms.size
 
   state = @rooms[room]
-  people = @tally.rooms[room]
+  people = @own(room)
   if state.is_anchored and state.shortfall is none and people >= 0 { people } else { none }
 }
 
@@ -193,8 +199,8 @@ spec fn is_repaired(plan: Plan, before: Tally, after: Tally, made: [Repair]) -> 
 
 pub data Estimate { rooms: List<Int>, total: Int, pending: List<Repair> }
 
-// Repairs the shortfalls that late totals may yet explain. That's worked out afresh each time, and
-// never saved, so there's nothing to undo when those totals come.
+// Repairs the shortfalls that late totals may yet explain. Apart from counted rooms' loans, that's
+// worked out afresh each time, so there's nothing to undo when those totals come.
 pub fn House.estimate(self, now: Moment) -> Estimate {
   // **No room shows fewer than zero people, and the rooms add up to the house total.**
   claim result.rooms.size == @plan.rooms.size
@@ -230,13 +236,13 @@ pub fn House.estimate(self, now: Moment) -> Estimate {
 
   floors = List.filled_by(@rooms.size, room => @floor(room))
   var tally = copy @tally
-  pending = @repair(edit tally, floors, now)
+  pending = @move_lent(edit tally) + @repair(edit tally, floors, now)
   Estimate { rooms: tally.rooms, total: tally.total, pending }
 }
 
 // The fewest people that a room may be shown to have.
 fn House.floor(self, room: Size) -> Int {
-  count = @tally.rooms[room]
+  count = @own(room)
   state = @rooms[room]
   kept = if state.is_protected or state.is_anchored {
     count
@@ -247,6 +253,9 @@ fn House.floor(self, room: Size) -> Int {
   made_up = if state.shortfall is some(doubt) { count + doubt.people } else { 0 }
   max(max(kept, made_up), 0)
 }
+
+// The people that a repair may take from a room.
+fn House.free(self, room: Size) -> Int { max(@own(room) - @floor(room), 0) }
 
 // Brings each room up to its floor, along the least trusted doorways.
 fn House.repair(self, edit tally: Tally, floors: [Int], now: Moment) -> List<Repair> {
@@ -262,6 +271,11 @@ fn House.repair(self, edit tally: Tally, floors: [Int], now: Moment) -> List<Rep
     tally == old tally
   }
 
+  repairs.of_moves(@plan, @route(edit tally, floors, now))
+}
+
+// The same, but it returns how many were moved forward through each doorway.
+fn House.route(self, edit tally: Tally, floors: [Int], now: Moment) -> List<Int> {
   // The outside can give everyone who's needed.
   needed = List.filled_by(floors.size, room => max(floors[room] - tally.rooms[room], 0)).sum()
   outside_floor = tally.people_in(@plan.outside()) - needed
@@ -269,8 +283,7 @@ fn House.repair(self, edit tally: Tally, floors: [Int], now: Moment) -> List<Rep
   costs = List.filled_by(@sensors.size, doorway => @repair_cost(doorway, now))
   var tolls = Map<Place, routes.Cost>()
   for room in 0..@rooms.size { tolls[room] = source_weight * @caution(room) + room }
-  moves = routes.fill(edit tally, @plan, floors + [outside_floor], costs, tolls: tolls)
-  repairs.of_moves(@plan, moves)
+  routes.fill(edit tally, @plan, floors + [outside_floor], costs, tolls: tolls)
 }
 
 // Trust decides. A tie goes by the caution of the place that gives the people, and then by all the
@@ -369,7 +382,9 @@ pub fn House.hear(
   earlier_lag = @sensors[doorway].lag(now)
   @sensors[doorway].hear(crossings, now)
   lag = @sensors[doorway].lag(now)
-  traffic = Traffic { doorway, entered: forward, left: backward, follows_gap, lag, run_number }
+  age = if follows_gap { earlier_lag } else { 0s }
+  traffic = Traffic { doorway, entered: forward, left: backward, follows_gap, age, lag, run_number }
+  lenders_showed = @lenders_floors()
   @tally.move(from, to, forward - backward)
 
   // A head count has already moved any witnesses among the people that it stood in for.
@@ -379,10 +394,9 @@ pub fn House.hear(
     + @repeated(from, traffic.reversed(), now).people()
   (from_missed, to_missed) = (@missing(from), @missing(to))
   var made = @review(from, to, traffic, now)
-  age = if follows_gap { earlier_lag } else { 0s }
   @follow_witnesses(doorway, to, max(moved, 0), to_missed, age, now)
   @follow_witnesses(doorway, from, max(-moved, 0), from_missed, age, now)
-  made += @settle(from, now) + @settle(to, now)
+  made += @review_loans(traffic, lenders_showed, now) + @settle(from, now) + @settle(to, now)
 
   // Another room's repair may have been waiting for this report.
   for room in 0..@rooms.size {
@@ -512,7 +526,8 @@ fn House.review(edit self, from: Place, to: Place, traffic: Traffic, now: Moment
   }
 
   // Either head count may change both places, so the shortfalls come last.
-  (in_from, in_to) = (@tally.people_in(from), @tally.people_in(to))
+  in_from = @tally.people_in(from) - @sent_to_borrower(to, traffic, now)
+  in_to = @tally.people_in(to) - @sent_to_borrower(from, traffic.reversed(), now)
   made = @review_head_count(from, traffic.reversed(), now) + @review_head_count(to, traffic, now)
   @review_shortfall(from, traffic.reversed(), in_from - @tally.people_in(from), now)
   @review_shortfall(to, traffic, in_to - @tally.people_in(to), now)
@@ -536,9 +551,17 @@ fn House.repeated(self, place: Place, traffic: Traffic, now: Moment) -> Share {
   admitted = open.doubt.in_order(open.added(), traffic, now)
   in_doubt = open.doubt.explained(share.in_doubt, admitted, now)
   Share {
+    ..share,
     in_doubt,
     stranded: open.doubt.explained(share.stranded, admitted.without(in_doubt), now),
   }
+}
+
+// Those of them that it sent to a room that had borrowed from it. They didn't reduce that room's
+// shortfall then, so they may still explain it.
+fn House.sent_to_borrower(self, place: Place, traffic: Traffic, now: Moment) -> Int {
+  repeated = @repeated(place, traffic, now)
+  if repeated.is_borrower { max(-repeated.people(), 0) } else { 0 }
 }
 
 // Takes back as much of a head count's repair as these late totals would count a second time.
@@ -573,6 +596,7 @@ fn House.review_head_count(edit self, room: Place, traffic: Traffic, now: Moment
   if traffic.entered > 0 or traffic.left > 0 { @rooms[room].is_anchored = false }
   var open = @rooms[room].open_count else return []
   admitted = open.doubt.admit(open.added(), traffic, now)
+  had = @tally.rooms[room]
 
   // The neighbor on the other side has been given this report too, so its share comes first.
   beyond = @plan.doorways[traffic.doorway].beyond(room)
@@ -583,14 +607,27 @@ fn House.review_head_count(edit self, room: Place, traffic: Traffic, now: Moment
     share.stranded -= repeated.stranded
   }
 
+  // So do the people that it has lent that way.
+  left_earlier = -open.doubt.explained(-traffic.left, traffic, now)
+  repaid = if edit @rooms[room].loans is some(loans) {
+    loans.repay(left_earlier + min(repeated.in_doubt, 0), beyond, traffic.age, now)
+  } else {
+    0
+  }
+
   // The outside's part comes next, and then those of the other neighbors.
-  unused = admitted.without(repeated.in_doubt)
+  unused = admitted.without(repeated.in_doubt).without(-repaid)
   var doubt = copy open.doubt
   explained = doubt.hear(unused, now)
   made += @move_for(open.count, @plan.outside(), room, repeated.stranded - explained)
   made += @review_other_shares(room, beyond, edit open, unused.without(explained), now)
   open.doubt = doubt
-  @rooms[room].open_count = if open.doubt.is_settled() { none } else { open }
+  if edit @rooms[room].loans is some(loans) {
+    loans.add_maybe_gone(left_earlier - repaid + had - @tally.rooms[room])
+  }
+
+  is_over = open.doubt.is_settled() and @rooms[room].loans is none
+  @rooms[room].open_count = if is_over { none } else { open }
   made
 }
 
@@ -621,7 +658,11 @@ fn House.review_other_shares(
     unused = unused.without(due)
     (undone, kept) = @undo_share(open.count, room, name, due)
     made += undone
-    open.shares[name] = Share { in_doubt: share.in_doubt - due, stranded: share.stranded + kept }
+    open.shares[name] = Share {
+      ..share,
+      in_doubt: share.in_doubt - due,
+      stranded: share.stranded + kept,
+    }
   }
 
   made
@@ -695,8 +736,12 @@ fn House.review_shortfall(edit self, place: Place, traffic: Traffic, lost: Int, 
     if doubt.people == 0 { room.shortfall = none }
   }
 
+  if edit room.loans is some(loans) {
+    loans.recall(loans.people - @tally.rooms[place] - (room.shortfall?.people else 0))
+  }
+
   // A deeper shortfall starts the wait again, since more totals may have been lost meanwhile.
-  missing = -@tally.rooms[place]
+  missing = (room.loans?.people else 0) - @tally.rooms[place]
   newly_missing = missing - (room.shortfall?.people else 0)
   if newly_missing > 0 {
     @witnesses.add(Party { short: place, place, people: missing - was_missing })
@@ -726,16 +771,23 @@ fn House.settle(edit self, place: Place, now: Moment) -> List<Repair> {
   if place == @plan.outside() { return [] }
   if @rooms[place].shortfall is not some(doubt) or not doubt.is_settled() { return [] }
 
+  // A counted room's people can't be given back afterward, so a loan waits for every sensor.
+  var made = List<Repair>()
+  if @borrowed(place) > 0 {
+    if not @behind(doubt, now).is_empty() { return [] }
+    made = @record_loans_to(place)
+  }
+
   // Other rooms that are short stay that way, until their own sensors have reported.
   floors = List.filled_by(@rooms.size, room => {
-    floor = @floor(room)
+    floor = @floor(room) + @lent(room)
     if room == place { floor } else { min(floor, @tally.rooms[room]) }
   })
 
-  if @may_reroute(place, floors, now) { return [] }
+  if @may_reroute(place, floors, now) { return made }
 
   var tally = copy @tally
-  made = @repair(edit tally, floors, now)
+  made += @repair(edit tally, floors, now)
   @tally = tally
   @rooms[place].shortfall = none
   _ = @witnesses.dismiss(place)
@@ -747,15 +799,8 @@ fn House.settle(edit self, place: Place, now: Moment) -> List<Repair> {
 fn House.may_reroute(self, short: Size, floors: [Int], now: Moment) -> Bool {
   doubt = @rooms[short].shortfall else return false
 
-  // A silent sensor isn't waited for, since it may be dead.
-  var behind = Set<Place>()
-  for index, sensor in @sensors {
-    if not sensor.is_silent(now) and doubt.may_be_owed(sensor.lag(now), now) {
-      behind.extend([@plan.doorways[index].from, @plan.doorways[index].to])
-    }
-  }
-
   // Totals that explain another shortfall would let its witnesses go.
+  behind = @behind(doubt, now)
   var unsure = copy behind
   for party in @witnesses.parties {
     if behind.has(party.short) { _ = unsure.add(party.place) }
@@ -770,6 +815,19 @@ fn House.may_reroute(self, short: Size, floors: [Int], now: Moment) -> Bool {
   unsure.any(room => tally.rooms[room] < @tally.rooms[room] + doubt.people)
 }
 
+// The places with a sensor that may still have crossings from before a doubt. A silent one isn't
+// waited for, since it may be dead.
+fn House.behind(self, doubt: Doubt, now: Moment) -> Set<Place> {
+  var places = Set<Place>()
+  for index, sensor in @sensors {
+    if not sensor.is_silent(now) and doubt.may_be_owed(sensor.lag(now), now) {
+      places.extend([@plan.doorways[index].from, @plan.doorways[index].to])
+    }
+  }
+
+  places
+}
+
 // ## Head counts
 
 // A room's latest head count, for as long as late totals may take back some of its repair.
@@ -780,17 +838,42 @@ pub fn House.has_named(self, room: Size, neighbor: Name) -> Bool {
   @rooms[room].open_count is some(open) and open.shares.has(neighbor)
 }
 
+// Takes a guide's head count, as if any pending repair that has taken people from its room had been
+// recorded first. Returns the repairs, if any, for the caller to record.
+pub fn House.count(
+  edit self,
+  room: Size,
+  count: HeadCount,
+  neighbor: Size? = none,
+) -> List<Repair> {
+  spare = @free(room)
+  name = neighbor.map(other => @plan.name_of(other))
+  if spare > 0 { @lend(Map.of_pairs([(room, spare)]), count.at, name) }
+  if edit @rooms[room].loans is some(loans) { loans.forget_gone() }
+
+  // The neighbor doesn't replace what the room had borrowed, or give a lender more than it shows.
+  var from_outside = @borrowed(room)
+  if neighbor is some(other) and @lent(room) > 0 {
+    shown = @estimate(count.at).rooms[other]
+    from_outside = max(from_outside, count.people - @own(room) - shown)
+  }
+
+  @write_off_loans_to(room) + @anchor(room, count, [], neighbor, from_outside) + @trim_loans()
+}
+
 // Sets a room to what a guide counted there. It waits for late totals from its doorways, except
 // those in `caught_up`. Returns the repairs, if any, for the caller to record.
 //
 // The difference comes from the neighbor that the guide named, as far as it can. The rest comes
-// from outside, since a wrong guess at another room could hide a crowd there.
-pub fn House.anchor(
+// from outside, since a wrong guess at another room could hide a crowd there. So do the first
+// `from_outside` people.
+fn House.anchor(
   edit self,
   room: Size,
   count: HeadCount,
   caught_up: [Size] = [],
   neighbor: Size? = none,
+  from_outside: Int = 0,
 ) -> List<Repair> {
   require room < @plan.rooms.size
   proved require if neighbor is some(other) {
@@ -842,28 +925,33 @@ pub fn House.anchor(
         and (index == neighbor or other.shortfall == was.shortfall))
   }
 
-  difference = count.people - @tally.rooms[room]
+  difference = count.people - @own(room) - from_outside
   var made = List<Repair>(), already_there = 0
   var shares = @rooms[room].open_count?.shares else Map()
   if neighbor is some(other) {
     // People who are stranded there mustn't be sent again.
     edit share = shares.get_or_insert(@plan.rooms[other].name, Share {})
     already_there = part_of(share.stranded, difference)
-    given = @bring(other, room, difference - already_there)
+    is_borrower = @has_lent(room, other)
+    was_free = @free(other)
+    given = @bring(other, room, difference - already_there, is_borrower)
+    @keep_from_borrower(room, other, @free(other) - was_free)
     share = Share {
       in_doubt: share.in_doubt + given + already_there,
       stranded: share.stranded - already_there,
+      is_borrower: share.is_borrower or is_borrower,
     }
 
     @rooms[other].recent_exits.add(none, max(given, 0), count.at)
     made = repairs.of_head_count(@plan, other, room, given, count)
   }
 
-  rest = count.people - @tally.rooms[room]
+  rest = count.people - @own(room)
   made += @move_for(count, @plan.outside(), room, rest)
 
   // Totals that an earlier count was waiting for are late for this one too.
-  earlier = @rooms[room].open_count?.doubt.people_awaited() else 0
+  var earlier = @rooms[room].open_count?.doubt.people_awaited() else 0
+  if @rooms[room].loans is not none { earlier = @rooms[room].open_count?.doubt.people else 0 }
   in_doubt = rest - already_there + earlier - @end_shares_of(room)
   awaited = @plan.doorways_of(room).filter(doorway => not caught_up.has(doorway))
   var unseen = @rooms[room].open_count?.doubt.unseen else UnseenExits()
@@ -917,8 +1005,15 @@ fn House.end_shares_of(edit self, room: Size) -> Int {
 // Brings people to a counted room from its neighbor, or sends them there if `wanted` is below zero,
 // as far as the neighbor allows. Returns how many it brought.
 //
-// If the neighbor is short, those that it's sent are the people whom it wasn't seen to get.
-fn House.bring(edit self, neighbor: Size, room: Size, wanted: Int) -> Int {
+// If the neighbor is short, those that it's sent are the people whom it wasn't seen to get,
+// unless it has borrowed from this room.
+fn House.bring(
+  edit self,
+  neighbor: Size,
+  room: Size,
+  wanted: Int,
+  is_borrower: Bool = false,
+) -> Int {
   require neighbor < @rooms.size, room < @rooms.size, neighbor != room
   claim @plan == old @plan and @sensors == old @sensors and @tally.total == (old @tally).total
   claim min(wanted, 0) <= result <= max(min(wanted, (old self).believed(neighbor)), 0)
@@ -936,7 +1031,10 @@ fn House.bring(edit self, neighbor: Size, room: Size, wanted: Int) -> Int {
   if people >= 0 {
     @move_witnesses(neighbor, room, people)
   } else {
-    @rooms[neighbor].shortfall = @rooms[neighbor].shortfall?.without(-people)
+    if not is_borrower {
+      @rooms[neighbor].shortfall = @rooms[neighbor].shortfall?.without(-people)
+    }
+
     @move_witnesses(room, neighbor, -people)
   }
 
@@ -989,6 +1087,7 @@ pub fn House.close(edit self, guide: Str, emptied: Moment, now: Moment) -> List<
 
   var made = List<Repair>()
   for room in 0..@rooms.size {
+    @rooms[room].loans = none
     made += @anchor(room, HeadCount { guide, at: now, people: 0 }, caught_up)
     @rooms[room].is_protected = false
   }

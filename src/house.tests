@@ -53,7 +53,7 @@ fn Scene.hear_from_all(edit self, except: Str = "") {
 fn Scene.count(edit self, name: Str, people: repairs.Heads, neighbor: Str = "") {
   room = @house.plan.find_room(name) else panic("the plan has that room")
   count = HeadCount { guide: "ann", at: @now, people }
-  @recorded += @house.anchor(room, count, neighbor: @house.plan.find_room(neighbor)).map(describe)
+  @recorded += @house.count(room, count, neighbor: @house.plan.find_room(neighbor)).map(describe)
 }
 
 // A guide closes the house, and the sensors report before the check.
@@ -281,7 +281,7 @@ test "a repair passes through a counted room and takes nobody, even once its doo
   expect scene.rooms() == [4, 0, 0, 1] and scene.pending() == ["1 study>landing study-door"]
 }
 
-test "a repair that was pending when a room was counted never takes people from it" {
+test "a repair that was pending when a room was counted never lowers it afterward" {
   var scene = Scene()
   scene.house.sensors[4].add_check(3)
   for doorway in ["front", "stairs", "study-door"] { scene.cross(doorway, 5) }
@@ -294,7 +294,7 @@ test "a repair that was pending when a room was counted never takes people from 
   expect scene.rooms()[3] == 6
   scene.hear_from_all()
   expect scene.rooms()[3] == 6
-  expect scene.recorded == ["2 outside>hall front", "3 hall>landing stairs"]
+  expect scene.recorded == ["3 outside>study count 5", "3 study>landing study-door"]
 }
 
 test "a room that was counted during one shortfall gives nobody to a later one either" {
@@ -340,7 +340,7 @@ test "whatever went wrong before a head count, its room follows its own doorways
   // From now on nobody goes missing, since people only leave the rooms that are known to have them.
   for _ in 0..30 {
     (from, doorway) = scene.random_exit(edit rng)
-    walkers = if scene.house.tally.rooms.get(from) is some(count) and count <= 0 { 0 } else { 1 }
+    walkers = if from != scene.house.plan.outside() and scene.house.own(from) <= 0 { 0 } else { 1 }
     to = scene.walk(doorway, from, u8(walkers))
     if from == room { people -= walkers }
     if to == room { people += walkers }
@@ -729,12 +729,23 @@ test "a counted neighbor whose doors have been used takes people, and gives nobo
 }
 
 test "people who are sent to a neighbor that's short take the place of its pending repair" {
+  var scene = Scene()
+  scene.count("study", 5)
+  scene.cross("stairs", 0, 3)
+  study = each(1, 2, 3)
+  scene.count("study", study, "landing")
+  expect scene.pending().is_empty() == (study < 3)
+  scene.hear_from_all()
+  expect scene.rooms() == [3, 0, max(2 - study, 0), study]
+}
+
+test "a neighbor isn't sent again the people that its pending repair had taken from the room" {
   var scene = upstairs(0, 5)
   scene.cross("stairs", 0, 3)
   expect scene.pending() == ["3 study>landing study-door"]
   study = each(1, 2, 3)
   scene.count("study", study, "landing")
-  expect scene.pending().is_empty() == (study < 3)
+  expect scene.pending() == ["3 study>landing study-door"]
   scene.hear_from_all()
   expect scene.rooms() == [3, 0, max(2 - study, 0), study]
 }
@@ -1115,7 +1126,7 @@ fn Scene.late_totals(self, doorway: Size, from: Place, people: u8) -> Crossings 
 }
 
 // A party walks into two copies of a house, and one of them loses a datagram.
-fn expect_loss_to_be_made_good(edit rng: random.Rng) {
+fn expect_loss_to_be_made_good(edit rng: random.Rng, is_lender_confirmed: Bool) {
   var whole = Scene.occupied(edit rng)
   var lossy = copy whole, lost = Map<Size, Crossings>()
   people = u8(1 + rng.below(5))
@@ -1140,6 +1151,14 @@ fn expect_loss_to_be_made_good(edit rng: random.Rng) {
     visited.add(place)
   }
 
+  if is_lender_confirmed {
+    room = rng.choice(lossy.lenders().filter(lender => whole.lenders().has(lender))) else return
+    (name, heads) = (whole.house.plan.name_of(room), whole.rooms()[room])
+    if lossy.rooms()[room] != heads { return }
+    whole.count(name, heads)
+    lossy.count(name, heads)
+  }
+
   order = whole.shuffled_doorways(edit rng)
   lossy.catch_up(order, lost)
   lossy.catch_up(order)
@@ -1149,9 +1168,10 @@ fn expect_loss_to_be_made_good(edit rng: random.Rng) {
 
 test "if one door misses a party, a datagram that's lost at another changes nothing in the end" (
   seed: u32,
+  is_lender_confirmed: Bool,
 ) {
   var rng = random.new(seed)
-  for _ in 0..20 { expect_loss_to_be_made_good(edit rng) }
+  for _ in 0..20 { expect_loss_to_be_made_good(edit rng, is_lender_confirmed) }
 }
 
 test "a repair waits for a sensor that could change its route, until that falls silent" {
@@ -1252,4 +1272,101 @@ test "counting a room that a pending repair has taken from is as if that had bee
     early.catch_up(order)
     expect early.rooms() == late.rooms() and early.pending().is_empty()
   }
+}
+
+// The stairs haven't reported two of the five in the study, so the hall shows 1 and not 3.
+fn two_taken_from_hall() -> Scene {
+  var scene = Scene()
+  for (doorway, people) in [("front", u8(6)), ("stairs", 3), ("study-door", 5)] {
+    scene.cross(doorway, people)
+  }
+
+  scene
+}
+
+test "a repair keeps the people that it had from a counted room, whichever sensor then dies" {
+  var scene = two_taken_from_hall()
+  scene.count("hall", 1)
+  dead = each("front", "stairs", "study-door", "back")
+  for _ in 0..4 {
+    scene.hear_from_all(except: dead)
+    expect scene.rooms() == [1, 0, 0, 5]
+  }
+}
+
+test "someone who leaves a counted room by another doorway isn't one of those that it lent" {
+  var scene = two_taken_from_hall()
+  scene.count("hall", 1)
+  scene.cross("front", 0, 1, follows_gap: true)
+  scene.hear_from_all()
+  expect scene.rooms() == [0, 0, 0, 5] and scene.recorded == ["2 hall>landing stairs"]
+}
+
+test "a count holds when lost totals bring the people that its room had lent" {
+  var scene = two_taken_from_hall()
+  hall = each(0..5)
+  for _ in 0..each(1, 2) { scene.count("hall", hall) }
+  scene.cross("stairs", 2, follows_gap: true)
+  expect scene.rooms() == [hall, 0, 0, 5] and scene.pending().is_empty()
+  scene.hear_from_all()
+  expect scene.rooms() == [hall, 0, 0, 5]
+}
+
+test "a count holds when lost totals show that the borrower's people came from elsewhere" {
+  var scene = upstairs(0, 4)
+  scene.cross("front", 3)
+  scene.cross("stairs", 0, 2)
+  hall = each(3, 5)
+  scene.count("hall", hall)
+  scene.cross("front", 1)
+  scene.cross("study-door", 0, 2, follows_gap: true)
+  scene.hear_from_all()
+  expect scene.rooms() == [hall + 1, 0, 0, 2] and scene.pending().is_empty()
+}
+
+test "new people who were taken for those that a room lent aren't left in it, once that's shown" {
+  var scene = upstairs(0, 4)
+  scene.cross("front", 3)
+  scene.cross("stairs", 0, 2)
+  scene.count("hall", 5)
+  scene.cross("stairs", 2, follows_gap: true)  // These two went up after the count.
+  scene.cross("study-door", 0, 2, follows_gap: true)
+  expect scene.rooms() == [3, 0, 2, 2] and scene.pending().is_empty()
+}
+
+test "counting the room that borrowed leaves the lender and both neighbors as they were" {
+  var scene = two_taken_from_hall()
+  scene.cross("back", 0, 2)
+  scene.count("hall", 2, "kitchen")
+  scene.count("landing", 0, each("", "study", "hall"))
+  expect scene.rooms() == [2, 1, 0, 5] and scene.pending().is_empty()
+  scene.cross("stairs", each(u8(0), 2), follows_gap: true)
+  scene.hear_from_all()
+  expect scene.rooms() == [2, 1, 0, 5]
+}
+
+test "a closing ends a room's loans, so the layout can change" {
+  var scene = two_taken_from_hall()
+  scene.count("hall", 1)
+  scene.close(silent: "stairs")
+  expect scene.rooms() == [0, 0, 0, 0] and scene.house.adopt(with_cellar())
+}
+
+test "a lender doesn't keep the people whom lost totals show to have gone through it" {
+  var scene = Scene()
+  scene.cross("front", 1)
+  scene.cross("study-door", 4)  // The front door's datagram is lost, and the stairs miss them.
+  scene.count("hall", 1)
+  scene.cross("front", 4, follows_gap: true)
+  scene.hear_from_all()
+  expect scene.rooms() == [1, 0, 0, 4]
+}
+
+test "a count that made up for a wrong loan is taken back, once lost totals move the repair" {
+  var scene = upstairs(0, 4)
+  scene.cross("study-door", 1)  // The front door's datagram is lost, and the stairs miss this one.
+  scene.count("study", 5)
+  scene.cross("front", 1, follows_gap: true)
+  scene.hear_from_all()
+  expect scene.rooms() == [0, 0, 0, 5]
 }

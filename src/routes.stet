@@ -107,6 +107,59 @@ pub proof fn one_more_move(plan: Plan, place: Int, before: [Int], after: [Int], 
       + plan.doorways[doorway].gain(place, after[doorway] - before[doorway])
 }
 
+// Some people's way from one place to a room. `first_stop` is where its first doorway leads.
+pub data Trip { people: Int, doorways: List<Size>, first_stop: Place, to: Size } where people > 0
+
+// Finds where the people went that a place gave to a `fill`, and takes them out of its `moves`, and
+// out of what each place `gains` by those.
+pub fn trips_from(
+  source: Place,
+  plan: Plan,
+  edit moves: List<Int>,
+  edit gains: List<Int>,
+) -> List<Trip> {
+  var trips = List<Trip>()
+  while gains[source] < 0 {
+    var place = source, people = -gains[source], steps = List<Step>()
+    while gains[place] <= 0 {
+      exits = plan.doorways_of(place).map(doorway => step_from(place, plan, doorway))
+      step = exits.first_where(exit => exit.direction * moves[exit.doorway] > 0)
+        else panic("all who are moved end somewhere")
+      people = min(people, moves[step.doorway].abs())
+      place = plan.doorways[step.doorway].beyond(place)
+      steps.push(step)
+    }
+
+    people = min(people, gains[place])
+    for step in steps { moves[step.doorway] -= step.direction * people }
+    gains[source] += people
+    gains[place] -= people
+    first_stop = plan.doorways[steps[0].doorway].beyond(source)
+    trips.push(Trip { people, doorways: steps.map(step => step.doorway), first_stop, to: place })
+  }
+
+  trips
+}
+
+// Takes its people from `source` to its room, and adds their crossings to `moves`.
+pub fn Trip.follow(self, source: Place, plan: Plan, edit tally: Tally, edit moves: List<Int>) {
+  var route = Route { places: [source], steps: [], people: @people }
+  for taken, doorway in @doorways {
+    route.steps.push(step_from(route.places[taken], plan, doorway))
+    route.places.push(plan.doorways[doorway].beyond(route.places[taken]))
+  }
+
+  if not route.is_unbroken(plan) or route.places[route.steps.size] != @to {
+    panic("a trip leads from its source to its room")
+  }
+
+  follow(route, plan, edit tally, edit moves)
+}
+
+fn step_from(place: Place, plan: Plan, doorway: Size) -> Step {
+  Step { doorway, direction: if plan.doorways[doorway].from == place { 1 } else { -1 } }
+}
+
 // The direction is 1 for forward and -1 for back.
 data Step { doorway: Size, direction: Int }
 data Route { places: List<Place>, steps: List<Step>, people: Int }

@@ -92,7 +92,7 @@ fn is_for_count(count: HeadCount, name: Name, other: Name, before: House, after:
   // Either this change sets the room to that count, or the count was waiting for late totals.
   is_new = after.plan.find_room(name) is some(room)
     and after.open_count(room) == count
-    and after.tally.rooms[room] == count.people
+    and after.own(room) == count.people
     and (other == plan.outside_name or after.has_named(room, other))
   is_new
     or (before.plan.find_room(name) is some(room)
@@ -307,7 +307,7 @@ pub fn State.take_head_count(
   }
 
   shown = @house.estimate(count.at).rooms[room]
-  @record(@house.anchor(room, count, neighbor: neighbor), count.at)
+  @record(@house.count(room, count, neighbor), count.at)
   :taken(shown)
 }
 

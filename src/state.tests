@@ -78,7 +78,7 @@ test "a repair can't be against another room's head count, or one that nobody ma
 test "when two rooms are counted, each repair has to be against its own count" {
   are_swapped = each(false, true)
   expect broken_by(state => {
-    var made = state.house.anchor(0, count_of(7)) + state.house.anchor(1, count_of(2))
+    var made = state.house.count(0, count_of(7)) + state.house.count(1, count_of(2))
     if are_swapped {
       made.edit_two(0, 1, (a, b) => swap(edit a.against, edit b.against))
     }
@@ -89,8 +89,8 @@ test "when two rooms are counted, each repair has to be against its own count" {
 
 test "a head count's repair can't come from a room that it didn't name" {
   expect broken_by(state => {
-    _ = state.house.anchor(0, count_of(3))
-    _ = state.house.anchor(1, count_of(1))
+    _ = state.house.count(0, count_of(3))
+    _ = state.house.count(1, count_of(1))
     against = repairs.Cause.head_count(count_of(each(u8(1), 3)))
     state.record([Repair { people: 1, from: "hall", to: "kitchen", against }], now)
   }) == wrong_cause

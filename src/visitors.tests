@@ -151,8 +151,17 @@ fn World.wander(edit self) {
   expect replayed == estimate.rooms
 }
 
+// Half of the time, it's one that a pending repair has taken people from, if there is one.
+fn World.choose_a_room(edit self) -> Size {
+  for room, people in @shown() {
+    if people < @state.house.tally.rooms[room] and @happens(500) { return room }
+  }
+
+  @rng.below(@plan.rooms.size)
+}
+
 // A guide counts a room correctly, and sees that count at once.
-fn World.count_a_room(edit self) { @count(@rng.below(@plan.rooms.size), none) }
+fn World.count_a_room(edit self) { @count(@choose_a_room(), none) }
 
 // The guide counts one side of a doorway, and names the other, whether or not anyone came that way.
 fn World.count_beside(edit self, doorway: Size) {
@@ -165,7 +174,7 @@ fn World.count_beside(edit self, doorway: Size) {
 // The guide counts a room, and names a neighbor if all of the room's unreported crossings were to
 // or from that one.
 fn World.count_and_name_rightly(edit self) {
-  room = @rng.below(@plan.rooms.size)
+  room = @choose_a_room()
 
   // It may have been sent people whom its last count included, and nobody saw those leave.
   if @is_named_since.get(@plan.rooms[room].name) == true { return @count(room, none) }
