@@ -799,14 +799,18 @@ fn House.settle(edit self, place: Place, now: Moment) -> List<Repair> {
 fn House.may_reroute(self, short: Size, floors: [Int], now: Moment) -> Bool {
   doubt = @rooms[short].shortfall else return false
 
-  // Totals that explain another shortfall would let its witnesses go.
+  // Late totals could end another shortfall and let its witnesses go, or take witnesses anywhere.
   behind = @behind(doubt, now)
   var unsure = copy behind
   for party in @witnesses.parties {
     if behind.has(party.short) { _ = unsure.add(party.place) }
   }
 
-  unsure.retain(place => place != @plan.outside() and not @rooms[place].is_protected)
+  if @witnesses.parties.any(party => party.place != @plan.outside() and behind.has(party.place)) {
+    for room in 0..@rooms.size { _ = unsure.add(room) }
+  }
+
+  unsure.retain(place => place != short and @rooms.get(place)?.is_protected == false)
   if unsure.is_empty() { return false }
 
   var tally = copy @tally

@@ -1370,3 +1370,15 @@ test "a count that made up for a wrong loan is taken back, once lost totals move
   scene.hear_from_all()
   expect scene.rooms() == [0, 0, 0, 5]
 }
+
+test "a repair waits for a sensor that its witnesses may have gone on by" {
+  ring = ["in outside a", "ab a b", "bc b c", "cd c d", "de d e", "ea e a"]
+  var scene = Scene { house: House(plans.plan_of("a b c d e", ring)) }
+  scene.house.sensors[5].add_check(3)
+  scene.house.tally.move(5, 3, 5)
+  scene.catch_up([0, 1, 2, 3, 4, 5])
+  for doorway in ["ab", "bc", "de"] { scene.cross(doorway, 1) }
+  scene.catch_up([0, 1, 2, 4, 5])
+  scene.cross("cd", 1, follows_gap: true)
+  expect scene.rooms() == [0, 0, 0, 5, 1] and scene.recorded == ["1 outside>a in"]
+}
