@@ -62,7 +62,7 @@ pub fn Doubt.add(edit self, people: Int) { @people += people }
 pub fn Doubt.without(self, found: Int) -> Doubt? {
   if found >= @people { return none }
   var rest = Doubt { ..self, people: @people - found }
-  rest.unseen.explain(none, found, rest.people)
+  rest.unseen.explain(found, rest.people)
   rest
 }
 
@@ -84,7 +84,8 @@ pub fn Doubt.in_order(self, missing: Int, traffic: Traffic, now: Moment) -> Traf
 pub fn Doubt.admit(edit self, missing: Int, traffic: Traffic, now: Moment) -> Traffic {
   admitted = @in_order(missing, traffic, now)
   found = @explained(missing, admitted, now)
-  @unseen.explain(traffic.run(), found, missing - found)
+  earlier = @unseen.before_next(traffic.run(), traffic.follows_gap, now)
+  @unseen.explain(found, missing - found, traffic.run(), earlier)
   admitted
 }
 

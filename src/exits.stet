@@ -83,12 +83,18 @@ pub fn UnseenExits.before_next(self, run: Run, follows_gap: Bool, now: Moment) -
 }
 
 // A head count or a run's late totals have found some people, and `missing` are left. Those who
-// were found may be any other run's.
-pub fn UnseenExits.explain(edit self, run: Run?, found: Int, missing: Int) {
+// were found may be any of these, except that run's `earlier` ones.
+pub fn UnseenExits.explain(
+  edit self,
+  found: Int,
+  missing: Int,
+  run: Run? = none,
+  earlier: Int = 0,
+) {
   for other, edit unseen in @runs {
-    theirs = if other == run { 0 } else { found }
-    unseen.people = min(max(unseen.people - theirs, 0), missing)
-    unseen.certain = min(max(unseen.certain - theirs, 0), missing)
+    kept = if other == run { earlier } else { 0 }
+    unseen.people = min(max(unseen.people - found, kept), missing)
+    unseen.certain = min(max(unseen.certain - found, min(kept, unseen.certain)), missing)
   }
 }
 

@@ -1382,3 +1382,20 @@ test "a repair waits for a sensor that its witnesses may have gone on by" {
   scene.cross("cd", 1, follows_gap: true)
   expect scene.rooms() == [0, 0, 0, 5, 1] and scene.recorded == ["1 outside>a in"]
 }
+
+test "people who go in explain those who overtook them first, and leave the rest for the next" {
+  var scene = Scene()
+  scene.cross("front", 1)
+  scene.cross("passage", 1)
+  for (doorway, forward, backward) in [
+    ("front", u8(0), u8(1)),
+    ("stairs", 1, 0),
+    ("front", 1, 0),
+    ("front", 1, 0),
+  ] {
+    scene.now += 600ms - 3s
+    scene.cross(doorway, forward, backward)
+  }
+
+  expect scene.rooms() == [0, 1, 1, 0] and scene.pending().is_empty()
+}
