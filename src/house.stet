@@ -86,11 +86,9 @@ pub fn House.new(plan: Plan) -> House {
 }
 
 // What a guide counted in a room, if none of its doorways has reported anyone since.
-pub fn House.counted(self, room: Size) -> Int? {
-  require room < @plan.rooms.size
-
-  state = @rooms[room]
-  people = @own(room)
+pub spec fn House.counted(self, room: Int) -> Int? {
+  state = try @rooms.get(room)
+  people = @unlent(room)
   if state.is_anchored and state.shortfall is none and people >= 0 { people } else { none }
 }
 
@@ -173,6 +171,7 @@ spec fn keeps_own_count(before: RoomState, after: RoomState) -> Bool {
   after.is_anchored == before.is_anchored
     and after.is_protected == before.is_protected
     and identical(after.open_count, before.open_count)
+    and identical(after.loans, before.loans)
 }
 
 // Whether another room's repair has left this one as its own head count requires.
@@ -213,10 +212,10 @@ pub fn House.estimate(self, now: Moment) -> Estimate {
   }
 
   // **No pending repair lowers a room that a guide has counted since the last closing.** It shows
-  // its saved count, with whatever its own shortfall adds.
+  // its saved count, less its loans, with whatever its own shortfall adds.
   claim every room in 0..@rooms.size {
     if @is_protected(room) {
-      result.rooms[room] == max(max(@tally.rooms[room], @believed(room)), 0)
+      result.rooms[room] == max(max(@tally.rooms[room], @believed(room)) - @lent(room), 0)
     }
   }
 
@@ -229,7 +228,7 @@ pub fn House.estimate(self, now: Moment) -> Estimate {
 
   // While no room is short, each shows just what its sensors and the recorded repairs say.
   spec is_none_short = every room, state in @rooms {
-    state.shortfall is none and @tally.rooms[room] >= 0
+    state.shortfall is none and state.loans is none and @tally.rooms[room] >= 0
   }
 
   claim if is_none_short { result.rooms == @tally.rooms }
@@ -276,6 +275,8 @@ fn House.repair(self, edit tally: Tally, floors: [Int], now: Moment) -> List<Rep
 
 // The same, but it returns how many were moved forward through each doorway.
 fn House.route(self, edit tally: Tally, floors: [Int], now: Moment) -> List<Int> {
+  require tally.rooms.size == @rooms.size, floors.size == @rooms.size
+
   // The outside can give everyone who's needed.
   needed = List.filled_by(floors.size, room => max(floors[room] - tally.rooms[room], 0)).sum()
   outside_floor = tally.people_in(@plan.outside()) - needed
@@ -330,14 +331,16 @@ pub fn House.hear(
   claim result.is_empty()
     or (old self).is_in_doubt(ends.from)
     or (old self).is_in_doubt(ends.to)
-    or any room in 0..@rooms.size { (old self).is_due(room) }
+    or not (old self).has_no_loans()
+    or (old self).is_any_due()
 
   // **Each repair is against its own cause:** a doorway that it goes through, or the head count of
-  // a room on either side of this one.
+  // a room on either side of this one, or of a room with loans.
   claim every repair in result {
     repair.is_against_its_doorway(@plan)
       or (old self).is_against_open_count(repair, ends.from)
       or (old self).is_against_open_count(repair, ends.to)
+      or (old self).is_against_a_lender(repair)
   }
 
   // The sensor's account takes just what it reported. Repairs are in no sensor's account.
@@ -361,10 +364,13 @@ pub fn House.hear(
   }
 
   // **No recorded repair of a shortfall lowers a room that a guide has counted since the last
-  // closing.** Only late totals can, by taking back the room's own head count.
+  // closing.** Only late totals can, by taking back the room's own head count. `is_settling` covers
+  // a room with loans.
   claim keeps_protection(old self, self)
   claim every index, room in @plan.rooms {
-    if @is_protected(index) { repairs.gain_by_doorways(result, room.name) >= 0 }
+    if @is_protected(index) and (old @rooms)[index].loans is none {
+      repairs.gain_by_doorways(result, room.name) >= 0
+    }
   }
 
   // **Nor does taking back another room's head count.** Unless its own is waiting for this report,
@@ -372,7 +378,9 @@ pub fn House.hear(
   claim every room in 0..@rooms.size {
     left = (if ends.from == room { crossings.forward } else { 0 })
       + (if ends.to == room { crossings.backward } else { 0 })
-    if @is_protected(room) and (not ends.touches(room) or (old @rooms)[room].open_count is none) {
+    if @is_protected(room)
+        and (old @rooms)[room].loans is none
+        and (not ends.touches(room) or (old @rooms)[room].open_count is none) {
       @tally.rooms[room] >= (old @tally).rooms[room] - left
     }
   }
@@ -396,15 +404,8 @@ pub fn House.hear(
   var made = @review(from, to, traffic, now)
   @follow_witnesses(doorway, to, max(moved, 0), to_missed, age, now)
   @follow_witnesses(doorway, from, max(-moved, 0), from_missed, age, now)
-  made += @review_loans(traffic, lenders_showed, now) + @settle(from, now) + @settle(to, now)
-
-  // Another room's repair may have been waiting for this report.
-  for room in 0..@rooms.size {
-    was_waiting = @rooms[room].shortfall?.may_be_owed(earlier_lag, now) else false
-    if was_waiting and room != from and room != to { made += @settle(room, now) }
-  }
-
-  made
+  made += @review_loans(traffic, lenders_showed, now)
+  made + @settle_all(from, to, earlier_lag, now)
 }
 
 // Whether a place was short or has been counted, and is waiting to see what late totals explain.
@@ -497,7 +498,7 @@ fn House.review(edit self, from: Place, to: Place, traffic: Traffic, now: Moment
 
   claim every room in @plan.rooms { repairs.gain_by_doorways(result, room.name) == 0 }
   claim if not (old self).is_in_doubt(from) and not (old self).is_in_doubt(to) {
-    result.is_empty() and not @is_due(from) and not @is_due(to)
+    result.is_empty() and every room in 0..@rooms.size { @is_due(room) == (old self).is_due(room) }
   }
 
   // **Nobody is lost to late totals.** What was guessed for a room is taken back no further than
@@ -523,6 +524,12 @@ fn House.review(edit self, from: Place, to: Place, traffic: Traffic, now: Moment
         and ((room != from and room != to) or (old @rooms)[room].open_count is none) {
       @tally.rooms[room] >= (old @tally).rooms[room] - entered
     }
+  }
+
+  claim every room, state in @rooms {
+    was = (old @rooms)[room]
+    (state.loans is none) == (was.loans is none)
+      and (was.loans is none or state.open_count?.count == was.open_count?.count)
   }
 
   // Either head count may change both places, so the shortfalls come last.
@@ -580,8 +587,13 @@ fn House.review_head_count(edit self, room: Place, traffic: Traffic, now: Moment
     if index == room {
       state.is_protected == was.is_protected
         and state.shortfall == was.shortfall
+        and (state.loans is none) == (was.loans is none)
+        and (was.loans is none or state.open_count?.count == was.open_count?.count)
         and lost <= traffic.entered
-        and (not is_idle or (lost == 0 and state.is_anchored == was.is_anchored))
+        and (not is_idle
+          or (lost == 0
+            and @lent(room) == (old self).lent(room)
+            and state.is_anchored == was.is_anchored))
     } else if index == far_side {
       keeps_own_count(was, state)
         and state.shortfall == was.shortfall
@@ -752,21 +764,52 @@ fn House.review_shortfall(edit self, place: Place, traffic: Traffic, lost: Int, 
   }
 }
 
+// Whether a change just records these repairs against their doorways, and **lowers no protected
+// room.** It may take out of one's saved count those whom it had lent, and so didn't show.
+spec fn is_settling(before: House, after: House, made: [Repair]) -> Bool {
+  after.plan == before.plan
+    and after.sensors == before.sensors
+    and keeps_counts(before, after, -1)
+    and keeps_protection(before, after)
+    and is_repaired(before.plan, before.tally, after.tally, made)
+    and (every repair in made { repair.is_against_its_doorway(before.plan) })
+    and every room, was in before.rooms {
+      (not was.is_protected or after.unlent(room) >= before.unlent(room))
+        and (after.rooms[room].loans is none) == (was.loans is none)
+    }
+}
+
+spec fn House.is_any_due(self) -> Bool {
+  any room in 0..@rooms.size { @is_due(room) }
+}
+
+// Settles the places on both sides of a doorway, and then any room whose repair may have been
+// waiting for its sensor, which was behind by `lag`.
+fn House.settle_all(edit self, from: Place, to: Place, lag: Duration, now: Moment) -> List<Repair> {
+  claim is_settling(old self, self, result)
+  claim every room in @plan.rooms {
+    repairs.gain_by_doorways(result, room.name) == repairs.gain(result, room.name)
+  }
+
+  claim result.is_empty() or (old self).is_any_due()
+
+  var made = @settle(from, now) + @settle(to, now)
+  for room in 0..@rooms.size {
+    invariant is_settling(old self, self, made)
+    invariant (old self).is_any_due() or (made.is_empty() and identical(self, old self))
+
+    was_waiting = @rooms[room].shortfall?.may_be_owed(lag, now) else false
+    if was_waiting and room != from and room != to { made += @settle(room, now) }
+  }
+
+  made
+}
+
 // Repairs a place's shortfall for good, once no late totals can explain it or change its route.
 fn House.settle(edit self, place: Place, now: Moment) -> List<Repair> {
   require place <= @rooms.size
-  claim @plan == old @plan and @sensors == old @sensors
-  claim keeps_counts(old self, self, -1) and keeps_protection(old self, self)
-  claim every index, room in @plan.rooms {
-    if @is_protected(index) { repairs.gain_by_doorways(result, room.name) >= 0 }
-  }
-
-  claim is_repaired(@plan, old @tally, @tally, result)
-  claim every repair in result { repair.is_against_its_doorway(@plan) }
+  claim is_settling(old self, self, result)
   claim if not (old self).is_due(place) { result.is_empty() and identical(self, old self) }
-  claim every room in 0..@rooms.size {
-    if @is_protected(room) { @tally.rooms[room] >= (old @tally).rooms[room] }
-  }
 
   if place == @plan.outside() { return [] }
   if @rooms[place].shortfall is not some(doubt) or not doubt.is_settled() { return [] }
@@ -775,6 +818,7 @@ fn House.settle(edit self, place: Place, now: Moment) -> List<Repair> {
   var made = List<Repair>()
   if @borrowed(place) > 0 {
     if not @behind(doubt, now).is_empty() { return [] }
+    @rooms[place].shortfall = doubt.without(@borrowed(place))
     made = @record_loans_to(place)
   }
 
@@ -850,6 +894,37 @@ pub fn House.count(
   count: HeadCount,
   neighbor: Size? = none,
 ) -> List<Repair> {
+  require room < @plan.rooms.size
+  proved require if neighbor is some(other) {
+    other < @plan.rooms.size and @plan.are_neighbors(room, other)
+  }
+
+  claim @plan == old @plan and @sensors == old @sensors
+  claim is_repaired(@plan, old @tally, @tally, result)
+  claim @counted(room) == count.people and keeps_counts(old self, self, room)
+  claim every other in 0..@rooms.size {
+    @is_protected(other) == (other == room or (old self).is_protected(other))
+  }
+
+  // It lowers no other protected room's saved count, except by ending that room's loans.
+  claim every other, was in old @rooms {
+    other == room
+      or not was.is_protected
+      or was.loans is not none
+      or @tally.rooms[other] >= (old @tally).rooms[other]
+  }
+
+  // Each repair is against this count, or the one that a room with loans has open.
+  claim every repair in result {
+    repair.is_against_count(count, @plan, room)
+      or (old self).is_against_open_count(repair, room)
+      or (old self).is_against_a_lender(repair)
+  }
+
+  claim if (old self).has_no_loans() and @has_no_loans() {
+    takes_difference(old self, self, room, neighbor, 0)
+  }
+
   spare = @free(room)
   name = neighbor.map(other => @plan.name_of(other))
   if spare > 0 { @lend(Map.of_pairs([(room, spare)]), count.at, name) }
@@ -862,7 +937,14 @@ pub fn House.count(
     from_outside = max(from_outside, count.people - @own(room) - shown)
   }
 
-  @write_off_loans_to(room) + @anchor(room, count, [], neighbor, from_outside) + @trim_loans()
+  var made = @write_off_loans_to(room)
+  spec is_plain = (old self).has_no_loans() and @has_no_loans()
+  prove if is_plain { identical(@rooms, old @rooms) and from_outside == 0 }
+  prove if is_plain { identical(self, old self) }
+  made += @anchor(room, count, [], neighbor, from_outside)
+  prove is_plain == ((old self).has_no_loans() and @has_no_loans())
+  prove if is_plain { takes_difference(old self, self, room, neighbor, 0) }
+  made + @trim_loans()
 }
 
 // Sets a room to what a guide counted there. It waits for late totals from its doorways, except
@@ -884,30 +966,11 @@ fn House.anchor(
     other < @plan.rooms.size and @plan.are_neighbors(room, other)
   }
 
-  // **Head counts.** A head count sets its own room's count, and changes no other but the named
-  // neighbor's. It's in no sensor's account.
+  // **Head counts.** A head count sets its own room's count. It's in no sensor's account.
   claim @plan == old @plan and @sensors == old @sensors
-  claim every other in 0..@rooms.size {
-    other == neighbor
-      or @tally.rooms[other] == if other == room { count.people } else { (old @tally).rooms[other] }
-  }
-
   claim @counted(room) == count.people and keeps_counts(old self, self, room)
   claim @is_protected(room)
-
-  // **A neighbor gives or takes no more than the difference,** and gives nobody whom it hasn't got.
-  // If it's protected, it gives nobody at all.
-  spec wanted = count.people - (old @tally).rooms[room]
-  claim if neighbor is some(other) {
-    given = (old @tally).rooms[other] - @tally.rooms[other]
-    min(wanted, 0) <= given <= max(min(wanted, (old self).believed(other)), 0)
-      and (given <= 0 or not @is_protected(other))
-  }
-
-  // **The house total stays as it was,** if nothing stands in the neighbor's way.
-  claim if neighbor is some(other) and (old self).can_cover(other, room, wanted) {
-    @tally.total == (old @tally).total
-  }
+  claim takes_difference(old self, self, room, neighbor, from_outside)
 
   // The difference is returned, as repairs against this count.
   claim is_repaired(@plan, old @tally, @tally, result)
@@ -918,6 +981,7 @@ fn House.anchor(
   }
 
   claim @open_count(room) == count
+  claim every index, other in @rooms { identical(other.loans, (old @rooms)[index].loans) }
   claim every index, other in @rooms {
     was = (old @rooms)[index]
     index == room
@@ -967,6 +1031,33 @@ fn House.anchor(
   _ = @witnesses.dismiss(room)
   @witnesses.move(room, @plan.outside(), @witnesses.people_in(room) - count.people)
   made
+}
+
+// Whether the difference that a count made to a room, less `from_outside`, came from the neighbor
+// as far as it could, and changed no other room.
+spec fn takes_difference(
+  before: House,
+  after: House,
+  room: Size,
+  neighbor: Size?,
+  from_outside: Int,
+) -> Bool {
+  keeps_others = every other in 0..before.rooms.size {
+    other == room or other == neighbor or after.tally.rooms[other] == before.tally.rooms[other]
+  }
+
+  named = neighbor else return keeps_others
+  wanted = after.tally.rooms[room] - before.tally.rooms[room] - from_outside
+  given = before.tally.rooms[named] - after.tally.rooms[named]
+
+  // **A neighbor gives or takes no more than the difference,** and gives nobody whom it hasn't got.
+  // If it's protected, it gives nobody at all.
+  is_within = min(wanted, 0) <= given <= max(min(wanted, before.believed(named)), 0)
+    and (given <= 0 or not before.is_protected(named))
+
+  // **It covers all of the difference,** if nothing stands in its way.
+  is_covered = given == wanted or not before.can_cover(named, room, wanted)
+  keeps_others and is_within and is_covered
 }
 
 // Whether a neighbor is free to give a room this many people, or to take them if it's below zero.

@@ -6,7 +6,14 @@ fn House.lent(self, room: Size) -> Int { @rooms[room].loans?.people else 0 }
 // A room's saved count, less the people that it has lent.
 pub fn House.own(self, room: Size) -> Int { @tally.rooms[room] - @lent(room) }
 
+// The same for claims, in which it mustn't overflow.
+spec fn House.unlent(self, room: Int) -> Int {
+  @tally.held(room) - (@rooms.get(room)?.loans?.people else 0)
+}
+
 fn House.borrowed(self, room: Size) -> Int {
+  claim if @has_no_loans() { result == 0 }
+
   @rooms.sum(other => other.loans?.people_for(room) else 0)
 }
 
@@ -27,13 +34,89 @@ fn House.lenders_floors(self) -> Map<Size, Int> {
   floors
 }
 
+// Whether every room is still as its own head count requires, except perhaps one lender.
+spec fn respects_counts(before: House, after: House, except: Int) -> Bool {
+  after.plan == before.plan
+    and after.sensors == before.sensors
+    and every room, was in before.rooms {
+      state = after.rooms[room]
+      state.is_anchored == was.is_anchored
+        and state.is_protected == was.is_protected
+        and state.open_count?.count == was.open_count?.count
+        and (was.loans is not none or state.loans is none)
+        and (not was.is_anchored or state.shortfall == was.shortfall)
+        and (room == except or not was.is_anchored or after.unlent(room) == before.unlent(room))
+        and (room == except
+          or not was.is_protected
+          or was.loans is not none
+          or after.tally.rooms[room] >= before.tally.rooms[room])
+    }
+}
+
+spec fn House.is_against_a_lender(self, repair: Repair) -> Bool {
+  any room, state in @rooms {
+    state.loans is not none and @is_against_open_count(repair, room)
+  }
+}
+
+// Whether a change respects the head counts, and makes just these repairs, against lenders' counts.
+spec fn is_for_lenders(before: House, after: House, made: [Repair]) -> Bool {
+  respects_counts(before, after, -1)
+    and is_repaired(before.plan, before.tally, after.tally, made)
+    and every repair in made { before.is_against_a_lender(repair) }
+}
+
+spec fn House.has_no_loans(self) -> Bool {
+  every state in @rooms { state.loans is none }
+}
+
 // Moves everyone who is lent, and returns those repairs.
 fn House.move_lent(self, edit tally: Tally) -> List<Repair> {
+  require tally == @tally
+  claim tally.rooms.size == @rooms.size and is_repaired(@plan, @tally, tally, result)
+  claim every repair in result { repair.is_against_its_doorway(@plan) }
+  claim every room, people in tally.rooms {
+    @own(room) <= people <= @own(room) + max(@missing(room), 0)
+  }
+
   var moves = List.filled(@sensors.size, 0)
   var missing = List.filled_by(@rooms.size, room => @missing(room))
   for lender, state in @rooms {
+    invariant tally.rooms.size == @rooms.size
+      and missing.size == @rooms.size
+      and moves.size == @sensors.size
+    invariant every room, people in tally.rooms {
+      people == @tally.rooms[room] + @plan.gain(room, moves)
+    }
+
+    invariant every room, people in tally.rooms {
+      min(@missing(room), 0) <= missing[room] <= @missing(room)
+        and people + missing[room] - @missing(room)
+          == if room < lender { @own(room) } else { @tally.rooms[room] }
+    }
+
     loans = state.loans else continue
-    for trip in loans.trips {
+    for done, trip in loans.trips {
+      invariant tally.rooms.size == @rooms.size
+        and missing.size == @rooms.size
+        and moves.size == @sensors.size
+      invariant every room, people in tally.rooms {
+        people == @tally.rooms[room] + @plan.gain(room, moves)
+      }
+
+      invariant every room, people in tally.rooms {
+        sent = if room < lender {
+          @lent(room)
+        } else if room == lender {
+          loans.trips[..done].sum(it => it.people)
+        } else {
+          0
+        }
+
+        min(@missing(room), 0) <= missing[room] <= @missing(room)
+          and people + missing[room] - @missing(room) == @tally.rooms[room] - sent
+      }
+
       missing[trip.to] -= trip.people
       if missing[trip.to] < 0 { panic("a room borrows no more than it's short of") }
       trip.follow(lender, @plan, edit tally, edit moves)
@@ -45,6 +128,12 @@ fn House.move_lent(self, edit tally: Tally) -> List<Repair> {
 
 // Has each room lend what the pending repairs would take from it, up to its offer.
 fn House.lend(edit self, offers: Map<Size, Int>, now: Moment, neighbor: Name? = none) {
+  claim identical(self, House { ..old self, rooms: @rooms })
+  claim every room, state in @rooms {
+    was = (old @rooms)[room]
+    identical(state, if offers.has(room) { RoomState { ..was, loans: state.loans } } else { was })
+  }
+
   var before = copy @tally
   _ = @move_lent(edit before)
   floors = List.filled_by(@rooms.size, room => {
@@ -82,18 +171,26 @@ fn House.review_loans(
   showed: Map<Size, Int>,
   now: Moment,
 ) -> List<Repair> {
+  claim if (old self).has_no_loans() { result.is_empty() and identical(self, old self) }
+  claim is_for_lenders(old self, self, result)
+  claim keeps_counts(old self, self, -1)
+  claim every room in @plan.rooms { repairs.gain_by_doorways(result, room.name) == 0 }
+
   if @rooms.all(room => room.loans is none) { return [] }
 
   Doorway { from, to, .. } = @plan.doorways[traffic.doorway]
   rerouted = @rerouted_loans(traffic, showed, now)
   var made = List<Repair>()
   for lender in 0..@rooms.size {
+    invariant is_for_lenders(old self, self, made)
+
     var loans = @rooms[lender].loans else continue
     if rerouted.get(lender) is some(others) { loans = others }
     loans.hear(to, traffic, from == lender, now)
     loans.hear(from, traffic.reversed(), to == lender, now)
-    made += @change_loans(lender, loans)
-    if @rooms[lender].loans?.are_over() == true { made += @end_loans(lender) }
+    made += @change_loans(lender, loans, loans.neighbor)
+    prove is_for_lenders(old self, self, made)
+    made += @end_loans(lender)
   }
 
   made + @trim_loans()
@@ -125,11 +222,19 @@ fn House.rerouted_loans(
 
 // Withdraws whatever a room has borrowed beyond what it's now short of.
 fn House.trim_loans(edit self) -> List<Repair> {
+  claim @has_no_loans() == (old self).has_no_loans()
+  claim if (old self).has_no_loans() { result.is_empty() and identical(self, old self) }
+  claim is_for_lenders(old self, self, result)
+
   var made = List<Repair>()
   while @find_excess() is some((lender, borrower)) {
-    var loans = @rooms[lender].loans else break
+    invariant is_for_lenders(old self, self, made)
+    invariant if (old self).has_no_loans() { made.is_empty() and identical(self, old self) }
+    invariant @has_no_loans() == (old self).has_no_loans()
+
+    var loans = @rooms[lender].loans else panic("a lender has loans")
     loans.cancel(@borrowed(borrower) - @missing(borrower), (trip, _) => trip.to == borrower)
-    made += @change_loans(lender, loans)
+    made += @change_loans(lender, loans, loans.neighbor)
   }
 
   made
@@ -149,23 +254,27 @@ fn House.find_excess(self) -> (Size, Size)? {
   none
 }
 
-// Replaces a room's loans. Its count showed that the people who are no longer lent aren't there.
-fn House.change_loans(edit self, lender: Size, take loans: Loans) -> List<Repair> {
-  people = @withdraw(lender, loans)
-  @send_away(lender, people, @rooms[lender].loans?.neighbor)
-}
+// Replaces a room's loans. Its count showed that the people who are no longer lent aren't there, so
+// they're sent away, unless they've been reported leaving.
+fn House.change_loans(edit self, lender: Size, take loans: Loans, neighbor: Name?) -> List<Repair> {
+  require lender < @rooms.size, @rooms[lender].loans is not none
+  claim is_for_lenders(old self, self, result) and @rooms[lender].loans is not none
 
-// Replaces a room's loans, and returns how many too many that leaves in it.
-fn House.withdraw(edit self, lender: Size, take loans: Loans) -> Int {
   var people = @lent(lender) - loans.people
   if not @rooms[lender].is_anchored { people -= loans.take_gone(people) }
   @rooms[lender].loans = loans
-  people
+  @send_away(lender, people, neighbor)
 }
 
 // Takes people out of a lender, against its head count. Any that the count brought from outside go
 // back there, and the rest go to this neighbor if they can.
 fn House.send_away(edit self, lender: Size, people: Int, neighbor: Name?) -> List<Repair> {
+  require lender < @rooms.size
+  claim respects_counts(old self, self, lender)
+    and @unlent(lender) == (old self).unlent(lender) - people
+  claim is_repaired(@plan, old @tally, @tally, result)
+  claim every repair in result { (old self).is_against_open_count(repair, lender) }
+
   if people == 0 { return [] }
   var open = @rooms[lender].open_count else panic("a lender's count stays open")
   var made = List<Repair>(), rest = people
@@ -184,9 +293,13 @@ fn House.send_away(edit self, lender: Size, people: Int, neighbor: Name?) -> Lis
   made
 }
 
-// If a borrower's people came from elsewhere, then the loan was a wrong guess. So what the count
-// added to make up for it is taken back, unless that was done when the loan was withdrawn.
+// Forgets a room's loans if they're over. If a borrower's people came from elsewhere, they were a
+// wrong guess, so whatever is left of what the count added to make up for it is taken back.
 fn House.end_loans(edit self, lender: Size) -> List<Repair> {
+  require lender < @rooms.size
+  claim is_for_lenders(old self, self, result)
+
+  if @rooms[lender].loans?.are_over() != true { return [] }
   loans = @rooms[lender].loans.take() else return []
   if not loans.is_explained_elsewhere { return [] }
 
@@ -201,6 +314,11 @@ fn House.end_loans(edit self, lender: Size) -> List<Repair> {
 
 // Takes back each neighbor's part of a count, as far as the outside's goes the other way.
 fn House.offset_shares(edit self, room: Size) -> List<Repair> {
+  require room < @rooms.size
+  claim respects_counts(old self, self, -1)
+  claim is_repaired(@plan, old @tally, @tally, result)
+  claim every repair in result { (old self).is_against_open_count(repair, room) }
+
   var open = @rooms[room].open_count else return []
   var made = List<Repair>()
   for name, share in copy open.shares {
@@ -222,28 +340,64 @@ fn House.offset_shares(edit self, room: Size) -> List<Repair> {
 
 // A count of a room takes the place of its pending repair, so the people lent to it go outside.
 fn House.write_off_loans_to(edit self, borrower: Size) -> List<Repair> {
+  claim @has_no_loans() == (old self).has_no_loans()
+  claim if (old self).has_no_loans() { result.is_empty() and identical(self, old self) }
+  claim is_for_lenders(old self, self, result)
+
   var made = List<Repair>()
   for lender in 0..@rooms.size {
+    invariant is_for_lenders(old self, self, made)
+    invariant if (old self).has_no_loans() { made.is_empty() and identical(self, old self) }
+    invariant @has_no_loans() == (old self).has_no_loans()
+
     var loans = @rooms[lender].loans else continue
     loans.cancel(loans.people, (trip, _) => trip.to == borrower)
-    people = @withdraw(lender, loans)
-    made += @send_away(lender, people, none)
+    made += @change_loans(lender, loans, none)
   }
 
   made
 }
 
+// Whether the only change is that some lent people are now in this room's saved count.
+spec fn is_paid_to(before: House, after: House, borrower: Size) -> Bool {
+  after.rooms.size == before.rooms.size and every room, was in before.rooms {
+    state = after.rooms[room]
+    identical(state, RoomState { ..was, loans: state.loans })
+      and (state.loans is none) == (was.loans is none)
+      and after.unlent(room) >= before.unlent(room)
+      and (room == borrower or after.unlent(room) == before.unlent(room))
+  }
+}
+
 // Makes the loans to a room permanent, as part of its repair.
 fn House.record_loans_to(edit self, borrower: Size) -> List<Repair> {
-  @rooms[borrower].shortfall = @rooms[borrower].shortfall?.without(@borrowed(borrower))
+  require borrower < @rooms.size
+  claim @plan == old @plan and @sensors == old @sensors
+  claim is_repaired(@plan, old @tally, @tally, result)
+  claim every repair in result { repair.is_against_its_doorway(@plan) }
+  claim is_paid_to(old self, self, borrower)
+
   var moves = List.filled(@sensors.size, 0)
   for lender in 0..@rooms.size {
-    var loans = @rooms[lender].loans else continue
-    while loans.take_trip_to(borrower) is some(trip) {
-      trip.follow(lender, @plan, edit @tally, edit moves)
+    invariant @plan == old @plan
+      and @sensors == old @sensors
+      and is_paid_to(old self, self, borrower)
+    invariant moves.size == @sensors.size and every room, people in @tally.rooms {
+      people == (old @tally).rooms[room] + @plan.gain(room, moves)
     }
 
-    @rooms[lender].loans = loans
+    loop {
+      invariant @plan == old @plan
+        and @sensors == old @sensors
+        and is_paid_to(old self, self, borrower)
+      invariant moves.size == @sensors.size and every room, people in @tally.rooms {
+        people == (old @tally).rooms[room] + @plan.gain(room, moves)
+      }
+
+      edit loans = @rooms[lender].loans else break
+      trip = loans.take_trip_to(borrower) else break
+      trip.follow(lender, @plan, edit @tally, edit moves)
+    }
   }
 
   repairs.of_moves(@plan, moves)

@@ -143,6 +143,14 @@ pub fn trips_from(
 
 // Takes its people from `source` to its room, and adds their crossings to `moves`.
 pub fn Trip.follow(self, source: Place, plan: Plan, edit tally: Tally, edit moves: List<Int>) {
+  require tally.rooms.size == plan.rooms.size, moves.size == plan.doorways.size
+  claim tally.rooms.size == plan.rooms.size, moves.size == plan.doorways.size
+  claim every room, people in tally.rooms {
+    gain = (if room == @to { @people } else { 0 }) - (if room == source { @people } else { 0 })
+    people == (old tally).rooms[room] + gain
+      and plan.gain(room, moves) == plan.gain(room, old moves) + gain
+  }
+
   var route = Route { places: [source], steps: [], people: @people }
   for taken, doorway in @doorways {
     route.steps.push(step_from(route.places[taken], plan, doorway))
