@@ -737,6 +737,8 @@ fn part_of(share: Int, people: Int) -> Int { people.clamp(min(share, 0), max(sha
 
 // Head counts have just taken back `lost` of the place's people.
 fn House.review_shortfall(edit self, place: Place, traffic: Traffic, lost: Int, now: Moment) {
+  claim keeps_counts(old self, self, -1)
+
   if place == @plan.outside() { return }
   was_missing = @missing(place)
   edit room = @rooms[place]

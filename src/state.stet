@@ -268,6 +268,12 @@ pub fn State.take_head_count(
 ) -> CountOutcome {
   claim @house.plan == old @house.plan
 
+  // It only changes the house, and adds to the record of repairs.
+  claim identical(self, State { ..old self, house: @house, entries: @entries })
+  claim every number: Int {
+    (old @entries).row(number) is none or @entries.row(number) == (old @entries).row(number)
+  }
+
   // Whatever it changes is in the record of repairs.
   claim every room in 0..@house.plan.rooms.size { @sensed(room) == (old self).sensed(room) }
 
