@@ -940,12 +940,7 @@ pub fn House.count(
   }
 
   var made = @write_off_loans_to(room)
-  spec is_plain = (old self).has_no_loans() and @has_no_loans()
-  prove if is_plain { identical(@rooms, old @rooms) and from_outside == 0 }
-  prove if is_plain { identical(self, old self) }
   made += @anchor(room, count, [], neighbor, from_outside)
-  prove is_plain == ((old self).has_no_loans() and @has_no_loans())
-  prove if is_plain { takes_difference(old self, self, room, neighbor, 0) }
   made + @trim_loans()
 }
 

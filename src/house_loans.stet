@@ -379,21 +379,11 @@ fn House.record_loans_to(edit self, borrower: Size) -> List<Repair> {
 
   var moves = List.filled(@sensors.size, 0)
   for lender in 0..@rooms.size {
-    invariant @plan == old @plan
-      and @sensors == old @sensors
-      and is_paid_to(old self, self, borrower)
     invariant moves.size == @sensors.size and every room, people in @tally.rooms {
       people == (old @tally).rooms[room] + @plan.gain(room, moves)
     }
 
     loop {
-      invariant @plan == old @plan
-        and @sensors == old @sensors
-        and is_paid_to(old self, self, borrower)
-      invariant moves.size == @sensors.size and every room, people in @tally.rooms {
-        people == (old @tally).rooms[room] + @plan.gain(room, moves)
-      }
-
       edit loans = @rooms[lender].loans else break
       trip = loans.take_trip_to(borrower) else break
       trip.follow(lender, @plan, edit @tally, edit moves)

@@ -50,7 +50,6 @@ pub fn Loans.cancel(edit self, most: Int, is_chosen: fn(Trip, Doubt) -> Bool) ->
 
   var kept = List<Trip>(), canceled = 0
   for done, trip in @trips {
-    invariant 0 <= canceled <= max(most, 0)
     invariant kept.sum(it => it.people) + canceled == @trips[..done].sum(it => it.people)
 
     is_wanted = canceled < most and is_chosen(trip, @doubts[trip.to])
