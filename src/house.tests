@@ -1399,3 +1399,14 @@ test "people who go in explain those who overtook them first, and leave the rest
 
   expect scene.rooms() == [0, 1, 1, 0] and scene.pending().is_empty()
 }
+
+test "the rest of a repair doesn't take the people whom its lender's count sends next door" {
+  doorways = ["out hall outside", "a near hall", "b middle hall", "c far hall", "d far near"]
+  var scene = Scene { house: House(plans.plan_of("hall near middle far", doorways)) }
+  for doorway, miscount in [0, 9, 3, 1] { scene.house.sensors[doorway].add_check(miscount) }
+  for room, people in [0, 0, 1, 3] { scene.house.tally.move(4, room, people) }
+  scene.hear_from_all()
+  scene.cross("out", 2)
+  scene.count("far", 0, "near")
+  expect scene.rooms() == [0, 2, 0, 0]
+}

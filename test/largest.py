@@ -123,12 +123,12 @@ def wait_until_told(guide, watchers):
         time.sleep(0.02)
 
 
-def report_until(is_done):
+def report_until(is_done, send=report_all):
     """Keeps the sensors reporting, since any datagram may be dropped."""
     deadline = time.monotonic() + 90
     while not is_done():
         assert time.monotonic() < deadline, "the server never caught up"
-        report_all()
+        send()
 
 
 def timed(name, work):
@@ -136,6 +136,25 @@ def timed(name, work):
     result = work()
     print(f"{name}: {time.monotonic() - began:.2f} s")
     return result
+
+
+def confirm_lenders(guides):
+    """Has the guides all confirm at once the rooms that pending repairs have taken people from."""
+    ann = guides[0]
+    report_until(lambda: adds_up(ann))
+    time.sleep(0.5)
+    report(0, forward=1)  # Once this shows, no earlier report is still on its way.
+    report_until(lambda: adds_up(ann), lambda: report(0))
+    shown, given = ann.listing("ROOMS"), Counter()
+    for repair in ann.listing("PENDING"):
+        given[repair["from"]] += int(repair["people"])
+        given[repair["to"]] -= int(repair["people"])
+    counts = [f"COUNT {r} {line['people']}" for r, line in zip(rooms, shown[1:]) if given[r] > 0]
+    for guide, count in zip(guides, counts):
+        guide.send(count)
+    assert all(guide.replies.readline().startswith("OK was=") for guide in guides[: len(counts)])
+    assert ann.listing("ROOMS") == shown and adds_up(ann)
+    print(f"{len(counts)} lenders")
 
 
 def exercise():
@@ -181,6 +200,18 @@ def exercise():
     assert sum("verdict" in line for line in guides[1].read_listing()) == DOORWAYS
     timed("alerts and spells after closing", lambda: wait_until_told(ann, watchers))
     assert adds_up(ann)
+
+    for doorway in range(ROOMS):  # These leave 500 people in each room along the corridor.
+        report(doorway, forward=500 * (ROOMS - doorway))
+        time.sleep(0.001)
+    for doorway in range(DOORWAYS):
+        report(doorway, rng.randrange(1000), rng.randrange(1000))
+        time.sleep(0.001)
+    time.sleep(0.5)
+    timed("confirming every lender", lambda: confirm_lenders(guides))
+    for sensor in totals:  # Each loses a datagram.
+        sensor[:] = [sensor[0] + 1, sensor[1] + rng.randrange(50), sensor[2] + rng.randrange(50)]
+    timed("lost totals", lambda: report_until(lambda: not ann.listing("PENDING") and adds_up(ann)))
 
 
 with open("plan.json", "w") as file:
