@@ -1,8 +1,8 @@
 # Notes
 
 ## Open questions
-- Should naming a neighbor outrank that neighbor's own head count? Today rule 5 wins. A neighbor that has been counted since the last closing gives nobody, and one that still shows its count, or a closing's zero, takes nobody. That part of the repair is to or from outside, so the floor can still be wrong.
-- May late totals take back from a protected neighbor the people that a count sent there? Today they may, but only those that the same report brings into it. So the room shows no fewer for it (rule 5) and nobody is counted twice (rule 4), though REPAIRS lists a repair out of it.
+- Should a counted room keep people whom lost totals bring into it, if they may have gone on unseen before its count? Rules 4 and 5 clash there, since they may as well have come after it. Today rule 5 wins, and it keeps them, unless a pending repair had taken people from it when it was counted.
+- May one room's repair take the people whose leaving made another room short? Today it may not. So people who came in by a dead door are doubled if a second door misses them.
 
 ## Rules that must always hold
 1. No room shows fewer than zero people.
@@ -29,6 +29,8 @@
 - Such older crossings take back as much of a head count's repair as they explain. That's recorded as a further repair against the same head count. Only the people left over can explain the room's shortfall.
 - So totals that come after an outage win over a head count, as far as they could explain it, even if it had corrected a real miscount.
 - A head count's repair is to or from the neighbor that it names, as far as it can be, and otherwise outside. It changes no other room's saved count, unless it ends a loan.
+- A neighbor that has been counted since the last closing gives nobody, and one that still shows its count, or a closing's zero, takes nobody. That part of the repair is to or from outside.
+- Late totals may take back from a protected neighbor the people that a count sent there, but only those that the same report brings into it.
 - A neighbor can give the people that its own pending repair brings it, and those that another room's pending repair had taken from it. That repair then finds another route. To a room with loans, it gives no more than it shows.
 - People that a count sends to a neighbor that's short take the place of its pending repair, as they would if late totals brought them, unless it has borrowed from the counted room.
 - Late totals undo a named repair at both ends. Those of a doorway to the neighbor take back the neighbor's part first. Those of another doorway take back the outside's part first, and then the neighbor's as far as a count could move it, with the outside standing in for any rest.
@@ -38,9 +40,9 @@
 - A sensor's trust is 1 + 999 / (1 + the people it miscounted in its last seven checks), rounded down, and 0 while it's silent. A repair takes the route whose doorways' trust adds up to least. On a tie it takes people from outside, and then from rooms with no limit, however long the routes are. A tie that's left goes by the rooms on the way, and then by the plan's order.
 - A repair never takes back the people whose leaving made a room short, for as long as it's short of them. So a count of a room that's short leaves them in the neighbor that it names. A count of the room that they're in may send them anywhere.
 - Those people are taken to be the first to leave each room. If they come in totals after a gap, they're taken to be the first who have left it since that sensor's last report.
-- A shortfall's repair is *pending* at first. It enters the permanent record only when all of the room's sensors have reported again and none has explained it. It also waits for the sensors of each room that it takes people from, or would if they had any, unless those are silent.
+- A shortfall's repair is *pending* at first. It enters the permanent record only when all of the room's sensors have reported again and none has explained it. It also waits for the sensors of each room that it takes people from, or would if they had any, and for those that could show that it's taking back people who made a room short. It doesn't wait for any of these that's silent.
 - A room's repair stays pending for as long as one of its sensors is silent. A head count of that room takes its place, which gives back any people that it had taken from other rooms.
-- If a room is counted while another's pending repair has people from it, those are its *loans*. They stay pending on the same route, until every sensor that isn't silent has reported too, and only lost totals can move them. Those may also add the people that they bring into the room.
+- If a room is counted while another's pending repair has people from it, those are its *loans*. They stay pending on the same route, until every sensor that isn't silent has reported too, and only lost totals can move them. It may then also lend the people that those totals bring it. The rest of that repair doesn't take the people whom the count sent next door.
 - A room isn't given back a loan that's withdrawn, unless it has reported those people leaving. They go where its count would have sent them, or outside if a count of the short room ended the loan.
 - If lost totals show that a short room's people came from elsewhere, whatever the lender's count had added to make up for its loan is taken back.
 - A counted room's protection lasts through a restart, and through a change of layout if the room keeps its name. A closing's own zeros don't start it.
