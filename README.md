@@ -112,7 +112,7 @@ A *spell* is an unbroken time for which a room or an area showed `over`, whether
 - A disk or a server that stalls for over 2 seconds can count people twice.
 - Just after the clock is set back, new people can undo a head count, and a closing can blame a sensor that it didn't hear.
 - A repair doesn't wait for a silent sensor that isn't its own room's. If that one's totals come later, and another door has miscounted meanwhile, people can stay counted twice or in the wrong room.
-- Totals don't say when their people crossed. If a door miscounts while a datagram is lost, and other people pass or a guide counts a room nearby, the rooms may end up differently than with nothing lost.
+- Totals don't say when their people crossed. If a door miscounts while a datagram is lost, the rooms may end up differently than with nothing lost. That can happen if other people pass, a guide counts a room nearby, or a single party turns back before the totals come.
 - A repair that was pending against a dead sensor can move to a good door when that sensor starts a new run, and leave people in an empty house.
 - No repair takes the people whose leaving made a room short, while that room's repair is pending. If another door misses them in that time, they're counted twice.
 - A counted room may show too many until it's counted again, since no repair takes out the people whom its sensors miss leaving.
