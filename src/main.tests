@@ -15,20 +15,14 @@ import ./readings
 with scenarios
 
 const sensor_key = "the-key-of-the-sensors"
+const command_line = "--plan plan.json --sensors 127.0.0.1:8091 --guides 127.0.0.1:8090"
 
+// Runs the server on the sample plan, with ann signed in.
 fn with_server(scenario: fn()) {
+  secrets = "GUIDE_TOKENS=ann:token-for-guide-ann,bob:token-for-guide-bob SENSOR_KEY={sensor_key}"
   scenarios.run(
     main,
-    settings: [
-      "--plan",
-      "plan.json",
-      "--sensors",
-      "127.0.0.1:8091",
-      "--guides",
-      "127.0.0.1:8090",
-      "GUIDE_TOKENS=ann:token-for-guide-ann,bob:token-for-guide-bob",
-      "SENSOR_KEY={sensor_key}",
-    ],
+    settings: "{command_line} {secrets}".words().list(),
     files: [("plan.json", plans.mansion_json)],
     () => {
       sign_in("ann")
@@ -48,11 +42,24 @@ fn sign_in(guide: Str) {
   expect send(guide, "LOGIN token-for-guide-{guide}") == "OK {guide}"
 }
 
-fn restart_after_power_loss() {
-  power_loss()
+// Starts the server that has stopped, and signs ann in again.
+fn start_again() {
   start([])
   close("ann")
   sign_in("ann")
+}
+
+// Expects the server to refuse this plan or `NAME=value` setting. Returns what it complains of.
+fn refused_start(plan_json: Str = plans.mansion_json, setting: Str = "") -> Text {
+  scenarios.write_file("plan.json", plan_json)
+  ended = scenarios.run_command("{setting} {command_line}")
+  expect ended.exit_code == 2
+  ended.stderr
+}
+
+fn restart_after_power_loss() {
+  power_loss()
+  start_again()
 }
 
 fn signed(message: Str, key: Str = sensor_key) -> Text {
@@ -466,9 +473,7 @@ test "a shutdown doesn't wait for a closing, which then changes nothing" {
     since = checkpoint()
     send_sigterm()
     expect since.exit_codes() == [0] and checkpoint().at - since.at < 5000
-    start([])
-    close("ann")
-    sign_in("ann")
+    start_again()
     expect people()[0] == 4
   })
 }
@@ -491,10 +496,7 @@ test "the server doesn't start on a wrong plan, or on a new layout while people 
       (plans.mansion_json.replace(`"to": "study"`, `"to": "attic"`), "no room called"),
       (plans.mansion_json.replace(`"limit": 4`, `"limt": 4`), "limt"),
     ] {
-      scenarios.write_file("plan.json", contents)
-      ended =
-        scenarios.run_command("--plan plan.json --sensors 127.0.0.1:8091 --guides 127.0.0.1:8090")
-      expect ended.exit_code == 2 and ended.stderr.contains(complaint)
+      expect refused_start(contents).contains(complaint)
     }
   })
 }
@@ -506,11 +508,8 @@ test "the server doesn't start on a short key or a guide's bad name, and doesn't
       ("SENSOR_KEY=", "fifteen-letters", "at least 16 bytes"),
       ("GUIDE_TOKENS=Ann:", "token-for-guide-ann", "each name in GUIDE_TOKENS"),
     ] {
-      ended = scenarios.run_command(
-        "{setting}{secret} --plan plan.json --sensors 127.0.0.1:8091 --guides 127.0.0.1:8090"
-      )
-      expect ended.exit_code == 2 and ended.stderr.contains(complaint)
-      expect not ended.stderr.contains(secret)
+      printed = refused_start(setting: "{setting}{secret}")
+      expect printed.contains(complaint) and not printed.contains(secret)
     }
   })
 }
@@ -525,7 +524,7 @@ type Doors {
 fn Doors.new() -> Doors {
   var doors = Doors {}
   doors.report_all()
-  doors.settle()
+  doors.keep_reporting(3s)
   doors
 }
 
@@ -544,19 +543,25 @@ fn Doors.go_up_to_study(edit self, people: u16) {
   for doorway in ["front", "stairs", "study-door"] { @cross(doorway, people) }
 }
 
-fn Doors.report_all(edit self) {
-  for doorway in plans.mansion().doorways { @cross(doorway.name, 0) }
+fn Doors.report_all(edit self, except: Str = "") {
+  for doorway in plans.mansion().doorways {
+    if doorway.name != except { @cross(doorway.name, 0) }
+  }
 }
 
-fn Doors.settle(edit self) {
-  wait(3s)
-  @report_all()
+// This much time passes. The sensors report every 5 seconds, and at its end.
+fn Doors.keep_reporting(edit self, time: Duration, except: Str = "") {
+  until = Clock.now() + time
+  while Clock.now() < until {
+    wait(min(5s, until - Clock.now()))
+    @report_all(except)
+  }
 }
 
 // Ann closes the house, and every sensor reports while she waits.
 fn Doors.close(edit self) -> Text {
   begin_closing("ann")
-  @settle()
+  @keep_reporting(3s)
   next_reply("ann")
 }
 
@@ -572,9 +577,9 @@ test "a repair doesn't hide a crowd that a guide counted, even after a restart" 
   with_server(() => {
     var doors = Doors()
     doors.go_up_to_study(7)  // Three of them then leave the study unseen.
-    doors.settle()
+    doors.keep_reporting(3s)
     expect send("ann", "COUNT study 4") == "OK was=7"
-    doors.settle()
+    doors.keep_reporting(3s)
     doors.go_up_to_study(1)
     if each(false, true) { restart_after_power_loss() }
     doors.cross("stairs", 0, 3)
@@ -586,7 +591,7 @@ test "a repair doesn't hide a crowd that a guide counted, even after a restart" 
       pending people=3 from=hall to=landing doorway=stairs
       """
 
-    doors.settle()
+    doors.keep_reporting(3s)
     expect people() == [8, 3, 0, 0, 5]
     expect repairs() == [
       "repair 1 people=3 from=study to=outside head-count=4 by=ann",
@@ -601,7 +606,7 @@ test "after a closing, a repair may take people from a room that was counted bef
     var doors = Doors()
     expect send("ann", "COUNT study 0") == "OK was=0"
     expect doors.close().starts_with("OK")
-    doors.settle()
+    doors.keep_reporting(3s)
     doors.go_up_to_study(4)
     doors.cross("stairs", 0, 3)
     expect people() == [4, 3, 0, 0, 1]
@@ -615,7 +620,7 @@ test "after a closing, a repair may take people from a room that was counted bef
 fn Doors.busy_day(edit self, forward: u16, backward: u16) -> Text {
   for doorway in ["front", "passage"] { @cross(doorway, forward, backward) }
   @cross("back", 1, 1)
-  @settle()
+  @keep_reporting(3s)
   @close()
 }
 
@@ -659,7 +664,7 @@ test "people who come in while a closing waits stay, and the guide can close aga
     var doors = Doors()
     doors.cross("front", 5)
     doors.cross("front", 0, 5)
-    doors.settle()
+    doors.keep_reporting(3s)
     begin_closing("ann")
     wait(3s)
     doors.cross("front", 2)
@@ -668,7 +673,7 @@ test "people who come in while a closing waits stay, and the guide can close aga
     expect people() == [2, 2, 0, 0, 0] and are_all_unchecked() and repairs().is_empty()
 
     doors.cross("front", 0, 2)
-    doors.settle()
+    doors.keep_reporting(3s)
     expect doors.close()
       .starts_with("OK 5\nsensor front verdict=good wrong=0/1 miscounts=0 trust=1000\n")
   })
@@ -681,7 +686,7 @@ test "a closing is refused even if the person who came in has left again" {
     wait(1s)
     doors.cross("back", 0, 1)
     doors.cross("back", 1)
-    doors.settle()
+    doors.keep_reporting(3s)
     expect next_reply("ann") == "ERR entered" and are_all_unchecked()
   })
 }
@@ -690,11 +695,11 @@ test "people who leave while a closing waits don't stop it" {
   with_server(() => {
     var doors = Doors()
     for doorway in ["front", "stairs"] { doors.cross(doorway, 1) }
-    doors.settle()
+    doors.keep_reporting(3s)
     begin_closing("ann")
     wait(1s)
     for doorway in ["stairs", "front"] { doors.cross(doorway, 0, 1) }
-    doors.settle()
+    doors.keep_reporting(3s)
     expect findings(next_reply("ann")) == "0 0 0 0 0" and people() == [0, 0, 0, 0, 0]
   })
 }
@@ -704,7 +709,7 @@ test "a closing is refused just when a report in its wait has someone coming in"
     var rng = random.new(seed), doors = Doors()
     var names = plans.mansion().doorways.map(doorway => doorway.name)
     doors.go_up_to_study(2)
-    doors.settle()
+    doors.keep_reporting(3s)
 
     // One sensor's datagrams are lost until the one that ends the wait. Some crossings are from
     // before the closing, so their totals are just late.
@@ -757,7 +762,7 @@ test "of two closings at once, just the one that began before someone came in is
     begin_closing("ann")
     doors.cross("front", 1, 1)
     begin_closing("bob")
-    doors.settle()
+    doors.keep_reporting(3s)
     expect next_reply("ann") == "ERR entered" and findings(next_reply("bob")) == "0 0 0 0 0"
   })
 }
@@ -789,7 +794,7 @@ test "a refused closing doesn't end a counted room's protection" {
   with_server(() => {
     var doors = Doors()
     expect send("ann", "COUNT study 0") == "OK was=0"
-    doors.settle()
+    doors.keep_reporting(3s)
     begin_closing("ann")
     doors.go_up_to_study(4)
     expect next_reply("ann") == "ERR entered"
@@ -822,10 +827,7 @@ test "the server doesn't start on a wrong area" {
     ]
 
     for (areas, complaint) in wrong {
-      scenarios.write_file("plan.json", plans.json_with_areas(areas))
-      ended =
-        scenarios.run_command("--plan plan.json --sensors 127.0.0.1:8091 --guides 127.0.0.1:8090")
-      expect ended.exit_code == 2 and ended.stderr.contains(complaint)
+      expect refused_start(plans.json_with_areas(areas)).contains(complaint)
     }
   })
 }
@@ -911,7 +913,7 @@ test "a head count is only credited with the spells that it ends, however soon i
     wait(50ms * each(0..5))
     doors.go_up_to_study(6)
     expect send("ann", "COUNT study 5") == "OK was=6"
-    doors.settle()
+    doors.keep_reporting(3s)
     doors.cross("study-door", 0, 1)
     expect send("ann", "COUNT study 4") == "OK was=4"
     expect overs() == ["spell 1 place=study limit=4 peak=6 ended=sensors"]
@@ -997,14 +999,9 @@ test "a layout that's refused ends no spell" {
     count_a_crowd("ann")
     before = send("ann", "OVERS")
     send_sigterm()
-    scenarios.write_file("plan.json", plans.mansion_json.replace(`"study"`, `"library"`))
-    expect scenarios.run_command(
-      "--plan plan.json --sensors 127.0.0.1:8091 --guides 127.0.0.1:8090"
-    ).exit_code == 2
+    _ = refused_start(plans.mansion_json.replace(`"study"`, `"library"`))
     scenarios.write_file("plan.json", plans.mansion_json)
-    start([])
-    close("ann")
-    sign_in("ann")
+    start_again()
     expect send("ann", "OVERS") == before
   })
 }
@@ -1179,9 +1176,7 @@ test "open spells outlast a crash, until a new plan ends them" {
 
     before = send("ann", "OVERS")
     scenarios.kill()
-    start([])
-    close("ann")
-    sign_in("ann")
+    start_again()
     expect send("ann", "OVERS") == before
 
     restart_on(plans.json_with_areas([]).replace(`"limit": 4`, `"limit": 3`))
@@ -1212,22 +1207,10 @@ test "a shutdown doesn't wait for a watcher" {
   })
 }
 
-// These sensors report every 5 seconds. It ends just as they've reported.
-fn Doors.keep_reporting(edit self, doorways: [Str], time: Duration) {
-  until = Clock.now() + time
-  while Clock.now() < until {
-    wait(min(5s, until - Clock.now()))
-    for doorway in doorways { @cross(doorway, 0) }
-  }
-}
-
-const other_doors: List<Str> = ["front", "passage", "back", "stairs"]
-
 test "a watcher is sent ALIVE after 30 seconds of being sent nothing" {
   with_watcher(doors => {
-    all_doors = other_doors + ["study-door"]
     for round in 0..4 {
-      doors.keep_reporting(all_doors, if round == 0 { 28s } else { 27500ms })
+      doors.keep_reporting(if round == 0 { 28s } else { 27500ms })
       expect unread("ann").is_empty()
       if round == 1 {
         expect send("ann", "PENDING") == "OK 0"
@@ -1243,9 +1226,9 @@ test "a watcher is sent ALIVE after 30 seconds of being sent nothing" {
 
 test "a watcher is told of a silent sensor, and only other guides are dropped for silence" {
   with_watcher(doors => {
-    doors.keep_reporting(other_doors + ["study-door"], 30s)
+    doors.keep_reporting(30s)
     expect unread("ann") == ["ALIVE"]
-    doors.keep_reporting(other_doors, 31s)
+    doors.keep_reporting(31s, except: "study-door")
     expect unread("ann").filter(line => line != "ALIVE") == [
       "ALERT room landing people=0 limit=10 status=ok silent=study-door",
       "ALERT room study people=0 limit=4 status=ok silent=study-door",
@@ -1266,7 +1249,7 @@ test "a watcher is told of a silent sensor, and only other guides are dropped fo
 test "a watcher's closing doesn't hold up its alerts, and only ends a spell if it goes through" {
   with_watcher(doors => {
     for doorway in ["front", "stairs"] { doors.cross(doorway, 5) }
-    doors.settle()
+    doors.keep_reporting(3s)
     begin_closing("ann")
     wait(1s)
     doors.cross("study-door", 5)
@@ -1275,9 +1258,9 @@ test "a watcher's closing doesn't hold up its alerts, and only ends a spell if i
     expect unread("ann") == ["ERR entered"]
     expect overs() == ["spell 1 place=study limit=4 peak=5 open"]
 
-    doors.settle()
+    doors.keep_reporting(3s)
     begin_closing("bob")
-    doors.settle()
+    doors.keep_reporting(3s)
     expect next_reply("bob").starts_with("OK")
     doors.expect_alerts(["room study people=0 limit=4 status=ok"])
     expect overs() == ["spell 1 place=study limit=4 peak=5 ended=closing"]
@@ -1292,7 +1275,7 @@ test "a watcher's closing goes through even if the watcher has gone" {
     for doorway in ["stairs", "study-door"] { doors.cross(doorway, 5) }
     wait(1s)
     doors.cross("study-door", 0, 5)
-    doors.settle()
+    doors.keep_reporting(3s)
     wait(1s)
     sign_in("ann")
     expect people() == [0, 0, 0, 0, 0] and not are_all_unchecked()
@@ -1311,7 +1294,7 @@ test "a shutdown doesn't wait for a watcher's closing" {
 
 test "alerts don't wait for a slow or full disk, even while the watcher's own count does" {
   with_watcher(doors => {
-    doors.keep_reporting(other_doors, 26s)
+    doors.keep_reporting(26s, except: "study-door")
     expect send("ann", "PENDING") == "OK 0"
     fault = each(scenarios.DiskFault.slow(8s), :full)
     set_disk_fault(fault)
@@ -1423,13 +1406,11 @@ test "whatever happens, watchers and spells agree with ROOMS within a second" (s
 
 // ## Head counts that name a neighbor
 
-fn Doors.pause(edit self) { @keep_reporting(other_doors + ["study-door"], 10s) }
-
 // These doorways report in turn, with a pause after each. People below zero go backward.
 fn Doors.steps(edit self, steps: [(Str, Int)]) {
   for (doorway, people) in steps {
     @cross(doorway, u16(max(people, 0)), u16(max(-people, 0)))
-    @pause()
+    @keep_reporting(10s)
   }
 }
 
@@ -1442,7 +1423,7 @@ fn count_two_from_landing() -> Doors {
   expect send("ann", "COUNT study 5 landing") == "OK was=3"
   expect people() == [7, 0, 0, 2, 5] and upstairs() == 7
   expect repairs() == ["repair 1 people=2 from=landing to=study head-count=5 by=ann"]
-  doors.pause()
+  doors.keep_reporting(10s)
   doors
 }
 
@@ -1455,9 +1436,7 @@ test "a count that names a neighbor keeps its floor right, outlasts a crash and 
     var doors = count_two_from_landing()
     before = all_listings()
     scenarios.kill()
-    start([])
-    close("ann")
-    sign_in("ann")
+    start_again()
     expect all_listings() == before
 
     doors.steps([("study-door", -5), ("stairs", -7), ("front", -7)])
@@ -1474,14 +1453,14 @@ test "a count that moves a crowd next door alerts both rooms, and ends one spell
     doors.steps([("front", 12), ("stairs", 6), ("study-door", 6), ("stairs", 6)])
     sign_in("bob")
     expect send("bob", "WATCH").starts_with("OK 3")
-    doors.pause()
+    doors.keep_reporting(10s)
     expect send("ann", "COUNT study 1 landing") == "OK was=6"
     expect repairs() == ["repair 1 people=5 from=study to=landing head-count=1 by=ann"]
     expect unread("bob") == [
       "ALERT room landing people=11 limit=10 status=over",
       "ALERT room study people=1 limit=4 status=ok",
     ]
-    doors.pause()
+    doors.keep_reporting(10s)
     expect unread("bob").is_empty() and people() == [12, 0, 0, 11, 1] and upstairs() == 12
     expect overs() == [
       "spell 1 place=study limit=4 peak=6 ended=head-count",
@@ -1497,7 +1476,7 @@ test "a neighbor may be on either side of a doorway, and a later count doesn't i
     for was in [5, 6] {
       expect send("ann", "COUNT hall 6 landing") == "OK was={was}"
       expect people() == [9, 6, 0, 3, 0] and upstairs() == 3 and repairs().size == 1
-      doors.pause()
+      doors.keep_reporting(10s)
     }
 
     expect send("ann", "COUNT hall 7") == "OK was=6"
@@ -1512,10 +1491,10 @@ test "a neighbor that was named isn't protected" {
     doors.steps([("front", 5), ("stairs", 5), ("study-door", 1)])
     expect send("ann", "COUNT study 2 landing") == "OK was=1"
     expect people()[3] == 3
-    doors.pause()
+    doors.keep_reporting(10s)
     doors.cross("study-door", 0, 3)
     expect people() == [5, 0, 0, 5, 0]
-    doors.pause()
+    doors.keep_reporting(10s)
     expect repairs("REPAIRS 1") == ["repair 2 people=1 from=landing to=study doorway=study-door"]
   })
 }
@@ -1549,7 +1528,7 @@ test "lost totals undo a named repair at both ends, even after a power failure" 
     doors.cross("study-door", 2, is_lost: true)
     expect send("ann", "COUNT study 5 landing") == "OK was=3"
     restart_after_power_loss()
-    doors.pause()
+    doors.keep_reporting(10s)
     expect people() == [7, 0, 0, 2, 5]
     expect repairs("REPAIRS 1") == ["repair 2 people=2 from=study to=landing head-count=5 by=ann"]
   })
@@ -1573,24 +1552,20 @@ test "when two guides name the same neighbor at once, it only gives its people o
 
 // ## Several faults at once
 
-fn Doors.pause_without(edit self, dead: Str, time: Duration = 10s) {
-  @keep_reporting((other_doors + ["study-door"]).filter(doorway => doorway != dead), time)
-}
-
 test "while the stairs are silent, a repair comes from outside and not from the study's crowd" {
   is_hall_counted = each(true, false)
   with_server(() => {
     var doors = Doors()
     doors.go_up_to_study(if is_hall_counted { 3 } else { 5 })
-    doors.pause()
+    doors.keep_reporting(10s)
     if is_hall_counted {
       expect send("ann", "COUNT hall 0") == "OK was=0"
-      doors.pause_without("stairs", 35s)
+      doors.keep_reporting(35s, except: "stairs")
       for doorway in ["front", "study-door"] { doors.cross(doorway, 3) }
       expect people() == [9, 3, 0, 0, 6]
     } else {
       doors.cross("stairs", 0, 3)
-      doors.pause_without("stairs", 35s)
+      doors.keep_reporting(35s, except: "stairs")
       expect people() == [8, 3, 0, 0, 5]
     }
 
@@ -1606,7 +1581,7 @@ test "while the stairs are silent, a repair comes from outside and not from the 
 test "a repair that's pending in the kitchen doesn't double the people upstairs" {
   with_server(() => {
     var doors = Doors()
-    doors.pause_without("back", 35s)
+    doors.keep_reporting(35s, except: "back")
     doors.cross("passage", 0, 1)
     for (doorway, forward, backward) in [
       ("front", u16(0), u16(1)),
@@ -1614,7 +1589,7 @@ test "a repair that's pending in the kitchen doesn't double the people upstairs"
       ("study-door", 0, 6),
     ] {
       doors.cross(doorway, forward, backward)
-      doors.pause_without("back")
+      doors.keep_reporting(10s, except: "back")
     }
 
     expect people() == [6, 0, 0, 6, 0] and overs().is_empty()
@@ -1642,7 +1617,7 @@ test "people who go into the study don't cancel a miss that its door had already
       doors.cross("study-door", 5)
     }
 
-    doors.pause()
+    doors.keep_reporting(10s)
     expect people() == [8, 0, 0, 3, 5]
     expect send("ann", "ROOMS").contains("study people=5 limit=4 status=over")
     expect repairs() == ["repair 1 people={missed} from=landing to=study doorway=study-door"]
@@ -1663,12 +1638,13 @@ test "a datagram that's lost at the front door is made good, though the stairs h
   with_server(() => {
     var doors = Doors()
     doors.go_up_to_study(earlier)
-    doors.pause()
+    doors.keep_reporting(10s)
     doors.cross("front", missed, is_lost: true)
     doors.cross("study-door", missed)
-    doors.pause_without("front", 3s)
-    doors.keep_reporting(["front"], 3s)
-    doors.pause()
+    doors.keep_reporting(3s, except: "front")
+    wait(3s)
+    doors.cross("front", 0)
+    doors.keep_reporting(10s)
     expect people() == [5, 0, 0, 0, 5] and send("ann", "PENDING") == "OK 0"
     expect overs() == ["spell 1 place=study limit=4 peak=5 open"]
     expect repairs() == ["repair 1 people={missed} from=hall to=landing doorway=stairs"]
@@ -1688,7 +1664,7 @@ test "confirming what the hall shows while a repair is pending leaves the study'
     if each(false, true) { restart_after_power_loss() }
     for _ in 0..2 {
       expect people() == [6, 1, 0, 0, 5] and overs() == ["spell 1 place=study limit=4 peak=5 open"]
-      doors.pause()
+      doors.keep_reporting(10s)
     }
 
     expect send("ann", "PENDING") == "OK 0"
@@ -1709,7 +1685,7 @@ test "while a repair is pending, a neighbor gives the difference from what the r
     expect send("ann", "COUNT hall {hall} kitchen") == "OK was=5"
     for _ in 0..2 {
       expect people() == [10, hall, 7 - hall, 0, 3]
-      doors.pause()
+      doors.keep_reporting(10s)
     }
   })
 }
