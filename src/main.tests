@@ -1,24 +1,22 @@
 // These tests run the real main on a simulated network, disk and clock.
-import codec
-import json
 import random
-import sha256
 import tasks
-import time
 import server/scenarios {
-  checkpoint, close, power_loss, send_sigterm, set_disk_fault, start, udp_connect_to, wait,
-  write_bytes,
+  checkpoint, close, power_loss, send_sigterm, set_disk_fault, start, wait, write_bytes,
+}
+import ./end_to_end/fake_sensors { Doors, begin_runs, report, send_datagram, sensor_key, signed }
+import ./end_to_end/fake_guides {
+  are_all_unchecked, begin_closing, count_a_crowd, findings, next_reply, number_in, overs, people,
+  repairs, send, sign_in, time_in, unread, upstairs,
 }
 import ./plans
-import ./readings
 
 with scenarios
 
-const sensor_key = "the-key-of-the-sensors"
 const command_line = "--plan plan.json --sensors 127.0.0.1:8091 --guides 127.0.0.1:8090"
 
 // Runs the server on the sample plan, with ann signed in.
-fn with_server(scenario: fn()) {
+pub fn with_server(scenario: fn()) {
   secrets = "GUIDE_TOKENS=ann:token-for-guide-ann,bob:token-for-guide-bob SENSOR_KEY={sensor_key}"
   scenarios.run(
     main,
@@ -31,66 +29,29 @@ fn with_server(scenario: fn()) {
   )
 }
 
-// Sends a request on the named connection, which stays open. Returns the reply, which is empty if
-// there wasn't one.
-fn send(connection: Str, request: Str) -> Text {
-  write_bytes(connection, "{request}\n", 1m).bytes().utf8_lossy().trim_end()
-}
-
-// Signs in on a new connection, which has the guide's name.
-fn sign_in(guide: Str) {
-  expect send(guide, "LOGIN token-for-guide-{guide}") == "OK {guide}"
-}
-
 // Starts the server that has stopped, and signs ann in again.
-fn start_again() {
+pub fn start_again() {
   start([])
   close("ann")
   sign_in("ann")
 }
 
-// Expects the server to refuse this plan or `NAME=value` setting. Returns what it complains of.
-fn refused_start(plan_json: Str = plans.mansion_json, setting: Str = "") -> Text {
-  scenarios.write_file("plan.json", plan_json)
-  ended = scenarios.run_command("{setting} {command_line}")
-  expect ended.exit_code == 2
-  ended.stderr
-}
-
-fn restart_after_power_loss() {
+pub fn restart_after_power_loss() {
   power_loss()
   start_again()
 }
 
-fn signed(message: Str, key: Str = sensor_key) -> Text {
-  "{message} {codec.hex(sha256.hmac_bytes(key, message))}"
+pub fn restart_on(plan_json: Str) {
+  scenarios.write_file("plan.json", plan_json)
+  restart_after_power_loss()
 }
 
-fn send_datagram(sender: Str, datagram: Str) {
-  udp_connect_to(sender, 8091)
-  expect write_bytes(sender, datagram, 100ms).bytes().is_empty()
-}
-
-fn report(doorway: Str, sequence: Int, forward: Int, backward: Int, run: Int = 1) {
-  send_datagram(doorway, signed("TOTALS {doorway} {run} {sequence} {forward} {backward}"))
-}
-
-// These sensors' runs are under way, and have been for long enough that no older one can be heard.
-fn begin_runs(doorways: [Str]) {
-  for doorway in doorways { report(doorway, 1, 0, 0) }
-  wait(2s)
-}
-
-// The house total, and then the hall, the kitchen, the landing and the study.
-fn people() -> List<Int> {
-  send("ann", "ROOMS")
-    .lines()
-    .filter(line => not line.starts_with("area "))
-    .filter_map(line => number_in(line, "people"))
-}
-
-fn number_in(line: Str, field: Str) -> Int? {
-  line.words().filter_map(word => (try word.strip_prefix("{field}=")).to_int()).first()
+// Expects the server to refuse this plan or `NAME=value` setting. Returns what it complains of.
+pub fn refused_start(plan_json: Str = plans.mansion_json, setting: Str = "") -> Text {
+  scenarios.write_file("plan.json", plan_json)
+  ended = scenarios.run_command("{setting} {command_line}")
+  expect ended.exit_code == 2
+  ended.stderr
 }
 
 test "people move through the plan, and a room's status follows its limit" {
@@ -121,13 +82,6 @@ test "a repair for a lost datagram is pending until the next totals make it good
     report("front", 3, 2, 0)
     expect people() == [2, 0, 0, 2, 0]
     expect send("ann", "PENDING") == "OK 0"
-  })
-}
-
-// The record of repairs, without the times.
-fn repairs(request: Str = "REPAIRS") -> List<Text> {
-  send("ann", request).lines()[1..].map(line => {
-    line.words().filter(word => not word.contains("at=")).join(" ")
   })
 }
 
@@ -514,65 +468,6 @@ test "the server doesn't start on a short key or a guide's bad name, and doesn't
   })
 }
 
-// The mansion's sensors, with their running totals.
-type Doors {
-  totals: Map<Text, readings.Reading> = Map(),
-  sent: List<(Text, readings.Reading)> = [],
-}
-
-// Every sensor reports zero, and then reports again.
-fn Doors.new() -> Doors {
-  var doors = Doors {}
-  doors.report_all()
-  doors.keep_reporting(3s)
-  doors
-}
-
-fn Doors.cross(edit self, doorway: Str, forward: u16, backward: u16 = 0, is_lost: Bool = false) {
-  edit totals = @totals.get_or_insert(doorway, readings.Reading {})
-  totals.sequence += 1
-  totals.forward += forward
-  totals.backward += backward
-  @sent.push((doorway, totals))
-  if not is_lost {
-    report(doorway, totals.sequence, totals.forward, totals.backward)
-  }
-}
-
-fn Doors.go_up_to_study(edit self, people: u16) {
-  for doorway in ["front", "stairs", "study-door"] { @cross(doorway, people) }
-}
-
-fn Doors.report_all(edit self, except: Str = "") {
-  for doorway in plans.mansion().doorways {
-    if doorway.name != except { @cross(doorway.name, 0) }
-  }
-}
-
-// This much time passes. The sensors report every 5 seconds, and at its end.
-fn Doors.keep_reporting(edit self, time: Duration, except: Str = "") {
-  until = Clock.now() + time
-  while Clock.now() < until {
-    wait(min(5s, until - Clock.now()))
-    @report_all(except)
-  }
-}
-
-// Ann closes the house, and every sensor reports while she waits.
-fn Doors.close(edit self) -> Text {
-  begin_closing("ann")
-  @keep_reporting(3s)
-  next_reply("ann")
-}
-
-fn begin_closing(guide: Str) {
-  expect write_bytes(guide, "CLOSE\n", 100ms).bytes().is_empty()
-}
-
-fn next_reply(guide: Str, patience: Duration = 1s) -> Text {
-  write_bytes(guide, "", patience).bytes().utf8_lossy().trim_end()
-}
-
 test "a repair doesn't hide a crowd that a guide counted, even after a restart" {
   with_server(() => {
     var doors = Doors()
@@ -639,16 +534,6 @@ test "a quiet door isn't blamed for two busy doors' ordinary misses" {
   })
 }
 
-// The suspects in a closing's reply, and then each sensor's miscounts.
-fn findings(reply: Str) -> Text {
-  reply.lines()
-    .filter_map(line => {
-      line.strip_prefix("suspect ")
-        else line.words().filter_map(it => it.strip_prefix("miscounts=")).first()
-    })
-    .join(" ")
-}
-
 test "busy doors explain as much as their allowance, and beyond it the fewest miscounts win" {
   (backward, expected) = each((u16(1010), "10 10 0 0 0"), (1011, "back 0 0 -11 0 0"))
   with_server(() => {
@@ -656,8 +541,6 @@ test "busy doors explain as much as their allowance, and beyond it the fewest mi
     expect findings(doors.busy_day(1000, backward)) == expected
   })
 }
-
-fn are_all_unchecked() -> Bool { send("ann", "SENSORS").count("verdict=unchecked") == 5 }
 
 test "people who come in while a closing waits stay, and the guide can close again later" {
   with_server(() => {
@@ -805,36 +688,30 @@ test "a refused closing doesn't end a counted room's protection" {
 
 // ## Areas
 
-fn area_json(name: Str, rooms: [Str], limit: Int = 12) -> Text {
-  `{"name": "` + name + `", "rooms": ` + json.encode(rooms) + `, "limit": ` + "{limit}}"
-}
-
 test "the server doesn't start on a wrong area" {
   with_server(() => {
     send_sigterm()
     wrong: List<(List<Text>, Text)> = [
-      (List.filled_by(51, n => area_json("area-{n}", ["study"])), "50 areas"),
+      (List.filled_by(51, n => plans.area_json("area-{n}", ["study"])), "50 areas"),
       ([`{"name": "upstairs", "rooms": ["study"]}`], "limit"),
-      ([area_json("upstairs", ["study"], limit: -1)], "limit"),
-      ([area_json("upstairs", [])], "has no rooms"),
-      ([area_json("upstairs", ["study", "landing", "study"])], "twice"),
-      ([area_json("upstairs", ["attic"])], "no room called"),
-      ([area_json("upstairs", ["outside"])], "no room called"),
-      ([area_json("hall", ["study"])], "already in use"),
-      ([area_json("outside", ["study"])], "already in use"),
-      ([area_json("upstairs", ["study"]), area_json("upstairs", ["hall"])], "already in use"),
-      ([area_json("Upstairs", ["study"])], "a-z"),
+      ([plans.area_json("upstairs", ["study"], limit: -1)], "limit"),
+      ([plans.area_json("upstairs", [])], "has no rooms"),
+      ([plans.area_json("upstairs", ["study", "landing", "study"])], "twice"),
+      ([plans.area_json("upstairs", ["attic"])], "no room called"),
+      ([plans.area_json("upstairs", ["outside"])], "no room called"),
+      ([plans.area_json("hall", ["study"])], "already in use"),
+      ([plans.area_json("outside", ["study"])], "already in use"),
+      (
+        [plans.area_json("upstairs", ["study"]), plans.area_json("upstairs", ["hall"])],
+        "already in use",
+      ),
+      ([plans.area_json("Upstairs", ["study"])], "a-z"),
     ]
 
     for (areas, complaint) in wrong {
       expect refused_start(plans.json_with_areas(areas)).contains(complaint)
     }
   })
-}
-
-fn restart_on(plan_json: Str) {
-  scenarios.write_file("plan.json", plan_json)
-  restart_after_power_loss()
 }
 
 test "areas may overlap, and change with people inside, and each names the silent ways in" {
@@ -844,7 +721,7 @@ test "areas may overlap, and change with people inside, and each names the silen
     expect send("ann", "COUNT study 3") == "OK was=0"
     restart_on(plans.json_with_areas([
       plans.upstairs_json,
-      area_json("stairs", ["landing", "hall"], limit: 10),
+      plans.area_json("stairs", ["landing", "hall"], limit: 10),
     ]))
     expect send("ann", "ROOMS") == """
       OK 7
@@ -861,7 +738,9 @@ test "areas may overlap, and change with people inside, and each names the silen
 
 test "a plan may have 50 areas" {
   with_server(() => {
-    restart_on(plans.json_with_areas(List.filled_by(50, n => area_json("area-{n}", ["study"]))))
+    restart_on(plans.json_with_areas(List.filled_by(50, n => plans.area_json("area-{n}", [
+      "study",
+    ]))))
     expect send("ann", "ROOMS").starts_with("OK 55\n")
   })
 }
@@ -875,15 +754,6 @@ test "an area shows its rooms' pending repairs too" {
 }
 
 // ## Spells
-
-// The spells, without their times.
-fn overs(request: Str = "OVERS", guide: Str = "ann") -> List<Text> {
-  send(guide, request).lines()[1..].map(line => {
-    line.words()
-      .filter(word => not word.starts_with("from=") and not word.starts_with("until="))
-      .join(" ")
-  })
-}
 
 test "a spell is recorded while nobody looks, with the times at which it began and ended" {
   with_server(() => {
@@ -899,12 +769,6 @@ test "a spell is recorded while nobody looks, with the times at which it began a
     expect began <= time_in(reply, "from") <= began + 1s
     expect ended <= time_in(reply, "until") <= ended + 1s
   })
-}
-
-fn time_in(line: Str, field: Str) -> Moment {
-  word = line.words().filter_map(word => word.strip_prefix("{field}=")).first()
-    else panic("the line has that field")
-  time.parse(word) else panic("it's a time")
 }
 
 test "a head count is only credited with the spells that it ends, however soon it comes" {
@@ -947,17 +811,11 @@ test "a closing ends every spell, and they stay in the record" {
   })
 }
 
-// Spell 1 is then the study's, and spell 2 is upstairs's.
-fn count_a_crowd(guide: Str) {
-  expect send(guide, "COUNT study 5") == "OK was=0"
-  expect send(guide, "COUNT landing 8") == "OK was=0"
-}
-
 test "a new plan ends an area's spell if it changes its name, its limit or its rooms" {
   (area, successor) = each(
-    (area_json("top", ["landing", "study"]), "top limit=12"),
-    (area_json("upstairs", ["landing", "study"], limit: 11), "upstairs limit=11"),
-    (area_json("upstairs", ["landing", "study", "hall"]), "upstairs limit=12"),
+    (plans.area_json("top", ["landing", "study"]), "top limit=12"),
+    (plans.area_json("upstairs", ["landing", "study"], limit: 11), "upstairs limit=11"),
+    (plans.area_json("upstairs", ["landing", "study", "hall"]), "upstairs limit=12"),
   )
 
   with_server(() => {
@@ -976,8 +834,8 @@ test "a new plan that only adds an area, or reorders one's rooms, ends no spell"
     count_a_crowd("ann")
     before = send("ann", "OVERS")
     restart_on(plans.json_with_areas([
-      area_json("hallway", ["hall"]),
-      area_json("upstairs", ["study", "landing"]),
+      plans.area_json("hallway", ["hall"]),
+      plans.area_json("upstairs", ["study", "landing"]),
     ]))
     expect send("ann", "OVERS") == before
   })
@@ -1045,12 +903,6 @@ fn with_watcher(scenario: fn(edit Doors)) {
     scenario(edit doors)
     expect unread("ann").is_empty() and unread("bob").is_empty()
   })
-}
-
-// The lines that a guide has been sent, up to a second from now.
-fn unread(guide: Str) -> List<Text> {
-  wait(800ms)
-  next_reply(guide, 100ms).lines().map(line => "{line}")
 }
 
 // Checks what ann is sent within a second. Then every sensor reports, and she's sent no more.
@@ -1312,7 +1164,7 @@ test "alerts don't wait for a slow or full disk, even while the watcher's own co
 
 test "a watcher that stops reading holds up nobody, and is dropped in the end" {
   with_server(() => {
-    areas = List.filled_by(50, n => area_json("area-{n}", ["study"], limit: 4))
+    areas = List.filled_by(50, n => plans.area_json("area-{n}", ["study"], limit: 4))
     restart_on(plans.json_with_areas(areas))
     sign_in("bob")
     for guide in ["ann", "bob"] { expect send(guide, "WATCH").starts_with("OK 52") }
@@ -1351,8 +1203,8 @@ test "whatever happens, watchers and spells agree with ROOMS within a second" (s
   with_server(() => {
     var rng = random.new(seed), doors = Doors {}, ended = List<Text>()
     restart_on(plans.json_with_areas([
-      area_json("upstairs", ["study", "landing"], limit: 6),
-      area_json("ends", ["kitchen", "study"], limit: 3),
+      plans.area_json("upstairs", ["study", "landing"], limit: 6),
+      plans.area_json("ends", ["kitchen", "study"], limit: 3),
     ]))
     watchers: List<Str> = ["bob", "bob's tablet"]
     var screens = watchers.map(watcher => {
@@ -1405,16 +1257,6 @@ test "whatever happens, watchers and spells agree with ROOMS within a second" (s
 }
 
 // ## Head counts that name a neighbor
-
-// These doorways report in turn, with a pause after each. People below zero go backward.
-fn Doors.steps(edit self, steps: [(Str, Int)]) {
-  for (doorway, people) in steps {
-    @cross(doorway, u16(max(people, 0)), u16(max(-people, 0)))
-    @keep_reporting(10s)
-  }
-}
-
-fn upstairs() -> Int? { number_in(try send("ann", "ROOMS").lines().last(), "people") }
 
 // Seven people are upstairs, and the study's door misses two of the five who go in.
 fn count_two_from_landing() -> Doors {

@@ -27,6 +27,10 @@ pub const mansion_json = """
 
 pub const upstairs_json = `{"name": "upstairs", "rooms": ["landing", "study"], "limit": 12}`
 
+pub fn area_json(name: Str, rooms: [Str], limit: Int = 12) -> Text {
+  `{"name": "` + name + `", "rooms": ` + json.encode(rooms) + `, "limit": ` + "{limit}}"
+}
+
 // The mansion, with these areas in place of its own.
 pub fn json_with_areas(areas: [Text]) -> Text {
   mansion_json.replace(upstairs_json, areas.join(", "))
