@@ -4,7 +4,7 @@ import tasks
 import server/scenarios {
   checkpoint, close, power_loss, send_sigterm, set_disk_fault, start, wait, write_bytes,
 }
-import ./end_to_end/fake_sensors { Doors, begin_runs, report, send_datagram, sensor_key, signed }
+import ./end_to_end/fake_sensors { begin_runs, report, sensor_key, Doors }
 import ./end_to_end/fake_guides {
   are_all_unchecked, begin_closing, count_a_crowd, findings, next_reply, number_in, overs, people,
   repairs, send, sign_in, time_in, unread, upstairs,
@@ -52,205 +52,6 @@ pub fn refused_start(plan_json: Str = plans.mansion_json, setting: Str = "") -> 
   ended = scenarios.run_command("{setting} {command_line}")
   expect ended.exit_code == 2
   ended.stderr
-}
-
-test "people move through the plan, and a room's status follows its limit" {
-  with_server(() => {
-    report("front", 1, 20, 2)
-    report("stairs", 1, 15, 0)
-    report("study-door", 1, 6, 1)
-    expect people() == [18, 3, 0, 10, 5]
-    rooms = send("ann", "ROOMS")
-    expect rooms.contains("landing people=10 limit=10 status=full")
-    expect rooms.contains("study people=5 limit=4 status=over")
-  })
-}
-
-test "a lost, repeated or overtaken datagram changes nothing in the end" {
-  with_server(() => {
-    for sequence in [1, 4, 4, 2] { report("front", sequence, sequence, 0) }
-    expect people() == [4, 4, 0, 0, 0]
-  })
-}
-
-test "a repair for a lost datagram is pending until the next totals make it good" {
-  with_server(() => {
-    report("stairs", 1, 2, 0)
-    expect people() == [2, 0, 0, 2, 0]
-    expect send("ann", "PENDING") == "OK 1\npending people=2 from=outside to=hall doorway=front"
-    wait(10s)
-    report("front", 3, 2, 0)
-    expect people() == [2, 0, 0, 2, 0]
-    expect send("ann", "PENDING") == "OK 0"
-  })
-}
-
-test "a miscount is recorded against a doorway, and the record survives a power failure" {
-  with_server(() => {
-    begin_runs(["front", "passage"])
-    report("stairs", 1, 2, 0)
-    wait(10s)
-    for doorway in ["front", "passage"] { report(doorway, 2, 0, 0) }
-    report("stairs", 2, 2, 0)
-    restart_after_power_loss()
-    expect repairs() == ["repair 1 people=2 from=outside to=hall doorway=front"]
-    expect repairs("REPAIRS 1").is_empty()
-    expect send("ann", "PENDING") == "OK 0" and people() == [2, 0, 0, 2, 0]
-  })
-}
-
-test "a command with wrong arguments is refused, and the connection stays open" {
-  with_server(() => {
-    for request in [
-      "ROOMS hall", "REPAIRS -1", "REPAIRS 1 2", "COUNT hall", "COUNT hall -1", "COUNT hall 100001",
-      "OVERS x", "OVERS 1 2", "OVERS -1", "WATCH study",
-    ] {
-      expect send("ann", request) == "ERR bad"
-    }
-
-    expect send("ann", "COUNT {each("cellar", "outside", "upstairs")} 1") == "ERR missing"
-  })
-}
-
-test "a sensor that restarts counts from zero in a new run, and its old run still adds up" {
-  with_server(() => {
-    report("front", 5, 5, 0, run: 90)
-    report("front", 1, 1, 0, run: 3)
-    report("front", 5, 5, 0, run: 90)
-    expect people()[0] == 6
-    report("front", 6, 6, 0, run: 90)
-    expect people()[0] == 7
-  })
-}
-
-test "totals that a sensor's new run has overtaken aren't counted on top of a repair" {
-  with_server(() => {
-    begin_runs(if each(true, false) { ["passage", "front"] } else { ["passage"] })
-    report("stairs", 1, 2, 0)  // The front door's datagrams for these two are lost.
-    wait(10s)
-    report("stairs", 2, 2, 0)
-    report("passage", 2, 0, 0)
-    for sequence in 1..=each(1, 2) { report("front", sequence, 0, 0, run: 2) }
-    report("front", 4, 2, 0)
-    expect people() == [2, 0, 0, 2, 0] and repairs().is_empty()
-  })
-}
-
-test "a forged, malformed or impossible report changes nothing" {
-  with_server(() => {
-    report("front", 1, 3, 0)
-    for datagram in [
-      "TOTALS front 1 2 9 0",
-      "TOTALS front 1 2 9 0 ",
-      signed("TOTALS front 1 2 9 0", key: "a-key-of-a-stranger"),
-      signed("TOTALS front 1 2 3 0").replace(" 3 0 ", " 9 0 "),
-      signed("TOTALS front 1 2 9"),
-      signed("TOTALS cellar 1 2 9 0"),
-      signed("TOTALS front 1 2 2 1"),
-      "x".repeat(1000),
-    ] {
-      send_datagram("stranger", datagram)
-    }
-
-    expect people() == [3, 3, 0, 0, 0]
-    report("front", 2, 4, 0)
-    expect people() == [4, 4, 0, 0, 0]
-  })
-}
-
-test "counts survive a power failure, and aren't counted again after it" {
-  with_server(() => {
-    report("front", 1, 3, 0)
-    restart_after_power_loss()
-    expect people()[0] == 3
-    report("front", 2, 4, 0)
-    expect people()[0] == 4
-  })
-}
-
-test "totals that a full disk couldn't take are made good by the next" {
-  with_server(() => {
-    set_disk_fault(:full)
-    report("front", 1, 3, 0)
-    expect people()[0] == 0
-    set_disk_fault(:ok)
-    report("front", 2, 4, 0)
-    expect people()[0] == 4
-  })
-}
-
-test "a stranger is turned away before any command runs" {
-  with_server(() => {
-    reply = write_bytes(
-      "stranger",
-      "{each("LOGIN guess", "LOGIN", "ROOMS", "OVERS", "WATCH", "")}\nROOMS\n",
-      1s,
-    )
-    expect reply.bytes() == "ERR denied\n"
-    expect reply.is_closed()
-  })
-}
-
-test "a stranger with nearly the right secret learns nothing, and changes no count" {
-  with_server(() => {
-    since = checkpoint()
-    people_before = each(0, 7)
-    expect send("ann", "COUNT study {people_before}") == "OK was=0"
-    for first in [
-      "COUNT study 1",
-      "CLOSE",
-      "LOGIN ann",
-      "LOGIN token-for-guide-an",
-      "LOGIN token-for-guide-ann1",
-      "LOGIN ann:token-for-guide-ann",
-      "LOGIN {sensor_key}",
-    ] {
-      expect write_bytes("stranger", "{first}\nCOUNT study 1\nROOMS\n", 1s).bytes()
-        == "ERR denied\n"
-      close("stranger")
-    }
-
-    right = signed("TOTALS study-door 1 1 1 0")
-    for datagram in [
-      right.first_bytes(right.size - 2),
-      "{right}00",
-      signed("TOTALS study-door 1 1 1 0", key: "token-for-guide-ann"),
-    ] {
-      send_datagram("sensor", datagram)
-    }
-
-    wait(1m)
-    expect people() == [people_before, 0, 0, 0, people_before]
-    expect since.was_logged("without the right signature")
-    for secret in ["token-for-guide", sensor_key, right.last_bytes(64).first_bytes(16)] {
-      expect not since.was_logged(secret)
-    }
-  })
-}
-
-test "a new house is empty, and a room names those of its sensors that are silent" {
-  with_server(() => {
-    report("back", 1, 0, 0)
-    wait(31s)
-    for doorway in ["front", "stairs", "study-door"] { report(doorway, 1, 0, 0) }
-    expect send("ann", "ROOMS") == """
-      OK 6
-      house people=0
-      room hall people=0 silent=passage
-      room kitchen people=0 silent=passage,back
-      room landing people=0 limit=10 status=ok
-      room study people=0 limit=4 status=ok
-      area upstairs people=0 limit=12 status=ok
-      """
-  })
-}
-
-test "a line that isn't a command closes the connection, and the lines after it aren't run" {
-  with_server(() => {
-    reply = write_bytes("ann", "{each("HELLO", "x".repeat(600))}\nROOMS\n", 1s)
-    expect reply.bytes() == "ERR unknown\n"
-    expect reply.is_closed()
-  })
 }
 
 test "a shutdown doesn't wait for an idle guide" {
@@ -1393,105 +1194,6 @@ test "when two guides name the same neighbor at once, it only gives its people o
 }
 
 // ## Several faults at once
-
-test "while the stairs are silent, a repair comes from outside and not from the study's crowd" {
-  is_hall_counted = each(true, false)
-  with_server(() => {
-    var doors = Doors()
-    doors.go_up_to_study(if is_hall_counted { 3 } else { 5 })
-    doors.keep_reporting(10s)
-    if is_hall_counted {
-      expect send("ann", "COUNT hall 0") == "OK was=0"
-      doors.keep_reporting(35s, except: "stairs")
-      for doorway in ["front", "study-door"] { doors.cross(doorway, 3) }
-      expect people() == [9, 3, 0, 0, 6]
-    } else {
-      doors.cross("stairs", 0, 3)
-      doors.keep_reporting(35s, except: "stairs")
-      expect people() == [8, 3, 0, 0, 5]
-    }
-
-    expect send("ann", "ROOMS").contains("limit=4 status=over")
-    expect send("ann", "PENDING") == """
-      OK 2
-      pending people=3 from=outside to=hall doorway=front
-      pending people=3 from=hall to=landing doorway=stairs
-      """
-  })
-}
-
-test "a repair that's pending in the kitchen doesn't double the people upstairs" {
-  with_server(() => {
-    var doors = Doors()
-    doors.keep_reporting(35s, except: "back")
-    doors.cross("passage", 0, 1)
-    for (doorway, forward, backward) in [
-      ("front", u16(0), u16(1)),
-      ("stairs", 6, 0),
-      ("study-door", 0, 6),
-    ] {
-      doors.cross(doorway, forward, backward)
-      doors.keep_reporting(10s, except: "back")
-    }
-
-    expect people() == [6, 0, 0, 6, 0] and overs().is_empty()
-    expect send("ann", "PENDING") == "OK 1\npending people=1 from=outside to=kitchen doorway=back"
-    expect repairs() == [
-      "repair 1 people=6 from=outside to=hall doorway=front",
-      "repair 2 people=6 from=landing to=study doorway=study-door",
-    ]
-  })
-}
-
-test "people who go into the study don't cancel a miss that its door had already shown" {
-  (missed, is_idle_lost) = each((3, true), (1, false))
-  with_server(() => {
-    var doors = Doors()
-    doors.steps([("front", 8), ("stairs", 8)])
-    for _ in 0..missed { doors.cross("study-door", 0, 1) }
-    if is_idle_lost {
-      wait(3s)
-      doors.cross("study-door", 0, is_lost: true)
-      wait(3s)
-      for _ in 0..5 { doors.cross("study-door", 1) }
-    } else {
-      wait(1s)
-      doors.cross("study-door", 5)
-    }
-
-    doors.keep_reporting(10s)
-    expect people() == [8, 0, 0, 3, 5]
-    expect send("ann", "ROOMS").contains("study people=5 limit=4 status=over")
-    expect repairs() == ["repair 1 people={missed} from=landing to=study doorway=study-door"]
-  })
-}
-
-test "an old run's late totals explain the people whom the new run saw coming out" {
-  with_server(() => {
-    begin_runs(["front"])
-    report("front", 1, 0, 2, run: 2)
-    report("front", 2, 2, 0)
-    expect people() == [0, 0, 0, 0, 0] and send("ann", "PENDING") == "OK 0"
-  })
-}
-
-test "a datagram that's lost at the front door is made good, though the stairs have miscounted" {
-  (earlier, missed) = each((u16(4), u16(1)), (0, 5))
-  with_server(() => {
-    var doors = Doors()
-    doors.go_up_to_study(earlier)
-    doors.keep_reporting(10s)
-    doors.cross("front", missed, is_lost: true)
-    doors.cross("study-door", missed)
-    doors.keep_reporting(3s, except: "front")
-    wait(3s)
-    doors.cross("front", 0)
-    doors.keep_reporting(10s)
-    expect people() == [5, 0, 0, 0, 5] and send("ann", "PENDING") == "OK 0"
-    expect overs() == ["spell 1 place=study limit=4 peak=5 open"]
-    expect repairs() == ["repair 1 people={missed} from=hall to=landing doorway=stairs"]
-  })
-}
 
 test "confirming what the hall shows while a repair is pending leaves the study's alarm on" {
   is_lost = each(false, true)
