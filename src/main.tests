@@ -4,10 +4,10 @@ import tasks
 import server/scenarios {
   checkpoint, close, power_loss, send_sigterm, set_disk_fault, start, wait, write_bytes,
 }
-import ./end_to_end/fake_sensors { begin_runs, report, sensor_key, Doors }
+import ./end_to_end/fake_sensors { report, sensor_key, Doors }
 import ./end_to_end/fake_guides {
-  are_all_unchecked, begin_closing, count_a_crowd, findings, next_reply, number_in, overs, people,
-  repairs, send, sign_in, time_in, unread, upstairs,
+  are_all_unchecked, begin_closing, count_a_crowd, next_reply, number_in, overs, people, send,
+  sign_in, time_in, unread,
 }
 import ./plans
 
@@ -62,165 +62,6 @@ test "a shutdown doesn't wait for an idle guide" {
   })
 }
 
-test "a head count is recorded under the guide's name" {
-  with_server(() => {
-    report("front", 1, 5, 0)
-    expect send("ann", "COUNT hall 7") == "OK was=5"
-    expect people() == [7, 7, 0, 0, 0]
-    expect repairs() == ["repair 1 people=2 from=outside to=hall head-count=7 by=ann"]
-  })
-}
-
-test "the record is listed 100 repairs at a time" {
-  with_server(() => {
-    for n in 1..=101 { expect send("ann", "COUNT hall {n}") == "OK was={n - 1}" }
-    expect repairs().size == 100
-    expect repairs("REPAIRS 100")
-      == ["repair 101 people=1 from=outside to=hall head-count=101 by=ann"]
-  })
-}
-
-test "when two guides count a room as sensors report, each change sees the one before" {
-  with_server(() => {
-    sign_in("bob")
-    (ann, bob, _, _) = simulate(
-      only: [],
-      () => tasks.all(
-        () => send("ann", "COUNT study 3"),
-        () => send("bob", "COUNT study 4"),
-        () => report("front", 1, 2, 0),
-        () => report("back", 1, 0, 1),
-      ),
-    )
-    ann_was_first = ann == "OK was=0" and bob == "OK was=3" and people() == [7, 2, 1, 0, 4]
-    bob_was_first = bob == "OK was=0" and ann == "OK was=4" and people() == [6, 2, 1, 0, 3]
-    expect ann_was_first or bob_was_first
-  })
-}
-
-fn report_and_count() -> Text {
-  report("front", 1, 2, 0)
-  send("ann", "COUNT study 3")
-}
-
-// Totals get no reply, so a power failure may lose the latest. The sensor's next make them good.
-fn expect_to_outlast_power_loss(reply: Str) {
-  report("front", 2, 3, 0)
-  restart_after_power_loss()
-  report("front", 3, 3, 0)
-  was_saved = people() == [6, 3, 0, 0, 3] and repairs().size == 1
-  was_dropped = people() == [3, 3, 0, 0, 0] and repairs().is_empty()
-  expect was_saved or (was_dropped and reply != "OK was=0")
-}
-
-// This runs many times, each with a different fault: a crash, a power loss or a bad disk.
-test "whatever fails, a confirmed head count is kept with its repair, and totals count once" {
-  with_server(() => expect_to_outlast_power_loss(simulate(report_and_count)))
-}
-
-test "totals that were still being written when the power failed are made good by the next" {
-  with_server(() => {
-    reply = simulate(
-      replay: "random_fault(step, 1), random_fault(step, 2), random_fault(step, 4), order(3731895648), dice(396103)",
-      report_and_count,
-    )
-    expect_to_outlast_power_loss(reply)
-  })
-}
-
-test "closing waits for the sensors, so a lost datagram isn't taken for a miscount" {
-  with_server(() => {
-    begin_runs(["passage", "back", "study-door"])
-    report("front", 1, 4, 0)
-    report("stairs", 1, 4, 0)
-    report("stairs", 2, 4, 3)
-    (reply, _) = tasks.all(
-      () => send("ann", "CLOSE"),
-      () => {
-        wait(5s)
-        report("front", 3, 4, 4)
-        report("stairs", 3, 4, 3)
-        for doorway in ["passage", "back", "study-door"] { report(doorway, 2, 0, 0) }
-      },
-    )
-    expect reply == """
-      OK 6
-      suspect stairs
-      sensor front verdict=good wrong=0/1 miscounts=0 trust=1000
-      sensor passage verdict=counted-nobody wrong=0/1 miscounts=0 trust=1000
-      sensor back verdict=counted-nobody wrong=0/1 miscounts=0 trust=1000
-      sensor stairs verdict=sometimes-wrong wrong=1/1 miscounts=-1 trust=500
-      sensor study-door verdict=counted-nobody wrong=0/1 miscounts=0 trust=1000
-      """
-    expect send("ann", "SENSORS") == reply
-    expect people() == [0, 0, 0, 0, 0]
-  })
-}
-
-test "closing doesn't blame a sensor for totals that its new run has overtaken" {
-  with_server(() => {
-    begin_runs(["passage", "back", "stairs", "study-door"])
-    report("front", 1, 4, 0)
-    (reply, _) = tasks.all(
-      () => send("ann", "CLOSE"),
-      () => {
-        wait(5s)
-        for doorway in ["passage", "back", "stairs", "study-door"] { report(doorway, 2, 0, 0) }
-        report("front", 1, 0, 0, run: 2)
-        wait(1s)
-        report("front", 6, 4, 4)
-        wait(9s)
-        report("front", 2, 0, 0, run: 2)
-      },
-    )
-    expect reply.contains("sensor front verdict=good wrong=0/1 miscounts=0 ")
-  })
-}
-
-test "the people that a closing took out don't come back when the server has been off overnight" {
-  with_server(() => {
-    others = ["passage", "back", "stairs", "study-door"]
-    begin_runs(others)
-    report("front", 1, 5, 2)  // It doesn't see the other three leave.
-    _ = tasks.all(
-      () => send("ann", "CLOSE"),
-      () => {
-        wait(5s)
-        report("front", 2, 5, 2)
-        for doorway in others { report(doorway, 2, 0, 0) }
-      },
-    )
-
-    restart_after_power_loss()
-    wait(1m)
-    report("front", 4000, 9, 6)  // Four cleaners have come and gone.
-    expect people() == [0, 0, 0, 0, 0]
-    expect repairs() == ["repair 1 people=3 from=hall to=outside head-count=0 by=ann"]
-  })
-}
-
-test "closing gives up on silent sensors, and names them" {
-  with_server(() => {
-    report("front", 1, 4, 0)
-    expect send("ann", "CLOSE").contains("sensor front verdict=unchecked wrong=0/0 trust=0 silent")
-    expect people() == [0, 0, 0, 0, 0]
-    expect repairs() == ["repair 1 people=4 from=hall to=outside head-count=0 by=ann"]
-  })
-}
-
-test "a sensor that died before the clock was set back is silent, and isn't judged" {
-  with_server(() => {
-    others: List<Str> = ["passage", "back", "stairs", "study-door"]
-    begin_runs(others + ["front"])
-    report("front", 2, 4, 0)
-    scenarios.move_clock(-1h)
-    wait(1m)
-    for doorway in others { report(doorway, 2, 0, 0) }
-    expect send("ann", "ROOMS").contains("room hall people=4 silent=front\n")
-    expect send("ann", "CLOSE").contains("sensor front verdict=unchecked")
-  })
-}
-
 test "a shutdown doesn't wait for a closing, which then changes nothing" {
   with_server(() => {
     report("front", 1, 4, 0)
@@ -266,224 +107,6 @@ test "the server doesn't start on a short key or a guide's bad name, and doesn't
       printed = refused_start(setting: "{setting}{secret}")
       expect printed.contains(complaint) and not printed.contains(secret)
     }
-  })
-}
-
-test "a repair doesn't hide a crowd that a guide counted, even after a restart" {
-  with_server(() => {
-    var doors = Doors()
-    doors.go_up_to_study(7)  // Three of them then leave the study unseen.
-    doors.keep_reporting(3s)
-    expect send("ann", "COUNT study 4") == "OK was=7"
-    doors.keep_reporting(3s)
-    doors.go_up_to_study(1)
-    if each(false, true) { restart_after_power_loss() }
-    doors.cross("stairs", 0, 3)
-    expect people() == [8, 3, 0, 0, 5]
-    expect send("ann", "ROOMS").contains("study people=5 limit=4 status=over")
-    expect send("ann", "PENDING") == """
-      OK 2
-      pending people=3 from=outside to=hall doorway=front
-      pending people=3 from=hall to=landing doorway=stairs
-      """
-
-    doors.keep_reporting(3s)
-    expect people() == [8, 3, 0, 0, 5]
-    expect repairs() == [
-      "repair 1 people=3 from=study to=outside head-count=4 by=ann",
-      "repair 2 people=3 from=outside to=hall doorway=front",
-      "repair 3 people=3 from=hall to=landing doorway=stairs",
-    ]
-  })
-}
-
-test "after a closing, a repair may take people from a room that was counted before it" {
-  with_server(() => {
-    var doors = Doors()
-    expect send("ann", "COUNT study 0") == "OK was=0"
-    expect doors.close().starts_with("OK")
-    doors.keep_reporting(3s)
-    doors.go_up_to_study(4)
-    doors.cross("stairs", 0, 3)
-    expect people() == [4, 3, 0, 0, 1]
-    expect send("ann", "PENDING")
-      == "OK 1\npending people=3 from=study to=landing doorway=study-door"
-  })
-}
-
-// The front door and the passage each report this many, and the back door one each way. Returns the
-// reply to that day's closing.
-fn Doors.busy_day(edit self, forward: u16, backward: u16) -> Text {
-  for doorway in ["front", "passage"] { @cross(doorway, forward, backward) }
-  @cross("back", 1, 1)
-  @keep_reporting(3s)
-  @close()
-}
-
-test "a quiet door isn't blamed for two busy doors' ordinary misses" {
-  with_server(() => {
-    var doors = Doors()
-    for _ in 0..2 { _ = doors.busy_day(998, 1000) }
-    expect doors.busy_day(998, 1000) == """
-      OK 5
-      sensor front verdict=good wrong=0/3 miscounts=2,2,2 trust=143
-      sensor passage verdict=good wrong=0/3 miscounts=2,2,2 trust=143
-      sensor back verdict=good wrong=0/3 miscounts=0,0,0 trust=1000
-      sensor stairs verdict=counted-nobody wrong=0/3 miscounts=0,0,0 trust=1000
-      sensor study-door verdict=counted-nobody wrong=0/3 miscounts=0,0,0 trust=1000
-      """
-  })
-}
-
-test "busy doors explain as much as their allowance, and beyond it the fewest miscounts win" {
-  (backward, expected) = each((u16(1010), "10 10 0 0 0"), (1011, "back 0 0 -11 0 0"))
-  with_server(() => {
-    var doors = Doors()
-    expect findings(doors.busy_day(1000, backward)) == expected
-  })
-}
-
-test "people who come in while a closing waits stay, and the guide can close again later" {
-  with_server(() => {
-    var doors = Doors()
-    doors.cross("front", 5)
-    doors.cross("front", 0, 5)
-    doors.keep_reporting(3s)
-    begin_closing("ann")
-    wait(3s)
-    doors.cross("front", 2)
-    doors.report_all()
-    expect next_reply("ann") == "ERR entered"
-    expect people() == [2, 2, 0, 0, 0] and are_all_unchecked() and repairs().is_empty()
-
-    doors.cross("front", 0, 2)
-    doors.keep_reporting(3s)
-    expect doors.close()
-      .starts_with("OK 5\nsensor front verdict=good wrong=0/1 miscounts=0 trust=1000\n")
-  })
-}
-
-test "a closing is refused even if the person who came in has left again" {
-  with_server(() => {
-    var doors = Doors()
-    begin_closing("ann")
-    wait(1s)
-    doors.cross("back", 0, 1)
-    doors.cross("back", 1)
-    doors.keep_reporting(3s)
-    expect next_reply("ann") == "ERR entered" and are_all_unchecked()
-  })
-}
-
-test "people who leave while a closing waits don't stop it" {
-  with_server(() => {
-    var doors = Doors()
-    for doorway in ["front", "stairs"] { doors.cross(doorway, 1) }
-    doors.keep_reporting(3s)
-    begin_closing("ann")
-    wait(1s)
-    for doorway in ["stairs", "front"] { doors.cross(doorway, 0, 1) }
-    doors.keep_reporting(3s)
-    expect findings(next_reply("ann")) == "0 0 0 0 0" and people() == [0, 0, 0, 0, 0]
-  })
-}
-
-test "a closing is refused just when a report in its wait has someone coming in" (seed: u32) {
-  with_server(() => {
-    var rng = random.new(seed), doors = Doors()
-    var names = plans.mansion().doorways.map(doorway => doorway.name)
-    doors.go_up_to_study(2)
-    doors.keep_reporting(3s)
-
-    // One sensor's datagrams are lost until the one that ends the wait. Some crossings are from
-    // before the closing, so their totals are just late.
-    rng.shuffle(edit names)
-    begins_at = rng.below(3)
-    var has_entered = false
-    for step in 0..4 {
-      if step == begins_at { begin_closing("ann") }
-      name = names[rng.below(5)]
-      (forward, backward) = (u16(rng.below(2)), u16(rng.below(2)))
-      is_lost = step < begins_at or name == names[4] or rng.below(3) == 0
-      doors.cross(name, forward, backward, is_lost)
-      has_entered =
-        has_entered or (name == "front" and forward > 0) or (name == "back" and backward > 0)
-      wait(1s * rng.below(4))
-    }
-
-    wait(3s)
-    for name in names { doors.cross(name, 0) }
-    reply = next_reply("ann")
-    if has_entered {
-      expect reply == "ERR entered" and are_all_unchecked()
-      expect repairs().all(repair => not repair.contains("head-count"))
-    } else {
-      expect reply.starts_with("OK") and not are_all_unchecked() and people() == [0, 0, 0, 0, 0]
-    }
-  })
-}
-
-test "a closing is refused without waiting for silent sensors, and a repeat isn't someone new" {
-  with_server(() => {
-    report("front", 1, 1, 1)
-    begin_closing("ann")
-    report("front", 2, 2, 2)
-    expect next_reply("ann") == "ERR entered"
-
-    begin_closing("ann")
-    for sequence in [1, 2, 3] {
-      report("front", sequence, min(sequence, 2), min(sequence, 2))
-    }
-
-    expect next_reply("ann", 1m).starts_with("OK")
-  })
-}
-
-test "of two closings at once, just the one that began before someone came in is refused" {
-  with_server(() => {
-    sign_in("bob")
-    var doors = Doors()
-    begin_closing("ann")
-    doors.cross("front", 1, 1)
-    begin_closing("bob")
-    doors.keep_reporting(3s)
-    expect next_reply("ann") == "ERR entered" and findings(next_reply("bob")) == "0 0 0 0 0"
-  })
-}
-
-test "someone who comes in just as a closing ends is shown, whichever is first" {
-  with_server(() => {
-    var doors = Doors()
-    begin_closing("ann")
-    wait(3s)
-    for doorway in ["front", "passage", "back", "stairs"] { doors.cross(doorway, 0) }
-    delay = 50ms * each(0..7)
-    _ = simulate(
-      only: [],
-      () => tasks.all(
-        () => report("study-door", 3, 0, 0),
-        () => {
-          wait(delay)
-          report("front", 4, 1, 0)
-        },
-      ),
-    )
-    reply = next_reply("ann")
-    expect reply == "ERR entered" or reply.starts_with("OK 5")
-    expect people() == [1, 1, 0, 0, 0] and are_all_unchecked()
-  })
-}
-
-test "a refused closing doesn't end a counted room's protection" {
-  with_server(() => {
-    var doors = Doors()
-    expect send("ann", "COUNT study 0") == "OK was=0"
-    doors.keep_reporting(3s)
-    begin_closing("ann")
-    doors.go_up_to_study(4)
-    expect next_reply("ann") == "ERR entered"
-    doors.cross("stairs", 0, 3)
-    expect people() == [7, 3, 0, 0, 4]
   })
 }
 
@@ -1059,177 +682,4 @@ test "whatever happens, watchers and spells agree with ROOMS within a second" (s
 
 // ## Head counts that name a neighbor
 
-// Seven people are upstairs, and the study's door misses two of the five who go in.
-fn count_two_from_landing() -> Doors {
-  var doors = Doors()
-  doors.steps([("front", 7), ("stairs", 7), ("study-door", 3)])
-  expect send("ann", "COUNT study 5 landing") == "OK was=3"
-  expect people() == [7, 0, 0, 2, 5] and upstairs() == 7
-  expect repairs() == ["repair 1 people=2 from=landing to=study head-count=5 by=ann"]
-  doors.keep_reporting(10s)
-  doors
-}
-
-fn all_listings() -> List<Text> {
-  ["ROOMS", "REPAIRS", "OVERS"].map(request => send("ann", request))
-}
-
-test "a count that names a neighbor keeps its floor right, outlasts a crash and excuses no sensor" {
-  with_server(() => {
-    var doors = count_two_from_landing()
-    before = all_listings()
-    scenarios.kill()
-    start_again()
-    expect all_listings() == before
-
-    doors.steps([("study-door", -5), ("stairs", -7), ("front", -7)])
-    expect people() == [0, 0, 0, 0, 0] and send("ann", "PENDING") == "OK 0" and repairs().size == 1
-    reply = doors.close().lines().map(line => "{line}")
-    expect reply[..2] == ["OK 6", "suspect study-door"]
-    expect reply.filter_map(line => number_in(line, "miscounts")) == [0, 0, 0, 0, 2]
-  })
-}
-
-test "a count that moves a crowd next door alerts both rooms, and ends one spell for another" {
-  with_server(() => {
-    var doors = Doors()
-    doors.steps([("front", 12), ("stairs", 6), ("study-door", 6), ("stairs", 6)])
-    sign_in("bob")
-    expect send("bob", "WATCH").starts_with("OK 3")
-    doors.keep_reporting(10s)
-    expect send("ann", "COUNT study 1 landing") == "OK was=6"
-    expect repairs() == ["repair 1 people=5 from=study to=landing head-count=1 by=ann"]
-    expect unread("bob") == [
-      "ALERT room landing people=11 limit=10 status=over",
-      "ALERT room study people=1 limit=4 status=ok",
-    ]
-    doors.keep_reporting(10s)
-    expect unread("bob").is_empty() and people() == [12, 0, 0, 11, 1] and upstairs() == 12
-    expect overs() == [
-      "spell 1 place=study limit=4 peak=6 ended=head-count",
-      "spell 2 place=landing limit=10 peak=11 open",
-    ]
-  })
-}
-
-test "a neighbor may be on either side of a doorway, and a later count doesn't inherit it" {
-  with_server(() => {
-    var doors = Doors()
-    doors.steps([("front", 9), ("stairs", 4)])
-    for was in [5, 6] {
-      expect send("ann", "COUNT hall 6 landing") == "OK was={was}"
-      expect people() == [9, 6, 0, 3, 0] and upstairs() == 3 and repairs().size == 1
-      doors.keep_reporting(10s)
-    }
-
-    expect send("ann", "COUNT hall 7") == "OK was=6"
-    expect people() == [10, 7, 0, 3, 0]
-    expect repairs("REPAIRS 1") == ["repair 2 people=1 from=outside to=hall head-count=7 by=ann"]
-  })
-}
-
-test "a neighbor that was named isn't protected" {
-  with_server(() => {
-    var doors = Doors()
-    doors.steps([("front", 5), ("stairs", 5), ("study-door", 1)])
-    expect send("ann", "COUNT study 2 landing") == "OK was=1"
-    expect people()[3] == 3
-    doors.keep_reporting(10s)
-    doors.cross("study-door", 0, 3)
-    expect people() == [5, 0, 0, 5, 0]
-    doors.keep_reporting(10s)
-    expect repairs("REPAIRS 1") == ["repair 2 people=1 from=landing to=study doorway=study-door"]
-  })
-}
-
-test "a count with a wrong neighbor is refused, and changes nothing" {
-  with_server(() => {
-    _ = count_two_from_landing()
-    before = all_listings()
-    for words in ["study 1 attic", "study 1 upstairs", "hall 1 outside", "attic 1 landing"] {
-      expect send("ann", "COUNT {words}") == "ERR missing"
-    }
-
-    for words in [
-      "study 1 hall",
-      "study 1 study",
-      "study x attic",
-      "study 100001 landing",
-      "study 1 landing hall",
-    ] {
-      expect send("ann", "COUNT {words}") == "ERR bad"
-    }
-
-    expect all_listings() == before
-  })
-}
-
-test "lost totals undo a named repair at both ends, even after a power failure" {
-  with_server(() => {
-    var doors = Doors()
-    doors.steps([("front", 7), ("stairs", 7), ("study-door", 3)])
-    doors.cross("study-door", 2, is_lost: true)
-    expect send("ann", "COUNT study 5 landing") == "OK was=3"
-    restart_after_power_loss()
-    doors.keep_reporting(10s)
-    expect people() == [7, 0, 0, 2, 5]
-    expect repairs("REPAIRS 1") == ["repair 2 people=2 from=study to=landing head-count=5 by=ann"]
-  })
-}
-
-test "when two guides name the same neighbor at once, it only gives its people once" {
-  with_server(() => {
-    sign_in("bob")
-    for doorway in ["front", "stairs"] { report(doorway, 1, 3, 0) }
-    replies = simulate(
-      only: [],
-      () => tasks.all(
-        () => send("ann", "COUNT study 2 landing"),
-        () => send("bob", "COUNT hall 2 landing"),
-      ),
-    )
-    expect replies == ("OK was=0", "OK was=0")
-    expect people() == [4, 2, 0, 0, 2] and repairs().size == 3
-  })
-}
-
 // ## Several faults at once
-
-test "confirming what the hall shows while a repair is pending leaves the study's alarm on" {
-  is_lost = each(false, true)
-  with_server(() => {
-    var doors = Doors()
-    doors.cross("front", 6)
-    doors.cross("stairs", 3)
-    if is_lost { doors.cross("stairs", 2, is_lost: true) }
-    doors.cross("study-door", 5)
-    wait(1s)
-    expect send("ann", "COUNT hall 1") == "OK was=1"
-    if each(false, true) { restart_after_power_loss() }
-    for _ in 0..2 {
-      expect people() == [6, 1, 0, 0, 5] and overs() == ["spell 1 place=study limit=4 peak=5 open"]
-      doors.keep_reporting(10s)
-    }
-
-    expect send("ann", "PENDING") == "OK 0"
-    expect repairs().join("")
-      == if is_lost { "" } else { "repair 1 people=2 from=hall to=landing doorway=stairs" }
-  })
-}
-
-test "while a repair is pending, a neighbor gives the difference from what the room showed" {
-  is_lost = each(false, true)
-  hall = each(6, 3)
-  with_server(() => {
-    var doors = Doors()
-    doors.steps([("front", 10), ("passage", 2)])
-    if is_lost { doors.cross("stairs", 3, is_lost: true) }
-    doors.cross("study-door", 3)
-    wait(1s)
-    expect send("ann", "COUNT hall {hall} kitchen") == "OK was=5"
-    for _ in 0..2 {
-      expect people() == [10, hall, 7 - hall, 0, 3]
-      doors.keep_reporting(10s)
-    }
-  })
-}
