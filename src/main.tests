@@ -1,8 +1,8 @@
 // Runs the real main on a simulated network, disk and clock. The tests of starting and stopping are
 // here, and the rest are in end_to_end/.
 import server/scenarios { checkpoint, close, power_loss, send_sigterm, start, write_bytes }
-import ./end_to_end/fake_sensors { report, sensor_key, Doors }
 import ./end_to_end/fake_guides { begin_closing, people, send, sign_in, unread }
+import ./end_to_end/fake_sensors { report, sensor_key, Doors }
 import ./plans
 
 with scenarios
@@ -100,6 +100,17 @@ test "the server doesn't start on a short key or a guide's bad name, and doesn't
       printed = refused_start(setting: "{setting}{secret}")
       expect printed.contains(complaint) and not printed.contains(secret)
     }
+  })
+}
+
+test "a second server doesn't start on the same data, and the first goes on counting" {
+  with_server(() => {
+    var doors = Doors()
+    doors.cross("front", 3)
+    on_other_ports = command_line.replace(":809", ":819")
+    expect scenarios.run_command(on_other_ports).exit_code == 3
+    doors.cross("front", 1)
+    expect people() == [4, 4, 0, 0, 0]
   })
 }
 

@@ -1,8 +1,8 @@
 // Strangers, and requests or datagrams that are wrong, change nothing.
 import server/scenarios { checkpoint, close, wait, write_bytes }
 import ../main { with_server }
-import ./fake_sensors { report, send_datagram, sensor_key, signed }
 import ./fake_guides { people, send }
+import ./fake_sensors { report, send_datagram, sensor_key, signed, Doors }
 
 with scenarios
 
@@ -87,6 +87,24 @@ test "a command with wrong arguments is refused, and the connection stays open" 
     }
 
     expect send("ann", "COUNT {each("cellar", "outside", "upstairs")} 1") == "ERR missing"
+  })
+}
+
+test "a request may have leading zeros and a carriage return, but no sign or wrong case" {
+  with_server(() => {
+    _ = Doors()
+    for (request, reply) in [
+      ("COUNT study 100000", "OK was=0"),
+      ("COUNT study 007", "OK was=100000"),
+      ("COUNT study +1", "ERR bad"),
+      ("COUNT Study 1", "ERR missing"),
+      ("COUNT study 2\r", "OK was=7"),
+    ] {
+      expect send("ann", request) == reply
+    }
+
+    last = write_bytes("ann", "rooms\n", 1s)
+    expect last.bytes() == "ERR unknown\n" and last.is_closed()
   })
 }
 

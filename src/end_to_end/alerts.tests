@@ -3,11 +3,11 @@ import random
 import tasks
 import server/scenarios { close, set_disk_fault, wait, write_bytes }
 import ../main { restart_on, start_again, with_server, with_watcher }
-import ./fake_sensors { report, Doors }
 import ./fake_guides {
   are_all_unchecked, begin_closing, count_a_crowd, next_reply, number_in, overs, people, send,
   sign_in, time_in, unread,
 }
+import ./fake_sensors { report, Doors }
 import ../plans
 
 with scenarios
@@ -90,6 +90,18 @@ test "more people in a room that's over raise its peak with no alert, and a head
     doors.expect_alerts(["room study people=4 limit=4 status=full"])
     expect overs() == ["spell 1 place=study limit=4 peak=6 ended=head-count"]
     expect send("ann", "OVERS 1") == "OK 0"
+  })
+}
+
+test "a room with a limit of 0 is full while it's empty, and over with one person" {
+  with_server(() => {
+    restart_on(plans.mansion_json.replace(`"name": "kitchen"`, `"name": "kitchen", "limit": 0`))
+    var doors = Doors()
+    expect send("ann", "WATCH").lines()[1] == "room kitchen people=0 limit=0 status=full"
+    expect overs().is_empty()
+    doors.cross("back", 0, 1)
+    doors.expect_alerts(["room kitchen people=1 limit=0 status=over"])
+    expect overs() == ["spell 1 place=kitchen limit=0 peak=1 open"]
   })
 }
 

@@ -2,10 +2,11 @@
 import tasks
 import server/scenarios { wait }
 import ../main { restart_after_power_loss, start_again, with_server }
-import ./fake_sensors { report, Doors }
 import ./fake_guides {
   begin_closing, next_reply, number_in, overs, people, repairs, send, sign_in, unread, upstairs,
 }
+import ./fake_sensors { report, Doors }
+import ../plans
 
 with scenarios
 
@@ -308,5 +309,45 @@ test "while a repair is pending, a neighbor gives the difference from what the r
       expect people() == [10, hall, 7 - hall, 0, 3]
       doors.keep_reporting(10s)
     }
+  })
+}
+
+test "a counted room that had lent nobody keeps the people whom lost totals bring into it" {
+  with_server(() => {
+    var doors = Doors()
+    doors.cross("front", 5, is_lost: true)
+    doors.cross("study-door", 5)
+    wait(1s)
+    expect send("ann", "COUNT hall 0") == "OK was=0" and people() == [5, 0, 0, 0, 5]
+    doors.keep_reporting(10s)
+    expect people() == [10, 5, 0, 0, 5] and send("ann", "PENDING") == "OK 0"
+    expect repairs() == [
+      "repair 1 people=5 from=outside to=hall doorway=front",
+      "repair 2 people=5 from=hall to=landing doorway=stairs",
+    ]
+  })
+}
+
+test "a loan outlasts a dead sensor, a crash and a new limit, until lost totals withdraw it" {
+  with_server(() => {
+    var doors = Doors()
+    doors.cross("front", 6)
+    doors.cross("stairs", 3)
+    doors.cross("stairs", 2, is_lost: true)
+    doors.cross("study-door", 5)
+    wait(1s)
+    expect send("ann", "COUNT hall 1") == "OK was=1"
+    doors.keep_reporting(35s, except: "stairs")
+
+    scenarios.kill()
+    scenarios.write_file("plan.json", plans.mansion_json.replace(`"limit": 4`, `"limit": 5`))
+    start_again()
+    doors.keep_reporting(10s, except: "stairs")
+    expect people() == [6, 1, 0, 0, 5]
+    expect send("ann", "PENDING") == "OK 1\npending people=2 from=hall to=landing doorway=stairs"
+    expect overs() == ["spell 1 place=study limit=4 peak=5 ended=plan"]
+
+    doors.keep_reporting(10s)
+    expect people() == [6, 1, 0, 0, 5] and send("ann", "PENDING") == "OK 0" and repairs().is_empty()
   })
 }

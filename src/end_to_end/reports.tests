@@ -1,8 +1,8 @@
 // What the server makes of the sensors' totals, when they're lost, late or wrong.
 import server/scenarios { set_disk_fault, wait }
 import ../main { restart_after_power_loss, with_server }
-import ./fake_sensors { begin_runs, report, Doors }
 import ./fake_guides { overs, people, repairs, send }
+import ./fake_sensors { begin_runs, report, Doors }
 
 with scenarios
 
@@ -215,5 +215,38 @@ test "people who go into the study don't cancel a miss that its door had already
     expect people() == [8, 0, 0, 3, 5]
     expect send("ann", "ROOMS").contains("study people=5 limit=4 status=over")
     expect repairs() == ["repair 1 people={missed} from=landing to=study doorway=study-door"]
+  })
+}
+
+// ## Known limits
+
+test "people who came in by a dead door are counted twice if a second door misses them" {
+  with_server(() => {
+    var doors = Doors()
+    doors.keep_reporting(35s, except: "front")
+    doors.cross("stairs", 2)
+    doors.keep_reporting(10s, except: "front")
+    doors.cross("study-door", 0, 2)
+    doors.keep_reporting(10s, except: "front")
+    expect people() == [4, 0, 0, 4, 0]
+    expect send("ann", "PENDING") == "OK 1\npending people=2 from=outside to=hall doorway=front"
+  })
+}
+
+test "a party that turns back before its lost totals come may be shown in another room" {
+  is_lost = each(true, false)
+  with_server(() => {
+    var doors = Doors()
+    doors.steps([("front", 2)])
+    doors.cross("study-door", 2, is_lost: is_lost)  // The stairs missed them.
+    wait(3s)
+    doors.steps([("study-door", -2)])
+    expect send("ann", "PENDING") == "OK 0"
+    if is_lost {
+      expect people() == [2, 2, 0, 0, 0] and repairs().is_empty()
+    } else {
+      expect people() == [2, 0, 0, 2, 0]
+      expect repairs() == ["repair 1 people=2 from=hall to=landing doorway=stairs"]
+    }
   })
 }
