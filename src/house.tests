@@ -1,29 +1,129 @@
 import random
 import ./plans { mansion }
 
-// A house and a clock. It starts with every sensor just heard from.
+// ## Houses
+
+// A house, a clock and the repairs that have been recorded.
 type Scene { house: House, now: Moment = Moment.from_seconds(1000), recorded: List<Text> = [] }
 
+// None of its sensors has been heard yet.
+fn Scene.on(floor_plan: Plan) -> Scene { Scene { house: House(floor_plan) } }
+
+// The mansion, with every sensor just heard from.
 fn Scene.new() -> Scene {
-  var scene = Scene { house: House(mansion()) }
+  var scene = Scene.on(mansion())
   scene.hear_from_all()
   scene
 }
 
 // A house on a generated plan, whose sensors are trusted to all degrees.
 fn Scene.random(edit rng: random.Rng) -> Scene {
-  var scene = Scene { house: House(plans.random_plan(edit rng)) }
+  var scene = Scene.on(plans.random_plan(edit rng))
   for edit sensor in scene.house.sensors { sensor.add_check(rng.below(4)) }
   scene.hear_from_all()
   scene
 }
 
-// A doorway reports new crossings, three seconds after whatever came before.
-fn Scene.cross(edit self, name: Str, forward: u8, backward: u8 = 0, follows_gap: Bool = false) {
-  @now += 3s
-  doorway = @house.plan.find_doorway(name) else panic("the plan has that doorway")
-  @recorded += @house.hear(doorway, Crossings { forward, backward, follows_gap }, @now)
-    .map(describe)
+// A generated house with people in some of its rooms, and with no sensor silent.
+fn Scene.occupied(edit rng: random.Rng) -> Scene {
+  var scene = Scene.random(edit rng)
+  outside = scene.house.plan.outside()
+  for room in 0..outside {
+    scene.house.tally.move(outside, room, rng.below(2) * rng.below(6))
+  }
+
+  scene.hear_from(scene.shuffled_doorways(edit rng))
+  scene
+}
+
+// People come in, and are seen to go up to these two rooms.
+fn upstairs(landing: u8, study: u8) -> Scene {
+  var scene = Scene()
+  for doorway in ["front", "stairs"] { scene.cross(doorway, landing + study) }
+  scene.cross("study-door", study)
+  scene
+}
+
+// The mansion with a cellar, and with its rooms and doorways in another order.
+fn with_cellar(front: Str = "front outside hall") -> Plan {
+  plans.plan_of("cellar study landing kitchen hall", [
+    "trapdoor kitchen cellar",
+    "study-door landing study",
+    "stairs hall landing",
+    "back kitchen outside",
+    "passage hall kitchen",
+    front,
+  ])
+}
+
+// Gives a doorway's sensor a closing check at which it miscounted this many.
+fn Scene.distrust(edit self, doorway: Str, miscount: Int) {
+  index = @doorway(doorway)
+  @house.sensors[index].add_check(miscount)
+}
+
+// Puts people in a room, with no report and no repair.
+fn Scene.put_in(edit self, room: Str, people: Int) {
+  @house.tally.move(@house.plan.outside(), @room(room), people)
+}
+
+// ## Rooms and doorways
+
+fn Scene.room(self, name: Str) -> Size {
+  @house.plan.find_room(name) else panic("the plan has that room")
+}
+
+fn Scene.doorway(self, name: Str) -> Size {
+  @house.plan.find_doorway(name) else panic("the plan has that doorway")
+}
+
+fn Scene.doorways(self, except: Str = "") -> List<Text> {
+  @house.plan.doorways.map(doorway => "{doorway.name}").filter(name => name != except)
+}
+
+fn Scene.shuffled_doorways(self, edit rng: random.Rng) -> List<Text> {
+  var doorways = @doorways()
+  rng.shuffle(edit doorways)
+  doorways
+}
+
+fn Scene.random_doorway(self, place: Place, edit rng: random.Rng) -> Size {
+  doorways = @house.plan.doorways_of(place)
+  doorways[rng.below(doorways.size)]
+}
+
+// Some place, and one of its doorways.
+fn Scene.random_exit(self, edit rng: random.Rng) -> (Place, Size) {
+  place = rng.below(@house.plan.rooms.size + 1)
+  (place, @random_doorway(place, edit rng))
+}
+
+// The name of some place next to this room. If that's the outside, a count names no neighbor.
+fn Scene.random_neighbor(self, room: Size, edit rng: random.Rng) -> Text {
+  @house.plan.name_of(@house.plan.doorways[@random_doorway(room, edit rng)].beyond(room))
+}
+
+// ## What sensors and guides do
+
+// The usual time between two reports, after which neither can have overtaken the other.
+const interval = 3s
+
+const nobody = Crossings { forward: 0, backward: 0, follows_gap: false }
+
+fn Scene.hear(edit self, doorway: Str, crossings: Crossings, after: Duration) {
+  @now += after
+  @recorded += @house.hear(@doorway(doorway), crossings, @now).map(describe)
+}
+
+fn Scene.cross(
+  edit self,
+  doorway: Str,
+  forward: u8,
+  backward: u8 = 0,
+  follows_gap: Bool = false,
+  after: Duration = interval,
+) {
+  @hear(doorway, Crossings { forward, backward, follows_gap }, after)
 }
 
 // A doorway reports that people have gone through it from this side. Returns where they are now.
@@ -33,27 +133,26 @@ fn Scene.walk(edit self, doorway: Size, from: Place, people: u8) -> Place {
   if ends.from == from { ends.to } else { ends.from }
 }
 
-// Some place, and one of its doorways.
-fn Scene.random_exit(self, edit rng: random.Rng) -> (Place, Size) {
-  place = rng.below(@house.plan.rooms.size + 1)
-  (place, @random_doorway(place, edit rng))
-}
-
-fn Scene.random_doorway(self, place: Place, edit rng: random.Rng) -> Size {
-  doorways = @house.plan.doorways_of(place)
-  doorways[rng.below(doorways.size)]
-}
-
-fn Scene.hear_from_all(edit self, except: Str = "") {
-  for doorway in copy @house.plan.doorways {
-    if doorway.name != except { @cross(doorway.name, 0) }
+// After the usual interval, these sensors report in turn, with nobody new but those in their `lost`
+// totals.
+fn Scene.hear_from(
+  edit self,
+  doorways: [Text],
+  lost: Map<Text, Crossings> = Map(),
+  apart: Duration = 0s,
+) {
+  for turn, doorway in doorways {
+    @hear(doorway, lost.get(doorway) else nobody, after: if turn == 0 { interval } else { apart })
   }
 }
 
-fn Scene.count(edit self, name: Str, people: repairs.Heads, neighbor: Str = "") {
-  room = @house.plan.find_room(name) else panic("the plan has that room")
+fn Scene.hear_from_all(edit self, except: Str = "") {
+  @hear_from(@doorways(except), apart: interval)
+}
+
+fn Scene.count(edit self, room: Str, people: repairs.Heads, neighbor: Str = "") {
   count = HeadCount { guide: "ann", at: @now, people }
-  @recorded += @house.count(room, count, neighbor: @house.plan.find_room(neighbor)).map(describe)
+  @recorded += @house.count(@room(room), count, @house.plan.find_room(neighbor)).map(describe)
 }
 
 // A guide closes the house, and the sensors report before the check.
@@ -63,13 +162,12 @@ fn Scene.close(edit self, silent: Str = "") {
   @recorded += @house.close("ann", emptied, @now).map(describe)
 }
 
-// Each sensor's miscounts, for front, passage, back, stairs and study-door.
-fn Scene.miscounts(self) -> List<List<Int>> {
-  @house.sensors.map(sensor => sensor.checks.map(check => check.miscount))
-}
+// ## What guides are shown
 
 // The hall, the kitchen, the landing and the study.
 fn Scene.rooms(self) -> List<Int> { @house.estimate(@now).rooms }
+
+fn Scene.people_in(self, room: Str) -> Int { @rooms()[@room(room)] }
 
 fn Scene.pending(self) -> List<Text> { @house.estimate(@now).pending.map(describe) }
 
@@ -81,6 +179,23 @@ fn describe(repair: Repair) -> Text {
 
   "{repair.people} {repair.from}>{repair.to} {cause}"
 }
+
+// The rooms that pending repairs have taken people from.
+fn Scene.lenders(self) -> List<Size> {
+  var found = List<Size>()
+  for room, people in @rooms() {
+    if people < @house.tally.rooms[room] { found.push(room) }
+  }
+
+  found
+}
+
+// Each sensor's miscounts, for front, passage, back, stairs and study-door.
+fn Scene.miscounts(self) -> List<List<Int>> {
+  @house.sensors.map(sensor => sensor.checks.map(check => check.miscount))
+}
+
+// ## Tests
 
 test "a room that goes below zero is made up at once, from the nearest place that has people" {
   var scene = Scene()
@@ -134,11 +249,7 @@ test "a datagram with no gap before it is new people once it's over two seconds 
   var scene = Scene()
   scene.cross("stairs", 2)
   (delay, hall) = each((1999ms, 0), (2001ms, 2))
-  _ = scene.house.hear(
-    0,
-    Crossings { forward: 2, backward: 0, follows_gap: false },
-    scene.now + delay,
-  )
+  scene.cross("front", 2, after: delay)
   expect scene.rooms() == [hall, 0, 2, 0]
 }
 
@@ -156,9 +267,11 @@ test "a sensor that restarts before every report still confirms a shortfall, one
   var scene = Scene()
   scene.cross("stairs", 2)
   scene.hear_from_all(except: "front")
-  restart = Crossings { forward: 0, backward: 0, follows_gap: false, begins_run: true }
-  expect scene.house.hear(0, restart, scene.now + 10s).is_empty()
-  expect scene.house.hear(0, restart, scene.now + 20s).map(describe) == ["2 outside>hall front"]
+  restart = Crossings { ..nobody, begins_run: true }
+  scene.hear("front", restart, after: 10s)
+  expect scene.recorded.is_empty()
+  scene.hear("front", restart, after: 10s)
+  expect scene.recorded == ["2 outside>hall front"]
 }
 
 test "only the part that late totals leave unexplained is recorded" {
@@ -202,7 +315,7 @@ test "a repair never sends back the people whose leaving showed the shortfall" {
 
 test "a repair doesn't send those people back once a guide has counted them, either" {
   var scene = Scene()
-  for doorway in [3, 4] { scene.house.sensors[doorway].add_check(5) }
+  for doorway in ["stairs", "study-door"] { scene.distrust(doorway, 5) }
   scene.cross("stairs", 2)
   scene.count("landing", 2)
   scene.cross("study-door", 2)
@@ -211,7 +324,7 @@ test "a repair doesn't send those people back once a guide has counted them, eit
 
 test "once a head count has ended a shortfall, a later repair may take the people who made it" {
   var scene = Scene()
-  scene.house.sensors[3].add_check(5)
+  scene.distrust("stairs", 5)
   scene.cross("stairs", 2)
   scene.count("hall", 0)
   scene.cross("stairs", 1)
@@ -283,7 +396,7 @@ test "a repair passes through a counted room and takes nobody, even once its doo
 
 test "a repair that was pending when a room was counted never lowers it afterward" {
   var scene = Scene()
-  scene.house.sensors[4].add_check(3)
+  scene.distrust("study-door", 3)
   for doorway in ["front", "stairs", "study-door"] { scene.cross(doorway, 5) }
   scene.cross("stairs", 0, 3)
   expect scene.pending() == ["3 study>landing study-door"]
@@ -291,9 +404,9 @@ test "a repair that was pending when a room was counted never lowers it afterwar
   scene.count("study", 5)  // That guess was wrong.
   for doorway in ["front", "stairs"] { scene.cross(doorway, 1) }
   scene.cross("study-door", 1)
-  expect scene.rooms()[3] == 6
+  expect scene.people_in("study") == 6
   scene.hear_from_all()
-  expect scene.rooms()[3] == 6
+  expect scene.people_in("study") == 6
   expect scene.recorded == ["3 outside>study count 5", "3 study>landing study-door"]
 }
 
@@ -309,14 +422,14 @@ test "a room that was counted during one shortfall gives nobody to a later one e
 
   // The kitchen's shortfall ends, and its next one is later than the count too.
   scene.cross("passage", each(u8(0), 1), follows_gap: true)
-  scene.house.sensors[1].add_check(3)
+  scene.distrust("passage", 3)
   scene.cross("back", 1)
   expect scene.pending() == ["1 outside>kitchen back"]
 }
 
 test "a repair that can't use a counted room takes the least trusted route that's left" {
   var scene = Scene()
-  for doorway in [1, 4] { scene.house.sensors[doorway].add_check(5) }
+  for doorway in ["passage", "study-door"] { scene.distrust(doorway, 5) }
   scene.cross("back", 0, 2)
   scene.count("study", 4)
   scene.cross("stairs", 0, 1)
@@ -388,7 +501,7 @@ test "people that a guide has counted aren't counted again when their lost total
   var scene = Scene()
   scene.count("hall", 3)
   scene.cross("front", 4, follows_gap: true)
-  expect scene.rooms()[0] == 4
+  expect scene.people_in("hall") == 4
   expect scene.recorded == ["3 outside>hall count 3", "3 hall>outside count 3"]
 }
 
@@ -407,9 +520,9 @@ test "the same late people don't explain both a head count and a shortfall" {
   scene.cross("stairs", 5)  // Two more were missed on their way in.
   scene.cross("back", 0, 2)
   scene.cross("passage", 0, 2)
-  expect scene.rooms()[0] == 2
+  expect scene.people_in("hall") == 2
   scene.cross("front", 3, follows_gap: true)
-  expect scene.rooms()[0] == 2
+  expect scene.people_in("hall") == 2
 }
 
 test "people who come after a head count are added to it" {
@@ -417,7 +530,7 @@ test "people who come after a head count are added to it" {
   scene.count("hall", 3)
   scene.cross("front", 1)
   scene.cross("front", 2, follows_gap: true)
-  expect scene.rooms()[0] == 6
+  expect scene.people_in("hall") == 6
 }
 
 test "closing empties the house, and blames the sensor that missed people and not the repairs" {
@@ -444,9 +557,7 @@ test "closing again, with nobody through a doorway, isn't another check" {
 }
 
 test "a quiet doorway isn't the suspect for the few people that its busy twin misses" {
-  var scene = Scene {
-    house: House(plans.plan_of("hall", ["front outside hall", "side outside hall"])),
-  }
+  var scene = Scene.on(plans.plan_of("hall", ["front outside hall", "side outside hall"]))
 
   for _ in 0..3 {
     for _ in 0..5 { scene.cross("front", 200, 200) }
@@ -464,7 +575,7 @@ test "if just one sensor miscounts, no other is found wrong unless it is too" (
   missed: u8,
 ) {
   var rng = random.new(seed)
-  var scene = Scene { house: House(plans.random_plan(edit rng)) }
+  var scene = Scene.on(plans.random_plan(edit rng))
   doorways = copy scene.house.plan.doorways
   for doorway in doorways {
     for _ in 0..rng.below(4) { scene.cross(doorway.name, 250, 250) }
@@ -489,7 +600,7 @@ test "if just one sensor miscounts, no other is found wrong unless it is too" (
 
 test "if every sensor reports and is within its allowance, none is found wrong" (seed: u32) {
   var rng = random.new(seed)
-  var scene = Scene { house: House(plans.random_plan(edit rng)) }
+  var scene = Scene.on(plans.random_plan(edit rng))
   for doorway in copy scene.house.plan.doorways {
     // For each 400 that it sees, it misses up to two.
     is_forward = rng.below(2) == 0
@@ -519,7 +630,7 @@ test "a sensor that's silent at closing is blamed only if its totals never make 
   scene.cross("back", late, follows_gap: true)
   expect scene.rooms() == [0, 0, 0, 0] and scene.pending().is_empty()
   scene.close()
-  expect scene.miscounts()[2] == [5 - late]
+  expect scene.miscounts()[scene.doorway("back")] == [5 - late]
 }
 
 test "what a silent sensor was left to explain is its own miscount at the next closing" {
@@ -562,18 +673,6 @@ test "the layout changes only in an empty house, and a sensor's checks follow it
   scene.close()
   expect scene.house.adopt(annex)
   expect scene.rooms() == [0, 0] and scene.miscounts() == [[], [-1]]
-}
-
-// The mansion with a cellar, and with its rooms and doorways in another order.
-fn with_cellar(front: Str = "front outside hall") -> Plan {
-  plans.plan_of("cellar study landing kitchen hall", [
-    "trapdoor kitchen cellar",
-    "study-door landing study",
-    "stairs hall landing",
-    "back kitchen outside",
-    "passage hall kitchen",
-    front,
-  ])
 }
 
 // Five people tour the house while the front door's sensor is cut off, and then it's closed.
@@ -692,14 +791,6 @@ test "in data of the second version, each short room keeps its own witnesses, an
 }
 
 // ## Head counts that name a neighbor
-
-// People come in, and are seen to go up to these two rooms.
-fn upstairs(landing: u8, study: u8) -> Scene {
-  var scene = Scene()
-  for doorway in ["front", "stairs"] { scene.cross(doorway, landing + study) }
-  scene.cross("study-door", study)
-  scene
-}
 
 test "a neighbor gives no more than it has, and the rest come from outside" {
   var scene = upstairs(1, 3)
@@ -852,7 +943,7 @@ test "a neighbor's part and the outside's don't cancel, and each waits for its o
   var scene = upstairs(2, 1)
   scene.count("study", 2)
   scene.count("study", 1, "landing")
-  _ = scene.house.hear(4, Crossings { forward: 1, backward: 0, follows_gap: false }, scene.now)
+  scene.cross("study-door", 1, after: 0s)
   scene.count("study", 1, "landing")
   scene.cross("study-door", 0, 1, follows_gap: true)
   expect scene.rooms() == [0, 0, 2, 1]
@@ -907,9 +998,9 @@ test "the same late people don't explain both a count and its neighbor's shortfa
   scene.count("study", 2, "landing")
   scene.cross("stairs", 0, 5)  // Two more were missed on their way up.
   scene.cross("stairs", 2)
-  expect scene.rooms()[2] == 2
+  expect scene.people_in("landing") == 2
   scene.cross("study-door", 0, 3, follows_gap: true)
-  expect scene.rooms()[2] == 2
+  expect scene.people_in("landing") == 2
 }
 
 test "lost totals find a count's neighbor after a change of layout" {
@@ -965,11 +1056,10 @@ test "a repair goes by trust, and on a tie prefers the outside and then a room w
 ) {
   var rng = random.new(seed)
   for _ in 0..20 {
-    var scene = Scene { house: House(plans.random_plan(edit rng)) }
+    var scene = Scene.on(plans.random_plan(edit rng))
     rooms = copy scene.house.plan.rooms
-    for doorway in 0..scene.house.sensors.size {
-      idle = Crossings { forward: 0, backward: 0, follows_gap: false }
-      if rng.below(2) == 0 { _ = scene.house.hear(doorway, idle, scene.now) }
+    for doorway in scene.doorways() {
+      if rng.below(2) == 0 { scene.hear(doorway, nobody, after: 0s) }
     }
 
     short = rng.below(rooms.size)
@@ -1006,7 +1096,7 @@ test "whatever happens in a house, a repair that's pending in its shed makes no 
   days = [u8(0), 1].map(from_shed => {
     var rng = random.new(seed), shown = List<List<Int>>()
     house = plans.random_plan(edit rng)
-    var scene = Scene { house: House(with_shed(house)) }
+    var scene = Scene.on(with_shed(house))
     scene.cross("shed-door", from_shed)
     for _ in 0..40 {
       doorway = house.doorways[rng.below(house.doorways.size)].name
@@ -1027,7 +1117,7 @@ test "whatever happens in a house, a repair that's pending in its shed makes no 
 
 test "when lost totals move a shortfall next door, its repair doesn't send the same people back" {
   var scene = Scene()
-  for doorway in [3, 4] { scene.house.sensors[doorway].add_check(5) }
+  for doorway in ["stairs", "study-door"] { scene.distrust(doorway, 5) }
   scene.cross("study-door", 3)
   scene.cross("stairs", 3, follows_gap: true)  // The front door missed them.
   expect scene.rooms() == [0, 0, 0, 3] and scene.pending() == ["3 outside>hall front"]
@@ -1055,8 +1145,8 @@ test "if just one doorway is used, its room shows all who have gone in since it 
   for _ in 0..30 {
     (entered, left) = (u8(rng.below(4)), u8(rng.below(5)))
     (forward, backward) = if ends.to == room { (entered, left) } else { (left, entered) }
-    scene.now -= 1s * rng.below(4)
-    scene.cross(ends.name, forward, backward, follows_gap: rng.below(2) == 0)
+    delay = interval - 1s * rng.below(4)
+    scene.cross(ends.name, forward, backward, follows_gap: rng.below(2) == 0, after: delay)
     people = max(people + entered - left, 0)
     expect scene.rooms()[room] == people
 
@@ -1084,39 +1174,9 @@ test "people who go in may be those whose leaving by another doorway overtook th
   if counted == "landing" { scene.count("landing", 1, "hall") } else { scene.cross("stairs", 1) }
   if counted == "hall" { scene.count("hall", 0) }
   (delay, hall) = each((999ms, 0), (1s, 1))
-  for (forward, backward) in [(u8(0), u8(1)), (1, 0)] {
-    scene.now += delay - 3s
-    scene.cross("front", forward, backward)
-  }
-
+  scene.cross("front", 0, 1, after: delay)
+  scene.cross("front", 1, after: delay)
   expect scene.rooms() == [hall, 0, 1, 0]
-}
-
-// Three seconds pass, and then these doorways all report at once, with any totals that were lost.
-fn Scene.catch_up(edit self, doorways: [Size], lost: Map<Size, Crossings> = Map()) {
-  @now += 3s
-  for doorway in doorways {
-    crossings = lost.get(doorway) else Crossings { forward: 0, backward: 0, follows_gap: false }
-    @recorded += @house.hear(doorway, crossings, @now).map(describe)
-  }
-}
-
-fn Scene.shuffled_doorways(self, edit rng: random.Rng) -> List<Size> {
-  var doorways = List.filled_by(@house.sensors.size, doorway => Size(doorway))
-  rng.shuffle(edit doorways)
-  doorways
-}
-
-// A generated house with people in some of its rooms, and with no sensor silent.
-fn Scene.occupied(edit rng: random.Rng) -> Scene {
-  var scene = Scene.random(edit rng)
-  outside = scene.house.plan.outside()
-  for room in 0..outside {
-    scene.house.tally.move(outside, room, rng.below(2) * rng.below(6))
-  }
-
-  scene.catch_up(scene.shuffled_doorways(edit rng))
-  scene
 }
 
 // The totals that make good a lost datagram, in which people went through a doorway from this side.
@@ -1128,7 +1188,7 @@ fn Scene.late_totals(self, doorway: Size, from: Place, people: u8) -> Crossings 
 // A party walks into two copies of a house, and one of them loses a datagram.
 fn expect_loss_to_be_made_good(edit rng: random.Rng, is_lender_confirmed: Bool) {
   var whole = Scene.occupied(edit rng)
-  var lossy = copy whole, lost = Map<Size, Crossings>()
+  var lossy = copy whole, lost = Map<Text, Crossings>()
   people = u8(1 + rng.below(5))
   (missed_step, lost_step) = (rng.below(3), rng.below(4))
   var place = whole.house.plan.outside(), visited = Set.of([place])
@@ -1141,7 +1201,7 @@ fn expect_loss_to_be_made_good(edit rng: random.Rng, is_lender_confirmed: Bool) 
     if step != missed_step {
       _ = whole.walk(doorway, place, people)
       if step == lost_step {
-        lost[doorway] = whole.late_totals(doorway, place, people)
+        lost[whole.house.plan.doorways[doorway].name] = whole.late_totals(doorway, place, people)
       } else {
         _ = lossy.walk(doorway, place, people)
       }
@@ -1160,9 +1220,9 @@ fn expect_loss_to_be_made_good(edit rng: random.Rng, is_lender_confirmed: Bool) 
   }
 
   order = whole.shuffled_doorways(edit rng)
-  lossy.catch_up(order, lost)
-  lossy.catch_up(order)
-  whole.catch_up(order)
+  lossy.hear_from(order, lost)
+  lossy.hear_from(order)
+  whole.hear_from(order)
   expect lossy.rooms() == whole.rooms() and lossy.pending().is_empty()
 }
 
@@ -1178,9 +1238,9 @@ test "a repair waits for a sensor that could change its route, until that falls 
   var scene = Scene()
   scene.cross("front", 2)
   scene.cross("study-door", 2)
-  for _ in 0..9 { scene.catch_up([1, 2, 3, 4]) }
+  for _ in 0..9 { scene.hear_from(scene.doorways(except: "front")) }
   expect scene.recorded.is_empty()
-  scene.catch_up([1, 2, 3, 4])
+  scene.hear_from(scene.doorways(except: "front"))
   expect scene.recorded == ["2 outside>hall front", "2 hall>landing stairs"]
 }
 
@@ -1188,7 +1248,7 @@ test "a repair doesn't wait for a sensor that's beyond where its people come fro
   var scene = Scene()
   scene.cross("front", 2)
   scene.cross("study-door", 2)
-  scene.catch_up([0, 1, 3, 4])
+  scene.hear_from(scene.doorways(except: "back"))
   expect scene.recorded == ["2 hall>landing stairs"]
 }
 
@@ -1201,11 +1261,6 @@ test "someone whose lost totals make a room short is taken to be whoever has gon
 
 // ## Head counts while a repair is pending
 
-// The name of some place next to this room. If that's the outside, a count names no neighbor.
-fn Scene.random_neighbor(self, room: Size, edit rng: random.Rng) -> Text {
-  @house.plan.name_of(@house.plan.doorways[@random_doorway(room, edit rng)].beyond(room))
-}
-
 test "whatever has happened, confirming a room that isn't short leaves every room as it was" (
   seed: u32,
 ) {
@@ -1213,7 +1268,7 @@ test "whatever has happened, confirming a room that isn't short leaves every roo
   var scene = if each(true, false) {
     Scene.random(edit rng)
   } else {
-    Scene { house: House(plans.random_plan(edit rng)) }
+    Scene.on(plans.random_plan(edit rng))
   }
 
   house = copy scene.house.plan
@@ -1241,16 +1296,6 @@ test "whatever has happened, confirming a room that isn't short leaves every roo
   }
 }
 
-// The rooms that pending repairs have taken people from.
-fn Scene.lenders(self) -> List<Size> {
-  var found = List<Size>()
-  for room, people in @rooms() {
-    if people < @house.tally.rooms[room] { found.push(room) }
-  }
-
-  found
-}
-
 test "counting a room that a pending repair has taken from is as if that had been recorded" (
   seed: u32,
 ) {
@@ -1262,14 +1307,14 @@ test "counting a room that a pending repair has taken from is as if that had bee
     room = rng.choice(early.lenders()) else continue
     order = early.shuffled_doorways(edit rng)
     var late = copy early
-    late.catch_up(order)
+    late.hear_from(order)
 
     (name, people) = (early.house.plan.name_of(room), rng.below(9))
     neighbor = early.random_neighbor(room, edit rng)
     early.count(name, people, neighbor)
     late.count(name, people, neighbor)
     expect early.rooms() == late.rooms()
-    early.catch_up(order)
+    early.hear_from(order)
     expect early.rooms() == late.rooms() and early.pending().is_empty()
   }
 }
@@ -1373,12 +1418,12 @@ test "a count that made up for a wrong loan is taken back, once lost totals move
 
 test "a repair waits for a sensor that its witnesses may have gone on by" {
   ring = ["in outside a", "ab a b", "bc b c", "cd c d", "de d e", "ea e a"]
-  var scene = Scene { house: House(plans.plan_of("a b c d e", ring)) }
-  scene.house.sensors[5].add_check(3)
-  scene.house.tally.move(5, 3, 5)
-  scene.catch_up([0, 1, 2, 3, 4, 5])
+  var scene = Scene.on(plans.plan_of("a b c d e", ring))
+  scene.distrust("ea", 3)
+  scene.put_in("d", 5)
+  scene.hear_from(scene.doorways())
   for doorway in ["ab", "bc", "de"] { scene.cross(doorway, 1) }
-  scene.catch_up([0, 1, 2, 4, 5])
+  scene.hear_from(scene.doorways(except: "cd"))
   scene.cross("cd", 1, follows_gap: true)
   expect scene.rooms() == [0, 0, 0, 5, 1] and scene.recorded == ["1 outside>a in"]
 }
@@ -1393,8 +1438,7 @@ test "people who go in explain those who overtook them first, and leave the rest
     ("front", 1, 0),
     ("front", 1, 0),
   ] {
-    scene.now += 600ms - 3s
-    scene.cross(doorway, forward, backward)
+    scene.cross(doorway, forward, backward, after: 600ms)
   }
 
   expect scene.rooms() == [0, 1, 1, 0] and scene.pending().is_empty()
@@ -1402,9 +1446,13 @@ test "people who go in explain those who overtook them first, and leave the rest
 
 test "the rest of a repair doesn't take the people whom its lender's count sends next door" {
   doorways = ["out hall outside", "a near hall", "b middle hall", "c far hall", "d far near"]
-  var scene = Scene { house: House(plans.plan_of("hall near middle far", doorways)) }
-  for doorway, miscount in [0, 9, 3, 1] { scene.house.sensors[doorway].add_check(miscount) }
-  for room, people in [0, 0, 1, 3] { scene.house.tally.move(4, room, people) }
+  var scene = Scene.on(plans.plan_of("hall near middle far", doorways))
+  for (doorway, miscount) in [("out", 0), ("a", 9), ("b", 3), ("c", 1)] {
+    scene.distrust(doorway, miscount)
+  }
+
+  scene.put_in("middle", 1)
+  scene.put_in("far", 3)
   scene.hear_from_all()
   scene.cross("out", 2)
   scene.count("far", 0, "near")
