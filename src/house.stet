@@ -1,5 +1,5 @@
 // What's known about the house right now, and the rules for changing it. Nothing here waits.
-part house_loans, house_versions, proofs/house
+part house/lending, house/closings, house/layouts, house/versions, proofs/house
 
 import server/store
 import ./closing
@@ -93,66 +93,6 @@ pub spec fn House.counted(self, room: Int) -> Int? {
 }
 
 pub spec fn House.is_protected(self, room: Int) -> Bool { @rooms.get(room)?.is_protected == true }
-
-// Takes up a new plan. Limits and areas can change at any time, but the layout only while the house
-// is empty, or people would be lost. Returns false, and changes nothing, if it isn't.
-pub fn House.adopt(edit self, plan: Plan) -> Bool {
-  claim if result { @plan == plan } else { self == old self }
-
-  // New limits and areas change nothing else, so head counts hold across a restart.
-  claim if plan.has_layout_of(old @plan) {
-    result and @tally == old @tally and @rooms == old @rooms and @sensors == old @sensors
-  }
-
-  // A new layout neither loses anyone nor adds anyone.
-  claim if result and not plan.has_layout_of(old @plan) {
-    every people in (old @tally).rooms + @tally.rooms { people == 0 }
-  }
-
-  // A room that keeps its name keeps its protection.
-  claim every index, room in @plan.rooms {
-    if (old @plan).find_room(room.name) is some(was) {
-      @is_protected(index) == (old self).is_protected(was)
-    }
-  }
-
-  if plan.has_layout_of(@plan) {
-    @plan = plan
-    return true
-  }
-
-  is_empty = @tally.rooms.all(people => people == 0) and @rooms.all(room => room.shortfall is none)
-  if not is_empty { return false }
-
-  // A doorway that keeps its name keeps its sensor's checks. What the sensors have reported or owe
-  // since then only balances as a whole, so it's dropped if any of it was at a doorway that's gone.
-  kept = @plan.doorways_kept_in(plan)
-  is_whole = every index, sensor in @sensors { sensor.net_forward == 0 or kept[index] is not none }
-  sensors = plan.doorways.map(doorway => {
-    known = @plan.find_doorway(doorway.name) else return Sensor()
-    if is_whole and kept[known] is not none {
-      @sensors[known]
-    } else {
-      Sensor(@sensors[known].checks)
-    }
-  })
-
-  rooms = plan.rooms.map(room => {
-    known = @plan.find_room(room.name) else return RoomState {}
-    was = @rooms[known]
-    RoomState { is_protected: was.is_protected, open_count: was.open_count_among(kept) }
-  })
-
-  self = House { ..House(plan), sensors, rooms }
-  true
-}
-
-// A closing's head count goes on waiting for late totals from the doorways that are still there.
-fn RoomState.open_count_among(self, kept: [Size?]) -> OpenCount? {
-  open = try @open_count
-  doubt = open.doubt.renumbered(kept)
-  if doubt.is_settled() { none } else { OpenCount { ..open, doubt } }
-}
 
 // Whether every room that was as a guide counted it still is, except perhaps one.
 spec fn keeps_counts(before: House, after: House, except: Int) -> Bool {
@@ -1141,138 +1081,4 @@ fn House.spare(self, neighbor: Size, room: Size) -> Int {
   kept = min(@witnesses.people_in(neighbor), @missing(room))
   people = max(@tally.rooms[neighbor] + (state.shortfall?.people else 0), 0)
   people - part_of(people, kept)
-}
-
-// ## Closing
-
-// Whether a sensor has sent totals that cover everything up to `until`. If it was heard later than
-// `now`, that was before the clock was set back.
-fn has_caught_up(sensor: Sensor, until: Moment, now: Moment) -> Bool {
-  sensor.caught_up_at() is some(heard) and until + doubts.max_delay <= heard <= now
-}
-
-pub fn House.have_all_caught_up(self, until: Moment, now: Moment) -> Bool {
-  @sensors.all(sensor => has_caught_up(sensor, until, now))
-}
-
-// Judges the sensors, given a guide's word that the house has been empty since `emptied`, and takes
-// that as a head count of every room. Returns the repairs, for the caller to record.
-pub fn House.close(edit self, guide: Str, emptied: Moment, now: Moment) -> List<Repair> {
-  claim @plan == old @plan
-  claim every room in 0..@rooms.size { @counted(room) == 0 and not @is_protected(room) }
-  claim is_repaired(@plan, old @tally, @tally, result)
-  spec count = HeadCount { guide, at: now, people: 0 }
-  claim every repair in result {
-    any index, room in @plan.rooms {
-      repair.is_against_count(count, @plan, index) and repair.joins(room.name, plan.outside_name)
-    }
-  }
-
-  // **The sensors are judged on their own accounts alone.**
-  claim are_judged(@plan, old @sensors, @sensors, emptied, now)
-
-  @check_sensors(emptied, now)
-  var caught_up = List<Size>()
-  for doorway, sensor in @sensors {
-    if has_caught_up(sensor, emptied, now) { caught_up.push(doorway) }
-  }
-
-  var made = List<Repair>()
-  for room in 0..@rooms.size {
-    @rooms[room].loans = none
-    made += @anchor(room, HeadCount { guide, at: now, people: 0 }, caught_up)
-    @rooms[room].is_protected = false
-  }
-
-  made
-}
-
-// Whether the sensors are as a closing should leave them. Each that's up to date gets one more
-// check, with what `find_miscounts` makes of the accounts, and starts a new account.
-spec fn are_judged(
-  plan: Plan,
-  before: [Sensor],
-  after: [Sensor],
-  emptied: Moment,
-  now: Moment,
-) -> Bool {
-  if not before.any(sensor => sensor.crossings > 0 and has_caught_up(sensor, emptied, now)) {
-    return after == before
-  }
-
-  before.size == plan.doorways.size
-    and after.size == before.size
-    and (closing.find_miscounts(plan, accounts_of(before, emptied, now)) returns _)
-    and (closing.twins_crossings(plan, accounts_of(before, emptied, now)) returns _)
-    and every index, was in before {
-      is_judged(
-        was,
-        after[index],
-        closing.find_miscounts(plan, accounts_of(before, emptied, now))[index],
-        closing.twins_crossings(plan, accounts_of(before, emptied, now))[index],
-        emptied,
-        now,
-      )
-    }
-}
-
-spec fn is_judged(
-  was: Sensor,
-  sensor: Sensor,
-  miscount: Int,
-  twins_crossings: Int,
-  emptied: Moment,
-  now: Moment,
-) -> Bool {
-  if has_caught_up(was, emptied, now) {
-    sensor.checks.last() is some(check)
-      and check.miscount == miscount
-      and check.crossings == was.crossings
-      and check.twins_crossings == twins_crossings
-      and sensor.net_forward == 0
-      and sensor.crossings == 0
-  } else {
-    sensor.checks == was.checks
-      and sensor.net_forward == -miscount
-      and sensor.crossings == was.crossings
-  }
-}
-
-fn accounts_of(sensors: [Sensor], emptied: Moment, now: Moment) -> List<closing.Account> {
-  sensors.map(sensor => closing.Account {
-    net_forward: sensor.net_forward,
-    crossings: sensor.crossings,
-    is_complete: has_caught_up(sensor, emptied, now),
-  })
-}
-
-fn House.check_sensors(edit self, emptied: Moment, now: Moment) {
-  claim @plan == old @plan and @tally == old @tally and @rooms == old @rooms
-  claim are_judged(@plan, old @sensors, @sensors, emptied, now)
-
-  // Closing twice mustn't give every sensor a good day.
-  if not @sensors.any(sensor => sensor.crossings > 0 and has_caught_up(sensor, emptied, now)) {
-    return
-  }
-
-  accounts = accounts_of(@sensors, emptied, now)
-  miscounts = closing.find_miscounts(@plan, accounts)
-  twins_crossings = closing.twins_crossings(@plan, accounts)
-  for index, miscount in miscounts {
-    invariant @sensors.size == miscounts.size and every other, sensor in @sensors {
-      was = (old @sensors)[other]
-      if other < index {
-        is_judged(was, sensor, miscounts[other], twins_crossings[other], emptied, now)
-      } else {
-        sensor == was
-      }
-    }
-
-    edit sensor = @sensors[index]
-    if accounts[index].is_complete {
-      sensor.add_check(miscount, twins_crossings[index])
-    } else {
-      sensor.put_off_check(miscount)
-    }
-  }
 }

@@ -533,197 +533,6 @@ test "people who come after a head count are added to it" {
   expect scene.people_in("hall") == 6
 }
 
-test "closing empties the house, and blames the sensor that missed people and not the repairs" {
-  var scene = Scene()
-  scene.cross("back", 0, 2)
-  scene.cross("front", 0, 2)  // They weren't seen going through the passage.
-  scene.hear_from_all()
-  scene.close()
-  expect scene.recorded == ["2 outside>hall front", "2 kitchen>outside count 0"]
-  expect scene.rooms() == [0, 0, 0, 0]
-  expect scene.miscounts() == [[0], [-2], [0], [0], [0]]
-
-  // The next day, the same miss is repaired along the passage.
-  scene.cross("back", 0, 2)
-  scene.cross("front", 0, 2)
-  expect scene.pending() == ["2 kitchen>hall passage"] and scene.rooms() == [0, 0, 0, 0]
-}
-
-test "closing again, with nobody through a doorway, isn't another check" {
-  var scene = Scene()
-  scene.cross("front", 1)
-  for _ in 0..3 { scene.close() }
-  expect scene.miscounts() == [[-1], [0], [0], [0], [0]]
-}
-
-test "a quiet doorway isn't the suspect for the few people that its busy twin misses" {
-  var scene = Scene.on(plans.plan_of("hall", ["front outside hall", "side outside hall"]))
-
-  for _ in 0..3 {
-    for _ in 0..5 { scene.cross("front", 200, 200) }
-    scene.cross("front", 3)  // It doesn't see these three leave.
-    scene.cross("side", 2, 2)
-    scene.close()
-  }
-
-  expect scene.house.sensors.map(sensor => sensor.verdict()) == [:good, :good]
-  expect trust.suspects(scene.house.sensors).is_empty()
-}
-
-test "if just one sensor miscounts, no other is found wrong unless it is too" (
-  seed: u32,
-  missed: u8,
-) {
-  var rng = random.new(seed)
-  var scene = Scene.on(plans.random_plan(edit rng))
-  doorways = copy scene.house.plan.doorways
-  for doorway in doorways {
-    for _ in 0..rng.below(4) { scene.cross(doorway.name, 250, 250) }
-  }
-
-  faulty = rng.below(doorways.size)
-  scene.cross(doorways[faulty].name, missed % 16)
-  scene.close()
-
-  // Its twins can't be told from it, so they fare just as it does.
-  Doorway { from, to, .. } = doorways[faulty]
-  sensors = scene.house.sensors
-  for index, doorway in doorways {
-    is_twin = doorway.touches(from) and doorway.touches(to)
-    expect sensors[index].wrong_checks() == if is_twin { sensors[faulty].wrong_checks() } else { 0 }
-  }
-
-  // More than one in 200 of all the day's crossings is never let pass.
-  crossings = sensors.sum(sensor => sensor.checks.last()?.crossings else 0)
-  if missed % 16 > max(crossings / 200, 1) { expect sensors[faulty].wrong_checks() == 1 }
-}
-
-test "if every sensor reports and is within its allowance, none is found wrong" (seed: u32) {
-  var rng = random.new(seed)
-  var scene = Scene.on(plans.random_plan(edit rng))
-  for doorway in copy scene.house.plan.doorways {
-    // For each 400 that it sees, it misses up to two.
-    is_forward = rng.below(2) == 0
-    for _ in 0..rng.below(4) {
-      missed = u8(rng.below(2))
-      (more, fewer) = (200 + missed, 200 - missed)
-      if is_forward {
-        scene.cross(doorway.name, more, fewer)
-      } else {
-        scene.cross(doorway.name, fewer, more)
-      }
-    }
-  }
-
-  scene.close()
-  expect scene.house.sensors.all(sensor => sensor.wrong_checks() == 0)
-}
-
-test "a sensor that's silent at closing is blamed only if its totals never make it good" {
-  var scene = Scene()
-  scene.cross("front", 5)
-  scene.cross("passage", 5)
-  scene.close(silent: "back")
-  expect scene.rooms() == [0, 0, 0, 0] and scene.miscounts() == [[0], [0], [], [0], [0]]
-
-  late = each(u8(5), 3)
-  scene.cross("back", late, follows_gap: true)
-  expect scene.rooms() == [0, 0, 0, 0] and scene.pending().is_empty()
-  scene.close()
-  expect scene.miscounts()[scene.doorway("back")] == [5 - late]
-}
-
-test "what a silent sensor was left to explain is its own miscount at the next closing" {
-  var scene = Scene()
-  for doorway in ["front", "passage"] { scene.cross(doorway, 200, 202) }
-  scene.close(silent: "back")
-  scene.cross("back", 1, 1)
-  scene.close()
-  expect scene.miscounts() == [[0, 0], [0, 0], [-2], [0, 0], [0, 0]]
-}
-
-test "however the clock jumps, just the sensors that are heard afterward are trusted and judged" (
-  minutes: i16,
-) {
-  var scene = Scene()
-  scene.cross("front", 5)
-  scene.cross("passage", 5)
-  scene.now += 1m * (if minutes < 0 { Int(minutes) - 1 } else { Int(minutes) + 1 })
-  scene.close(silent: "back")
-  expect scene.miscounts() == [[0], [0], [], [0], [0]]
-  expect scene.house.sensors.map(sensor => sensor.trust(scene.now)) == [1000, 1000, 0, 1000, 1000]
-}
-
-test "a head count just after a closing doesn't reopen what the closing settled" {
-  var scene = Scene()
-  scene.cross("front", 3)
-  scene.close()
-  scene.count("hall", 0)
-  scene.cross("front", 4, 4, follows_gap: true)
-  expect scene.rooms() == [0, 0, 0, 0]
-}
-
-test "the layout changes only in an empty house, and a sensor's checks follow its name" {
-  annex = plans.plan_of("annex hall", ["side hall annex", "front outside hall"])
-  var scene = Scene()
-  scene.cross("front", 1)
-  before = copy scene.house
-  expect not scene.house.adopt(annex) and scene.house == before
-
-  scene.close()
-  expect scene.house.adopt(annex)
-  expect scene.rooms() == [0, 0] and scene.miscounts() == [[], [-1]]
-}
-
-// Five people tour the house while the front door's sensor is cut off, and then it's closed.
-fn closed_without_front() -> Scene {
-  var scene = Scene()
-  scene.cross("passage", 5)
-  scene.cross("back", 5)
-  scene.close(silent: "front")
-  scene
-}
-
-test "totals that come after a closing and a new layout aren't new people, or a miscount" {
-  var scene = closed_without_front()
-  expect scene.house.adopt(with_cellar())
-  scene.cross("front", 5, follows_gap: true)
-  expect scene.rooms() == [0, 0, 0, 0, 0]
-  scene.close()
-  expect scene.miscounts() == [[0], [0, 0], [0, 0], [0, 0], [0, 0], [0]]
-}
-
-test "a room that's counted before a change of layout is still protected after it" {
-  var scene = Scene()
-  scene.count("study", 0)
-  expect scene.house.adopt(with_cellar())
-  for doorway in ["front", "stairs", "study-door"] { scene.cross(doorway, 4) }
-  scene.cross("stairs", 0, 3)
-  expect scene.rooms() == [0, 4, 0, 0, 3]
-}
-
-test "a doorway that has been moved owes nothing for where it was" {
-  var scene = closed_without_front()
-  expect scene.house.adopt(with_cellar(front: "front outside study"))
-  scene.cross("front", 2, follows_gap: true)
-  expect scene.rooms() == [0, 2, 0, 0, 0]
-  scene.cross("front", 0, 2)
-  scene.close()
-  expect scene.house.sensors.all(sensor => sensor.miscounted() == 0)
-}
-
-test "the sensors that stay aren't blamed for people who left by a doorway that's gone" {
-  var scene = Scene()
-  for doorway in ["front", "passage", "back"] { scene.cross(doorway, 5) }
-  expect scene.house.adopt(plans.plan_of("hall kitchen", [
-    "front outside hall",
-    "passage hall kitchen",
-  ]))
-  scene.cross("front", 1, 1)
-  scene.close()
-  expect scene.miscounts() == [[0], [0]]
-}
-
 test "however long a route is, caution only breaks a tie in trust" {
   rooms = List.filled_by(plan.max_rooms, n => plan.Room { name: plans.name_of("r{n}"), limit: 4 })
   places = rooms.map(room => room.name) + [plans.name_of("outside")]
@@ -741,53 +550,6 @@ test "however long a route is, caution only breaks a tie in trust" {
   _ = house.hear(rooms.size, Crossings { forward: 0, backward: 1, follows_gap: false }, now)
   expect house.sensors[rooms.size].trust(now) == 1
   expect house.estimate(now).pending.size == rooms.size
-}
-
-test "in data of the first version, a room is protected if a guide's count has left a trace" {
-  now = Moment.epoch()
-  var tally = Tally(4)
-  for room in 1..4 { tally.move(4, room, 3) }
-  waiting = OpenCount {
-    count: HeadCount { guide: "ann", at: now, people: each(u8(0), 2) },
-    doubt: Doubt(2, [3], now),
-  }
-
-  house = HouseV1 {
-    plan: mansion(),
-    tally,
-    sensors: List.filled(5, Sensor()),
-    rooms: [
-      RoomStateV1 { is_anchored: true, counted_since: [3] },
-      RoomStateV1 { is_anchored: true },
-      RoomStateV1 { open_count: waiting },
-      RoomStateV1 {},
-    ],
-  }
-    .upgraded()
-    .upgraded()
-
-  expect house.rooms.map(room => room.is_protected) == [false, true, waiting.count.people > 0, true]
-  expect house.estimate(now).rooms == [0, 3, 3, 3] and house.open_count(2) == waiting.count
-}
-
-test "in data of the second version, each short room keeps its own witnesses, and no more" {
-  now = Moment.epoch()
-  var tally = Tally(4)
-  for room, people in [4, -1, 2, -2] { tally.move(4, room, people) }
-  house = HouseV2 {
-    plan: mansion(),
-    tally,
-    sensors: List.filled(5, Sensor()),
-    rooms: [
-      RoomStateV2 { witnesses: 4 },
-      RoomStateV2 { shortfall: Doubt(1, [2], now) },
-      RoomStateV2 { witnesses: 2 },
-      RoomStateV2 { shortfall: Doubt(2, [4], now) },
-    ],
-  }.upgraded()
-
-  expect List.filled_by(4, room => house.witnesses.people_in(room)) == [1, 0, 2, 0]
-  expect house.estimate(now).rooms == [4, 0, 2, 0]
 }
 
 // ## Head counts that name a neighbor
@@ -1001,16 +763,6 @@ test "the same late people don't explain both a count and its neighbor's shortfa
   expect scene.people_in("landing") == 2
   scene.cross("study-door", 0, 3, follows_gap: true)
   expect scene.people_in("landing") == 2
-}
-
-test "lost totals find a count's neighbor after a change of layout" {
-  var scene = Scene()
-  scene.cross("front", 2)
-  scene.count("kitchen", 2, "hall")
-  scene.cross("back", 2)
-  expect scene.house.adopt(with_cellar())
-  scene.cross("passage", 2, follows_gap: true)
-  expect scene.rooms() == [0, 0, 0, 0, 0] and scene.pending().is_empty()
 }
 
 test "a neighbor that's counted before the lost totals come still shows its count after them" {
