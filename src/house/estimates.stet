@@ -1,0 +1,93 @@
+// What guides are shown, which is the saved counts plus the pending repairs.
+part of house
+
+pub data Estimate { rooms: List<Int>, total: Int, pending: List<Repair> }
+
+// Repairs the shortfalls that late totals may yet explain. Apart from counted rooms' loans, that's
+// worked out afresh each time, so there's nothing to undo when those totals come.
+pub fn House.estimate(self, now: Moment) -> Estimate {
+  // **No room shows fewer than zero people, and the rooms add up to the house total.**
+  claim result.rooms.size == @plan.rooms.size
+  claim every people in result.rooms { people >= 0 }
+  claim result.rooms.sum() == result.total
+
+  // **A counted room shows exactly what the guide counted,** whatever is pending elsewhere.
+  claim every room in 0..@rooms.size {
+    if @counted(room) is some(people) { result.rooms[room] == people }
+  }
+
+  // **No pending repair lowers a room that a guide has counted since the last closing.** It shows
+  // its saved count, less its loans, with whatever its own shortfall adds.
+  claim every room in 0..@rooms.size {
+    if @is_protected(room) {
+      result.rooms[room] == max(max(@tally.rooms[room], @believed(room)) - @lent(room), 0)
+    }
+  }
+
+  // The pending repairs are all that it adds to the saved counts, and each is against its doorway.
+  claim every index, room in @plan.rooms {
+    result.rooms[index] == @tally.rooms[index] + repairs.gain(result.pending, room.name)
+  }
+
+  claim every repair in result.pending { repair.is_against_its_doorway(@plan) }
+
+  // While no room is short, each shows just what its sensors and the recorded repairs say.
+  spec is_none_short = every room, state in @rooms {
+    state.shortfall is none and state.loans is none and @tally.rooms[room] >= 0
+  }
+
+  claim if is_none_short { result.rooms == @tally.rooms }
+
+  floors = List.filled_by(@rooms.size, room => @floor(room))
+  var tally = copy @tally
+  pending = @move_lent(edit tally) + @repair(edit tally, floors, now)
+  Estimate { rooms: tally.rooms, total: tally.total, pending }
+}
+
+// Brings each room up to its floor, along the least trusted doorways.
+fn House.repair(self, edit tally: Tally, floors: [Int], now: Moment) -> List<Repair> {
+  require tally.rooms.size == @rooms.size, floors.size == @rooms.size
+  claim tally.rooms.size == @rooms.size
+  claim every room, floor in floors {
+    floor <= tally.rooms[room] <= max(floor, (old tally).rooms[room])
+  }
+
+  claim is_repaired(@plan, old tally, tally, result)
+  claim every repair in result { repair.is_against_its_doorway(@plan) }
+  claim if every room in 0..@rooms.size { (old tally).rooms[room] >= floors[room] } {
+    tally == old tally
+  }
+
+  repairs.of_moves(@plan, @route(edit tally, floors, now))
+}
+
+// The same, but it returns how many were moved forward through each doorway.
+fn House.route(self, edit tally: Tally, floors: [Int], now: Moment) -> List<Int> {
+  require tally.rooms.size == @rooms.size, floors.size == @rooms.size
+
+  // The outside can give everyone who's needed.
+  needed = List.filled_by(floors.size, room => max(floors[room] - tally.rooms[room], 0)).sum()
+  outside_floor = tally.people_in(@plan.outside()) - needed
+
+  costs = List.filled_by(@sensors.size, doorway => @repair_cost(doorway, now))
+  var tolls = Map<Place, routes.Cost>()
+  for room in 0..@rooms.size { tolls[room] = source_weight * @caution(room) + room }
+  routes.fill(edit tally, @plan, floors + [outside_floor], costs, tolls: tolls)
+}
+
+// Trust decides. A tie goes by the caution of the place that gives the people, and then by all the
+// caution on the route, which meets each room at most twice. The plan's order comes last, so that
+// no tie is left for a count of some other room to tip.
+const route_weight = plan.max_rooms
+const source_weight = (2 * 2 * plan.max_rooms + 1) * route_weight
+const trust_weight = 3 * source_weight
+
+fn House.repair_cost(self, doorway: Size, now: Moment) -> routes.Cost {
+  Doorway { from, to, .. } = @plan.doorways[doorway]
+  trust_weight * @sensors[doorway].trust(now) + route_weight * (@caution(from) + @caution(to))
+}
+
+// Taking people from a room could hide a crowd there, which matters most if it has a limit.
+fn House.caution(self, place: Place) -> Int {
+  if place == @plan.outside() { 0 } else if @plan.rooms[place].limit is none { 1 } else { 2 }
+}
