@@ -89,55 +89,39 @@ pub fn House.new(plan: Plan) -> House {
 // What a guide counted in a room, if none of its doorways has reported anyone since.
 pub spec fn House.counted(self, room: Int) -> Int? {
   state = try @rooms.get(room)
-  people = @unlent(room)
+  people = @exact_saved_less_lent(room)
   if state.is_anchored and state.shortfall is none and people >= 0 { people } else { none }
 }
 
 pub spec fn House.is_protected(self, room: Int) -> Bool { @rooms.get(room)?.is_protected == true }
 
-// Whether every room that was as a guide counted it still is, except perhaps one.
-spec fn keeps_counts(before: House, after: House, except: Int) -> Bool {
-  after.rooms.size == before.rooms.size and every room in 0..before.rooms.size {
-    room == except or before.counted(room) is none or after.counted(room) == before.counted(room)
-  }
+// ## A room's people
+//
+// A room's *saved count* is its entry in the tally. Pending repairs will bring it the people that
+// it's missing, and take those that it has lent. They may also take any that are above its minimum.
+
+// How many people a place is short of.
+fn House.missing(self, place: Place) -> Int { @rooms.get(place)?.shortfall?.people else 0 }
+
+// How many people a room's loans come to (loans.stet).
+fn House.lent(self, room: Size) -> Int { @rooms[room].loans?.people else 0 }
+
+// What a place's saved count will be once its own pending repair is recorded.
+spec fn House.saved_plus_missing(self, place: Int) -> Int {
+  @tally.held(place) + (@rooms.get(place)?.shortfall?.people else 0)
 }
 
-// Whether just the same rooms are protected.
-spec fn keeps_protection(before: House, after: House) -> Bool {
-  every room in 0..before.rooms.size { after.is_protected(room) == before.is_protected(room) }
-}
+// What a room's saved count will be once its loans are recorded. It's this that a head count sets.
+pub fn House.saved_less_lent(self, room: Size) -> Int { @tally.rooms[room] - @lent(room) }
 
-// Whether a room's own head count stands as it did.
-spec fn keeps_own_count(before: RoomState, after: RoomState) -> Bool {
-  after.is_anchored == before.is_anchored
-    and after.is_protected == before.is_protected
-    and identical(after.open_count, before.open_count)
-    and identical(after.loans, before.loans)
-}
-
-// Whether another room's repair has left this one as its own head count requires.
-spec fn spares(before: House, after: House, room: Size) -> Bool {
-  (was, state) = (before.rooms[room], after.rooms[room])
-  keeps_own_count(was, state)
-    and (not was.is_protected or after.tally.rooms[room] >= before.tally.rooms[room])
-    and (not was.is_anchored or keeps_people(before, after, room))
-}
-
-spec fn keeps_people(before: House, after: House, room: Size) -> Bool {
-  after.tally.rooms[room] == before.tally.rooms[room]
-    and after.rooms[room].shortfall == before.rooms[room].shortfall
-}
-
-// Whether these repairs are all that lies between two tallies.
-spec fn is_repaired(plan: Plan, before: Tally, after: Tally, made: [Repair]) -> Bool {
-  every index, room in plan.rooms {
-    after.held(index) == before.held(index) + repairs.gain(made, room.name)
-  }
+// The same for claims, in which it mustn't overflow.
+spec fn House.exact_saved_less_lent(self, room: Int) -> Int {
+  @tally.held(room) - (@rooms.get(room)?.loans?.people else 0)
 }
 
 // The fewest people that a room may be shown to have.
-fn House.floor(self, room: Size) -> Int {
-  count = @own(room)
+fn House.minimum(self, room: Size) -> Int {
+  count = @saved_less_lent(room)
   state = @rooms[room]
   kept = if state.is_protected or state.is_anchored {
     count
@@ -149,13 +133,38 @@ fn House.floor(self, room: Size) -> Int {
   max(max(kept, made_up), 0)
 }
 
-// The people that a repair may take from a room.
-fn House.free(self, room: Size) -> Int { max(@own(room) - @floor(room), 0) }
-
-// A place's count, with the people that its own pending repair will bring.
-spec fn House.believed(self, place: Int) -> Int {
-  @tally.held(place) + (@rooms.get(place)?.shortfall?.people else 0)
+// The most that other rooms' repairs may take from a room.
+fn House.available_to_repairs(self, room: Size) -> Int {
+  max(@saved_less_lent(room) - @minimum(room), 0)
 }
 
-// How many people a place is short of.
-fn House.missing(self, place: Place) -> Int { @rooms.get(place)?.shortfall?.people else 0 }
+// The most that a room's head count may take from a neighbor. That keeps the people whose leaving
+// made the room short, but unlike a repair, the count may take other rooms' witnesses.
+fn House.available_to_count(self, neighbor: Size, room: Size) -> Int {
+  state = @rooms[neighbor]
+  if state.is_protected { return 0 }
+  kept = min(@witnesses.people_in(neighbor), @missing(room))
+  people = max(@tally.rooms[neighbor] + (state.shortfall?.people else 0), 0)
+  people - part_of(people, kept)
+}
+
+// ## What changes leave alone
+
+// Whether every room that showed just what a guide counted still does, except perhaps one.
+spec fn counted_rooms_stay_exact(before: House, after: House, except: Int?) -> Bool {
+  after.rooms.size == before.rooms.size and every room in 0..before.rooms.size {
+    room == except or before.counted(room) is none or after.counted(room) == before.counted(room)
+  }
+}
+
+// Whether just the same rooms are protected.
+spec fn keeps_protection(before: House, after: House) -> Bool {
+  every room in 0..before.rooms.size { after.is_protected(room) == before.is_protected(room) }
+}
+
+// Whether these repairs are all that lies between two tallies.
+spec fn is_repaired(plan: Plan, before: Tally, after: Tally, made: [Repair]) -> Bool {
+  every index, room in plan.rooms {
+    after.held(index) == before.held(index) + repairs.gain(made, room.name)
+  }
+}

@@ -9,8 +9,8 @@ pub type Cost = Int where 0 <= it <= max_cost
 
 const max_cost = 500_000_000
 
-// Brings every place up to its floor, with people from the places that are above theirs. The
-// outside has a floor too, and there have to be enough people to go round. Returns how many were
+// Brings every place up to its minimum, with people from the places that are above theirs. The
+// outside has a minimum too, and there have to be enough people to go round. Returns how many were
 // moved forward through each doorway, which is below zero if they were moved back.
 //
 // If there's a way that moves no more through any doorway than its quota, it's the cheapest of
@@ -18,19 +18,21 @@ const max_cost = 500_000_000
 pub fn fill(
   edit tally: Tally,
   plan: Plan,
-  floors: [Int],
+  minimums: [Int],
   costs: [Cost],
   quotas: Map<Size, Int> = Map(),
   tolls: Map<Place, Cost> = Map(),
 ) -> List<Int> {
-  require tally.rooms.size == plan.rooms.size, floors.size == plan.rooms.size + 1
+  require tally.rooms.size == plan.rooms.size, minimums.size == plan.rooms.size + 1
   require costs.size == plan.doorways.size
-  proved require floors.sum() <= 0  // The places, with the outside, always hold zero between them.
+
+  // The places, with the outside, always hold zero between them.
+  proved require minimums.sum() <= 0
   claim tally.rooms.size == plan.rooms.size, result.size == plan.doorways.size
 
-  // A short place ends at exactly its floor. No other place gains anyone, or goes below its own.
-  claim every place, floor in floors {
-    floor <= tally.held(place) <= max(floor, (old tally).held(place))
+  // A short place ends at exactly its minimum. No other place gains anyone, or goes below its own.
+  claim every place, minimum in minimums {
+    minimum <= tally.held(place) <= max(minimum, (old tally).held(place))
   }
 
   // The result is all that was done to the rooms.
@@ -39,31 +41,33 @@ pub fn fill(
   }
 
   // Nobody is moved unless some place is short.
-  spec is_none_short = every place, floor in floors { (old tally).held(place) >= floor }
+  spec is_none_short = every place, minimum in minimums { (old tally).held(place) >= minimum }
   claim if is_none_short {
     tally == old tally and every people in result { people == 0 }
   }
 
   var moves = List.filled(plan.doorways.size, 0)
   loop {
-    invariant every place, floor in floors {
-      min(floor, (old tally).held(place))
+    invariant every place, minimum in minimums {
+      min(minimum, (old tally).held(place))
         <= tally.held(place)
-        <= max(floor, (old tally).held(place))
+        <= max(minimum, (old tally).held(place))
     }
 
-    surpluses = List.filled_by(floors.size, place => tally.people_in(place) - floors[place])
+    surpluses = List.filled_by(minimums.size, place => tally.people_in(place) - minimums[place])
     short = surpluses.find_where(surplus => surplus < 0) else return moves
-    proof someone_is_spare(tally, floors, surpluses, short)
+    proof someone_is_spare(tally, minimums, surpluses, short)
     route = cheapest_route(plan, surpluses, short, prices_of(costs, quotas, moves), tolls)
     follow(route, plan, edit tally, edit moves)
   }
 }
 
 // If there are enough people to go round and a place is short, then another has some to spare.
-proof fn someone_is_spare(tally: Tally, floors: [Int], surpluses: [Int], short: Int) {
-  require floors.size == tally.rooms.size + 1, surpluses.size == floors.size, floors.sum() <= 0
-  require every place, surplus in surpluses { surplus == tally.held(place) - floors[place] }
+proof fn someone_is_spare(tally: Tally, minimums: [Int], surpluses: [Int], short: Int) {
+  require minimums.size == tally.rooms.size + 1,
+    surpluses.size == minimums.size,
+    minimums.sum() <= 0
+  require every place, surplus in surpluses { surplus == tally.held(place) - minimums[place] }
   require 0 <= short < surpluses.size, surpluses[short] < 0
   claim any surplus in surpluses { surplus > 0 }
 }

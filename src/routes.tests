@@ -7,7 +7,7 @@ fn tally_of(rooms: [Int]) -> Tally {
   tally
 }
 
-// The outside's floor lets it give anyone that's needed.
+// The outside's minimum lets it give anyone that's needed.
 const open_house = [0, 0, 0, 0, -1000]
 
 test "a short room is filled along the cheapest way" {
@@ -16,7 +16,7 @@ test "a short room is filled along the cheapest way" {
   expect tally.rooms == [0, 0, 0, 0] and tally.total == 0
 }
 
-test "a place gives only what it has above its floor" {
+test "a place gives only what it has above its minimum" {
   var tally = tally_of([0, 0, -3, 5])
   expect fill(edit tally, mansion(), [0, 0, 0, 4, -1000], [5, 5, 5, 5, 1]) == [2, 0, 0, 2, -1]
   expect tally.rooms == [0, 0, 0, 4]
@@ -92,14 +92,14 @@ test "on any plan, every short place is filled, and no other way is cheaper" (se
   var rng = random.new(seed)
   plan = plans.random_plan(edit rng)
   costs = plan.doorways.map(_ => Cost(rng.below(5)))
-  var floors = plan.rooms.map(_ => rng.below(3))
-  floors.push(-floors.sum() - each(0, 3, 100))
+  var minimums = plan.rooms.map(_ => rng.below(3))
+  minimums.push(-minimums.sum() - each(0, 3, 100))
   before = tally_of(plan.rooms.map(_ => rng.below(13) - 6))
 
   var tally = copy before
-  moves = fill(edit tally, plan, floors, costs)
-  spare = List.filled_by(floors.size, place => tally.people_in(place) - floors[place])
-  given = List.filled_by(floors.size, place => before.people_in(place) - tally.people_in(place))
+  moves = fill(edit tally, plan, minimums, costs)
+  spare = List.filled_by(minimums.size, place => tally.people_in(place) - minimums[place])
+  given = List.filled_by(minimums.size, place => before.people_in(place) - tally.people_in(place))
   expect spare.all(people => people >= 0)
   expect not could_be_cheaper(plan, moves, costs, spare, given)
 }

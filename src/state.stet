@@ -92,7 +92,7 @@ fn is_for_count(count: HeadCount, name: Name, other: Name, before: House, after:
   // Either this change sets the room to that count, or the count was waiting for late totals.
   is_new = after.plan.find_room(name) is some(room)
     and after.open_count(room) == count
-    and after.own(room) == count.people
+    and after.saved_less_lent(room) == count.people
     and (other == plan.outside_name or after.has_named(room, other))
   is_new
     or (before.plan.find_room(name) is some(room)

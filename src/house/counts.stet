@@ -32,7 +32,7 @@ pub fn House.count(
 
   claim @plan == old @plan and @sensors == old @sensors
   claim is_repaired(@plan, old @tally, @tally, result)
-  claim @counted(room) == count.people and keeps_counts(old self, self, room)
+  claim @counted(room) == count.people and counted_rooms_stay_exact(old self, self, except: room)
   claim every other in 0..@rooms.size {
     @is_protected(other) == (other == room or (old self).is_protected(other))
   }
@@ -56,7 +56,7 @@ pub fn House.count(
     takes_difference(old self, self, room, neighbor, 0)
   }
 
-  spare = @free(room)
+  spare = @available_to_repairs(room)
   name = neighbor.map(other => @plan.name_of(other))
   if spare > 0 { @lend(Map.of_pairs([(room, spare)]), count.at, name) }
   if edit @rooms[room].loans is some(loans) { loans.forget_gone() }
@@ -65,7 +65,7 @@ pub fn House.count(
   var from_outside = @borrowed(room)
   if neighbor is some(other) and @lent(room) > 0 {
     shown = @estimate(count.at).rooms[other]
-    from_outside = max(from_outside, count.people - @own(room) - shown)
+    from_outside = max(from_outside, count.people - @saved_less_lent(room) - shown)
   }
 
   var made = @write_off_loans_to(room)
@@ -92,7 +92,7 @@ spec fn takes_difference(
 
   // **A neighbor gives or takes no more than the difference,** and gives nobody whom it hasn't got.
   // If it's protected, it gives nobody at all.
-  is_within = min(wanted, 0) <= given <= max(min(wanted, before.believed(named)), 0)
+  is_within = min(wanted, 0) <= given <= max(min(wanted, before.saved_plus_missing(named)), 0)
     and (given <= 0 or not before.is_protected(named))
 
   // **It covers all of the difference,** if nothing stands in its way.
@@ -108,7 +108,7 @@ spec fn House.can_cover(self, neighbor: Size, room: Size, people: Int) -> Bool {
     and share.stranded != 0
   can_give = not other.is_protected
     and people
-      <= @believed(neighbor)
+      <= @saved_plus_missing(neighbor)
         - if own.shortfall is none { 0 } else { max(@witnesses.people_in(neighbor), 0) }
   not other.is_anchored and not is_stranded and (people <= 0 or can_give)
 }
@@ -134,7 +134,7 @@ fn House.anchor(
 
   // **Head counts.** A head count sets its own room's count. It's in no sensor's account.
   claim @plan == old @plan and @sensors == old @sensors
-  claim @counted(room) == count.people and keeps_counts(old self, self, room)
+  claim @counted(room) == count.people and counted_rooms_stay_exact(old self, self, except: room)
   claim @is_protected(room)
   claim takes_difference(old self, self, room, neighbor, from_outside)
 
@@ -159,7 +159,7 @@ fn House.anchor(
         and (index == neighbor or other.shortfall == was.shortfall))
   }
 
-  difference = count.people - @own(room) - from_outside
+  difference = count.people - @saved_less_lent(room) - from_outside
   var made = List<Repair>(), already_there = 0
   var shares = @rooms[room].open_count?.shares else Map()
   if neighbor is some(other) {
@@ -167,9 +167,9 @@ fn House.anchor(
     edit share = shares.get_or_insert(@plan.rooms[other].name, Share {})
     already_there = part_of(share.stranded, difference)
     is_borrower = @has_lent(room, other)
-    was_free = @free(other)
+    was_free = @available_to_repairs(other)
     given = @bring(other, room, difference - already_there, is_borrower)
-    @keep_from_borrower(room, other, @free(other) - was_free)
+    @keep_from_borrower(room, other, @available_to_repairs(other) - was_free)
     share = Share {
       in_doubt: share.in_doubt + given + already_there,
       stranded: share.stranded - already_there,
@@ -180,7 +180,7 @@ fn House.anchor(
     made = repairs.of_head_count(@plan, other, room, given, count)
   }
 
-  rest = count.people - @own(room)
+  rest = count.people - @saved_less_lent(room)
   made += @move_for(count, @plan.outside(), room, rest)
 
   // Totals that an earlier count was waiting for are late for this one too.
@@ -249,12 +249,12 @@ fn House.review_head_count(edit self, room: Place, traffic: Traffic, now: Moment
             and @lent(room) == (old self).lent(room)
             and state.is_anchored == was.is_anchored))
     } else if index == far_side {
-      keeps_own_count(was, state)
+      has_same_count_records(was, state)
         and state.shortfall == was.shortfall
         and lost <= min((old self).sent(room, index), traffic.left)
         and (not is_idle or lost == 0)
     } else {
-      spares(old self, self, index)
+      is_unharmed_by_other_count(old self, self, index)
     }
   }
 
@@ -341,8 +341,8 @@ fn House.review_other_shares(
   claim is_repaired(@plan, old @tally, @tally, result)
   claim every repair in result { repair.is_against_count(open.count, @plan, room) }
   claim -traffic.left <= (old @tally).rooms[room] - @tally.rooms[room] <= traffic.entered
-  claim is_for_room(old self, self, room)
-  claim beyond == @plan.outside() or keeps_people(old self, self, beyond)
+  claim only_trades_people_with(old self, self, room)
+  claim beyond == @plan.outside() or has_same_people(old self, self, beyond)
 
   var made = List<Repair>(), unused = traffic
   for name, share in copy open.shares {
@@ -378,9 +378,9 @@ fn House.undo_share(
   claim is_repaired(@plan, old @tally, @tally, result.0)
   claim every repair in result.0 { repair.is_against_count(count, @plan, room) }
   claim @tally.rooms[room] == (old @tally).rooms[room] - people
-  claim is_for_room(old self, self, room)
+  claim only_trades_people_with(old self, self, room)
   claim every index, other in @plan.rooms {
-    index == room or other.name == name or keeps_people(old self, self, index)
+    index == room or other.name == name or has_same_people(old self, self, index)
   }
 
   // The layout may have changed since it was named.
@@ -395,15 +395,37 @@ fn House.undo_share(
 
 // ## Moving people for a count
 
-// Whether a change only moves people to or from this room, as far as the others' counts allow.
-spec fn is_for_room(before: House, after: House, room: Size) -> Bool {
+// Whether a change only moves people to or from this room, and harms no other.
+spec fn only_trades_people_with(before: House, after: House, room: Size) -> Bool {
   after.rooms.size == before.rooms.size and every index, was in before.rooms {
     if index == room {
-      keeps_own_count(was, after.rooms[index]) and after.rooms[index].shortfall == was.shortfall
+      has_same_count_records(was, after.rooms[index])
+        and after.rooms[index].shortfall == was.shortfall
     } else {
-      spares(before, after, index)
+      is_unharmed_by_other_count(before, after, index)
     }
   }
+}
+
+// Whether a room has lost nobody if it's protected, and gained nobody either if it's anchored.
+spec fn is_unharmed_by_other_count(before: House, after: House, room: Size) -> Bool {
+  (was, state) = (before.rooms[room], after.rooms[room])
+  has_same_count_records(was, state)
+    and (not was.is_protected or after.tally.rooms[room] >= before.tally.rooms[room])
+    and (not was.is_anchored or has_same_people(before, after, room))
+}
+
+// Whether all that a head count notes about a room is the same, whatever its people have done.
+spec fn has_same_count_records(before: RoomState, after: RoomState) -> Bool {
+  after.is_anchored == before.is_anchored
+    and after.is_protected == before.is_protected
+    and identical(after.open_count, before.open_count)
+    and identical(after.loans, before.loans)
+}
+
+spec fn has_same_people(before: House, after: House, room: Size) -> Bool {
+  after.tally.rooms[room] == before.tally.rooms[room]
+    and after.rooms[room].shortfall == before.rooms[room].shortfall
 }
 
 // Moves people to a counted room, or from it if `people` is below zero, and returns that repair.
@@ -432,17 +454,17 @@ fn House.bring(
 ) -> Int {
   require neighbor < @rooms.size, room < @rooms.size, neighbor != room
   claim @plan == old @plan and @sensors == old @sensors and @tally.total == (old @tally).total
-  claim min(wanted, 0) <= result <= max(min(wanted, (old self).believed(neighbor)), 0)
+  claim min(wanted, 0) <= result <= max(min(wanted, (old self).saved_plus_missing(neighbor)), 0)
   claim if (old self).can_cover(neighbor, room, wanted) { result == wanted }
   claim @tally.rooms[room] == (old @tally).rooms[room] + result
   claim @tally.rooms[neighbor] == (old @tally).rooms[neighbor] - result
-  claim is_for_room(old self, self, room)
+  claim only_trades_people_with(old self, self, room)
   claim every index in 0..@rooms.size {
-    index == room or index == neighbor or keeps_people(old self, self, index)
+    index == room or index == neighbor or has_same_people(old self, self, index)
   }
 
   if @rooms[neighbor].is_anchored { return 0 }
-  people = min(wanted, @spare(neighbor, room))
+  people = min(wanted, @available_to_count(neighbor, room))
   @tally.move(neighbor, room, people)
   if people >= 0 {
     @move_witnesses(neighbor, room, people)
@@ -455,16 +477,6 @@ fn House.bring(
   }
 
   people
-}
-
-// The most that a neighbor can give to a counted room. It keeps those whose leaving made that
-// short.
-fn House.spare(self, neighbor: Size, room: Size) -> Int {
-  state = @rooms[neighbor]
-  if state.is_protected { return 0 }
-  kept = min(@witnesses.people_in(neighbor), @missing(room))
-  people = max(@tally.rooms[neighbor] + (state.shortfall?.people else 0), 0)
-  people - part_of(people, kept)
 }
 
 // As many of `people` as a share covers, which is none if they go the other way.

@@ -102,7 +102,12 @@ test "whatever went wrong before a head count, its room follows its own doorways
   // From now on nobody goes missing, since people only leave the rooms that are known to have them.
   for _ in 0..30 {
     (from, doorway) = scene.random_exit(edit rng)
-    walkers = if from != scene.house.plan.outside() and scene.house.own(from) <= 0 { 0 } else { 1 }
+    walkers = if from != scene.house.plan.outside() and scene.house.saved_less_lent(from) <= 0 {
+      0
+    } else {
+      1
+    }
+
     to = scene.walk(doorway, from, u8(walkers))
     if from == room { people -= walkers }
     if to == room { people += walkers }

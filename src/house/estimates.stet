@@ -20,7 +20,7 @@ pub fn House.estimate(self, now: Moment) -> Estimate {
   // its saved count, less its loans, with whatever its own shortfall adds.
   claim every room in 0..@rooms.size {
     if @is_protected(room) {
-      result.rooms[room] == max(max(@tally.rooms[room], @believed(room)) - @lent(room), 0)
+      result.rooms[room] == max(max(@tally.rooms[room], @saved_plus_missing(room)) - @lent(room), 0)
     }
   }
 
@@ -38,41 +38,41 @@ pub fn House.estimate(self, now: Moment) -> Estimate {
 
   claim if is_none_short { result.rooms == @tally.rooms }
 
-  floors = List.filled_by(@rooms.size, room => @floor(room))
+  minimums = List.filled_by(@rooms.size, room => @minimum(room))
   var tally = copy @tally
-  pending = @move_lent(edit tally) + @repair(edit tally, floors, now)
+  pending = @move_lent(edit tally) + @repair(edit tally, minimums, now)
   Estimate { rooms: tally.rooms, total: tally.total, pending }
 }
 
-// Brings each room up to its floor, along the least trusted doorways.
-fn House.repair(self, edit tally: Tally, floors: [Int], now: Moment) -> List<Repair> {
-  require tally.rooms.size == @rooms.size, floors.size == @rooms.size
+// Brings each room up to its minimum, along the least trusted doorways.
+fn House.repair(self, edit tally: Tally, minimums: [Int], now: Moment) -> List<Repair> {
+  require tally.rooms.size == @rooms.size, minimums.size == @rooms.size
   claim tally.rooms.size == @rooms.size
-  claim every room, floor in floors {
-    floor <= tally.rooms[room] <= max(floor, (old tally).rooms[room])
+  claim every room, minimum in minimums {
+    minimum <= tally.rooms[room] <= max(minimum, (old tally).rooms[room])
   }
 
   claim is_repaired(@plan, old tally, tally, result)
   claim every repair in result { repair.is_against_its_doorway(@plan) }
-  claim if every room in 0..@rooms.size { (old tally).rooms[room] >= floors[room] } {
+  claim if every room in 0..@rooms.size { (old tally).rooms[room] >= minimums[room] } {
     tally == old tally
   }
 
-  repairs.of_moves(@plan, @route(edit tally, floors, now))
+  repairs.of_moves(@plan, @route(edit tally, minimums, now))
 }
 
 // The same, but it returns how many were moved forward through each doorway.
-fn House.route(self, edit tally: Tally, floors: [Int], now: Moment) -> List<Int> {
-  require tally.rooms.size == @rooms.size, floors.size == @rooms.size
+fn House.route(self, edit tally: Tally, minimums: [Int], now: Moment) -> List<Int> {
+  require tally.rooms.size == @rooms.size, minimums.size == @rooms.size
 
   // The outside can give everyone who's needed.
-  needed = List.filled_by(floors.size, room => max(floors[room] - tally.rooms[room], 0)).sum()
-  outside_floor = tally.people_in(@plan.outside()) - needed
+  needed = List.filled_by(minimums.size, room => max(minimums[room] - tally.rooms[room], 0)).sum()
+  outside_minimum = tally.people_in(@plan.outside()) - needed
 
   costs = List.filled_by(@sensors.size, doorway => @repair_cost(doorway, now))
   var tolls = Map<Place, routes.Cost>()
   for room in 0..@rooms.size { tolls[room] = source_weight * @caution(room) + room }
-  routes.fill(edit tally, @plan, floors + [outside_floor], costs, tolls: tolls)
+  routes.fill(edit tally, @plan, minimums + [outside_minimum], costs, tolls: tolls)
 }
 
 // Trust decides. A tie goes by the caution of the place that gives the people, and then by all the

@@ -1,16 +1,6 @@
 // How the house makes, withdraws and records a counted room's loans.
 part of house
 
-fn House.lent(self, room: Size) -> Int { @rooms[room].loans?.people else 0 }
-
-// A room's saved count, less the people that it has lent.
-pub fn House.own(self, room: Size) -> Int { @tally.rooms[room] - @lent(room) }
-
-// The same for claims, in which it mustn't overflow.
-spec fn House.unlent(self, room: Int) -> Int {
-  @tally.held(room) - (@rooms.get(room)?.loans?.people else 0)
-}
-
 fn House.borrowed(self, room: Size) -> Int {
   claim if @has_no_loans() { result == 0 }
 
@@ -25,17 +15,17 @@ fn House.has_lent(self, lender: Size, borrower: Size) -> Bool {
 fn House.added(self, room: Size) -> Int { @rooms[room].open_count?.added() else 0 }
 
 // What each room with loans shows.
-fn House.lenders_floors(self) -> Map<Size, Int> {
-  var floors = Map<Size, Int>()
+fn House.lenders_minimums(self) -> Map<Size, Int> {
+  var minimums = Map<Size, Int>()
   for room, state in @rooms {
-    if state.loans is not none { floors[room] = @floor(room) }
+    if state.loans is not none { minimums[room] = @minimum(room) }
   }
 
-  floors
+  minimums
 }
 
 // Whether every room is still as its own head count requires, except perhaps one lender.
-spec fn respects_counts(before: House, after: House, except: Int) -> Bool {
+spec fn is_harmless_loan_change(before: House, after: House, except: Int?) -> Bool {
   after.plan == before.plan
     and after.sensors == before.sensors
     and every room, was in before.rooms {
@@ -45,7 +35,9 @@ spec fn respects_counts(before: House, after: House, except: Int) -> Bool {
         and state.open_count?.count == was.open_count?.count
         and (was.loans is not none or state.loans is none)
         and (not was.is_anchored or state.shortfall == was.shortfall)
-        and (room == except or not was.is_anchored or after.unlent(room) == before.unlent(room))
+        and (room == except
+          or not was.is_anchored
+          or after.exact_saved_less_lent(room) == before.exact_saved_less_lent(room))
         and (room == except
           or not was.is_protected
           or was.loans is not none
@@ -60,8 +52,8 @@ spec fn House.is_against_a_lender(self, repair: Repair) -> Bool {
 }
 
 // Whether a change respects the head counts, and makes just these repairs, against lenders' counts.
-spec fn is_for_lenders(before: House, after: House, made: [Repair]) -> Bool {
-  respects_counts(before, after, -1)
+spec fn is_recorded_loan_change(before: House, after: House, made: [Repair]) -> Bool {
+  is_harmless_loan_change(before, after, except: none)
     and is_repaired(before.plan, before.tally, after.tally, made)
     and every repair in made { before.is_against_a_lender(repair) }
 }
@@ -76,7 +68,7 @@ fn House.move_lent(self, edit tally: Tally) -> List<Repair> {
   claim tally.rooms.size == @rooms.size and is_repaired(@plan, @tally, tally, result)
   claim every repair in result { repair.is_against_its_doorway(@plan) }
   claim every room, people in tally.rooms {
-    @own(room) <= people <= @own(room) + max(@missing(room), 0)
+    @saved_less_lent(room) <= people <= @saved_less_lent(room) + max(@missing(room), 0)
   }
 
   var moves = List.filled(@sensors.size, 0)
@@ -92,7 +84,7 @@ fn House.move_lent(self, edit tally: Tally) -> List<Repair> {
     invariant every room, people in tally.rooms {
       min(@missing(room), 0) <= missing[room] <= @missing(room)
         and people + missing[room] - @missing(room)
-          == if room < lender { @own(room) } else { @tally.rooms[room] }
+          == if room < lender { @saved_less_lent(room) } else { @tally.rooms[room] }
     }
 
     loans = state.loans else continue
@@ -136,12 +128,12 @@ fn House.lend(edit self, offers: Map<Size, Int>, now: Moment, neighbor: Name? = 
 
   var before = copy @tally
   _ = @move_lent(edit before)
-  floors = List.filled_by(@rooms.size, room => {
-    if offers.get(room) is some(offer) { before.rooms[room] - offer } else { @floor(room) }
+  minimums = List.filled_by(@rooms.size, room => {
+    if offers.get(room) is some(offer) { before.rooms[room] - offer } else { @minimum(room) }
   })
 
   var after = copy before
-  var moves = @route(edit after, floors, now)
+  var moves = @route(edit after, minimums, now)
   var gains =
     List.filled_by(@rooms.size + 1, place => after.people_in(place) - before.people_in(place))
   for lender, _ in offers {
@@ -172,8 +164,8 @@ fn House.review_loans(
   now: Moment,
 ) -> List<Repair> {
   claim if (old self).has_no_loans() { result.is_empty() and identical(self, old self) }
-  claim is_for_lenders(old self, self, result)
-  claim keeps_counts(old self, self, -1)
+  claim is_recorded_loan_change(old self, self, result)
+  claim counted_rooms_stay_exact(old self, self, except: none)
   claim every room in @plan.rooms { repairs.gain_by_doorways(result, room.name) == 0 }
 
   if @rooms.all(room => room.loans is none) { return [] }
@@ -182,14 +174,14 @@ fn House.review_loans(
   rerouted = @rerouted_loans(traffic, showed, now)
   var made = List<Repair>()
   for lender in 0..@rooms.size {
-    invariant is_for_lenders(old self, self, made)
+    invariant is_recorded_loan_change(old self, self, made)
 
     var loans = @rooms[lender].loans else continue
     if rerouted.get(lender) is some(others) { loans = others }
     loans.hear(to, traffic, from == lender, now)
     loans.hear(from, traffic.reversed(), to == lender, now)
     made += @change_loans(lender, loans, loans.neighbor)
-    prove is_for_lenders(old self, self, made)
+    prove is_recorded_loan_change(old self, self, made)
     made += @end_loans(lender)
   }
 
@@ -213,7 +205,9 @@ fn House.rerouted_loans(
       doubt.may_be_owed(traffic.age, now) or @borrowed(trip.to) > @missing(trip.to)
     })
 
-    if canceled > 0 { offers[lender] = canceled + max(@floor(lender) - people, 0) }
+    if canceled > 0 {
+      offers[lender] = canceled + max(@minimum(lender) - people, 0)
+    }
   }
 
   if not offers.is_empty() { draft.lend(offers, now) }
@@ -224,11 +218,11 @@ fn House.rerouted_loans(
 fn House.trim_loans(edit self) -> List<Repair> {
   claim @has_no_loans() == (old self).has_no_loans()
   claim if (old self).has_no_loans() { result.is_empty() and identical(self, old self) }
-  claim is_for_lenders(old self, self, result)
+  claim is_recorded_loan_change(old self, self, result)
 
   var made = List<Repair>()
   while @find_excess() is some((lender, borrower)) {
-    invariant is_for_lenders(old self, self, made)
+    invariant is_recorded_loan_change(old self, self, made)
     invariant if (old self).has_no_loans() { made.is_empty() and identical(self, old self) }
     invariant @has_no_loans() == (old self).has_no_loans()
 
@@ -258,7 +252,7 @@ fn House.find_excess(self) -> (Size, Size)? {
 // they're sent away, unless they've been reported leaving.
 fn House.change_loans(edit self, lender: Size, take loans: Loans, neighbor: Name?) -> List<Repair> {
   require lender < @rooms.size, @rooms[lender].loans is not none
-  claim is_for_lenders(old self, self, result) and @rooms[lender].loans is not none
+  claim is_recorded_loan_change(old self, self, result) and @rooms[lender].loans is not none
 
   var people = @lent(lender) - loans.people
   if not @rooms[lender].is_anchored { people -= loans.take_gone(people) }
@@ -270,8 +264,8 @@ fn House.change_loans(edit self, lender: Size, take loans: Loans, neighbor: Name
 // back there, and the rest go to this neighbor if they can.
 fn House.send_away(edit self, lender: Size, people: Int, neighbor: Name?) -> List<Repair> {
   require lender < @rooms.size
-  claim respects_counts(old self, self, lender)
-    and @unlent(lender) == (old self).unlent(lender) - people
+  claim is_harmless_loan_change(old self, self, except: lender)
+    and @exact_saved_less_lent(lender) == (old self).exact_saved_less_lent(lender) - people
   claim is_repaired(@plan, old @tally, @tally, result)
   claim every repair in result { (old self).is_against_open_count(repair, lender) }
 
@@ -297,7 +291,7 @@ fn House.send_away(edit self, lender: Size, people: Int, neighbor: Name?) -> Lis
 // wrong guess, so whatever is left of what the count added to make up for it is taken back.
 fn House.end_loans(edit self, lender: Size) -> List<Repair> {
   require lender < @rooms.size
-  claim is_for_lenders(old self, self, result)
+  claim is_recorded_loan_change(old self, self, result)
 
   if @rooms[lender].loans?.are_over() != true { return [] }
   loans = @rooms[lender].loans.take() else return []
@@ -306,7 +300,7 @@ fn House.end_loans(edit self, lender: Size) -> List<Repair> {
   people = if @rooms[lender].is_anchored {
     0
   } else {
-    part_of(min(@added(lender), @floor(lender)), loans.repaid)
+    part_of(min(@added(lender), @minimum(lender)), loans.repaid)
   }
 
   @send_away(lender, people, loans.neighbor) + @offset_shares(lender)
@@ -315,7 +309,7 @@ fn House.end_loans(edit self, lender: Size) -> List<Repair> {
 // Takes back each neighbor's part of a count, as far as the outside's goes the other way.
 fn House.offset_shares(edit self, room: Size) -> List<Repair> {
   require room < @rooms.size
-  claim respects_counts(old self, self, -1)
+  claim is_harmless_loan_change(old self, self, except: none)
   claim is_repaired(@plan, old @tally, @tally, result)
   claim every repair in result { (old self).is_against_open_count(repair, room) }
 
@@ -342,11 +336,11 @@ fn House.offset_shares(edit self, room: Size) -> List<Repair> {
 fn House.write_off_loans_to(edit self, borrower: Size) -> List<Repair> {
   claim @has_no_loans() == (old self).has_no_loans()
   claim if (old self).has_no_loans() { result.is_empty() and identical(self, old self) }
-  claim is_for_lenders(old self, self, result)
+  claim is_recorded_loan_change(old self, self, result)
 
   var made = List<Repair>()
   for lender in 0..@rooms.size {
-    invariant is_for_lenders(old self, self, made)
+    invariant is_recorded_loan_change(old self, self, made)
     invariant if (old self).has_no_loans() { made.is_empty() and identical(self, old self) }
     invariant @has_no_loans() == (old self).has_no_loans()
 
@@ -364,8 +358,9 @@ spec fn is_paid_to(before: House, after: House, borrower: Size) -> Bool {
     state = after.rooms[room]
     identical(state, RoomState { ..was, loans: state.loans })
       and (state.loans is none) == (was.loans is none)
-      and after.unlent(room) >= before.unlent(room)
-      and (room == borrower or after.unlent(room) == before.unlent(room))
+      and after.exact_saved_less_lent(room) >= before.exact_saved_less_lent(room)
+      and (room == borrower
+        or after.exact_saved_less_lent(room) == before.exact_saved_less_lent(room))
   }
 }
 

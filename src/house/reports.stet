@@ -87,7 +87,7 @@ pub fn House.hear(
   lag = @sensors[doorway].lag(now)
   age = if follows_gap { earlier_lag } else { 0s }
   traffic = Traffic { doorway, entered: forward, left: backward, follows_gap, age, lag, run_number }
-  lenders_showed = @lenders_floors()
+  lenders_showed = @lenders_minimums()
   @tally.move(from, to, forward - backward)
 
   // A head count has already moved any witnesses among the people that it stood in for.
@@ -126,11 +126,15 @@ fn House.review(edit self, from: Place, to: Place, traffic: Traffic, now: Moment
   // **Nobody is lost to late totals.** What was guessed for a room is taken back no further than
   // the people who are reported to have entered it. Nor is what a count next door sent to it.
   claim to == @plan.outside()
-    or @believed(to)
-      >= (old self).believed(to) - traffic.entered - min((old self).sent(from, to), traffic.entered)
+    or @saved_plus_missing(to)
+      >= (old self).saved_plus_missing(to)
+        - traffic.entered
+        - min((old self).sent(from, to), traffic.entered)
   claim from == @plan.outside()
-    or @believed(from)
-      >= (old self).believed(from) - traffic.left - min((old self).sent(to, from), traffic.left)
+    or @saved_plus_missing(from)
+      >= (old self).saved_plus_missing(from)
+        - traffic.left
+        - min((old self).sent(to, from), traffic.left)
 
   claim every room in 0..@rooms.size {
     if (room != from and room != to) or traffic.entered + traffic.left == 0 {
@@ -165,7 +169,7 @@ fn House.review(edit self, from: Place, to: Place, traffic: Traffic, now: Moment
 
 // Head counts have just taken back `lost` of the place's people.
 fn House.review_shortfall(edit self, place: Place, traffic: Traffic, lost: Int, now: Moment) {
-  claim keeps_counts(old self, self, -1)
+  claim counted_rooms_stay_exact(old self, self, except: none)
 
   if place == @plan.outside() { return }
   was_missing = @missing(place)

@@ -41,15 +41,15 @@ fn House.settle(edit self, place: Place, now: Moment) -> List<Repair> {
   }
 
   // Other rooms that are short stay that way, until their own sensors have reported.
-  floors = List.filled_by(@rooms.size, room => {
-    floor = @floor(room) + @lent(room)
-    if room == place { floor } else { min(floor, @tally.rooms[room]) }
+  minimums = List.filled_by(@rooms.size, room => {
+    minimum = @minimum(room) + @lent(room)
+    if room == place { minimum } else { min(minimum, @tally.rooms[room]) }
   })
 
-  if @may_reroute(place, floors, now) { return made }
+  if @may_reroute(place, minimums, now) { return made }
 
   var tally = copy @tally
-  made += @repair(edit tally, floors, now)
+  made += @repair(edit tally, minimums, now)
   @tally = tally
   @rooms[place].shortfall = none
   _ = @witnesses.dismiss(place)
@@ -61,12 +61,13 @@ fn House.settle(edit self, place: Place, now: Moment) -> List<Repair> {
 spec fn is_settling(before: House, after: House, made: [Repair]) -> Bool {
   after.plan == before.plan
     and after.sensors == before.sensors
-    and keeps_counts(before, after, -1)
+    and counted_rooms_stay_exact(before, after, except: none)
     and keeps_protection(before, after)
     and is_repaired(before.plan, before.tally, after.tally, made)
     and (every repair in made { repair.is_against_its_doorway(before.plan) })
     and every room, was in before.rooms {
-      (not was.is_protected or after.unlent(room) >= before.unlent(room))
+      (not was.is_protected
+          or after.exact_saved_less_lent(room) >= before.exact_saved_less_lent(room))
         and (after.rooms[room].loans is none) == (was.loans is none)
     }
 }
@@ -82,7 +83,7 @@ spec fn House.is_any_due(self) -> Bool {
 
 // Whether late totals could change where a short room's people are taken from. That's so if a room
 // whose count isn't yet certain would give some, supposing that it had enough.
-fn House.may_reroute(self, short: Size, floors: [Int], now: Moment) -> Bool {
+fn House.may_reroute(self, short: Size, minimums: [Int], now: Moment) -> Bool {
   doubt = @rooms[short].shortfall else return false
 
   // Late totals could end another shortfall and let its witnesses go, or take witnesses anywhere.
@@ -101,7 +102,7 @@ fn House.may_reroute(self, short: Size, floors: [Int], now: Moment) -> Bool {
 
   var tally = copy @tally
   for room in unsure { tally.move(@plan.outside(), room, doubt.people) }
-  _ = @repair(edit tally, floors, now)
+  _ = @repair(edit tally, minimums, now)
   unsure.any(room => tally.rooms[room] < @tally.rooms[room] + doubt.people)
 }
 
