@@ -9,6 +9,7 @@ import ./exits { RecentExits, UnseenExits }
 import ./loans { Loans }
 import ./plan { Doorway, Name, Place, Plan }
 import ./readings { Crossings }
+import ./repair_costs
 import ./repairs { HeadCount, Repair }
 import ./routes
 import ./tally { Tally }

@@ -7,7 +7,10 @@ import ./tally { Tally }
 // What it costs to move one person through a doorway, in either direction.
 pub type Cost = Int where 0 <= it <= max_cost
 
-const max_cost = 500_000_000
+// The search takes each step's price as an i32, though it adds them up as Ints. A price is a
+// doorway's cost plus the difference between two tolls, so each may take up half of that range.
+// With quotas it can also include the sum of all the costs, which then have to be far smaller.
+const max_cost = Int(i32.max_value()) / 2
 
 // Brings every place up to its minimum, with people from the places that are above theirs. The
 // outside has a minimum too, and there have to be enough people to go round. Returns how many were

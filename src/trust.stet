@@ -8,7 +8,9 @@ pub const silence = 30s
 
 const checks_kept = 7
 
-pub type Trust = Int where 0 <= it <= 1000
+pub const max_trust = 1000
+
+pub type Trust = Int where 0 <= it <= max_trust
 
 // What one closing check found of one sensor. Doorways between the same places share a miscount, so
 // it's measured against those twins' crossings too.
@@ -86,7 +88,7 @@ pub fn Sensor.wrong_checks(self) -> Size { @checks.count(check => check.is_wrong
 
 // A silent sensor is missing everyone, so it's trusted least of all.
 pub fn Sensor.trust(self, now: Moment) -> Trust {
-  if @is_silent(now) { 0 } else { 1 + 999 / (1 + @miscounted()) }
+  if @is_silent(now) { 0 } else { 1 + (max_trust - 1) / (1 + @miscounted()) }
 }
 
 // A sensor that's stuck misses as many going in as coming out, which the check can't see. So one

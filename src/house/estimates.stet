@@ -69,25 +69,11 @@ fn House.route(self, edit tally: Tally, minimums: [Int], now: Moment) -> List<In
   needed = List.filled_by(minimums.size, room => max(minimums[room] - tally.rooms[room], 0)).sum()
   outside_minimum = tally.people_in(@plan.outside()) - needed
 
-  costs = List.filled_by(@sensors.size, doorway => @repair_cost(doorway, now))
+  costs = List.filled_by(@sensors.size, doorway => {
+    repair_costs.of_doorway(@plan, @plan.doorways[doorway], @sensors[doorway].trust(now))
+  })
+
   var tolls = Map<Place, routes.Cost>()
-  for room in 0..@rooms.size { tolls[room] = source_weight * @caution(room) + room }
+  for room in 0..@rooms.size { tolls[room] = repair_costs.of_source(@plan, room) }
   routes.fill(edit tally, @plan, minimums + [outside_minimum], costs, tolls: tolls)
-}
-
-// Trust decides. A tie goes by the caution of the place that gives the people, and then by all the
-// caution on the route, which meets each room at most twice. The plan's order comes last, so that
-// no tie is left for a count of some other room to tip.
-const route_weight = plan.max_rooms
-const source_weight = (2 * 2 * plan.max_rooms + 1) * route_weight
-const trust_weight = 3 * source_weight
-
-fn House.repair_cost(self, doorway: Size, now: Moment) -> routes.Cost {
-  Doorway { from, to, .. } = @plan.doorways[doorway]
-  trust_weight * @sensors[doorway].trust(now) + route_weight * (@caution(from) + @caution(to))
-}
-
-// Taking people from a room could hide a crowd there, which matters most if it has a limit.
-fn House.caution(self, place: Place) -> Int {
-  if place == @plan.outside() { 0 } else if @plan.rooms[place].limit is none { 1 } else { 2 }
 }
