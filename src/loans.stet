@@ -4,10 +4,10 @@
 import server/store
 import ./doubts { Doubt, Traffic }
 import ./plan { Name, Place }
-import ./routes { Trip }
+import ./routes { Route }
 
 pub type Loans {
-  pub readonly trips: List<Trip> = [],
+  pub readonly routes: List<Route> = [],
   pub readonly people: Int = 0,
   pub readonly neighbor: Name? = none,  // the one that the count named
 
@@ -23,14 +23,14 @@ pub type Loans {
   // the room has lent more since its count.
   pub readonly repaid: Int = 0,
 }
-  claim @people == @trips.sum(trip => trip.people)
+  claim @people == @routes.sum(route => route.people)
 
-pub Loans is store.Row
+pub Loans is store.Row { routes as "trips" }
 
 pub fn Loans.new(take neighbor: Name?) -> Loans { Loans { neighbor } }
 
 pub fn Loans.people_for(self, borrower: Size) -> Int {
-  @trips.sum(trip => if trip.to == borrower { trip.people } else { 0 })
+  @routes.sum(route => if route.to == borrower { route.people } else { 0 })
 }
 
 // Whether nobody is lent, and no late totals can show any more about those who were.
@@ -38,44 +38,44 @@ pub fn Loans.are_over(self) -> Bool {
   @people == 0 and (@is_explained_elsewhere or @doubts.all((_, doubt) => doubt.is_settled()))
 }
 
-pub fn Loans.add(edit self, trip: Trip, shortfall: Doubt) {
-  _ = @doubts.get_or_insert(trip.to, shortfall)
-  @trips.push(trip)
-  @people += trip.people
+pub fn Loans.add(edit self, route: Route, shortfall: Doubt) {
+  _ = @doubts.get_or_insert(route.to, shortfall)
+  @routes.push(route)
+  @people += route.people
 }
 
-// Takes up to this many people off the chosen trips, and returns how many that was.
-pub fn Loans.cancel(edit self, most: Int, is_chosen: fn(Trip, Doubt) -> Bool) -> ignorable Int {
+// Takes up to this many people off the chosen routes, and returns how many that was.
+pub fn Loans.cancel(edit self, most: Int, is_chosen: fn(Route, Doubt) -> Bool) -> ignorable Int {
   claim 0 <= result <= max(most, 0) and @people == old @people - result
 
-  var kept = List<Trip>(), canceled = 0
-  for done, trip in @trips {
-    invariant kept.sum(it => it.people) + canceled == @trips[..done].sum(it => it.people)
+  var kept = List<Route>(), canceled = 0
+  for done, route in @routes {
+    invariant kept.sum(it => it.people) + canceled == @routes[..done].sum(it => it.people)
 
-    is_wanted = canceled < most and is_chosen(trip, @doubts[trip.to])
-    people = if is_wanted { min(trip.people, most - canceled) } else { 0 }
-    if people < trip.people { kept.push(Trip { ..trip, people: trip.people - people }) }
+    is_wanted = canceled < most and is_chosen(route, @doubts[route.to])
+    people = if is_wanted { min(route.people, most - canceled) } else { 0 }
+    if people < route.people { kept.push(Route { ..route, people: route.people - people }) }
     canceled += people
   }
 
-  @trips = kept
+  @routes = kept
   @people -= canceled
   canceled
 }
 
-pub fn Loans.take_trip_to(edit self, borrower: Size) -> Trip? {
+pub fn Loans.take_route_to(edit self, borrower: Size) -> Route? {
   claim @people == old @people - (result?.people else 0) and (result?.to else borrower) == borrower
 
-  trip = @trips.remove(try @trips.find_where(it => it.to == borrower))
-  @people -= trip.people
-  trip
+  route = @routes.remove(try @routes.find_where(it => it.to == borrower))
+  @people -= route.people
+  route
 }
 
 // Takes these people, who may have left for `beyond` before the count, to be the ones that were
 // lent that way. Returns how many were, besides those who only came after the count.
 pub fn Loans.repay(edit self, people: Int, beyond: Place, age: Duration, now: Moment) -> Int {
-  repaid = @cancel(people, (trip, doubt) => {
-    (trip.first_stop == beyond or trip.to == beyond) and doubt.may_be_owed(age, now)
+  repaid = @cancel(people, (route, doubt) => {
+    (route.first_stop == beyond or route.to == beyond) and doubt.may_be_owed(age, now)
   })
 
   @repaid += repaid

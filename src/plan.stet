@@ -234,6 +234,11 @@ pub fn Doorway.beyond(self, place: Place) -> Place {
   if @from == place { @to } else { @from }
 }
 
+// Returns 1 if those who leave this place by the doorway go forward, and -1 if they go back.
+pub fn Doorway.direction_from(self, place: Place) -> Int {
+  if @from == place { 1 } else { -1 }
+}
+
 // What a place gains when this many people go forward through the doorway.
 pub spec fn Doorway.gain(self, place: Int, people: Int) -> Int {
   (if @to == place { people } else { 0 }) - (if @from == place { people } else { 0 })

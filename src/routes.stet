@@ -60,8 +60,8 @@ pub fn fill(
     surpluses = List.filled_by(minimums.size, place => tally.people_in(place) - minimums[place])
     short = surpluses.find_where(surplus => surplus < 0) else return moves
     proof someone_is_spare(tally, minimums, surpluses, short)
-    route = cheapest_route(plan, surpluses, short, prices_of(costs, quotas, moves), tolls)
-    follow(route, plan, edit tally, edit moves)
+    (source, route) = cheapest_route(plan, surpluses, short, prices_of(costs, quotas, moves), tolls)
+    route.follow(source, plan, edit tally, edit moves)
   }
 }
 
@@ -75,34 +75,51 @@ proof fn someone_is_spare(tally: Tally, minimums: [Int], surpluses: [Int], short
   claim any surplus in surpluses { surplus > 0 }
 }
 
-// Takes a route's people from its first place to its last, and adds their crossings to `moves`.
-fn follow(route: Route, plan: Plan, edit tally: Tally, edit moves: List<Int>) {
-  proved require tally.rooms.size == plan.rooms.size, moves.size == plan.doorways.size
-  proved require route.is_unbroken(plan)
-  claim tally.rooms.size == plan.rooms.size, moves.size == plan.doorways.size
-  claim every place in 0..=plan.rooms.size {
-    tally.held(place) == (old tally).held(place) + route.gain(place, route.steps.size)
-  }
+// ## Routes
 
+// Some people's way from a source, which is kept beside it. `first_stop` is where its first doorway
+// leads.
+pub data Route { people: Int, doorways: List<Size>, first_stop: Place, to: Place } where people > 0
+
+// Takes its people from `source` to its end, and adds their crossings to `moves`.
+pub fn Route.follow(self, source: Place, plan: Plan, edit tally: Tally, edit moves: List<Int>) {
+  require tally.rooms.size == plan.rooms.size, moves.size == plan.doorways.size
+  claim tally.rooms.size == plan.rooms.size, moves.size == plan.doorways.size
+  claim has_moved(old tally, tally, @people, source, @to)
   claim every room, people in tally.rooms {
     people - plan.gain(room, moves) == (old tally).rooms[room] - plan.gain(room, old moves)
   }
 
-  for taken, step in route.steps {
-    invariant every place in 0..=plan.rooms.size {
-      tally.held(place) == (old tally).held(place) + route.gain(place, taken)
-    }
+  // A route comes from graph's search, which is only tested, or from saved data. So the proofs rest
+  // on these checks that it's unbroken.
+  var place = source
+  for index in @doorways {
+    invariant has_moved(old tally, tally, @people, source, place)
 
-    doorway = plan.doorways[step.doorway]
-    people = route.people * step.direction
+    doorway = plan.doorways[index]
+    if not doorway.touches(place) { panic("each doorway of a route leads on from the last") }
+    people = @people * doorway.direction_from(place)
     tally.move(doorway.from, doorway.to, people)
+    place = doorway.beyond(place)
     spec before = moves
-    moves[step.doorway] += people
+    moves[index] += people
     prove every room in 0..plan.rooms.size {
       plan.gain(room, moves) == plan.gain(room, before) + doorway.gain(room, people)
     } by {
-      one_more_move(plan, room, before, moves, step.doorway)
+      one_more_move(plan, room, before, moves, index)
     }
+  }
+
+  if place != @to { panic("a route's doorways lead to its end") }
+}
+
+// Whether the only change is that these people have gone from one place to another.
+pub spec fn has_moved(before: Tally, after: Tally, people: Int, from: Int, to: Int) -> Bool {
+  every place in 0..=before.rooms.size {
+    after.held(place)
+      == before.held(place)
+        + (if place == to { people } else { 0 })
+        - (if place == from { people } else { 0 })
   }
 }
 
@@ -114,87 +131,42 @@ pub proof fn one_more_move(plan: Plan, place: Int, before: [Int], after: [Int], 
       + plan.doorways[doorway].gain(place, after[doorway] - before[doorway])
 }
 
-// Some people's way from one place to a room. `first_stop` is where its first doorway leads.
-pub data Trip { people: Int, doorways: List<Size>, first_stop: Place, to: Size } where people > 0
-
 // Finds where the people went that a place gave to a `fill`, and takes them out of its `moves`, and
 // out of what each place `gains` by those.
-pub fn trips_from(
+pub fn taken_from(
   source: Place,
   plan: Plan,
   edit moves: List<Int>,
   edit gains: List<Int>,
-) -> List<Trip> {
-  var trips = List<Trip>()
+) -> List<Route> {
+  var found = List<Route>()
   while gains[source] < 0 {
-    var place = source, people = -gains[source], steps = List<Step>()
+    var place = source, people = -gains[source], doorways = List<Size>()
     while gains[place] <= 0 {
-      exits = plan.doorways_of(place).map(doorway => step_from(place, plan, doorway))
-      step = exits.first_where(exit => exit.direction * moves[exit.doorway] > 0)
-        else panic("all who are moved end somewhere")
-      people = min(people, moves[step.doorway].abs())
-      place = plan.doorways[step.doorway].beyond(place)
-      steps.push(step)
+      exits = plan.doorways_of(place)
+      doorway = exits.first_where(
+        exit => plan.doorways[exit].direction_from(place) * moves[exit] > 0
+      ) else panic("all who are moved end somewhere")
+      people = min(people, moves[doorway].abs())
+      place = plan.doorways[doorway].beyond(place)
+      doorways.push(doorway)
     }
 
     people = min(people, gains[place])
-    for step in steps { moves[step.doorway] -= step.direction * people }
+    for doorway in doorways { moves[doorway] -= moves[doorway].sign() * people }
     gains[source] += people
     gains[place] -= people
-    first_stop = plan.doorways[steps[0].doorway].beyond(source)
-    trips.push(Trip { people, doorways: steps.map(step => step.doorway), first_stop, to: place })
+    first_stop = plan.doorways[doorways[0]].beyond(source)
+    found.push(Route { people, doorways, first_stop, to: place })
   }
 
-  trips
+  found
 }
 
-// Takes its people from `source` to its room, and adds their crossings to `moves`.
-pub fn Trip.follow(self, source: Place, plan: Plan, edit tally: Tally, edit moves: List<Int>) {
-  require tally.rooms.size == plan.rooms.size, moves.size == plan.doorways.size
-  claim tally.rooms.size == plan.rooms.size, moves.size == plan.doorways.size
-  claim every room, people in tally.rooms {
-    gain = (if room == @to { @people } else { 0 }) - (if room == source { @people } else { 0 })
-    people == (old tally).rooms[room] + gain
-      and plan.gain(room, moves) == plan.gain(room, old moves) + gain
-  }
-
-  var route = Route { places: [source], steps: [], people: @people }
-  for taken, doorway in @doorways {
-    route.steps.push(step_from(route.places[taken], plan, doorway))
-    route.places.push(plan.doorways[doorway].beyond(route.places[taken]))
-  }
-
-  if not route.is_unbroken(plan) or route.places[route.steps.size] != @to {
-    panic("a trip leads from its source to its room")
-  }
-
-  follow(route, plan, edit tally, edit moves)
-}
-
-fn step_from(place: Place, plan: Plan, doorway: Size) -> Step {
-  Step { doorway, direction: if plan.doorways[doorway].from == place { 1 } else { -1 } }
-}
+// ## The search
 
 // The direction is 1 for forward and -1 for back.
 data Step { doorway: Size, direction: Int }
-data Route { places: List<Place>, steps: List<Step>, people: Int }
-
-// Whether each step leads from one of the route's places to the next.
-fn Route.is_unbroken(self, plan: Plan) -> Bool {
-  @places.size == @steps.size + 1 and every index, step in @steps {
-    plan.doorways.get(step.doorway) is some(doorway) and match step.direction {
-      1 => doorway.from == @places[index] and doorway.to == @places[index + 1]
-      -1 => doorway.to == @places[index] and doorway.from == @places[index + 1]
-      else => false
-    }
-  }
-}
-
-// What a place has gained once the route's people have taken this many of its steps.
-spec fn Route.gain(self, place: Int, taken: Int) -> Int {
-  (if @places.get(taken) is some(end) and end == place { @people } else { 0 })
-    - (if @places.first() is some(start) and start == place { @people } else { 0 })
-}
 
 // The step that an edge of `Plan.network` stands for.
 fn step_of(edge: Size) -> Step {
@@ -223,20 +195,20 @@ fn prices_of(costs: [Cost], quotas: Map<Size, Int>, moves: [Int]) -> List<Price>
   })
 }
 
-// Finds the cheapest way to bring people to `short`, and how many can come that way.
+// Finds the cheapest source and route for bringing people to `short`, with as many as can come.
 fn cheapest_route(
   plan: Plan,
   surpluses: [Int],
   short: Size,
   prices: [Price],
   tolls: Map<Place, Cost>,
-) -> Route {
+) -> (Place, Route) {
   // With the Plan's promise that all places are connected, this is why there's always a route.
   proved require any surplus in surpluses { surplus > 0 }
   proved require short < surpluses.size and surpluses[short] < 0
-  claim result.is_unbroken(plan) and result.places[result.steps.size] == short
-  claim surpluses.get(result.places[0]) is some(spare)
-    and 0 < result.people <= min(spare, -surpluses[short])
+  claim result.1.to == short
+  claim surpluses.get(result.0) is some(spare)
+    and 0 < result.1.people <= min(spare, -surpluses[short])
 
   var sources = List<Int>()
   for place, surplus in surpluses {
@@ -257,17 +229,12 @@ fn cheapest_route(
   }
 
   path = paths.path(short) else panic("some place has people to spare, and all are connected")
-  steps = path.edges.map(edge => step_of(edge))
-  var people = min(-surpluses[short], surpluses[path.nodes[0]])
+  source = Place(path.nodes[0])
+  var people = min(-surpluses[short], surpluses[source])
   for edge in path.edges {
     if prices[edge].people is some(most) { people = min(people, most) }
   }
 
-  // graph's search is only tested, so the proofs rest on this check of its answer.
-  route = Route { places: path.nodes.map(node => Place(node)), steps, people }
-  if not route.is_unbroken(plan) or route.places[steps.size] != short or people <= 0 {
-    panic("the route leads from a place with people to spare to the one that's short")
-  }
-
-  route
+  doorways = path.edges.map(edge => step_of(edge).doorway)
+  (source, Route { people, doorways, first_stop: path.nodes[1], to: short })
 }

@@ -88,7 +88,7 @@ fn House.move_lent(self, edit tally: Tally) -> List<Repair> {
     }
 
     loans = state.loans else continue
-    for done, trip in loans.trips {
+    for done, route in loans.routes {
       invariant tally.rooms.size == @rooms.size
         and missing.size == @rooms.size
         and moves.size == @sensors.size
@@ -100,7 +100,7 @@ fn House.move_lent(self, edit tally: Tally) -> List<Repair> {
         sent = if room < lender {
           @lent(room)
         } else if room == lender {
-          loans.trips[..done].sum(it => it.people)
+          loans.routes[..done].sum(it => it.people)
         } else {
           0
         }
@@ -109,9 +109,9 @@ fn House.move_lent(self, edit tally: Tally) -> List<Repair> {
           and people + missing[room] - @missing(room) == @tally.rooms[room] - sent
       }
 
-      missing[trip.to] -= trip.people
-      if missing[trip.to] < 0 { panic("a room borrows no more than it's short of") }
-      trip.follow(lender, @plan, edit tally, edit moves)
+      missing[route.to] -= route.people
+      if missing[route.to] < 0 { panic("a room borrows no more than it's short of") }
+      route.follow(lender, @plan, edit tally, edit moves)
     }
   }
 
@@ -137,10 +137,10 @@ fn House.lend(edit self, offers: Map<Size, Int>, now: Moment, neighbor: Name? = 
   var gains =
     List.filled_by(@rooms.size + 1, place => after.people_in(place) - before.people_in(place))
   for lender, _ in offers {
-    for trip in routes.trips_from(lender, @plan, edit moves, edit gains) {
-      shortfall = @rooms[trip.to].shortfall else panic("a repair only fills a room that's short")
+    for route in routes.taken_from(lender, @plan, edit moves, edit gains) {
+      shortfall = @rooms[route.to].shortfall else panic("a repair only fills a room that's short")
       var loans = @rooms[lender].loans else Loans(neighbor)
-      loans.add(trip, shortfall)
+      loans.add(route, shortfall)
       @rooms[lender].loans = loans
     }
   }
@@ -151,8 +151,8 @@ fn House.lend(edit self, offers: Map<Size, Int>, now: Moment, neighbor: Name? = 
 fn House.keep_from_borrower(edit self, lender: Size, neighbor: Size, people: Int) {
   claim identical(self, House { ..old self, witnesses: @witnesses })
 
-  trip = @rooms[lender].loans?.trips.first() else return
-  @witnesses.add(Party { short: trip.to, place: neighbor, people })
+  route = @rooms[lender].loans?.routes.first() else return
+  @witnesses.add(Party { short: route.to, place: neighbor, people })
 }
 
 // Brings the loans up to date with a report that the shortfalls already allow for. `traffic` is as
@@ -201,8 +201,8 @@ fn House.rerouted_loans(
   var draft = copy self, offers = Map<Size, Int>()
   for lender, people in showed {
     edit loans = draft.rooms[lender].loans else continue
-    canceled = loans.cancel(loans.people, (trip, doubt) => {
-      doubt.may_be_owed(traffic.age, now) or @borrowed(trip.to) > @missing(trip.to)
+    canceled = loans.cancel(loans.people, (route, doubt) => {
+      doubt.may_be_owed(traffic.age, now) or @borrowed(route.to) > @missing(route.to)
     })
 
     if canceled > 0 {
@@ -227,7 +227,7 @@ fn House.trim_loans(edit self) -> List<Repair> {
     invariant @has_no_loans() == (old self).has_no_loans()
 
     var loans = @rooms[lender].loans else panic("a lender has loans")
-    loans.cancel(@borrowed(borrower) - @missing(borrower), (trip, _) => trip.to == borrower)
+    loans.cancel(@borrowed(borrower) - @missing(borrower), (route, _) => route.to == borrower)
     made += @change_loans(lender, loans, loans.neighbor)
   }
 
@@ -239,9 +239,9 @@ fn House.find_excess(self) -> (Size, Size)? {
   var missing = List.filled_by(@rooms.size, room => @missing(room))
   for lender, state in @rooms {
     loans = state.loans else continue
-    for trip in loans.trips {
-      missing[trip.to] -= trip.people
-      if missing[trip.to] < 0 { return (lender, trip.to) }
+    for route in loans.routes {
+      missing[route.to] -= route.people
+      if missing[route.to] < 0 { return (lender, route.to) }
     }
   }
 
@@ -345,7 +345,7 @@ fn House.write_off_loans_to(edit self, borrower: Size) -> List<Repair> {
     invariant @has_no_loans() == (old self).has_no_loans()
 
     var loans = @rooms[lender].loans else continue
-    loans.cancel(loans.people, (trip, _) => trip.to == borrower)
+    loans.cancel(loans.people, (route, _) => route.to == borrower)
     made += @change_loans(lender, loans, none)
   }
 
@@ -380,8 +380,8 @@ fn House.record_loans_to(edit self, borrower: Size) -> List<Repair> {
 
     loop {
       edit loans = @rooms[lender].loans else break
-      trip = loans.take_trip_to(borrower) else break
-      trip.follow(lender, @plan, edit @tally, edit moves)
+      route = loans.take_route_to(borrower) else break
+      route.follow(lender, @plan, edit @tally, edit moves)
     }
   }
 
