@@ -28,22 +28,42 @@ pub fn Traffic.without(self, people: Int) -> Traffic {
   Traffic { ..self, entered: @entered - max(people, 0), left: @left + min(people, 0) }
 }
 
+// The people in a report who may have crossed before a doubt began, and haven't explained anything
+// yet.
+pub data LateCrossings { entered: Size = 0, left: Size = 0 }
+
+// As many as they could be of the people that a room's count lacked, or had too many if below zero.
+pub fn LateCrossings.could_explain(self, people: Int) -> Int {
+  if people > 0 { min(people, @entered) } else { max(people, -@left) }
+}
+
+// The same, and it uses those crossings up, so that nobody explains two things.
+pub fn LateCrossings.explain(edit self, people: Int) -> Int {
+  claim min(people, 0) <= result <= max(people, 0)
+  claim @entered == old @entered - max(result, 0) and @left == old @left + min(result, 0)
+
+  // They explain all that they can.
+  claim result == people or result == if people > 0 { old @entered } else { -(old @left) }
+
+  explained = @could_explain(people)
+  if explained > 0 { @entered -= explained } else { @left += explained }
+  explained
+}
+
 pub type Doubt {
   since: Moment,
-  pub readonly people: Int,  // how many more were in the room than its count, or fewer if below 0
-  awaited: List<Size>,  // the doorways that may still have older crossings to report
-  pub readonly unseen: UnseenExits = UnseenExits(),  // those of its people who have left again
+  awaited: List<Size>,               // the doorways that may still have older crossings to report
+  pub readonly unseen: UnseenExits,  // those who had left the room without being seen to enter
 }
 
 pub Doubt is store.Row
 
 pub fn Doubt.new(
-  people: Int,
   take doorways: List<Size>,
   now: Moment,
   take unseen: UnseenExits = UnseenExits(),
 ) -> Doubt {
-  Doubt { since: now, people, awaited: doorways, unseen }
+  Doubt { since: now, awaited: doorways, unseen }
 }
 
 // The same doubt in a new layout, where `kept` has the new index of each doorway that's still
@@ -56,65 +76,45 @@ pub fn Doubt.renumbered(self, kept: [Size?]) -> Doubt {
   }
 }
 
-pub fn Doubt.add(edit self, people: Int) { @people += people }
+pub spec fn Doubt.awaits(self, doorway: Size) -> Bool { @awaited.has(doorway) }
 
-// What's left of a shortfall once some of its people have been found, if any is.
-pub fn Doubt.without(self, found: Int) -> Doubt? {
-  if found >= @people { return none }
-  var rest = Doubt { ..self, people: @people - found }
-  rest.unseen.explain(found, rest.people)
-  rest
-}
-
-// Whether what's left of the doubt can only be a miscount.
+// Whether what's left unexplained can only be a miscount.
 pub fn Doubt.is_settled(self) -> Bool { @awaited.is_empty() }
-
-// The people that late totals may yet explain.
-pub fn Doubt.people_awaited(self) -> Int {
-  if @is_settled() { 0 } else { @people }
-}
-
-// The same report, with no more people entering than could be among these `missing` ones.
-pub fn Doubt.in_order(self, missing: Int, traffic: Traffic, now: Moment) -> Traffic {
-  earlier = @unseen.before_next(traffic.run(), traffic.follows_gap, now)
-  Traffic { ..traffic, entered: min(traffic.entered, max(missing - earlier, 0)) }
-}
-
-// Returns `in_order`, and notes that its people may be those who have left by other doorways.
-pub fn Doubt.admit(edit self, missing: Int, traffic: Traffic, now: Moment) -> Traffic {
-  admitted = @in_order(missing, traffic, now)
-  found = @explained(missing, admitted, now)
-  earlier = @unseen.before_next(traffic.run(), traffic.follows_gap, now)
-  @unseen.explain(found, missing - found, traffic.run(), earlier)
-  admitted
-}
-
-// Returns the part of `people` that this report explains, and takes that off it.
-pub fn Doubt.hear(edit self, traffic: Traffic, now: Moment) -> Int {
-  claim @people == old @people - result
-  claim min(old @people, 0) <= result <= max(old @people, 0)
-  claim -traffic.left <= result <= traffic.entered
-
-  // Totals that come after lost ones explain all that they can.
-  claim if traffic.follows_gap and (old @awaited).has(traffic.doorway) {
-    @people == 0 or result == if @people > 0 { traffic.entered } else { -traffic.left }
-  }
-
-  explained = @explained(@people, traffic, now)
-  @people -= explained
-  if not @may_be_owed(traffic.lag, now) { @awaited.retain(doorway => doorway != traffic.doorway) }
-  explained
-}
 
 // Whether a sensor that's this far behind may still have crossings from before the doubt began.
 pub fn Doubt.may_be_owed(self, lag: Duration, now: Moment) -> Bool {
   @since <= now and now - @since - max_delay < lag
 }
 
-// The part of `people` that this report may have crossing before the doubt began.
-pub fn Doubt.explained(self, people: Int, traffic: Traffic, now: Moment) -> Int {
+// The late crossings in a report to a room whose count lacked `missing` people. Those who enter
+// can't be any that the same run had already seen leave.
+pub fn Doubt.late_crossings(self, missing: Int, traffic: Traffic, now: Moment) -> LateCrossings {
+  claim result.entered <= traffic.entered and result.left <= traffic.left
+
+  // Totals that come after lost ones are all late, as far as their run's order allows.
+  claim if traffic.follows_gap and @awaits(traffic.doorway) {
+    result.left == traffic.left
+      and (result.entered == traffic.entered
+        or result.entered >= missing - @unseen.before_next(traffic.run(), true, now))
+  }
+
   // If the clock has been set back, the report counts as sent after the doubt began.
   may_be_older = traffic.follows_gap or @since <= now < @since + max_delay
-  if not may_be_older or not @awaited.has(traffic.doorway) { return 0 }
-  if people > 0 { min(people, traffic.entered) } else { max(people, -traffic.left) }
+  if not may_be_older or not @awaited.has(traffic.doorway) { return LateCrossings {} }
+  earlier = @unseen.before_next(traffic.run(), traffic.follows_gap, now)
+  LateCrossings { entered: min(traffic.entered, max(missing - earlier, 0)), left: traffic.left }
 }
+
+// Notes a report, and returns its `late_crossings`. Its doorway is no longer awaited, unless the
+// sensor is still behind.
+pub fn Doubt.hear(edit self, missing: Int, traffic: Traffic, now: Moment) -> LateCrossings {
+  late = @late_crossings(missing, traffic, now)
+  found = late.could_explain(missing)
+  earlier = @unseen.before_next(traffic.run(), traffic.follows_gap, now)
+  @unseen.explain(found, missing - found, traffic.run(), earlier)
+  if not @may_be_owed(traffic.lag, now) { @awaited.retain(doorway => doorway != traffic.doorway) }
+  late
+}
+
+// Notes that a head count has found some people, and that `missing` are left.
+pub fn Doubt.note_found(edit self, found: Int, missing: Int) { @unseen.explain(found, missing) }

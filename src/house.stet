@@ -4,23 +4,23 @@ part house/closings, house/layouts, house/versions, proofs/house
 
 import server/store
 import ./closing
-import ./doubts { Doubt, Traffic }
+import ./doubts { Doubt, LateCrossings, Traffic }
 import ./exits { RecentExits, UnseenExits }
 import ./loans { Loans }
+import ./open_counts { OpenCount, Share }
 import ./plan { Doorway, Name, Place, Plan }
 import ./readings { Crossings }
 import ./repair_costs
 import ./repairs { HeadCount, Repair }
 import ./routes
+import ./shortfalls { Shortfall }
 import ./tally { Tally }
 import ./trust { Sensor }
 import ./witnesses { Party, Witnesses }
 
 // What's known about a room besides its count.
 data RoomState {
-  // The people who have left it without having been seen to enter.
-  shortfall: Doubt? = none,
-
+  shortfall: Shortfall? = none,
   recent_exits: RecentExits = RecentExits(),
 
   // Whether a guide has counted it since anyone last went in or out.
@@ -33,34 +33,6 @@ data RoomState {
   open_count: OpenCount? = none,
   loans: Loans? = none,
 }
-
-// A head count that may include people whose crossings haven't been reported yet.
-data OpenCount {
-  count: HeadCount,
-  doubt: Doubt,                      // Its people are the outside's part of the repair.
-  shares: Map<Name, Share> = Map(),  // the part of each neighbor that a guide has named
-}
-
-// The people that it has added to its room, from all places.
-fn OpenCount.added(self) -> Int {
-  max(@doubt.people, 0)
-    + @shares.values().sum(share => max(share.in_doubt, 0) + max(share.stranded, 0))
-}
-
-// The people that a room's head counts have brought from a neighbor, or sent there if below zero.
-data Share {
-  in_doubt: Int = 0,
-
-  // Another doorway's totals have explained these, but the neighbor had to keep them, so the
-  // outside stood in for it.
-  stranded: Int = 0,
-
-  // Whether the neighbor had borrowed from the room. Its repair is then as good as recorded, so
-  // the people that it was sent didn't take that repair's place.
-  is_borrower: Bool = false,
-}
-
-fn Share.people(self) -> Int { @in_doubt + @stranded }
 
 // The tally is the sensors' totals plus the recorded repairs. Guides are shown `estimate` instead.
 pub type House {
@@ -130,7 +102,7 @@ fn House.minimum(self, room: Size) -> Int {
     min(@witnesses.people_in(room), count)
   }
 
-  made_up = if state.shortfall is some(doubt) { count + doubt.people } else { 0 }
+  made_up = if state.shortfall is some(shortfall) { count + shortfall.people } else { 0 }
   max(max(kept, made_up), 0)
 }
 

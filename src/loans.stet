@@ -5,6 +5,7 @@ import server/store
 import ./doubts { Doubt, Traffic }
 import ./plan { Name, Place }
 import ./routes { Route }
+import ./shortfalls { Shortfall }
 
 pub type Loans {
   pub readonly routes: List<Route> = [],
@@ -12,7 +13,7 @@ pub type Loans {
   pub readonly neighbor: Name? = none,  // the one that the count named
 
   // Each borrower's shortfall as it was when it borrowed, which only other places' people explain.
-  doubts: Map<Size, Doubt> = Map(),
+  shortfalls: Map<Size, Shortfall> = Map(),
   pub readonly is_explained_elsewhere: Bool = false,
 
   // People whom reports since the count have taken out of the room, or kept from being added to it,
@@ -25,7 +26,10 @@ pub type Loans {
 }
   claim @people == @routes.sum(route => route.people)
 
-pub Loans is store.Row { routes as "trips" }
+pub Loans is store.Row {
+  routes as "trips"
+  shortfalls as "doubts"
+}
 
 pub fn Loans.new(take neighbor: Name?) -> Loans { Loans { neighbor } }
 
@@ -35,11 +39,12 @@ pub fn Loans.people_for(self, borrower: Size) -> Int {
 
 // Whether nobody is lent, and no late totals can show any more about those who were.
 pub fn Loans.are_over(self) -> Bool {
-  @people == 0 and (@is_explained_elsewhere or @doubts.all((_, doubt) => doubt.is_settled()))
+  @people == 0
+    and (@is_explained_elsewhere or @shortfalls.all((_, shortfall) => shortfall.doubt.is_settled()))
 }
 
-pub fn Loans.add(edit self, route: Route, shortfall: Doubt) {
-  _ = @doubts.get_or_insert(route.to, shortfall)
+pub fn Loans.add(edit self, route: Route, shortfall: Shortfall) {
+  _ = @shortfalls.get_or_insert(route.to, shortfall)
   @routes.push(route)
   @people += route.people
 }
@@ -52,7 +57,7 @@ pub fn Loans.cancel(edit self, most: Int, is_chosen: fn(Route, Doubt) -> Bool) -
   for done, route in @routes {
     invariant kept.sum(it => it.people) + canceled == @routes[..done].sum(it => it.people)
 
-    is_wanted = canceled < most and is_chosen(route, @doubts[route.to])
+    is_wanted = canceled < most and is_chosen(route, @shortfalls[route.to].doubt)
     people = if is_wanted { min(route.people, most - canceled) } else { 0 }
     if people < route.people { kept.push(Route { ..route, people: route.people - people }) }
     canceled += people
@@ -107,8 +112,7 @@ pub fn Loans.forget_gone(edit self) {
 
 // Notes a report, as the place at one end of its doorway sees it.
 pub fn Loans.hear(edit self, place: Place, traffic: Traffic, is_from_lender: Bool, now: Moment) {
-  edit doubt = @doubts.get(place) else return
+  edit shortfall = @shortfalls.get(place) else return
   others = if is_from_lender { traffic.without(traffic.entered) } else { traffic }
-  admitted = doubt.admit(doubt.people, others, now)
-  if doubt.hear(admitted, now) > 0 { @is_explained_elsewhere = true }
+  if shortfall.hear(others, now) > 0 { @is_explained_elsewhere = true }
 }

@@ -9,6 +9,11 @@ pub fn House.has_named(self, room: Size, neighbor: Name) -> Bool {
   @rooms[room].open_count is some(open) and open.shares.has(neighbor)
 }
 
+// Whether nothing can take back any more of this count of the room. Withdrawing a loan could.
+fn RoomState.is_done_with(self, open: OpenCount) -> Bool {
+  open.doubt.is_settled() and @loans is none
+}
+
 spec fn House.is_against_open_count(self, repair: Repair, place: Int) -> Bool {
   @rooms.get(place) is some(room)
     and room.open_count is some(open)
@@ -154,7 +159,8 @@ fn House.anchor(
       or (other.is_protected == was.is_protected
         and other.is_anchored == was.is_anchored
         and other.open_count?.count == was.open_count?.count
-        and (other.open_count?.doubt == was.open_count?.doubt
+        and other.open_count?.doubt == was.open_count?.doubt
+        and (other.open_count?.from_outside == was.open_count?.from_outside
           or (old self).has_named(index, @plan.rooms[room].name))
         and (index == neighbor or other.shortfall == was.shortfall))
   }
@@ -184,14 +190,18 @@ fn House.anchor(
   made += @move_for(count, @plan.outside(), room, rest)
 
   // Totals that an earlier count was waiting for are late for this one too.
-  var earlier = @rooms[room].open_count?.doubt.people_awaited() else 0
-  if @rooms[room].loans is not none { earlier = @rooms[room].open_count?.doubt.people else 0 }
+  earlier = if @rooms[room].open_count is some(open) and not @rooms[room].is_done_with(open) {
+    open.from_outside
+  } else {
+    0
+  }
+
   in_doubt = rest - already_there + earlier - @end_shares_of(room)
   awaited = @plan.doorways_of(room).filter(doorway => not caught_up.has(doorway))
   var unseen = @rooms[room].open_count?.doubt.unseen else UnseenExits()
-  if @rooms[room].shortfall is some(shortfall) { unseen.add_all(shortfall.unseen) }
-  doubt = Doubt(in_doubt, awaited, count.at, unseen)
-  open_count = OpenCount { count, doubt, shares }
+  if @rooms[room].shortfall is some(shortfall) { unseen.add_all(shortfall.doubt.unseen) }
+  doubt = Doubt(awaited, count.at, unseen)
+  open_count = OpenCount { count, doubt, from_outside: in_doubt, shares }
   edit state = @rooms[room]
   state = RoomState { ..state, shortfall: none, is_anchored: true, is_protected: true, open_count }
   _ = @witnesses.dismiss(room)
@@ -207,7 +217,8 @@ fn House.end_shares_of(edit self, room: Size) -> Int {
     was = (old @rooms)[index]
     identical(other, RoomState { ..was, open_count: other.open_count })
       and other.open_count?.count == was.open_count?.count
-      and (other.open_count?.doubt == was.open_count?.doubt
+      and other.open_count?.doubt == was.open_count?.doubt
+      and (other.open_count?.from_outside == was.open_count?.from_outside
         or (old self).has_named(index, @plan.rooms[room].name))
   }
 
@@ -216,7 +227,7 @@ fn House.end_shares_of(edit self, room: Size) -> Int {
   for edit other in @rooms {
     edit open = other.open_count else continue
     share = open.shares.swap_remove(name) else continue
-    open.doubt.add(share.in_doubt)
+    open.from_outside += share.in_doubt
     given += share.people()
   }
 
@@ -261,7 +272,8 @@ fn House.review_head_count(edit self, room: Place, traffic: Traffic, now: Moment
   if room == @plan.outside() { return [] }
   if traffic.entered > 0 or traffic.left > 0 { @rooms[room].is_anchored = false }
   var open = @rooms[room].open_count else return []
-  admitted = open.doubt.admit(open.added(), traffic, now)
+  var late = open.doubt.hear(open.added(), traffic, now)
+  left_earlier = late.left
   had = @tally.rooms[room]
 
   // The neighbor on the other side has been given this report too, so its share comes first.
@@ -269,31 +281,28 @@ fn House.review_head_count(edit self, room: Place, traffic: Traffic, now: Moment
   repeated = @repeated(room, traffic, now)
   var made = @move_for(open.count, beyond, room, -repeated.people())
   if edit open.shares.get(@plan.name_of(beyond)) is some(share) {
-    share.in_doubt -= repeated.in_doubt
+    share.in_doubt -= late.explain(repeated.in_doubt)
     share.stranded -= repeated.stranded
   }
 
   // So do the people that it has lent that way.
-  left_earlier = -open.doubt.explained(-traffic.left, traffic, now)
   repaid = if edit @rooms[room].loans is some(loans) {
-    loans.repay(left_earlier + min(repeated.in_doubt, 0), beyond, traffic.age, now)
+    loans.repay(late.left, beyond, traffic.age, now)
   } else {
     0
   }
 
   // The outside's part comes next, and then those of the other neighbors.
-  unused = admitted.without(repeated.in_doubt).without(-repaid)
-  var doubt = copy open.doubt
-  explained = doubt.hear(unused, now)
+  late.left -= repaid
+  explained = late.explain(open.from_outside)
+  open.from_outside -= explained
   made += @move_for(open.count, @plan.outside(), room, repeated.stranded - explained)
-  made += @review_other_shares(room, beyond, edit open, unused.without(explained), now)
-  open.doubt = doubt
+  made += @review_other_shares(room, beyond, edit open, late)
   if edit @rooms[room].loans is some(loans) {
     loans.add_maybe_gone(left_earlier - repaid + had - @tally.rooms[room])
   }
 
-  is_over = open.doubt.is_settled() and @rooms[room].loans is none
-  @rooms[room].open_count = if is_over { none } else { open }
+  @rooms[room].open_count = if @rooms[room].is_done_with(open) { none } else { open }
   made
 }
 
@@ -311,13 +320,7 @@ fn House.repeated(self, place: Place, traffic: Traffic, now: Moment) -> Share {
   open = @rooms.get(place)?.open_count else return Share {}
   beyond = @plan.rooms.get(@plan.doorways[traffic.doorway].beyond(place)) else return Share {}
   share = open.shares.get(beyond.name) else return Share {}
-  admitted = open.doubt.in_order(open.added(), traffic, now)
-  in_doubt = open.doubt.explained(share.in_doubt, admitted, now)
-  Share {
-    ..share,
-    in_doubt,
-    stranded: open.doubt.explained(share.stranded, admitted.without(in_doubt), now),
-  }
+  share.repeated_by(open.doubt.late_crossings(open.added(), traffic, now))
 }
 
 // Those of them that it sent to a room that had borrowed from it. They didn't reduce that room's
@@ -333,25 +336,23 @@ fn House.review_other_shares(
   room: Size,
   beyond: Place,
   edit open: OpenCount,
-  traffic: Traffic,
-  now: Moment,
+  late: LateCrossings,
 ) -> List<Repair> {
   require room < @rooms.size, beyond <= @rooms.size, beyond != room
   claim @plan == old @plan and @sensors == old @sensors
   claim is_repaired(@plan, old @tally, @tally, result)
   claim every repair in result { repair.is_against_count(open.count, @plan, room) }
-  claim -traffic.left <= (old @tally).rooms[room] - @tally.rooms[room] <= traffic.entered
+  claim -late.left <= (old @tally).rooms[room] - @tally.rooms[room] <= late.entered
   claim only_trades_people_with(old self, self, room)
   claim beyond == @plan.outside() or has_same_people(old self, self, beyond)
 
-  var made = List<Repair>(), unused = traffic
+  var made = List<Repair>(), unused = late
   for name, share in copy open.shares {
     invariant @tally.held(room) - unused.entered + unused.left
-      == (old @tally).held(room) - traffic.entered + traffic.left
+      == (old @tally).held(room) - late.entered + late.left
 
     if name == @plan.name_of(beyond) { continue }
-    due = open.doubt.explained(share.in_doubt, unused, now)
-    unused = unused.without(due)
+    due = unused.explain(share.in_doubt)
     (undone, kept) = @undo_share(open.count, room, name, due)
     made += undone
     open.shares[name] = Share {

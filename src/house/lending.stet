@@ -273,16 +273,16 @@ fn House.send_away(edit self, lender: Size, people: Int, neighbor: Name?) -> Lis
   var open = @rooms[lender].open_count else panic("a lender's count stays open")
   var made = List<Repair>(), rest = people
   if neighbor is some(name) and open.shares.has(name) {
-    due = people - part_of(open.doubt.people, people)
+    due = people - part_of(open.from_outside, people)
     (sent, refused) = @undo_share(open.count, lender, name, due)
     made = sent
     open.shares[name].in_doubt -= due - refused
-    open.doubt.add(-refused)
+    open.from_outside -= refused
     rest -= due
   }
 
   made += @move_for(open.count, @plan.outside(), lender, -rest)
-  open.doubt.add(-rest)
+  open.from_outside -= rest
   @rooms[lender].open_count = open
   made
 }
@@ -316,7 +316,7 @@ fn House.offset_shares(edit self, room: Size) -> List<Repair> {
   var open = @rooms[room].open_count else return []
   var made = List<Repair>()
   for name, share in copy open.shares {
-    due = part_of(share.in_doubt, -open.doubt.people)
+    due = part_of(share.in_doubt, -open.from_outside)
     (undone, kept) = @undo_share(open.count, room, name, due)
     made += undone + @move_for(open.count, @plan.outside(), room, due)
     open.shares[name] = Share {
@@ -325,7 +325,7 @@ fn House.offset_shares(edit self, room: Size) -> List<Repair> {
       stranded: share.stranded + kept,
     }
 
-    open.doubt.add(due)
+    open.from_outside += due
   }
 
   @rooms[room].open_count = open

@@ -175,11 +175,10 @@ fn House.review_shortfall(edit self, place: Place, traffic: Traffic, lost: Int, 
   was_missing = @missing(place)
   edit room = @rooms[place]
   room.recent_exits.add(traffic.run(), traffic.left, now)
-  if edit room.shortfall is some(doubt) {
+  if edit room.shortfall is some(shortfall) {
     // Whoever has explained a head count can't explain the shortfall too.
-    admitted = doubt.admit(was_missing, traffic.without(part_of(traffic.entered, lost)), now)
-    _ = doubt.hear(admitted, now)
-    if doubt.people == 0 { room.shortfall = none }
+    shortfall.hear(traffic.without(part_of(traffic.entered, lost)), now)
+    if shortfall.people == 0 { room.shortfall = none }
   }
 
   if edit room.loans is some(loans) {
@@ -191,10 +190,13 @@ fn House.review_shortfall(edit self, place: Place, traffic: Traffic, lost: Int, 
   newly_missing = missing - (room.shortfall?.people else 0)
   if newly_missing > 0 {
     @witnesses.add(Party { short: place, place, people: missing - was_missing })
-    var unseen = room.shortfall?.unseen else UnseenExits()
+    var unseen = room.shortfall?.doubt.unseen else UnseenExits()
     others = room.recent_exits.overtaking(traffic.run(), now)
     unseen.add(traffic.run(), min(newly_missing, traffic.left), missing, others)
-    room.shortfall = Doubt(missing, @plan.doorways_of(place), now, unseen)
+    room.shortfall = Shortfall {
+      people: missing,
+      doubt: Doubt(@plan.doorways_of(place), now, unseen),
+    }
   }
 }
 

@@ -16,7 +16,7 @@ fn House.settle_all(edit self, from: Place, to: Place, lag: Duration, now: Momen
     invariant is_settling(old self, self, made)
     invariant (old self).is_any_due() or (made.is_empty() and identical(self, old self))
 
-    was_waiting = @rooms[room].shortfall?.may_be_owed(lag, now) else false
+    was_waiting = @rooms[room].shortfall?.doubt.may_be_owed(lag, now) else false
     if was_waiting and room != from and room != to { made += @settle(room, now) }
   }
 
@@ -30,13 +30,15 @@ fn House.settle(edit self, place: Place, now: Moment) -> List<Repair> {
   claim if not (old self).is_due(place) { result.is_empty() and identical(self, old self) }
 
   if place == @plan.outside() { return [] }
-  if @rooms[place].shortfall is not some(doubt) or not doubt.is_settled() { return [] }
+  if @rooms[place].shortfall is not some(shortfall) or not shortfall.doubt.is_settled() {
+    return []
+  }
 
   // A counted room's people can't be given back afterward, so a loan waits for every sensor.
   var made = List<Repair>()
   if @borrowed(place) > 0 {
-    if not @behind(doubt, now).is_empty() { return [] }
-    @rooms[place].shortfall = doubt.without(@borrowed(place))
+    if not @behind(shortfall.doubt, now).is_empty() { return [] }
+    @rooms[place].shortfall = shortfall.without(@borrowed(place))
     made = @record_loans_to(place)
   }
 
@@ -74,7 +76,9 @@ spec fn is_settling(before: House, after: House, made: [Repair]) -> Bool {
 
 // Whether a place has a shortfall that no late totals can explain.
 spec fn House.is_due(self, place: Int) -> Bool {
-  @rooms.get(place) is some(room) and room.shortfall is some(doubt) and doubt.is_settled()
+  @rooms.get(place) is some(room)
+    and room.shortfall is some(shortfall)
+    and shortfall.doubt.is_settled()
 }
 
 spec fn House.is_any_due(self) -> Bool {
@@ -84,10 +88,10 @@ spec fn House.is_any_due(self) -> Bool {
 // Whether late totals could change where a short room's people are taken from. That's so if a room
 // whose count isn't yet certain would give some, supposing that it had enough.
 fn House.may_reroute(self, short: Size, minimums: [Int], now: Moment) -> Bool {
-  doubt = @rooms[short].shortfall else return false
+  shortfall = @rooms[short].shortfall else return false
 
   // Late totals could end another shortfall and let its witnesses go, or take witnesses anywhere.
-  behind = @behind(doubt, now)
+  behind = @behind(shortfall.doubt, now)
   var unsure = copy behind
   for party in @witnesses.parties {
     if behind.has(party.short) { _ = unsure.add(party.place) }
@@ -101,9 +105,9 @@ fn House.may_reroute(self, short: Size, minimums: [Int], now: Moment) -> Bool {
   if unsure.is_empty() { return false }
 
   var tally = copy @tally
-  for room in unsure { tally.move(@plan.outside(), room, doubt.people) }
+  for room in unsure { tally.move(@plan.outside(), room, shortfall.people) }
   _ = @repair(edit tally, minimums, now)
-  unsure.any(room => tally.rooms[room] < @tally.rooms[room] + doubt.people)
+  unsure.any(room => tally.rooms[room] < @tally.rooms[room] + shortfall.people)
 }
 
 // The places with a sensor that may still have crossings from before a doubt. A silent one isn't

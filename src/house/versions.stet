@@ -3,7 +3,7 @@ part of house
 
 // The first didn't mark protected rooms.
 data RoomStateV1 {
-  shortfall: Doubt? = none,
+  shortfall: Shortfall? = none,
   counted_since: List<Size> = [],  // the rooms that a guide had counted during that shortfall
   witnesses: Int = 0,
   is_anchored: Bool = false,
@@ -31,7 +31,7 @@ fn HouseV1.upgraded(self) -> HouseV2 {
 
 // The second didn't say whose witnesses a room held.
 data RoomStateV2 {
-  shortfall: Doubt? = none,
+  shortfall: Shortfall? = none,
   witnesses: Int = 0,
   is_anchored: Bool = false,
   is_protected: Bool = false,

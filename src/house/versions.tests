@@ -6,7 +6,8 @@ test "in data of the first version, a room is protected if a guide's count has l
   for room in 1..4 { tally.move(4, room, 3) }
   waiting = OpenCount {
     count: HeadCount { guide: "ann", at: now, people: each(u8(0), 2) },
-    doubt: Doubt(2, [3], now),
+    doubt: Doubt([3], now),
+    from_outside: 2,
   }
 
   house = HouseV1 {
@@ -37,9 +38,9 @@ test "in data of the second version, each short room keeps its own witnesses, an
     sensors: List.filled(5, Sensor()),
     rooms: [
       RoomStateV2 { witnesses: 4 },
-      RoomStateV2 { shortfall: Doubt(1, [2], now) },
+      RoomStateV2 { shortfall: Shortfall { people: 1, doubt: Doubt([2], now) } },
       RoomStateV2 { witnesses: 2 },
-      RoomStateV2 { shortfall: Doubt(2, [4], now) },
+      RoomStateV2 { shortfall: Shortfall { people: 2, doubt: Doubt([4], now) } },
     ],
   }.upgraded()
 

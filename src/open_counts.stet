@@ -1,0 +1,58 @@
+// A head count may include people whose crossings haven't been reported yet. While it's *open*, it
+// remembers where its repair got them, so that late totals can take that back.
+import server/store
+import ./doubts { Doubt, LateCrossings }
+import ./plan { Name }
+import ./repairs { HeadCount }
+import ./shortfalls { Shortfall }
+
+// Each part of the repair is below zero if people were sent away.
+pub data OpenCount {
+  count: HeadCount,
+  doubt: Doubt,
+  from_outside: Int = 0,             // the outside's part
+  shares: Map<Name, Share> = Map(),  // the part of each neighbor that a guide has named
+}
+
+// The people that it has added to its room, from all places.
+pub fn OpenCount.added(self) -> Int {
+  max(@from_outside, 0)
+    + @shares.values().sum(share => max(share.in_doubt, 0) + max(share.stranded, 0))
+}
+
+// The people that a room's head counts have brought from a neighbor, or sent there if below zero.
+pub data Share {
+  in_doubt: Int = 0,
+
+  // Another doorway's totals have explained these, but the neighbor had to keep them, so the
+  // outside stood in for it.
+  stranded: Int = 0,
+
+  // Whether the neighbor had borrowed from the room. Its repair is then as good as recorded, so
+  // the people that it was sent didn't take that repair's place.
+  is_borrower: Bool = false,
+}
+
+pub fn Share.people(self) -> Int { @in_doubt + @stranded }
+
+// The part of it that late crossings between the room and this neighbor would count a second time.
+pub fn Share.repeated_by(self, take late: LateCrossings) -> Share {
+  in_doubt = late.explain(@in_doubt)
+  Share { ..self, in_doubt, stranded: late.could_explain(@stranded) }
+}
+
+// ## Saved forms
+
+pub OpenCount is store.Row {
+  version = 2
+  fn upgrade(take old: OpenCountV1) -> OpenCount { old.upgraded() }
+}
+
+// The first version saved its doubt and the outside's part together, as it did a shortfall's.
+data OpenCountV1 { count: HeadCount, doubt: Shortfall, shares: Map<Name, Share> = Map() }
+
+pub OpenCountV1 is store.Row
+
+fn OpenCountV1.upgraded(self) -> OpenCount {
+  OpenCount { count: @count, doubt: @doubt.doubt, from_outside: @doubt.people, shares: @shares }
+}
