@@ -7,7 +7,7 @@ import ./closing
 import ./doubts { Doubt, LateCrossings, Traffic }
 import ./exits { RecentExits, UnseenExits }
 import ./loans { Loans }
-import ./open_counts { OpenCount, Share }
+import ./open_counts { part_of, OpenCount, Share }
 import ./plan { Doorway, Name, Place, Plan }
 import ./readings { Crossings }
 import ./repair_costs

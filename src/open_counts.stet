@@ -20,6 +20,22 @@ pub fn OpenCount.added(self) -> Int {
     + @shares.values().sum(share => max(share.in_doubt, 0) + max(share.stranded, 0))
 }
 
+// Takes off a neighbor's share what these crossings to and from it repeat, and returns that.
+pub fn OpenCount.take_back_repeated(edit self, neighbor: Name, edit late: LateCrossings) -> Share {
+  edit share = @shares.get(neighbor) else return Share {}
+  repeated = share.repeated_by(late)
+  share.in_doubt -= late.explain(repeated.in_doubt)
+  share.stranded -= repeated.stranded
+  repeated
+}
+
+// Takes off the outside's part what these crossings explain, and returns that.
+pub fn OpenCount.take_back_outside_part(edit self, edit late: LateCrossings) -> Int {
+  explained = late.explain(@from_outside)
+  @from_outside -= explained
+  explained
+}
+
 // The people that a room's head counts have brought from a neighbor, or sent there if below zero.
 pub data Share {
   in_doubt: Int = 0,
@@ -35,11 +51,29 @@ pub data Share {
 
 pub fn Share.people(self) -> Int { @in_doubt + @stranded }
 
-// The part of it that late crossings between the room and this neighbor would count a second time.
-pub fn Share.repeated_by(self, take late: LateCrossings) -> Share {
-  in_doubt = late.explain(@in_doubt)
-  Share { ..self, in_doubt, stranded: late.could_explain(@stranded) }
+pub fn Share.add(edit self, people: Int, is_borrower: Bool) {
+  @in_doubt += people
+  @is_borrower = @is_borrower or is_borrower
 }
+
+// A further count mustn't move again the people who are stranded. Returns how much of its
+// `difference` they cover, and puts those in doubt again.
+pub fn Share.reuse_stranded(edit self, difference: Int) -> Int {
+  reused = part_of(@stranded, difference)
+  @stranded -= reused
+  @in_doubt += reused
+  reused
+}
+
+// The part of it that late crossings between the room and this neighbor would count a second time.
+pub fn Share.repeated_by(self, late: LateCrossings) -> Share {
+  var unused = copy late
+  in_doubt = unused.explain(@in_doubt)
+  Share { ..self, in_doubt, stranded: unused.could_explain(@stranded) }
+}
+
+// As many of `people` as a share covers, which is none if they go the other way.
+pub fn part_of(share: Int, people: Int) -> Int { people.clamp(min(share, 0), max(share, 0)) }
 
 // ## Saved forms
 

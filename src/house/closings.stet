@@ -28,16 +28,14 @@ pub fn House.close(edit self, guide: Str, emptied: Moment, now: Moment) -> List<
   claim are_judged(@plan, old @sensors, @sensors, emptied, now)
 
   @check_sensors(emptied, now)
-  var caught_up = List<Size>()
-  for doorway, sensor in @sensors {
-    if has_caught_up(sensor, emptied, now) { caught_up.push(doorway) }
-  }
-
   var made = List<Repair>()
   for room in 0..@rooms.size {
     @rooms[room].loans = none
-    made += @anchor(room, HeadCount { guide, at: now, people: 0 }, caught_up)
     @rooms[room].is_protected = false
+    behind =
+      @plan.doorways_of(room).filter(doorway => not has_caught_up(@sensors[doorway], emptied, now))
+    open = @rooms[room].next_count(HeadCount { guide, at: now, people: 0 }, behind)
+    made += @anchor(room, open)
   }
 
   made

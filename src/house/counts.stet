@@ -61,38 +61,80 @@ pub fn House.count(
     takes_difference(old self, self, room, neighbor, 0)
   }
 
-  spare = @available_to_repairs(room)
-  name = neighbor.map(other => @plan.name_of(other))
-  if spare > 0 { @lend(Map.of_pairs([(room, spare)]), count.at, name) }
-  if edit @rooms[room].loans is some(loans) { loans.forget_gone() }
-
-  // The neighbor doesn't replace what the room had borrowed, or give a lender more than it shows.
-  var from_outside = @borrowed(room)
-  if neighbor is some(other) and @lent(room) > 0 {
-    shown = @estimate(count.at).rooms[other]
-    from_outside = max(from_outside, count.people - @saved_less_lent(room) - shown)
-  }
-
+  @lend_for_count(room, neighbor, count.at)
+  reserved = @reserved_for_outside(room, count, neighbor)
   var made = @write_off_loans_to(room)
-  made += @anchor(room, count, [], neighbor, from_outside)
+  made += @repair_and_protect(room, count, neighbor, reserved)
   made + @trim_loans()
 }
 
-// Whether the difference that a count made to a room, less `from_outside`, came from the neighbor
+// Brings a room to a guide's count. The difference comes from the neighbor that the guide named, as
+// far as it can, apart from the people who are `reserved` for the outside to give.
+fn House.repair_and_protect(
+  edit self,
+  room: Size,
+  count: HeadCount,
+  neighbor: Size?,
+  reserved: Int,
+) -> List<Repair> {
+  require room < @plan.rooms.size
+  proved require if neighbor is some(other) {
+    other < @plan.rooms.size and @plan.are_neighbors(room, other)
+  }
+
+  // **Head counts.** A head count sets its own room's count. It's in no sensor's account.
+  claim @plan == old @plan and @sensors == old @sensors
+  claim @counted(room) == count.people and counted_rooms_stay_exact(old self, self, except: room)
+  claim @is_protected(room)
+  claim takes_difference(old self, self, room, neighbor, reserved)
+
+  // The difference is returned, as repairs against this count.
+  claim is_repaired(@plan, old @tally, @tally, result)
+  claim every repair in result { repair.is_against_count(count, @plan, room) }
+  claim every repair in result {
+    repair.joins(@plan.rooms[room].name, plan.outside_name)
+      or (neighbor is some(other) and repair.joins(@plan.rooms[room].name, @plan.rooms[other].name))
+  }
+
+  claim @open_count(room) == count
+  claim every index, other in @rooms { identical(other.loans, (old @rooms)[index].loans) }
+  claim every index, other in @rooms {
+    was = (old @rooms)[index]
+    index == room
+      or (other.is_protected == was.is_protected
+        and other.is_anchored == was.is_anchored
+        and other.open_count?.count == was.open_count?.count
+        and other.open_count?.doubt == was.open_count?.doubt
+        and (other.open_count?.from_outside == was.open_count?.from_outside
+          or (old self).has_named(index, @plan.rooms[room].name))
+        and (index == neighbor or other.shortfall == was.shortfall))
+  }
+
+  var open = @rooms[room].next_count(count, @plan.doorways_of(room)), made = List<Repair>()
+  if neighbor is some(other) {
+    made = @bring_share(edit open, other, room, count.people - @saved_less_lent(room) - reserved)
+  }
+
+  made += @anchor(room, open)
+  @rooms[room].is_protected = true
+  made
+}
+
+// Whether the difference that a count made to a room, less those `reserved`, came from the neighbor
 // as far as it could, and changed no other room.
 spec fn takes_difference(
   before: House,
   after: House,
   room: Size,
   neighbor: Size?,
-  from_outside: Int,
+  reserved: Int,
 ) -> Bool {
   keeps_others = every other in 0..before.rooms.size {
     other == room or other == neighbor or after.tally.rooms[other] == before.tally.rooms[other]
   }
 
   named = neighbor else return keeps_others
-  wanted = after.tally.rooms[room] - before.tally.rooms[room] - from_outside
+  wanted = after.tally.rooms[room] - before.tally.rooms[room] - reserved
   given = before.tally.rooms[named] - after.tally.rooms[named]
 
   // **A neighbor gives or takes no more than the difference,** and gives nobody whom it hasn't got.
@@ -118,94 +160,48 @@ spec fn House.can_cover(self, neighbor: Size, room: Size, people: Int) -> Bool {
   not other.is_anchored and not is_stranded and (people <= 0 or can_give)
 }
 
-// Sets a room to what a guide counted there. It waits for late totals from its doorways, except
-// those in `caught_up`. Returns the repairs, if any, for the caller to record.
-//
-// The difference comes from the neighbor that the guide named, as far as it can. The rest comes
-// from outside, since a wrong guess at another room could hide a crowd there. So do the first
-// `from_outside` people.
-fn House.anchor(
-  edit self,
-  room: Size,
-  count: HeadCount,
-  caught_up: [Size] = [],
-  neighbor: Size? = none,
-  from_outside: Int = 0,
-) -> List<Repair> {
-  require room < @plan.rooms.size
-  proved require if neighbor is some(other) {
-    other < @plan.rooms.size and @plan.are_neighbors(room, other)
-  }
-
-  // **Head counts.** A head count sets its own room's count. It's in no sensor's account.
-  claim @plan == old @plan and @sensors == old @sensors
-  claim @counted(room) == count.people and counted_rooms_stay_exact(old self, self, except: room)
-  claim @is_protected(room)
-  claim takes_difference(old self, self, room, neighbor, from_outside)
-
-  // The difference is returned, as repairs against this count.
-  claim is_repaired(@plan, old @tally, @tally, result)
-  claim every repair in result { repair.is_against_count(count, @plan, room) }
-  claim every repair in result {
-    repair.joins(@plan.rooms[room].name, plan.outside_name)
-      or (neighbor is some(other) and repair.joins(@plan.rooms[room].name, @plan.rooms[other].name))
-  }
-
-  claim @open_count(room) == count
-  claim every index, other in @rooms { identical(other.loans, (old @rooms)[index].loans) }
-  claim every index, other in @rooms {
-    was = (old @rooms)[index]
-    index == room
-      or (other.is_protected == was.is_protected
-        and other.is_anchored == was.is_anchored
-        and other.open_count?.count == was.open_count?.count
-        and other.open_count?.doubt == was.open_count?.doubt
-        and (other.open_count?.from_outside == was.open_count?.from_outside
-          or (old self).has_named(index, @plan.rooms[room].name))
-        and (index == neighbor or other.shortfall == was.shortfall))
-  }
-
-  difference = count.people - @saved_less_lent(room) - from_outside
-  var made = List<Repair>(), already_there = 0
-  var shares = @rooms[room].open_count?.shares else Map()
-  if neighbor is some(other) {
-    // People who are stranded there mustn't be sent again.
-    edit share = shares.get_or_insert(@plan.rooms[other].name, Share {})
-    already_there = part_of(share.stranded, difference)
-    is_borrower = @has_lent(room, other)
-    was_free = @available_to_repairs(other)
-    given = @bring(other, room, difference - already_there, is_borrower)
-    @keep_from_borrower(room, other, @available_to_repairs(other) - was_free)
-    share = Share {
-      in_doubt: share.in_doubt + given + already_there,
-      stranded: share.stranded - already_there,
-      is_borrower: share.is_borrower or is_borrower,
-    }
-
-    @rooms[other].recent_exits.add(none, max(given, 0), count.at)
-    made = repairs.of_head_count(@plan, other, room, given, count)
-  }
-
-  rest = count.people - @saved_less_lent(room)
-  made += @move_for(count, @plan.outside(), room, rest)
-
-  // Totals that an earlier count was waiting for are late for this one too.
-  earlier = if @rooms[room].open_count is some(open) and not @rooms[room].is_done_with(open) {
-    open.from_outside
-  } else {
-    0
-  }
-
-  in_doubt = rest - already_there + earlier - @end_shares_of(room)
-  awaited = @plan.doorways_of(room).filter(doorway => not caught_up.has(doorway))
-  var unseen = @rooms[room].open_count?.doubt.unseen else UnseenExits()
-  if @rooms[room].shortfall is some(shortfall) { unseen.add_all(shortfall.doubt.unseen) }
+// Opens a count that waits for these doorways. Totals that an earlier count was waiting for are
+// late for this one too, so it takes over that one's repair.
+fn RoomState.next_count(self, count: HeadCount, take awaited: List<Size>) -> OpenCount {
+  var unseen = @open_count?.doubt.unseen else UnseenExits()
+  if @shortfall is some(shortfall) { unseen.add_all(shortfall.doubt.unseen) }
   doubt = Doubt(awaited, count.at, unseen)
-  open_count = OpenCount { count, doubt, from_outside: in_doubt, shares }
+  earlier = @open_count else return OpenCount { count, doubt }
+  from_outside = if @is_done_with(earlier) { 0 } else { earlier.from_outside }
+  OpenCount { count, doubt, from_outside, shares: earlier.shares }
+}
+
+// Has a neighbor cover what it can of a count's `difference`, and adds that to its share.
+fn House.bring_share(
+  edit self,
+  edit open: OpenCount,
+  neighbor: Size,
+  room: Size,
+  difference: Int,
+) -> List<Repair> {
+  edit share = open.shares.get_or_insert(@plan.rooms[neighbor].name, Share {})
+  wanted = difference - share.reuse_stranded(difference)
+  is_borrower = @has_lent(room, neighbor)
+  was_available = @available_to_repairs(neighbor)
+  given = @bring(neighbor, room, wanted, is_borrower)
+  share.add(given, is_borrower)
+  @keep_from_borrower(room, neighbor, @available_to_repairs(neighbor) - was_available)
+  @rooms[neighbor].recent_exits.add(none, max(given, 0), open.count.at)
+  repairs.of_head_count(@plan, neighbor, room, given, open.count)
+}
+
+// Sets a room to its count, which may be a guide's or a closing's, in place of any shortfall. The
+// difference comes from outside, since a wrong guess at another room could hide a crowd there.
+fn House.anchor(edit self, room: Size, take open: OpenCount) -> List<Repair> {
+  require room < @rooms.size
+
+  people = open.count.people
+  made = @bring_from_outside(edit open, room, people - @saved_less_lent(room))
+  open.from_outside -= @end_shares_of(room)
   edit state = @rooms[room]
-  state = RoomState { ..state, shortfall: none, is_anchored: true, is_protected: true, open_count }
+  state = RoomState { ..state, shortfall: none, is_anchored: true, open_count: open }
   _ = @witnesses.dismiss(room)
-  @witnesses.move(room, @plan.outside(), @witnesses.people_in(room) - count.people)
+  @witnesses.move(room, @plan.outside(), @witnesses.people_in(room) - people)
   made
 }
 
@@ -237,7 +233,7 @@ fn House.end_shares_of(edit self, room: Size) -> Int {
 // ## Taking it back
 
 // Takes back as much of a head count's repair as these late totals would count a second time.
-fn House.review_head_count(edit self, room: Place, traffic: Traffic, now: Moment) -> List<Repair> {
+fn House.take_back_count(edit self, room: Place, traffic: Traffic, now: Moment) -> List<Repair> {
   require @plan.doorways[traffic.doorway].touches(room)
   claim @plan == old @plan and @sensors == old @sensors
   claim is_repaired(@plan, old @tally, @tally, result)
@@ -272,36 +268,22 @@ fn House.review_head_count(edit self, room: Place, traffic: Traffic, now: Moment
   if room == @plan.outside() { return [] }
   if traffic.entered > 0 or traffic.left > 0 { @rooms[room].is_anchored = false }
   var open = @rooms[room].open_count else return []
-  var late = open.doubt.hear(open.added(), traffic, now)
-  left_earlier = late.left
-  had = @tally.rooms[room]
+  late = open.doubt.hear(open.added(), traffic, now)
+  var unused = copy late
 
-  // The neighbor on the other side has been given this report too, so its share comes first.
+  // The neighbor on the other side has been given this report too, so its share comes first, and
+  // then the people who were lent that way.
   beyond = @plan.doorways[traffic.doorway].beyond(room)
-  repeated = @repeated(room, traffic, now)
+  repeated = open.take_back_repeated(@plan.name_of(beyond), edit unused)
   var made = @move_for(open.count, beyond, room, -repeated.people())
-  if edit open.shares.get(@plan.name_of(beyond)) is some(share) {
-    share.in_doubt -= late.explain(repeated.in_doubt)
-    share.stranded -= repeated.stranded
-  }
-
-  // So do the people that it has lent that way.
-  repaid = if edit @rooms[room].loans is some(loans) {
-    loans.repay(late.left, beyond, traffic.age, now)
-  } else {
-    0
-  }
+  @rooms[room].withdraw_reported_loans(edit unused, beyond, traffic.age, now)
 
   // The outside's part comes next, and then those of the other neighbors.
-  late.left -= repaid
-  explained = late.explain(open.from_outside)
-  open.from_outside -= explained
+  explained = open.take_back_outside_part(edit unused)
   made += @move_for(open.count, @plan.outside(), room, repeated.stranded - explained)
-  made += @review_other_shares(room, beyond, edit open, late)
-  if edit @rooms[room].loans is some(loans) {
-    loans.add_maybe_gone(left_earlier - repaid + had - @tally.rooms[room])
-  }
+  made += @take_back_other_shares(edit open, room, beyond, edit unused)
 
+  @rooms[room].note_unmatched_exits(late, unused)
   @rooms[room].open_count = if @rooms[room].is_done_with(open) { none } else { open }
   made
 }
@@ -330,104 +312,50 @@ fn House.sent_to_borrower(self, place: Place, traffic: Traffic, now: Moment) -> 
   if repeated.is_borrower { max(-repeated.people(), 0) } else { 0 }
 }
 
-// Takes back what these late totals explain of the shares of neighbors other than `beyond`.
-fn House.review_other_shares(
+// Takes back what late crossings explain of the shares of neighbors other than `beyond`.
+fn House.take_back_other_shares(
   edit self,
+  edit open: OpenCount,
   room: Size,
   beyond: Place,
-  edit open: OpenCount,
-  late: LateCrossings,
+  edit late: LateCrossings,
 ) -> List<Repair> {
   require room < @rooms.size, beyond <= @rooms.size, beyond != room
   claim @plan == old @plan and @sensors == old @sensors
   claim is_repaired(@plan, old @tally, @tally, result)
   claim every repair in result { repair.is_against_count(open.count, @plan, room) }
-  claim -late.left <= (old @tally).rooms[room] - @tally.rooms[room] <= late.entered
+  claim -(old late).left <= (old @tally).rooms[room] - @tally.rooms[room] <= (old late).entered
   claim only_trades_people_with(old self, self, room)
   claim beyond == @plan.outside() or has_same_people(old self, self, beyond)
 
-  var made = List<Repair>(), unused = late
+  var made = List<Repair>()
   for name, share in copy open.shares {
-    invariant @tally.held(room) - unused.entered + unused.left
-      == (old @tally).held(room) - late.entered + late.left
+    invariant @tally.held(room) - late.entered + late.left
+      == (old @tally).held(room) - (old late).entered + (old late).left
 
     if name == @plan.name_of(beyond) { continue }
-    due = unused.explain(share.in_doubt)
-    (undone, kept) = @undo_share(open.count, room, name, due)
-    made += undone
-    open.shares[name] = Share {
-      ..share,
-      in_doubt: share.in_doubt - due,
-      stranded: share.stranded + kept,
-    }
+    made += @take_back_share(edit open, room, name, late.explain(share.in_doubt))
   }
 
   made
 }
 
-// Sends people back from a counted room to a neighbor, or fetches them if `people` is below zero.
-// Returns the repairs, and how many of the people the outside had to stand in for.
-fn House.undo_share(
+// Takes back this much of a neighbor's share. Any that it can't return or receive are stranded.
+fn House.take_back_share(
   edit self,
-  count: HeadCount,
+  edit open: OpenCount,
   room: Size,
   name: Name,
   people: Int,
-) -> (List<Repair>, Int) {
-  require room < @rooms.size
-  claim @plan == old @plan and @sensors == old @sensors
-  claim is_repaired(@plan, old @tally, @tally, result.0)
-  claim every repair in result.0 { repair.is_against_count(count, @plan, room) }
-  claim @tally.rooms[room] == (old @tally).rooms[room] - people
-  claim only_trades_people_with(old self, self, room)
-  claim every index, other in @plan.rooms {
-    index == room or other.name == name or has_same_people(old self, self, index)
-  }
-
-  // The layout may have changed since it was named.
-  if @plan.find_room(name) is some(neighbor) and @plan.are_neighbors(room, neighbor) {
-    brought = @bring(neighbor, room, -people)
-    made = repairs.of_head_count(@plan, neighbor, room, brought, count)
-    return (made + @move_for(count, @plan.outside(), room, -people - brought), people + brought)
-  }
-
-  (@move_for(count, @plan.outside(), room, -people), people)
+) -> List<Repair> {
+  (made, stranded) = @return_to_neighbor(open.count, room, name, people)
+  edit share = open.shares[name]
+  share.in_doubt -= people
+  share.stranded += stranded
+  made
 }
 
 // ## Moving people for a count
-
-// Whether a change only moves people to or from this room, and harms no other.
-spec fn only_trades_people_with(before: House, after: House, room: Size) -> Bool {
-  after.rooms.size == before.rooms.size and every index, was in before.rooms {
-    if index == room {
-      has_same_count_records(was, after.rooms[index])
-        and after.rooms[index].shortfall == was.shortfall
-    } else {
-      is_unharmed_by_other_count(before, after, index)
-    }
-  }
-}
-
-// Whether a room has lost nobody if it's protected, and gained nobody either if it's anchored.
-spec fn is_unharmed_by_other_count(before: House, after: House, room: Size) -> Bool {
-  (was, state) = (before.rooms[room], after.rooms[room])
-  has_same_count_records(was, state)
-    and (not was.is_protected or after.tally.rooms[room] >= before.tally.rooms[room])
-    and (not was.is_anchored or has_same_people(before, after, room))
-}
-
-// Whether all that a head count notes about a room is the same, whatever its people have done.
-spec fn has_same_count_records(before: RoomState, after: RoomState) -> Bool {
-  after.is_anchored == before.is_anchored
-    and after.is_protected == before.is_protected
-    and identical(after.open_count, before.open_count)
-    and identical(after.loans, before.loans)
-}
-
-spec fn has_same_people(before: House, after: House, room: Size) -> Bool {
-  after.tally.rooms[room] == before.tally.rooms[room]
-    and after.rooms[room].shortfall == before.rooms[room].shortfall
-}
 
 // Moves people to a counted room, or from it if `people` is below zero, and returns that repair.
 fn House.move_for(
@@ -439,6 +367,17 @@ fn House.move_for(
 ) -> List<Repair> {
   @tally.move(from, room, people)
   repairs.of_head_count(@plan, from, room, people, count)
+}
+
+// The same from outside, and it adds them to the outside's part of the count.
+fn House.bring_from_outside(
+  edit self,
+  edit open: OpenCount,
+  room: Size,
+  people: Int,
+) -> List<Repair> {
+  open.from_outside += people
+  @move_for(open.count, @plan.outside(), room, people)
 }
 
 // Brings people to a counted room from its neighbor, or sends them there if `wanted` is below zero,
@@ -480,5 +419,64 @@ fn House.bring(
   people
 }
 
-// As many of `people` as a share covers, which is none if they go the other way.
-fn part_of(share: Int, people: Int) -> Int { people.clamp(min(share, 0), max(share, 0)) }
+// Sends people back from a counted room to a neighbor, or fetches them if `people` is below zero.
+// Returns the repairs, and how many of the people the outside had to stand in for.
+fn House.return_to_neighbor(
+  edit self,
+  count: HeadCount,
+  room: Size,
+  name: Name,
+  people: Int,
+) -> (List<Repair>, Int) {
+  require room < @rooms.size
+  claim @plan == old @plan and @sensors == old @sensors
+  claim is_repaired(@plan, old @tally, @tally, result.0)
+  claim every repair in result.0 { repair.is_against_count(count, @plan, room) }
+  claim @tally.rooms[room] == (old @tally).rooms[room] - people
+  claim only_trades_people_with(old self, self, room)
+  claim every index, other in @plan.rooms {
+    index == room or other.name == name or has_same_people(old self, self, index)
+  }
+
+  // The layout may have changed since it was named.
+  if @plan.find_room(name) is some(neighbor) and @plan.are_neighbors(room, neighbor) {
+    brought = @bring(neighbor, room, -people)
+    made = repairs.of_head_count(@plan, neighbor, room, brought, count)
+    return (made + @move_for(count, @plan.outside(), room, -people - brought), people + brought)
+  }
+
+  (@move_for(count, @plan.outside(), room, -people), people)
+}
+
+// Whether a change only moves people to or from this room, and harms no other.
+spec fn only_trades_people_with(before: House, after: House, room: Size) -> Bool {
+  after.rooms.size == before.rooms.size and every index, was in before.rooms {
+    if index == room {
+      has_same_count_records(was, after.rooms[index])
+        and after.rooms[index].shortfall == was.shortfall
+    } else {
+      is_unharmed_by_other_count(before, after, index)
+    }
+  }
+}
+
+// Whether a room has lost nobody if it's protected, and gained nobody either if it's anchored.
+spec fn is_unharmed_by_other_count(before: House, after: House, room: Size) -> Bool {
+  (was, state) = (before.rooms[room], after.rooms[room])
+  has_same_count_records(was, state)
+    and (not was.is_protected or after.tally.rooms[room] >= before.tally.rooms[room])
+    and (not was.is_anchored or has_same_people(before, after, room))
+}
+
+// Whether all that a head count notes about a room is the same, whatever its people have done.
+spec fn has_same_count_records(before: RoomState, after: RoomState) -> Bool {
+  after.is_anchored == before.is_anchored
+    and after.is_protected == before.is_protected
+    and identical(after.open_count, before.open_count)
+    and identical(after.loans, before.loans)
+}
+
+spec fn has_same_people(before: House, after: House, room: Size) -> Bool {
+  after.tally.rooms[room] == before.tally.rooms[room]
+    and after.rooms[room].shortfall == before.rooms[room].shortfall
+}

@@ -118,6 +118,24 @@ fn House.move_lent(self, edit tally: Tally) -> List<Repair> {
   repairs.of_moves(@plan, moves)
 }
 
+// Before a room is counted, it lends whoever the pending repairs have taken from it.
+fn House.lend_for_count(edit self, room: Size, neighbor: Size?, now: Moment) {
+  offer = @available_to_repairs(room)
+  name = neighbor.map(other => @plan.name_of(other))
+  if offer > 0 { @lend(Map.of_pairs([(room, offer)]), now, name) }
+  if edit @rooms[room].loans is some(loans) { loans.forget_gone() }
+}
+
+// The part of a count's difference that loans keep its neighbor from giving. That doesn't replace
+// what the room had borrowed, or give a lender more than it shows.
+fn House.reserved_for_outside(self, room: Size, count: HeadCount, neighbor: Size?) -> Int {
+  claim if @has_no_loans() { result == 0 }
+
+  borrowed = @borrowed(room)
+  if neighbor is not some(other) or @lent(room) == 0 { return borrowed }
+  max(borrowed, count.people - @saved_less_lent(room) - @estimate(count.at).rooms[other])
+}
+
 // Has each room lend what the pending repairs would take from it, up to its offer.
 fn House.lend(edit self, offers: Map<Size, Int>, now: Moment, neighbor: Name? = none) {
   claim identical(self, House { ..old self, rooms: @rooms })
@@ -153,6 +171,25 @@ fn House.keep_from_borrower(edit self, lender: Size, neighbor: Size, people: Int
 
   route = @rooms[lender].loans?.routes.first() else return
   @witnesses.add(Party { short: route.to, place: neighbor, people })
+}
+
+// Takes late exits toward `beyond` for the people who were lent that way, and uses those exits up.
+fn RoomState.withdraw_reported_loans(
+  edit self,
+  edit late: LateCrossings,
+  beyond: Place,
+  age: Duration,
+  now: Moment,
+) {
+  edit loans = @loans else return
+  late.left -= loans.repay(late.left, beyond, age, now)
+}
+
+// Notes the others in a report who may be those that were lent: the late exits that have explained
+// nothing, and the late entries that have taken back some of the count and so added nobody.
+fn RoomState.note_unmatched_exits(edit self, late: LateCrossings, unused: LateCrossings) {
+  edit loans = @loans else return
+  loans.add_maybe_gone(unused.left + late.entered - unused.entered)
 }
 
 // Brings the loans up to date with a report that the shortfalls already allow for. `traffic` is as
@@ -274,15 +311,14 @@ fn House.send_away(edit self, lender: Size, people: Int, neighbor: Name?) -> Lis
   var made = List<Repair>(), rest = people
   if neighbor is some(name) and open.shares.has(name) {
     due = people - part_of(open.from_outside, people)
-    (sent, refused) = @undo_share(open.count, lender, name, due)
+    (sent, refused) = @return_to_neighbor(open.count, lender, name, due)
     made = sent
     open.shares[name].in_doubt -= due - refused
     open.from_outside -= refused
     rest -= due
   }
 
-  made += @move_for(open.count, @plan.outside(), lender, -rest)
-  open.from_outside -= rest
+  made += @bring_from_outside(edit open, lender, -rest)
   @rooms[lender].open_count = open
   made
 }
@@ -317,15 +353,8 @@ fn House.offset_shares(edit self, room: Size) -> List<Repair> {
   var made = List<Repair>()
   for name, share in copy open.shares {
     due = part_of(share.in_doubt, -open.from_outside)
-    (undone, kept) = @undo_share(open.count, room, name, due)
-    made += undone + @move_for(open.count, @plan.outside(), room, due)
-    open.shares[name] = Share {
-      ..share,
-      in_doubt: share.in_doubt - due,
-      stranded: share.stranded + kept,
-    }
-
-    open.from_outside += due
+    made += @take_back_share(edit open, room, name, due)
+    made += @bring_from_outside(edit open, room, due)
   }
 
   @rooms[room].open_count = open

@@ -161,7 +161,7 @@ fn House.review(edit self, from: Place, to: Place, traffic: Traffic, now: Moment
   // Either head count may change both places, so the shortfalls come last.
   in_from = @tally.people_in(from) - @sent_to_borrower(to, traffic, now)
   in_to = @tally.people_in(to) - @sent_to_borrower(from, traffic.reversed(), now)
-  made = @review_head_count(from, traffic.reversed(), now) + @review_head_count(to, traffic, now)
+  made = @take_back_count(from, traffic.reversed(), now) + @take_back_count(to, traffic, now)
   @review_shortfall(from, traffic.reversed(), in_from - @tally.people_in(from), now)
   @review_shortfall(to, traffic, in_to - @tally.people_in(to), now)
   made
