@@ -63,9 +63,9 @@ pub fn House.count(
 
   @lend_for_count(room, neighbor, count.at)
   reserved = @reserved_for_outside(room, count, neighbor)
-  var made = @write_off_loans_to(room)
+  var made = @withdraw_loans_to(room)
   made += @repair_and_protect(room, count, neighbor, reserved)
-  made + @trim_loans()
+  made + @withdraw_unneeded_loans()
 }
 
 // Brings a room to a guide's count. The difference comes from the neighbor that the guide named, as
@@ -276,14 +276,16 @@ fn House.take_back_count(edit self, room: Place, traffic: Traffic, now: Moment) 
   beyond = @plan.doorways[traffic.doorway].beyond(room)
   repeated = open.take_back_repeated(@plan.name_of(beyond), edit unused)
   var made = @move_for(open.count, beyond, room, -repeated.people())
-  @rooms[room].withdraw_reported_loans(edit unused, beyond, traffic.age, now)
+  if edit @rooms[room].loans is some(loans) {
+    loans.withdraw_reported(edit unused, beyond, traffic.age, now)
+  }
 
   // The outside's part comes next, and then those of the other neighbors.
   explained = open.take_back_outside_part(edit unused)
   made += @move_for(open.count, @plan.outside(), room, repeated.stranded - explained)
   made += @take_back_other_shares(edit open, room, beyond, edit unused)
 
-  @rooms[room].note_unmatched_exits(late, unused)
+  if edit @rooms[room].loans is some(loans) { loans.add_unmatched_exits(late, unused) }
   @rooms[room].open_count = if @rooms[room].is_done_with(open) { none } else { open }
   made
 }

@@ -1,4 +1,4 @@
-// How the house makes, withdraws and records a counted room's loans.
+// How the house makes, withdraws, records and forgets loans. loans.stet tells a loan's whole life.
 part of house
 
 fn House.borrowed(self, room: Size) -> Int {
@@ -11,55 +11,65 @@ fn House.has_lent(self, lender: Size, borrower: Size) -> Bool {
   (@rooms[lender].loans?.people_for(borrower) else 0) > 0
 }
 
-// The people that a room's count has added to it, and late totals haven't taken back.
-fn House.added(self, room: Size) -> Int { @rooms[room].open_count?.added() else 0 }
-
-// What each room with loans shows.
-fn House.lenders_minimums(self) -> Map<Size, Int> {
-  var minimums = Map<Size, Int>()
-  for room, state in @rooms {
-    if state.loans is not none { minimums[room] = @minimum(room) }
-  }
-
-  minimums
-}
-
-// Whether every room is still as its own head count requires, except perhaps one lender.
-spec fn is_harmless_loan_change(before: House, after: House, except: Int?) -> Bool {
-  after.plan == before.plan
-    and after.sensors == before.sensors
-    and every room, was in before.rooms {
-      state = after.rooms[room]
-      state.is_anchored == was.is_anchored
-        and state.is_protected == was.is_protected
-        and state.open_count?.count == was.open_count?.count
-        and (was.loans is not none or state.loans is none)
-        and (not was.is_anchored or state.shortfall == was.shortfall)
-        and (room == except
-          or not was.is_anchored
-          or after.exact_saved_less_lent(room) == before.exact_saved_less_lent(room))
-        and (room == except
-          or not was.is_protected
-          or was.loans is not none
-          or after.tally.rooms[room] >= before.tally.rooms[room])
-    }
-}
-
-spec fn House.is_against_a_lender(self, repair: Repair) -> Bool {
-  any room, state in @rooms {
-    state.loans is not none and @is_against_open_count(repair, room)
-  }
-}
-
-// Whether a change respects the head counts, and makes just these repairs, against lenders' counts.
-spec fn is_recorded_loan_change(before: House, after: House, made: [Repair]) -> Bool {
-  is_harmless_loan_change(before, after, except: none)
-    and is_repaired(before.plan, before.tally, after.tally, made)
-    and every repair in made { before.is_against_a_lender(repair) }
-}
-
 spec fn House.has_no_loans(self) -> Bool {
   every state in @rooms { state.loans is none }
+}
+
+// ## Making
+
+// Before a room is counted, it lends whoever the pending repairs have taken from it.
+fn House.lend_for_count(edit self, room: Size, neighbor: Size?, now: Moment) {
+  offer = @available_to_repairs(room)
+  name = neighbor.map(other => @plan.name_of(other))
+  if offer > 0 { @lend(Map.of_pairs([(room, offer)]), now, name) }
+  if edit @rooms[room].loans is some(loans) { loans.forget_exits() }
+}
+
+// Has each room lend what the pending repairs would take from it, up to its offer.
+fn House.lend(edit self, offers: Map<Size, Int>, now: Moment, neighbor: Name? = none) {
+  claim identical(self, House { ..old self, rooms: @rooms })
+  claim every room, state in @rooms {
+    was = (old @rooms)[room]
+    identical(state, if offers.has(room) { RoomState { ..was, loans: state.loans } } else { was })
+  }
+
+  var before = copy @tally
+  _ = @move_lent(edit before)
+  minimums = List.filled_by(@rooms.size, room => {
+    if offers.get(room) is some(offer) { before.rooms[room] - offer } else { @minimum(room) }
+  })
+
+  var after = copy before
+  var moves = @route(edit after, minimums, now)
+  var gains =
+    List.filled_by(@rooms.size + 1, place => after.people_in(place) - before.people_in(place))
+  for lender, _ in offers {
+    for route in routes.taken_from(lender, @plan, edit moves, edit gains) {
+      shortfall = @rooms[route.to].shortfall else panic("a repair only fills a room that's short")
+      var loans = @rooms[lender].loans else Loans(neighbor)
+      loans.add(route, shortfall)
+      @rooms[lender].loans = loans
+    }
+  }
+}
+
+// The part of a count's difference that loans keep its neighbor from giving. That doesn't replace
+// what the room had borrowed, or give a lender more than it shows.
+fn House.reserved_for_outside(self, room: Size, count: HeadCount, neighbor: Size?) -> Int {
+  claim if @has_no_loans() { result == 0 }
+
+  borrowed = @borrowed(room)
+  if neighbor is not some(other) or @lent(room) == 0 { return borrowed }
+  max(borrowed, count.people - @saved_less_lent(room) - @estimate(count.at).rooms[other])
+}
+
+// A repair that's as good as recorded mustn't take the people whom its lender's count has sent next
+// door, so they join its witnesses.
+fn House.keep_from_borrower(edit self, lender: Size, neighbor: Size, people: Int) {
+  claim identical(self, House { ..old self, witnesses: @witnesses })
+
+  route = @rooms[lender].loans?.routes.first() else return
+  @witnesses.add(Party { short: route.to, place: neighbor, people })
 }
 
 // Moves everyone who is lent, and returns those repairs.
@@ -118,79 +128,7 @@ fn House.move_lent(self, edit tally: Tally) -> List<Repair> {
   repairs.of_moves(@plan, moves)
 }
 
-// Before a room is counted, it lends whoever the pending repairs have taken from it.
-fn House.lend_for_count(edit self, room: Size, neighbor: Size?, now: Moment) {
-  offer = @available_to_repairs(room)
-  name = neighbor.map(other => @plan.name_of(other))
-  if offer > 0 { @lend(Map.of_pairs([(room, offer)]), now, name) }
-  if edit @rooms[room].loans is some(loans) { loans.forget_gone() }
-}
-
-// The part of a count's difference that loans keep its neighbor from giving. That doesn't replace
-// what the room had borrowed, or give a lender more than it shows.
-fn House.reserved_for_outside(self, room: Size, count: HeadCount, neighbor: Size?) -> Int {
-  claim if @has_no_loans() { result == 0 }
-
-  borrowed = @borrowed(room)
-  if neighbor is not some(other) or @lent(room) == 0 { return borrowed }
-  max(borrowed, count.people - @saved_less_lent(room) - @estimate(count.at).rooms[other])
-}
-
-// Has each room lend what the pending repairs would take from it, up to its offer.
-fn House.lend(edit self, offers: Map<Size, Int>, now: Moment, neighbor: Name? = none) {
-  claim identical(self, House { ..old self, rooms: @rooms })
-  claim every room, state in @rooms {
-    was = (old @rooms)[room]
-    identical(state, if offers.has(room) { RoomState { ..was, loans: state.loans } } else { was })
-  }
-
-  var before = copy @tally
-  _ = @move_lent(edit before)
-  minimums = List.filled_by(@rooms.size, room => {
-    if offers.get(room) is some(offer) { before.rooms[room] - offer } else { @minimum(room) }
-  })
-
-  var after = copy before
-  var moves = @route(edit after, minimums, now)
-  var gains =
-    List.filled_by(@rooms.size + 1, place => after.people_in(place) - before.people_in(place))
-  for lender, _ in offers {
-    for route in routes.taken_from(lender, @plan, edit moves, edit gains) {
-      shortfall = @rooms[route.to].shortfall else panic("a repair only fills a room that's short")
-      var loans = @rooms[lender].loans else Loans(neighbor)
-      loans.add(route, shortfall)
-      @rooms[lender].loans = loans
-    }
-  }
-}
-
-// A repair that's as good as recorded mustn't take the people whom its lender's count has sent next
-// door, so they join its witnesses.
-fn House.keep_from_borrower(edit self, lender: Size, neighbor: Size, people: Int) {
-  claim identical(self, House { ..old self, witnesses: @witnesses })
-
-  route = @rooms[lender].loans?.routes.first() else return
-  @witnesses.add(Party { short: route.to, place: neighbor, people })
-}
-
-// Takes late exits toward `beyond` for the people who were lent that way, and uses those exits up.
-fn RoomState.withdraw_reported_loans(
-  edit self,
-  edit late: LateCrossings,
-  beyond: Place,
-  age: Duration,
-  now: Moment,
-) {
-  edit loans = @loans else return
-  late.left -= loans.repay(late.left, beyond, age, now)
-}
-
-// Notes the others in a report who may be those that were lent: the late exits that have explained
-// nothing, and the late entries that have taken back some of the count and so added nobody.
-fn RoomState.note_unmatched_exits(edit self, late: LateCrossings, unused: LateCrossings) {
-  edit loans = @loans else return
-  loans.add_maybe_gone(unused.left + late.entered - unused.entered)
-}
+// ## Withdrawing
 
 // Brings the loans up to date with a report that the shortfalls already allow for. `traffic` is as
 // the doorway's `to` sees it, and `showed` has what each lender showed before it.
@@ -217,12 +155,22 @@ fn House.review_loans(
     if rerouted.get(lender) is some(others) { loans = others }
     loans.hear(to, traffic, from == lender, now)
     loans.hear(from, traffic.reversed(), to == lender, now)
-    made += @change_loans(lender, loans, loans.neighbor)
+    made += @replace_loans(lender, loans, loans.neighbor)
     prove is_recorded_loan_change(old self, self, made)
-    made += @end_loans(lender)
+    made += @forget_finished_loans(lender)
   }
 
-  made + @trim_loans()
+  made + @withdraw_unneeded_loans()
+}
+
+// What each room with loans shows.
+fn House.lenders_minimums(self) -> Map<Size, Int> {
+  var minimums = Map<Size, Int>()
+  for room, state in @rooms {
+    if state.loans is not none { minimums[room] = @minimum(room) }
+  }
+
+  minimums
 }
 
 // The loans as they'd be if this report's people had been known of in time, for each room whose
@@ -238,12 +186,12 @@ fn House.rerouted_loans(
   var draft = copy self, offers = Map<Size, Int>()
   for lender, people in showed {
     edit loans = draft.rooms[lender].loans else continue
-    canceled = loans.cancel(loans.people, (route, doubt) => {
+    withdrawn = loans.withdraw(loans.people, (route, doubt) => {
       doubt.may_be_owed(traffic.age, now) or @borrowed(route.to) > @missing(route.to)
     })
 
-    if canceled > 0 {
-      offers[lender] = canceled + max(@minimum(lender) - people, 0)
+    if withdrawn > 0 {
+      offers[lender] = withdrawn + max(@minimum(lender) - people, 0)
     }
   }
 
@@ -252,27 +200,27 @@ fn House.rerouted_loans(
 }
 
 // Withdraws whatever a room has borrowed beyond what it's now short of.
-fn House.trim_loans(edit self) -> List<Repair> {
+fn House.withdraw_unneeded_loans(edit self) -> List<Repair> {
   claim @has_no_loans() == (old self).has_no_loans()
   claim if (old self).has_no_loans() { result.is_empty() and identical(self, old self) }
   claim is_recorded_loan_change(old self, self, result)
 
   var made = List<Repair>()
-  while @find_excess() is some((lender, borrower)) {
+  while @find_unneeded_loan() is some((lender, borrower)) {
     invariant is_recorded_loan_change(old self, self, made)
     invariant if (old self).has_no_loans() { made.is_empty() and identical(self, old self) }
     invariant @has_no_loans() == (old self).has_no_loans()
 
     var loans = @rooms[lender].loans else panic("a lender has loans")
-    loans.cancel(@borrowed(borrower) - @missing(borrower), (route, _) => route.to == borrower)
-    made += @change_loans(lender, loans, loans.neighbor)
+    loans.withdraw(@borrowed(borrower) - @missing(borrower), (route, _) => route.to == borrower)
+    made += @replace_loans(lender, loans, loans.neighbor)
   }
 
   made
 }
 
 // A lender, and a room that has borrowed more than it's short of.
-fn House.find_excess(self) -> (Size, Size)? {
+fn House.find_unneeded_loan(self) -> (Size, Size)? {
   var missing = List.filled_by(@rooms.size, room => @missing(room))
   for lender, state in @rooms {
     loans = state.loans else continue
@@ -285,14 +233,39 @@ fn House.find_excess(self) -> (Size, Size)? {
   none
 }
 
+// A count of a room takes the place of its pending repair, so the people lent to it go outside.
+fn House.withdraw_loans_to(edit self, borrower: Size) -> List<Repair> {
+  claim @has_no_loans() == (old self).has_no_loans()
+  claim if (old self).has_no_loans() { result.is_empty() and identical(self, old self) }
+  claim is_recorded_loan_change(old self, self, result)
+
+  var made = List<Repair>()
+  for lender in 0..@rooms.size {
+    invariant is_recorded_loan_change(old self, self, made)
+    invariant if (old self).has_no_loans() { made.is_empty() and identical(self, old self) }
+    invariant @has_no_loans() == (old self).has_no_loans()
+
+    var loans = @rooms[lender].loans else continue
+    loans.withdraw(loans.people, (route, _) => route.to == borrower)
+    made += @replace_loans(lender, loans, none)
+  }
+
+  made
+}
+
 // Replaces a room's loans. Its count showed that the people who are no longer lent aren't there, so
 // they're sent away, unless they've been reported leaving.
-fn House.change_loans(edit self, lender: Size, take loans: Loans, neighbor: Name?) -> List<Repair> {
+fn House.replace_loans(
+  edit self,
+  lender: Size,
+  take loans: Loans,
+  neighbor: Name?,
+) -> List<Repair> {
   require lender < @rooms.size, @rooms[lender].loans is not none
   claim is_recorded_loan_change(old self, self, result) and @rooms[lender].loans is not none
 
   var people = @lent(lender) - loans.people
-  if not @rooms[lender].is_anchored { people -= loans.take_gone(people) }
+  if not @rooms[lender].is_anchored { people -= loans.match_exits(people) }
   @rooms[lender].loans = loans
   @send_away(lender, people, neighbor)
 }
@@ -323,24 +296,67 @@ fn House.send_away(edit self, lender: Size, people: Int, neighbor: Name?) -> Lis
   made
 }
 
+// ## Recording
+
+// Makes the loans to a room permanent, as part of its repair.
+fn House.record_loans_to(edit self, borrower: Size) -> List<Repair> {
+  require borrower < @rooms.size
+  claim @plan == old @plan and @sensors == old @sensors
+  claim is_repaired(@plan, old @tally, @tally, result)
+  claim every repair in result { repair.is_against_its_doorway(@plan) }
+  claim only_records_loans_to(old self, self, borrower)
+
+  var moves = List.filled(@sensors.size, 0)
+  for lender in 0..@rooms.size {
+    invariant moves.size == @sensors.size and every room, people in @tally.rooms {
+      people == (old @tally).rooms[room] + @plan.gain(room, moves)
+    }
+
+    loop {
+      edit loans = @rooms[lender].loans else break
+      route = loans.take_route_to(borrower) else break
+      route.follow(lender, @plan, edit @tally, edit moves)
+    }
+  }
+
+  repairs.of_moves(@plan, moves)
+}
+
+// Whether the only change is that some lent people are now in this room's saved count.
+spec fn only_records_loans_to(before: House, after: House, borrower: Size) -> Bool {
+  after.rooms.size == before.rooms.size and every room, was in before.rooms {
+    state = after.rooms[room]
+    identical(state, RoomState { ..was, loans: state.loans })
+      and (state.loans is none) == (was.loans is none)
+      and after.exact_saved_less_lent(room) >= before.exact_saved_less_lent(room)
+      and (room == borrower
+        or after.exact_saved_less_lent(room) == before.exact_saved_less_lent(room))
+  }
+}
+
+// ## Forgetting
+
 // Forgets a room's loans if they're over. If a borrower's people came from elsewhere, they were a
 // wrong guess, so whatever is left of what the count added to make up for it is taken back.
-fn House.end_loans(edit self, lender: Size) -> List<Repair> {
+fn House.forget_finished_loans(edit self, lender: Size) -> List<Repair> {
   require lender < @rooms.size
   claim is_recorded_loan_change(old self, self, result)
 
-  if @rooms[lender].loans?.are_over() != true { return [] }
+  if @rooms[lender].loans?.are_finished() != true { return [] }
   loans = @rooms[lender].loans.take() else return []
   if not loans.is_explained_elsewhere { return [] }
 
   people = if @rooms[lender].is_anchored {
     0
   } else {
-    part_of(min(@added(lender), @minimum(lender)), loans.repaid)
+    part_of(min(@added(lender), @minimum(lender)), loans.matched_exits)
   }
 
   @send_away(lender, people, loans.neighbor) + @offset_shares(lender)
 }
+
+// The people that a room's count has added to it, and late totals haven't taken back.
+fn House.added(self, room: Size) -> Int { @rooms[room].open_count?.added() else 0 }
 
 // Takes back each neighbor's part of a count, as far as the outside's goes the other way.
 fn House.offset_shares(edit self, room: Size) -> List<Repair> {
@@ -361,58 +377,40 @@ fn House.offset_shares(edit self, room: Size) -> List<Repair> {
   made
 }
 
-// A count of a room takes the place of its pending repair, so the people lent to it go outside.
-fn House.write_off_loans_to(edit self, borrower: Size) -> List<Repair> {
-  claim @has_no_loans() == (old self).has_no_loans()
-  claim if (old self).has_no_loans() { result.is_empty() and identical(self, old self) }
-  claim is_recorded_loan_change(old self, self, result)
+// ## What withdrawing and forgetting leave alone
 
-  var made = List<Repair>()
-  for lender in 0..@rooms.size {
-    invariant is_recorded_loan_change(old self, self, made)
-    invariant if (old self).has_no_loans() { made.is_empty() and identical(self, old self) }
-    invariant @has_no_loans() == (old self).has_no_loans()
-
-    var loans = @rooms[lender].loans else continue
-    loans.cancel(loans.people, (route, _) => route.to == borrower)
-    made += @change_loans(lender, loans, none)
-  }
-
-  made
+// Whether a change begins no room's loans, and leaves each room as its head count requires, except
+// perhaps one lender. An anchored room shows the same, and a protected one with no loans loses
+// nobody.
+spec fn is_harmless_loan_change(before: House, after: House, except: Int?) -> Bool {
+  after.plan == before.plan
+    and after.sensors == before.sensors
+    and every room, was in before.rooms {
+      state = after.rooms[room]
+      state.is_anchored == was.is_anchored
+        and state.is_protected == was.is_protected
+        and state.open_count?.count == was.open_count?.count
+        and (was.loans is not none or state.loans is none)
+        and (not was.is_anchored or state.shortfall == was.shortfall)
+        and (room == except
+          or not was.is_anchored
+          or after.exact_saved_less_lent(room) == before.exact_saved_less_lent(room))
+        and (room == except
+          or not was.is_protected
+          or was.loans is not none
+          or after.tally.rooms[room] >= before.tally.rooms[room])
+    }
 }
 
-// Whether the only change is that some lent people are now in this room's saved count.
-spec fn is_paid_to(before: House, after: House, borrower: Size) -> Bool {
-  after.rooms.size == before.rooms.size and every room, was in before.rooms {
-    state = after.rooms[room]
-    identical(state, RoomState { ..was, loans: state.loans })
-      and (state.loans is none) == (was.loans is none)
-      and after.exact_saved_less_lent(room) >= before.exact_saved_less_lent(room)
-      and (room == borrower
-        or after.exact_saved_less_lent(room) == before.exact_saved_less_lent(room))
-  }
+// Whether a change is harmless, and is all in these repairs, which are against lenders' counts.
+spec fn is_recorded_loan_change(before: House, after: House, made: [Repair]) -> Bool {
+  is_harmless_loan_change(before, after, except: none)
+    and is_repaired(before.plan, before.tally, after.tally, made)
+    and every repair in made { before.is_against_a_lender(repair) }
 }
 
-// Makes the loans to a room permanent, as part of its repair.
-fn House.record_loans_to(edit self, borrower: Size) -> List<Repair> {
-  require borrower < @rooms.size
-  claim @plan == old @plan and @sensors == old @sensors
-  claim is_repaired(@plan, old @tally, @tally, result)
-  claim every repair in result { repair.is_against_its_doorway(@plan) }
-  claim is_paid_to(old self, self, borrower)
-
-  var moves = List.filled(@sensors.size, 0)
-  for lender in 0..@rooms.size {
-    invariant moves.size == @sensors.size and every room, people in @tally.rooms {
-      people == (old @tally).rooms[room] + @plan.gain(room, moves)
-    }
-
-    loop {
-      edit loans = @rooms[lender].loans else break
-      route = loans.take_route_to(borrower) else break
-      route.follow(lender, @plan, edit @tally, edit moves)
-    }
+spec fn House.is_against_a_lender(self, repair: Repair) -> Bool {
+  any room, state in @rooms {
+    state.loans is not none and @is_against_open_count(repair, room)
   }
-
-  repairs.of_moves(@plan, moves)
 }

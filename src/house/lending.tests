@@ -97,26 +97,6 @@ test "the rest of a repair doesn't take the people whom its lender's count sends
   expect scene.rooms() == [0, 2, 0, 0]
 }
 
-// ## Keeping it until it's recorded
-
-test "a repair keeps the people that it had from a counted room, whichever sensor then dies" {
-  var scene = two_taken_from_hall()
-  scene.count("hall", 1)
-  dead = each("front", "stairs", "study-door", "back")
-  for _ in 0..4 {
-    scene.hear_from_all(except: dead)
-    expect scene.rooms() == [1, 0, 0, 5]
-  }
-}
-
-test "someone who leaves a counted room by another doorway isn't one of those that it lent" {
-  var scene = two_taken_from_hall()
-  scene.count("hall", 1)
-  scene.cross("front", 0, 1, follows_gap: true)
-  scene.hear_from_all()
-  expect scene.rooms() == [0, 0, 0, 5] and scene.recorded == ["2 hall>landing stairs"]
-}
-
 // ## Withdrawing it
 
 test "a count holds when lost totals bring the people that its room had lent" {
@@ -169,6 +149,43 @@ test "counting the room that borrowed leaves the lender and both neighbors as th
   scene.cross("stairs", each(u8(0), 2), follows_gap: true)
   scene.hear_from_all()
   expect scene.rooms() == [2, 1, 0, 5]
+}
+
+test "a loan that's withdrawn is matched with a late exit before anyone is sent away" {
+  var scene = two_taken_from_hall()
+  scene.count("hall", 1)
+  scene.cross("front", 0, 1, follows_gap: true)
+  expect scene.people_in("hall") == 0
+  scene.count("landing", 0)
+  expect scene.people_in("hall") == 1
+  expect scene.recorded == ["1 hall>outside count 1", "2 outside>landing count 0"]
+}
+
+test "late exits that leave a lender too few withdraw its loan, and don't make it short" {
+  var scene = two_taken_from_hall()
+  scene.count("hall", 1)
+  scene.cross("front", 0, 2, follows_gap: true)
+  expect scene.pending() == ["1 hall>landing stairs", "1 study>landing study-door"]
+}
+
+// ## Recording it
+
+test "a repair keeps the people that it had from a counted room, whichever sensor then dies" {
+  var scene = two_taken_from_hall()
+  scene.count("hall", 1)
+  dead = each("front", "stairs", "study-door", "back")
+  for _ in 0..4 {
+    scene.hear_from_all(except: dead)
+    expect scene.rooms() == [1, 0, 0, 5]
+  }
+}
+
+test "someone who leaves a counted room by another doorway isn't one of those that it lent" {
+  var scene = two_taken_from_hall()
+  scene.count("hall", 1)
+  scene.cross("front", 0, 1, follows_gap: true)
+  scene.hear_from_all()
+  expect scene.rooms() == [0, 0, 0, 5] and scene.recorded == ["2 hall>landing stairs"]
 }
 
 // ## Forgetting it

@@ -181,8 +181,9 @@ fn House.review_shortfall(edit self, place: Place, traffic: Traffic, lost: Int, 
     if shortfall.people == 0 { room.shortfall = none }
   }
 
+  // Exits from before a lender's count mustn't make it short, since they may be the people it lent.
   if edit room.loans is some(loans) {
-    loans.recall(loans.people - @tally.rooms[place] - (room.shortfall?.people else 0))
+    loans.withdraw_overdrawn(@tally.rooms[place] + (room.shortfall?.people else 0))
   }
 
   // A deeper shortfall starts the wait again, since more totals may have been lost meanwhile.
