@@ -20,6 +20,17 @@ pub fn OpenCount.added(self) -> Int {
     + @shares.values().sum(share => max(share.in_doubt, 0) + max(share.stranded, 0))
 }
 
+// A further count mustn't move again the people who are stranded at its neighbor. Returns how much
+// of its `difference` they cover, and moves that from the outside's part back to the neighbor's.
+pub fn OpenCount.reuse_stranded(edit self, neighbor: Name, difference: Int) -> Int {
+  edit share = @shares.get(neighbor) else return 0
+  reused = part_of(share.stranded, difference)
+  share.stranded -= reused
+  share.in_doubt += reused
+  @from_outside -= reused
+  reused
+}
+
 // Takes off a neighbor's share what these crossings to and from it repeat, and returns that.
 pub fn OpenCount.take_back_repeated(edit self, neighbor: Name, edit late: LateCrossings) -> Share {
   edit share = @shares.get(neighbor) else return Share {}
@@ -54,15 +65,6 @@ pub fn Share.people(self) -> Int { @in_doubt + @stranded }
 pub fn Share.add(edit self, people: Int, is_borrower: Bool) {
   @in_doubt += people
   @is_borrower = @is_borrower or is_borrower
-}
-
-// A further count mustn't move again the people who are stranded. Returns how much of its
-// `difference` they cover, and puts those in doubt again.
-pub fn Share.reuse_stranded(edit self, difference: Int) -> Int {
-  reused = part_of(@stranded, difference)
-  @stranded -= reused
-  @in_doubt += reused
-  reused
 }
 
 // The part of it that late crossings between the room and this neighbor would count a second time.

@@ -179,12 +179,12 @@ fn House.bring_share(
   room: Size,
   difference: Int,
 ) -> List<Repair> {
-  edit share = open.shares.get_or_insert(@plan.rooms[neighbor].name, Share {})
-  wanted = difference - share.reuse_stranded(difference)
+  name = @plan.name_of(neighbor)
+  wanted = difference - open.reuse_stranded(name, difference)
   is_borrower = @has_lent(room, neighbor)
   was_available = @available_to_repairs(neighbor)
   given = @bring(neighbor, room, wanted, is_borrower)
-  share.add(given, is_borrower)
+  open.shares.get_or_insert(name, Share {}).add(given, is_borrower)
   @keep_from_borrower(room, neighbor, @available_to_repairs(neighbor) - was_available)
   @rooms[neighbor].recent_exits.add(none, max(given, 0), open.count.at)
   repairs.of_head_count(@plan, neighbor, room, given, open.count)

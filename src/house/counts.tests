@@ -407,3 +407,15 @@ test "counting again doesn't send a protected neighbor the people that it had to
   scene.cross("stairs", 1, follows_gap: true)
   expect scene.rooms() == [1, 0, 2, 0]
 }
+
+test "people whom a neighbor had to keep are only in doubt once, when the room is counted again" {
+  var scene = Scene()
+  scene.count("landing", 0)
+  scene.cross("front", 4)
+  scene.cross("stairs", 1)
+  scene.count("hall", 2, "landing")
+  scene.cross("front", 0, 1, follows_gap: true)
+  scene.count("hall", 1, "landing")
+  scene.cross("front", 0, 2, follows_gap: true)
+  expect scene.rooms() == [0, 0, 2, 0]
+}
