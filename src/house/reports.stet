@@ -169,7 +169,13 @@ fn House.review(edit self, from: Place, to: Place, traffic: Traffic, now: Moment
 
 // Head counts have just taken back `lost` of the place's people.
 fn House.review_shortfall(edit self, place: Place, traffic: Traffic, lost: Int, now: Moment) {
+  require @plan.doorways[traffic.doorway].touches(place)
   claim counted_rooms_stay_exact(old self, self, except: none)
+
+  // A new shortfall always waits for late totals.
+  claim if (old @rooms).get(place)?.shortfall is none {
+    every room in 0..@rooms.size { @is_due(room) == (old self).is_due(room) }
+  }
 
   if place == @plan.outside() { return }
   was_missing = @missing(place)
