@@ -194,6 +194,8 @@ fn House.bring_share(
 // difference comes from outside, since a wrong guess at another room could hide a crowd there.
 fn House.anchor(edit self, room: Size, take open: OpenCount) -> List<Repair> {
   require room < @rooms.size
+  claim @counted(room) == (old open).count.people and @open_count(room) == (old open).count
+  claim counted_rooms_stay_exact(old self, self, except: room) and keeps_protection(old self, self)
 
   people = open.count.people
   made = @bring_from_outside(edit open, room, people - @saved_less_lent(room))
