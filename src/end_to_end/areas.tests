@@ -1,8 +1,8 @@
 // Which areas a plan may have, and what they show.
 import server/scenarios { send_sigterm }
 import ../main { refused_start, restart_on, with_server }
-import ./fake_sensors { report }
 import ./fake_guides { people, send }
+import ./fake_sensors { report }
 import ../plans
 
 with scenarios

@@ -3,10 +3,10 @@ import random
 import tasks
 import server/scenarios { close, wait }
 import ../main { restart_after_power_loss, with_server }
-import ./fake_sensors { begin_runs, report, Doors }
 import ./fake_guides {
   are_all_unchecked, begin_closing, findings, next_reply, people, repairs, send, sign_in,
 }
+import ./fake_sensors { begin_runs, report, Doors }
 import ../plans
 
 with scenarios

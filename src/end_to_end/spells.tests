@@ -1,8 +1,8 @@
 // What OVERS lists.
 import server/scenarios { send_sigterm, wait }
 import ../main { refused_start, restart_after_power_loss, restart_on, start_again, with_server }
-import ./fake_sensors { report, Doors }
 import ./fake_guides { count_a_crowd, overs, people, send, time_in }
+import ./fake_sensors { report, Doors }
 import ../plans
 
 with scenarios
