@@ -51,6 +51,7 @@ pub fn fill(
 
   var moves = List.filled(plan.doorways.size, 0)
   loop {
+    // A place only ever moves toward its minimum.
     invariant every place, minimum in minimums {
       min(minimum, (old tally).held(place))
         <= tally.held(place)
